@@ -1,0 +1,123 @@
+// Turns a code into its questions.
+//
+// Nothing here may change what a code gives, down to the order of the rolls, since slips that are
+// already on paper would no longer match their keys. To drill something differently, add a skill.
+import ./codes { Code, seed_count }
+import ./dice { Dice }
+import ./questions { Question }
+import ./skills { Skill }
+
+// `uses nothing` rules out the clock, storage and chance, so the code is all that this depends on.
+pub fn questions_for(code: Code) -> List<Question> uses nothing {
+  claim result.size == code.skill.questions
+  claim every question in result { question.is_fair() }
+  claim every later in 0..result.size {
+    every earlier in 0..later { result[earlier] != result[later] }
+  }
+
+  var dice = Dice(u32(Int(code.skill.symbol) * seed_count + code.seed))
+  var questions = List<Question>()
+  while questions.size < code.skill.questions {
+    question = draw(code.skill, edit dice)
+    if not questions.has(question) { questions.push(question) }
+  }
+
+  questions
+}
+
+fn draw(skill: Skill, edit dice: Dice) -> Question {
+  claim result.is_fair()
+
+  match skill {
+    :counting => :dots(dice.roll(1, 10))
+    :add_to_10 => within_ten(edit dice).sum()
+    :subtract_to_10 => within_ten(edit dice).difference()
+    :missing_numbers => within_ten(edit dice).missing()
+    :add_to_20 => across_ten(edit dice).sum()
+    :subtract_to_20 => across_ten(edit dice).difference()
+    :add_to_100 => two_digits(edit dice).sum()
+    :subtract_to_100 => two_digits(edit dice).difference()
+    :carrying => two_digits_carried(edit dice).sum()
+    :borrowing => two_digits_carried(edit dice).difference()
+    :add_to_1000 => three_digits_carried(edit dice).sum()
+    :subtract_to_1000 => three_digits_carried(edit dice).difference()
+    :easy_tables => :product(dice.pick([2, 5, 10]), dice.roll(2, 10))
+    :middle_tables => :product(dice.pick([3, 4]), dice.roll(2, 10))
+    :hard_tables => :product(dice.roll(6, 9), dice.roll(3, 9))
+    :short_multiplying => :product(unround(edit dice), dice.roll(3, 9))
+    :long_multiplying => :product(unround(edit dice), unround(edit dice))
+    :division_facts => exact_division(edit dice)
+    :remainders => inexact_division(edit dice)
+    :long_division => :quotient(dice.roll(101, 999), dice.roll(3, 9))
+    :fractions_of => fraction_of(edit dice)
+    :add_fractions => fraction_sum(edit dice)
+    :add_decimals => :decimal_sum(dice.roll(105, 4995), dice.roll(105, 4995))
+    :subtract_decimals => :decimal_difference(dice.roll(3000, 9995), dice.roll(105, 2895))
+  }
+}
+
+// Two parts of a total. A sum carries exactly when taking one part from its total borrows, so the
+// same pairs serve for adding and for subtracting.
+type Part = Int where 0 <= it <= 999
+type Parts { first: Part, second: Part }
+
+fn Parts.sum(self) -> Question { :sum(@first, @second) }
+fn Parts.difference(self) -> Question { :difference(@first + @second, @second) }
+fn Parts.missing(self) -> Question { :missing(@first, @first + @second) }
+
+// Puts a column of digits to the right of these.
+fn Parts.then(self, column: Parts) -> Parts {
+  Parts { first: @first * 10 + column.first, second: @second * 10 + column.second }
+}
+
+// Two digits, neither of them zero, that add up to `most` or less.
+fn digits_up_to(most: Int, edit dice: Dice) -> Parts {
+  total = dice.roll(3, most)
+  first = dice.roll(1, total - 1)
+  Parts { first, second: total - first }
+}
+
+fn within_ten(edit dice: Dice) -> Parts { digits_up_to(10, edit dice) }
+
+fn across_ten(edit dice: Dice) -> Parts {
+  first = dice.roll(2, 9)
+  Parts { first, second: dice.roll(11 - first, 9) }
+}
+
+fn two_digits(edit dice: Dice) -> Parts {
+  digits_up_to(9, edit dice).then(digits_up_to(9, edit dice))
+}
+
+fn two_digits_carried(edit dice: Dice) -> Parts {
+  digits_up_to(8, edit dice).then(across_ten(edit dice))
+}
+
+fn three_digits_carried(edit dice: Dice) -> Parts {
+  hundreds = digits_up_to(8, edit dice)
+  tens = Parts { first: dice.roll(0, 9), second: dice.roll(0, 9) }
+  hundreds.then(tens).then(across_ten(edit dice))
+}
+
+// A number of two digits that doesn't end in 0 or 1, which would leave little to multiply.
+fn unround(edit dice: Dice) -> Int { dice.roll(1, 9) * 10 + dice.roll(2, 9) }
+
+fn exact_division(edit dice: Dice) -> Question {
+  divisor = dice.roll(2, 9)
+  :quotient(divisor * dice.roll(2, 10), divisor)
+}
+
+fn inexact_division(edit dice: Dice) -> Question {
+  divisor = dice.roll(3, 9)
+  :quotient(divisor * dice.roll(2, 9) + dice.roll(1, divisor - 1), divisor)
+}
+
+fn fraction_of(edit dice: Dice) -> Question {
+  denominator = dice.pick([2, 3, 4, 5, 6, 8, 10])
+  :fraction_of(dice.roll(1, denominator - 1), denominator, denominator * dice.roll(2, 9))
+}
+
+fn fraction_sum(edit dice: Dice) -> Question {
+  denominator = dice.roll(4, 12)
+  parts = digits_up_to(denominator - 1, edit dice)
+  :fraction_sum(parts.first, parts.second, denominator)
+}
