@@ -1,0 +1,20 @@
+// Short ways to write a pupil's history in a test.
+import time
+import ./codes { Code }
+import ./progress { Entry }
+import ./skills { Skill }
+import ./slips { Outcome, Slip }
+
+pub const monday = time.Date { year: 2027, month: 3, day: 1 }
+
+pub fn slip(skill: Skill, outcome: Outcome) -> Entry {
+  :slip(Slip { day: monday, code: Code { skill, seed: 0 }, outcome })
+}
+
+pub fn good(skill: Skill) -> Entry { slip(skill, :marked([1])) }
+
+pub fn shaky(skill: Skill) -> Entry {
+  slip(skill, :marked(if skill.questions < 12 { [1, 2] } else { [1, 2, 3] }))
+}
+
+pub fn hard(skill: Skill) -> Entry { slip(skill, :marked([1, 2, 3, 4, 5, 6])) }

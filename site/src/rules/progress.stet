@@ -1,0 +1,219 @@
+// Moves a pupil along the map. Where a pupil stands is never saved. It's worked out from their
+// history each time, so a mark that's late or corrected has the same effect as one made on time.
+import ./skills { Skill, skill_count }
+import ./slips { Slip }
+
+// `placed` is the teacher's decision to start a pupil at a skill.
+pub type Entry = placed(Skill) | slip(Slip)
+
+// A slip's trouble is added up until a good one clears it.
+pub table Verdict | trouble: Int {
+  good            | 0
+  shaky           | 1
+  hard            | 2
+}
+
+// So it takes three shaky slips in a row to step back, or two if either was hard.
+const trouble_to_step_back = 3
+
+pub fn verdict(misses: Size, questions: Size) -> Verdict {
+  if misses * 5 <= questions { :good } else if misses * 2 < questions { :shaky } else { :hard }
+}
+
+// A skill is `assumed` if the pupil was placed beyond it, but hasn't shown it on paper.
+pub type Level = to_learn | assumed | mastered
+
+pub data Record {
+  level: Level = :to_learn,
+  was_last_good: Bool = false,
+  trouble: Size = 0,
+  // The skill that the pupil stepped back from, until this one has been mastered again.
+  needed_for: Skill? = none,
+  // How many marked slips the pupil had when this skill was last shown to be mastered.
+  last_shown: Size = 0,
+  has_been_tried: Bool = false,
+}
+
+pub fn Record.is_known(self) -> Bool { @level != :to_learn }
+
+pub type Standing { records: [Record; skill_count] = [Record {}; skill_count], marked: Size = 0 }
+
+pub fn Standing.record(self, skill: Skill) -> Record { @records[Int(skill)] }
+pub fn Standing.knows(self, skill: Skill) -> Bool { @record(skill).is_known() }
+pub fn Standing.has_mastered(self, skill: Skill) -> Bool { @record(skill).level == :mastered }
+
+// The skill of the pupil's next slip. That's the first one that they don't know, or at the end of
+// the map, the one that they've gone longest without showing.
+pub fn Standing.next_skill(self) -> Skill {
+  claim every earlier in result.prerequisites() { @knows(earlier) }
+  claim every skill: Skill {
+    @knows(skill) or (Int(result) <= Int(skill) and not @knows(result))
+  }
+
+  Skill.all.first_where(skill => not @knows(skill)) else @weakest(Skill.all) else panic("no skills")
+}
+
+fn Standing.weakest(self, skills: [Skill]) -> Skill? {
+  skills.min_by(skill => if @knows(skill) { @record(skill).last_shown } else { -1 })
+}
+
+pub fn standing_of(history: [Entry]) -> Standing {
+  // Absences and unmarked slips count for nothing, wherever they come in the history.
+  claim result == replayed(history.filter(is_evidence))
+
+  // Nothing is mastered without a marked slip of that very skill, with four in five right.
+  claim every skill: Skill {
+    if result.has_mastered(skill) { history.any(entry => shows(entry, skill)) }
+  }
+
+  var standing = Standing {}
+  for at, entry in history {
+    invariant identical(standing, replayed(history[..at].filter(is_evidence)))
+    invariant every skill: Skill {
+      if standing.has_mastered(skill) { history[..at].any(earlier => shows(earlier, skill)) }
+    }
+
+    proof replays_one_more(history[..at].filter(is_evidence), entry)
+    standing = standing.after(entry)
+  }
+
+  standing
+}
+
+spec fn is_evidence(entry: Entry) -> Bool {
+  match entry {
+    :placed(_) => true
+    :slip(slip) => slip.outcome != :absent and slip.outcome != :unmarked
+  }
+}
+
+spec fn shows(entry: Entry, skill: Skill) -> Bool {
+  entry is :slip(slip)
+    and slip.code.skill == skill
+    and slip.outcome is :marked(missed)
+    and 5 * (skill.questions - missed.size) >= 4 * skill.questions
+}
+
+spec fn replayed(entries: [Entry]) -> Standing {
+  last = entries.last() else return Standing {}
+  replayed(entries[..entries.size - 1]).after(last)
+}
+
+proof fn replays_one_more(entries: [Entry], entry: Entry) {
+  claim identical(replayed(entries + [entry]), replayed(entries).after(entry))
+}
+
+fn Standing.after(take self, entry: Entry) -> Standing {
+  claim if not is_evidence(entry) { identical(result, old self) }
+  claim every skill: Skill {
+    if result.has_mastered(skill) { (old self).has_mastered(skill) or shows(entry, skill) }
+  }
+
+  match entry {
+    :placed(skill) => @place_at(skill)
+    :slip(slip) => if slip.outcome is :marked(missed) {
+      skill = slip.code.skill
+      @take_verdict(skill, verdict(missed.size, skill.questions))
+    }
+  }
+
+  self
+}
+
+fn Standing.place_at(edit self, start: Skill) {
+  claim @next_skill() == start
+  claim every skill: Skill {
+    @has_mastered(skill) == (skill != start and (old self).has_mastered(skill))
+  }
+
+  for at, edit record in @records {
+    if record.level != :mastered or at == Int(start) {
+      record = Record { level: if at < Int(start) { :assumed } else { :to_learn } }
+    }
+  }
+}
+
+fn Standing.take_verdict(edit self, skill: Skill, verdict: Verdict) {
+  spec before = (old self).record(skill)
+  spec persists = verdict != :good and before.trouble + verdict.trouble >= 3
+
+  // Two good slips in a row master a skill, and one is enough only if the skill was already known.
+  claim if verdict == :good and before.was_last_good { @has_mastered(skill) }
+  claim if @has_mastered(skill) { before.was_last_good or before.is_known() }
+
+  // When misses persist, the next slip is for something earlier, and a prerequisite is reopened.
+  claim if persists and skill != :counting {
+    Int(@next_skill()) < Int(skill) and skill.prerequisites().any(earlier => not @knows(earlier))
+  }
+
+  // Neither a good slip nor a single bad day ever costs a pupil a skill.
+  claim if verdict == :good or before.trouble == 0 {
+    every other: Skill { @knows(other) or not (old self).knows(other) }
+  }
+
+  @marked += 1
+  edit record = @records[Int(skill)]
+  record.has_been_tried = true
+  if verdict == :good {
+    if record.was_last_good or (record.is_known() and record.trouble == 0) {
+      (record.level, record.last_shown, record.needed_for) = (:mastered, @marked, none)
+    }
+
+    (record.was_last_good, record.trouble) = (true, 0)
+  } else {
+    record.was_last_good = false
+    record.trouble += verdict.trouble
+    if record.trouble >= trouble_to_step_back { @step_back_from(skill) }
+  }
+}
+
+// Reopens a skill and the weakest of its prerequisites. Counting has none, so its trouble stays.
+fn Standing.step_back_from(edit self, skill: Skill) {
+  @records[Int(skill)].level = :to_learn
+  earlier = @weakest(skill.prerequisites()) else return
+  @records[Int(skill)].trouble = 0
+  if @knows(earlier) { @records[Int(earlier)] = Record { needed_for: skill } }
+}
+
+// Why a pupil's next slip is for the skill that it is.
+pub type Reason =
+  | starting
+  | trying_again
+  | nearly_there
+  | struggling
+  | stepped_back(from: Skill)
+  | stuck
+  | reviewing
+
+pub fn Standing.reason(self) -> Reason {
+  record = @record(@next_skill())
+  if record.trouble >= trouble_to_step_back { return :stuck }
+  if record.trouble > 0 { return :struggling }
+  if record.is_known() { return :reviewing }
+  if record.was_last_good { return :nearly_there }
+  if record.needed_for is some(skill) { return :stepped_back(skill) }
+  if record.has_been_tried { :trying_again } else { :starting }
+}
+
+// What one entry of a history did to a pupil's place on the map.
+pub type Move = stayed | mastered | stepped_back(to: Skill)
+
+// Returns a move for each entry.
+pub fn moves_of(history: [Entry]) -> List<Move> {
+  var standing = Standing {}, moves = List<Move>()
+  for entry in history {
+    before = copy standing
+    standing = standing.after(entry)
+    moves.push(
+      if entry is :slip(slip) { move_between(before, standing, slip.code.skill) } else { :stayed }
+    )
+  }
+
+  moves
+}
+
+fn move_between(before: Standing, after: Standing, skill: Skill) -> Move {
+  if after.has_mastered(skill) and not before.has_mastered(skill) { return :mastered }
+  reopened = skill.prerequisites().first_where(it => before.knows(it) and not after.knows(it))
+  if reopened is some(earlier) { :stepped_back(earlier) } else { :stayed }
+}
