@@ -5,7 +5,8 @@ import ./codes { Code }
 // Only a slip that's `marked` says anything about a pupil. `missed` has the questions' numbers.
 pub type Outcome = unmarked | absent | marked(missed: List<Int>)
 
-pub data Slip { day: time.Date, code: Code, outcome: Outcome = :unmarked }
+// A check is a second slip, on which an older pupil shows a skill so as to help with it.
+pub data Slip { day: time.Date, code: Code, is_check: Bool = false, outcome: Outcome = :unmarked }
   where outcome.fits(code.skill.questions)
 
 // Whether each missed number is on a slip of this many questions, and is listed once, in order.

@@ -1,0 +1,70 @@
+// A pupil, and the changes that can be made to their history.
+import time
+import ./codes { Code, seed_count }
+import ./progress { Entry, Standing, standing_of }
+import ./skills { Skill }
+import ./slips { Outcome, Slip }
+
+pub const longest_name = 30
+
+pub type Name = Text where 1 <= it.char_count() <= longest_name
+pub type Year = Int where 1900 <= it <= 9999
+
+// Keeping the year of birth lets the whole class grow older without anyone being edited.
+pub data Pupil { key id: Int, name: Name, born: Year, history: List<Entry> }
+
+pub fn Pupil.standing(self) -> Standing { standing_of(@history) }
+
+pub fn Pupil.slips(self) -> List<Slip> {
+  @history.filter_map(entry => if entry is :slip(slip) { slip } else { none })
+}
+
+pub fn Pupil.slips_on(self, day: time.Date) -> List<Slip> {
+  @slips().filter(slip => slip.day == day)
+}
+
+// The seed comes from the day and the pupil. So the slip that's previewed is the one that's
+// printed, and two children who sit together with the same skill have different slips.
+pub fn Pupil.new_slip(self, day: time.Date, skill: Skill, is_check: Bool = false) -> Slip {
+  serial = (day.day_number() * 512 + @id % seed_count).floor_mod(seed_count)
+
+  // The multiplier shares no factor with `seed_count`, so it only shuffles the seeds. That keeps
+  // neighbours' codes from looking alike.
+  Slip { day, code: Code { skill, seed: serial * 570_773 % seed_count }, is_check }
+}
+
+// Records that a slip has been printed. Printing it again changes nothing.
+pub fn Pupil.hand_out(edit self, slip: Slip) {
+  if @position_of(slip) is none { @history.push(:slip(slip)) }
+}
+
+fn Pupil.position_of(self, wanted: Slip) -> Size? {
+  @history.find_where(
+    entry => entry is :slip(slip) and slip.day == wanted.day and slip.code == wanted.code
+  )
+}
+
+// Changes what became of a slip. Another tab may have taken it back, and then nothing happens.
+pub fn Pupil.mark(edit self, slip: Slip, outcome: Outcome) {
+  require outcome.fits(slip.code.skill.questions)
+
+  at = @position_of(slip) else return
+  @history[at] = :slip(Slip { ..slip, outcome })
+}
+
+// Forgets a day's slips that haven't been marked, so that the day can be planned afresh.
+pub fn Pupil.take_back(edit self, day: time.Date) {
+  claim every entry in old @history {
+    @history.has(entry) or (entry is :slip(slip) and slip.day == day and slip.outcome == :unmarked)
+  }
+
+  @history.retain(
+    entry => not (entry is :slip(slip) and slip.day == day and slip.outcome == :unmarked)
+  )
+}
+
+// A placement with no slip after it is replaced, so that choosing the wrong skill leaves no trace.
+pub fn Pupil.place(edit self, skill: Skill) {
+  if @history.last() is some(:placed(_)) { @history.pop() }
+  if @history.is_empty() or @standing().next_skill() != skill { @history.push(:placed(skill)) }
+}

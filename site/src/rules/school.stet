@@ -1,0 +1,96 @@
+// The whole class, which is all that the page saves about it.
+import json { Json }
+import time
+import unicode
+import ./pupils { Name, Pupil, Year }
+import ./skills { Skill }
+import ./slips { Slip }
+
+pub type School {
+  pub readonly pupils: List<Pupil> = [],
+  next_id: Int = 1,
+  pub is_example: Bool = false,
+}
+  // No two pupils share an id, so a mark can't land on the wrong child.
+  // allow(slow-guard): A class fits in one room.
+  claim every i in 0..@pupils.size {
+    @pupils[i].id < @next_id and every j in 0..i { @pupils[j].id != @pupils[i].id }
+  }
+
+pub School is Json
+
+pub fn School.new() -> School { School {} }
+
+pub fn School.pupil(self, id: Int) -> read Pupil? { @pupils.first_where(pupil => pupil.id == id) }
+
+// Slips are handed out by name, so two pupils can't have the same one.
+pub fn School.is_name_taken(self, name: Str, except: Int? = none) -> Bool {
+  @pupils.any(
+    pupil => pupil.id != except and unicode.name_key(pupil.name) == unicode.name_key(name)
+  )
+}
+
+pub fn School.enroll(edit self, name: Name, born: Year, start: Skill) -> ignorable Int {
+  @pupils.push(Pupil { id: @next_id, name, born, history: [:placed(start)] })
+  @next_id += 1
+  @next_id - 1
+}
+
+pub fn School.remove(edit self, id: Int) {
+  at = @pupils.find_where(pupil => pupil.id == id) else return
+  _ = @pupils.remove(at)
+}
+
+// Changes one pupil, unless another tab has removed them.
+pub fn School.change(edit self, id: Int, make_change: fn(edit Pupil)) {
+  at = @pupils.find_where(pupil => pupil.id == id) else return
+  var pupil = copy @pupils[at]
+  make_change(edit pupil)
+  @pupils[at] = Pupil { ..pupil, id }
+}
+
+// The youngest come first, as they do on the map.
+pub fn School.by_age(self) -> List<Pupil> { @pupils.sorted_by(pupil => -pupil.born) }
+
+// A slip, and whose it is.
+pub data Handout { pupil_id: Int, name: Text, slip: Slip }
+
+pub fn School.handouts(self) -> List<Handout> {
+  @by_age().flat_map(pupil => pupil.slips()
+    .map(slip => Handout { pupil_id: pupil.id, name: pupil.name, slip }))
+}
+
+// A day that has slips, and how many of them are still to be marked.
+pub data Pile { key day: time.Date, slips: Int = 0, unmarked: Int = 0 }
+
+// The latest day comes first.
+pub fn School.piles(self) -> List<Pile> {
+  var piles = Map<time.Date, Pile>()
+  for pupil in @pupils {
+    for slip in pupil.slips() {
+      edit pile = piles.get_or_insert(slip.day, Pile { day: slip.day })
+      pile.slips += 1
+      if slip.outcome == :unmarked { pile.unmarked += 1 }
+    }
+  }
+
+  piles.values().sorted_by(pile => -pile.day.day_number())
+}
+
+// The day that the teacher most likely wants to mark. That is the latest unfinished one up to
+// today, or else the first that was printed ahead, or else the latest of all.
+pub fn day_to_mark(piles: [Pile], today: time.Date) -> time.Date? {
+  unfinished = piles.first_where(pile => pile.day <= today and pile.unmarked > 0)
+  (unfinished else piles.last_where(pile => pile.unmarked > 0) else try piles.first()).day
+}
+
+// The first weekday after `today`.
+pub fn next_school_day(today: time.Date) -> time.Date {
+  days = match today.weekday() {
+    5 => 3
+    6 => 2
+    else => 1
+  }
+
+  today.plus_days(days) else today
+}

@@ -1,0 +1,88 @@
+import ./fixtures { monday }
+import ./progress { Entry }
+
+fn march(day: Int) -> time.Date { monday.with_day(day) }
+
+fn ana() -> Pupil {
+  Pupil { id: 1, name: "Ana", born: 2019, history: [:placed(:carrying)] }
+}
+
+test "printing a slip again neither repeats it nor forgets its marks" {
+  var pupil = ana()
+  slip = pupil.new_slip(monday, :carrying)
+  pupil.hand_out(slip)
+  pupil.mark(slip, :marked([2]))
+  pupil.hand_out(slip)
+  expect pupil.slips().map(it => it.outcome) == [:marked([2])]
+}
+
+test "taking a day back keeps its marks, its absences and the other days" {
+  var pupil = ana()
+  for day in 1..=4 { pupil.hand_out(pupil.new_slip(march(day), :carrying)) }
+  pupil.mark(pupil.slips()[0], :marked([]))
+  pupil.mark(pupil.slips()[1], :absent)
+  for day in 1..=3 { pupil.take_back(march(day)) }
+  expect pupil.slips().map(it => it.day.day) == [1, 2, 4]
+}
+
+test "a mistaken placement can be put right without losing a good slip" {
+  var pupil = ana()
+  slip = pupil.new_slip(monday, :carrying)
+  pupil.hand_out(slip)
+  pupil.mark(slip, :marked([]))
+  pupil.place(:counting)
+  expect pupil.standing().next_skill() == :counting
+  pupil.place(:carrying)
+  expect pupil.standing().reason() == :nearly_there
+}
+
+test "in a year of slips for forty pupils, no code is used twice" {
+  var seeds = Set<Int>()
+  for days in 0..365 {
+    day = monday.plus_days(days) else panic("no such day")
+    for id in 1..=40 {
+      seeds.add(Pupil { ..ana(), id }.new_slip(day, :carrying).code.seed)
+    }
+  }
+
+  expect seeds.size == 365 * 40
+}
+
+test "any day has a slip" (day: time.Date, id: Int) {
+  expect Pupil { ..ana(), id }.new_slip(day, :carrying).day == day
+}
+
+test "a name is taken however it's capitalized, but not by its own pupil" {
+  var school = School()
+  id = school.enroll("Ñusta", 2019, :counting)
+  expect school.is_name_taken("ñusta")
+  expect not school.is_name_taken("ñusta", except: id) and not school.is_name_taken("Ana")
+}
+
+test "a saved class reads back, unless its ids or its marks are impossible" {
+  var school = School()
+  school.enroll("Ana", 2019, :carrying)
+  id = school.enroll("Beto", 2018, :carrying)
+  slip = ana().new_slip(monday, :carrying)
+  school.change(id, pupil => pupil.hand_out(Slip { ..slip, outcome: :marked([7, 8]) }))
+  saved = json.encode(school)
+  expect json.try_decode<School>(saved) == school
+  expect json.try_decode<School>(saved.replace(`"id":2`, `"id":1`)) is none
+  expect json.try_decode<School>(saved.replace("[7,8]", each("[7,9]", "[7,7]"))) is none
+}
+
+test "the day to mark is the latest that has come and isn't finished" {
+  piles = [(9, 3), (8, 3), (5, 0), (4, 1), (3, 2)].map(((day, unmarked)) => Pile {
+    day: march(day),
+    slips: 3,
+    unmarked,
+  })
+
+  expect day_to_mark(piles, march(5)) == march(4)
+  expect day_to_mark(piles[..3], march(5)) == march(8)
+  expect day_to_mark(piles[2..3], march(5)) == march(5)
+  expect day_to_mark([], march(5)) is none
+}
+
+expect next_school_day(monday) == march(2)
+expect next_school_day(march(each(5, 6, 7))) == march(8)
