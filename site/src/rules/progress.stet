@@ -185,13 +185,15 @@ pub type Reason =
   | stuck
   | reviewing
 
-pub fn Standing.reason(self) -> Reason {
-  record = @record(@next_skill())
+pub fn Standing.reason(self) -> Reason { @reason_for(@next_skill()) }
+
+pub fn Standing.reason_for(self, skill: Skill) -> Reason {
+  record = @record(skill)
   if record.trouble >= trouble_to_step_back { return :stuck }
   if record.trouble > 0 { return :struggling }
   if record.is_known() { return :reviewing }
   if record.was_last_good { return :nearly_there }
-  if record.needed_for is some(skill) { return :stepped_back(skill) }
+  if record.needed_for is some(later) { return :stepped_back(later) }
   if record.has_been_tried { :trying_again } else { :starting }
 }
 

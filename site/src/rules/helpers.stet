@@ -1,0 +1,91 @@
+// Suggests who can help whom.
+import ./progress { Reason, Standing }
+import ./skills { Skill }
+
+// A helper has a slip of their own to do too.
+const most_helped = 2
+
+// A pupil on one day. `skill` is what their slip is for.
+pub data Seat { born: Int, standing: Standing, skill: Skill, is_present: Bool }
+
+pub type Need = urgent | some_help | no_help
+
+table need_for(reason: Reason) -> Need {
+  :stuck or :struggling or :stepped_back(_) => :urgent
+  :starting or :trying_again                => :some_help
+  :nearly_there or :reviewing               => :no_help
+}
+
+pub fn Seat.need(self) -> Need {
+  if @is_present { need_for(@standing.reason_for(@skill)) } else { :no_help }
+}
+
+// Someone who has lately been missing a skill that they'd mastered is left out too.
+fn can_help(helper: Seat, learner: Seat) -> Bool {
+  helper.is_present
+    and helper.born < learner.born
+    and helper.standing.has_mastered(learner.skill)
+    and helper.standing.record(learner.skill).trouble == 0
+}
+
+// Returns the position of each pupil's helper, for those who get one.
+pub fn suggest_helpers(seats: [Seat]) -> List<Size?> {
+  claim result.size == seats.size
+  claim every i in 0..seats.size {
+    if result[i] is some(helper) {
+      helper < seats.size
+        and seats[helper].standing.has_mastered(seats[i].skill)
+        and seats[helper].born < seats[i].born
+        and seats[helper].is_present
+    }
+  }
+
+  var helpers: List<Size?> = List.filled(seats.size, none)
+  for learner in in_order_of_need(seats) {
+    helpers[learner] = best_helper(seats, helpers, seats[learner])
+  }
+
+  helpers
+}
+
+fn positions(seats: [Seat]) -> List<Size> { List.filled_by(seats.size, i => i) }
+
+// Among equal needs, those with the fewest possible helpers choose first.
+fn in_order_of_need(seats: [Seat]) -> List<Size> {
+  positions(seats)
+    .filter(i => seats[i].need() != :no_help)
+    .sorted_by(i => (Int(seats[i].need()), seats.count(helper => can_help(helper, seats[i]))))
+}
+
+// Prefers a helper who isn't in difficulty, and then the one who has the least to do.
+fn best_helper(seats: [Seat], helpers: [Size?], learner: Seat) -> Size? {
+  claim if result is some(i) { i < seats.size and can_help(seats[i], learner) }
+
+  positions(seats)
+    .filter(i => can_help(seats[i], learner) and helpers.count(helper => helper == i) < most_helped)
+    .min_by(i => (seats[i].need() == :urgent, helpers.count(helper => helper == i)))
+}
+
+// Older pupils are placed beyond the early skills without ever showing them, so at first they can't
+// help with those. When a child in difficulty has no helper, this picks one older pupil to be
+// checked on that skill. It returns the skill that each pupil is checked on, if any.
+pub fn suggest_checks(seats: [Seat], helpers: [Size?]) -> List<Skill?> {
+  var checks: List<Skill?> = List.filled(seats.size, none)
+  for i, learner in seats {
+    if learner.need() != :urgent or helpers[i] is not none or checks.has(learner.skill) { continue }
+    chosen = positions(seats)
+      .filter(j => checks[j] is none and can_be_checked(seats[j], learner))
+      .min_by(j => (seats[j].standing.record(learner.skill).trouble, seats[j].born))
+    if chosen is some(j) { checks[j] = learner.skill }
+  }
+
+  checks
+}
+
+fn can_be_checked(older: Seat, learner: Seat) -> Bool {
+  older.is_present
+    and older.born < learner.born
+    and older.need() != :urgent
+    and older.skill != learner.skill
+    and older.standing.record(learner.skill).level == :assumed
+}

@@ -1,0 +1,52 @@
+import ./fixtures { good, hard, shaky }
+import ./progress { Entry, standing_of }
+
+fn seat(born: Int, history: List<Entry>) -> Seat {
+  standing = standing_of(history)
+  Seat { born, standing, skill: standing.next_skill(), is_present: true }
+}
+
+fn beginner() -> Seat { seat(2019, [:placed(:carrying)]) }
+fn struggler() -> Seat { seat(2019, [:placed(:carrying), hard(:carrying)]) }
+fn placed_beyond(born: Int) -> Seat { seat(born, [:placed(:remainders)]) }
+fn master(born: Int) -> Seat { seat(born, [:placed(:remainders), good(:carrying)]) }
+
+test "a helper is older, is at school, and has mastered the skill on paper" {
+  expect suggest_helpers([struggler(), master(2018)]) == [some(1), none]
+
+  absent = Seat { ..master(2018), is_present: false }
+  slipping = seat(2018, [:placed(:remainders), good(:carrying), shaky(:carrying)])
+  unfit = each(master(2019), master(2020), placed_beyond(2016), absent, slipping)
+  expect suggest_helpers([struggler(), unfit]) == [none, none]
+}
+
+test "a pupil who's away or nearly there gets no helper" {
+  away = Seat { ..struggler(), is_present: false }
+  nearly_there = seat(2019, [:placed(:carrying), good(:carrying)])
+  expect suggest_helpers([away, nearly_there, master(2016)]) == [none, none, none]
+}
+
+test "a helper takes two children at most, and those in difficulty come first" {
+  helpers = suggest_helpers([beginner(), beginner(), struggler(), master(2016)])
+  expect helpers == [some(3), none, some(3), none]
+}
+
+test "the helping is shared out" {
+  helpers = suggest_helpers([struggler(), struggler(), master(2016), master(2017)])
+  expect helpers == [some(2), some(3), none, none]
+}
+
+test "a helper who's in difficulty is asked last" {
+  troubled = seat(2016, [:placed(:remainders), good(:carrying), hard(:remainders)])
+  expect suggest_helpers([struggler(), troubled, master(2017)])[0] == 2
+}
+
+fn checks(seats: [Seat]) -> List<Skill?> { suggest_checks(seats, suggest_helpers(seats)) }
+
+test "the oldest pupil is checked, once, for children in difficulty who have no helper" {
+  seats = [struggler(), struggler(), placed_beyond(2017), placed_beyond(2016)]
+  expect checks(seats) == [none, none, none, some(:carrying)]
+  expect checks([beginner(), placed_beyond(2016)]) == [none, none]
+  expect checks([struggler(), placed_beyond(2019)]) == [none, none]
+  expect checks([struggler(), placed_beyond(2016), master(2017)]) == [none, none, none]
+}
