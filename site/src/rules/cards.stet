@@ -1,0 +1,74 @@
+// What goes on a slip and on its key, and how tall each is. Every length is in millimetres. The
+// page draws from these same numbers, so what's packed is what's printed.
+import ./plan { Assignment }
+import ./skills { Skill }
+import ./slips { Slip }
+
+// Questions are set in rows, which are as tall as their working needs.
+pub table Layout | across: Int | row_height: Int {
+  ten_frames     | 2           | 13
+  short          | 3           | 11
+  wide           | 2           | 10
+  fractions      | 2           | 13
+  stacked        | 4           | 23
+  long_stacked   | 3           | 34
+  long           | 3           | 34
+}
+
+pub table layout_of(skill: Skill) -> Layout {
+  :counting                                         => :ten_frames
+  :add_to_10 or :subtract_to_10 or :missing_numbers => :short
+  :add_to_20 or :subtract_to_20 or :division_facts  => :short
+  :easy_tables or :middle_tables or :hard_tables    => :short
+  :remainders                                       => :wide
+  :fractions_of or :add_fractions                   => :fractions
+  :add_to_100 or :subtract_to_100 or :carrying or :borrowing => :stacked
+  :add_to_1000 or :subtract_to_1000 or :short_multiplying => :stacked
+  :add_decimals or :subtract_decimals               => :stacked
+  :long_multiplying                                 => :long_stacked
+  :long_division                                    => :long
+}
+
+// These cover the name, the title and the margins.
+const slip_frame = 17
+const key_frame = 6
+
+const note_height = 5
+const key_row_height = 4
+
+pub const answers_across = 6
+
+// A slip as it's printed. `helper` is who its pupil can ask, and `helps` is who may ask them.
+pub data Card { name: Text, slip: Slip, helper: Text? = none, helps: List<Text> = [] }
+
+pub fn Card.height(self) -> Int {
+  skill = @slip.code.skill
+  layout = layout_of(skill)
+  notes = [@helper is not none, not @helps.is_empty()].count(has_note => has_note)
+  slip_frame + skill.questions.ceil_div(layout.across) * layout.row_height + notes * note_height
+}
+
+pub fn Card.key_height(self) -> Int {
+  key_frame + @slip.code.skill.questions.ceil_div(answers_across) * key_row_height
+}
+
+pub fn cards_for(plan: [Assignment]) -> List<Card> {
+  plan.flat_map(
+    assignment => assignment.slips_to_print().map(slip => card_for(slip, assignment, plan))
+  )
+}
+
+// The helper was chosen for the skill of the pupil's main slip, so a check names nobody.
+fn card_for(slip: Slip, assignment: Assignment, plan: [Assignment]) -> Card {
+  if slip.is_check { return Card { name: assignment.name, slip } }
+  Card {
+    name: assignment.name,
+    slip,
+    helper: assignment.helper?.name,
+    helps: helped_by(assignment.pupil_id, plan),
+  }
+}
+
+pub fn helped_by(pupil_id: Int, plan: [Assignment]) -> List<Text> {
+  plan.filter(other => other.helper?.id == pupil_id).map(other => other.name)
+}
