@@ -1,5 +1,4 @@
 import ./fixtures { monday }
-import ./progress { Entry }
 
 fn march(day: Int) -> time.Date { monday.with_day(day) }
 

@@ -1,0 +1,60 @@
+import test_tabs { css, open_tab, role }
+import ../steps { add_pupil }
+
+with test_tabs
+
+test "pupils are listed youngest first, at the skill for their age or the one that was chosen" {
+  tab = open_tab("/#class")
+  add_pupil(tab, "Rosa", "11")
+  add_pupil(tab, " Ana ", "8", "Borrowing")
+  add_pupil(tab, "Inti", "6")
+  expect tab.value(role(:field, "Name")) == "" and tab.is_focused(role(:field, "Name"))
+
+  tab.reload()
+  expect tab.is_visible("3 pupils")
+  expect tab.texts(css("tbody tr")) == [
+    "Inti 6 Counting to 10 New skill 0",
+    "Ana 8 Borrowing New skill 0",
+    "Rosa 11 Fractions of amounts New skill 0",
+  ]
+}
+
+test "a pupil needs a name of their own and a likely age" {
+  tab = open_tab("/#class")
+  add_pupil(tab, "Ana", "8")
+  bad_age = "The age has to be a whole number from 4 to 99."
+  for (name, age, problem) in [
+    ("  ", "8", "Type the pupil's name."),
+    ("ANA", "8", "There's already a pupil called ANA. Add an initial to tell their slips apart."),
+    (
+      "Maria de los Angeles Quispe Mamani",
+      "8",
+      "A name has to fit on a slip, so keep it to 30 letters.",
+    ),
+    ("Beto", "", bad_age),
+    ("Beto", "3", bad_age),
+    ("Beto", "2019", bad_age),
+  ] {
+    add_pupil(tab, name, age)
+    expect tab.texts(role(:alert)) == [problem]
+  }
+
+  expect tab.is_visible("1 pupil")
+}
+
+test "two tabs add to the same class" {
+  (first, second) = (open_tab("/#class"), open_tab("/#class"))
+  add_pupil(first, "Ana", "8")
+  add_pupil(second, "Beto", "9")
+  expect first.is_visible("2 pupils") and second.is_visible("2 pupils")
+}
+
+test "the page says so when it can't save, or can't read what was saved" {
+  tab = open_tab("/#class")
+  tab.store(:unsent, "school", "\{\"pupils\": 7}")
+  tab.reload()
+  expect tab.has_text(role(:alert), "can't be read")
+  tab.set_storage_full(true)
+  add_pupil(tab, "Ana", "8")
+  expect tab.has_text(role(:alert), "couldn't save")
+}
