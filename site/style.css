@@ -5,6 +5,7 @@
 :root {
   --font-heading: "Iowan Old Style", "Palatino Linotype", Palatino, Georgia, "Liberation Serif", serif;
   --desk: light-dark(#faf5ec, #191512);
+  --paper-shadow: 0 1px 2px #3a250f30, 0 6px 20px #3a250f22;
 
   /* The dyes of a woven carrying cloth. */
   --cochineal: #b3402a;
@@ -46,4 +47,10 @@ h2 { font-size: 1.25rem }
 
 @media (max-width: 60rem) {
   .with-side { grid-template-columns: minmax(0, 1fr) }
+}
+
+.code-field { font: bold 1.5rem Consolas, Menlo, "Liberation Mono", monospace; text-transform: uppercase }
+
+@media print {
+  .screen-only, .shell > header, main > .alert { display: none }
 }

@@ -1,7 +1,10 @@
 // Tomorrow's Paper Drills: the frame of the page, and which screen is in it.
 import icons { Icon }
 import messages
+import router
 import site
+import ./address { screen_at }
+import ./screens/lookup { Lookup }
 import ./screens/roster { Roster }
 import ./store
 
@@ -10,23 +13,42 @@ const config = site.Config { base: "./", offline: site.Offline {} }
 
 table Say    | text: Literal? {
   brand      | `Tomorrow's Paper Drills`
+  roster     | `Class`
+  lookup     | `Find a slip`
   not_saved  | `This browser couldn't save your last change. Download a backup from the Class screen before you close the page.`
   unreadable | `The class that's saved in this browser can't be read. Restore a backup from the Class screen, or start again.`
 }
 
 Say is translated
 
+live screen = screen_at(router.fragment())
+
 view Page() {
   <div class="shell">
     <header>
       <a class="brand" href="#print"><Icon name={icons.mountain_snow}/>{say(:brand)}</a>
+      <Navigation/>
     </header>
     <main class="flow">
       if store.has_save_failed { <p class="alert danger" role="alert">{say(:not_saved)}</p> }
       if store.is_unreadable {
         <p class="alert danger" role="alert">{say(:unreadable)}</p>
       }
-      <Roster/>
+      match @screen {
+        :roster => <Roster/>
+        :lookup(code) => <Lookup key={code} start={code}/>
+      }
     </main>
   </div>
+}
+
+view Navigation() {
+  <nav>
+    <a href="#class" aria-current={if @screen is :roster { "page" }}>
+      <Icon name={icons.users}/>{say(:roster)}
+    </a>
+    <a href="#code" aria-current={if @screen is :lookup(_) { "page" }}>
+      <Icon name={icons.search}/>{say(:lookup)}
+    </a>
+  </nav>
 }

@@ -2,6 +2,7 @@
 import json { Json }
 import time
 import unicode
+import ./codes { Code }
 import ./pupils { Name, Pupil, Year }
 import ./skills { Skill }
 import ./slips { Slip }
@@ -58,6 +59,10 @@ pub data Handout { pupil_id: Int, name: Text, slip: Slip }
 pub fn School.handouts(self) -> List<Handout> {
   @by_age().flat_map(pupil => pupil.slips()
     .map(slip => Handout { pupil_id: pupil.id, name: pupil.name, slip }))
+}
+
+pub fn School.handout_with(self, code: Code) -> Handout? {
+  @handouts().filter(handout => handout.slip.code == code).max_by(handout => handout.slip.day)
 }
 
 // A day that has slips, and how many of them are still to be marked.

@@ -1,0 +1,86 @@
+/* Slips are black on white in dark mode too, and have no fills, which would cost ink. */
+.slip, .key {
+  box-sizing: border-box;
+  width: calc(95 * var(--mm));
+  height: calc(var(--height) * var(--mm));
+  margin: 0;
+  color: #111;
+  background: #fff;
+  font-family: Arial, "Liberation Sans", Helvetica, sans-serif;
+  line-height: 1.15;
+}
+
+.slip { padding: calc(3 * var(--mm)) calc(3 * var(--mm)) 0 }
+
+.slip header {
+  display: grid;
+  grid-template-columns: minmax(0, 1fr) auto;
+  align-content: start;
+  align-items: baseline;
+  gap: 0 calc(2 * var(--mm));
+  height: calc(12 * var(--mm));
+  font-size: calc(3 * var(--mm));
+}
+
+.slip strong { font-size: calc(4.6 * var(--mm)) }
+.slip time { text-align: end }
+
+strong, header > span, .note span { overflow: hidden; text-overflow: ellipsis; white-space: nowrap }
+
+code {
+  padding: 0;
+  border: 0;
+  color: inherit;
+  background: none;
+  font: bold 1.1em Consolas, Menlo, "Liberation Mono", monospace;
+  white-space: nowrap;
+}
+
+ol {
+  display: grid;
+  grid-template-columns: repeat(var(--across), minmax(0, 1fr));
+  margin: 0;
+  padding: 0;
+  list-style: none;
+}
+
+li { display: flex; margin: 0; white-space: nowrap }
+
+.questions { grid-auto-rows: calc(var(--row) * var(--mm)); font-size: calc(3.9 * var(--mm)) }
+.questions li { gap: calc(1 * var(--mm)); align-items: start; padding-inline-end: calc(1.2 * var(--mm)) }
+
+/* The ring keeps a question's number from being read as part of its sum. */
+.ordinal {
+  display: grid;
+  flex: none;
+  place-content: center;
+  box-sizing: border-box;
+  width: 1.6em;
+  height: 1.6em;
+  border: thin solid #777;
+  border-radius: 50%;
+  color: #444;
+  font-size: calc(2.2 * var(--mm));
+}
+
+.questions .ordinal { margin-top: calc(2.2 * var(--mm)) }
+
+.note {
+  display: flex;
+  align-items: center;
+  gap: 0.4em;
+  height: calc(5 * var(--mm));
+  margin: 0;
+  font-size: calc(3.2 * var(--mm));
+}
+
+:is(.note, .key) :global(svg) { flex: none; width: 1em; height: 1em }
+
+.key { padding: calc(1.4 * var(--mm)) calc(3 * var(--mm)) 0; font-size: calc(2.8 * var(--mm)) }
+.key header { display: flex; align-items: center; gap: 0.4em; height: calc(4 * var(--mm)) }
+.key header > span { display: flex; flex: none }
+.key code { margin-inline-start: auto }
+.key ol { grid-auto-rows: calc(4 * var(--mm)) }
+.key li { align-items: center; gap: 0.3em }
+.key b { font-weight: normal }
+.key .ordinal { font-size: calc(1.9 * var(--mm)) }
