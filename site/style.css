@@ -51,6 +51,28 @@ h2 { font-size: 1.25rem }
 
 .code-field { font: bold 1.5rem Consolas, Menlo, "Liberation Mono", monospace; text-transform: uppercase }
 
+.hint { margin: 0; font-size: 0.875rem }
+
+/* A sentence with an icon before it, and perhaps a button after it. */
+.notice {
+  display: flex;
+  align-items: center;
+  gap: 0.75rem;
+  padding: 0.6rem 0.9rem;
+  border: 1px solid color-mix(in srgb, var(--marigold) 45%, transparent);
+  border-radius: var(--radius);
+  background: color-mix(in srgb, var(--marigold) 14%, var(--card));
+}
+
+.notice p { flex: 1; margin: 0 }
+.notice > :is(svg, button, a) { flex: none }
+
+/* A sheet has its margins built in. With none of its own, the browser adds no date or address. */
+@page a4 { size: A4; margin: 0 }
+@page letter { size: letter; margin: 0 }
+
 @media print {
   .screen-only, .shell > header, main > .alert { display: none }
+  .shell, main.flow { display: block; max-width: none; min-height: 0; margin: 0; padding: 0 }
+  main.flow > * { margin: 0 }
 }

@@ -3,8 +3,10 @@ import icons { Icon }
 import messages
 import router
 import site
+import widgets/dialog
 import ./address { screen_at }
 import ./screens/lookup { Lookup }
+import ./screens/printing { Printing }
 import ./screens/roster { Roster }
 import ./store
 
@@ -13,6 +15,7 @@ const config = site.Config { base: "./", offline: site.Offline {} }
 
 table Say    | text: Literal? {
   brand      | `Tomorrow's Paper Drills`
+  printing   | `Print`
   roster     | `Class`
   lookup     | `Find a slip`
   not_saved  | `This browser couldn't save your last change. Download a backup from the Class screen before you close the page.`
@@ -35,15 +38,20 @@ view Page() {
         <p class="alert danger" role="alert">{say(:unreadable)}</p>
       }
       match @screen {
+        :printing => <Printing/>
         :roster => <Roster/>
         :lookup(code) => <Lookup key={code} start={code}/>
       }
     </main>
+    <dialog.ConfirmDialog/>
   </div>
 }
 
 view Navigation() {
   <nav>
+    <a href="#print" aria-current={if @screen is :printing { "page" }}>
+      <Icon name={icons.printer}/>{say(:printing)}
+    </a>
     <a href="#class" aria-current={if @screen is :roster { "page" }}>
       <Icon name={icons.users}/>{say(:roster)}
     </a>

@@ -1,5 +1,5 @@
 // Steps that the page tests share. A test's clock starts on Monday, 1 March 2027.
-import test_tabs { BrowserTab, role }
+import test_tabs { BrowserTab, css, open_tab, role }
 
 pub fn add_pupil(tab: BrowserTab, name: Str, age: Str, skill: Str? = none) {
   tab.type(role(:field, "Name"), name)
@@ -7,3 +7,17 @@ pub fn add_pupil(tab: BrowserTab, name: Str, age: Str, skill: Str? = none) {
   if skill is some(title) { tab.type(role(:field, "Working on"), title) }
   tab.click("Add pupil")
 }
+
+// Opens a class of three: Inti, 6, at counting; Ana, 8, at carrying; and Rosa, 11, at remainders.
+pub fn open_class() -> BrowserTab {
+  tab = open_tab("/#class")
+  add_pupil(tab, "Rosa", "11", "Remainders")
+  add_pupil(tab, "Ana", "8", "Carrying")
+  add_pupil(tab, "Inti", "6")
+  go_to(tab, "Print")
+  tab
+}
+
+pub fn go_to(tab: BrowserTab, screen: Str) { tab.click(css("nav a", text: screen)) }
+
+pub fn print(tab: BrowserTab) { tab.click(css("main > header button")) }

@@ -1,16 +1,20 @@
 // The class and the teacher's settings, which are saved in the browser. Other files can read them,
 // and can change them only by calling the functions here.
+import json { Json }
 import locale
 import storage
 import time
+import ./rules/plan { Assignment }
 import ./rules/pupils { Name, Year }
 import ./rules/school { School }
+import ./rules/sheets { Paper }
 import ./rules/skills { Skill }
 
 // `:unsent` keeps the latest change even if the laptop's battery dies just after it.
 live saved = storage.slot("school", School(), area: :unsent, shows_notice: false)
 
 pub live school = @saved.value
+pub live piles = @school.piles()
 pub live has_save_failed = @saved.has_failed
 pub live is_unreadable = @saved.is_unreadable
 
@@ -29,3 +33,18 @@ task follow_the_date {
 pub fn enroll(name: Name, born: Year, start: Skill) {
   _ = @saved.change(school => school.enroll(name, born, start))
 }
+
+// Records the slips that are about to be printed.
+pub fn hand_out(plan: [Assignment]) { @saved.change(school => school.hand_out(plan)) }
+
+pub fn take_back(day: time.Date) { @saved.change(school => school.take_back(day)) }
+
+pub data Settings { paper: Paper = :a4, has_keys: Bool = true, has_checks: Bool = true }
+Settings is Json
+
+live saved_settings = storage.slot("settings", Settings {})
+pub live settings = @saved_settings.value
+
+pub fn choose_paper(paper: Paper) { @saved_settings.change(it => it.paper = paper) }
+pub fn print_keys(is_on: Bool) { @saved_settings.change(it => it.has_keys = is_on) }
+pub fn offer_checks(is_on: Bool) { @saved_settings.change(it => it.has_checks = is_on) }

@@ -3,6 +3,7 @@ import json { Json }
 import time
 import unicode
 import ./codes { Code }
+import ./plan { Assignment }
 import ./pupils { Name, Pupil, Year }
 import ./skills { Skill }
 import ./slips { Slip }
@@ -48,6 +49,18 @@ pub fn School.change(edit self, id: Int, make_change: fn(edit Pupil)) {
   var pupil = copy @pupils[at]
   make_change(edit pupil)
   @pupils[at] = Pupil { ..pupil, id }
+}
+
+pub fn School.hand_out(edit self, plan: [Assignment]) {
+  for assignment in plan {
+    for slip in assignment.slips_to_print() {
+      @change(assignment.pupil_id, pupil => pupil.hand_out(slip))
+    }
+  }
+}
+
+pub fn School.take_back(edit self, day: time.Date) {
+  for id in @pupils.map(pupil => pupil.id) { @change(id, pupil => pupil.take_back(day)) }
 }
 
 // The youngest come first, as they do on the map.

@@ -1,0 +1,154 @@
+// The next day's slips: who gets what, and the sheets to print.
+import icons { Icon }
+import locale
+import messages
+import time
+import widgets/dialog
+import ../parts/plan_table { PlanTable }
+import ../parts/sheet { PaperSheet }
+import ../rules/cards { cards_for }
+import ../rules/plan { Choices, plan_day }
+import ../rules/school { next_school_day }
+import ../rules/sheets { Paper, lay_out }
+import ../store
+
+table Say                          | text: Literal? {
+  heading(day: Text)               | `Slips for {day}`
+  summary(slips: Int, sheets: Int) | `{slips, plural, one {# slip} other {# slips}} on {sheets, plural, one {# sheet} other {# sheets}} of paper`
+  nobody                           | `Tick the pupils to print slips for.`
+  day                              | `Day`
+  print(sheets: Int)               | `{sheets, plural, =0 {Print} one {Print # sheet} other {Print # sheets}}`
+  printed(slips: Int)              | `{slips, plural, one {# slip has} other {# slips have}} been printed for this day. Printing again gives the same questions.`
+  take_back                        | `Plan this day again`
+  take_back_question               | `Forget this day's unmarked slips?`
+  take_back_detail                 | `Each pupil gets a slip for where they stand now. Marks that you've entered are kept.`
+  take_back_yes                    | `Forget them`
+  paper                            | `Paper`
+  letter                           | `Letter`
+  keys                             | `Answer keys`
+  checks                           | `Helper checks`
+  checks_hint                      | `When a child is in difficulty and nobody older has mastered their skill, a helper check gives one older pupil a second slip on it. If that goes well, they can help next time.`
+  sheets                           | `Sheets`
+  scale                            | `Print at 100% scale. Cut along the dashes, and keep the keys, which have a solid edge.`
+}
+
+Say is translated
+
+pub view Printing() {
+  var chosen_day: time.Date? = none
+  live day = @chosen_day else next_school_day(store.today)
+
+  var ticks = Map<Int, Bool>()
+  live choices = Choices { day: @day, ticks: @ticks, has_checks: store.settings.has_checks }
+  live plan = plan_day(store.school.by_age(), @choices)
+  live cards = cards_for(@plan)
+  live sheets = lay_out(@cards, store.settings.paper, store.settings.has_keys)
+
+  action print() {
+    skip if running
+
+    store.hand_out(@plan)
+    await next_draw()
+    Window.print()
+  }
+
+  // Slips that are printed from the browser's own menu have to be recorded too.
+  task notice_printing {
+    loop {
+      await Window.wait_for(["beforeprint"])
+      store.hand_out(@plan)
+    }
+  }
+
+  task start_each_day_afresh {
+    restart on @day
+
+    @ticks = Map()
+  }
+
+  <header class="screen-only">
+    <hgroup>
+      <h1>{say(:heading(locale.date(@day, :full)))}</h1>
+      <p>
+        if @cards.is_empty() { {say(:nobody)} } else { {say(:summary(@cards.size, @sheets.size))} }
+      </p>
+    </hgroup>
+    <div class="row">
+      <input type="date" aria-label={say(:day)} value={@day} on.change={@chosen_day = value}/>
+      <button class="primary" disabled={@cards.is_empty()} on.click={print()}>
+        <Icon name={icons.printer}/>
+        {say(:print(@sheets.size))}
+      </button>
+    </div>
+  </header>
+  <div class="desk">
+    <div class="stack screen-only">
+      <PrintedNotice day={@day}/>
+      <PlanTable plan={@plan} ticks={edit @ticks}/>
+      <p class="muted hint">{say(:checks_hint)}</p>
+    </div>
+    <section class="stack" aria-label={say(:sheets)}>
+      <Settings/>
+      <div class="sheets">
+        for i, sheet in @sheets key i { <PaperSheet sheet={sheet} paper={store.settings.paper}/> }
+      </div>
+      <p class="muted hint screen-only">{say(:scale)}</p>
+    </section>
+  </div>
+}
+
+view PrintedNotice(day: time.Date) {
+  action take_back() {
+    skip if running
+
+    asked_about = day
+    if await dialog.confirm(
+      say(:take_back_question),
+      detail: say(:take_back_detail),
+      accept: say(:take_back_yes),
+    ) {
+      store.take_back(asked_about)
+    }
+  }
+
+  pile = store.piles.first_where(pile => pile.day == day) else return
+
+  <div class="notice" role="status">
+    <Icon name={icons.printer_check}/>
+    <p>{say(:printed(pile.slips))}</p>
+    if pile.unmarked > 0 {
+      <button class="small" on.click={take_back()}>{say(:take_back)}</button>
+    }
+  </div>
+}
+
+view Settings() {
+  <div class="row settings screen-only">
+    <select
+      aria-label={say(:paper)}
+      value={store.settings.paper}
+      on.change={store.choose_paper(value)}
+    >
+      <option value={Paper.a4.name}>"A4"</option>
+      <option value={Paper.letter.name}>{say(:letter)}</option>
+    </select>
+    <label>
+      <input
+        type="checkbox"
+        role="switch"
+        checked={store.settings.has_keys}
+        on.change={store.print_keys(checked)}
+      />
+      {say(:keys)}
+    </label>
+    <label>
+      <input
+        type="checkbox"
+        role="switch"
+        checked={store.settings.has_checks}
+        on.change={store.offer_checks(checked)}
+      />
+      {say(:checks)}
+    </label>
+  </div>
+}

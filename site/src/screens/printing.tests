@@ -1,0 +1,93 @@
+import test_tabs { css, role, wait }
+import ../steps { go_to, open_class, print }
+
+with test_tabs
+
+const printed_three =
+  "3 slips have been printed for this day. Printing again gives the same questions."
+
+test "tomorrow's sheet has a slip and a key for each pupil" {
+  tab = open_class()
+  expect tab.texts(css("hgroup > *"))
+    == ["Slips for Tuesday, March 2, 2027", "3 slips on 1 sheet of paper"]
+  expect tab.texts(css("tbody tr"))
+    == ["Inti Counting to 10 New skill", "Ana Carrying New skill", "Rosa Remainders New skill"]
+  expect tab.texts(css(".slip strong")) == ["Inti", "Ana", "Rosa"]
+  expect tab.texts(css(".key strong")) == ["Inti", "Ana", "Rosa"]
+  expect tab.texts(css(".key code")) == tab.texts(css(".slip code"))
+
+  tab.click("Answer keys")
+  expect tab.count(css(".key")) == 0
+}
+
+test "printing keeps the slips that were previewed, however often it's done" {
+  tab = open_class()
+  preview = tab.texts(css(".sheet"))
+  print(tab)
+  print(tab)
+  tab.reload()
+  expect tab.is_visible(printed_three) and tab.texts(css(".sheet")) == preview
+}
+
+test "a printed slip is found again by its code" {
+  tab = open_class()
+  print(tab)
+  (code, slip, key) =
+    (tab.texts(css(".slip code"))[1], tab.texts(css(".slip"))[1], tab.texts(css(".key"))[1])
+  go_to(tab, "Find a slip")
+  tab.type("Code", code)
+  expect tab.is_visible("This was printed for Ana, for March 2, 2027.")
+  expect tab.texts(css(".slip")) == [slip] and tab.texts(css(".key")) == [key]
+}
+
+test "the browser's own Print records the slips too, and prints nothing but the sheets" {
+  tab = open_class()
+  tab.set_printing(true)
+  expect tab.texts(css("main")) == tab.texts(css(".sheet"))
+  tab.set_printing(false)
+  expect tab.is_visible(printed_three)
+}
+
+test "a pupil who was left out can be given a slip later, by itself" {
+  tab = open_class()
+  tab.click("Print a slip for Ana")
+  expect tab.texts(css(".slip strong")) == ["Inti", "Rosa"]
+  print(tab)
+  tab.reload()
+  expect tab.texts(css("tbody tr"))[1] == "Ana No slip"
+
+  tab.click("Tick all")
+  tab.click("Untick all")
+  expect tab.is_disabled(css("main > header button"))
+  tab.click("Print a slip for Ana")
+  expect tab.is_visible("1 slip on 1 sheet of paper")
+  print(tab)
+  expect tab.is_visible(printed_three)
+}
+
+test "another day has other slips, and starts with everyone ticked" {
+  tab = open_class()
+  tuesday = tab.texts(css(".slip code"))
+  tab.click("Print a slip for Ana")
+  tab.type("Day", "2027-03-03")
+  tab.press("tab")
+  wednesday = tab.texts(css(".slip code"))
+  expect wednesday.size == 3 and not wednesday.any(code => tuesday.has(code))
+}
+
+test "a day is planned again only after a yes" {
+  tab = open_class()
+  print(tab)
+  tab.click("Plan this day again")
+  tab.click("Cancel")
+  expect tab.is_visible(printed_three)
+  tab.click("Plan this day again")
+  tab.click("Forget them")
+  expect not tab.is_visible(printed_three)
+}
+
+test "a page that's left open overnight moves on to the next day" {
+  tab = open_class()
+  wait(16h)
+  expect tab.texts(role(:heading)) == ["Slips for Wednesday, March 3, 2027"]
+}
