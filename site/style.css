@@ -31,11 +31,14 @@
 }
 
 .brand { font-family: var(--font-heading); font-size: 1.15rem }
-.brand svg { color: var(--primary-text) }
 
-main.flow { max-width: 84rem }
+main.flow { max-width: 80rem }
 h1 { font-size: 2rem }
-h2 { font-size: 1.25rem }
+h2 { margin: 0; font-family: var(--font-heading); font-size: 1.3rem }
+.status { white-space: normal }
+
+/* A card that holds nothing but a table. */
+.table-card { padding: 0.25rem 1.25rem; --background: var(--card) }
 
 /* A narrow card beside the main part of a screen. */
 .with-side {
@@ -52,6 +55,8 @@ h2 { font-size: 1.25rem }
 .code-field { font: bold 1.5rem Consolas, Menlo, "Liberation Mono", monospace; text-transform: uppercase }
 
 .hint { margin: 0; font-size: 0.875rem }
+
+.example-notice { margin-block: -0.75rem 0.75rem; color: var(--muted-foreground); font-size: 0.875rem }
 
 /* A sentence with an icon before it, and perhaps a button after it. */
 .notice {

@@ -5,9 +5,11 @@ import router
 import site
 import widgets/dialog
 import ./address { screen_at }
+import ./parts/example_notice { ExampleNotice }
 import ./screens/lookup { Lookup }
 import ./screens/printing { Printing }
 import ./screens/roster { Roster }
+import ./screens/welcome { Welcome }
 import ./store
 
 // The page works from any folder, and opens without a network once it has been visited.
@@ -33,11 +35,13 @@ view Page() {
       <Navigation/>
     </header>
     <main class="flow">
+      if store.school.is_example { <ExampleNotice/> }
       if store.has_save_failed { <p class="alert danger" role="alert">{say(:not_saved)}</p> }
       if store.is_unreadable {
         <p class="alert danger" role="alert">{say(:unreadable)}</p>
       }
       match @screen {
+        :printing if store.school.pupils.is_empty() => <Welcome/>
         :printing => <Printing/>
         :roster => <Roster/>
         :lookup(code) => <Lookup key={code} start={code}/>

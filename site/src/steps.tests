@@ -1,5 +1,7 @@
 // Steps that the page tests share. A test's clock starts on Monday, 1 March 2027.
+import json
 import test_tabs { BrowserTab, css, open_tab, role }
+import ./rules/school { School }
 
 pub fn add_pupil(tab: BrowserTab, name: Str, age: Str, skill: Str? = none) {
   tab.type(role(:field, "Name"), name)
@@ -21,3 +23,8 @@ pub fn open_class() -> BrowserTab {
 pub fn go_to(tab: BrowserTab, screen: Str) { tab.click(css("nav a", text: screen)) }
 
 pub fn print(tab: BrowserTab) { tab.click(css("main > header button")) }
+
+pub fn load(tab: BrowserTab, school: School) {
+  tab.store(:unsent, "school", json.encode(school))
+  tab.reload()
+}

@@ -4,6 +4,7 @@ import json { Json }
 import locale
 import storage
 import time
+import ./rules/example { example_school }
 import ./rules/plan { Assignment }
 import ./rules/pupils { Name, Year }
 import ./rules/school { School }
@@ -38,6 +39,16 @@ pub fn enroll(name: Name, born: Year, start: Skill) {
 pub fn hand_out(plan: [Assignment]) { @saved.change(school => school.hand_out(plan)) }
 
 pub fn take_back(day: time.Date) { @saved.change(school => school.take_back(day)) }
+
+// These two look at the latest class, in case another tab has started a real one meanwhile.
+pub fn start_example() {
+  example = example_school(@today)
+  @saved.change(school => if school.pupils.is_empty() { school = copy example })
+}
+
+pub fn clear_example() {
+  @saved.change(school => if school.is_example { school = School() })
+}
 
 pub data Settings { paper: Paper = :a4, has_keys: Bool = true, has_checks: Bool = true }
 Settings is Json

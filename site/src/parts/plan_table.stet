@@ -33,7 +33,7 @@ pub view PlanTable(plan: List<Assignment>, edit ticks: Map<Int, Bool>) {
     List.filled_by(plan.size, i => Row { id: plan[i].pupil_id, name: plan[i].name, position: i })
   live columns = [
     data_table.column("name", say(:pupil), sortable: false, cell_class: "wrap"),
-    data_table.column("slip", say(:slip), cell_class: "wrap", has_data: false),
+    data_table.column("slip", say(:slip), width: 280, cell_class: "wrap", has_data: false),
     data_table.column("helper", say(:helper), cell_class: "wrap", has_data: false),
   ]
   live table = data_table.table(@rows, row => "{row.id}", @columns, is_paged: false)
@@ -47,26 +47,28 @@ pub view PlanTable(plan: List<Assignment>, edit ticks: Map<Int, Bool>) {
       {say(if @is_everyone { :nobody } else { :all })}
     </button>
   </div>
-  <data_table.Table table={@table} label={say(:label)} cards={false}>
-    view cell(row, field) {
-      assignment = plan.get(row.position) else return
-      match field {
-        "name" => <label class="pupil">
-          <input
-            type="checkbox"
-            aria-label={say(:choose(row.name))}
-            checked={assignment.is_chosen}
-            on.change={@ticks[row.id] = checked}
-          />
-          {row.name}
-        </label>
-        "slip" => <SlipCell assignment={assignment}/>
-        else => if assignment.helper is some(helper) {
-          <span class="helper"><Icon name={icons.star}/>{helper.name}</span>
+  <div class="card table-card">
+    <data_table.Table table={@table} label={say(:label)} cards={false}>
+      view cell(row, field) {
+        assignment = plan.get(row.position) else return
+        match field {
+          "name" => <label class="pupil">
+            <input
+              type="checkbox"
+              aria-label={say(:choose(row.name))}
+              checked={assignment.is_chosen}
+              on.change={@ticks[row.id] = checked}
+            />
+            {row.name}
+          </label>
+          "slip" => <SlipCell assignment={assignment}/>
+          else => if assignment.helper is some(helper) {
+            <span class="helper"><Icon name={icons.star}/>{helper.name}</span>
+          }
         }
       }
-    }
-  </data_table.Table>
+    </data_table.Table>
+  </div>
 }
 
 view SlipCell(assignment: Assignment) {

@@ -7,7 +7,7 @@
 }
 
 .blank {
-  flex: 1 0 calc(6 * var(--mm));
+  flex: 1 0 calc(5.5 * var(--mm));
   box-sizing: border-box;
   max-width: calc(10 * var(--mm));
   height: 100%;
@@ -15,7 +15,7 @@
   border-radius: calc(1.2 * var(--mm));
 }
 
-.in-line:has(.fraction) .blank { height: calc(11 * var(--mm)) }
+.in-line:has(.fraction, .ten-frame) { height: calc(11 * var(--mm)) }
 
 .fraction { display: grid; text-align: center; line-height: 1.1 }
 .fraction > :last-child { padding-inline: 0.15em; border-top: thin solid }
@@ -24,10 +24,12 @@
 .stacked {
   display: grid;
   grid-template-columns: auto 1fr;
-  min-width: calc(13 * var(--mm));
+  min-width: calc(10 * var(--mm));
+  column-gap: var(--mm);
   margin-top: calc(2.5 * var(--mm));
   border-bottom: calc(0.35 * var(--mm)) solid;
-  font-size: 1.1em;
+  font-size: 1.15em;
+  font-kerning: none;
   font-variant-numeric: tabular-nums;
   text-align: end;
 }

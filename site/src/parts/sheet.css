@@ -20,6 +20,7 @@
 .cutout::after, .keys::after {
   content: "";
   position: absolute;
+  z-index: 1;
   inset: 0 -1px -1px 0;
   border: 1px solid #999;
 }

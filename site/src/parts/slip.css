@@ -12,6 +12,8 @@
 
 .slip { padding: calc(3 * var(--mm)) calc(3 * var(--mm)) 0 }
 
+header { margin: 0 }
+
 .slip header {
   display: grid;
   grid-template-columns: minmax(0, 1fr) auto;
@@ -46,8 +48,13 @@ ol {
 
 li { display: flex; margin: 0; white-space: nowrap }
 
-.questions { grid-auto-rows: calc(var(--row) * var(--mm)); font-size: calc(3.9 * var(--mm)) }
-.questions li { gap: calc(1 * var(--mm)); align-items: start; padding-inline-end: calc(1.2 * var(--mm)) }
+.questions {
+  grid-auto-rows: calc(var(--row) * var(--mm));
+  margin-inline-end: calc(-2.2 * var(--mm));
+  font-size: calc(3.7 * var(--mm));
+}
+
+.questions li { gap: var(--mm); align-items: start; padding-inline-end: calc(2.2 * var(--mm)) }
 
 /* The ring keeps a question's number from being read as part of its sum. */
 .ordinal {
@@ -64,6 +71,7 @@ li { display: flex; margin: 0; white-space: nowrap }
 }
 
 .questions .ordinal { margin-top: calc(2.2 * var(--mm)) }
+.questions li:has(:global(.fraction), :global(.ten-frame)) .ordinal { margin-top: calc(3.7 * var(--mm)) }
 
 .note {
   display: flex;

@@ -74,6 +74,10 @@ pub fn School.handouts(self) -> List<Handout> {
     .map(slip => Handout { pupil_id: pupil.id, name: pupil.name, slip }))
 }
 
+pub fn School.handouts_on(self, day: time.Date) -> List<Handout> {
+  @handouts().filter(handout => handout.slip.day == day)
+}
+
 pub fn School.handout_with(self, code: Code) -> Handout? {
   @handouts().filter(handout => handout.slip.code == code).max_by(handout => handout.slip.day)
 }

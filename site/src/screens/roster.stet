@@ -25,8 +25,7 @@ table Say            | text: Literal? {
 
 Say is translated
 
-// `step` is the skill's place on the map, which its column sorts by.
-data Row { id: Int, name: Text, age: Int, skill: Skill, step: Int, reason: Reason, mastered: Int }
+data Row { id: Int, name: Text, age: Int, skill: Skill, reason: Reason, mastered: Int }
 Row is fields.Fields
 
 fn row_for(pupil: Pupil, year: Int) -> Row {
@@ -36,7 +35,6 @@ fn row_for(pupil: Pupil, year: Int) -> Row {
     name: pupil.name,
     age: year - pupil.born,
     skill: standing.next_skill(),
-    step: Int(standing.next_skill()),
     reason: standing.reason(),
     mastered: Skill.all.count(skill => standing.has_mastered(skill)),
   }
@@ -48,7 +46,7 @@ pub view Roster() {
   </header>
   <div class="with-side">
     <NewPupil/>
-    if not store.school.pupils.is_empty() { <PupilTable/> }
+    if not store.school.pupils.is_empty() { <div class="card table-card"><PupilTable/></div> }
   </div>
 }
 
@@ -57,8 +55,8 @@ view PupilTable() {
   live columns = [
     data_table.column("name", say(:name)),
     data_table.column("age", say(:age)),
-    data_table.column("step", say(:skill)),
-    data_table.column("progress", say(:progress), cell_class: "wrap", has_data: false),
+    data_table.column("skill", say(:skill)),
+    data_table.column("progress", say(:progress), width: 260, cell_class: "wrap", has_data: false),
     data_table.column("mastered", say(:mastered)),
   ]
   live table = data_table.table(@rows, row => "{row.id}", @columns, is_paged: false)
@@ -66,7 +64,7 @@ view PupilTable() {
   <data_table.Table table={@table} label={say(:heading)}>
     view cell(row, field) {
       match field {
-        "step" => "{title(row.skill)}"
+        "skill" => "{title(row.skill)}"
         "progress" => <ReasonLabel reason={row.reason}/>
         else => "{@table.cell_text(row, field)}"
       }
