@@ -54,6 +54,8 @@ h2 { margin: 0; font-family: var(--font-heading); font-size: 1.3rem }
 
 .code-field { font: bold 1.5rem Consolas, Menlo, "Liberation Mono", monospace; text-transform: uppercase }
 
+.code { color: var(--muted-foreground); font: 0.875rem Consolas, Menlo, "Liberation Mono", monospace }
+.snug { width: auto; max-width: 100% }
 .hint { margin: 0; font-size: 0.875rem }
 
 .example-notice { margin-block: -0.75rem 0.75rem; color: var(--muted-foreground); font-size: 0.875rem }

@@ -7,6 +7,7 @@ import widgets/dialog
 import ./address { screen_at }
 import ./parts/example_notice { ExampleNotice }
 import ./screens/lookup { Lookup }
+import ./screens/marking { Marking }
 import ./screens/printing { Printing }
 import ./screens/roster { Roster }
 import ./screens/welcome { Welcome }
@@ -18,6 +19,7 @@ const config = site.Config { base: "./", offline: site.Offline {} }
 table Say    | text: Literal? {
   brand      | `Tomorrow's Paper Drills`
   printing   | `Print`
+  marking    | `Mark`
   roster     | `Class`
   lookup     | `Find a slip`
   not_saved  | `This browser couldn't save your last change. Download a backup from the Class screen before you close the page.`
@@ -43,6 +45,7 @@ view Page() {
       match @screen {
         :printing if store.school.pupils.is_empty() => <Welcome/>
         :printing => <Printing/>
+        :marking => <Marking/>
         :roster => <Roster/>
         :lookup(code) => <Lookup key={code} start={code}/>
       }
@@ -55,6 +58,9 @@ view Navigation() {
   <nav>
     <a href="#print" aria-current={if @screen is :printing { "page" }}>
       <Icon name={icons.printer}/>{say(:printing)}
+    </a>
+    <a href="#mark" aria-current={if @screen is :marking { "page" }}>
+      <Icon name={icons.list_checks}/>{say(:marking)}
     </a>
     <a href="#class" aria-current={if @screen is :roster { "page" }}>
       <Icon name={icons.users}/>{say(:roster)}

@@ -1,6 +1,6 @@
 // Steps that the page tests share. A test's clock starts on Monday, 1 March 2027.
 import json
-import test_tabs { BrowserTab, css, open_tab, role }
+import test_tabs { BrowserTab, css, in_row, open_tab, role }
 import ./rules/school { School }
 
 pub fn add_pupil(tab: BrowserTab, name: Str, age: Str, skill: Str? = none) {
@@ -27,4 +27,26 @@ pub fn print(tab: BrowserTab) { tab.click(css("main > header button")) }
 pub fn load(tab: BrowserTab, school: School) {
   tab.store(:unsent, "school", json.encode(school))
   tab.reload()
+}
+
+pub fn enter(tab: BrowserTab, name: Str, missed: Str) {
+  tab.type(in_row(name, "Missed"), missed)
+  tab.press("enter")
+}
+
+// Prints a day of March, enters what each of these pupils missed, and returns to the Print screen.
+pub fn run_day(tab: BrowserTab, day: Int, marks: [(Str, Str)]) {
+  choose_day(tab, day)
+  print(tab)
+  go_to(tab, "Mark")
+  tab.type("Day", "2027-03-{day.zero_pad(2)}")
+  for (name, missed) in marks { enter(tab, name, missed) }
+
+  go_to(tab, "Print")
+  choose_day(tab, day + 1)
+}
+
+pub fn choose_day(tab: BrowserTab, day: Int) {
+  tab.type("Day", "2027-03-{day.zero_pad(2)}")
+  tab.press("tab")
 }

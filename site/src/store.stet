@@ -7,9 +7,10 @@ import time
 import ./rules/example { example_school }
 import ./rules/plan { Assignment }
 import ./rules/pupils { Name, Year }
-import ./rules/school { School }
+import ./rules/school { Handout, School }
 import ./rules/sheets { Paper }
 import ./rules/skills { Skill }
+import ./rules/slips { Outcome }
 
 // `:unsent` keeps the latest change even if the laptop's battery dies just after it.
 live saved = storage.slot("school", School(), area: :unsent, shows_notice: false)
@@ -39,6 +40,18 @@ pub fn enroll(name: Name, born: Year, start: Skill) {
 pub fn hand_out(plan: [Assignment]) { @saved.change(school => school.hand_out(plan)) }
 
 pub fn take_back(day: time.Date) { @saved.change(school => school.take_back(day)) }
+
+pub fn mark(handout: Handout, outcome: Outcome) {
+  @saved.change(
+    school => school.change(handout.pupil_id, pupil => pupil.mark(handout.slip, outcome))
+  )
+}
+
+pub fn toggle_miss(handout: Handout, number: Int) {
+  @saved.change(
+    school => school.change(handout.pupil_id, pupil => pupil.toggle_miss(handout.slip, number))
+  )
+}
 
 // These two look at the latest class, in case another tab has started a real one meanwhile.
 pub fn start_example() {

@@ -1,7 +1,7 @@
 // A pupil, and the changes that can be made to their history.
 import time
 import ./codes { Code, seed_count }
-import ./progress { Entry, Standing, standing_of }
+import ./progress { Entry, Move, Standing, moves_of, standing_of }
 import ./skills { Skill }
 import ./slips { Outcome, Slip }
 
@@ -50,6 +50,16 @@ pub fn Pupil.mark(edit self, slip: Slip, outcome: Outcome) {
 
   at = @position_of(slip) else return
   @history[at] = :slip(Slip { ..slip, outcome })
+}
+
+pub fn Pupil.toggle_miss(edit self, slip: Slip, number: Int) {
+  at = @position_of(slip) else return
+  :slip(latest) = @history[at] else return
+  @mark(slip, latest.outcome.toggled(number, slip.code.skill.questions))
+}
+
+pub fn Pupil.move_made_by(self, slip: Slip) -> Move {
+  moves_of(@history)[@position_of(slip) else return :stayed]
 }
 
 // Forgets a day's slips that haven't been marked, so that the day can be planned afresh.

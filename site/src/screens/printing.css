@@ -18,4 +18,3 @@
 }
 
 .settings { --gap: 0.5rem 1.5rem }
-.settings select, input[type="date"] { width: auto }

@@ -19,6 +19,8 @@ table Say                          | text: Literal? {
   day                              | `Day`
   print(sheets: Int)               | `{sheets, plural, =0 {Print} one {Print # sheet} other {Print # sheets}}`
   printed(slips: Int)              | `{slips, plural, one {# slip has} other {# slips have}} been printed for this day. Printing again gives the same questions.`
+  unmarked(slips: Int, day: Text)  | `{slips, plural, one {# slip from {day} isn't} other {# slips from {day} aren't}} marked yet. That counts against nobody.`
+  mark                             | `Mark now`
   take_back                        | `Plan this day again`
   take_back_question               | `Forget this day's unmarked slips?`
   take_back_detail                 | `Each pupil gets a slip for where they stand now. Marks that you've entered are kept.`
@@ -74,7 +76,13 @@ pub view Printing() {
       </p>
     </hgroup>
     <div class="row">
-      <input type="date" aria-label={say(:day)} value={@day} on.change={@chosen_day = value}/>
+      <input
+        type="date"
+        class="snug"
+        aria-label={say(:day)}
+        value={@day}
+        on.change={@chosen_day = value}
+      />
       <button class="primary" disabled={@cards.is_empty()} on.click={print()}>
         <Icon name={icons.printer}/>
         {say(:print(@sheets.size))}
@@ -83,6 +91,7 @@ pub view Printing() {
   </header>
   <div class="desk">
     <div class="stack screen-only">
+      <UnmarkedNotice day={@day}/>
       <PrintedNotice day={@day}/>
       <PlanTable plan={@plan} ticks={edit @ticks}/>
       <p class="muted hint">{say(:checks_hint)}</p>
@@ -94,6 +103,18 @@ pub view Printing() {
       </div>
       <p class="muted hint screen-only">{say(:scale)}</p>
     </section>
+  </div>
+}
+
+// Only the last day before this one is mentioned, so that a lost slip doesn't nag for ever.
+view UnmarkedNotice(day: time.Date) {
+  pile = store.piles.first_where(pile => pile.day < day) else return
+
+  if pile.unmarked == 0 { return }
+  <div class="notice">
+    <Icon name={icons.list_checks}/>
+    <p>{say(:unmarked(pile.unmarked, locale.date(pile.day, :month_and_day)))}</p>
+    <a class="button small" href="#mark">{say(:mark)}</a>
   </div>
 }
 
@@ -125,6 +146,7 @@ view PrintedNotice(day: time.Date) {
 view Settings() {
   <div class="row settings screen-only">
     <select
+      class="snug"
       aria-label={say(:paper)}
       value={store.settings.paper}
       on.change={store.choose_paper(value)}

@@ -1,0 +1,67 @@
+// A teacher's days, from printing to marking and back.
+import test_tabs { BrowserTab, css, in_row }
+import ./steps { choose_day, enter, go_to, open_class, print, run_day }
+
+with test_tabs
+
+fn plan(tab: BrowserTab) -> List<Text> { tab.texts(css("tbody tr")) }
+
+test "good slips move a pupil on, misses step one back, and absences do nothing" {
+  set_time_limit(120s)
+  tab = open_class()
+  tab.click("Helper checks")
+  run_day(tab, 2, [("Inti", "0"), ("Ana", "1-4"), ("Rosa", "a")])
+  expect plan(tab) == [
+    "Inti Counting to 10 One good slip to go",
+    "Ana Carrying Finding it hard",
+    "Rosa Remainders New skill",
+  ]
+
+  run_day(tab, 3, [("Inti", "5"), ("Ana", "2 4 6")])
+  expect plan(tab) == [
+    "Inti Adding to 10 New skill",
+    "Ana Adding to 100 Stepped back from Carrying",
+    "Rosa Remainders New skill",
+  ]
+  expect tab.is_visible("1 slip from Mar 3 isn't marked yet. That counts against nobody.")
+
+  tab.click("Mark now")
+  expect tab.texts(css(".result"))
+    == ["5 of 6 right Mastered", "5 of 8 right Steps back to Adding to 100", "Not marked"]
+}
+
+test "correcting an old mark undoes the step back, and flags the slip that was printed since" {
+  set_time_limit(120s)
+  tab = open_class()
+  tab.click("Helper checks")
+  for day in [2, 3] { run_day(tab, day, [("Ana", "1-8")]) }
+
+  print(tab)
+  go_to(tab, "Mark")
+  tab.type("Day", "2027-03-02")
+  tab.click(in_row("Ana", "Absent"))
+  go_to(tab, "Print")
+  choose_day(tab, 4)
+  expect plan(tab)[1] == "Ana Adding to 100 Printed before their latest move"
+  tab.click("Plan this day again")
+  tab.click("Forget them")
+  expect plan(tab)[1] == "Ana Carrying Finding it hard"
+}
+
+test "an older pupil is named as a helper only after showing the skill on paper" {
+  set_time_limit(120s)
+  tab = open_class()
+  run_day(tab, 2, [("Ana", "1-4")])
+  expect plan(tab)[1..]
+    == ["Ana Carrying Finding it hard", "Rosa Remainders New skill Helper check: Carrying"]
+  expect tab.count(css(".note")) == 0 and tab.is_visible("4 slips on 1 sheet of paper")
+
+  run_day(tab, 3, [("Helper check: Carrying", "0")])
+  expect plan(tab)[1..] == ["Ana Carrying Finding it hard Rosa", "Rosa Remainders New skill"]
+  expect tab.texts(in_row("Ana", css(".note"))) == ["Stuck? Ask Rosa."]
+  expect tab.texts(in_row("Rosa", css(".note"))) == ["You can help Ana."]
+  expect tab.texts(css(".key strong")) == ["Inti", "Ana (helper: Rosa)", "Rosa"]
+
+  tab.click("Print a slip for Rosa")
+  expect tab.count(css(".note")) == 0
+}

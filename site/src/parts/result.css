@@ -1,0 +1,1 @@
+.result { display: inline-flex; flex-wrap: wrap; align-items: center; gap: 0.25rem 0.6rem }

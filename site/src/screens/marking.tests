@@ -1,0 +1,92 @@
+import test_tabs { BrowserTab, css, in_row, open_tab, role }
+import ../steps { enter, go_to, open_class, print }
+
+with test_tabs
+
+fn open_marking() -> BrowserTab {
+  tab = open_class()
+  print(tab)
+  go_to(tab, "Mark")
+  tab
+}
+
+fn results(tab: BrowserTab) -> List<Text> { tab.texts(css(".result")) }
+fn ticked(tab: BrowserTab) -> List<Text> { tab.texts(css(".tile[aria-pressed=true] .ordinal")) }
+
+test "there's nothing to mark until something is printed" {
+  tab = open_class()
+  go_to(tab, "Mark")
+  expect tab.has_text(css(".empty"), "no slips to mark")
+}
+
+test "the tiles have the same answers as the printed keys" {
+  tab = open_class()
+  printed = tab.texts(css(".key b"))
+  print(tab)
+  go_to(tab, "Mark")
+  expect printed.size == 6 + 8 + 8 and tab.texts(css(".tile b")) == printed
+}
+
+test "ticks are saved as they're made, and unticking the last leaves the slip unmarked" {
+  tab = open_marking()
+  for number in [7, 3] { tab.click(in_row("Ana", "Missed question {number}")) }
+
+  expect tab.value(in_row("Ana", "Missed")) == "3 7"
+  tab.reload()
+  expect results(tab) == ["Not marked", "6 of 8 right", "Not marked"] and ticked(tab) == ["3", "7"]
+  expect tab.is_visible("1 of 3 slips entered")
+
+  for number in [7, 3] { tab.click(in_row("Ana", "Missed question {number}")) }
+
+  expect results(tab)[1] == "Not marked"
+}
+
+test "a whole day can be entered from the keyboard" {
+  tab = open_marking()
+  enter(tab, "Inti", "0")
+  expect tab.is_focused(in_row("Ana", "Missed"))
+  tab.press("enter")
+  expect tab.is_focused(in_row("Rosa", "Missed"))
+  enter(tab, "Rosa", "1, 6-8")
+  expect tab.is_focused("Go to the next slips")
+  expect results(tab) == ["6 of 6 right", "Not marked", "4 of 8 right"]
+  expect ticked(tab) == ["1", "6", "7", "8"]
+}
+
+test "a number that isn't on the slip is refused, and the marks stay as they were" {
+  tab = open_marking()
+  enter(tab, "Inti", "2")
+  enter(tab, "Inti", "2 7")
+  expect tab.texts(role(:alert)) == ["That wasn't saved. This slip has questions 1 to 6, and no 7."]
+  expect tab.is_focused(in_row("Inti", "Missed")) and results(tab)[0] == "5 of 6 right"
+
+  tab.click(in_row("Inti", "Missed question 4"))
+  expect tab.count(role(:alert)) == 0 and tab.value(in_row("Inti", "Missed")) == "2 4"
+}
+
+test "numbers that are typed without Enter are kept, and a tick adds to them" {
+  tab = open_marking()
+  tab.type(in_row("Ana", "Missed"), "2")
+  tab.click(in_row("Ana", "Missed question 5"))
+  tab.type(in_row("Rosa", "Missed"), "a")
+  go_to(tab, "Class")
+  go_to(tab, "Mark")
+  expect ticked(tab) == ["2", "5"] and results(tab)[2] == "Absent"
+}
+
+test "the buttons mean the same when pressed twice, and the marks can be cleared" {
+  tab = open_marking()
+  tab.double_click(in_row("Inti", "None missed"))
+  tab.double_click(in_row("Ana", role(:button, "Absent")))
+  expect results(tab) == ["6 of 6 right", "Absent", "Not marked"]
+  tab.click(in_row("Inti", "Clear the marks"))
+  expect results(tab)[0] == "Not marked"
+}
+
+test "two tabs can mark the same slip" {
+  first = open_marking()
+  second = open_tab("/#mark")
+  first.click(in_row("Ana", "Missed question 1"))
+  second.click(in_row("Ana", "Missed question 2"))
+  expect ticked(first) == ["1", "2"] and first.value(in_row("Ana", "Missed")) == "1 2"
+}
