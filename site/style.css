@@ -56,6 +56,9 @@ h2 { margin: 0; font-family: var(--font-heading); font-size: 1.3rem }
 
 .code { color: var(--muted-foreground); font: 0.875rem Consolas, Menlo, "Liberation Mono", monospace }
 .snug { width: auto; max-width: 100% }
+.facts { display: grid; grid-template-columns: auto 1fr; gap: 0.4rem 1.25rem }
+.facts > * { margin: 0 }
+.facts dt { color: var(--muted-foreground) }
 .hint { margin: 0; font-size: 0.875rem }
 
 .example-notice { margin-block: -0.75rem 0.75rem; color: var(--muted-foreground); font-size: 0.875rem }

@@ -6,6 +6,7 @@ import site
 import widgets/dialog
 import ./address { screen_at }
 import ./parts/example_notice { ExampleNotice }
+import ./screens/class_map { ClassMap }
 import ./screens/lookup { Lookup }
 import ./screens/marking { Marking }
 import ./screens/printing { Printing }
@@ -20,6 +21,7 @@ table Say    | text: Literal? {
   brand      | `Tomorrow's Paper Drills`
   printing   | `Print`
   marking    | `Mark`
+  map        | `Map`
   roster     | `Class`
   lookup     | `Find a slip`
   not_saved  | `This browser couldn't save your last change. Download a backup from the Class screen before you close the page.`
@@ -46,6 +48,7 @@ view Page() {
         :printing if store.school.pupils.is_empty() => <Welcome/>
         :printing => <Printing/>
         :marking => <Marking/>
+        :map => <ClassMap/>
         :roster => <Roster/>
         :lookup(code) => <Lookup key={code} start={code}/>
       }
@@ -61,6 +64,9 @@ view Navigation() {
     </a>
     <a href="#mark" aria-current={if @screen is :marking { "page" }}>
       <Icon name={icons.list_checks}/>{say(:marking)}
+    </a>
+    <a href="#map" aria-current={if @screen is :map { "page" }}>
+      <Icon name={icons.map}/>{say(:map)}
     </a>
     <a href="#class" aria-current={if @screen is :roster { "page" }}>
       <Icon name={icons.users}/>{say(:roster)}

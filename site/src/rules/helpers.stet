@@ -10,7 +10,7 @@ pub data Seat { born: Int, standing: Standing, skill: Skill, is_present: Bool }
 
 pub type Need = urgent | some_help | no_help
 
-table need_for(reason: Reason) -> Need {
+pub table need_for(reason: Reason) -> Need {
   :stuck or :struggling or :stepped_back(_) => :urgent
   :starting or :trying_again                => :some_help
   :nearly_there or :reviewing               => :no_help
