@@ -10,6 +10,7 @@ import ./screens/class_map { ClassMap }
 import ./screens/lookup { Lookup }
 import ./screens/marking { Marking }
 import ./screens/printing { Printing }
+import ./screens/pupil_page { PupilPage }
 import ./screens/roster { Roster }
 import ./screens/welcome { Welcome }
 import ./store
@@ -32,6 +33,12 @@ Say is translated
 
 live screen = screen_at(router.fragment())
 
+task start_each_screen_at_its_top {
+  restart on @screen
+
+  Window.scroll("html", 0, 0)
+}
+
 view Page() {
   <div class="shell">
     <header>
@@ -47,8 +54,9 @@ view Page() {
       match @screen {
         :printing if store.school.pupils.is_empty() => <Welcome/>
         :printing => <Printing/>
-        :marking => <Marking/>
+        :marking(day) => <Marking key={day} start={day}/>
         :map => <ClassMap/>
+        :pupil(id) => <PupilPage id={id}/>
         :roster => <Roster/>
         :lookup(code) => <Lookup key={code} start={code}/>
       }
@@ -62,13 +70,13 @@ view Navigation() {
     <a href="#print" aria-current={if @screen is :printing { "page" }}>
       <Icon name={icons.printer}/>{say(:printing)}
     </a>
-    <a href="#mark" aria-current={if @screen is :marking { "page" }}>
+    <a href="#mark" aria-current={if @screen is :marking(_) { "page" }}>
       <Icon name={icons.list_checks}/>{say(:marking)}
     </a>
     <a href="#map" aria-current={if @screen is :map { "page" }}>
       <Icon name={icons.map}/>{say(:map)}
     </a>
-    <a href="#class" aria-current={if @screen is :roster { "page" }}>
+    <a href="#class" aria-current={if @screen is :roster | :pupil(_) { "page" }}>
       <Icon name={icons.users}/>{say(:roster)}
     </a>
     <a href="#code" aria-current={if @screen is :lookup(_) { "page" }}>

@@ -36,6 +36,16 @@ pub fn enroll(name: Name, born: Year, start: Skill) {
   _ = @saved.change(school => school.enroll(name, born, start))
 }
 
+pub fn describe(id: Int, name: Name, born: Year) {
+  @saved.change(school => school.change(id, pupil => (pupil.name, pupil.born) = (copy name, born)))
+}
+
+pub fn place(id: Int, skill: Skill) {
+  @saved.change(school => school.change(id, pupil => pupil.place(skill)))
+}
+
+pub fn remove(id: Int) { @saved.change(school => school.remove(id)) }
+
 // Records the slips that are about to be printed.
 pub fn hand_out(plan: [Assignment]) { @saved.change(school => school.hand_out(plan)) }
 

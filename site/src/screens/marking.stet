@@ -19,9 +19,9 @@ table Say                         | text: Literal? {
 
 Say is translated
 
-pub view Marking() {
+pub view Marking(start: time.Date?) {
   // The day is chosen once, so that entering its last slip doesn't swap it for another.
-  var chosen = day_to_mark(store.piles, store.today)
+  var chosen = start else day_to_mark(store.piles, store.today)
   live pile = store.piles.first_where(pile => pile.day == @chosen) else store.piles.first()
 
   if @pile is some(pile) {

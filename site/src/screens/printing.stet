@@ -114,7 +114,7 @@ view UnmarkedNotice(day: time.Date) {
   <div class="notice">
     <Icon name={icons.list_checks}/>
     <p>{say(:unmarked(pile.unmarked, locale.date(pile.day, :month_and_day)))}</p>
-    <a class="button small" href="#mark">{say(:mark)}</a>
+    <a class="button small" href="#mark/{pile.day}">{say(:mark)}</a>
   </div>
 }
 

@@ -64,6 +64,7 @@ view PupilTable() {
   <data_table.Table table={@table} label={say(:heading)}>
     view cell(row, field) {
       match field {
+        "name" => <a class="row-link" href="#pupil/{row.id}">{row.name}</a>
         "skill" => "{title(row.skill)}"
         "progress" => <ReasonLabel reason={row.reason}/>
         else => "{@table.cell_text(row, field)}"

@@ -1,0 +1,65 @@
+import test_tabs { BrowserTab, css, in_row, open_tab, role }
+import ../steps { go_to, open_class, run_day }
+
+with test_tabs
+
+fn visit_pupil(tab: BrowserTab, name: Str) {
+  go_to(tab, "Class")
+  tab.click(name)
+}
+
+fn slips(tab: BrowserTab) -> List<Text> { tab.texts(css("tbody td:not(:has(.code))")) }
+
+test "a pupil's page has their slips, and colors the map by what they've shown" {
+  set_time_limit(120s)
+  tab = open_class()
+  for (day, missed) in [(2, "3"), (3, "a"), (4, "0")] { run_day(tab, day, [("Ana", missed)]) }
+
+  visit_pupil(tab, "Ana")
+  expect tab.texts(css("hgroup p")) == ["Age 8. Next slip: Borrowing. New skill"]
+  expect tab.texts(css("tbody .result")) == ["8 of 8 right Mastered", "Absent", "7 of 8 right"]
+  expect slips(tab)[8..11] == ["Mar 2, 2027", "Carrying", "3"]
+  expect tab.texts(css(".stop[data-level=mastered]")) == ["10 Carrying"]
+  expect tab.count(css(".stop[data-level=assumed]")) == 9
+  expect tab.texts(css(".is-occupied")) == ["11 Borrowing Ana"]
+
+  tab.click("Mar 3, 2027")
+  expect tab.texts(in_row("Ana", css(".result"))) == ["Absent"]
+}
+
+test "renaming a pupil keeps their progress, and moving one changes their next slip" {
+  tab = open_class()
+  run_day(tab, 2, [("Ana", "0")])
+  visit_pupil(tab, "Ana")
+  tab.click("Change or move")
+  tab.type(role(:field, "Name"), "Rosa")
+  tab.click("Save")
+  expect tab.has_text(role(:alert), "already a pupil called Rosa")
+  tab.type(role(:field, "Name"), "Ana Q.")
+  tab.type("Age this year", "9")
+  tab.click("Save")
+  expect tab.texts(css("hgroup > *"))
+    == ["Ana Q.", "Age 9. Next slip: Carrying. One good slip to go"]
+
+  tab.click("Change or move")
+  tab.type("Working on", "Long division")
+  tab.click("Cancel")
+  tab.click("Change or move")
+  expect tab.value("Working on") == "carrying"
+  tab.type("Working on", "Borrowing")
+  tab.click("Save")
+  expect tab.texts(css("hgroup p")) == ["Age 9. Next slip: Borrowing. New skill"]
+}
+
+test "a pupil is removed only after a yes, and another tab that shows them says so" {
+  tab = open_class()
+  visit_pupil(tab, "Ana")
+  other = open_tab(tab.address())
+  tab.click("Remove")
+  tab.click("Cancel")
+  expect tab.is_visible("No slips have been printed for this pupil yet.")
+  tab.click("Remove")
+  tab.click(css("dialog button", text: "Remove"))
+  expect tab.texts(css("tbody a")) == ["Inti", "Rosa"]
+  expect other.is_visible("This pupil isn't in the class.")
+}
