@@ -4,6 +4,7 @@ import messages
 import router
 import site
 import widgets/dialog
+import widgets/toasts
 import ./address { screen_at }
 import ./parts/example_notice { ExampleNotice }
 import ./screens/class_map { ClassMap }
@@ -17,6 +18,12 @@ import ./store
 
 // The page works from any folder, and opens without a network once it has been visited.
 const config = site.Config { base: "./", offline: site.Offline {} }
+
+// Nothing that erases a teacher's records happens without her yes.
+claim before store.remove(_) { dialog.confirm returned true }
+claim before store.restore(_) { dialog.confirm returned true }
+claim before store.take_back(_) { dialog.confirm returned true }
+claim before store.clear_example() { dialog.confirm returned true }
 
 table Say    | text: Literal? {
   brand      | `Tomorrow's Paper Drills`
@@ -62,6 +69,7 @@ view Page() {
       }
     </main>
     <dialog.ConfirmDialog/>
+    <toasts.ToastList/>
   </div>
 }
 

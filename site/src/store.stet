@@ -63,6 +63,8 @@ pub fn toggle_miss(handout: Handout, number: Int) {
   )
 }
 
+pub fn restore(school: School) { @saved.set(school) }
+
 // These two look at the latest class, in case another tab has started a real one meanwhile.
 pub fn start_example() {
   example = example_school(@today)

@@ -32,7 +32,7 @@ const keys_to_a_card = [18, 4, 1]
 pub fn lay_out(cards: [Card], paper: Paper, has_keys: Bool) -> List<Sheet> {
   slips = cards.map(card => Block.slip(card))
   if not has_keys { return sheets_for(slips, paper) }
-  layouts = keys_to_a_card.map(count => sheets_for(slips + key_cards(cards, count), paper))
+  layouts = keys_to_a_card.map(count => sheets_for(copy slips + key_cards(cards, count), paper))
   layouts.min_by(sheets => sheets.size) else panic("no layout was tried")
 }
 

@@ -2,6 +2,7 @@
 import fields
 import messages
 import extra/data_table
+import ../parts/backup { BackupButtons }
 import ../parts/pupil_form { Details, Draft, PupilForm }
 import ../rules/progress { Reason }
 import ../rules/pupils { Pupil }
@@ -43,6 +44,7 @@ fn row_for(pupil: Pupil, year: Int) -> Row {
 pub view Roster() {
   <header>
     <hgroup><h1>{say(:heading)}</h1><p>{say(:count(store.school.pupils.size))}</p></hgroup>
+    <BackupButtons/>
   </header>
   <div class="with-side">
     <NewPupil/>
