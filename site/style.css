@@ -4,6 +4,7 @@
 
 :root {
   --font-heading: "Iowan Old Style", "Palatino Linotype", Palatino, Georgia, "Liberation Serif", serif;
+  --page-width: 75rem;
   --desk: light-dark(#faf5ec, #191512);
   --paper-shadow: 0 1px 2px #3a250f30, 0 6px 20px #3a250f22;
 
@@ -27,12 +28,14 @@
     background: var(--weave) bottom / 100% 5px no-repeat, var(--card);
     border-bottom: 0;
     padding-bottom: 5px;
+    padding-inline: max(1rem, (100% - var(--page-width)) / 2);
   }
+
+  main.flow { max-width: none; padding-inline: max(1rem, (100% - var(--page-width)) / 2) }
 }
 
 .brand { font-family: var(--font-heading); font-size: 1.15rem }
 
-main.flow { max-width: 80rem }
 h1 { font-size: 2rem }
 h2 { margin: 0; font-family: var(--font-heading); font-size: 1.3rem }
 .status { white-space: normal }

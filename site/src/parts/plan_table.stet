@@ -16,6 +16,7 @@ table Say            | text: Literal? {
   all                | `Tick all`
   nobody             | `Untick all`
   hint               | `Untick anyone who'll be away.`
+  reprint_hint       | `Tick just the slips that you need to print now.`
   check(skill: Text) | `Helper check: {skill}`
   left_out           | `No slip`
   outdated           | `Printed before their latest move`
@@ -42,7 +43,9 @@ pub view PlanTable(plan: List<Assignment>, edit ticks: Map<Int, Bool>) {
   fn tick_everyone(is_ticked: Bool) { @ticks = Map.of(plan, it => (it.pupil_id, is_ticked)) }
 
   <div class="row">
-    <span class="muted">{say(:hint)}</span>
+    <span class="muted">
+      {say(if plan.any(it => it.is_printed) { :reprint_hint } else { :hint })}
+    </span>
     <button class="small ghost end" on.click={tick_everyone(not @is_everyone)}>
       {say(if @is_everyone { :nobody } else { :all })}
     </button>

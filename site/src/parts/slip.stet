@@ -10,7 +10,7 @@ import ./question { Problem }
 import ./titles { title }
 
 table Say                          | text: Literal? {
-  check(skill: Text)               | `Helper's check: {skill}`
+  check(skill: Text)               | `Helper check: {skill}`
   ask(helper: Text)                | `Stuck? Ask {helper}.`
   helps(names: Text)               | `You can help {names}.`
   helped(name: Text, helper: Text) | `{name} (helper: {helper})`

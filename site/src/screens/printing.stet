@@ -23,7 +23,7 @@ table Say                          | text: Literal? {
   mark                             | `Mark now`
   take_back                        | `Plan this day again`
   take_back_question               | `Forget this day's unmarked slips?`
-  take_back_detail                 | `Each pupil gets a slip for where they stand now. Marks that you've entered are kept.`
+  take_back_detail                 | `Do this only if they haven't been handed out. You can then print slips for where each pupil stands now. Marks that you've entered are kept.`
   take_back_yes                    | `Forget them`
   paper                            | `Paper`
   letter                           | `Letter`

@@ -56,6 +56,7 @@ test "a pupil who was left out can be given a slip later, by itself" {
   tab.reload()
   expect tab.texts(css("tbody tr"))[1] == "Ana No slip"
 
+  expect tab.is_visible("Tick just the slips that you need to print now.")
   tab.click("Tick all")
   tab.click("Untick all")
   expect tab.is_disabled(css("main > header button"))

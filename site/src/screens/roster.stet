@@ -1,5 +1,6 @@
 // The list of pupils, with the form that adds one.
 import fields
+import icons { Icon }
 import messages
 import extra/data_table
 import ../parts/backup { BackupButtons }
@@ -19,6 +20,7 @@ table Say            | text: Literal? {
   skill              | `Working on`
   progress           | `How it's going`
   mastered           | `Mastered`
+  print              | `Go to their slips`
   add_heading        | `Add a pupil`
   add_hint           | `A rough guess at the skill will do. The slips find each child's level from there.`
   add                | `Add pupil`
@@ -48,7 +50,12 @@ pub view Roster() {
   </header>
   <div class="with-side">
     <NewPupil/>
-    if not store.school.pupils.is_empty() { <div class="card table-card"><PupilTable/></div> }
+    if not store.school.pupils.is_empty() {
+      <div class="stack">
+        <div class="card table-card"><PupilTable/></div>
+        <p><a class="button" href="#print">{say(:print)}<Icon name={icons.arrow_right}/></a></p>
+      </div>
+    }
   </div>
 }
 

@@ -57,4 +57,8 @@ test "the page says so when it can't save, or can't read what was saved" {
   tab.set_storage_full(true)
   add_pupil(tab, "Ana", "8")
   expect tab.has_text(role(:alert), "couldn't save")
+
+  // The warning says to download a backup, so that has to have the change in it.
+  tab.click("Download a backup")
+  expect tab.downloads()[0].text().contains("Ana")
 }

@@ -1,12 +1,15 @@
 import test_tabs { css, open_tab }
-import ../steps { go_to }
+import ../steps { add_pupil, go_to }
 
 with test_tabs
 
-test "a first visit leads to adding pupils" {
+test "a first visit leads to adding pupils, and then to their slips" {
   tab = open_tab("/")
   tab.click("Add my pupils")
   expect tab.is_visible("No pupils yet")
+  add_pupil(tab, "Ana", "8")
+  tab.click("Go to their slips")
+  expect tab.texts(css(".slip strong")) == ["Ana"]
 }
 
 test "the example class can be tried, and is cleared only after a yes" {
