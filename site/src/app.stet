@@ -1,5 +1,6 @@
 // Tomorrow's Paper Drills: the frame of the page, and which screen is in it.
 import icons { Icon }
+import locale
 import messages
 import router
 import site
@@ -51,6 +52,7 @@ view Page() {
     <header>
       <a class="brand" href="#print"><Icon name={icons.mountain_snow}/>{say(:brand)}</a>
       <Navigation/>
+      <OtherLanguage/>
     </header>
     <main class="flow">
       if store.school.is_example { <ExampleNotice/> }
@@ -91,4 +93,18 @@ view Navigation() {
       <Icon name={icons.search}/>{say(:lookup)}
     </a>
   </nav>
+}
+
+// With no server to choose between them, each language has a document of its own. The copy that's
+// kept for use without a network goes by `lang`.
+view OtherLanguage() {
+  if locale.language() == "es" {
+    <a class="button ghost" lang="en" href="./index.html?lang=en#{router.fragment()}">
+      <Icon name={icons.languages}/>"English"
+    </a>
+  } else {
+    <a class="button ghost" lang="es" href="./index.es.html?lang=es#{router.fragment()}">
+      <Icon name={icons.languages}/>"Español"
+    </a>
+  }
 }

@@ -65,3 +65,18 @@ test "an older pupil is named as a helper only after showing the skill on paper"
   tab.click("Print a slip for Rosa")
   expect tab.count(css(".note")) == 0
 }
+
+test "Spanish keeps the screen and the class, and a code gives the same questions" {
+  tab = open_class()
+  print(tab)
+  go_to(tab, "Mark")
+  tab.click(in_row("Ana", css("a.code")))
+  (code, questions) = (tab.value("Code"), tab.texts(css(".slip li")))
+
+  tab.click("Español")
+  expect tab.value("Código") == code and tab.texts(css(".slip li")) == questions
+  expect tab.is_visible("Se imprimió para Ana, para el 2 de marzo de 2027.")
+  expect tab.has_text(css(".slip"), "Sumas llevando")
+  tab.click("English")
+  expect tab.value("Code") == code
+}
