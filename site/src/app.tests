@@ -1,5 +1,7 @@
 // A teacher's days, from printing to marking and back.
-import test_tabs { BrowserTab, css, in_row }
+import json
+import test_tabs { BrowserTab, css, in_row, open_tab }
+import ./rules/school { School }
 import ./steps { choose_day, enter, go_to, open_class, print, run_day }
 
 with test_tabs
@@ -79,4 +81,26 @@ test "Spanish keeps the screen and the class, and a code gives the same question
   expect tab.has_text(css(".slip"), "Sumas llevando")
   tab.click("English")
   expect tab.value("Code") == code
+}
+
+test "every screen fits a phone" {
+  set_time_limit(120s)
+  tab = open_tab("/")
+  tab.resize(390, 800)
+  expect not tab.overflows_horizontally(css("html"))
+  tab.click("Try an example class")
+  for screen in ["print", "mark", "map", "class", "pupil/10", "code/M66-GG3"] {
+    tab.visit("/#{screen}")
+    expect tab.count(css("h1")) == 1 and not tab.overflows_horizontally(css("html"))
+  }
+}
+
+test "clicking and typing at random breaks nothing, and leaves a class that can be read" {
+  set_time_limit(180s)
+  tab = open_tab("/")
+  tab.click("Try an example class")
+  go_to(tab, each("Print", "Mark", "Class"))
+  tab.run_random_steps(40)
+  saved = tab.stored(:unsent, "school") else panic("nothing is saved")
+  expect json.try_decode<School>(saved) is not none
 }

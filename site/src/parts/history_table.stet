@@ -51,9 +51,9 @@ pub view HistoryTable(pupil: Pupil) {
   live rows = rows_for(pupil)
   live moves = moves_of(pupil.history)
   live columns = [
-    data_table.column("day", say(:day)),
+    data_table.column("day", say(:day), width: 140),
     data_table.column("skill", say(:skill), cell_class: "wrap"),
-    data_table.column("code", say(:code), sortable: false),
+    data_table.column("code", say(:code), sortable: false, width: 120),
     data_table.column("missed", say(:missed), sortable: false, cell_class: "wrap"),
     data_table.column("result", say(:result), width: 380, cell_class: "wrap", has_data: false),
   ]

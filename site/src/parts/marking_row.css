@@ -14,8 +14,9 @@
 .who { display: flex; flex-wrap: wrap; align-items: baseline; gap: 0.1rem 0.75rem; min-height: 1.7rem }
 .who .end { align-self: center; margin-inline-start: auto }
 
-form { display: flex; flex-flow: row wrap; align-items: center; gap: 0.4rem; margin: 0 }
-form input { width: 6.5rem; scroll-margin-block: 9rem }
+form { display: flex; flex-direction: row; align-items: center; gap: 0.4rem; margin: 0 }
+form input { flex: 0 1 6.5rem; width: 6.5rem; min-width: 0; scroll-margin-block: 9rem }
+form button { flex: none }
 form [aria-pressed="true"] { color: var(--background); background: var(--foreground) }
 
 .tiles { display: flex; flex-wrap: wrap; gap: 0.5rem 0.35rem }

@@ -51,7 +51,7 @@ pub view PlanTable(plan: List<Assignment>, edit ticks: Map<Int, Bool>) {
     </button>
   </div>
   <div class="card table-card">
-    <data_table.Table table={@table} label={say(:label)} cards={false}>
+    <data_table.Table table={@table} label={say(:label)}>
       view cell(row, field) {
         assignment = plan.get(row.position) else return
         match field {

@@ -55,7 +55,7 @@ view Profile(pupil: Pupil) {
   <header>
     <hgroup>
       <h1>{pupil.name}</h1>
-      <p>
+      <p class="row">
         {say(:summary(store.today.year - pupil.born, title(@standing.next_skill())))}
         " "
         <ReasonLabel reason={@standing.reason()}/>

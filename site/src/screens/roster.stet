@@ -62,11 +62,11 @@ pub view Roster() {
 view PupilTable() {
   live rows = store.school.by_age().map(pupil => row_for(pupil, store.today.year))
   live columns = [
-    data_table.column("name", say(:name)),
-    data_table.column("age", say(:age)),
-    data_table.column("skill", say(:skill)),
-    data_table.column("progress", say(:progress), width: 260, cell_class: "wrap", has_data: false),
-    data_table.column("mastered", say(:mastered)),
+    data_table.column("name", say(:name), cell_class: "wrap"),
+    data_table.column("age", say(:age), width: 90),
+    data_table.column("skill", say(:skill), width: 200, cell_class: "wrap"),
+    data_table.column("progress", say(:progress), width: 240, cell_class: "wrap", has_data: false),
+    data_table.column("mastered", say(:mastered), width: 110),
   ]
   live table = data_table.table(@rows, row => "{row.id}", @columns, is_paged: false)
 

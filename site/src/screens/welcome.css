@@ -6,9 +6,9 @@ h1 { font-size: clamp(2.1rem, 4vw, 3.3rem); line-height: 1.08 }
 /* Three slips, as if dropped on a desk. */
 .fan { position: relative; aspect-ratio: 10 / 7.2 }
 .fan > div { position: absolute; width: 55% }
-.fan > :nth-child(1) { top: 1%; left: 3%; rotate: -5deg }
-.fan > :nth-child(2) { top: 12%; right: 2%; rotate: 4deg }
-.fan > :nth-child(3) { bottom: 3%; left: 6%; rotate: -2deg }
+.fan > :nth-child(1) { top: 2%; left: 1%; rotate: -5deg }
+.fan > :nth-child(2) { top: 22%; right: 0; z-index: 1; rotate: 4deg }
+.fan > :nth-child(3) { bottom: 2%; left: -4%; rotate: -2deg }
 
 .steps {
   display: grid;
