@@ -1,5 +1,5 @@
 import test_tabs { BrowserTab, css, open_tab }
-import ../steps { add_pupil, go_to, open_class, run_day }
+import ../steps { add_pupil, choose_day, go_to, open_class, run_day }
 
 with test_tabs
 
@@ -27,9 +27,12 @@ test "a backup moves the class to another laptop, which then prints the same sli
   choose_file(other, backup.body)
   other.click("Restore")
   expect other.texts(css("tbody tr")) == tab.texts(css("tbody tr"))
-  for each_tab in [tab, other] { go_to(each_tab, "Print") }
+  for each_tab in [tab, other] {
+    go_to(each_tab, "Print")
+    choose_day(each_tab, 3)
+  }
 
-  expect other.count(css(".slip")) == 3 and other.texts(css(".sheet")) == tab.texts(css(".sheet"))
+  expect other.count(css(".slip")) == 4 and other.texts(css(".sheet")) == tab.texts(css(".sheet"))
 }
 
 test "a file that isn't a backup changes nothing" {

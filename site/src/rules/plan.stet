@@ -3,7 +3,7 @@ import time
 import ./helpers { Seat, suggest_checks, suggest_helpers }
 import ./progress { Reason }
 import ./pupils { Pupil }
-import ./slips { Slip }
+import ./slips { Outcome, Slip }
 
 pub data Helper { id: Int, name: Text }
 
@@ -39,7 +39,8 @@ pub fn plan_day(pupils: [Pupil], choices: Choices) -> List<Assignment> {
     }
   }
 
-  // Once a day has been printed, those who were left out of it stay out unless they're ticked.
+  // Once a day has been printed, only its unmarked slips are printed again unless others are
+  // ticked.
   is_new_day = pupils.all(pupil => pupil.slips_on(choices.day).is_empty())
   var plan = pupils.map(pupil => assign(pupil, choices, is_new_day))
   seats = List.filled_by(pupils.size, i => seat_for(pupils[i], plan[i]))
@@ -61,13 +62,14 @@ fn assign(pupil: Pupil, choices: Choices, is_new_day: Bool) -> Assignment {
   slips = pupil.slips_on(choices.day)
   printed = copy slips.first_where(slip => not slip.is_check)
   slip = printed else pupil.new_slip(choices.day, standing.next_skill())
+  is_awaiting_marks = printed?.outcome == Outcome.unmarked
   Assignment {
     pupil_id: pupil.id,
     name: pupil.name,
     slip,
     reason: standing.reason_for(slip.code.skill),
     is_printed: printed is not none,
-    is_chosen: choices.ticks.get(pupil.id) else (is_new_day or printed is not none),
+    is_chosen: choices.ticks.get(pupil.id) else (is_new_day or is_awaiting_marks),
     is_outdated: slip.outcome == :unmarked and slip.code.skill != standing.next_skill(),
     helper: none,
     check: slips.first_where(other => other.is_check),

@@ -54,6 +54,11 @@ pub view Printing() {
     Window.print()
   }
 
+  // This runs just before the slips are forgotten, so that the same pupils get the new ones.
+  fn tick_those_taken_back() {
+    @ticks = Map.of(@plan, it => (it.pupil_id, it.is_printed and it.slip.outcome == :unmarked))
+  }
+
   // Slips that are printed from the browser's own menu have to be recorded too.
   task notice_printing {
     loop {
@@ -92,7 +97,7 @@ pub view Printing() {
   <div class="desk">
     <div class="stack screen-only">
       <UnmarkedNotice day={@day}/>
-      <PrintedNotice day={@day}/>
+      <PrintedNotice day={@day} on.take_back={tick_those_taken_back()}/>
       <PlanTable plan={@plan} ticks={edit @ticks}/>
       <p class="muted hint">{say(:checks_hint)}</p>
     </div>
@@ -118,7 +123,7 @@ view UnmarkedNotice(day: time.Date) {
   </div>
 }
 
-view PrintedNotice(day: time.Date) {
+view PrintedNotice(day: time.Date, on.take_back) {
   action take_back() {
     skip if running
 
@@ -128,6 +133,7 @@ view PrintedNotice(day: time.Date) {
       detail: say(:take_back_detail),
       accept: say(:take_back_yes),
     ) {
+      await on.take_back()
       store.take_back(asked_about)
     }
   }

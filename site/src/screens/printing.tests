@@ -1,5 +1,5 @@
 import test_tabs { css, role, wait }
-import ../steps { go_to, open_class, print }
+import ../steps { choose_day, go_to, open_class, print, run_day }
 
 with test_tabs
 
@@ -85,6 +85,19 @@ test "a day is planned again only after a yes" {
   tab.click("Plan this day again")
   tab.click("Forget them")
   expect not tab.is_visible(printed_three)
+}
+
+test "planning a half-marked day again replaces only the slips that weren't marked" {
+  tab = open_class()
+  tab.click("Print a slip for Rosa")
+  run_day(tab, 2, [("Inti", "0")])
+  choose_day(tab, 2)
+  expect tab.texts(css(".slip strong")) == ["Ana"]
+  tab.click("Plan this day again")
+  tab.click("Forget them")
+  expect tab.texts(css("tbody tr"))
+    == ["Inti Counting to 10 Already marked", "Ana Carrying New skill", "Rosa No slip"]
+  expect tab.texts(css(".slip strong")) == ["Ana"]
 }
 
 test "a page that's left open overnight moves on to the next day" {
