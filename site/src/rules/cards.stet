@@ -53,6 +53,11 @@ pub fn Card.key_height(self) -> Int {
 }
 
 pub fn cards_for(plan: [Assignment]) -> List<Card> {
+  // A card only ever names the helper who was chosen for that very slip.
+  claim every card in result {
+    card.helper is none or plan.any(it => it.slip == card.slip and it.helper?.name == card.helper)
+  }
+
   plan.flat_map(
     assignment => assignment.slips_to_print().map(slip => card_for(slip, assignment, plan))
   )
@@ -60,7 +65,7 @@ pub fn cards_for(plan: [Assignment]) -> List<Card> {
 
 // The helper was chosen for the skill of the pupil's main slip, so a check names nobody.
 fn card_for(slip: Slip, assignment: Assignment, plan: [Assignment]) -> Card {
-  if slip.is_check { return Card { name: assignment.name, slip } }
+  if slip != assignment.slip { return Card { name: assignment.name, slip } }
   Card {
     name: assignment.name,
     slip,

@@ -58,6 +58,8 @@ pub fn plan_day(pupils: [Pupil], choices: Choices) -> List<Assignment> {
 
 // A pupil who already has a slip for the day keeps it.
 fn assign(pupil: Pupil, choices: Choices, is_new_day: Bool) -> Assignment {
+  claim result.is_printed or result.slip.code.skill == pupil.standing().next_skill()
+
   standing = pupil.standing()
   slips = pupil.slips_on(choices.day)
   printed = copy slips.first_where(slip => not slip.is_check)

@@ -17,6 +17,11 @@ pub table Verdict | trouble: Int {
 const trouble_to_step_back = 3
 
 pub fn verdict(misses: Size, questions: Size) -> Verdict {
+  // A good slip has at least four in five right, and a hard one has no more right than wrong.
+  spec right = questions - misses
+  claim (result == :good) == (5 * right >= 4 * questions)
+  claim (result == :hard) == (misses > 0 and right <= misses)
+
   if misses * 5 <= questions { :good } else if misses * 2 < questions { :shaky } else { :hard }
 }
 
@@ -137,6 +142,13 @@ fn Standing.take_verdict(edit self, skill: Skill, verdict: Verdict) {
   spec before = (old self).record(skill)
   spec persists = verdict != :good and before.trouble + verdict.trouble >= 3
 
+  // The record remembers the run that this slip is part of. Only stepping back ends a bad one
+  // early.
+  claim @record(skill).was_last_good == (verdict == :good)
+  claim if not persists {
+    @record(skill).trouble == if verdict == :good { 0 } else { before.trouble + verdict.trouble }
+  }
+
   // Two good slips in a row master a skill, and one is enough only if the skill was already known.
   claim if verdict == :good and before.was_last_good { @has_mastered(skill) }
   claim if @has_mastered(skill) { before.was_last_good or before.is_known() }
@@ -145,6 +157,9 @@ fn Standing.take_verdict(edit self, skill: Skill, verdict: Verdict) {
   claim if persists and skill != :counting {
     Int(@next_skill()) < Int(skill) and skill.prerequisites().any(earlier => not @knows(earlier))
   }
+
+  // Until then, they stay where they are.
+  claim if verdict != :good and not persists { @next_skill() == (old self).next_skill() }
 
   // Neither a good slip nor a single bad day ever costs a pupil a skill.
   claim if verdict == :good or before.trouble == 0 {
