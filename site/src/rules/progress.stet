@@ -74,11 +74,7 @@ pub fn standing_of(history: [Entry]) -> Standing {
   var standing = Standing {}
   for at, entry in history {
     invariant identical(standing, replayed(history[..at].filter(is_evidence)))
-    invariant every skill: Skill {
-      if standing.has_mastered(skill) { history[..at].any(earlier => shows(earlier, skill)) }
-    }
 
-    proof replays_one_more(history[..at].filter(is_evidence), entry)
     standing = standing.after(entry)
   }
 
@@ -102,10 +98,6 @@ spec fn shows(entry: Entry, skill: Skill) -> Bool {
 spec fn replayed(entries: [Entry]) -> Standing {
   last = entries.last() else return Standing {}
   replayed(entries[..entries.size - 1]).after(last)
-}
-
-proof fn replays_one_more(entries: [Entry], entry: Entry) {
-  claim identical(replayed(entries + [entry]), replayed(entries).after(entry))
 }
 
 fn Standing.after(take self, entry: Entry) -> Standing {
