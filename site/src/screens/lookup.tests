@@ -27,3 +27,17 @@ test "a mistyped code shows no slip, and half a code isn't yet a mistake" {
   tab.type("Code", "M66-GG4")
   expect tab.has_text(role(:alert), "That isn't a slip's code.") and tab.count(css(".slip")) == 0
 }
+
+// Returns a slip's first question, without its spaces, and the key's answer to it.
+fn first_question(code: Str) -> (Text, Text) {
+  tab = open_tab("/#code/{code}")
+  (tab.texts(css(".slip .in-line"))[0].replace(" ", ""), tab.texts(css(".key b"))[0])
+}
+
+test "each kind of question is drawn as its key reads it" {
+  expect first_question("B66-GGG") == ("3+7=", "10")
+  expect first_question("D66-GGM") == ("4+=5", "1")
+  expect first_question("U66-GGH") == ("20÷9=r", "2 r 2")
+  expect first_question("V66-GGK") == ("1/3of27=", "9")
+  expect first_question("266-GGW") == ("3/8+2/8=", "5/8")
+}

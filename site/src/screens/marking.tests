@@ -19,11 +19,14 @@ test "there's nothing to mark until something is printed" {
   expect tab.has_text(css(".empty"), "no slips to mark")
 }
 
-test "the tiles have the same answers as the printed keys" {
+test "the tiles have the same questions and answers as the paper" {
   tab = open_class()
   printed = tab.texts(css(".key b"))
+  remainders = tab.texts(in_row("Rosa", css(".in-line")))
   print(tab)
   go_to(tab, "Mark")
+  expect tab.texts(in_row("Rosa", css(".tile small"))).map(question => "{question} = r")
+    == remainders
   expect printed.size == 6 + 8 + 8 and tab.texts(css(".tile b")) == printed
 }
 
@@ -81,6 +84,18 @@ test "the buttons mean the same when pressed twice, and the marks can be cleared
   expect results(tab) == ["6 of 6 right", "Absent", "Not marked"]
   tab.click(in_row("Inti", "Clear the marks"))
   expect results(tab)[0] == "Not marked"
+}
+
+test "a result is colored by how it went, and the day counts what's left to mark" {
+  tab = open_marking()
+  enter(tab, "Inti", "1")
+  enter(tab, "Ana", "1 2")
+  expect tab.texts(css("option")) == ["Tuesday, March 2, 2027 (1 to mark)"]
+  enter(tab, "Rosa", "1-4")
+  expect tab.texts(css("option")) == ["Tuesday, March 2, 2027"]
+  expect tab.texts(css(".status.success")) == ["5 of 6 right"]
+  expect tab.texts(css(".status.warning")) == ["6 of 8 right"]
+  expect tab.texts(css(".status.danger")) == ["4 of 8 right"]
 }
 
 test "two tabs can mark the same slip" {

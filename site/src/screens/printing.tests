@@ -13,6 +13,8 @@ test "tomorrow's sheet has a slip and a key for each pupil" {
   expect tab.texts(css("tbody tr"))
     == ["Inti Counting to 10 New skill", "Ana Carrying New skill", "Rosa Remainders New skill"]
   expect tab.texts(css(".slip strong")) == ["Inti", "Ana", "Rosa"]
+  expect tab.texts(css(".slip time")) == ["Mar 2", "Mar 2", "Mar 2"]
+    and tab.is_enabled("Print 1 sheet")
   expect tab.texts(css(".key strong")) == ["Inti", "Ana", "Rosa"]
   expect tab.texts(css(".key code")) == tab.texts(css(".slip code"))
 
