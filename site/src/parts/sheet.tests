@@ -1,8 +1,10 @@
 // These measure the sheets in a real browser, at their printed size.
-import test_tabs { BoundingBox, BrowserTab, css, open_tab }
+import test_tabs { BoundingBox, BrowserTab, css, in_row, open_tab }
+import ../rules/fixtures { good }
+import ../rules/pupils { Name }
 import ../rules/school { School }
 import ../rules/skills { Skill }
-import ../steps { load }
+import ../steps { add_pupil, go_to, load, run_day }
 
 with test_tabs
 
@@ -42,6 +44,38 @@ fn expect_nothing_spills(tab: BrowserTab) {
   }
 }
 
+fn overlap(a: BoundingBox, b: BoundingBox) -> Bool {
+  min(a.x + a.width, b.x + b.width) - max(a.x, b.x) > 0.5
+    and min(a.y + a.height, b.y + b.height) - max(a.y, b.y) > 0.5
+}
+
+// Everything that's printed is whole, lies within its slip or key, and is clear of all the rest.
+fn expect_legible(tab: BrowserTab) {
+  parts = ".sheet :is(header > *, .note > *, li)"
+  expect not tab.overflows_horizontally(css(parts))
+  expect_inside(tab, parts, ".slip, .key")
+  expect_nothing_spills(tab)
+  boxes = tab.bounding_boxes(css(parts))
+  for i, box in boxes {
+    expect boxes[..i].first_where(other => overlap(box, other)) == none
+  }
+}
+
+// The helpers have mastered carrying, and the learners are starting it.
+fn open_with_helpers(helpers: [Name], learners: [Name]) -> BrowserTab {
+  var school = School()
+  for name in helpers {
+    id = school.enroll(name, 2016, :carrying)
+    school.change(id, pupil => pupil.history.extend([good(:carrying), good(:carrying)]))
+  }
+
+  for name in learners { school.enroll(name, 2019, :carrying) }
+
+  tab = open_tab("/")
+  load(tab, school)
+  tab
+}
+
 test "every skill's questions and answers fit the room that was packed for them" {
   set_time_limit(120s)
   tab = open_every_skill()
@@ -69,4 +103,91 @@ test "a printed sheet leaves a margin of 10 mm on either paper" {
     expect sheet.height <= (height - 10.0) * pixels_per_mm + 1.0
     expect (sheet.width - 190.0 * pixels_per_mm).abs() < 1.0
   }
+}
+
+test "names with two surnames leave the keys legible" {
+  set_time_limit(180s)
+  tab = open_tab("/#class")
+  add_pupil(tab, "Esperanza Quispe Mamani", "11", "Carrying")
+  go_to(tab, "Print")
+  for day in [2, 3] { run_day(tab, day, [("Esperanza Quispe Mamani", "0")]) }
+
+  go_to(tab, "Class")
+  add_pupil(tab, "Wilfredo Huamán Condori", "8", "Tables of 2, 5 and 10")
+  add_pupil(tab, "Margarita Choque Apaza", "8", "Carrying")
+  add_pupil(tab, "Juan Carlos Huamán Condori", "8", "Carrying")
+  go_to(tab, "Print")
+  is_spanish = each(false, true)
+  if is_spanish {
+    tab.type("Paper", "Letter")
+    tab.click("Español")
+  }
+
+  tab.type(css("input[type=date]"), "2027-03-04")
+  tab.press("tab")
+  (helper, can_help) = if is_spanish {
+    ("ayuda", "Puedes ayudar a")
+  } else {
+    ("helper", "You can help")
+  }
+
+  for (name, code, answers) in [
+    ("Margarita Choque Apaza", "KXX-7EK", "54 51 91 51 91 51 44 92"),
+    ("Juan Carlos Huamán Condori", "KK4-5F2", "43 62 61 63 41 72 54 73"),
+  ] {
+    expect tab.texts(in_row(code, css(".key strong")))
+      == ["{name} ({helper}: Esperanza Quispe Mamani)"]
+    expect tab.texts(in_row(code, css(".key b"))).join(" ") == answers
+  }
+
+  expect tab.texts(css(".note"))
+    .has("{can_help} Margarita Choque Apaza, Juan Carlos Huamán Condori.")
+  expect (tab.count(css(".slip")), tab.count(css(".key")), tab.count(css(".sheet"))) == (4, 4, 1)
+  expect_legible(tab)
+  tab.set_printing(true)
+  expect_legible(tab)
+}
+
+test "a helper's slip names both children to the end in Spanish" {
+  set_time_limit(120s)
+  tab = open_with_helpers(["Rosa Quispe Mamani"], ["Juan Huamán Condori", "Luz Choque Apaza"])
+  tab.click("Español")
+  tab.set_printing(true)
+  expect tab.texts(css(".note")).has("Puedes ayudar a Juan Huamán Condori, Luz Choque Apaza.")
+  expect_legible(tab)
+}
+
+test "names of thirty wide capitals are printed to their last letter" {
+  set_time_limit(120s)
+  (a, b, c) = ("{"M".repeat(29)}A", "{"M".repeat(29)}B", "{"M".repeat(29)}C")
+  tab = open_with_helpers([a], [b, c])
+  tab.set_printing(true)
+  expect tab.texts(css(".slip strong")).sorted() == [a, b, c]
+  expect tab.texts(css(".note")).sorted()
+    == ["Stuck? Ask {a}.", "Stuck? Ask {a}.", "You can help {b}, {c}."]
+  expect tab.texts(css(".key strong")).sorted() == [a, "{b} (helper: {a})", "{c} (helper: {a})"]
+  expect_legible(tab)
+}
+
+test "twenty-four long names with helpers are each printed once, within sheets of Letter" {
+  set_time_limit(120s)
+  names: List<Name> = List.filled_by(36, i => "{"W".repeat(28)}{i.zero_pad(2)}")
+  tab = open_with_helpers(names[..12], names[12..])
+  tab.type("Paper", "Letter")
+  expect tab.is_enabled("Print {tab.count(css(".sheet"))} sheets")
+  tab.set_printing(true)
+  expect tab.texts(css(".slip strong")).sorted() == names
+  expect tab.texts(css(".key code")).sorted() == tab.texts(css(".slip code")).sorted()
+  expect tab.count(css(".key strong", showing: "(helper: ")) == 24
+  expect_legible(tab)
+  for sheet in tab.bounding_boxes(css(".printed-area")) {
+    expect sheet.height <= 269.0 * pixels_per_mm + 1.0
+  }
+}
+
+test "the example class, whose names are short, takes two sheets" {
+  tab = open_tab("/")
+  tab.click("Try an example class")
+  expect tab.texts(css("hgroup > *"))
+    == ["Slips for Tuesday, March 2, 2027", "14 slips on 2 sheets of paper"]
 }
