@@ -1,7 +1,8 @@
 // These measure the sheets in a real browser, at their printed size.
 import test_tabs { BoundingBox, BrowserTab, css, in_row, open_tab }
+import ../rules/dice { Dice }
 import ../rules/fixtures { good }
-import ../rules/pupils { Name }
+import ../rules/pupils { Name, longest_name }
 import ../rules/school { School }
 import ../rules/skills { Skill }
 import ../steps { add_pupil, go_to, load, run_day }
@@ -81,7 +82,7 @@ test "every skill's questions and answers fit the room that was packed for them"
   tab = open_every_skill()
   tab.set_printing(true)
   expect tab.count(css(".slip")) == 24
-  expect_nothing_spills(tab)
+  expect_legible(tab)
 }
 
 test "so do the notes about helpers" {
@@ -90,7 +91,7 @@ test "so do the notes about helpers" {
   tab.click("Try an example class")
   tab.set_printing(true)
   expect tab.count(css(".note")) > 0
-  expect_nothing_spills(tab)
+  expect_legible(tab)
 }
 
 test "a printed sheet leaves a margin of 10 mm on either paper" {
@@ -190,4 +191,60 @@ test "the example class, whose names are short, takes two sheets" {
   tab.click("Try an example class")
   expect tab.texts(css("hgroup > *"))
     == ["Slips for Tuesday, March 2, 2027", "14 slips on 2 sheets of paper"]
+}
+
+// Each name is drawn from one of these. The accents of the sixth are characters of their own.
+const alphabets: List<Text> = [
+  "abcdefghijklmnopqrstuvwxyz    ",
+  "ABCDEFGHIJKLMNOPQRSTUVWXYZ -",
+  "WMmw@%",
+  "ilI.' -",
+  "áéíóúñüÁÑÆŒ ",
+  "MaNi\u{301}\u{303} ",
+  "ЖШЩЮжшщюΩ ",
+  "Ǆ‱ᙱ⟹",
+  "山田花子한글",
+  "سشصمد ",
+  "😀👩\u{200d}",
+]
+
+// Every other name is as long as a name can be. Its first letter keeps it apart from the rest.
+fn draw_names(count: Int, edit dice: Dice) -> List<Name> {
+  var names = List<Name>()
+  for i in 0..count {
+    letters = alphabets[i % alphabets.size].chars.list()
+    var name = "{Char(u8(65 + i))}"
+    for _ in 1..(if i % 2 == 0 { longest_name } else { dice.roll(1, longest_name) }) {
+      name.push_char(letters[dice.roll(0, letters.size - 1)])
+    }
+
+    names.push(name)
+  }
+
+  names
+}
+
+test "whatever the pupils are called, each name is whole and nothing is printed over" {
+  set_time_limit(180s)
+  (seed, paper, is_spanish) = each((1, "A4", false), (2, "Letter", true))
+  var dice = Dice(u32(seed))
+  names = draw_names(24, edit dice)
+  tab = open_with_helpers(names[..8], names[8..])
+  tab.type("Paper", paper)
+  if is_spanish { tab.click("Español") }
+
+  // A helper is named on two slips and two keys besides their own, and a learner on one slip.
+  printed = tab.texts(css(".sheet :is(strong, .note)")).join("").replace(" ", "")
+  for i, name in names {
+    times = printed.split_text(name.replace(" ", "")).list().size - 1
+    expect times >= if i < 8 { 6 } else { 3 }
+  }
+
+  for width in [1280, 390] {
+    tab.resize(width, 800)
+    expect_legible(tab)
+  }
+
+  tab.set_printing(true)
+  expect_legible(tab)
 }
