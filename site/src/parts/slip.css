@@ -8,6 +8,9 @@
   background: #fff;
   font-family: Arial, "Liberation Sans", Helvetica, sans-serif;
   line-height: 1.15;
+
+  /* Letters keep their proportions in a small preview, and aren't rounded to whole pixels. */
+  text-rendering: geometricPrecision;
 }
 
 .slip { padding: calc(3 * var(--mm)) calc(3 * var(--mm)) 0 }
@@ -17,17 +20,23 @@ header { margin: 0 }
 .slip header {
   display: grid;
   grid-template-columns: minmax(0, 1fr) auto;
-  align-content: start;
+  grid-template-rows: auto calc(6 * var(--mm));
   align-items: baseline;
   gap: 0 calc(2 * var(--mm));
-  height: calc(12 * var(--mm));
   font-size: calc(3 * var(--mm));
 }
 
-.slip strong { font-size: calc(4.6 * var(--mm)) }
 .slip time { text-align: end }
 
-strong, header > span, .note span { overflow: hidden; text-overflow: ellipsis; white-space: nowrap }
+/* lettering.stet has broken these lines, by adding up their letters' widths with no kerning. */
+.lines {
+  display: block;
+  font-size: calc(var(--size) / 10 * var(--mm));
+  font-kerning: none;
+  line-height: calc(var(--line-height) * var(--mm));
+}
+
+.line { white-space: nowrap }
 
 code {
   padding: 0;
@@ -77,17 +86,17 @@ li { display: flex; margin: 0; white-space: nowrap }
   display: flex;
   align-items: center;
   gap: 0.4em;
-  height: calc(5 * var(--mm));
   margin: 0;
+  padding-block: calc(0.5 * var(--mm));
   font-size: calc(3.2 * var(--mm));
 }
 
+.note .lines, .key strong { flex: 1; min-width: 0 }
 :is(.note, .key) :global(svg) { flex: none; width: 1em; height: 1em }
 
 .key { padding: calc(1.4 * var(--mm)) calc(3 * var(--mm)) 0; font-size: calc(2.8 * var(--mm)) }
-.key header { display: flex; align-items: center; gap: 0.4em; height: calc(4 * var(--mm)) }
+.key header { display: flex; flex-wrap: nowrap; align-items: center; gap: 0.4em }
 .key header > span { display: flex; flex: none }
-.key code { margin-inline-start: auto }
 .key ol { grid-auto-rows: calc(4 * var(--mm)) }
 .key li { align-items: center; gap: 0.3em }
 .key b { font-weight: normal }

@@ -3,9 +3,10 @@
 import icons { Icon }
 import locale
 import messages
-import ../rules/cards { Card, answers_across, layout_of }
+import ../rules/cards { Card, TypesetCard, answers_across, layout_of }
 import ../rules/codes { Code }
 import ../rules/drills { questions_for }
+import ../rules/lettering { Lettering, Style }
 import ./question { Problem }
 import ./titles { title }
 
@@ -19,12 +20,30 @@ table Say                          | text: Literal? {
 
 Say is translated
 
-pub view PaperSlip(card: Card) {
+// Puts a card into the page's language, which decides how many lines it needs.
+pub fn typeset(card: Card) -> TypesetCard {
+  heading = card.helper.map(helper => say(:helped(card.name, helper))) else card.name
+  TypesetCard {
+    slip: card.slip,
+    name: lettered(card.name, :name),
+    ask_note: card.helper.map(helper => lettered(say(:ask(helper)), :note)),
+    helps_note: if card.helps.is_empty() {
+      none
+    } else {
+      lettered(say(:helps(card.helps.join(", "))), :note)
+    },
+    key_heading: lettered(heading, :key_heading),
+  }
+}
+
+fn lettered(text: Str, style: Style) -> Lettering { Lettering(text.chars.list(), style) }
+
+pub view PaperSlip(card: TypesetCard) {
   code = card.slip.code
 
   <article class="slip" style.--height="{card.height()}">
     <header>
-      <strong>{card.name}</strong>
+      <strong><Lines lettering={card.name}/></strong>
       <code>{code.printed()}</code>
       <span>
         if card.slip.is_check { {say(:check(title(code.skill)))} } else { {title(code.skill)} }
@@ -32,15 +51,25 @@ pub view PaperSlip(card: Card) {
       <time>{locale.date(card.slip.day, :month_and_day)}</time>
     </header>
     <Questions code={code}/>
-    if card.helper is some(helper) {
+    if card.ask_note is some(note) {
       <p class="note">
-        <Icon name={icons.message_circle_question_mark}/><span>{say(:ask(helper))}</span>
+        <Icon name={icons.message_circle_question_mark}/><Lines lettering={note}/>
       </p>
     }
-    if not card.helps.is_empty() {
-      <p class="note"><Icon name={icons.star}/><span>{say(:helps(card.helps.join(", ")))}</span></p>
+    if card.helps_note is some(note) {
+      <p class="note"><Icon name={icons.star}/><Lines lettering={note}/></p>
     }
   </article>
+}
+
+view Lines(lettering: Lettering) {
+  style = lettering.style
+
+  <span class="lines" style.--size="{style.size}" style.--line-height="{style.line_height}">
+    for i, line in lettering.lines key i {
+      <span class="line">{Text.from_chars(line)}</span><wbr/>
+    }
+  </span>
 }
 
 view Questions(code: Code) {
@@ -53,13 +82,11 @@ view Questions(code: Code) {
   </ol>
 }
 
-pub view PaperKey(card: Card) {
+pub view PaperKey(card: TypesetCard) {
   <article class="key" style.--height="{card.key_height()}">
     <header>
       <span role="img" aria-label={say(:key)}><Icon name={icons.key_round}/></span>
-      <strong>
-        if card.helper is some(helper) { {say(:helped(card.name, helper))} } else { {card.name} }
-      </strong>
+      <strong><Lines lettering={card.key_heading}/></strong>
       <code>{card.slip.code.printed()}</code>
     </header>
     <ol style.--across="{answers_across}">

@@ -1,5 +1,6 @@
 // What goes on a slip and on its key, and how tall each is. Every length is in millimetres. The
 // page draws from these same numbers, so what's packed is what's printed.
+import ./lettering { Lettering }
 import ./plan { Assignment }
 import ./skills { Skill }
 import ./slips { Slip }
@@ -29,27 +30,39 @@ pub table layout_of(skill: Skill) -> Layout {
   :long_division                                    => :long
 }
 
-// These cover the name, the title and the margins.
-const slip_frame = 17
-const key_frame = 6
+// These cover the margins, and a slip's title.
+const slip_frame = 11
+const note_frame = 1
+const key_frame = 2
 
-const note_height = 5
 const key_row_height = 4
 
 pub const answers_across = 6
 
-// A slip as it's printed. `helper` is who its pupil can ask, and `helps` is who may ask them.
+// What a slip says. `helper` is who its pupil can ask, and `helps` is who may ask them.
 pub data Card { name: Text, slip: Slip, helper: Text? = none, helps: List<Text> = [] }
 
-pub fn Card.height(self) -> Int {
-  skill = @slip.code.skill
-  layout = layout_of(skill)
-  notes = [@helper is not none, not @helps.is_empty()].count(has_note => has_note)
-  slip_frame + skill.questions.ceil_div(layout.across) * layout.row_height + notes * note_height
+// A card as it's printed, with its names put into sentences and broken into lines.
+pub data TypesetCard {
+  slip: Slip,
+  name: Lettering,
+  ask_note: Lettering?,
+  helps_note: Lettering?,
+  key_heading: Lettering,
 }
 
-pub fn Card.key_height(self) -> Int {
-  key_frame + @slip.code.skill.questions.ceil_div(answers_across) * key_row_height
+pub fn TypesetCard.height(self) -> Int {
+  skill = @slip.code.skill
+  layout = layout_of(skill)
+  questions = skill.questions.ceil_div(layout.across) * layout.row_height
+  slip_frame + @name.height() + questions + note_height(@ask_note) + note_height(@helps_note)
+}
+
+fn note_height(note: Lettering?) -> Int { note.map(it => note_frame + it.height()) else 0 }
+
+pub fn TypesetCard.key_height(self) -> Int {
+  rows = @slip.code.skill.questions.ceil_div(answers_across)
+  key_frame + @key_heading.height() + rows * key_row_height
 }
 
 pub fn cards_for(plan: [Assignment]) -> List<Card> {

@@ -1,6 +1,6 @@
 // Lays slips and keys out on sheets. A sheet has two columns, so it comes apart with one cut down
 // the middle and then straight cuts across.
-import ./cards { Card }
+import ./cards { TypesetCard }
 import ./packing { Piece, pack }
 
 // In millimetres.
@@ -14,7 +14,7 @@ const margin = 10
 pub fn Paper.room(self) -> Int { @height - 2 * margin }
 
 // One thing to cut out.
-pub type Block = slip(Card) | keys(List<Card>)
+pub type Block = slip(TypesetCard) | keys(List<TypesetCard>)
 
 pub fn Block.height(self) -> Int {
   match self {
@@ -25,22 +25,31 @@ pub fn Block.height(self) -> Int {
 
 pub data Sheet { columns: List<List<Block>> }
 
-// Keys are easiest to use on one card, so they're split up only if that saves a sheet. The largest
-// card here still fits a column of either paper.
+// Keys are easiest to use on one card, so they're split up only if that saves a sheet.
 const keys_to_a_card = [18, 4, 1]
 
-pub fn lay_out(cards: [Card], paper: Paper, has_keys: Bool) -> List<Sheet> {
+pub fn lay_out(cards: [TypesetCard], paper: Paper, has_keys: Bool) -> List<Sheet> {
   slips = cards.map(card => Block.slip(card))
   if not has_keys { return sheets_for(slips, paper) }
-  layouts = keys_to_a_card.map(count => sheets_for(copy slips + key_cards(cards, count), paper))
+  layouts =
+    keys_to_a_card.map(count => sheets_for(copy slips + key_cards(cards, count, paper), paper))
   layouts.min_by(sheets => sheets.size) else panic("no layout was tried")
 }
 
-fn key_cards(cards: [Card], count: Size) -> List<Block> {
-  var blocks = List<Block>()
-  for some_cards in cards.chunks(count) { blocks.push(:keys(some_cards)) }
+// Each card takes `count` keys, or as many of them as fit a column.
+fn key_cards(cards: [TypesetCard], count: Size, paper: Paper) -> List<Block> {
+  var groups = List<List<TypesetCard>>()
+  for card in cards {
+    if edit groups.last() is some(group)
+        and group.size < count
+        and group.sum(it => it.key_height()) + card.key_height() <= paper.room() {
+      group.push(card)
+    } else {
+      groups.push([card])
+    }
+  }
 
-  blocks
+  groups.map(group => Block.keys(group))
 }
 
 fn sheets_for(blocks: [Block], paper: Paper) -> List<Sheet> {

@@ -1,30 +1,33 @@
+import messages
+import ../parts/slip { typeset }
+import ./cards { Card }
 import ./codes { Code }
 import ./fixtures { monday }
+import ./pupils { longest_name }
 import ./skills { Skill }
 import ./slips { Slip }
 
-fn cards_of(skills: [Skill]) -> List<Card> {
-  List.filled_by(skills.size, i => Card {
-    name: "Pupil {i}",
-    slip: Slip { day: monday, code: Code { skill: skills[i], seed: i } },
-    helper: if i % 3 == 0 { "Rosa" } else { none },
-  })
+with Intl = messages.English {}
+
+fn cards_of(skills: [Skill]) -> List<TypesetCard> {
+  List
+    .filled_by(skills.size, i => Card {
+      name: "Pupil {i}",
+      slip: Slip { day: monday, code: Code { skill: skills[i], seed: i } },
+      helper: if i % 3 == 0 { "Rosa" } else { none },
+    })
+    .map(typeset)
 }
 
 fn blocks_on(sheets: [Sheet]) -> List<Block> {
   sheets.flat_map(sheet => sheet.columns.flat_map(column => column))
 }
 
-fn key_cards_on(sheets: [Sheet]) -> List<List<Card>> {
+fn key_cards_on(sheets: [Sheet]) -> List<List<TypesetCard>> {
   blocks_on(sheets).filter_map(block => if block is :keys(cards) { cards } else { none })
 }
 
-test "each slip and each key is printed once, and no column runs off its sheet" (
-  skills: List<Skill>,
-  paper: Paper,
-  has_keys: Bool,
-) {
-  cards = cards_of(skills)
+fn expect_laid_out(cards: [TypesetCard], paper: Paper, has_keys: Bool) {
   sheets = lay_out(cards, paper, has_keys)
   keys = key_cards_on(sheets).flat_map(card => card)
   expect blocks_on(sheets).count(block => block is :slip(_)) == cards.size
@@ -39,6 +42,48 @@ test "each slip and each key is printed once, and no column runs off its sheet" 
       expect column.sum(block => block.height()) <= paper.height - 20
     }
   }
+}
+
+test "each slip and each key is printed once, and no column runs off its sheet" (
+  skills: List<Skill>,
+  paper: Paper,
+  has_keys: Bool,
+) {
+  expect_laid_out(cards_of(skills), paper, has_keys)
+}
+
+// Two long words waste the ends of their lines, and no letter is given more room than this one.
+fn widest_name(first_word: Int) -> Text {
+  "{"‱".repeat(first_word)} {"‱".repeat(longest_name - 1 - first_word)}"
+}
+
+test "the same goes for the tallest slips and keys that names can make" {
+  name = widest_name(each(0..longest_name))
+  cards = List.filled_by(24, i => Card {
+    name,
+    slip: Slip { day: monday, code: Code { skill: Skill.all[i], seed: i } },
+    helper: name,
+    helps: [name, name],
+  })
+
+  expect_laid_out(cards.map(typeset), each(Paper.a4, Paper.letter), true)
+}
+
+test "short names take one line, and a longer one adds just the lines that it needs" {
+  slip = Slip { day: monday, code: Code { skill: :carrying, seed: 1 } }
+  heights = [
+    Card { name: "Ana", slip },
+    Card { name: "Efraín", slip, helper: "Tomás", helps: ["Wayra", "Amaru"] },
+    Card { name: "Margarita Choque Apaza", slip, helper: "Esperanza Quispe Mamani" },
+    Card {
+      name: "M".repeat(30),
+      slip,
+      helps: ["Margarita Choque Apaza", "Juan Carlos Huamán Condori"],
+    },
+  ]
+    .map(typeset)
+    .map(card => (card.height(), card.key_height()))
+  expect heights == [(63, 14), (73, 14), (68, 18), (78, 14)]
 }
 
 test "the keys stay on one card when that costs no paper" {

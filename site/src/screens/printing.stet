@@ -6,6 +6,7 @@ import time
 import widgets/dialog
 import ../parts/plan_table { PlanTable }
 import ../parts/sheet { PaperSheet }
+import ../parts/slip { typeset }
 import ../rules/cards { cards_for }
 import ../rules/plan { Choices, plan_day }
 import ../rules/school { next_school_day }
@@ -44,7 +45,7 @@ pub view Printing() {
   live choices = Choices { day: @day, ticks: @ticks, has_checks: store.settings.has_checks }
   live plan = plan_day(store.school.by_age(), @choices)
   live cards = cards_for(@plan)
-  live sheets = lay_out(@cards, store.settings.paper, store.settings.has_keys)
+  live sheets = lay_out(@cards.map(typeset), store.settings.paper, store.settings.has_keys)
 
   action print() {
     skip if running
