@@ -248,3 +248,16 @@ test "whatever the pupils are called, each name is whole and nothing is printed 
   tab.set_printing(true)
   expect_legible(tab)
 }
+
+// Ink that strays from its line can't be measured, so this looks at what would be piled up.
+const unbroken_text = ".sheet :is(strong, .note) span:not(:has(*))"
+
+test "a letter with 29 accents doesn't tower over the slip above" {
+  set_time_limit(120s)
+  name: Name = "M{"\u{301}".repeat(29)}"
+  tab = open_with_helpers(["Rosa"], [name])
+  tab.set_printing(true)
+  expect tab.texts(css(".slip strong")).has(name)
+  expect tab.count(css(unbroken_text, showing: "\u{301}".repeat(3))) == 0
+  expect_legible(tab)
+}
