@@ -1,5 +1,6 @@
 // These measure the sheets in a real browser, at their printed size.
 import test_tabs { BoundingBox, BrowserTab, css, in_row, open_tab }
+import unicode
 import ../rules/dice { Dice }
 import ../rules/fixtures { good }
 import ../rules/pupils { Name, longest_name }
@@ -208,20 +209,16 @@ const alphabets: List<Text> = [
   "😀👩\u{200d}",
 ]
 
+fn draw_text(letters: [Char], size: Int, edit dice: Dice) -> Text {
+  Text.from_chars(List.filled_by(size, _ => letters[dice.roll(0, letters.size - 1)]))
+}
+
 // Every other name is as long as a name can be. Its first letter keeps it apart from the rest.
 fn draw_names(count: Int, edit dice: Dice) -> List<Name> {
-  var names = List<Name>()
-  for i in 0..count {
-    letters = alphabets[i % alphabets.size].chars.list()
-    var name = "{Char(u8(65 + i))}"
-    for _ in 1..(if i % 2 == 0 { longest_name } else { dice.roll(1, longest_name) }) {
-      name.push_char(letters[dice.roll(0, letters.size - 1)])
-    }
-
-    names.push(name)
-  }
-
-  names
+  List.filled_by(count, i => {
+    size = if i % 2 == 0 { longest_name } else { dice.roll(1, longest_name) }
+    "{Char(u8(65 + i))}{draw_text(alphabets[i % alphabets.size].chars.list(), size - 1, edit dice)}"
+  })
 }
 
 test "whatever the pupils are called, each name is whole and nothing is printed over" {
@@ -259,5 +256,22 @@ test "a letter with 29 accents doesn't tower over the slip above" {
   tab.set_printing(true)
   expect tab.texts(css(".slip strong")).has(name)
   expect tab.count(css(unbroken_text, showing: "\u{301}".repeat(3))) == 0
+  expect_legible(tab)
+}
+
+test "no letter of any name carries more than the two accents that a line has room for" {
+  set_time_limit(120s)
+  marks = "\u{301}\u{307}\u{323}\u{615}\u{657}".chars.list()
+  letters = "MiÁẪب ".chars.list() + marks + marks + marks
+  var dice = Dice(1)
+  names: List<Name> =
+    List.filled_by(12, i => "{i.hex(1)}{draw_text(letters, longest_name - 1, edit dice)}")
+  tab = open_with_helpers(names[..4], names[4..])
+  tab.set_printing(true)
+  for text in tab.texts(css(unbroken_text)) {
+    piles = unicode.split_where(unicode.nfd(text), letter => unicode.mark_category(letter) is none)
+    expect piles.all(pile => pile.char_count() <= 2)
+  }
+
   expect_legible(tab)
 }
