@@ -36,7 +36,7 @@ The brief leaves the rest open, so these are this page's choices.
 - Slips count in the order that they were printed, whenever they're marked. Correcting a mark corrects all that followed from it.
 - **Starting a pupil beyond a skill isn't mastery.** So when a child is in difficulty and has no helper, an older pupil may get a second slip on that skill, a **helper check**. One good check masters it, and bad ones count as any slip does. Checks can be turned off.
 - A **helper** is older by year of birth, is expected at school, did well on their last slip of that skill, and helps two children at most.
-- A **name** has up to 30 letters, and is always printed whole. Where a name or a sentence with names is too wide, it goes on in another line, after a space if it has one, and its slip or key grows by that line. So the number of sheets can depend on the language.
+- A **name** has up to 30 letters, and is always printed whole. Where a name or a sentence with names is too wide, it goes on in another line, after a space if it has one, and its slip or key grows by that line. So the number of sheets can depend on the language. A letter carries two accents at most, and any more are printed beside it on dotted rings.
 - Slips are packed into two columns a sheet. The keys share a card, of up to 18 or as many as fit a column, unless splitting them saves a sheet. The search for a tighter packing is cut short if it runs long, so it may miss the very best.
 
 ## What's proved
@@ -47,7 +47,7 @@ The rules are in site/src/rules/, which has no vars or views. These hold for eve
 - **Absences.** A pupil stands exactly where they would if every absent and unmarked slip were struck from their history.
 - **Helpers.** A helper in a day's plan is an older pupil who has mastered the skill of that slip, and a slip is given no other helper's name. Nobody has mastered a skill without a marked slip of it with four in five right.
 - **Moving.** A pupil's next skill is one whose prerequisites they know. Two good slips in a row master a skill. When misses persist on any skill but counting, the next slip is for an earlier one, and a prerequisite is open again. Neither a good slip nor a single bad one takes a skill away. Those last three are proved of the step that takes in one slip's result. Feeding each marked slip to it is only tested.
-- **Lines.** Breaking a name or a sentence into lines keeps every letter, in order. By the page's table of letter widths, no line is wider than its room, and what fits on one line takes no more.
+- **Lines.** Breaking a name or a sentence into lines, and a line into piles of accents, keeps every letter, in order. By the page's table of letter widths, no line is wider than its room, and what fits on one line takes no more.
 - **Packing.** Each piece that's given to the packer is placed exactly once, and no column is overfull.
 - **Erasing.** The page calls its functions that remove a pupil, restore a backup, forget a day's slips or clear the example only after a yes.
 
@@ -58,6 +58,7 @@ The rules are in site/src/rules/, which has no vars or views. These hold for eve
 - That a helper is found when there is one, the other limits on helpers, who gets a check, and which prerequisite is reopened.
 - That slips and keys all reach the packer, and that it uses few columns. It's compared with trying every way, on sets of eight pieces.
 - That the table of widths is true to the font, that a slip's or a key's contents fit the height that was packed for them, and that nothing is cut off or overlaps. They're measured in Chromium, with names from many alphabets. The widths are Arial's, and a letter outside the European alphabets is given 1.8 times the type's size, so another machine's fonts could differ.
+- That accents aren't piled too high. The tests count them, since ink can't be measured.
 - That the tallest slip that names can make still fits a column.
 - Everything that the screens show and save, including that a tick or an absence lands on the right slip.
 

@@ -37,6 +37,7 @@ header { margin: 0 }
 }
 
 .line { white-space: nowrap }
+.loose::before { content: "◌" }
 
 code {
   padding: 0;

@@ -6,7 +6,7 @@ import messages
 import ../rules/cards { Card, TypesetCard, answers_across, layout_of }
 import ../rules/codes { Code }
 import ../rules/drills { questions_for }
-import ../rules/lettering { Lettering, Style }
+import ../rules/lettering { Lettering, Style, runs_of }
 import ./question { Problem }
 import ./titles { title }
 
@@ -67,7 +67,12 @@ view Lines(lettering: Lettering) {
 
   <span class="lines" style.--size="{style.size}" style.--line-height="{style.line_height}">
     for i, line in lettering.lines key i {
-      <span class="line">{Text.from_chars(line)}</span><wbr/>
+      <span class="line">
+        for j, run in runs_of(line) key j {
+          <span class.loose={run.is_loose}>{Text.from_chars(run.letters)}</span>
+        }
+      </span>
+      <wbr/>
     }
   </span>
 }

@@ -58,6 +58,37 @@ fn break_between(before: Char, after: Char) -> Break {
 // A mark, such as an accent, is drawn on the letter before it.
 fn is_mark(letter: Char) -> Bool { unicode.mark_category(letter) is not none }
 
+// A part of a line. A loose one begins with a mark, and has to be given a ring to draw that on.
+pub data Run { letters: List<Char>, is_loose: Bool }
+
+// Marks pile up on their letter, and a tall pile would reach into the next line. So a mark that's
+// one too many starts a new pile beside it.
+pub fn runs_of(line: [Char]) -> List<Run> {
+  claim result.flat_map(run => run.letters) == line
+
+  var runs = List<Run>(), pile = 0
+  for at, letter in line {
+    invariant runs.flat_map(run => run.letters) == line[..at]
+
+    if runs.is_empty() or (is_mark(letter) and pile >= tallest_pile(letter)) {
+      runs.push(Run { letters: [], is_loose: is_mark(letter) })
+      pile = 0
+    }
+
+    runs[runs.size - 1].letters.push(letter)
+    marks = unicode.nfd("{letter}").chars.list().count(is_mark)
+    pile = if is_mark(letter) { pile + marks } else { marks }
+  }
+
+  runs
+}
+
+// European and Arabic marks go on top of each other. Other scripts place more around a letter.
+table tallest_pile(mark: Char) -> Int {
+  '\u{300}'..='\u{36f}' or '\u{600}'..='\u{6ff}' => 2
+  else => 4
+}
+
 fn fits(letters: [Char], style: Style) -> Bool {
   letters.sum(letter => width_of(letter, style)) * style.size <= style.room * 10_000
 }

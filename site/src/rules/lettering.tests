@@ -17,3 +17,17 @@ test "a word that's wider than a line fills it, and goes on in the next" {
 test "an accent stays with its letter" {
   expect lines_of("{"M".repeat(18)}N\u{303}A", :name) == ["M".repeat(18), "N\u{303}A"]
 }
+
+fn runs_in(text: Str) -> List<(Text, Bool)> {
+  runs_of(text.chars.list()).map(run => (Text.from_chars(run.letters), run.is_loose))
+}
+
+test "real names keep their marks on their letters" {
+  name = each("Huama\u{301}n Nu\u{301}n\u{303}ez", "Nguye\u{302}\u{303}n", "مُحَمَّد", "שִּׁמְעוֹן", "น้ำผึ้ง")
+  expect runs_in(name) == [(Text(name), false)]
+}
+
+test "a third accent starts a pile of its own, counting any that the letter came with" {
+  expect runs_in("á\u{301}\u{301}\u{301}\u{301}n")
+    == [("á\u{301}", false), ("\u{301}\u{301}", true), ("\u{301}n", true)]
+}
