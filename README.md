@@ -36,7 +36,7 @@ The brief leaves the rest open, so these are this page's choices.
 - Slips count in the order that they were printed, whenever they're marked. Correcting a mark corrects all that followed from it.
 - **Starting a pupil beyond a skill isn't mastery.** So when a child is in difficulty and has no helper, an older pupil may get a second slip on that skill, a **helper check**. One good check masters it, and bad ones count as any slip does. Checks can be turned off.
 - A **helper** is older by year of birth, is expected at school, did well on their last slip of that skill, and helps two children at most.
-- A **name** has up to 30 letters, and is always printed whole. Where a name or a sentence with names is too wide, it goes on in another line, after a space if it has one, and its slip or key grows by that line. So the number of sheets can depend on the language. A letter carries two accents at most, and any more are printed beside it on dotted rings.
+- A **name** has up to 30 letters, and is always printed whole. Where a name or a sentence with names is too wide, it goes on in another line, after a space if it has one, and its slip or key grows by that line. So the number of sheets can depend on the language. A letter carries two accents at most (four marks, in scripts such as Hebrew and Thai), and any more are printed beside it on dotted rings.
 - Slips are packed into two columns a sheet. The keys share a card, of up to 18 or as many as fit a column, unless splitting them saves a sheet. The search for a tighter packing is cut short if it runs long, so it may miss the very best.
 
 ## What's proved
@@ -62,7 +62,7 @@ The rules are in site/src/rules/, which has no vars or views. These hold for eve
 - That the tallest slip that names can make still fits a column.
 - Everything that the screens show and save, including that a tick or an absence lands on the right slip.
 
-Opening without a network was only tried by hand. So was a class of 30 with 400 days of slips, which takes 1.4 MB of the browser's 5, and about a tenth of a second to save a tick. No native speaker has read the Spanish.
+That the printer is given as many pages as the Print button says was only tried by hand, on PDFs of up to 90 slips. So was opening without a network, and so was a class of 30 with 400 days of slips, which takes 1.4 MB of the browser's 5, and about a tenth of a second to save a tick. No native speaker has read the Spanish.
 
 ## Stet's parts
 
