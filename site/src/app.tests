@@ -104,3 +104,27 @@ test "clicking and typing at random breaks nothing, and leaves a class that can 
   saved = tab.stored(:unsent, "school") else panic("nothing is saved")
   expect json.try_decode<School>(saved) is not none
 }
+
+test "a pupil who's moved to the skill of their marked check gets a slip that's marked apart from it" {
+  set_time_limit(120s)
+  tab = open_class()
+  run_day(tab, 2, [("Ana", "1-4")])
+  run_day(tab, 3, [("Helper check: Carrying", "1-8")])
+  go_to(tab, "Class")
+  tab.click("Rosa")
+  tab.click("Change or move")
+  tab.type("Working on", "Carrying")
+  tab.click("Save")
+
+  go_to(tab, "Print")
+  choose_day(tab, 3)
+  tab.click("Plan this day again")
+  tab.click("Forget them")
+  print(tab)
+  go_to(tab, "Mark")
+  tab.type("Day", "2027-03-03")
+  expect tab.texts(css(".who h2")) == ["Inti", "Ana", "Rosa", "Rosa"]
+  tab.type(css("#missed-3"), "0")
+  tab.press("enter")
+  expect tab.texts(css(".result"))[2..] == ["0 of 8 right", "8 of 8 right"]
+}

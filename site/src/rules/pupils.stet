@@ -26,11 +26,28 @@ pub fn Pupil.slips_on(self, day: time.Date) -> List<Slip> {
 // The seed comes from the day and the pupil. So the slip that's previewed is the one that's
 // printed, and two children who sit together with the same skill have different slips.
 pub fn Pupil.new_slip(self, day: time.Date, skill: Skill, is_check: Bool = false) -> Slip {
+  claim result.day == day and result.code.skill == skill and result.is_check == is_check
+
+  // It's unmarked, and can't be taken for a slip that the pupil has had already.
+  claim result.outcome == :unmarked and not @history.any(entry => is_entry_for(entry, result))
+
   serial = (day.day_number() * 512 + @id % seed_count).floor_mod(seed_count)
 
   // The multiplier shares no factor with `seed_count`, so it only shuffles the seeds. That keeps
   // neighbours' codes from looking alike.
-  Slip { day, code: Code { skill, seed: serial * 570_773 % seed_count }, is_check }
+  var slip = Slip { day, code: Code { skill, seed: serial * 570_773 % seed_count }, is_check }
+
+  // The day's check has this code if the pupil has since been moved to its skill.
+  while @position_of(slip) is not none {
+    slip = Slip { day, code: Code { skill, seed: (slip.code.seed + 1) % seed_count }, is_check }
+  }
+
+  slip
+}
+
+// A pupil's slips are told apart by their days and codes.
+pub spec fn is_entry_for(entry: Entry, slip: Slip) -> Bool {
+  entry is :slip(recorded) and recorded.day == slip.day and recorded.code == slip.code
 }
 
 // Records that a slip has been printed. Printing it again changes nothing.
