@@ -52,15 +52,11 @@ pub fn hand_out(plan: [Assignment]) { @saved.change(school => school.hand_out(pl
 pub fn take_back(day: time.Date) { @saved.change(school => school.take_back(day)) }
 
 pub fn mark(handout: Handout, outcome: Outcome) {
-  @saved.change(
-    school => school.change(handout.pupil_id, pupil => pupil.mark(handout.slip, outcome))
-  )
+  @saved.change(school => school.mark(handout, outcome))
 }
 
 pub fn toggle_miss(handout: Handout, number: Int) {
-  @saved.change(
-    school => school.change(handout.pupil_id, pupil => pupil.toggle_miss(handout.slip, number))
-  )
+  @saved.change(school => school.toggle_miss(handout, number))
 }
 
 pub fn restore(school: School) { @saved.set(school) }

@@ -39,7 +39,7 @@ pub fn example_school(today: time.Date) -> School {
     for handout in school.handouts_on(day) {
       child = children.first_where(it => it.name == handout.name) else panic("an unknown pupil")
       outcome = attempt(child, handout.slip, edit dice)
-      school.change(handout.pupil_id, pupil => pupil.mark(handout.slip, outcome))
+      school.mark(handout, outcome)
     }
   }
 

@@ -3,7 +3,7 @@ import time
 import ./codes { Code, seed_count }
 import ./progress { Entry, Move, Standing, moves_of, standing_of }
 import ./skills { Skill }
-import ./slips { Outcome, Slip }
+import ./slips { Outcome, Slip, is_tick }
 
 pub const longest_name = 30
 
@@ -64,15 +64,40 @@ fn Pupil.position_of(self, wanted: Slip) -> Size? {
 // Changes what became of a slip. Another tab may have taken it back, and then nothing happens.
 pub fn Pupil.mark(edit self, slip: Slip, outcome: Outcome) {
   require outcome.fits(slip.code.skill.questions)
+  claim is_marking(old self, self, slip, outcome)
 
   at = @position_of(slip) else return
-  @history[at] = :slip(Slip { ..slip, outcome })
+  :slip(latest) = @history[at] else return
+  @history[at] = :slip(Slip { ..latest, outcome })
 }
 
 pub fn Pupil.toggle_miss(edit self, slip: Slip, number: Int) {
+  claim is_ticking(old self, self, slip, number)
+
   at = @position_of(slip) else return
   :slip(latest) = @history[at] else return
   @mark(slip, latest.outcome.toggled(number, slip.code.skill.questions))
+}
+
+// The slip has the outcome now, and nothing else about the pupil has changed.
+pub spec fn is_marking(before: Pupil, after: Pupil, slip: Slip, outcome: Outcome) -> Bool {
+  at = before.history.find_where(entry => is_entry_for(entry, slip)) else return after == before
+  (after.id, after.name, after.born) == (before.id, before.name, before.born)
+    and after.history.size == before.history.size
+    and (every i in 0..before.history.size { i == at or after.history[i] == before.history[i] })
+    and before.history[at] is :slip(was)
+    and after.history[at] is :slip(now)
+    and (now.day, now.code, now.is_check, now.outcome) == (was.day, was.code, was.is_check, outcome)
+}
+
+// A tick starts from the marks that are recorded, which may be newer than those on `slip`.
+pub spec fn is_ticking(before: Pupil, after: Pupil, slip: Slip, number: Int) -> Bool {
+  at = before.history.find_where(entry => is_entry_for(entry, slip)) else return after == before
+  at < after.history.size
+    and before.history[at] is :slip(was)
+    and after.history[at] is :slip(now)
+    and is_marking(before, after, slip, now.outcome)
+    and is_tick(was.outcome, now.outcome, number, slip.code.skill.questions)
 }
 
 pub fn Pupil.move_made_by(self, slip: Slip) -> Move {

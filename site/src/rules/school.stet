@@ -4,9 +4,9 @@ import time
 import unicode
 import ./codes { Code }
 import ./plan { Assignment }
-import ./pupils { Name, Pupil, Year }
+import ./pupils { Name, Pupil, Year, is_marking, is_ticking }
 import ./skills { Skill }
-import ./slips { Slip }
+import ./slips { Outcome, Slip }
 
 pub type School {
   pub readonly pupils: List<Pupil> = [],
@@ -49,6 +49,33 @@ pub fn School.change(edit self, id: Int, make_change: fn(edit Pupil)) {
   var pupil = copy @pupils[at]
   make_change(edit pupil)
   @pupils[at] = Pupil { ..pupil, id }
+}
+
+// A mark goes on that pupil's slip, and on nobody else's.
+pub fn School.mark(edit self, handout: Handout, outcome: Outcome) {
+  claim @pupils.size == old @pupils.size
+  claim every i, before in old @pupils {
+    if before.id == handout.pupil_id {
+      is_marking(before, @pupils[i], handout.slip, outcome)
+    } else {
+      @pupils[i] == before
+    }
+  }
+
+  @change(handout.pupil_id, pupil => pupil.mark(handout.slip, outcome))
+}
+
+pub fn School.toggle_miss(edit self, handout: Handout, number: Int) {
+  claim @pupils.size == old @pupils.size
+  claim every i, before in old @pupils {
+    if before.id == handout.pupil_id {
+      is_ticking(before, @pupils[i], handout.slip, number)
+    } else {
+      @pupils[i] == before
+    }
+  }
+
+  @change(handout.pupil_id, pupil => pupil.toggle_miss(handout.slip, number))
 }
 
 pub fn School.hand_out(edit self, plan: [Assignment]) {

@@ -85,3 +85,25 @@ test "the day to mark is the latest that has come and isn't finished" {
 
 expect next_school_day(monday) == march(2)
 expect next_school_day(march(each(5, 6, 7))) == march(8)
+
+test "a mark lands on one slip, though others have its day or its code" {
+  slips = [(1, 7), (2, 7), (2, 8)].map(((day, seed)) => Slip {
+    day: march(day),
+    code: Code { skill: :carrying, seed },
+  })
+
+  var school = School()
+  for name in ["Ana", "Beto"] {
+    id = school.enroll(name, 2019, :carrying)
+    for slip in slips { school.change(id, pupil => pupil.hand_out(slip)) }
+  }
+
+  // The handout is as the screen last drew it, so it doesn't have the newer marks.
+  at = each(0..6)
+  handout = copy school.handouts()[at]
+  school.mark(handout, :marked([2, 5]))
+  school.toggle_miss(handout, 3)
+  var expected = List.filled(6, Outcome.unmarked)
+  expected[at] = :marked([2, 3, 5])
+  expect school.handouts().map(it => it.slip.outcome) == expected
+}

@@ -21,8 +21,18 @@ pub fn Outcome.misses(self, number: Int) -> Bool { self is :marked(missed) and m
 // Ticks a question as missed, or unticks it. Unticking the last one leaves the slip unmarked, so
 // that a stray click that's taken back doesn't count as a perfect score.
 pub fn Outcome.toggled(self, number: Int, questions: Int) -> Outcome {
+  claim result.fits(questions) and is_tick(self, result, number, questions)
+
   missed = numbers_where(questions, other => @misses(other) != (other == number))
   if missed.is_empty() { :unmarked } else { :marked(missed) }
+}
+
+// Just one question has changed, and what's left is neither an absence nor a perfect score.
+pub spec fn is_tick(before: Outcome, after: Outcome, number: Int, questions: Int) -> Bool {
+  after != :absent and after != :marked([]) and every other in 1..=questions {
+    after.misses(other)
+      == if other == number { not before.misses(other) } else { before.misses(other) }
+  }
 }
 
 fn numbers_where(questions: Int, is_wanted: fn(Int) -> Bool) -> List<Int> {
@@ -39,6 +49,12 @@ pub type Typo = unreadable(word: Text) | no_such_question(number: Int)
 // Reads what the teacher types for a slip: numbers such as "3 7" or "2, 5-8", "0" for no misses,
 // "a" for absent, or nothing at all for a slip that isn't marked.
 pub fn Outcome.parse(typed: Str, questions: Int) -> Outcome {
+  claim if succeeds { result.fits(questions) }
+
+  // Neither a blank nor an absence is ever read as a score, and nothing else is read as either.
+  claim (succeeds and result == :unmarked) == (typed.trim() == "")
+  claim (succeeds and result == :absent) == (typed.trim() == "a" or typed.trim() == "A")
+
   match typed.trim() {
     "" => return :unmarked
     "0" => return :marked([])
