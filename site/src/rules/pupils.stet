@@ -52,6 +52,13 @@ pub spec fn is_entry_for(entry: Entry, slip: Slip) -> Bool {
 
 // Records that a slip has been printed. Printing it again changes nothing.
 pub fn Pupil.hand_out(edit self, slip: Slip) {
+  claim (@id, @name, @born) == old (@id, @name, @born)
+  claim if (old @history).any(entry => is_entry_for(entry, slip)) {
+    @history == old @history
+  } else {
+    @history == old @history + [:slip(slip)]
+  }
+
   if @position_of(slip) is none { @history.push(:slip(slip)) }
 }
 
@@ -106,17 +113,23 @@ pub fn Pupil.move_made_by(self, slip: Slip) -> Move {
 
 // Forgets a day's slips that haven't been marked, so that the day can be planned afresh.
 pub fn Pupil.take_back(edit self, day: time.Date) {
-  claim every entry in old @history {
-    @history.has(entry) or (entry is :slip(slip) and slip.day == day and slip.outcome == :unmarked)
-  }
+  claim (@id, @name, @born) == old (@id, @name, @born)
+  claim @history == (old @history).filter(entry => outlasts_take_back(entry, day))
 
   @history.retain(
     entry => not (entry is :slip(slip) and slip.day == day and slip.outcome == :unmarked)
   )
 }
 
+pub spec fn outlasts_take_back(entry: Entry, day: time.Date) -> Bool {
+  :slip(slip) = entry else return true
+  slip.day != day or slip.outcome is :absent | :marked(_)
+}
+
 // A placement with no slip after it is replaced, so that choosing the wrong skill leaves no trace.
 pub fn Pupil.place(edit self, skill: Skill) {
+  claim @slips() == (old self).slips()
+
   if @history.last() is some(:placed(_)) { @history.pop() }
   if @history.is_empty() or @standing().next_skill() != skill { @history.push(:placed(skill)) }
 }

@@ -4,7 +4,7 @@ import time
 import unicode
 import ./codes { Code }
 import ./plan { Assignment }
-import ./pupils { Name, Pupil, Year, is_marking, is_ticking }
+import ./pupils { Name, Pupil, Year, is_entry_for, is_marking, is_ticking, outlasts_take_back }
 import ./skills { Skill }
 import ./slips { Outcome, Slip }
 
@@ -39,6 +39,10 @@ pub fn School.enroll(edit self, name: Name, born: Year, start: Skill) -> ignorab
 }
 
 pub fn School.remove(edit self, id: Int) {
+  claim every pupil: Pupil {
+    @pupils.has(pupil) == (pupil.id != id and (old @pupils).has(pupil))
+  }
+
   at = @pupils.find_where(pupil => pupil.id == id) else return
   _ = @pupils.remove(at)
 }
@@ -79,6 +83,16 @@ pub fn School.toggle_miss(edit self, handout: Handout, number: Int) {
 }
 
 pub fn School.hand_out(edit self, plan: [Assignment]) {
+  // Printing changes no mark, and each slip that's printed can then be marked.
+  claim @pupils.size == old @pupils.size
+  claim every i, before in old @pupils {
+    @pupils[i].id == before.id and before.history.is_prefix_of(@pupils[i].history)
+  }
+
+  claim every assignment in plan {
+    every slip in assignment.slips_to_print() { is_recorded(@pupils, assignment.pupil_id, slip) }
+  }
+
   for assignment in plan {
     for slip in assignment.slips_to_print() {
       @change(assignment.pupil_id, pupil => pupil.hand_out(slip))
@@ -86,8 +100,20 @@ pub fn School.hand_out(edit self, plan: [Assignment]) {
   }
 }
 
+spec fn is_recorded(pupils: [Pupil], id: Int, slip: Slip) -> Bool {
+  every pupil in pupils {
+    pupil.id != id or pupil.history.any(entry => is_entry_for(entry, slip))
+  }
+}
+
 pub fn School.take_back(edit self, day: time.Date) {
-  for id in @pupils.map(pupil => pupil.id) { @change(id, pupil => pupil.take_back(day)) }
+  claim @pupils.size == old @pupils.size
+  claim every i, before in old @pupils {
+    @pupils[i].id == before.id
+      and @pupils[i].history == before.history.filter(entry => outlasts_take_back(entry, day))
+  }
+
+  for edit pupil in @pupils { pupil.take_back(day) }
 }
 
 // The youngest come first, as they do on the map.
@@ -102,7 +128,18 @@ pub fn School.handouts(self) -> List<Handout> {
 }
 
 pub fn School.handouts_on(self, day: time.Date) -> List<Handout> {
+  // The Mark screen is given all of the day's slips, each under its own pupil's name.
+  claim every handout: Handout {
+    result.has(handout) == (handout.slip.day == day and @pupils.any(pupil => owns(pupil, handout)))
+  }
+
   @handouts().filter(handout => handout.slip.day == day)
+}
+
+spec fn owns(pupil: Pupil, handout: Handout) -> Bool {
+  pupil.id == handout.pupil_id
+    and pupil.name == handout.name
+    and pupil.history.has(:slip(handout.slip))
 }
 
 pub fn School.handout_with(self, code: Code) -> Handout? {
