@@ -3,6 +3,8 @@
 import ./skills { Skill, skill_count }
 import ./slips { Slip }
 
+part proofs/progress
+
 // `placed` is the teacher's decision to start a pupil at a skill.
 pub type Entry = placed(Skill) | slip(Slip)
 
@@ -64,7 +66,10 @@ fn Standing.weakest(self, skills: [Skill]) -> Skill? {
 
 pub fn standing_of(history: [Entry]) -> Standing {
   // Absences and unmarked slips count for nothing, wherever they come in the history.
-  claim result == replayed(history.filter(is_evidence))
+  claim replayed(history.filter(is_evidence)) == result
+
+  // Every marked slip counts, once.
+  claim result.marked == history.count(is_marked)
 
   // Nothing is mastered without a marked slip of that very skill, with four in five right.
   claim every skill: Skill {
@@ -73,7 +78,8 @@ pub fn standing_of(history: [Entry]) -> Standing {
 
   var standing = Standing {}
   for at, entry in history {
-    invariant identical(standing, replayed(history[..at].filter(is_evidence)))
+    invariant identical(some(standing), replayed(history[..at].filter(is_evidence)))
+    invariant standing.marked == history[..at].count(is_marked)
 
     standing = standing.after(entry)
   }
@@ -88,6 +94,8 @@ spec fn is_evidence(entry: Entry) -> Bool {
   }
 }
 
+spec fn is_marked(entry: Entry) -> Bool { entry is :slip(slip) and slip.outcome is :marked(_) }
+
 spec fn shows(entry: Entry, skill: Skill) -> Bool {
   entry is :slip(slip)
     and slip.code.skill == skill
@@ -95,22 +103,47 @@ spec fn shows(entry: Entry, skill: Skill) -> Bool {
     and 5 * (skill.questions - missed.size) >= 4 * skill.questions
 }
 
-spec fn replayed(entries: [Entry]) -> Standing {
-  last = entries.last() else return Standing {}
-  replayed(entries[..entries.size - 1]).after(last)
+spec fn falls_short(entry: Entry, skill: Skill) -> Bool {
+  entry is :slip(slip)
+    and slip.code.skill == skill
+    and slip.outcome is :marked(missed)
+    and 5 * (skill.questions - missed.size) < 4 * skill.questions
 }
+
+spec fn replayed(entries: [Entry]) -> Standing? {
+  last = entries.last() else return Standing {}
+  after_if_it_returns(try replayed(entries[..entries.size - 1]), last)
+}
+
+// To a proof this is none if a count overflows, so nothing has to be assumed about that.
+fn after_if_it_returns(standing: Standing, entry: Entry) -> Standing? { standing.after(entry) }
 
 fn Standing.after(take self, entry: Entry) -> Standing {
   claim if not is_evidence(entry) { identical(result, old self) }
+  claim result.marked == old @marked + if is_marked(entry) { 1 } else { 0 }
+
+  // A marked slip is judged by its own misses, and is put down to its own skill.
+  claim if entry is :slip(slip) and slip.outcome is :marked(missed) {
+    identical(
+      result,
+      (old self).after_verdict(slip.code.skill, verdict(missed.size, slip.code.skill.questions)),
+    )
+  }
+
   claim every skill: Skill {
     if result.has_mastered(skill) { (old self).has_mastered(skill) or shows(entry, skill) }
+  }
+
+  // Only a marked slip of that very skill ever counts against a pupil.
+  claim every skill: Skill {
+    result.record(skill).trouble <= (old self).record(skill).trouble or falls_short(entry, skill)
   }
 
   match entry {
     :placed(skill) => @place_at(skill)
     :slip(slip) => if slip.outcome is :marked(missed) {
       skill = slip.code.skill
-      @take_verdict(skill, verdict(missed.size, skill.questions))
+      return @after_verdict(skill, verdict(missed.size, skill.questions))
     }
   }
 
@@ -123,6 +156,8 @@ fn Standing.place_at(edit self, start: Skill) {
     @has_mastered(skill) == (skill != start and (old self).has_mastered(skill))
   }
 
+  claim every skill: Skill { @record(skill).trouble <= (old self).record(skill).trouble }
+
   for at, edit record in @records {
     if record.level != :mastered or at == Int(start) {
       record = Record { level: if at < Int(start) { :assumed } else { :to_learn } }
@@ -130,32 +165,65 @@ fn Standing.place_at(edit self, start: Skill) {
   }
 }
 
-fn Standing.take_verdict(edit self, skill: Skill, verdict: Verdict) {
+fn Standing.after_verdict(take self, skill: Skill, verdict: Verdict) -> Standing {
   spec before = (old self).record(skill)
   spec persists = verdict != :good and before.trouble + verdict.trouble >= 3
 
   // The record remembers the run that this slip is part of. Only stepping back ends a bad one
   // early.
-  claim @record(skill).was_last_good == (verdict == :good)
+  claim result.record(skill).was_last_good == (verdict == :good)
   claim if not persists {
-    @record(skill).trouble == if verdict == :good { 0 } else { before.trouble + verdict.trouble }
+    result.record(skill).trouble
+      == if verdict == :good { 0 } else { before.trouble + verdict.trouble }
   }
 
-  // Two good slips in a row master a skill, and one is enough only if the skill was already known.
-  claim if verdict == :good and before.was_last_good { @has_mastered(skill) }
-  claim if @has_mastered(skill) { before.was_last_good or before.is_known() }
+  // Two good slips in a row master a skill. One is enough just when the skill was already known,
+  // and the slip before didn't go badly.
+  claim if before.level != :mastered {
+    result.has_mastered(skill)
+      == (verdict == :good
+        and (before.was_last_good or (before.level == :assumed and before.trouble == 0)))
+  }
+
+  claim if before.level == :mastered { result.has_mastered(skill) == not persists }
 
   // When misses persist, the next slip is for something earlier, and a prerequisite is reopened.
   claim if persists and skill != :counting {
-    Int(@next_skill()) < Int(skill) and skill.prerequisites().any(earlier => not @knows(earlier))
+    Int(result.next_skill()) < Int(skill)
+      and skill.prerequisites().any(earlier => not result.knows(earlier))
   }
 
+  claim if persists { not result.knows(skill) }
+
   // Until then, they stay where they are.
-  claim if verdict != :good and not persists { @next_skill() == (old self).next_skill() }
+  claim if verdict != :good and not persists { result.next_skill() == (old self).next_skill() }
+
+  // The only other skill that a slip can touch is the prerequisite that's gone longest unshown,
+  // and none is reopened while another is still open.
+  claim every other: Skill {
+    if other != skill and result.record(other) != (old self).record(other) {
+      persists
+        and skill.prerequisites().has(other)
+        and not result.knows(other)
+        and skill.prerequisites().all(
+          it => (old self).knows(it)
+            and (old self).record(other).last_shown <= (old self).record(it).last_shown
+        )
+    }
+  }
+
+  claim every other: Skill {
+    other == skill or result.record(other).trouble <= (old self).record(other).trouble
+  }
+
+  // A bad slip never gains a pupil a skill.
+  claim if verdict != :good {
+    every other: Skill { (old self).knows(other) or not result.knows(other) }
+  }
 
   // Neither a good slip nor a single bad day ever costs a pupil a skill.
   claim if verdict == :good or before.trouble == 0 {
-    every other: Skill { @knows(other) or not (old self).knows(other) }
+    every other: Skill { result.knows(other) or not (old self).knows(other) }
   }
 
   @marked += 1
@@ -172,6 +240,8 @@ fn Standing.take_verdict(edit self, skill: Skill, verdict: Verdict) {
     record.trouble += verdict.trouble
     if record.trouble >= trouble_to_step_back { @step_back_from(skill) }
   }
+
+  self
 }
 
 // Reopens a skill and the weakest of its prerequisites. Counting has none, so its trouble stays.

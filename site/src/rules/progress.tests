@@ -83,3 +83,80 @@ test "each entry is credited with the move that it made" {
   expect moves_of(history)
     == [:stayed, :stayed, :stepped_back(:subtract_to_100), :stayed, :mastered, :stayed]
 }
+
+// A plain model of README.md's rules for moving. `run` has the slips since the skill was opened.
+data Progress { level: Level = :to_learn, run: List<Verdict> = [], shown_at: Int = 0 }
+
+fn model_next(model: [Progress]) -> Skill {
+  unknown = model.find_where(it => it.level == :to_learn)
+  if unknown is some(at) { Skill.all[at] } else { longest_unshown(model, Skill.all) }
+}
+
+fn longest_unshown(model: [Progress], skills: [Skill]) -> Skill {
+  skills.sorted_by(skill => model[Int(skill)].shown_at)[0]
+}
+
+fn model_place(edit model: List<Progress>, start: Skill) {
+  for at in 0..model.size {
+    if at < Int(start) and model[at].level != :mastered { model[at] = Progress { level: :assumed } }
+    if at > Int(start) and model[at].level != :mastered { model[at] = Progress {} }
+  }
+
+  model[Int(start)] = Progress {}
+}
+
+fn model_slip(edit model: List<Progress>, skill: Skill, how: Verdict, now: Int) {
+  edit own = model[Int(skill)]
+  own.run.push(how)
+  latest = own.run.reversed()
+  if latest is [:good, :good, ..] or (latest is [:good] and own.level == :assumed) {
+    (own.level, own.shown_at) = (:mastered, now)
+  }
+
+  bad = latest[..latest.find(:good) else latest.size]
+  if bad.size < 2 or (bad.size == 2 and not bad.has(:hard)) { return }
+  own.level = :to_learn
+  if skill == :counting { return }
+  own.run = []
+  if skill.prerequisites().all(earlier => model[Int(earlier)].level != :to_learn) {
+    model[Int(longest_unshown(model, skill.prerequisites()))] = Progress {}
+  }
+}
+
+// Slips that are printed ahead come in a batch, all on the skill that was next at the time.
+type Batch = List<Verdict> where it.size <= 4
+type Step = place(Skill) | next(Batch) | check(Skill, Batch) | away | lost
+
+test "a pupil moves as a plain model of the rules does" (start: Skill, steps: List<Step>) {
+  var history: List<Entry> = [:placed(start)], model = List.filled(skill_count, Progress {})
+  model_place(edit model, start)
+  for step in steps {
+    next = model_next(model)
+    match step {
+      :place(skill) => {
+        history.push(:placed(skill))
+        model_place(edit model, skill)
+      }
+      :next(batch) => do_slips(edit history, edit model, next, batch)
+      :check(skill, batch) => do_slips(edit history, edit model, skill, batch)
+      :away => history.push(slip(next, :absent))
+      :lost => history.push(slip(next, :unmarked))
+    }
+
+    standing = standing_of(history)
+    expect Skill.all.map(skill => standing.record(skill).level) == model.map(it => it.level)
+    expect standing.next_skill() == model_next(model)
+  }
+}
+
+fn do_slips(edit history: List<Entry>, edit model: List<Progress>, skill: Skill, batch: [Verdict]) {
+  for how in batch {
+    history.push(match how {
+      :good => good(skill)
+      :shaky => shaky(skill)
+      :hard => hard(skill)
+    })
+
+    model_slip(edit model, skill, how, history.size)
+  }
+}
