@@ -148,7 +148,7 @@
   "site/src/screens/marking.Say.pile: {day}{unmarked, plural, =0 {} other { (# to mark)}}": "{day}{unmarked, plural, =0 {} other { (# por corregir)}}",
   "site/src/screens/marking.Say.progress: {done} of {slips, plural, one {# slip} other {# slips}} entered": "{done} de {slips, plural, one {# ficha registrada} other {# fichas registradas}}",
   "site/src/screens/printing.Say.checks: Helper checks": "Pruebas de ayudante",
-  "site/src/screens/printing.Say.checks_hint: When a child is in difficulty and nobody older has mastered their skill, a helper check gives one older pupil a second slip on it. If that goes well, they can help next time.": "Cuando alguien tiene dificultades y nadie mayor domina su destreza, un estudiante mayor recibe una segunda ficha sobre ella: la prueba de ayudante. Si le sale bien, podrá ayudar la próxima vez.",
+  "site/src/screens/printing.Say.checks_hint: When a child is in difficulty and nobody older has mastered their skill, a helper check gives one older pupil a second slip on it. If that goes well, they can help next time. After a bad check, it takes two good ones in a row.": "Cuando alguien tiene dificultades y nadie mayor domina su destreza, un estudiante mayor recibe una segunda ficha sobre ella: la prueba de ayudante. Si le sale bien, podrá ayudar la próxima vez. Si le sale mal, necesitará dos buenas seguidas.",
   "site/src/screens/printing.Say.heading: Slips for {day}": "Fichas del {day}",
   "site/src/screens/printing.Say.keys: Answer keys": "Claves",
   "site/src/screens/printing.Say.letter: Letter": "Carta",

@@ -44,6 +44,19 @@ test "a check that goes well makes a helper for the next day" {
   expect plan[0].helper == Helper { id: 2, name: "Rosa" } and plan[1].check is none
 }
 
+test "after a bad check, it takes two good ones to make a helper" {
+  var pupils: List<Pupil> = [ana(), rosa()]
+  for i, outcome in [Outcome.marked([1, 2]), :marked([]), :marked([])] {
+    choices = Choices { day: tuesday.with_day(2 + i) }
+    plan = plan_day(pupils, choices)
+    expect plan[0].helper is none
+    print(edit pupils, choices)
+    pupils[1].mark(plan[1].check else panic("Rosa has no check"), outcome)
+  }
+
+  expect plan_day(pupils, Choices { day: tuesday.with_day(5) })[0].helper?.name == "Rosa"
+}
+
 test "a pupil who's left out gets no slip, helps nobody, and stays out of a reprint" {
   var pupils: List<Pupil> = [ana(), able_rosa()]
   expect plan_day(pupils, without(2))[0].helper is none

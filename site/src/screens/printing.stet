@@ -30,7 +30,7 @@ table Say                          | text: Literal? {
   letter                           | `Letter`
   keys                             | `Answer keys`
   checks                           | `Helper checks`
-  checks_hint                      | `When a child is in difficulty and nobody older has mastered their skill, a helper check gives one older pupil a second slip on it. If that goes well, they can help next time.`
+  checks_hint                      | `When a child is in difficulty and nobody older has mastered their skill, a helper check gives one older pupil a second slip on it. If that goes well, they can help next time. After a bad check, it takes two good ones in a row.`
   sheets                           | `Sheets`
   scale                            | `Print at 100% scale. Cut along the dashes, and keep the keys, which have a solid edge.`
 }
