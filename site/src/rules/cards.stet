@@ -1,9 +1,13 @@
 // What goes on a slip and on its key, and how tall each is. Every length is in millimetres. The
 // page draws from these same numbers, so what's packed is what's printed.
 import ./lettering { Lettering }
-import ./plan { Assignment }
+import ./plan { Assignment, Choices, have_own_ids, plan_day }
+import ./progress { leads_to_mastery }
+import ./pupils { Pupil }
 import ./skills { Skill }
 import ./slips { Slip }
+
+part proofs/cards
 
 // Questions are set in rows, which are as tall as their working needs.
 pub table Layout | across: Int | row_height: Int {
@@ -66,14 +70,25 @@ pub fn TypesetCard.key_height(self) -> Int {
 }
 
 pub fn cards_for(plan: [Assignment]) -> List<Card> {
-  // A card only ever names the helper who was chosen for that very slip.
-  claim every card in result {
-    card.helper is none or plan.any(it => it.slip == card.slip and it.helper?.name == card.helper)
-  }
+  // Each slip that's to be printed gets one card.
+  claim result.map(card => card.slip) == plan.flat_map(it => it.slips_to_print())
+  claim every card in result { plan.any(it => is_card_for(card, it, plan)) }
 
   plan.flat_map(
     assignment => assignment.slips_to_print().map(slip => card_for(slip, assignment, plan))
   )
+}
+
+// A card has its own pupil's name, the helper who was chosen for that very slip, and just the
+// children whom its pupil was chosen to help.
+spec fn is_card_for(card: Card, own: Assignment, plan: [Assignment]) -> Bool {
+  if card.name != own.name { return false }
+  if card.slip != own.slip {
+    return own.check == card.slip and card.helper is none and card.helps.is_empty()
+  }
+
+  card.helper == own.helper?.name
+    and card.helps == plan.filter(it => it.helper?.id == own.pupil_id).map(it => it.name)
 }
 
 // The helper was chosen for the skill of the pupil's main slip, so a check names nobody.

@@ -37,21 +37,48 @@ pub fn suggest_helpers(seats: [Seat]) -> List<Size?> {
         and seats[helper].standing.has_mastered(seats[i].skill)
         and seats[helper].born < seats[i].born
         and seats[helper].is_present
+        and seats[helper].standing.record(seats[i].skill).trouble == 0
     }
   }
 
+  // Nobody helps more than two, and a child goes without only if all who could help have two.
+  claim every j in 0..seats.size { result.count(helper => helper == j) <= 2 }
+  claim every i in 0..seats.size {
+    result[i] is not none or seats[i].need() == :no_help or has_nobody_free(seats, result, seats[i])
+  }
+
   var helpers: List<Size?> = List.filled(seats.size, none)
-  for learner in in_order_of_need(seats) {
+  order = in_order_of_need(seats)
+  for at, learner in order {
+    invariant helpers.size == seats.size
+    invariant every j in 0..seats.size { helpers.count(helper => helper == j) <= 2 }
+    invariant every k in at..order.size { helpers[order[k]] is none }
+    invariant every k in 0..at {
+      helpers[order[k]] is not none or has_nobody_free(seats, helpers, seats[order[k]])
+    }
+
     helpers[learner] = best_helper(seats, helpers, seats[learner])
   }
 
   helpers
 }
 
+spec fn has_nobody_free(seats: [Seat], helpers: [Size?], learner: Seat) -> Bool {
+  every j in 0..seats.size {
+    not can_help(seats[j], learner) or helpers.count(helper => helper == j) >= 2
+  }
+}
+
 fn positions(seats: [Seat]) -> List<Size> { List.filled_by(seats.size, i => i) }
 
 // Among equal needs, those with the fewest possible helpers choose first.
 fn in_order_of_need(seats: [Seat]) -> List<Size> {
+  claim every i in result { i < seats.size }
+  claim every i in 0..seats.size { result.has(i) == (seats[i].need() != :no_help) }
+  claim every later in 0..result.size {
+    every earlier in 0..later { result[earlier] != result[later] }
+  }
+
   positions(seats)
     .filter(i => seats[i].need() != :no_help)
     .sorted_by(i => (Int(seats[i].need()), seats.count(helper => can_help(helper, seats[i]))))
@@ -59,7 +86,11 @@ fn in_order_of_need(seats: [Seat]) -> List<Size> {
 
 // Prefers a helper who isn't in difficulty, and then the one who has the least to do.
 fn best_helper(seats: [Seat], helpers: [Size?], learner: Seat) -> Size? {
-  claim if result is some(i) { i < seats.size and can_help(seats[i], learner) }
+  claim if result is some(i) {
+    i < seats.size and can_help(seats[i], learner) and helpers.count(helper => helper == i) < 2
+  }
+
+  claim if result is none { has_nobody_free(seats, helpers, learner) }
 
   positions(seats)
     .filter(i => can_help(seats[i], learner) and helpers.count(helper => helper == i) < most_helped)

@@ -1,7 +1,7 @@
 // What each pupil is to get on one day.
 import time
 import ./helpers { Seat, suggest_checks, suggest_helpers }
-import ./progress { Reason }
+import ./progress { Reason, leads_to_mastery }
 import ./pupils { Pupil }
 import ./slips { Outcome, Slip }
 
@@ -27,6 +27,19 @@ pub data Choices { day: time.Date, ticks: Map<Int, Bool> = Map(), has_checks: Bo
 pub fn plan_day(pupils: [Pupil], choices: Choices) -> List<Assignment> {
   claim result.size == pupils.size
 
+  claim every i, pupil in pupils {
+    result[i].pupil_id == pupil.id and result[i].name == pupil.name
+  }
+
+  // A pupil's slip is chosen as the teacher has ticked it. With no tick, a new day leaves nobody
+  // out.
+  claim every i, pupil in pupils {
+    match choices.ticks.get(pupil.id) {
+      some(is_ticked) => result[i].is_chosen == is_ticked
+      none => result[i].is_chosen or pupils.any(it => not it.slips_on(choices.day).is_empty())
+    }
+  }
+
   // A helper is an older pupil whose own history shows mastery of the skill that's on the slip.
   claim every i in 0..pupils.size {
     if result[i].helper is some(helper) {
@@ -34,9 +47,25 @@ pub fn plan_day(pupils: [Pupil], choices: Choices) -> List<Assignment> {
         pupil => pupil.id == helper.id
           and pupil.name == helper.name
           and pupil.born < pupils[i].born
-          and pupil.standing().has_mastered(result[i].slip.code.skill)
+          and leads_to_mastery(pupil.history, result[i].slip.code.skill)
       )
     }
+  }
+
+  // A helper isn't one who's marked absent, or who was left out of the day.
+  claim every i in 0..pupils.size {
+    if result[i].helper is some(helper) {
+      result.any(
+        own => own.pupil_id == helper.id
+          and own.slip.outcome != :absent
+          and (own.is_printed or own.is_chosen)
+      )
+    }
+  }
+
+  // Nobody helps more than two children.
+  claim if have_own_ids(pupils) {
+    every pupil in pupils { result.count(it => it.helper?.id == pupil.id) <= 2 }
   }
 
   // Once a day has been printed, only its unmarked slips are printed again unless others are
@@ -46,18 +75,50 @@ pub fn plan_day(pupils: [Pupil], choices: Choices) -> List<Assignment> {
   seats = List.filled_by(pupils.size, i => seat_for(pupils[i], plan[i]))
   helpers = suggest_helpers(seats)
   checks = suggest_checks(seats, helpers)
+  spec bare = plan
+  prove bare.size == pupils.size
   for i, edit assignment in plan {
+    invariant plan.size == pupils.size
+    invariant every k in 0..plan.size {
+      plan[k] == Assignment { ..bare[k], helper: plan[k].helper, check: plan[k].check }
+    }
+
     assignment.helper = helpers[i].map(j => Helper { id: pupils[j].id, name: pupils[j].name })
     if choices.has_checks and is_new_day and checks[i] is some(skill) {
       assignment.check = pupils[i].new_slip(choices.day, skill, is_check: true)
     }
   }
 
+  prove every j in 0..pupils.size {
+    if have_own_ids(pupils) { plan.count(it => it.helper?.id == pupils[j].id) <= 2 }
+  } by {
+    helped_as_suggested(plan, helpers, pupils[j].id, j)
+  }
+
   plan
+}
+
+proof fn helped_as_suggested(plan: [Assignment], helpers: [Size?], id: Int, at: Int) {
+  require plan.size == helpers.size
+  require every i in 0..plan.size { (plan[i].helper?.id == id) == (helpers[i] == at) }
+  claim plan.count(it => it.helper?.id == id) == helpers.count(helper => helper == at)
+}
+
+pub spec fn have_own_ids(pupils: [Pupil]) -> Bool {
+  every i in 0..pupils.size {
+    every j in 0..i { pupils[j].id != pupils[i].id }
+  }
 }
 
 // A pupil who already has a slip for the day keeps it.
 fn assign(pupil: Pupil, choices: Choices, is_new_day: Bool) -> Assignment {
+  claim (result.pupil_id, result.name) == (pupil.id, pupil.name)
+  claim result.is_printed or result.slip.outcome == :unmarked
+  claim match choices.ticks.get(pupil.id) {
+    some(is_ticked) => result.is_chosen == is_ticked
+    none => result.is_chosen or not is_new_day
+  }
+
   claim result.is_printed or result.slip.code.skill == pupil.standing().next_skill()
 
   standing = pupil.standing()
@@ -94,6 +155,10 @@ fn seat_for(pupil: Pupil, assignment: Assignment) -> Seat {
 
 // The slips that go to the printer for this pupil.
 pub fn Assignment.slips_to_print(self) -> List<Slip> {
+  claim every slip: Slip {
+    result.has(slip) == (@is_chosen and (slip == @slip or slip == @check))
+  }
+
   if not @is_chosen { return [] }
   if @check is some(check) { [@slip, check] } else { [@slip] }
 }

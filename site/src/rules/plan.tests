@@ -1,3 +1,4 @@
+import ./cards { cards_for }
 import ./fixtures { good, hard, monday }
 
 const tuesday = time.Date { ..monday, day: 2 }
@@ -82,3 +83,11 @@ test "a printed slip stays as it is when the pupil moves, and is flagged" {
 }
 
 expect plan_day([], Choices { day: tuesday }).is_empty()
+
+test "a helper's own slip names just the children whose slips name the helper" {
+  (beto, cusi) = (Pupil { ..ana(), id: 3, name: "Beto" }, Pupil { ..ana(), id: 4, name: "Cusi" })
+  sisa = Pupil { ..able_rosa(), id: 5, name: "Sisa" }
+  plan = plan_day([ana(), beto, cusi, able_rosa(), sisa], Choices { day: tuesday })
+  expect cards_for(plan).map(card => "{card.name}: {card.helper else "-"} [{card.helps.join(" ")}]")
+    == ["Ana: Rosa []", "Beto: Sisa []", "Cusi: Rosa []", "Rosa: - [Ana Cusi]", "Sisa: - [Beto]"]
+}

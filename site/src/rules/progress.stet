@@ -87,6 +87,10 @@ pub fn standing_of(history: [Entry]) -> Standing {
   standing
 }
 
+pub spec fn leads_to_mastery(history: [Entry], skill: Skill) -> Bool {
+  replayed(history.filter(is_evidence)) is some(standing) and standing.has_mastered(skill)
+}
+
 spec fn is_evidence(entry: Entry) -> Bool {
   match entry {
     :placed(_) => true

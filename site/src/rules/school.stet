@@ -3,7 +3,7 @@ import json { Json }
 import time
 import unicode
 import ./codes { Code }
-import ./plan { Assignment }
+import ./plan { Assignment, have_own_ids }
 import ./pupils { Name, Pupil, Year, is_entry_for, is_marking, is_ticking, outlasts_take_back }
 import ./skills { Skill }
 import ./slips { Outcome, Slip }
@@ -117,7 +117,11 @@ pub fn School.take_back(edit self, day: time.Date) {
 }
 
 // The youngest come first, as they do on the map.
-pub fn School.by_age(self) -> List<Pupil> { @pupils.sorted_by(pupil => -pupil.born) }
+pub fn School.by_age(self) -> List<Pupil> {
+  claim is_permutation(result, @pupils) and have_own_ids(result)
+
+  @pupils.sorted_by(pupil => -pupil.born)
+}
 
 // A slip, and whose it is.
 pub data Handout { pupil_id: Int, name: Text, slip: Slip }
