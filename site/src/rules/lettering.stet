@@ -12,15 +12,19 @@ pub table Style | size: Int | is_bold: Bool | room: Int | line_height: Int {
 
 pub type Lettering { pub readonly style: Style, pub readonly lines: List<List<Char>> }
   // No line is wider than its room.
-  claim every line in @lines { fits(line, @style) }
+  claim every line in @lines { has_room_for(line, @style) }
 
 pub fn Lettering.new(letters: [Char], style: Style) -> Lettering {
   // Every letter is kept, in order, and text that fits on one line takes no more.
   claim result.style == style and result.lines.flat_map(line => line) == letters
-  claim if fits(letters, style) { result.lines.size <= 1 }
+  claim if has_room_for(letters, style) { result.lines.size <= 1 }
+  claim are_broken_well(result.lines, letters, style)
 
   var lines = List<List<Char>>(), start = 0
   while start < letters.size {
+    invariant start == lines.sum(line => line.size) and start <= letters.size
+    invariant are_broken_well(lines, letters, style)
+
     end = start + first_line_size(letters[start..], style)
     lines.push(letters[start..end])
     start = end
@@ -29,18 +33,65 @@ pub fn Lettering.new(letters: [Char], style: Style) -> Lettering {
   Lettering { style, lines }
 }
 
+spec fn are_broken_well(lines: [List<Char>], letters: [Char], style: Style) -> Bool {
+  every i in 0..lines.size {
+    start = lines[..i].sum(line => line.size)
+    0 <= start < letters.size and is_first_line(lines[i].size, letters[start..], style)
+  }
+}
+
+// A line takes all that's left if that fits. If not, it's as long as it can be, except that it
+// never ends in a word where a space would do, or before an accent where a letter would.
+spec fn is_first_line(size: Int, letters: [Char], style: Style) -> Bool {
+  if has_room_for(letters, style) { return size == letters.size }
+  1 <= size < letters.size and every other in 1..letters.size {
+    if has_room_for(letters[..other], style) {
+      if starts_word(letters, other) {
+        starts_word(letters, size) and size >= other
+      } else if not is_mark(letters[other]) {
+        starts_word(letters, size) or (not is_mark(letters[size]) and size >= other)
+      } else {
+        not is_mark(letters[size]) or size >= other
+      }
+    }
+  }
+}
+
+spec fn starts_word(letters: [Char], at: Int) -> Bool {
+  1 <= at < letters.size and letters[at - 1] == ' ' and not is_mark(letters[at])
+}
+
 pub fn Lettering.height(self) -> Int { @lines.size * @style.line_height }
 
 // A line ends after a space if it can, and otherwise anywhere but between a letter and its accent.
 fn first_line_size(letters: [Char], style: Style) -> Size {
   require not letters.is_empty()
-  claim 1 <= result <= letters.size and fits(letters[..result], style)
-  claim if fits(letters, style) { result == letters.size }
+  claim 1 <= result <= letters.size and has_room_for(letters[..result], style)
+  claim is_first_line(result, letters, style)
 
   if fits(letters, style) { return letters.size }
   var best = 1, best_break = Break.before_mark
   for size in 1..letters.size {
-    if not fits(letters[..size], style) { break }
+    invariant 1 <= best < letters.size and best <= size and has_room_for(letters[..best], style)
+    invariant if size == 1 {
+      best_break == :before_mark
+    } else {
+      best_break == break_between(letters[best - 1], letters[best])
+    }
+
+    invariant every other in 1..size {
+      there = break_between(letters[other - 1], letters[other])
+      Int(there) < Int(best_break) or (there == best_break and other <= best)
+    }
+
+    if not fits(letters[..size], style) {
+      prove every more in size..letters.size { not has_room_for(letters[..more], style) } by {
+        shorter_has_room(letters, size, more, style)
+      }
+
+      break
+    }
+
     here = break_between(letters[size - 1], letters[size])
     if Int(here) >= Int(best_break) { (best, best_break) = (size, here) }
   }
@@ -89,12 +140,25 @@ table tallest_pile(mark: Char) -> Int {
   else => 4
 }
 
+spec fn has_room_for(letters: [Char], style: Style) -> Bool {
+  letters.sum(letter => width_of(letter, style)) * style.size <= style.room * 10_000
+}
+
+proof fn shorter_has_room(letters: [Char], shorter: Int, longer: Int, style: Style) {
+  require 0 <= shorter <= longer <= letters.size
+  claim has_room_for(letters[..shorter], style) or not has_room_for(letters[..longer], style)
+}
+
 fn fits(letters: [Char], style: Style) -> Bool {
+  claim result == has_room_for(letters, style)
+
   letters.sum(letter => width_of(letter, style)) * style.size <= style.room * 10_000
 }
 
 // In thousandths of the type's size.
 fn width_of(letter: Char, style: Style) -> Int {
+  claim 0 < result <= 1800
+
   (regular, bold) = widths(letter)
   if style.is_bold { bold } else { regular }
 }

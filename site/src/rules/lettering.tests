@@ -14,6 +14,11 @@ test "a word that's wider than a line fills it, and goes on in the next" {
   expect lines_of("M".repeat(30), :name) == ["M".repeat(19), "M".repeat(11)]
 }
 
+test "every line is filled, and a word is broken only if it has a line to itself" {
+  expect lines_of("Ana Luz {"M".repeat(21)} Rosa {"M".repeat(15)}", :name)
+    == ["Ana Luz ", "M".repeat(19), "MM Rosa ", "M".repeat(15)]
+}
+
 test "an accent stays with its letter" {
   expect lines_of("{"M".repeat(18)}N\u{303}A", :name) == ["M".repeat(18), "N\u{303}A"]
 }
