@@ -1,6 +1,7 @@
 // These measure the sheets in a real browser, at their printed size.
 import test_tabs { BoundingBox, BrowserTab, css, in_row, open_tab }
 import unicode
+import ../rules/cards { longest_wording }
 import ../rules/dice { Dice }
 import ../rules/fixtures { good }
 import ../rules/pupils { Name, longest_name }
@@ -169,6 +170,18 @@ test "names of thirty wide capitals are printed to their last letter" {
     == ["Stuck? Ask {a}.", "Stuck? Ask {a}.", "You can help {b}, {c}."]
   expect tab.texts(css(".key strong")).sorted() == [a, "{b} (helper: {a})", "{c} (helper: {a})"]
   expect_legible(tab)
+}
+
+// The proof that every slip fits a column takes this for granted of each language.
+test "no sentence on a slip or a key adds too many letters to its names" {
+  set_time_limit(120s)
+  tab = open_with_helpers(["#"], ["$", "%"])
+  if each(false, true) { tab.click("Español") }
+  sentences = tab.texts(css(".sheet :is(.note, .key strong)"))
+  expect sentences.size == 6
+  for sentence in sentences {
+    expect sentence.chars.list().count(letter => letter is not '#' | '$' | '%') <= longest_wording
+  }
 }
 
 test "twenty-four long names with helpers are each printed once, within sheets of Letter" {

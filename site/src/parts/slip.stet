@@ -3,10 +3,10 @@
 import icons { Icon }
 import locale
 import messages
-import ../rules/cards { Card, TypesetCard, answers_across, layout_of }
+import ../rules/cards { Card, TypesetCard, Wording, answers_across, layout_of }
 import ../rules/codes { Code }
 import ../rules/drills { questions_for }
-import ../rules/lettering { Lettering, Style, runs_of }
+import ../rules/lettering { Lettering, runs_of }
 import ./question { Problem }
 import ./titles { title }
 
@@ -22,21 +22,14 @@ Say is translated
 
 // Puts a card into the page's language, which decides how many lines it needs.
 pub fn typeset(card: Card) -> TypesetCard {
-  heading = card.helper.map(helper => say(:helped(card.name, helper))) else card.name
-  TypesetCard {
-    slip: card.slip,
-    name: lettered(card.name, :name),
-    ask_note: card.helper.map(helper => lettered(say(:ask(helper)), :note)),
-    helps_note: if card.helps.is_empty() {
-      none
-    } else {
-      lettered(say(:helps(card.helps.join(", "))), :note)
-    },
-    key_heading: lettered(heading, :key_heading),
-  }
-}
+  claim result.slip == card.slip
 
-fn lettered(text: Str, style: Style) -> Lettering { Lettering(text.chars.list(), style) }
+  card.typeset_with(Wording {
+    ask: card.helper.map(helper => say(:ask(helper))),
+    helps: if card.helps.is_empty() { none } else { say(:helps(card.helps.join(", "))) },
+    key_heading: card.helper.map(helper => say(:helped(card.name, helper))) else card.name,
+  })
+}
 
 pub view PaperSlip(card: TypesetCard) {
   code = card.slip.code

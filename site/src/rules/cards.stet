@@ -1,9 +1,10 @@
 // What goes on a slip and on its key, and how tall each is. Every length is in millimetres. The
 // page draws from these same numbers, so what's packed is what's printed.
-import ./lettering { Lettering }
+import ./lettering { Lettering, Style, most_lines }
 import ./plan { Assignment, Choices, have_own_ids, plan_day }
 import ./progress { leads_to_mastery }
-import ./pupils { Pupil }
+import ./pupils { Pupil, longest_name }
+import ./sheets { Paper }
 import ./skills { Skill }
 import ./slips { Slip }
 
@@ -53,6 +54,43 @@ pub data TypesetCard {
   ask_note: Lettering?,
   helps_note: Lettering?,
   key_heading: Lettering,
+}
+
+// A card's sentences, in the page's language.
+pub data Wording { ask: Text?, helps: Text?, key_heading: Text }
+
+// How many letters a sentence may have besides its names, for its slip to be sure to fit a column.
+pub const longest_wording = 29
+
+pub fn Card.typeset_with(self, wording: Wording) -> TypesetCard {
+  claim result.slip == @slip
+
+  // Whatever the letters of its names are, a slip fits a column of either paper, as does its key.
+  claim if @name.char_count() <= longest_name and is_brief(wording) {
+    every paper: Paper {
+      result.height() <= paper.room() and result.key_height() <= paper.room()
+    }
+  }
+
+  TypesetCard {
+    slip: @slip,
+    name: lettered(@name, :name),
+    ask_note: wording.ask.map(ask => lettered(ask, :note)),
+    helps_note: wording.helps.map(helps => lettered(helps, :note)),
+    key_heading: lettered(wording.key_heading, :key_heading),
+  }
+}
+
+spec fn is_brief(wording: Wording) -> Bool {
+  (wording.ask?.char_count() else 0) <= longest_name + longest_wording
+    and (wording.helps?.char_count() else 0) <= 2 * longest_name + longest_wording
+    and wording.key_heading.char_count() <= 2 * longest_name + longest_wording
+}
+
+fn lettered(text: Str, style: Style) -> Lettering {
+  claim result.style == style and result.lines.size <= most_lines(text.char_count(), style)
+
+  Lettering(text.chars.list(), style)
 }
 
 pub fn TypesetCard.height(self) -> Int {

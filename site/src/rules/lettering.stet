@@ -2,6 +2,8 @@
 // because a slip's height has to be known before it's packed.
 import unicode
 
+part proofs/lettering
+
 // `size` is the type's, in tenths of a millimetre. `room` is the width that slip.css leaves for a
 // line, beside any icon or code. It and `line_height` are in millimetres.
 pub table Style | size: Int | is_bold: Bool | room: Int | line_height: Int {
@@ -19,6 +21,7 @@ pub fn Lettering.new(letters: [Char], style: Style) -> Lettering {
   claim result.style == style and result.lines.flat_map(line => line) == letters
   claim if has_room_for(letters, style) { result.lines.size <= 1 }
   claim are_broken_well(result.lines, letters, style)
+  claim result.lines.size <= most_lines(letters.size, style)
 
   var lines = List<List<Char>>(), start = 0
   while start < letters.size {
@@ -30,6 +33,7 @@ pub fn Lettering.new(letters: [Char], style: Style) -> Lettering {
     start = end
   }
 
+  proof lines_are_few(lines, letters, style)
   Lettering { style, lines }
 }
 
@@ -59,6 +63,16 @@ spec fn is_first_line(size: Int, letters: [Char], style: Style) -> Bool {
 
 spec fn starts_word(letters: [Char], at: Int) -> Bool {
   1 <= at < letters.size and letters[at - 1] == ' ' and not is_mark(letters[at])
+}
+
+// A line may end early at a space, and the next early before a pile of accents. But any three hold
+// more letters than a line of the widest does.
+pub spec fn most_lines(letters: Int, style: Style) -> Int {
+  match style {
+    :name => letters / 9 * 3 + 1
+    :note => letters / 15 * 3 + 1
+    :key_heading => letters / 14 * 3 + 1
+  }
 }
 
 pub fn Lettering.height(self) -> Int { @lines.size * @style.line_height }
@@ -142,11 +156,6 @@ table tallest_pile(mark: Char) -> Int {
 
 spec fn has_room_for(letters: [Char], style: Style) -> Bool {
   letters.sum(letter => width_of(letter, style)) * style.size <= style.room * 10_000
-}
-
-proof fn shorter_has_room(letters: [Char], shorter: Int, longer: Int, style: Style) {
-  require 0 <= shorter <= longer <= letters.size
-  claim has_room_for(letters[..shorter], style) or not has_room_for(letters[..longer], style)
 }
 
 fn fits(letters: [Char], style: Style) -> Bool {
