@@ -58,6 +58,9 @@ fn first_fit(pieces: [Piece], room: Height) -> List<List<Piece>> {
 
 // Looks for a way to fill only this many columns, and returns the pieces a column at a time.
 fn order_for(tallest_first: [Piece], columns: Int, room: Height) -> List<Piece>? {
+  // So `place_in` finds every piece.
+  claim if result is some(order) { tallest_first.all(piece => order.has(piece)) }
+
   spare = columns * room - height_of(tallest_first)
   if spare < 0 { return none }
   var search = Search { room, left: tallest_first.map(piece => piece) }
@@ -67,12 +70,26 @@ fn order_for(tallest_first: [Piece], columns: Int, room: Height) -> List<Piece>?
 // In its methods, `spare` is how much more space may be left blank, over all the columns.
 type Search { room: Int, left: List<Piece>, placed: List<Piece> = [], steps: Int = 0 }
 
+// A search that succeeds has placed every piece, and one that fails has put them all back.
+spec fn loses_nothing(before: Search, after: Search, is_done: Bool) -> Bool {
+  if not is_done {
+    return after.left == before.left and after.placed == before.placed
+  }
+
+  before.left.all(piece => after.placed.has(piece))
+    and before.placed.all(piece => after.placed.has(piece))
+}
+
 // The tallest piece that's left has to go somewhere, so it may as well begin the next column.
 fn Search.start_column(edit self, spare: Int) -> Bool {
+  claim loses_nothing(old self, self, result)
+
   @left.is_empty() or @try_piece(0, @room, spare)
 }
 
 fn Search.try_piece(edit self, at: Size, space: Int, spare: Int) -> Bool {
+  claim loses_nothing(old self, self, result)
+
   @steps += 1
   piece = @left.remove(at)
   @placed.push(piece)
@@ -83,6 +100,8 @@ fn Search.try_piece(edit self, at: Size, space: Int, spare: Int) -> Bool {
 }
 
 fn Search.fill_column(edit self, from: Size, space: Int, spare: Int) -> Bool {
+  claim loses_nothing(old self, self, result)
+
   for at in from..@left.size {
     if @steps > search_steps { return false }
     height = @left[at].height

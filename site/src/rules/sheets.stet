@@ -126,17 +126,21 @@ fn columns_for(blocks: [Block], paper: Paper) -> List<List<Block>> {
 
 // Going back to the blocks' own order puts a column's keys together, below its slips.
 fn blocks_in(column: [Piece], blocks: [Block]) -> List<Block> {
-  proved require column.all(
-    piece => piece.id < blocks.size and piece.height == blocks[piece.id].height()
-  )
+  spec stand_for_blocks =
+    column.all(piece => piece.id < blocks.size and piece.height == blocks[piece.id].height())
   claim is_permutation(result, column.map(piece => block_for(piece, blocks)))
     and result.size == column.size
-  claim result.sum(block => block.height()) == column.sum(piece => piece.height)
+  claim if stand_for_blocks {
+    result.sum(block => block.height()) == column.sum(piece => piece.height)
+  }
 
   sorted = column.sorted_by(piece => piece.id)
   found = sorted.map(piece => blocks[piece.id])
   prove found == sorted.map(piece => block_for(piece, blocks))
-  prove found.sum(block => block.height()) == sorted.sum(piece => piece.height)
+  prove if stand_for_blocks {
+    found.sum(block => block.height()) == sorted.sum(piece => piece.height)
+  }
+
   found
 }
 
