@@ -4,6 +4,8 @@
 // Its six symbols are the skill, four digits of the seed, and a check digit.
 import ./skills { Skill }
 
+part proofs/codes
+
 // The alphabet leaves out 0, O, 1, I and L, which look alike on a faint printout. Its size is
 // prime, which lets one check digit catch any one wrong symbol, and any two that are swapped.
 const alphabet: [u8] = "23456789ABCDEFGHJKMNPQRSTUVWXYZ"
@@ -65,11 +67,20 @@ fn from_symbols(symbols: [u8]) -> Code? {
 }
 
 pub fn Code.printed(self) -> Text {
+  claim Code.parse(result) == self
+
   symbols = @symbols()
   concat([symbols[..3], "-", symbols[3..]]).utf8_lossy()
 }
 
 // Reads a code as someone might type it, in either case and with or without its dash.
 pub fn Code.parse(typed: Str) -> Code? {
+  // It takes a code's own six symbols, in order, and nothing else.
+  claim every code: Code { (result == code) == (symbols_in(typed) == code.symbols()) }
+
   from_symbols(typed.bytes.upper_ascii().filter(symbol => symbol != '-' and not symbol.is_space()))
+}
+
+spec fn symbols_in(typed: Str) -> [u8] {
+  typed.bytes.upper_ascii().filter(symbol => symbol != '-' and not symbol.is_space())
 }
