@@ -7,8 +7,14 @@ import ./dice { Dice }
 import ./questions { Question }
 import ./skills { Skill }
 
+part proofs/drills
+
 // `uses nothing` rules out the clock, storage and chance, so the code is all that this depends on.
 pub fn questions_for(code: Code) -> List<Question> uses nothing {
+  // Every code gives its questions. proofs/drills.stet says why the search for new ones ends.
+  claim terminates
+  claim never panics
+
   claim result.size == code.skill.questions
   claim every question in result { question.is_fair() }
   claim every later in 0..result.size {
@@ -17,9 +23,18 @@ pub fn questions_for(code: Code) -> List<Question> uses nothing {
 
   var dice = Dice(u32(Int(code.skill.symbol) * seed_count + code.seed))
   var questions = List<Question>()
+  spec var lap = lap_of(code.skill, dice)
   while questions.size < code.skill.questions {
+    invariant is_on(lap, code.skill, dice, questions)
+    decreases sample_size - lap.draws
+
+    proof sample_is_unfinished(lap, code.skill, dice, questions)
+    spec (dice_before, questions_before) = (dice, questions)
     question = draw(code.skill, edit dice)
     if not questions.has(question) { questions.push(question) }
+    prove question == drawn(code.skill, dice_before)
+    proof stays_on(lap, code.skill, dice_before, dice, questions_before, questions)
+    spec lap = Lap { ..lap, draws: lap.draws + 1 }
   }
 
   questions
@@ -27,6 +42,8 @@ pub fn questions_for(code: Code) -> List<Question> uses nothing {
 
 fn draw(skill: Skill, edit dice: Dice) -> Question {
   claim result.is_fair()
+  claim dice.position() == (old dice).position() +% rolls_for(skill)
+  claim never panics
 
   match skill {
     :counting => :dots(dice.roll(1, 10))
