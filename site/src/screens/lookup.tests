@@ -1,4 +1,7 @@
 import test_tabs { css, open_tab, role }
+import ../rules/codes { seed_count }
+import ../rules/drills { questions_for }
+import ../rules/skills { Skill }
 
 with test_tabs
 
@@ -11,6 +14,19 @@ test "a code brings back its questions and key, with no class at all" {
   expect tab.texts(css(".key li"))
     == ["1 69", "2 19", "3 25", "4 35", "5 59", "6 36", "7 27", "8 37"]
   expect tab.is_visible("This slip isn't in this class's records.")
+}
+
+// The fingerprints in test/every_code.stet are worked out by native code, and the page is
+// JavaScript.
+test "the browser gives each skill's first and last codes the same key as native code does" {
+  set_time_limit(120s)
+  tab = open_tab("/#code")
+  for skill in Skill.all {
+    for code in [Code { skill, seed: 0 }, Code { skill, seed: seed_count - 1 }] {
+      tab.type("Code", code.printed())
+      expect tab.texts(css(".key b")) == questions_for(code).map(it => it.answer().written())
+    }
+  }
 }
 
 test "a counting slip draws as many dots as its key says" {
