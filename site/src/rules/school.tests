@@ -1,4 +1,6 @@
+import ./cards { cards_for }
 import ./fixtures { monday }
+import ./plan { Choices, plan_day }
 
 fn march(day: Int) -> time.Date { monday.with_day(day) }
 
@@ -106,4 +108,81 @@ test "a mark lands on one slip, though others have its day or its code" {
   var expected = List.filled(6, Outcome.unmarked)
   expected[at] = :marked([2, 3, 5])
   expect school.handouts().map(it => it.slip.outcome) == expected
+}
+
+// With three pupils, three days and three skills, the steps often meet on the same slip.
+type OneOfThree = Int where 0 <= it <= 2
+type Marks = perfect | all_missed | away | cleared
+
+type Step =
+  | print(day: OneOfThree, left_out: OneOfThree?)
+  | mark(day: OneOfThree, rows: [Marks; 4])
+  | plan_again(day: OneOfThree)
+  | move(pupil: OneOfThree, skill: OneOfThree)
+
+type Steps = List<Step> where it.size <= 30
+
+test "whatever the teacher does, what's on paper can be marked, and its helpers are fit to help" (
+  steps: Steps,
+) {
+  var school = School()
+  ids = [
+    school.enroll("Inti", 2021, :counting),
+    school.enroll("Ana", 2019, :add_to_10),
+    school.enroll("Rosa", 2016, :subtract_to_10),
+  ]
+
+  // Two children start in difficulty, so that checks and helpers come soon.
+  print_day(edit school, Choices { day: monday })
+  mark_day(edit school, monday, [:all_missed, :all_missed])
+  for step in steps {
+    match step {
+      :print(day, left_out) => {
+        var choices = Choices { day: march(2 + day) }
+        if left_out is some(who) { choices.ticks[ids[who]] = false }
+        print_day(edit school, choices)
+      }
+      :mark(day, rows) => mark_day(edit school, march(2 + day), rows)
+      :plan_again(day) => {
+        printed = school.handouts_on(march(2 + day))
+        school.take_back(march(2 + day))
+        ticks =
+          Map.of(printed.filter(it => it.slip.outcome == :unmarked), it => (it.pupil_id, true))
+        print_day(edit school, Choices { day: march(2 + day), ticks })
+      }
+      :move(who, skill) => school.change(ids[who], pupil => pupil.place(Skill.all[skill]))
+    }
+  }
+}
+
+fn mark_day(edit school: School, day: time.Date, rows: [Marks]) {
+  for i, handout in school.handouts_on(day) {
+    outcome: Outcome = match rows.get(i) else return {
+      :perfect => :marked([])
+      :all_missed => :marked([1, 2, 3, 4, 5, 6])
+      :away => :absent
+      :cleared => :unmarked
+    }
+
+    school.mark(handout, outcome)
+  }
+}
+
+fn print_day(edit school: School, choices: Choices) {
+  standings = school.pupils.map(pupil => pupil.standing())
+  plan = plan_day(school.by_age(), choices)
+  school.hand_out(plan)
+  cards = cards_for(plan)
+  expect cards_for(plan_day(school.by_age(), choices)) == cards
+  expect school.pupils.map(pupil => pupil.standing()) == standings
+
+  for card in cards {
+    rows = school.handouts_on(choices.day).filter(it => it.slip.code == card.slip.code)
+    expect rows.map(it => (it.name, it.slip)) == [(card.name, card.slip)]
+
+    helper = school.pupils.first_where(pupil => pupil.name == card.helper) else continue
+    latest = helper.slips()
+      .last_where(it => it.code.skill == card.slip.code.skill and it.outcome is :marked(_))
+    expect latest?.outcome == Outcome.marked([])
+  }
 }
