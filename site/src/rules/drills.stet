@@ -25,6 +25,7 @@ pub fn questions_for(code: Code) -> List<Question> uses nothing {
   var questions = List<Question>()
   spec var lap = lap_of(code.skill, dice)
   while questions.size < code.skill.questions {
+    // Each draw brings the dice nearer to the end of a sample that has enough questions.
     invariant is_on(lap, code.skill, dice, questions)
     decreases sample_size - lap.draws
 
@@ -32,7 +33,6 @@ pub fn questions_for(code: Code) -> List<Question> uses nothing {
     spec (dice_before, questions_before) = (dice, questions)
     question = draw(code.skill, edit dice)
     if not questions.has(question) { questions.push(question) }
-    prove question == drawn(code.skill, dice_before)
     proof stays_on(lap, code.skill, dice_before, dice, questions_before, questions)
     spec lap = Lap { ..lap, draws: lap.draws + 1 }
   }

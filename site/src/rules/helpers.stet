@@ -50,8 +50,6 @@ pub fn suggest_helpers(seats: [Seat]) -> List<Size?> {
   var helpers: List<Size?> = List.filled(seats.size, none)
   order = in_order_of_need(seats)
   for at, learner in order {
-    invariant helpers.size == seats.size
-    invariant every j in 0..seats.size { helpers.count(helper => helper == j) <= 2 }
     invariant every k in at..order.size { helpers[order[k]] is none }
     invariant every k in 0..at {
       helpers[order[k]] is not none or has_nobody_free(seats, helpers, seats[order[k]])

@@ -26,7 +26,6 @@ pub fn Lettering.new(letters: [Char], style: Style) -> Lettering {
   var lines = List<List<Char>>(), start = 0
   while start < letters.size {
     invariant start == lines.sum(line => line.size) and start <= letters.size
-    invariant are_broken_well(lines, letters, style)
 
     end = start + first_line_size(letters[start..], style)
     lines.push(letters[start..end])
@@ -86,7 +85,6 @@ fn first_line_size(letters: [Char], style: Style) -> Size {
   if fits(letters, style) { return letters.size }
   var best = 1, best_break = Break.before_mark
   for size in 1..letters.size {
-    invariant 1 <= best < letters.size and best <= size and has_room_for(letters[..best], style)
     invariant if size == 1 {
       best_break == :before_mark
     } else {
@@ -99,9 +97,7 @@ fn first_line_size(letters: [Char], style: Style) -> Size {
     }
 
     if not fits(letters[..size], style) {
-      prove every more in size..letters.size { not has_room_for(letters[..more], style) } by {
-        shorter_has_room(letters, size, more, style)
-      }
+      prove every more in size..letters.size { not has_room_for(letters[..more], style) }
 
       break
     }

@@ -16,6 +16,8 @@ pub data Pupil { key id: Int, name: Name, born: Year, history: List<Entry> }
 pub fn Pupil.standing(self) -> Standing { standing_of(@history) }
 
 pub fn Pupil.slips(self) -> List<Slip> {
+  claim every slip: Slip { result.has(slip) == @history.has(:slip(slip)) }
+
   @history.filter_map(entry => if entry is :slip(slip) { slip } else { none })
 }
 

@@ -127,6 +127,8 @@ pub fn School.by_age(self) -> List<Pupil> {
 pub data Handout { pupil_id: Int, name: Text, slip: Slip }
 
 pub fn School.handouts(self) -> List<Handout> {
+  claim every handout in result { @pupils.any(pupil => owns(pupil, handout)) }
+
   @by_age().flat_map(pupil => pupil.slips()
     .map(slip => Handout { pupil_id: pupil.id, name: pupil.name, slip }))
 }

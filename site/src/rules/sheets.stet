@@ -94,15 +94,6 @@ fn layout_with(cards: [TypesetCard], keys: [Block], paper: Paper) -> List<Sheet>
 
   slips = cards.map(card => Block.slip(card))
   columns = columns_for(slips[..] + keys, paper)
-  prove every card: TypesetCard {
-    slips.count_of(:slip(card)) == cards.count_of(card)
-      and keys_for(card, slips) == 0
-      and keys.count_of(:slip(card)) == 0
-  }
-
-  prove every card: TypesetCard {
-    keys_for(card, columns.flat_map(column => column)) == keys_for(card, slips + keys)
-  }
 
   in_pairs(columns)
 }
@@ -114,13 +105,9 @@ fn columns_for(blocks: [Block], paper: Paper) -> List<List<Block>> {
   pieces = List.filled_by(blocks.size, id => Piece { id, height: blocks[id].height() })
   packed = pack(pieces, paper.room())
   proof pieces_are_all_placed(packed, pieces)
-  prove every column in packed {
-    every piece in column { pieces.has(piece) }
-  }
 
   columns = packed.map(column => blocks_in(column, blocks))
   proof blocks_are_all_placed(columns, packed, pieces, blocks)
-  prove every i in 0..packed.size { fits_paper(columns[i], paper) }
   columns
 }
 
@@ -137,9 +124,6 @@ fn blocks_in(column: [Piece], blocks: [Block]) -> List<Block> {
   sorted = column.sorted_by(piece => piece.id)
   found = sorted.map(piece => blocks[piece.id])
   prove found == sorted.map(piece => block_for(piece, blocks))
-  prove if stand_for_blocks {
-    found.sum(block => block.height()) == sorted.sum(piece => piece.height)
-  }
 
   found
 }

@@ -24,7 +24,6 @@ pub proof fn two_swapped_symbols_are_noticed(code: Code, typed: Str, first: Int,
 
   claim Code.parse(typed) is none
 
-  symbols_add_up(code)
   swap_upsets_the_sum(symbols, first, second)
   if Code.parse(typed) is some(other) { symbols_add_up(other) }
 }
@@ -66,10 +65,7 @@ proof fn swap_upsets_the_sum(symbols: [u8], first: Int, second: Int) {
 
   spec factor = weight(first) - weight(second)
   spec change = value(symbols[second]) - value(symbols[first])
-  prove total(symbols.swapped(first, second)) == total(symbols) + factor * change by {
-    cases first
-    cases second
-  }
+  prove total(symbols.swapped(first, second)) == total(symbols) + factor * change
 
   base_is_prime(factor, change)
 }

@@ -47,8 +47,6 @@ fn variety(skill: Skill, start: u32) -> List<Question> {
 
   var found = List<Question>()
   for draws in 0..sample_size {
-    invariant found.size <= draws
-
     question = sampled(skill, start, u32(draws))
     if not found.has(question) { found.push(question) }
   }

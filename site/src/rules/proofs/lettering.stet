@@ -1,11 +1,6 @@
 // Why a text of any letters takes only so many lines.
 part of lettering
 
-proof fn shorter_has_room(letters: [Char], shorter: Int, longer: Int, style: Style) {
-  require 0 <= shorter <= longer <= letters.size
-  claim has_room_for(letters[..shorter], style) or not has_room_for(letters[..longer], style)
-}
-
 // This many letters fit on a line, however wide they are.
 spec fn sure_fit(style: Style) -> Int {
   match style {
@@ -17,8 +12,6 @@ spec fn sure_fit(style: Style) -> Int {
 
 proof fn few_have_room(letters: [Char], style: Style) {
   claim has_room_for(letters, style) or letters.size > sure_fit(style)
-
-  prove letters.sum(letter => width_of(letter, style)) <= 1800 * letters.size
 }
 
 spec fn rank(letters: [Char], at: Int) -> Int {
@@ -36,10 +29,6 @@ proof fn ends_early_for_a_reason(letters: [Char], start: Int, end: Int, later: I
   require 0 <= start < end < later < letters.size and later <= start + sure_fit(style)
   require is_first_line(end - start, letters[start..], style)
   claim rank(letters, later) < rank(letters, end)
-
-  spec rest = letters[start..]
-  few_have_room(rest[..later - start], style)
-  prove rank(rest, later - start) < rank(rest, end - start)
 }
 
 // There are only three kinds of place, so the third line reaches past what the first was sure to.
@@ -77,12 +66,8 @@ proof fn lines_go_far(lines: [List<Char>], letters: [Char], style: Style, i: Int
   claim start_of(lines, i) >= i / 3 * (sure_fit(style) + 1)
   decreases i
 
-  one_line(lines, letters, style, i)
   if i >= 3 {
     lines_go_far(lines, letters, style, i - 3)
-    one_line(lines, letters, style, i - 3)
-    one_line(lines, letters, style, i - 2)
-    one_line(lines, letters, style, i - 1)
     three_lines_go_far(
       letters,
       start_of(lines, i - 3),
@@ -102,7 +87,6 @@ proof fn lines_are_few(lines: [List<Char>], letters: [Char], style: Style) {
   if lines.size >= 2 {
     lines_go_far(lines, letters, style, lines.size - 2)
     one_line(lines, letters, style, lines.size - 2)
-    one_line(lines, letters, style, lines.size - 1)
     few_have_room(letters[start_of(lines, lines.size - 2)..], style)
   }
 }

@@ -9,9 +9,6 @@ pub proof fn two_good_slips_master_a_skill(history: [Entry], skill: Skill) {
   require n >= 2 and shows(marks[n - 2], skill) and shows(marks[n - 1], skill)
 
   claim if standing_of(history) returns now { now.has_mastered(skill) }
-
-  last_step(marks)
-  last_step(marks[..n - 1])
 }
 
 // It takes three slips that aren't good, or two if either was hard.
@@ -66,7 +63,6 @@ pub proof fn one_good_check_masters_a_skill(history: [Entry], skill: Skill) {
 
   claim if standing_of(history) returns now { now.has_mastered(skill) }
 
-  last_step(marks)
   trouble_takes_a_bad_slip(marks[..n - 1], skill)
 }
 
@@ -80,7 +76,6 @@ pub proof fn one_good_slip_after_a_bad_one_masters_nothing(history: [Entry], ski
   claim if standing_of(history) returns now { not now.has_mastered(skill) }
 
   last_step(marks)
-  last_step(marks[..n - 1])
 }
 
 spec fn is_hard(entry: Entry) -> Bool {
@@ -106,8 +101,5 @@ proof fn trouble_takes_a_bad_slip(entries: [Entry], skill: Skill) {
     entries.any(entry => falls_short(entry, skill))
   }
 
-  if not entries.is_empty() {
-    last_step(entries)
-    trouble_takes_a_bad_slip(entries[..entries.size - 1], skill)
-  }
+  if not entries.is_empty() { trouble_takes_a_bad_slip(entries[..entries.size - 1], skill) }
 }

@@ -39,16 +39,6 @@ proof fn columns_match(
   if packed.size > 0 {
     spec last = packed.size - 1
     columns_match(columns[..last], packed[..last], blocks, block)
-    permutation_count_of(columns[last], packed[last].map(piece => block_for(piece, blocks)), block)
-    prove columns.flat_map(column => column)
-      == columns[..last].flat_map(column => column) + columns[last]
-    prove packed.flat_map(column => column)
-      == packed[..last].flat_map(column => column) + packed[last]
-    map_join(
-      packed[..last].flat_map(column => column),
-      packed[last],
-      piece => block_for(piece, blocks),
-    )
   }
 }
 
@@ -66,13 +56,10 @@ proof fn blocks_are_all_placed(
   require pieces.size == blocks.size and every i in 0..pieces.size { pieces[i].id == i }
   claim is_permutation(columns.flat_map(column => column), blocks)
 
-  spec placed = packed.flat_map(column => column).map(piece => block_for(piece, blocks))
   prove pieces.map(piece => block_for(piece, blocks)) == blocks
-  permutation_map(packed.flat_map(column => column), pieces, piece => block_for(piece, blocks))
   prove every block in columns.flat_map(column => column) + blocks {
     columns.flat_map(column => column).count_of(block) == blocks.count_of(block)
   } by {
     columns_match(columns, packed, blocks, block)
-    permutation_count_of(placed, blocks, block)
   }
 }
