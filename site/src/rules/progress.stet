@@ -68,6 +68,9 @@ pub fn standing_of(history: [Entry]) -> Standing {
   // Absences and unmarked slips count for nothing, wherever they come in the history.
   claim replayed(history.filter(is_evidence)) == result
 
+  // A pupil who has just been placed at a skill gets that skill next.
+  claim if history.last() is some(:placed(skill)) { result.next_skill() == skill }
+
   // Every marked slip counts, once.
   claim result.marked == history.count(is_marked)
 
@@ -79,6 +82,7 @@ pub fn standing_of(history: [Entry]) -> Standing {
   var standing = Standing {}
   for at, entry in history {
     invariant identical(some(standing), replayed(history[..at].filter(is_evidence)))
+    invariant if history[..at].last() is some(:placed(skill)) { standing.next_skill() == skill }
     invariant standing.marked == history[..at].count(is_marked)
 
     standing = standing.after(entry)
@@ -124,6 +128,7 @@ fn after_if_it_returns(standing: Standing, entry: Entry) -> Standing? { standing
 
 fn Standing.after(take self, entry: Entry) -> Standing {
   claim if not is_evidence(entry) { identical(result, old self) }
+  claim if entry is :placed(skill) { result.next_skill() == skill }
   claim result.marked == old @marked + if is_marked(entry) { 1 } else { 0 }
 
   // A marked slip is judged by its own misses, and is put down to its own skill.

@@ -131,6 +131,7 @@ pub spec fn outlasts_take_back(entry: Entry, day: time.Date) -> Bool {
 // A placement with no slip after it is replaced, so that choosing the wrong skill leaves no trace.
 pub fn Pupil.place(edit self, skill: Skill) {
   claim @slips() == (old self).slips()
+  claim if @standing() returns standing { standing.next_skill() == skill }
 
   if @history.last() is some(:placed(_)) { @history.pop() }
   if @history.is_empty() or @standing().next_skill() != skill { @history.push(:placed(skill)) }

@@ -128,6 +128,9 @@ pub data Handout { pupil_id: Int, name: Text, slip: Slip }
 
 pub fn School.handouts(self) -> List<Handout> {
   claim every handout in result { @pupils.any(pupil => owns(pupil, handout)) }
+  claim every handout: Handout {
+    result.has(handout) or not @pupils.any(pupil => owns(pupil, handout))
+  }
 
   @by_age().flat_map(pupil => pupil.slips()
     .map(slip => Handout { pupil_id: pupil.id, name: pupil.name, slip }))

@@ -67,6 +67,10 @@ spec fn fits_paper(column: [Block], paper: Paper) -> Bool {
 // Each card takes `count` keys, or as many of them as fit a column.
 fn key_cards(cards: [TypesetCard], count: Size, paper: Paper) -> List<Block> {
   claim result.all(block => block is :keys(_))
+  claim if cards.all(card => card.key_height() <= paper.room()) {
+    result.all(block => block.height() <= paper.room())
+  }
+
   claim every card: TypesetCard { keys_for(card, result) == cards.count_of(card) }
 
   var groups = List<List<TypesetCard>>()
@@ -94,7 +98,6 @@ fn layout_with(cards: [TypesetCard], keys: [Block], paper: Paper) -> List<Sheet>
 
   slips = cards.map(card => Block.slip(card))
   columns = columns_for(slips[..] + keys, paper)
-
   in_pairs(columns)
 }
 
