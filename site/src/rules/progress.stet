@@ -221,6 +221,8 @@ fn Standing.after_verdict(take self, skill: Skill, verdict: Verdict) -> Standing
     }
   }
 
+  claim skill.prerequisites().count(it => result.record(it) != (old self).record(it)) <= 1
+
   claim every other: Skill {
     other == skill or result.record(other).trouble <= (old self).record(other).trouble
   }
