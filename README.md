@@ -5,7 +5,7 @@ Adaptive arithmetic practice for a one-room school with one laptop. Each child g
 It's written in Stet, whose pages are experimental. It has only been tried in Chromium, and has been printed to PDF but not on a printer.
 
     stet run --watch    # serves it at http://127.0.0.1:8080
-    stet test           # runs the tests, some of them in Chromium
+    stet test           # runs the tests, some of them in Chromium. --scripts adds all the codes
     stet prove          # proves the claims
     stet release        # writes site/dist, which any static host can serve from any folder
 
@@ -41,26 +41,39 @@ The brief leaves the rest open, so these are this page's choices.
 
 ## What's proved
 
-The rules are in site/src/rules/, which has no vars or views. These hold for every input, for calls that return.
+The rules are in site/src/rules/, which has no vars or views, and their longer proofs are in its proofs/ folder. These hold for every input. Except where it says otherwise, a proof is about calls that return, and not one that panics or never ends. None says what a screen draws, or that a screen passes the rules the right values.
 
-- **Codes.** A slip's questions depend on its code and on nothing else. There's the right number of them, and none repeats. Each answer is arithmetically right. The code's six symbols lead back to the same code.
-- **Absences.** A pupil stands exactly where they would if every absent and unmarked slip were struck from their history.
-- **Helpers.** A helper in a day's plan is an older pupil who has mastered the skill of that slip, and a slip is given no other helper's name. Nobody has mastered a skill without a marked slip of it with four in five right.
-- **Moving.** A pupil's next skill is one whose prerequisites they know. Two good slips in a row master a skill. When misses persist on any skill but counting, the next slip is for an earlier one, and a prerequisite is open again. Neither a good slip nor a single bad one takes a skill away. Those last three are proved of the step that takes in one slip's result. Feeding each marked slip to it is only tested.
-- **Lines.** Breaking a name or a sentence into lines, and a line into piles of accents, keeps every letter, in order. By the page's table of letter widths, no line is wider than its room, and what fits on one line takes no more.
-- **Packing.** Each piece that's given to the packer is placed exactly once, and no column is overfull.
+- **Questions.** Every code gives its questions: working them out always ends, and never panics. They depend on the code and on nothing else. There's the right number of them, none repeats, and each is of the kind that its skill's title promises. Each answer is arithmetically right.
+- **Codes.** The text that's printed reads back as the same code, and so do its six symbols in either case, with any dashes or spaces. Nothing else reads as that code. A code with one wrong symbol, or with two swapped, is refused.
+- **Marking.** A mark or a tick changes the outcome of that pupil's slip with that day and code, and nothing else about any pupil. A tick changes one question, and never leaves an absence or a perfect score. A blank is read as unmarked and `a` as absent, and nothing else is. Which numbers are read from the rest is only tested.
+- **Records.** Printing changes no mark, and afterward each pupil's history has the day and code of every slip that was printed for them. A new slip never has those of one that's there already. The list for the Mark screen has all of the day's slips, each under its own pupil. Planning a day again forgets just its unmarked slips, moving a pupil forgets none, and removing a pupil removes nobody else.
+- **Absences.** A pupil stands exactly where they would if every absent and unmarked slip were struck from their history. Only a marked slip that isn't good adds to a run of bad ones, and only to its own skill's.
+- **Moving.** Every marked slip in a history counts once, in order, by its own skill and misses. A pupil's next skill is one whose prerequisites they know, or the one that they've just been placed at.
+  - Two good slips in a row master a skill. One good check does too, if no slip of that skill has gone badly. One good slip straight after a bad one masters nothing new. Nobody has mastered a skill without a good slip of it.
+  - When misses persist on any skill but counting, the next slip is for an earlier one, and a prerequisite is open. One prerequisite is reopened at most, and no other skill is touched. That it's the one gone longest unshown is proved by the page's own record of when each was shown, and keeping that record is only tested.
+  - Neither a good slip, nor one bad slip after a good one, takes a skill away.
+- **Helpers.** "Stuck? Ask" names an older pupil who has mastered the skill of that slip. "You can help" names just the children that its pupil was chosen for, two at most, and that pupil is older than each and has mastered the skill of each one's slip. A check has neither line. A helper isn't marked absent or left out of the day. Both lines are proved as far as the names that go into them, and putting those into a sentence is only tested.
+- **Lines.** Breaking a name or a sentence into lines, and a line into piles of accents, keeps every letter, in order. By the page's table of letter widths, no line is wider than its room, and each is as long as it can be, except that it never ends in a word where a space would do, or before an accent where a letter would.
+- **Sheets.** A pupil's slip is chosen as the teacher ticked it, and each chosen slip gets one card. Each card that's laid out has its slip on the sheets exactly once, and its key too if keys are on. No column is blank or runs into the margin. The Print screen's lines that pass the plan to the cards, and the cards to the sheets, are only tested.
+- **Heights.** A slip fits a column of either paper, and so does its key, whatever the 30 letters of each name are. That's for a language whose sentences add at most 29 letters to their names. That English and Spanish do is only tested.
 - **Erasing.** The page calls its functions that remove a pupil, restore a backup, forget a day's slips or clear the example only after a yes.
+
+## What's checked as it runs
+
+- A saved class or a backup is refused if two pupils share an id, a name is too long, or a mark isn't on its slip.
+- The packer panics if it's given a piece that's taller than a column, so that nothing is printed cut off.
 
 ## What's only tested
 
-- That a code gives the same questions from one version to the next. One slip, and a fingerprint of about 2,200 more, are pinned in drills.tests.
-- That questions suit their skill, that questions and answers are written out correctly, and that a code is read as it's typed, with any one wrong symbol or swapped pair noticed.
-- That a helper is found when there is one, the other limits on helpers, who gets a check, and which prerequisite is reopened.
-- That slips and keys all reach the packer, and that it uses few columns. It's compared with trying every way, on sets of eight pieces.
+- That a code gives the same questions from one version to the next. test/every_code.stet has fingerprints of all 22 million, and drills.tests pins how about 2,200 of them are written out. Those run as native code, and the browser is compared with it on two codes of each skill.
+- That questions and answers are written out correctly, and that typed numbers are read as the right misses.
+- That the rules for moving agree with a plain model of them, which also covers the review at the end of the map.
+- That a helper did well on their last slip of the skill, who's given a helper first, and who gets a check. That a helper is found when one is free is proved of the function that chooses, but telling it who needs help is only tested.
+- That printing again gives the same slips, and that each printed slip is on the Mark screen once. Both are tried on generated runs of printing, marking, moving and planning again.
+- That the packer uses few columns. It's compared with trying every way, on sets of eight pieces.
 - That the table of widths is true to the font, that a slip's or a key's contents fit the height that was packed for them, and that nothing is cut off or overlaps. They're measured in Chromium, with names from many alphabets. The widths are Arial's, and a letter outside the European alphabets is given 1.8 times the type's size, so another machine's fonts could differ.
 - That accents aren't piled too high. The tests count them, since ink can't be measured.
-- That the tallest slip that names can make still fits a column.
-- Everything that the screens show and save, including that a tick or an absence lands on the right slip.
+- Everything that the screens show and save, including that each row of the Mark screen sends its own slip to be marked.
 
 That the printer is given as many pages as the Print button says was only tried by hand, on PDFs of up to 90 slips. So was opening without a network, and so was a class of 30 with 400 days of slips, which takes 1.4 MB of the browser's 5, and about a tenth of a second to save a tick. No native speaker has read the Spanish.
 
