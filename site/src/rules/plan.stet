@@ -65,7 +65,7 @@ pub fn plan_day(pupils: [Pupil], choices: Choices) -> List<Assignment> {
 
   // Nobody helps more than two children.
   claim if have_own_ids(pupils) {
-    every pupil in pupils { result.count(it => it.helper?.id == pupil.id) <= 2 }
+    every j in 0..pupils.size { result.count(it => it.helper?.id == pupils[j].id) <= 2 }
   }
 
   // Once a day has been printed, only its unmarked slips are printed again unless others are

@@ -10,6 +10,14 @@ pub proof fn slips_name_only_masters(pupils: [Pupil], choices: Choices) {
       }
     }
   }
+
+  if plan_day(pupils, choices) returns plan {
+    prove every card: Card {
+      every j in 0..plan.size {
+        if is_card_for(card, plan[j], plan) { is_master_for_all_it_helps(card, pupils, plan) }
+      }
+    }
+  }
 }
 
 // "Stuck? Ask"
