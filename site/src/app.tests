@@ -2,7 +2,7 @@
 import json
 import test_tabs { BrowserTab, css, in_row, open_tab }
 import ./rules/school { School }
-import ./steps { choose_day, enter, go_to, open_class, print, run_day }
+import ./steps { choose_day, enter, go_to, move_pupil, open_class, print, run_day }
 
 with test_tabs
 
@@ -110,11 +110,7 @@ test "a pupil who's moved to the skill of their marked check gets a slip that's 
   tab = open_class()
   run_day(tab, 2, [("Ana", "1-4")])
   run_day(tab, 3, [("Helper check: Carrying", "1-8")])
-  go_to(tab, "Class")
-  tab.click("Rosa")
-  tab.click("Change or move")
-  tab.type("Working on", "Carrying")
-  tab.click("Save")
+  move_pupil(tab, "Rosa", "Carrying")
 
   go_to(tab, "Print")
   choose_day(tab, 3)
@@ -127,4 +123,18 @@ test "a pupil who's moved to the skill of their marked check gets a slip that's 
   tab.type(css("#missed-3"), "0")
   tab.press("enter")
   expect tab.texts(css(".result"))[2..] == ["0 of 8 right", "8 of 8 right"]
+}
+
+test "it takes two good checks after a bad one, though the pupil is moved in between" {
+  set_time_limit(120s)
+  tab = open_class()
+  run_day(tab, 2, [("Ana", "1-4")])
+  run_day(tab, 3, [("Helper check: Carrying", "1-8")])
+  move_pupil(tab, "Rosa", "Adding decimals")
+  go_to(tab, "Print")
+  run_day(tab, 4, [("Helper check: Carrying", "1")])
+  expect tab.texts(css(".note")) == []
+
+  run_day(tab, 5, [("Helper check: Carrying", "1")])
+  expect tab.texts(css(".note")) == ["Stuck? Ask Rosa.", "You can help Ana."]
 }

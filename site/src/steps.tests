@@ -50,3 +50,11 @@ pub fn choose_day(tab: BrowserTab, day: Int) {
   tab.type("Day", "2027-03-{day.zero_pad(2)}")
   tab.press("tab")
 }
+
+pub fn move_pupil(tab: BrowserTab, name: Str, skill: Str) {
+  go_to(tab, "Class")
+  tab.click(name)
+  tab.click("Change or move")
+  tab.type("Working on", skill)
+  tab.click("Save")
+}
