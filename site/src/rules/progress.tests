@@ -105,12 +105,14 @@ fn model_place(edit model: List<Progress>, start: Skill) {
   model[Int(start)] = Progress {}
 }
 
-fn model_slip(edit model: List<Progress>, skill: Skill, how: Verdict, now: Int) {
+fn model_slip(edit model: List<Progress>, skill: Skill, how: Verdict, history: [Entry]) {
   edit own = model[Int(skill)]
   own.run.push(how)
   latest = own.run.reversed()
-  if latest is [:good, :good, ..] or (latest is [:good] and own.level == :assumed) {
-    (own.level, own.shown_at) = (:mastered, now)
+  previous = history.last_where(it => [good(skill), shaky(skill), hard(skill)].has(it))
+  is_one_enough = own.level == :assumed and (previous is none or previous == good(skill))
+  if latest is [:good, :good, ..] or (latest is [:good] and is_one_enough) {
+    (own.level, own.shown_at) = (:mastered, history.size)
   }
 
   bad = latest[..latest.find(:good) else latest.size]
@@ -151,12 +153,11 @@ test "a pupil moves as a plain model of the rules does" (start: Skill, steps: Li
 
 fn do_slips(edit history: List<Entry>, edit model: List<Progress>, skill: Skill, batch: [Verdict]) {
   for how in batch {
+    model_slip(edit model, skill, how, history)
     history.push(match how {
       :good => good(skill)
       :shaky => shaky(skill)
       :hard => hard(skill)
     })
-
-    model_slip(edit model, skill, how, history.size)
   }
 }

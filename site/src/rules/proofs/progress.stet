@@ -66,16 +66,24 @@ pub proof fn one_good_check_masters_a_skill(history: [Entry], skill: Skill) {
   trouble_takes_a_bad_slip(marks[..n - 1], skill)
 }
 
+// Moves, and slips of other skills, may come between the two.
 pub proof fn one_good_slip_after_a_bad_one_masters_nothing(history: [Entry], skill: Skill) {
   spec marks = history.filter(is_evidence)
   spec n = marks.size
 
-  require n >= 2 and falls_short(marks[n - 2], skill) and shows(marks[n - 1], skill)
-  require replayed(marks[..n - 2]) is some(before) and not before.has_mastered(skill)
+  require n >= 1 and last_fell_short(marks[..n - 1], skill) and shows(marks[n - 1], skill)
+  require replayed(marks[..n - 1]) is some(before) and not before.has_mastered(skill)
 
   claim if standing_of(history) returns now { not now.has_mastered(skill) }
 
   last_step(marks)
+}
+
+// Whether the latest marked slip of this skill wasn't good.
+spec fn last_fell_short(entries: [Entry], skill: Skill) -> Bool {
+  last = entries.last() else return false
+  falls_short(last, skill)
+    or (not shows(last, skill) and last_fell_short(entries[..entries.size - 1], skill))
 }
 
 spec fn is_hard(entry: Entry) -> Bool {
