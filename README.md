@@ -49,7 +49,7 @@ The rules are in site/src/rules/, which has no vars or views, and their longer p
 - **Records.** Printing changes no mark, and afterward each pupil's history has the day and code of every slip that was printed for them. A new slip never has those of one that's there already. The list for the Mark screen has all of the day's slips, each under its own pupil. Planning a day again forgets just its unmarked slips, moving a pupil forgets none, and removing a pupil removes nobody else.
 - **Absences.** A pupil stands exactly where they would if every absent and unmarked slip were struck from their history. Only a marked slip that isn't good adds to a run of bad ones, and only to its own skill's.
 - **Moving.** Every marked slip in a history counts once, in order, by its own skill and misses. A pupil's next skill is one whose prerequisites they know, or the one that they've just been placed at.
-  - Two good slips in a row master a skill. One good check does too, if no slip of that skill has gone badly. One good slip straight after a bad one masters nothing new. Nobody has mastered a skill without a good slip of it.
+  - Two good slips with no other mark or move between them master a skill. One good check does too, unless the last marked slip of that skill was bad. If it was, one good slip masters nothing new, whatever has come between. Nobody has mastered a skill without a good slip of it.
   - When misses persist on any skill but counting, the next slip is for an earlier one, and a prerequisite is open. One prerequisite is reopened at most, and no other skill is touched. That it's the one gone longest unshown is proved by the page's own record of when each was shown, and keeping that record is only tested.
   - Neither a good slip, nor one bad slip after a good one, takes a skill away.
 - **Helpers.** "Stuck? Ask" names an older pupil who has mastered the skill of that slip. "You can help" names just the children that its pupil was chosen for, two at most, and that pupil is older than each and has mastered the skill of each one's slip. A check has neither line. A helper isn't marked absent or left out of the day. Both lines are proved as far as the names that go into them, and putting those into a sentence is only tested.

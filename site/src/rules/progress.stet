@@ -30,9 +30,11 @@ pub fn verdict(misses: Size, questions: Size) -> Verdict {
 // A skill is `assumed` if the pupil was placed beyond it, but hasn't shown it on paper.
 pub type Level = to_learn | assumed | mastered
 
+pub type LastSlip = fresh_start | good | bad
+
 pub data Record {
   level: Level = :to_learn,
-  was_last_good: Bool = false,
+  last_slip: LastSlip = :fresh_start,
   trouble: Size = 0,
   // The skill that the pupil stepped back from, until this one has been mastered again.
   needed_for: Skill? = none,
@@ -42,6 +44,11 @@ pub data Record {
 }
 
 pub fn Record.is_known(self) -> Bool { @level != :to_learn }
+
+// A bad slip outlasts a fresh start, so that it still takes two good ones to master the skill.
+fn Record.afresh(self, level: Level, needed_for: Skill? = none) -> Record {
+  Record { level, needed_for, last_slip: if @last_slip == :bad { :bad } else { :fresh_start } }
+}
 
 pub type Standing { records: [Record; skill_count] = [Record {}; skill_count], marked: Size = 0 }
 
@@ -148,6 +155,13 @@ fn Standing.after(take self, entry: Entry) -> Standing {
     result.record(skill).trouble <= (old self).record(skill).trouble or falls_short(entry, skill)
   }
 
+  // A bad slip is remembered until a good one of that skill.
+  claim every skill: Skill {
+    (result.record(skill).last_slip == :bad)
+      == (falls_short(entry, skill)
+        or ((old self).record(skill).last_slip == :bad and not shows(entry, skill)))
+  }
+
   match entry {
     :placed(skill) => @place_at(skill)
     :slip(slip) => if slip.outcome is :marked(missed) {
@@ -169,7 +183,7 @@ fn Standing.place_at(edit self, start: Skill) {
 
   for at, edit record in @records {
     if record.level != :mastered or at == Int(start) {
-      record = Record { level: if at < Int(start) { :assumed } else { :to_learn } }
+      record = record.afresh(if at < Int(start) { :assumed } else { :to_learn })
     }
   }
 }
@@ -180,7 +194,7 @@ fn Standing.after_verdict(take self, skill: Skill, verdict: Verdict) -> Standing
 
   // The record remembers the run that this slip is part of. Only stepping back ends a bad one
   // early.
-  claim result.record(skill).was_last_good == (verdict == :good)
+  claim result.record(skill).last_slip == if verdict == :good { :good } else { :bad }
   claim if not persists {
     result.record(skill).trouble
       == if verdict == :good { 0 } else { before.trouble + verdict.trouble }
@@ -191,7 +205,7 @@ fn Standing.after_verdict(take self, skill: Skill, verdict: Verdict) -> Standing
   claim if before.level != :mastered {
     result.has_mastered(skill)
       == (verdict == :good
-        and (before.was_last_good or (before.level == :assumed and before.trouble == 0)))
+        and (before.last_slip == :good or (before.level == :assumed and before.last_slip != :bad)))
   }
 
   claim if before.level == :mastered { result.has_mastered(skill) == not persists }
@@ -241,13 +255,13 @@ fn Standing.after_verdict(take self, skill: Skill, verdict: Verdict) -> Standing
   edit record = @records[Int(skill)]
   record.has_been_tried = true
   if verdict == :good {
-    if record.was_last_good or (record.is_known() and record.trouble == 0) {
+    if record.last_slip == :good or (record.is_known() and record.last_slip != :bad) {
       (record.level, record.last_shown, record.needed_for) = (:mastered, @marked, none)
     }
 
-    (record.was_last_good, record.trouble) = (true, 0)
+    (record.last_slip, record.trouble) = (:good, 0)
   } else {
-    record.was_last_good = false
+    record.last_slip = :bad
     record.trouble += verdict.trouble
     if record.trouble >= trouble_to_step_back { @step_back_from(skill) }
   }
@@ -260,7 +274,9 @@ fn Standing.step_back_from(edit self, skill: Skill) {
   @records[Int(skill)].level = :to_learn
   earlier = @weakest(skill.prerequisites()) else return
   @records[Int(skill)].trouble = 0
-  if @knows(earlier) { @records[Int(earlier)] = Record { needed_for: skill } }
+  if @knows(earlier) {
+    @records[Int(earlier)] = @record(earlier).afresh(:to_learn, needed_for: skill)
+  }
 }
 
 // Why a pupil's next slip is for the skill that it is.
@@ -280,7 +296,7 @@ pub fn Standing.reason_for(self, skill: Skill) -> Reason {
   if record.trouble >= trouble_to_step_back { return :stuck }
   if record.trouble > 0 { return :struggling }
   if record.is_known() { return :reviewing }
-  if record.was_last_good { return :nearly_there }
+  if record.last_slip == :good { return :nearly_there }
   if record.needed_for is some(later) { return :stepped_back(later) }
   if record.has_been_tried { :trying_again } else { :starting }
 }

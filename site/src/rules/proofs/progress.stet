@@ -59,11 +59,11 @@ pub proof fn one_good_check_masters_a_skill(history: [Entry], skill: Skill) {
 
   require n >= 1 and shows(marks[n - 1], skill)
   require replayed(marks[..n - 1]) is some(before) and before.record(skill).level == :assumed
-  require not marks.any(entry => falls_short(entry, skill))
+  require not last_fell_short(marks[..n - 1], skill)
 
   claim if standing_of(history) returns now { now.has_mastered(skill) }
 
-  trouble_takes_a_bad_slip(marks[..n - 1], skill)
+  bad_slip_is_remembered(marks[..n - 1], skill)
 }
 
 // Moves, and slips of other skills, may come between the two.
@@ -77,6 +77,7 @@ pub proof fn one_good_slip_after_a_bad_one_masters_nothing(history: [Entry], ski
   claim if standing_of(history) returns now { not now.has_mastered(skill) }
 
   last_step(marks)
+  bad_slip_is_remembered(marks[..n - 1], skill)
 }
 
 // Whether the latest marked slip of this skill wasn't good.
@@ -104,10 +105,10 @@ proof fn last_step(entries: [Entry]) {
   }
 }
 
-proof fn trouble_takes_a_bad_slip(entries: [Entry], skill: Skill) {
-  claim if replayed(entries) is some(now) and now.record(skill).trouble > 0 {
-    entries.any(entry => falls_short(entry, skill))
+proof fn bad_slip_is_remembered(entries: [Entry], skill: Skill) {
+  claim if replayed(entries) is some(now) {
+    (now.record(skill).last_slip == :bad) == last_fell_short(entries, skill)
   }
 
-  if not entries.is_empty() { trouble_takes_a_bad_slip(entries[..entries.size - 1], skill) }
+  if not entries.is_empty() { bad_slip_is_remembered(entries[..entries.size - 1], skill) }
 }
