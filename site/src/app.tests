@@ -138,3 +138,20 @@ test "it takes two good checks after a bad one, though the pupil is moved in bet
   run_day(tab, 5, [("Helper check: Carrying", "1")])
   expect tab.texts(css(".note")) == ["Stuck? Ask Rosa.", "You can help Ana."]
 }
+
+test "slips that were printed ahead count once the pupil has been moved back to their skill" {
+  set_time_limit(120s)
+  tab = open_class()
+  for day in 2..=5 {
+    choose_day(tab, day)
+    print(tab)
+  }
+
+  for day in [2, 3] { run_day(tab, day, [("Ana", "1-8")]) }
+
+  move_pupil(tab, "Ana", "Carrying")
+  go_to(tab, "Print")
+  for day in [4, 5] { run_day(tab, day, [("Ana", "0")]) }
+
+  expect plan(tab)[1] == "Ana Borrowing New skill"
+}
