@@ -157,14 +157,16 @@ test "whatever the teacher does, what's on paper can be marked, and its helpers 
 
 fn mark_day(edit school: School, day: time.Date, rows: [Marks]) {
   for i, handout in school.handouts_on(day) {
-    outcome: Outcome = match rows.get(i) else return {
-      :perfect => :marked([])
-      :all_missed => :marked([1, 2, 3, 4, 5, 6])
-      :away => :absent
-      :cleared => :unmarked
-    }
+    school.mark(handout, outcome_of(rows.get(i) else return))
+  }
+}
 
-    school.mark(handout, outcome)
+fn outcome_of(marks: Marks) -> Outcome {
+  match marks {
+    :perfect => :marked([])
+    :all_missed => :marked([1, 2, 3, 4, 5, 6])
+    :away => :absent
+    :cleared => :unmarked
   }
 }
 
@@ -184,5 +186,38 @@ fn print_day(edit school: School, choices: Choices) {
     latest = helper.slips()
       .last_where(it => it.code.skill == card.slip.code.skill and it.outcome is :marked(_))
     expect latest?.outcome == Outcome.marked([])
+  }
+}
+
+type Week = List<Marks> where it.size <= 5
+
+test "slips for the days to come count the same if they're printed before a move to their skill" (
+  start: Skill,
+  past: Week,
+  mistake: Skill?,
+  goal: Skill,
+  coming: Week,
+) {
+  var moved_first = Pupil { ..ana(), history: [:placed(start)] }
+  for i, marks in past {
+    slip = moved_first.new_slip(march(1 + i), moved_first.standing().next_skill())
+    moved_first.hand_out(Slip { ..slip, outcome: outcome_of(marks) })
+  }
+
+  var printed_first = copy moved_first
+  skill = each(start, goal)
+  slips = List.filled_by(coming.size, i => moved_first.new_slip(march(8 + i), skill))
+  moved_first.place(skill)
+  for slip in slips {
+    moved_first.hand_out(slip)
+    printed_first.hand_out(slip)
+  }
+
+  if mistake is some(wrong) { printed_first.place(wrong) }
+  printed_first.place(skill)
+  for i, slip in slips {
+    moved_first.mark(slip, outcome_of(coming[i]))
+    printed_first.mark(slip, outcome_of(coming[i]))
+    expect printed_first.standing() == moved_first.standing()
   }
 }
