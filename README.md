@@ -34,6 +34,7 @@ The brief leaves the rest open, so these are this page's choices.
 - Two good slips in a row **master** a skill. The next slip is for the first skill that the pupil doesn't know. At the end of the map, they review whichever they've gone longest without showing.
 - Three slips in a row that aren't good, or two if either was hard, **step a pupil back** to the prerequisite that they've gone longest without showing. They have to master it again. Counting has no prerequisite, so there the page asks for the teacher's time.
 - Slips count in the order that they were printed, whenever they're marked. Correcting a mark corrects all that followed from it.
+- **Moving** a pupil by hand starts that skill afresh. Its slips that are already printed for today or later, and aren't marked yet, count after the move. Moving them again before they've done a slip replaces the move.
 - **Starting a pupil beyond a skill isn't mastery.** So when a child is in difficulty and has no helper, an older pupil may get a second slip on that skill, a **helper check**. One good check masters it, unless the one before wasn't good: then it takes two in a row. Bad ones count as any slip does. Checks can be turned off.
 - A **helper** is older by year of birth, is expected at school, did well on their last slip of that skill, and helps two children at most.
 - A **name** has up to 30 letters, and is always printed whole. Where a name or a sentence with names is too wide, it goes on in another line, after a space if it has one, and its slip or key grows by that line. So the number of sheets can depend on the language. A letter carries two accents at most (four marks, in scripts such as Hebrew and Thai), and any more are printed beside it on dotted rings.

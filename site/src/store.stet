@@ -41,7 +41,8 @@ pub fn describe(id: Int, name: Name, born: Year) {
 }
 
 pub fn place(id: Int, skill: Skill) {
-  @saved.change(school => school.change(id, pupil => pupil.place(skill)))
+  day = @today
+  @saved.change(school => school.change(id, pupil => pupil.place(skill, day)))
 }
 
 pub fn remove(id: Int) { @saved.change(school => school.remove(id)) }

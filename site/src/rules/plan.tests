@@ -77,7 +77,7 @@ test "reprinting one slip keeps its helper, unless the helper was absent" {
 test "a printed slip stays as it is when the pupil moves, and is flagged" {
   var pupils: List<Pupil> = [ana()]
   print(edit pupils, Choices { day: tuesday })
-  pupils[0].place(:counting)
+  pupils[0].place(:counting, monday)
   assignment = plan_day(pupils, Choices { day: tuesday })[0]
   expect assignment.slip.code.skill == :carrying and assignment.is_outdated
 }

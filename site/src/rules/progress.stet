@@ -75,8 +75,8 @@ pub fn standing_of(history: [Entry]) -> Standing {
   // Absences and unmarked slips count for nothing, wherever they come in the history.
   claim replayed(history.filter(is_evidence)) == result
 
-  // A pupil who has just been placed at a skill gets that skill next.
-  claim if history.last() is some(:placed(skill)) { result.next_skill() == skill }
+  // A pupil who has been placed at a skill, and has no marks since, gets that skill next.
+  claim follows_placement(history, result)
 
   // Every marked slip counts, once.
   claim result.marked == history.count(is_marked)
@@ -89,13 +89,22 @@ pub fn standing_of(history: [Entry]) -> Standing {
   var standing = Standing {}
   for at, entry in history {
     invariant identical(some(standing), replayed(history[..at].filter(is_evidence)))
-    invariant if history[..at].last() is some(:placed(skill)) { standing.next_skill() == skill }
+    invariant follows_placement(history[..at], standing)
     invariant standing.marked == history[..at].count(is_marked)
 
     standing = standing.after(entry)
   }
 
   standing
+}
+
+spec fn follows_placement(history: [Entry], standing: Standing) -> Bool {
+  every i in 0..history.size {
+    if history[i] is :placed(skill) {
+      standing.next_skill() == skill
+        or any later in i + 1..history.size { is_evidence(history[later]) }
+    }
+  }
 }
 
 pub spec fn leads_to_mastery(history: [Entry], skill: Skill) -> Bool {

@@ -18,7 +18,11 @@ pub fn Pupil.standing(self) -> Standing { standing_of(@history) }
 pub fn Pupil.slips(self) -> List<Slip> {
   claim every slip: Slip { result.has(slip) == @history.has(:slip(slip)) }
 
-  @history.filter_map(entry => if entry is :slip(slip) { slip } else { none })
+  @history.filter_map(slip_in)
+}
+
+fn slip_in(entry: Entry) -> Slip? {
+  if entry is :slip(slip) { slip } else { none }
 }
 
 pub fn Pupil.slips_on(self, day: time.Date) -> List<Slip> {
@@ -128,11 +132,44 @@ pub spec fn outlasts_take_back(entry: Entry, day: time.Date) -> Bool {
   slip.day != day or slip.outcome is :absent | :marked(_)
 }
 
-// A placement with no slip after it is replaced, so that choosing the wrong skill leaves no trace.
-pub fn Pupil.place(edit self, skill: Skill) {
+// A placement starts its skill afresh, so it goes before any slips of that skill that are still to
+// be done. It replaces one that no slip has been done since, so a wrong choice leaves no trace.
+pub fn Pupil.place(edit self, skill: Skill, today: time.Date) {
   claim @slips() == (old self).slips()
   claim if @standing() returns standing { standing.next_skill() == skill }
 
-  if @history.last() is some(:placed(_)) { @history.pop() }
-  if @history.is_empty() or @standing().next_skill() != skill { @history.push(:placed(skill)) }
+  last = past_size(@history, today) - 1
+  if last >= 0 and @history[last] is :placed(_) {
+    spec longer = @history
+    _ = @history.remove(last)
+    proof placement_is_no_slip(longer, @history, last)
+  }
+
+  if not @history.is_empty() and @standing().next_skill() == skill { return }
+
+  var at = past_size(@history, today)
+  while @history.get(at) is some(:slip(slip)) and slip.code.skill != skill { at += 1 }
+  spec shorter = @history
+  @history.insert(at, :placed(skill))
+  proof placement_is_no_slip(@history, shorter, at)
+  prove @history[at] == :placed(skill)
+  prove every i in at + 1..@history.size { is_to_be_done(@history[i], today) }
+}
+
+proof fn placement_is_no_slip(longer: [Entry], shorter: [Entry], at: Int) {
+  require 0 <= at < longer.size and longer[at] is :placed(_)
+  require shorter == longer[..at] + longer[at + 1..]
+  claim shorter.filter_map(slip_in) == longer.filter_map(slip_in)
+
+  prove longer == longer[..at] + [longer[at]] + longer[at + 1..]
+}
+
+// How many entries come before the slips at the end that are still to be done.
+fn past_size(history: [Entry], today: time.Date) -> Size {
+  last = history.find_last_where(entry => not is_to_be_done(entry, today)) else return 0
+  last + 1
+}
+
+fn is_to_be_done(entry: Entry, today: time.Date) -> Bool {
+  entry is :slip(slip) and slip.day >= today and slip.outcome is not :marked(_)
 }

@@ -31,9 +31,9 @@ test "a mistaken placement can be put right without losing a good slip" {
   slip = pupil.new_slip(monday, :carrying)
   pupil.hand_out(slip)
   pupil.mark(slip, :marked([]))
-  pupil.place(:counting)
+  pupil.place(:counting, monday)
   expect pupil.standing().next_skill() == :counting
-  pupil.place(:carrying)
+  pupil.place(:carrying, monday)
   expect pupil.standing().reason() == :nearly_there
 }
 
@@ -150,7 +150,7 @@ test "whatever the teacher does, what's on paper can be marked, and its helpers 
           Map.of(printed.filter(it => it.slip.outcome == :unmarked), it => (it.pupil_id, true))
         print_day(edit school, Choices { day: march(2 + day), ticks })
       }
-      :move(who, skill) => school.change(ids[who], pupil => pupil.place(Skill.all[skill]))
+      :move(who, skill) => school.change(ids[who], pupil => pupil.place(Skill.all[skill], march(3)))
     }
   }
 }
@@ -207,17 +207,26 @@ test "slips for the days to come count the same if they're printed before a move
   var printed_first = copy moved_first
   skill = each(start, goal)
   slips = List.filled_by(coming.size, i => moved_first.new_slip(march(8 + i), skill))
-  moved_first.place(skill)
+  moved_first.place(skill, march(8))
   for slip in slips {
     moved_first.hand_out(slip)
     printed_first.hand_out(slip)
   }
 
-  if mistake is some(wrong) { printed_first.place(wrong) }
-  printed_first.place(skill)
+  if mistake is some(wrong) { printed_first.place(wrong, march(8)) }
+  printed_first.place(skill, march(8))
   for i, slip in slips {
     moved_first.mark(slip, outcome_of(coming[i]))
     printed_first.mark(slip, outcome_of(coming[i]))
     expect printed_first.standing() == moved_first.standing()
   }
+}
+
+test "a move isn't undone by the late marks of slips that were done before it" {
+  var pupil = ana()
+  for day in 1..=2 { pupil.hand_out(pupil.new_slip(march(day), :borrowing)) }
+  skill = each(Skill.borrowing, Skill.remainders)
+  pupil.place(skill, march(3))
+  for slip in pupil.slips() { pupil.mark(slip, outcome_of(:all_missed)) }
+  expect pupil.standing().next_skill() == skill
 }
