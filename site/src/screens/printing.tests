@@ -107,3 +107,13 @@ test "a page that's left open overnight moves on to the next day" {
   wait(16h)
   expect tab.texts(role(:heading)) == ["Slips for Wednesday, March 3, 2027"]
 }
+
+test "printing a day again leaves out a check that's already marked" {
+  set_time_limit(120s)
+  tab = open_class()
+  run_day(tab, 2, [("Ana", "1-4")])
+  run_day(tab, 3, [("Helper check: Carrying", "1-8")])
+  choose_day(tab, 3)
+  expect tab.texts(css(".slip strong")) == ["Inti", "Ana", "Rosa"]
+  expect tab.count(css(".slip", showing: "Remainders")) == 1
+}
