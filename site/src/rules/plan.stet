@@ -155,9 +155,18 @@ fn seat_for(pupil: Pupil, assignment: Assignment) -> Seat {
 
 // The slips that go to the printer for this pupil.
 pub fn Assignment.slips_to_print(self) -> List<Slip> {
+  // A pupil who's chosen gets something, and that includes all that they still have to do.
+  claim result.is_empty() == not @is_chosen
+  claim every slip in result { slip == @slip or slip == @check }
   claim every slip: Slip {
-    result.has(slip) == (@is_chosen and (slip == @slip or slip == @check))
+    if @is_chosen and (slip == @slip or slip == @check) and slip.outcome == :unmarked {
+      result.has(slip)
+    }
   }
+
+  // A slip that's been entered is never mixed in with those.
+  claim result.all(slip => slip.outcome == :unmarked)
+    or result.all(slip => slip.outcome != :unmarked)
 
   if not @is_chosen { return [] }
   if @check is some(check) { [@slip, check] } else { [@slip] }
