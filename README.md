@@ -55,7 +55,7 @@ The rules are in site/src/rules/, which has no vars or views, and their longer p
   - Neither a good slip, nor one bad slip after a good one, takes a skill away.
 - **Helpers.** "Stuck? Ask" names an older pupil who has mastered the skill of that slip. "You can help" names just the children that its pupil was chosen for, two at most, and that pupil is older than each and has mastered the skill of each one's slip. A check has neither line. A helper isn't marked absent or left out of the day. Both lines are proved as far as the names that go into them, and putting those into a sentence is only tested.
 - **Lines.** Breaking a name or a sentence into lines, and a line into piles of accents, keeps every letter, in order. By the page's table of letter widths, no line is wider than its room, and each is as long as it can be, except that it never ends in a word where a space would do, or before an accent where a letter would.
-- **Sheets.** A pupil's slip is chosen as the teacher ticked it, and each chosen slip gets one card. Each card that's laid out has its slip on the sheets exactly once, and its key too if keys are on. No column is blank or runs into the margin. The Print screen's lines that pass the plan to the cards, and the cards to the sheets, are only tested.
+- **Sheets.** A pupil is chosen as the teacher ticked them. If they have unmarked slips for the day, just those are printed, and each gets one card. Each card that's laid out has its slip on the sheets exactly once, and its key too if keys are on. No column is blank or runs into the margin. The Print screen's lines that pass the plan to the cards, and the cards to the sheets, are only tested.
 - **Heights.** A slip fits a column of either paper, and so does its key, whatever the 30 letters of each name are. That's for a language whose sentences add at most 29 letters to their names. That English and Spanish do is only tested.
 - **Erasing.** The page calls its functions that remove a pupil, restore a backup, forget a day's slips or clear the example only after a yes.
 

@@ -169,5 +169,7 @@ pub fn Assignment.slips_to_print(self) -> List<Slip> {
     or result.all(slip => slip.outcome != :unmarked)
 
   if not @is_chosen { return [] }
-  if @check is some(check) { [@slip, check] } else { [@slip] }
+  slips: List<Slip> = if @check is some(check) { [@slip, check] } else { [@slip] }
+  unmarked = slips.filter(slip => slip.outcome == :unmarked)
+  if unmarked.is_empty() { slips } else { unmarked }
 }
