@@ -62,3 +62,10 @@ test "the page says so when it can't save, or can't read what was saved" {
   tab.click("Download a backup")
   expect tab.downloads()[0].text().contains("Ana")
 }
+
+test "a name can't pass for a new one by a space too many, or by a letter that isn't printed" {
+  tab = open_tab("/#class")
+  add_pupil(tab, "Ana Quispe", "8")
+  add_pupil(tab, each("Ana  Quispe", "Ana\u{a0}Quispe", "Ana Quispe\u{200b}", "\u{200b}"), "11")
+  expect tab.texts(css("hgroup p")) == ["1 pupil"] and tab.count(role(:alert)) == 1
+}
