@@ -60,6 +60,24 @@ test "a name is taken however it's capitalized, but not by its own pupil" {
   expect not school.is_name_taken("ñusta", except: id) and not school.is_name_taken("Ana")
 }
 
+const spaces: List<Text> = [" ", "\t", "\u{a0}", "\u{2009}", "\u{202f}", "\u{3000}"]
+const unprinted: List<Text> = ["\u{ad}", "\u{200b}", "\u{200e}", "\u{2060}", "\u{3164}", "\u{feff}"]
+
+type OneOfSix = Int where 0 <= it <= 5
+
+test "a name is taken however it's spaced, and whatever it hides" (
+  first_space: OneOfSix,
+  more_spaces: List<OneOfSix>,
+  hidden: List<OneOfSix>,
+) {
+  var school = School()
+  school.enroll("Ana Huamán", 2019, :counting)
+  nothing = hidden.map(i => unprinted[i]).join("")
+  gap = spaces[first_space] + nothing + more_spaces.map(i => spaces[i]).join("")
+  expect school.is_name_taken("A{nothing}na{gap}Huamán{gap}")
+  expect not school.is_name_taken(each("Ana{gap}Huaman", "Ana{nothing}Huamán", "Ana Huamán{gap}Q"))
+}
+
 test "a saved class reads back, unless its ids or its marks are impossible" {
   var school = School()
   school.enroll("Ana", 2019, :carrying)
