@@ -1,7 +1,7 @@
 // The fields that describe a pupil, for adding one or changing one.
 import messages
 import unicode
-import ../rules/pupils { Name, Year, longest_name }
+import ../rules/pupils { Name, Year, as_read, longest_name }
 import ../rules/skills { Skill }
 import ../store
 import ./titles { title }
@@ -46,8 +46,8 @@ pub view PupilForm(edit draft: Draft, pupil_id: Int? = none, on.save: Details, c
 
   fn submit() {
     typed = unicode.trim(@draft.name)
-    name = Name.of(typed)
-      else return refuse(if typed.is_empty() { :no_name } else { :long_name(longest_name) })
+    if as_read(typed).is_empty() { return refuse(:no_name) }
+    name = Name.of(typed) else return refuse(:long_name(longest_name))
     if store.school.is_name_taken(name, except: pupil_id) { return refuse(:taken_name(name)) }
     age = @draft.age.trim().to_int() else return refuse(:bad_age(youngest, oldest))
     if not youngest <= age <= oldest { return refuse(:bad_age(youngest, oldest)) }

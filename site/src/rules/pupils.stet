@@ -1,5 +1,6 @@
 // A pupil, and the changes that can be made to their history.
 import time
+import unicode
 import ./codes { Code, seed_count }
 import ./progress { Entry, Move, Standing, moves_of, standing_of }
 import ./skills { Skill }
@@ -9,6 +10,12 @@ pub const longest_name = 30
 
 pub type Name = Text where 1 <= it.char_count() <= longest_name
 pub type Year = Int where 1900 <= it <= 9999
+
+// A name as a child would read it off a slip, without its case, its spacing or its hidden letters.
+pub fn as_read(name: Str) -> Text {
+  printed = name.chars.list().filter(letter => not unicode.is_default_ignorable(letter))
+  unicode.name_key(unicode.nfkc(Text.from_chars(printed)).words().list().join(" "))
+}
 
 // Keeping the year of birth lets the whole class grow older without anyone being edited.
 pub data Pupil { key id: Int, name: Name, born: Year, history: List<Entry> }

@@ -1,10 +1,11 @@
 // The whole class, which is all that the page saves about it.
 import json { Json }
 import time
-import unicode
 import ./codes { Code }
 import ./plan { Assignment, have_own_ids }
-import ./pupils { Name, Pupil, Year, is_entry_for, is_marking, is_ticking, outlasts_take_back }
+import ./pupils {
+  Name, Pupil, Year, as_read, is_entry_for, is_marking, is_ticking, outlasts_take_back,
+}
 import ./skills { Skill }
 import ./slips { Outcome, Slip }
 
@@ -27,9 +28,7 @@ pub fn School.pupil(self, id: Int) -> read Pupil? { @pupils.first_where(pupil =>
 
 // Slips are handed out by name, so two pupils can't have the same one.
 pub fn School.is_name_taken(self, name: Str, except: Int? = none) -> Bool {
-  @pupils.any(
-    pupil => pupil.id != except and unicode.name_key(pupil.name) == unicode.name_key(name)
-  )
+  @pupils.any(pupil => pupil.id != except and as_read(pupil.name) == as_read(name))
 }
 
 pub fn School.enroll(edit self, name: Name, born: Year, start: Skill) -> ignorable Int {
