@@ -1,5 +1,5 @@
 import test_tabs { BrowserTab, css, in_row, open_tab, role }
-import ../steps { go_to, open_class, run_day }
+import ../steps { add_pupil, go_to, open_class, run_day }
 
 with test_tabs
 
@@ -62,4 +62,19 @@ test "a pupil is removed only after a yes, and another tab that shows them says 
   tab.click(css("dialog button", text: "Remove"))
   expect tab.texts(css("tbody a")) == ["Inti", "Rosa"]
   expect other.is_visible("This pupil isn't in the class.")
+}
+
+test "a yes to removing a made-up pupil doesn't remove a real one from another tab" {
+  set_time_limit(120s)
+  tab = open_tab("/")
+  tab.click("Try an example class")
+  visit_pupil(tab, "Inti")
+  tab.click("Remove")
+
+  other = open_tab("/#class")
+  other.click("Start my own class")
+  other.click("Clear it")
+  add_pupil(other, "Beto", "8")
+  tab.click(css("dialog button", text: "Remove"))
+  expect other.texts(css("tbody a")) == ["Beto"]
 }
