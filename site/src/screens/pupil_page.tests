@@ -1,5 +1,6 @@
 import test_tabs { BrowserTab, css, in_row, open_tab, role }
-import ../steps { add_pupil, go_to, open_class, run_day }
+import ../rules/school { School }
+import ../steps { add_pupil, go_to, load, open_class, run_day }
 
 with test_tabs
 
@@ -77,4 +78,21 @@ test "a yes to removing a made-up pupil doesn't remove a real one from another t
   add_pupil(other, "Beto", "8")
   tab.click(css("dialog button", text: "Remove"))
   expect other.texts(css("tbody a")) == ["Beto"]
+}
+
+test "no dialog that was opened on one pupil changes another who has since been given their id" {
+  set_time_limit(120s)
+  (open, accept) = each(("Remove", "Remove"), ("Change or move", "Save"))
+  tab = open_class()
+  visit_pupil(tab, each("Rosa", "Inti"))
+  tab.click(open)
+
+  var school = School()
+  for name in ["Beto", "Cusi", "Rosa"] { school.enroll(name, 2018, :borrowing) }
+
+  other = open_tab("/#class")
+  load(other, school)
+  rows = other.texts(css("tbody tr"))
+  tab.click(css("dialog button", text: accept))
+  expect rows.size == 3 and other.texts(css("tbody tr")) == rows
 }
