@@ -47,7 +47,7 @@ The rules are in site/src/rules/, which has no vars or views, and their longer p
 - **Questions.** Every code gives its questions: working them out always ends, and never panics. They depend on the code and on nothing else. There's the right number of them, none repeats, and each is of the kind that its skill's title promises. Each answer is arithmetically right.
 - **Codes.** The text that's printed reads back as the same code, and so do its six symbols in either case, with any dashes or spaces. Nothing else reads as that code. A code with one wrong symbol, or with two swapped, is refused.
 - **Marking.** A mark or a tick changes the outcome of that pupil's slip with that day and code, and nothing else about any pupil. A tick changes one question, and never leaves an absence or a perfect score. A blank is read as unmarked and `a` as absent, and nothing else is. Which numbers are read from the rest is only tested.
-- **Records.** Printing changes no mark, and afterward each pupil's history has the day and code of every slip that was printed for them. A new slip never has those of one that's there already. The list for the Mark screen has all of the day's slips, each under its own pupil. Planning a day again forgets just its unmarked slips, moving a pupil forgets none, and removing a pupil removes nobody else.
+- **Records.** Printing changes no mark, and afterward each pupil's history has the day and code of every slip that was printed for them. A new slip never has those of one that's there already. The list for the Mark screen has all of the day's slips, each under its own pupil. Planning a day again forgets just its unmarked slips, moving a pupil forgets none, and removing a pupil removes nobody with another id or name.
 - **Absences.** A pupil stands exactly where they would if every absent and unmarked slip were struck from their history. Only a marked slip that isn't good adds to a run of bad ones, and only to its own skill's.
 - **Moving.** Every marked slip in a history counts once, in order, by its own skill and misses. A pupil's next skill is one whose prerequisites they know, or the one that they've just been placed at.
   - Two good slips with no other mark or move between them master a skill. One good check does too, unless the last marked slip of that skill was bad. If it was, one good slip masters nothing new, whatever has come between. Nobody has mastered a skill without a good slip of it.

@@ -45,7 +45,7 @@ pub fn place(id: Int, skill: Skill) {
   @saved.change(school => school.change(id, pupil => pupil.place(skill, day)))
 }
 
-pub fn remove(id: Int) { @saved.change(school => school.remove(id)) }
+pub fn remove(id: Int, name: Str) { @saved.change(school => school.remove(id, name)) }
 
 // Records the slips that are about to be printed.
 pub fn hand_out(plan: [Assignment]) { @saved.change(school => school.hand_out(plan)) }

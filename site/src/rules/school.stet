@@ -37,12 +37,13 @@ pub fn School.enroll(edit self, name: Name, born: Year, start: Skill) -> ignorab
   @next_id - 1
 }
 
-pub fn School.remove(edit self, id: Int) {
+// The name has to match too, since another tab may have put in a class that uses the same ids.
+pub fn School.remove(edit self, id: Int, name: Str) {
   claim every pupil: Pupil {
-    @pupils.has(pupil) == (pupil.id != id and (old @pupils).has(pupil))
+    @pupils.has(pupil) == ((pupil.id != id or pupil.name != name) and (old @pupils).has(pupil))
   }
 
-  at = @pupils.find_where(pupil => pupil.id == id) else return
+  at = @pupils.find_where(pupil => pupil.id == id and pupil.name == name) else return
   _ = @pupils.remove(at)
 }
 

@@ -35,7 +35,7 @@ action remove(id: Int, name: Text) {
     accept: say(:remove),
     is_destructive: true,
   ) {
-    store.remove(id)
+    store.remove(id, name)
     router.replace("#class")
   }
 }
@@ -74,7 +74,8 @@ view Profile(pupil: Pupil) {
   />
   <div class="card table-card"><HistoryTable pupil={pupil}/></div>
   if @is_changing {
-    <ChangeDialog pupil={pupil} on.close={@is_changing = false}/>
+    // It starts over if another tab changes who this is.
+    <ChangeDialog key={(pupil.name, pupil.born)} pupil={pupil} on.close={@is_changing = false}/>
   }
 }
 
