@@ -96,3 +96,18 @@ test "no dialog that was opened on one pupil changes another who has since been 
   tab.click(css("dialog button", text: accept))
   expect rows.size == 3 and other.texts(css("tbody tr")) == rows
 }
+
+test "a class that's entered after the last made-up pupil is removed isn't called an example" {
+  var school = School()
+  school.enroll("Inti", 2021, :counting)
+  school.is_example = true
+  tab = open_tab("/#pupil/1")
+  load(tab, school)
+  expect tab.count(css(".example-notice")) == 1
+  tab.click("Remove")
+  tab.click(css("dialog button", text: "Remove"))
+  go_to(tab, "Print")
+  tab.click("Add my pupils")
+  add_pupil(tab, "Beto", "8")
+  expect tab.count(css(".example-notice")) == 0
+}
