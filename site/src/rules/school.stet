@@ -32,6 +32,9 @@ pub fn School.is_name_taken(self, name: Str, except: Int? = none) -> Bool {
 }
 
 pub fn School.enroll(edit self, name: Name, born: Year, start: Skill) -> ignorable Int {
+  // A class that's begun from nobody is the teacher's own, and her own never becomes an example.
+  claim @is_example == (old @is_example and not (old @pupils).is_empty())
+
   @pupils.push(Pupil { id: @next_id, name, born, history: [:placed(start)] })
   @next_id += 1
   @next_id - 1
