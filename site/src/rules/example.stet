@@ -27,11 +27,11 @@ const children: List<Child> = [
 // The last day's slips are left for the visitor to mark.
 pub fn example_school(today: time.Date) -> School {
   var school = School(), dice = Dice(1)
-  school.is_example = true
   for child in children {
     school.enroll(child.name, today.year - child.age, child.start)
   }
 
+  school.is_example = true
   days = weekdays_until(today)
   for day in days {
     school.hand_out(plan_day(school.by_age(), Choices { day }))

@@ -35,6 +35,7 @@ pub fn School.enroll(edit self, name: Name, born: Year, start: Skill) -> ignorab
   // A class that's begun from nobody is the teacher's own, and her own never becomes an example.
   claim @is_example == (old @is_example and not (old @pupils).is_empty())
 
+  if @pupils.is_empty() { @is_example = false }
   @pupils.push(Pupil { id: @next_id, name, born, history: [:placed(start)] })
   @next_id += 1
   @next_id - 1
