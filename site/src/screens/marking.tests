@@ -1,5 +1,5 @@
 import test_tabs { BrowserTab, css, in_row, open_tab, role }
-import ../steps { enter, go_to, open_class, print }
+import ../steps { choose_day, enter, go_to, open_class, print }
 
 with test_tabs
 
@@ -104,4 +104,26 @@ test "two tabs can mark the same slip" {
   first.click(in_row("Ana", "Missed question 1"))
   second.click(in_row("Ana", "Missed question 2"))
   expect ticked(first) == ["1", "2"] and first.value(in_row("Ana", "Missed")) == "1 2"
+}
+
+fn open_two_days() -> BrowserTab {
+  tab = open_class()
+  for day in [2, 3] {
+    choose_day(tab, day)
+    print(tab)
+  }
+
+  tab
+}
+
+test "after a look at a slip's code, marking goes on with the same day" {
+  tab = open_two_days()
+  go_to(tab, "Mark")
+  enter(tab, "Ana", "0")
+  tab.type("Day", "2027-03-03")
+  tab.click(in_row("Ana", css("a.code")))
+  tab.back()
+  enter(tab, "Ana", "1-8")
+  tab.visit("/#mark/2027-03-02")
+  expect results(tab)[1] == "8 of 8 right"
 }
