@@ -127,3 +127,21 @@ test "after a look at a slip's code, marking goes on with the same day" {
   tab.visit("/#mark/2027-03-02")
   expect results(tab)[1] == "8 of 8 right"
 }
+
+test "the day that's being marked stays, however it was come to and whatever interrupts" {
+  set_time_limit(120s)
+  tab = open_two_days()
+  tab.visit(each("/#mark", "/#mark/2027-03-02"))
+  if each(false, true) { tab.type("Day", "2027-03-03") }
+  codes = tab.texts(css("a.code"))
+  for name in ["Inti", "Ana", "Rosa"] { enter(tab, name, "0") }
+
+  expect codes.size == 3 and tab.texts(css("a.code")) == codes
+  go_to(tab, "Find a slip")
+  tab.back()
+  expect tab.texts(css("a.code")) == codes
+  tab.reload()
+  expect tab.texts(css("a.code")) == codes
+  tab.click("Español")
+  expect tab.texts(css("a.code")) == codes
+}

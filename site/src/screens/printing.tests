@@ -117,3 +117,15 @@ test "printing a day again leaves out a check that's already marked" {
   expect tab.texts(css(".slip strong")) == ["Inti", "Ana", "Rosa"]
   expect tab.count(css(".slip", showing: "Remainders")) == 1
 }
+
+test "the day that's being planned stays, with its ticks, through a visit to any other screen" {
+  set_time_limit(120s)
+  tab = open_class()
+  choose_day(tab, 4)
+  tab.click("Print a slip for Rosa")
+  for screen in ["Mark", "Map", "Class", "Find a slip"] {
+    go_to(tab, screen)
+    go_to(tab, "Print")
+    expect tab.value("Day") == "2027-03-04" and tab.texts(css(".slip strong")) == ["Inti", "Ana"]
+  }
+}
