@@ -14,7 +14,7 @@ It's written in Stet, whose pages are experimental. It has only been tried in Ch
 Choose **Try an example class** to look around, or start on the Class screen.
 
 1. **Class.** Add each pupil, with an age and a starting skill. Download a backup now and then, since clearing the browser's data erases the class.
-2. **Print.** Untick anyone who'll be away, print on A4 or Letter, and cut along the dashes. Printing again gives the same slips.
+2. **Print.** Untick anyone who'll be away, print on A4 or Letter, and cut along the dashes. Until a day is printed, it and its ticks are kept while you visit other screens, but not through a reload or a change of language. Printing again gives the same slips.
 3. **Mark.** Click the questions that were wrong, or type their numbers and press Enter. `3 7` and `5-8` are misses, `0` is none, and `a` is absent. Any day's marks can be changed later.
 
 **Map** shows the class on the 24 skills, and a name leads to that pupil's slips. **Find a slip** brings back any slip and its key from its code. After one visit over HTTPS or on localhost, the page opens without a network.

@@ -63,7 +63,7 @@ view Page() {
       match @screen {
         :printing if store.school.pupils.is_empty() => <Welcome/>
         :printing => <Printing/>
-        :marking(day) => <Marking key={day} start={day}/>
+        :marking(day) => <Marking day={day}/>
         :map => <ClassMap/>
         :pupil(id) => <PupilPage id={id}/>
         :roster => <Roster/>

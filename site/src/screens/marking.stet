@@ -2,6 +2,7 @@
 import icons { Icon }
 import locale
 import messages
+import router
 import time
 import ../parts/marking_row { MarkingRow }
 import ../rules/school { Pile, day_to_mark }
@@ -19,10 +20,19 @@ table Say                         | text: Literal? {
 
 Say is translated
 
-pub view Marking(start: time.Date?) {
-  // The day is chosen once, so that entering its last slip doesn't swap it for another.
-  var chosen = start else day_to_mark(store.piles, store.today)
+fn show(day: time.Date) { router.replace("#mark/{day}") }
+
+pub view Marking(day: time.Date?) {
+  live chosen = day else day_to_mark(store.piles, store.today)
   live pile = store.piles.first_where(pile => pile.day == @chosen) else store.piles.first()
+
+  // So neither entering the day's last slip nor coming back to the screen swaps it for another.
+  task keep_the_day_in_the_address {
+    run while day is none
+    restart on @chosen
+
+    if @chosen is some(chosen) { show(chosen) }
+  }
 
   if @pile is some(pile) {
     <header>
@@ -30,7 +40,7 @@ pub view Marking(start: time.Date?) {
         <h1>{say(:heading)}</h1>
         <p>{say(:progress(pile.slips - pile.unmarked, pile.slips))}</p>
       </hgroup>
-      <select class="snug" aria-label={say(:day)} value={pile.day} on.change={@chosen = value}>
+      <select class="snug" aria-label={say(:day)} value={pile.day} on.change={show(value)}>
         for other in store.piles { <option value="{other.day}">{describe(other)}</option> }
       </select>
     </header>

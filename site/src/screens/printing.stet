@@ -37,12 +37,24 @@ table Say                          | text: Literal? {
 
 Say is translated
 
-pub view Printing() {
-  var chosen_day: time.Date? = none
-  live day = @chosen_day else next_school_day(store.today)
+// A day that's being planned outlasts a visit to another screen. Its ticks go by name, since a
+// class that's put in meanwhile would use the same ids.
+var chosen_day: time.Date? = none
+var ticks = Map<Text, Bool>()
+live day = @chosen_day else next_school_day(store.today)
 
-  var ticks = Map<Int, Bool>()
-  live choices = Choices { day: @day, ticks: @ticks, has_checks: store.settings.has_checks }
+task start_each_day_afresh {
+  restart on @day
+
+  @ticks = Map()
+}
+
+fn ticks_by_id() -> Map<Int, Bool> {
+  Map.of(store.school.pupils.filter_map(pupil => (pupil.id, try @ticks.get(pupil.name))), it => it)
+}
+
+pub view Printing() {
+  live choices = Choices { day: @day, ticks: ticks_by_id(), has_checks: store.settings.has_checks }
   live plan = plan_day(store.school.by_age(), @choices)
   live cards = cards_for(@plan)
   live sheets = lay_out(@cards.map(typeset), store.settings.paper, store.settings.has_keys)
@@ -57,7 +69,7 @@ pub view Printing() {
 
   // This runs just before the slips are forgotten, so that the same pupils get the new ones.
   fn tick_those_taken_back() {
-    @ticks = Map.of(@plan, it => (it.pupil_id, it.is_printed and it.slip.outcome == :unmarked))
+    @ticks = Map.of(@plan, it => (it.name, it.is_printed and it.slip.outcome == :unmarked))
   }
 
   // Slips that are printed from the browser's own menu have to be recorded too.
@@ -68,10 +80,10 @@ pub view Printing() {
     }
   }
 
-  task start_each_day_afresh {
-    restart on @day
-
-    @ticks = Map()
+  task move_on_from_a_finished_day {
+    if @day < store.today or store.piles.any(pile => pile.day == @day) {
+      (@chosen_day, @ticks) = (none, Map())
+    }
   }
 
   <header class="screen-only">

@@ -129,3 +129,16 @@ test "the day that's being planned stays, with its ticks, through a visit to any
     expect tab.value("Day") == "2027-03-04" and tab.texts(css(".slip strong")) == ["Inti", "Ana"]
   }
 }
+
+test "a day that has been printed, or has gone by, isn't come back to" {
+  tab = open_class()
+  choose_day(tab, 1)
+  tab.click("Print a slip for Rosa")
+  is_printed = each(true, false)
+  if is_printed { print(tab) }
+  go_to(tab, "Mark")
+  if not is_printed { wait(16h) }
+  go_to(tab, "Print")
+  expect tab.value("Day") == if is_printed { "2027-03-02" } else { "2027-03-03" }
+  expect tab.count(css(".slip")) == 3
+}
