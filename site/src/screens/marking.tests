@@ -145,3 +145,11 @@ test "the day that's being marked stays, however it was come to and whatever int
   tab.click("Español")
   expect tab.texts(css("a.code")) == codes
 }
+
+test "misses that are typed just before going Back are kept" {
+  tab = open_marking()
+  tab.type(in_row("Ana", "Missed"), "2 3")
+  tab.back()
+  go_to(tab, "Mark")
+  expect ticked(tab) == ["2", "3"]
+}
