@@ -153,3 +153,22 @@ test "misses that are typed just before going Back are kept" {
   go_to(tab, "Mark")
   expect ticked(tab) == ["2", "3"]
 }
+
+type Exit = link | back | address | reload | close
+
+test "however the screen is left, what's typed is saved, unless it can't be read" {
+  set_time_limit(120s)
+  (typed, saved) = each(("2-4", "2 3 4"), ("2 9", "1"))
+  tab = open_marking()
+  enter(tab, "Ana", "1")
+  tab.type(in_row("Ana", "Missed"), typed)
+  match Exit.all[each(0..Exit.all.size)] {
+    :link => go_to(tab, "Print")
+    :back => tab.back()
+    :address => tab.visit("/#print")
+    :reload => tab.reload()
+    :close => tab.close()
+  }
+
+  expect open_tab("/#mark").value(in_row("Ana", "Missed")) == saved
+}
