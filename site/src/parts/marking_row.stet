@@ -46,6 +46,19 @@ pub view MarkingRow(handout: Handout, position: Int, on.done) {
     mark(Outcome.parse(@typed, @skill.questions)) catch typo { @typo = typo }
   }
 
+  fn save_if_edited() {
+    if @typed != @slip.outcome.typed() { save_typing() }
+  }
+
+  // A field that goes away while it has the focus sends no change.
+  task save_on_leaving {
+    on_exit(() => save_if_edited())
+    loop {
+      await Window.wait_for(["pagehide"])
+      save_if_edited()
+    }
+  }
+
   <li
     class="card marking"
     class.is-absent={@slip.outcome == :absent}

@@ -104,6 +104,12 @@ test "two tabs can mark the same slip" {
   first.click(in_row("Ana", "Missed question 1"))
   second.click(in_row("Ana", "Missed question 2"))
   expect ticked(first) == ["1", "2"] and first.value(in_row("Ana", "Missed")) == "1 2"
+
+  // Leaving saves only what was typed there, and so undoes nothing of the other's.
+  first.hide()
+  second.click(in_row("Ana", "Missed question 3"))
+  first.close()
+  expect ticked(second) == ["1", "2", "3"]
 }
 
 fn open_two_days() -> BrowserTab {
@@ -171,4 +177,16 @@ test "however the screen is left, what's typed is saved, unless it can't be read
   }
 
   expect open_tab("/#mark").value(in_row("Ana", "Missed")) == saved
+}
+
+test "what's typed goes on its own day's slip when the address changes to another day" {
+  tab = open_two_days()
+  tab.visit("/#mark/2027-03-03")
+  enter(tab, "Ana", "0")
+  go_to(tab, "Mark")
+  tab.type(in_row("Ana", "Missed"), "2 3")
+  tab.back()
+  expect tab.value("Day") == "2027-03-03" and results(tab)[1] == "8 of 8 right"
+  tab.forward()
+  expect tab.value("Day") == "2027-03-02" and results(tab)[1] == "6 of 8 right"
 }
