@@ -202,10 +202,12 @@
   "text: Enter the year in full.": "Escriba el año completo.",
   "text: Notifications": "Avisos",
   "text: OK": "Aceptar",
+  "text: Part of it may have been done, so please check.": "Puede que se haya hecho una parte. Por favor, compruébelo.",
   "text: Reload": "Recargar",
   "text: Something went wrong.": "Algo salió mal.",
   "text: This browser is too old for this page, so parts of it may not work.": "Este navegador es muy antiguo para esta página, así que algunas partes podrían fallar.",
   "text: This isn't valid.": "Esto no es válido.",
+  "text: This may or may not have been saved. Please check.": "No se sabe si esto se guardó. Por favor, compruébelo.",
   "text: This page changed before you could answer “{text}”": "La página cambió antes de que pudiera responder «{text}»",
   "text: This page did not load fully.": "La página no terminó de cargar.",
   "text: This page has changed, and your text may not have been saved. You had typed: “{text}”": "La página cambió y puede que su texto no se haya guardado. Había escrito: «{text}»",
