@@ -114,6 +114,13 @@ pub spec fn have_own_ids(pupils: [Pupil]) -> Bool {
 fn assign(pupil: Pupil, choices: Choices, is_new_day: Bool) -> Assignment {
   claim (result.pupil_id, result.name) == (pupil.id, pupil.name)
   claim result.is_printed or result.slip.outcome == :unmarked
+  claim result.slip.day == choices.day and not result.slip.is_check
+  claim if result.is_printed {
+    pupil.history.has(:slip(result.slip))
+  } else {
+    pupil.slips_on(choices.day).all(slip => slip.is_check)
+  }
+
   claim match choices.ticks.get(pupil.id) {
     some(is_ticked) => result.is_chosen == is_ticked
     none => result.is_chosen or not is_new_day

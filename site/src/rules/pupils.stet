@@ -33,6 +33,10 @@ fn slip_in(entry: Entry) -> Slip? {
 }
 
 pub fn Pupil.slips_on(self, day: time.Date) -> List<Slip> {
+  claim every slip: Slip {
+    result.has(slip) == (slip.day == day and @history.has(:slip(slip)))
+  }
+
   @slips().filter(slip => slip.day == day)
 }
 
