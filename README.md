@@ -9,12 +9,22 @@ It's written in Stet, whose pages are experimental. It has only been tried in Ch
     stet prove          # proves the claims
     stet release        # writes site/dist, which any static host can serve from any folder
 
+## Questions for the owner
+
+The brief settles none of these, and each can do harm as it stands. Please answer them before a release.
+
+1. **Should a slip keep the helper that it was printed with?** Helpers aren't saved, and are chosen anew at each printing. So a slip that's printed later for the same day can send a third child to Rosa, whose own slip names two, and a reprint can name another helper. Saving them would stop that, but a reprint could then name someone who no longer has the skill.
+2. **Should slips count by their dates?** They count in the order of printing. If Monday to Wednesday are printed and Tuesday is planned again, it counts last. A hard Monday, a good Tuesday and a hard Wednesday then step the child back. Going by dates would need each move to be dated too.
+3. **Should the page ask whether the paper came out?** A browser doesn't say, so canceling its print dialog still records the day. That fails nobody. But a pupil who's unticked afterward still counts as present, and can be named as a helper, until the day is planned again or they're marked absent.
+4. **Should a day that's partly marked get new helper checks?** Planning it again forgets its unmarked checks, and offers none until the next day, so a child can wait a day longer for a helper.
+5. **Is a decimal point right for this school?** It's printed in Spanish too, and some Andean countries teach a comma.
+
 ## Using it
 
 Choose **Try an example class** to look around, or start on the Class screen.
 
 1. **Class.** Add each pupil, with an age and a starting skill. Download a backup now and then, since clearing the browser's data erases the class.
-2. **Print.** Untick anyone who'll be away, print on A4 or Letter, and cut along the dashes. Until a day is printed, it and its ticks are kept while you visit other screens, but not through a reload or a change of language. Printing again gives the same slips.
+2. **Print.** Untick anyone who'll be away, print on one side of A4 or Letter, and cut along the dashes. Until a day is printed, it and its ticks are kept while you visit other screens, but not through a reload or a change of language. Printing again gives the same questions.
 3. **Mark.** Click the questions that were wrong, or type their numbers and press Enter. `3 7` and `5-8` are misses, `0` is none, and `a` is absent. Any day's marks can be changed later.
 
 **Map** shows the class on the 24 skills, and a name leads to that pupil's slips. **Find a slip** brings back any slip and its key from its code. After one visit over HTTPS or on localhost, the page opens without a network.
@@ -36,7 +46,7 @@ The brief leaves the rest open, so these are this page's choices.
 - Slips count in the order that they were printed, whenever they're marked. Correcting a mark corrects all that followed from it.
 - **Moving** a pupil by hand starts that skill afresh. Its slips that are already printed for today or later, and aren't marked yet, count after the move. Moving them again before they've done a slip replaces the move.
 - **Starting a pupil beyond a skill isn't mastery.** So when a child is in difficulty and has no helper, an older pupil may get a second slip on that skill, a **helper check**. One good check masters it, unless the one before wasn't good: then it takes two in a row. Bad ones count as any slip does. Checks can be turned off.
-- A **helper** is older by year of birth, is expected at school, did well on their last slip of that skill, and helps two children at most.
+- A **helper** is older by year of birth, is expected at school, did well on their last slip of that skill, and helps two children at most. All of that is as of each printing (question 1).
 - A **name** has up to 30 letters, and is always printed whole. It has to differ from the others by more than case, spacing or letters that aren't printed. Where a name or a sentence with names is too wide, it goes on in another line, after a space if it has one, and its slip or key grows by that line. So the number of sheets can depend on the language. A letter carries two accents at most (four marks, in scripts such as Hebrew and Thai), and any more are printed beside it on dotted rings.
 - Slips are packed into two columns a sheet. The keys share a card, of up to 18 or as many as fit a column, unless splitting them saves a sheet. The search for a tighter packing is cut short if it runs long, so it may miss the very best.
 
@@ -45,7 +55,7 @@ The brief leaves the rest open, so these are this page's choices.
 The rules are in site/src/rules/, which has no vars or views, and their longer proofs are in its proofs/ folder. These hold for every input. Except where it says otherwise, a proof is about calls that return, and not one that panics or never ends. None says what a screen draws, or that a screen passes the rules the right values.
 
 - **Questions.** Every code gives its questions: working them out always ends, and never panics. They depend on the code and on nothing else. There's the right number of them, none repeats, and each is of the kind that its skill's title promises. Each answer is arithmetically right.
-- **Codes.** The text that's printed reads back as the same code, and so do its six symbols in either case, with any dashes or spaces. Nothing else reads as that code. A code with one wrong symbol, or with two swapped, is refused.
+- **Codes.** The text that's printed reads back as the same code, and so do its six symbols in either case, with any plain hyphens or spaces. Nothing else reads as that code. A code with one wrong symbol, or with two swapped, is refused.
 - **Marking.** A mark or a tick changes the outcome of that pupil's slip with that day and code, and nothing else about any pupil. A tick changes one question, and never leaves an absence or a perfect score. A blank is read as unmarked and `a` as absent, and nothing else is. Which numbers are read from the rest is only tested.
 - **Records.** Printing changes no mark, and afterward each pupil's history has the day and code of every slip that was printed for them. A new slip never has those of one that's there already. The list for the Mark screen has all of the day's slips, each under its own pupil. Planning a day again forgets just its unmarked slips, moving a pupil forgets none, and removing a pupil removes nobody with another id or name.
 - **Absences.** A pupil stands exactly where they would if every absent and unmarked slip were struck from their history. Only a marked slip that isn't good adds to a run of bad ones, and only to its own skill's.
@@ -53,11 +63,11 @@ The rules are in site/src/rules/, which has no vars or views, and their longer p
   - Two good slips with no other mark or move between them master a skill. One good check does too, unless the last marked slip of that skill was bad. If it was, one good slip masters nothing new, whatever has come between. Nobody has mastered a skill without a good slip of it.
   - When misses persist on any skill but counting, the next slip is for an earlier one, and a prerequisite is open. One prerequisite is reopened at most, and no other skill is touched. That it's the one gone longest unshown is proved by the page's own record of when each was shown, and keeping that record is only tested.
   - Neither a good slip, nor one bad slip after a good one, takes a skill away.
-- **Helpers.** "Stuck? Ask" names an older pupil who has mastered the skill of that slip. "You can help" names just the children that its pupil was chosen for, two at most, and that pupil is older than each and has mastered the skill of each one's slip. A check has neither line. A helper isn't marked absent or left out of the day. Both lines are proved as far as the names that go into them, and putting those into a sentence is only tested.
+- **Helpers.** In any one printing, "Stuck? Ask" names an older pupil who has mastered the skill of that slip. "You can help" names just the children that its pupil was chosen for, two at most, and that pupil is older than each and has mastered the skill of each one's slip. A check has neither line. A helper has a slip for the day, printed now or earlier, that isn't marked absent. Both lines are proved as far as the names that go into them, and putting those into a sentence is only tested.
 - **Lines.** Breaking a name or a sentence into lines, and a line into piles of accents, keeps every letter, in order. By the page's table of letter widths, no line is wider than its room, and each is as long as it can be, except that it never ends in a word where a space would do, or before an accent where a letter would.
-- **Sheets.** A pupil is chosen as the teacher ticked them. If they have unmarked slips for the day, just those are printed, and each gets one card. Each card that's laid out has its slip on the sheets exactly once, and its key too if keys are on. No column is blank or runs into the margin. The Print screen's lines that pass the plan to the cards, and the cards to the sheets, are only tested.
+- **Sheets.** A pupil is chosen as the teacher ticked them. Of the slip and the check that are planned for them, just the unmarked are printed, if either is unmarked, and each that's printed gets one card. Each card that's laid out has its slip on the sheets exactly once, and its key too if keys are on. No column is blank or runs into the margin. The Print screen's lines that pass the plan to the cards, and the cards to the sheets, are only tested.
 - **Heights.** A slip fits a column of either paper, and so does its key, whatever the 30 letters of each name are. That's for a language whose sentences add at most 29 letters to their names. That English and Spanish do is only tested.
-- **Erasing.** The page calls its functions that remove a pupil, restore a backup, forget a day's slips or clear the example only after a yes.
+- **Erasing.** The page calls its functions that remove a pupil, restore a backup, forget a day's slips or clear the example only after a yes. That the question was about the same pupil, class or day is only tested.
 
 ## What's checked as it runs
 
@@ -70,7 +80,8 @@ The rules are in site/src/rules/, which has no vars or views, and their longer p
 - That questions and answers are written out correctly, and that typed numbers are read as the right misses.
 - That the rules for moving agree with a plain model of them, which also covers the review at the end of the map.
 - That a helper did well on their last slip of the skill, who's given a helper first, and who gets a check. That a helper is found when one is free is proved of the function that chooses, but telling it who needs help is only tested.
-- That printing again gives the same slips, and that each printed slip is on the Mark screen once. Both are tried on generated runs of printing, marking, moving and planning again.
+- That a move goes in the right place among slips that were printed ahead, and that names which read alike are refused.
+- That printing again straight away gives the same slips, and that each printed slip is on the Mark screen once. Both are tried on generated runs of printing, marking, moving and planning again.
 - That the packer uses few columns. It's compared with trying every way, on sets of eight pieces.
 - That the table of widths is true to the font, that a slip's or a key's contents fit the height that was packed for them, and that nothing is cut off or overlaps. They're measured in Chromium, with names from many alphabets. The widths are Arial's, and a letter outside the European alphabets is given 1.8 times the type's size, so another machine's fonts could differ.
 - That accents aren't piled too high. The tests count them, since ink can't be measured.
