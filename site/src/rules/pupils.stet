@@ -171,8 +171,6 @@ proof fn placement_is_no_slip(longer: [Entry], shorter: [Entry], at: Int) {
   require 0 <= at < longer.size and longer[at] is :placed(_)
   require shorter == longer[..at] + longer[at + 1..]
   claim shorter.filter_map(slip_in) == longer.filter_map(slip_in)
-
-  prove longer == longer[..at] + [longer[at]] + longer[at + 1..]
 }
 
 // How many entries come before the slips at the end that are still to be done.

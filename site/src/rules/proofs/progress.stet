@@ -76,7 +76,6 @@ pub proof fn one_good_slip_after_a_bad_one_masters_nothing(history: [Entry], ski
 
   claim if standing_of(history) returns now { not now.has_mastered(skill) }
 
-  last_step(marks)
   bad_slip_is_remembered(marks[..n - 1], skill)
 }
 
