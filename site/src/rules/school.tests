@@ -248,3 +248,16 @@ test "a move isn't undone by the late marks of slips that were done before it" {
   for slip in pupil.slips() { pupil.mark(slip, outcome_of(:all_missed)) }
   expect pupil.standing().next_skill() == skill
 }
+
+test "a slip that's still to be done counts after a move to its skill, though another was marked" {
+  var pupil = ana()
+  ahead = [3, 4].map(day => pupil.new_slip(march(day), :carrying))
+  for slip in ahead { pupil.hand_out(slip) }
+
+  pupil.place(:counting, monday)
+  pupil.hand_out(Slip { ..pupil.new_slip(monday, :counting), outcome: :marked([]) })
+  pupil.place(:carrying, march(2))
+  for slip in ahead { pupil.mark(slip, :marked([])) }
+
+  expect pupil.standing().next_skill() == :borrowing
+}
