@@ -149,6 +149,13 @@ pub fn Pupil.place(edit self, skill: Skill, today: time.Date) {
   claim @slips() == (old self).slips()
   claim if @standing() returns standing { standing.next_skill() == skill }
 
+  // A move that's recorded wipes the marks of none of its skill's slips that are still to be done.
+  claim if @history.count_of(:placed(skill)) > (old @history).count_of(:placed(skill)) {
+    every i, entry in @history {
+      if is_awaited(entry, skill, today) { @history[i..].all(later => later is :slip(_)) }
+    }
+  }
+
   last = past_size(@history, today) - 1
   if last >= 0 and @history[last] is :placed(_) {
     spec longer = @history
@@ -181,4 +188,8 @@ fn past_size(history: [Entry], today: time.Date) -> Size {
 
 fn is_to_be_done(entry: Entry, today: time.Date) -> Bool {
   entry is :slip(slip) and slip.day >= today and slip.outcome is not :marked(_)
+}
+
+fn is_awaited(entry: Entry, skill: Skill, today: time.Date) -> Bool {
+  is_to_be_done(entry, today) and entry is :slip(slip) and slip.code.skill == skill
 }
