@@ -146,7 +146,7 @@ pub spec fn outlasts_take_back(entry: Entry, day: time.Date) -> Bool {
 // A placement starts its skill afresh, so it goes before any slips of that skill that are still to
 // be done. It replaces one that no slip has been done since, so a wrong choice leaves no trace.
 pub fn Pupil.place(edit self, skill: Skill, today: time.Date) {
-  claim @slips() == (old self).slips()
+  claim is_permutation(@history.filter(is_slip), (old @history).filter(is_slip))
   claim if @standing() returns standing { standing.next_skill() == skill }
 
   // A move that's recorded wipes the marks of none of its skill's slips that are still to be done.
@@ -157,28 +157,40 @@ pub fn Pupil.place(edit self, skill: Skill, today: time.Date) {
   }
 
   last = past_size(@history, today) - 1
-  if last >= 0 and @history[last] is :placed(_) {
-    spec longer = @history
-    _ = @history.remove(last)
-    proof placement_is_no_slip(longer, @history, last)
-  }
+  if last >= 0 and @history[last] is :placed(_) { _ = @history.remove(last) }
 
   if not @history.is_empty() and @standing().next_skill() == skill { return }
-
-  var at = past_size(@history, today)
-  while @history.get(at) is some(:slip(slip)) and slip.code.skill != skill { at += 1 }
-  spec shorter = @history
-  @history.insert(at, :placed(skill))
-  proof placement_is_no_slip(@history, shorter, at)
-  prove @history[at] == :placed(skill)
-  prove every i in at + 1..@history.size { is_to_be_done(@history[i], today) }
+  @history = with_move(@history, skill, today)
 }
 
-proof fn placement_is_no_slip(longer: [Entry], shorter: [Entry], at: Int) {
-  require 0 <= at < longer.size and longer[at] is :placed(_)
-  require shorter == longer[..at] + longer[at + 1..]
-  claim shorter.filter_map(slip_in) == longer.filter_map(slip_in)
+// The move goes last, but for its skill's first slip that's still to be done and any such after it.
+fn with_move(history: [Entry], skill: Skill, today: time.Date) -> List<Entry> {
+  claim is_permutation(result.filter(is_slip), history.filter(is_slip))
+  claim any at in 0..result.size {
+    result[at] == :placed(skill)
+      and (every i in 0..at { not is_awaited(result[i], skill, today) })
+      and every i in at + 1..result.size { is_to_be_done(result[i], today) }
+  }
+
+  first = history.find_where(entry => is_awaited(entry, skill, today)) else history.size
+  passed = history[first..].filter(entry => not is_to_be_done(entry, today))
+  coming = history[first..].filter(entry => is_to_be_done(entry, today))
+  moved = history[..first] + passed[..] + [Entry.placed(skill)] + coming[..]
+  spec past = history[..first] + passed
+  proof permutation_partition(
+    history[first..],
+    entry => not is_to_be_done(entry, today),
+    entry => is_to_be_done(entry, today),
+  )
+  prove history == history[..first] + history[first..]
+  prove is_permutation(past + coming, history)
+  proof permutation_filter(past + coming, history, is_slip)
+  prove moved.filter(is_slip) == (past + coming).filter(is_slip)
+  prove moved[past.size] == :placed(skill)
+  moved
 }
+
+spec fn is_slip(entry: Entry) -> Bool { entry is :slip(_) }
 
 // How many entries come before the slips at the end that are still to be done.
 fn past_size(history: [Entry], today: time.Date) -> Size {
