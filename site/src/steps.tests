@@ -36,14 +36,28 @@ pub fn enter(tab: BrowserTab, name: Str, missed: Str) {
 
 // Prints a day of March, enters what each of these pupils missed, and returns to the Print screen.
 pub fn run_day(tab: BrowserTab, day: Int, marks: [(Str, Str)]) {
+  print_day(tab, day)
+  mark_day(tab, day, marks)
+  choose_day(tab, day + 1)
+}
+
+pub fn print_day(tab: BrowserTab, day: Int) {
   choose_day(tab, day)
   print(tab)
+}
+
+// This ends on the Print screen.
+pub fn mark_day(tab: BrowserTab, day: Int, marks: [(Str, Str)]) {
   go_to(tab, "Mark")
   tab.type("Day", "2027-03-{day.zero_pad(2)}")
   for (name, missed) in marks { enter(tab, name, missed) }
 
   go_to(tab, "Print")
-  choose_day(tab, day + 1)
+}
+
+pub fn plan_again(tab: BrowserTab) {
+  tab.click("Plan this day again")
+  tab.click("Forget them")
 }
 
 pub fn choose_day(tab: BrowserTab, day: Int) {
