@@ -18,3 +18,14 @@ pub fn shaky(skill: Skill) -> Entry {
 }
 
 pub fn hard(skill: Skill) -> Entry { slip(skill, :marked([1, 2, 3, 4, 5, 6])) }
+
+pub type Marks = perfect | all_missed | away | cleared
+
+pub fn outcome_of(marks: Marks) -> Outcome {
+  match marks {
+    :perfect => :marked([])
+    :all_missed => :marked([1, 2, 3, 4, 5, 6])
+    :away => :absent
+    :cleared => :unmarked
+  }
+}

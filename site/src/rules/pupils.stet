@@ -67,9 +67,21 @@ pub spec fn is_entry_for(entry: Entry, slip: Slip) -> Bool {
   entry is :slip(recorded) and recorded.day == slip.day and recorded.code == slip.code
 }
 
+// Between one move and the next, slips come in the order of their days.
+pub spec fn is_in_order(history: [Entry]) -> Bool {
+  every later in 0..history.size {
+    every earlier in 0..later {
+      if history[earlier] is :slip(a) and history[later] is :slip(b) and a.day > b.day {
+        any between in earlier..later { history[between] is :placed(_) }
+      }
+    }
+  }
+}
+
 // Records that a slip has been printed. Printing it again changes nothing.
 pub fn Pupil.hand_out(edit self, slip: Slip) {
   claim (@id, @name, @born) == old (@id, @name, @born)
+  claim if is_in_order(old @history) { is_in_order(@history) }
   claim if (old @history).any(entry => is_entry_for(entry, slip)) {
     @history == old @history
   } else {
@@ -89,6 +101,7 @@ fn Pupil.position_of(self, wanted: Slip) -> Size? {
 pub fn Pupil.mark(edit self, slip: Slip, outcome: Outcome) {
   require outcome.fits(slip.code.skill.questions)
   claim is_marking(old self, self, slip, outcome)
+  claim if is_in_order(old @history) { is_in_order(@history) }
 
   at = @position_of(slip) else return
   :slip(latest) = @history[at] else return
@@ -97,6 +110,7 @@ pub fn Pupil.mark(edit self, slip: Slip, outcome: Outcome) {
 
 pub fn Pupil.toggle_miss(edit self, slip: Slip, number: Int) {
   claim is_ticking(old self, self, slip, number)
+  claim if is_in_order(old @history) { is_in_order(@history) }
 
   at = @position_of(slip) else return
   :slip(latest) = @history[at] else return
@@ -132,6 +146,7 @@ pub fn Pupil.move_made_by(self, slip: Slip) -> Move {
 pub fn Pupil.take_back(edit self, day: time.Date) {
   claim (@id, @name, @born) == old (@id, @name, @born)
   claim @history == (old @history).filter(entry => outlasts_take_back(entry, day))
+  claim if is_in_order(old @history) { is_in_order(@history) }
 
   @history.retain(
     entry => not (entry is :slip(slip) and slip.day == day and slip.outcome == :unmarked)
@@ -148,6 +163,7 @@ pub spec fn outlasts_take_back(entry: Entry, day: time.Date) -> Bool {
 pub fn Pupil.place(edit self, skill: Skill, today: time.Date) {
   claim is_permutation(@history.filter(is_slip), (old @history).filter(is_slip))
   claim if @standing() returns standing { standing.next_skill() == skill }
+  claim if is_in_order(old @history) { is_in_order(@history) }
 
   // A move that's recorded wipes the marks of none of its skill's slips that are still to be done.
   claim if @history.count_of(:placed(skill)) > (old @history).count_of(:placed(skill)) {

@@ -1,5 +1,5 @@
 import ./cards { cards_for }
-import ./fixtures { monday }
+import ./fixtures { Marks, monday, outcome_of }
 import ./plan { Choices, plan_day }
 
 fn march(day: Int) -> time.Date { monday.with_day(day) }
@@ -130,7 +130,6 @@ test "a mark lands on one slip, though others have its day or its code" {
 
 // With three pupils, three days and three skills, the steps often meet on the same slip.
 type OneOfThree = Int where 0 <= it <= 2
-type Marks = perfect | all_missed | away | cleared
 
 type Step =
   | print(day: OneOfThree, left_out: OneOfThree?)
@@ -176,15 +175,6 @@ test "whatever the teacher does, what's on paper can be marked, and its helpers 
 fn mark_day(edit school: School, day: time.Date, rows: [Marks]) {
   for i, handout in school.handouts_on(day) {
     school.mark(handout, outcome_of(rows.get(i) else return))
-  }
-}
-
-fn outcome_of(marks: Marks) -> Outcome {
-  match marks {
-    :perfect => :marked([])
-    :all_missed => :marked([1, 2, 3, 4, 5, 6])
-    :away => :absent
-    :cleared => :unmarked
   }
 }
 
