@@ -14,10 +14,9 @@ It's written in Stet, whose pages are experimental. It has only been tried in Ch
 The brief settles none of these, and each can do harm as it stands. Please answer them before a release.
 
 1. **Should a slip keep the helper that it was printed with?** Helpers aren't saved, and are chosen anew at each printing. So a slip that's printed later for the same day can send a third child to Rosa, whose own slip names two, and a reprint can name another helper. Saving them would stop that, but a reprint could then name someone who no longer has the skill.
-2. **Should slips count by their dates?** They count in the order of printing. If Monday to Wednesday are printed and Tuesday is planned again, it counts last. A hard Monday, a good Tuesday and a hard Wednesday then step the child back. Going by dates would need each move to be dated too.
-3. **Should the page ask whether the paper came out?** A browser doesn't say, so canceling its print dialog still records the day. That fails nobody. But a pupil who's unticked afterward still counts as present, and can be named as a helper, until the day is planned again or they're marked absent.
-4. **Should a day that's partly marked get new helper checks?** Planning it again forgets its unmarked checks, and offers none until the next day, so a child can wait a day longer for a helper.
-5. **Is a decimal point right for this school?** It's printed in Spanish too, and some Andean countries teach a comma.
+2. **Should the page ask whether the paper came out?** A browser doesn't say, so canceling its print dialog still records the day. That fails nobody. But a pupil who's unticked afterward still counts as present, and can be named as a helper, until the day is planned again or they're marked absent.
+3. **Should a day that's partly marked get new helper checks?** Planning it again forgets its unmarked checks, and offers none until the next day, so a child can wait a day longer for a helper.
+4. **Is a decimal point right for this school?** It's printed in Spanish too, and some Andean countries teach a comma.
 
 ## Using it
 
@@ -37,14 +36,17 @@ These always hold. The first three are the brief's.
 - Absent children and unmarked slips never count as failures.
 - A pupil is suggested as a helper only for a skill that pupil has mastered.
 - Nothing on a printed sheet is cut off, or printed over anything else, whatever the pupils are called.
+- Between one move by hand and the next, a pupil's slips count in the order of their days. The one exception is marks that an earlier version saved, below.
 
 The brief leaves the rest open, so these are this page's choices.
 
 - A slip is **good** with at least four in five right, **hard** with half or more wrong, and otherwise **shaky**.
 - Two good slips in a row **master** a skill. The next slip is for the first skill that the pupil doesn't know. At the end of the map, they review whichever they've gone longest without showing.
 - Three slips in a row that aren't good, or two if either was hard, **step a pupil back** to the prerequisite that they've gone longest without showing. They have to master it again. Counting has no prerequisite, so there the page asks for the teacher's time.
-- Slips count in the order that they were printed, whenever they're marked. Correcting a mark corrects all that followed from it.
-- **Moving** a pupil by hand starts that skill afresh. Its slips that are already printed for today or later, and aren't marked yet, count after the move. Moving them again before they've done a slip replaces the move.
+- Slips count in the **order** of their days, whenever they're printed or marked, and those of one day in the order of printing. Correcting a mark corrects all that followed from it.
+  - Moves by hand have no dates. A slip that's printed after a move never counts before that move, even if a slip for a later day does.
+  - In a class or a backup from an earlier version, the slips that were already marked keep the order that they were printed in, so everyone stands where they did. To have one count by its day, clear its marks and enter them again.
+- **Moving** a pupil by hand starts that skill afresh. Its slips that are already printed for today or later, and aren't marked yet, count after the move, as if they were printed then. So do any such slips of other skills that come after one of those. Moving them again before they've done a slip replaces the move.
 - **Starting a pupil beyond a skill isn't mastery.** So when a child is in difficulty and has no helper, an older pupil may get a second slip on that skill, a **helper check**. One good check masters it, unless the one before wasn't good: then it takes two in a row. Bad ones count as any slip does. Checks can be turned off.
 - A **helper** is older by year of birth, is expected at school, did well on their last slip of that skill, and helps two children at most. All of that is as of each printing (question 1).
 - A **name** has up to 30 letters, and is always printed whole. It has to differ from the others by more than case, spacing or letters that aren't printed. Where a name or a sentence with names is too wide, it goes on in another line, after a space if it has one, and its slip or key grows by that line. So the number of sheets can depend on the language. A letter carries two accents at most (four marks, in scripts such as Hebrew and Thai), and any more are printed beside it on dotted rings.
@@ -58,6 +60,7 @@ The rules are in site/src/rules/, which has no vars or views, and their longer p
 - **Codes.** The text that's printed reads back as the same code, and so do its six symbols in either case, with any plain hyphens or spaces. Nothing else reads as that code. A code with one wrong symbol, or with two swapped, is refused.
 - **Marking.** A mark or a tick changes the outcome of that pupil's slip with that day and code, and nothing else about any pupil. A tick changes one question, and never leaves an absence or a perfect score. A blank is read as unmarked and `a` as absent, and nothing else is. Which numbers are read from the rest is only tested.
 - **Records.** Printing changes no mark, and afterward each pupil's history has the day and code of every slip that was printed for them. A new slip never has those of one that's there already. The list for the Mark screen has all of the day's slips, each under its own pupil. Planning a day again forgets just its unmarked slips, moving a pupil forgets none, and removing a pupil removes nobody with another id or name.
+- **Order.** If a pupil's slips are in the order of their days between moves, they still are after any printing, mark, tick, move or planning again. A new slip goes after every move, and after every slip of its day or before, and printing reorders no others. A move that's recorded comes before all of its skill's unmarked slips for today or later. Putting a saved history in order loses no slip, and leaves its marked slips and its moves in the order that they had.
 - **Absences.** A pupil stands exactly where they would if every absent and unmarked slip were struck from their history. Only a marked slip that isn't good adds to a run of bad ones, and only to its own skill's.
 - **Moving.** Every marked slip in a history counts once, in order, by its own skill and misses. A pupil's next skill is one whose prerequisites they know, or the one that they've just been placed at.
   - Two good slips with no other mark or move between them master a skill. One good check does too, unless the last marked slip of that skill was bad. If it was, one good slip masters nothing new, whatever has come between. Nobody has mastered a skill without a good slip of it.
@@ -80,7 +83,8 @@ The rules are in site/src/rules/, which has no vars or views, and their longer p
 - That questions and answers are written out correctly, and that typed numbers are read as the right misses.
 - That the rules for moving agree with a plain model of them, which also covers the review at the end of the map.
 - That a helper did well on their last slip of the skill, who's given a helper first, and who gets a check. That a helper is found when one is free is proved of the function that chooses, but telling it who needs help is only tested.
-- That a move goes in the right place among slips that were printed ahead, and that names which read alike are refused.
+- That a move goes in the right place among the other slips, that it replaces the last when it should, and that it keeps a day's slips in order. They're compared with a plain model.
+- That a saved history is put in order before it's marked, and that names which read alike are refused.
 - That printing again straight away gives the same slips, and that each printed slip is on the Mark screen once. Both are tried on generated runs of printing, marking, moving and planning again.
 - That the packer uses few columns. It's compared with trying every way, on sets of eight pieces.
 - That the table of widths is true to the font, that a slip's or a key's contents fit the height that was packed for them, and that nothing is cut off or overlaps. They're measured in Chromium, with names from many alphabets. The widths are Arial's, and a letter outside the European alphabets is given 1.8 times the type's size, so another machine's fonts could differ.

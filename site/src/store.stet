@@ -5,6 +5,7 @@ import locale
 import storage
 import time
 import ./rules/example { example_school }
+import ./rules/order { in_order }
 import ./rules/plan { Assignment }
 import ./rules/pupils { Name, Year }
 import ./rules/school { Handout, School }
@@ -53,11 +54,19 @@ pub fn hand_out(plan: [Assignment]) { @saved.change(school => school.hand_out(pl
 pub fn take_back(day: time.Date) { @saved.change(school => school.take_back(day)) }
 
 pub fn mark(handout: Handout, outcome: Outcome) {
-  @saved.change(school => school.mark(handout, outcome))
+  change_marks(handout, school => school.mark(handout, outcome))
 }
 
 pub fn toggle_miss(handout: Handout, number: Int) {
-  @saved.change(school => school.toggle_miss(handout, number))
+  change_marks(handout, school => school.toggle_miss(handout, number))
+}
+
+// A class that an earlier version saved can have unmarked slips out of order.
+fn change_marks(handout: Handout, make_change: fn(edit School)) {
+  @saved.change(school => {
+    school.change(handout.pupil_id, pupil => pupil.history = in_order(pupil.history))
+    make_change(edit school)
+  })
 }
 
 pub fn restore(school: School) { @saved.set(school) }

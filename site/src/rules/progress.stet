@@ -111,7 +111,7 @@ pub spec fn leads_to_mastery(history: [Entry], skill: Skill) -> Bool {
   replayed(history.filter(is_evidence)) is some(standing) and standing.has_mastered(skill)
 }
 
-spec fn is_evidence(entry: Entry) -> Bool {
+pub spec fn is_evidence(entry: Entry) -> Bool {
   match entry {
     :placed(_) => true
     :slip(slip) => slip.outcome != :absent and slip.outcome != :unmarked

@@ -2,6 +2,7 @@
 import time
 import unicode
 import ./codes { Code, seed_count }
+import ./order { add_slip, in_order, is_added, is_in_order, only_adds, size_without_last }
 import ./progress { Entry, Move, Standing, moves_of, standing_of }
 import ./skills { Skill }
 import ./slips { Outcome, Slip, is_tick }
@@ -67,17 +68,6 @@ pub spec fn is_entry_for(entry: Entry, slip: Slip) -> Bool {
   entry is :slip(recorded) and recorded.day == slip.day and recorded.code == slip.code
 }
 
-// Between one move and the next, slips come in the order of their days.
-pub spec fn is_in_order(history: [Entry]) -> Bool {
-  every later in 0..history.size {
-    every earlier in 0..later {
-      if history[earlier] is :slip(a) and history[later] is :slip(b) and a.day > b.day {
-        any between in earlier..later { history[between] is :placed(_) }
-      }
-    }
-  }
-}
-
 // Records that a slip has been printed. Printing it again changes nothing.
 pub fn Pupil.hand_out(edit self, slip: Slip) {
   claim (@id, @name, @born) == old (@id, @name, @born)
@@ -85,10 +75,22 @@ pub fn Pupil.hand_out(edit self, slip: Slip) {
   claim if (old @history).any(entry => is_entry_for(entry, slip)) {
     @history == old @history
   } else {
-    @history == old @history + [:slip(slip)]
+    is_added(old @history, @history, slip)
   }
 
-  if @position_of(slip) is none { @history.push(:slip(slip)) }
+  claim @history.any(entry => is_entry_for(entry, slip))
+  claim every entry in old @history { @history.has(entry) }
+  claim every first: List<Entry> {
+    if only_adds(first, old @history) { only_adds(first, @history) }
+  }
+
+  if @position_of(slip) is not none { return }
+  add_slip(edit @history, slip)
+  prove every first: List<Entry> {
+    if only_adds(first, old @history) { only_adds(first, @history) }
+  } by {
+    if only_adds(first, old @history) { order.adding_again(first, old @history, @history, slip) }
+  }
 }
 
 fn Pupil.position_of(self, wanted: Slip) -> Size? {
@@ -172,8 +174,11 @@ pub fn Pupil.place(edit self, skill: Skill, today: time.Date) {
     }
   }
 
-  last = past_size(@history, today) - 1
-  if last >= 0 and @history[last] is :placed(_) { _ = @history.remove(last) }
+  last = size_without_last(@history, entry => is_to_be_done(entry, today)) - 1
+  if last >= 0 and @history[last] is :placed(_) {
+    _ = @history.remove(last)
+    @history = in_order(@history)
+  }
 
   if not @history.is_empty() and @standing().next_skill() == skill { return }
   @history = with_move(@history, skill, today)
@@ -182,6 +187,7 @@ pub fn Pupil.place(edit self, skill: Skill, today: time.Date) {
 // The move goes last, but for its skill's first slip that's still to be done and any such after it.
 fn with_move(history: [Entry], skill: Skill, today: time.Date) -> List<Entry> {
   claim is_permutation(result.filter(is_slip), history.filter(is_slip))
+  claim if is_in_order(history) { is_in_order(result) }
   claim any at in 0..result.size {
     result[at] == :placed(skill)
       and (every i in 0..at { not is_awaited(result[i], skill, today) })
@@ -190,7 +196,7 @@ fn with_move(history: [Entry], skill: Skill, today: time.Date) -> List<Entry> {
 
   first = history.find_where(entry => is_awaited(entry, skill, today)) else history.size
   passed = history[first..].filter(entry => not is_to_be_done(entry, today))
-  coming = history[first..].filter(entry => is_to_be_done(entry, today))
+  coming = in_order(history[first..].filter(entry => is_to_be_done(entry, today)))
   moved = history[..first] + passed[..] + [Entry.placed(skill)] + coming[..]
   spec past = history[..first] + passed
   proof permutation_partition(
@@ -203,16 +209,19 @@ fn with_move(history: [Entry], skill: Skill, today: time.Date) -> List<Entry> {
   proof permutation_filter(past + coming, history, is_slip)
   prove moved.filter(is_slip) == (past + coming).filter(is_slip)
   prove moved[past.size] == :placed(skill)
+  prove every entry in coming { is_to_be_done(entry, today) }
+  prove every entry in past { not is_awaited(entry, skill, today) }
+  prove if is_in_order(history) { is_in_order(moved) } by {
+    if is_in_order(history) {
+      order.dropping_slips_keeps_the_order(history, first, entry => not is_to_be_done(entry, today))
+      order.a_move_joins_ordered_parts(past, :placed(skill), coming)
+    }
+  }
+
   moved
 }
 
 spec fn is_slip(entry: Entry) -> Bool { entry is :slip(_) }
-
-// How many entries come before the slips at the end that are still to be done.
-fn past_size(history: [Entry], today: time.Date) -> Size {
-  last = history.find_last_where(entry => not is_to_be_done(entry, today)) else return 0
-  last + 1
-}
 
 fn is_to_be_done(entry: Entry, today: time.Date) -> Bool {
   entry is :slip(slip) and slip.day >= today and slip.outcome is not :marked(_)

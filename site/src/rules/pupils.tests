@@ -34,13 +34,13 @@ fn Model.move(edit self, skill: Skill, today: time.Date) {
   waiting = @printed
     .map(it => it.slip)
     .filter(slip => slip.day >= today and slip.outcome is :unmarked | :absent)
-  before = @history()
   if @printed.all(it => it.after_moves < @moves.size or waiting.has(it.slip)) {
     _ = @moves.pop()
     for edit it in @printed { it.after_moves = min(it.after_moves, @moves.size) }
   }
 
-  if not @history().is_empty() and standing_of(@history()).next_skill() == skill { return }
+  before = @history()
+  if not before.is_empty() and standing_of(before).next_skill() == skill { return }
   @moves.push(skill)
   var is_reached = false
   for entry in before {

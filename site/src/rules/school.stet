@@ -2,6 +2,7 @@
 import json { Json }
 import time
 import ./codes { Code }
+import ./order { only_adds }
 import ./plan { Assignment, have_own_ids }
 import ./pupils {
   Name, Pupil, Year, as_read, is_entry_for, is_marking, is_ticking, outlasts_take_back,
@@ -88,19 +89,34 @@ pub fn School.toggle_miss(edit self, handout: Handout, number: Int) {
 
 pub fn School.hand_out(edit self, plan: [Assignment]) {
   // Printing changes no mark, and each slip that's printed can then be marked.
-  claim @pupils.size == old @pupils.size
-  claim every i, before in old @pupils {
-    @pupils[i].id == before.id and before.history.is_prefix_of(@pupils[i].history)
-  }
-
+  claim have_only_gained(old @pupils, @pupils)
   claim every assignment in plan {
     every slip in assignment.slips_to_print() { is_recorded(@pupils, assignment.pupil_id, slip) }
   }
 
-  for assignment in plan {
-    for slip in assignment.slips_to_print() {
+  for done, assignment in plan {
+    invariant have_only_gained(old @pupils, @pupils)
+    invariant every earlier in plan[..done] {
+      every slip in earlier.slips_to_print() { is_recorded(@pupils, earlier.pupil_id, slip) }
+    }
+
+    slips = assignment.slips_to_print()
+    for at, slip in slips {
+      invariant have_only_gained(old @pupils, @pupils)
+      invariant every earlier in plan[..done] {
+        every other in earlier.slips_to_print() { is_recorded(@pupils, earlier.pupil_id, other) }
+      }
+
+      invariant every other in slips[..at] { is_recorded(@pupils, assignment.pupil_id, other) }
+
       @change(assignment.pupil_id, pupil => pupil.hand_out(slip))
     }
+  }
+}
+
+spec fn have_only_gained(before: [Pupil], after: [Pupil]) -> Bool {
+  after.size == before.size and every i, pupil in before {
+    after[i].id == pupil.id and only_adds(pupil.history, after[i].history)
   }
 }
 

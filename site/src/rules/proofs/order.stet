@@ -1,0 +1,92 @@
+// The steps of sorting a history.
+part of order
+
+proof fn overtaking_keeps_the_evidence(history: [Entry], at: Int, entry: Entry) {
+  require 0 <= at <= history.size and history[at..].all(other => overtakes(entry, other))
+  claim (history[..at] + [entry] + history[at..]).filter(is_evidence)
+    == (history + [entry]).filter(is_evidence)
+
+  prove history == history[..at] + history[at..]
+
+  if is_evidence(entry) { filter_none(history[at..], is_evidence) }
+}
+
+// No marked slip that's sorted is for a later day than one that's to come, but across a move.
+spec fn can_follow(sorted: [Entry], history: [Entry], done: Int) -> Bool {
+  every i in 0..sorted.size {
+    every j in done..history.size {
+      if is_marked(sorted[i])
+          and is_marked(history[j])
+          and is_for_later_day(sorted[i], history[j]) {
+        has_move(sorted, i, sorted.size) or has_move(history, done, j)
+      }
+    }
+  }
+}
+
+proof fn sorting_goes_on(before: [Entry], after: [Entry], at: Int, history: [Entry], done: Int) {
+  require 0 <= done < history.size and 0 <= at <= before.size
+  require are_marks_in_order(history) and is_in_order(before) and can_follow(before, history, done)
+  require after == before[..at] + [history[done]] + before[at..]
+  require every i in at..before.size { overtakes(history[done], before[i]) }
+  require at == 0 or not overtakes(history[done], before[at - 1])
+  claim is_in_order(after)
+  claim can_follow(after, history, done + 1)
+
+  prove not has_move(before, at, before.size)
+  prove at == 0 or not is_for_later_day(before[at - 1], history[done])
+  prove every i in 0..at { after[i] == before[i] }
+  prove after[at] == history[done]
+  prove every i in at..before.size { after[i + 1] == before[i] }
+  prove every i in 0..at { has_move(before, i, before.size) == has_move(after, i, at) }
+  prove every i in 0..at {
+    not is_for_later_day(before[i], history[done]) or has_move(after, i, at)
+  }
+}
+
+pub proof fn a_move_joins_ordered_parts(past: [Entry], move: Entry, coming: [Entry]) {
+  require move is :placed(_) and is_in_order(past) and is_in_order(coming)
+  claim is_in_order(past + [move] + coming)
+
+  spec all = past + [move] + coming
+  prove all[past.size] == move
+  prove every i in 0..past.size { all[i] == past[i] }
+  prove every i in 0..coming.size { all[past.size + 1 + i] == coming[i] }
+}
+
+pub proof fn dropping_slips_keeps_the_order(
+  history: [Entry],
+  from: Int,
+  is_kept: fn(Entry) -> Bool,
+) {
+  require 0 <= from <= history.size and is_in_order(history)
+  require every entry in history { entry is :slip(_) or is_kept(entry) }
+  claim is_in_order(history[..from] + history[from..].filter(is_kept))
+  decreases history.size - from
+
+  if from == history.size { return }
+  spec rest = history[from + 1..]
+  prove history[from..] == [history[from]] + rest
+  if is_kept(history[from]) {
+    dropping_slips_keeps_the_order(history, from + 1, is_kept)
+    prove history[..from + 1] + rest.filter(is_kept)
+      == history[..from] + history[from..].filter(is_kept)
+  } else {
+    spec shorter = history[..from] + rest
+    prove is_in_order(shorter)
+    dropping_slips_keeps_the_order(shorter, from, is_kept)
+    prove shorter[..from] == history[..from] and shorter[from..] == rest
+  }
+}
+
+pub proof fn adding_again(first: [Entry], before: [Entry], after: [Entry], slip: Slip) {
+  require only_adds(first, before) and is_added(before, after, slip) and not before.has(:slip(slip))
+  claim only_adds(first, after)
+
+  prove not first.has(:slip(slip))
+  prove every at in 0..=before.size {
+    only_adds(first, before[..at] + [:slip(slip)] + before[at..])
+  } by {
+    prove before == before[..at] + before[at..]
+  }
+}
