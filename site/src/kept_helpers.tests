@@ -1,0 +1,94 @@
+// Days that are printed more than once, or a few slips at a time.
+import test_tabs { BrowserTab, css, open_tab }
+import ./steps { add_pupil, choose_day, go_to, plan_again, print, run_day }
+
+with test_tabs
+
+// Rosa has mastered carrying, which the other three are starting. The 3rd is being planned.
+fn open_with_rosa() -> BrowserTab {
+  tab = open_tab("/#class")
+  add_pupil(tab, "Rosa", "11", "Carrying")
+  go_to(tab, "Print")
+  for day in [1, 2] { run_day(tab, day, [("Rosa", "0")]) }
+
+  go_to(tab, "Class")
+  for (name, age) in [("Ana", "7"), ("Beto", "8"), ("Ciro", "9")] {
+    add_pupil(tab, name, age, "Carrying")
+  }
+
+  go_to(tab, "Print")
+  choose_day(tab, 3)
+  tab
+}
+
+fn tick_only(tab: BrowserTab, names: [Str]) {
+  if tab.is_visible("Tick all") { tab.click("Tick all") }
+  tab.click("Untick all")
+  for name in names { tab.click("Print a slip for {name}") }
+}
+
+// Each slip's name, with the lines about helping that are on it.
+fn slips(tab: BrowserTab) -> List<Text> {
+  var slips = List<Text>()
+  names = tab.texts(css(".slip strong"))
+  for text in tab.texts(css(".slip strong, .slip .note")) {
+    if names.has(text) { slips.push(text) } else { slips[slips.size - 1].add(": {text}") }
+  }
+
+  slips.sorted()
+}
+
+fn keys(tab: BrowserTab) -> List<Text> { tab.texts(css(".key strong")).sorted() }
+
+// Ana comes after all, once the others' slips have been printed.
+fn print_ana_late(tab: BrowserTab) {
+  tab.click("Print a slip for Ana")
+  print(tab)
+  expect slips(tab)
+    == ["Beto: Stuck? Ask Rosa.", "Ciro: Stuck? Ask Rosa.", "Rosa: You can help Beto, Ciro."]
+
+  tick_only(tab, ["Ana"])
+  print(tab)
+  expect slips(tab) == ["Ana"] and keys(tab) == ["Ana"]
+}
+
+fn expect_as_first_printed(tab: BrowserTab) {
+  choose_day(tab, 3)
+  expect slips(tab)
+    == ["Ana", "Beto: Stuck? Ask Rosa.", "Ciro: Stuck? Ask Rosa.", "Rosa: You can help Beto, Ciro."]
+  expect keys(tab) == ["Ana", "Beto (helper: Rosa)", "Ciro (helper: Rosa)", "Rosa"]
+  expect tab.texts(css("tbody td:last-child")) == ["", "Rosa", "Rosa", ""]
+}
+
+test "a late slip sends no third child to a helper, and a reprint says what the first did" {
+  set_time_limit(120s)
+  tab = open_with_rosa()
+  print_ana_late(tab)
+  tab.reload()
+  expect_as_first_printed(tab)
+  print(tab)
+  expect_as_first_printed(tab)
+
+  go_to(tab, "Class")
+  tab.click("Download a backup")
+  other = open_tab("/#class", browser: "other laptop")
+  other.add_file("backup.json", "application/json", tab.downloads()[0].body)
+  other.type(css("input[type=file]"), "backup.json")
+  other.click("Restore")
+  go_to(other, "Print")
+  expect_as_first_printed(other)
+}
+
+test "slips that are added later share the places that a helper has left" {
+  set_time_limit(120s)
+  tab = open_with_rosa()
+  tick_only(tab, ["Ciro", "Rosa"])
+  print(tab)
+  expect slips(tab) == ["Ciro: Stuck? Ask Rosa.", "Rosa: You can help Ciro."]
+
+  tick_only(tab, ["Ana", "Beto"])
+  print(tab)
+  expect slips(tab) == ["Ana: Stuck? Ask Rosa.", "Beto"]
+  tick_only(tab, ["Rosa"])
+  expect slips(tab) == ["Rosa: You can help Ana, Ciro."]
+}
