@@ -13,10 +13,9 @@ It's written in Stet, whose pages are experimental. It has only been tried in Ch
 
 The brief settles none of these, and each can do harm as it stands. Please answer them before a release.
 
-1. **Should a slip keep the helper that it was printed with?** Helpers aren't saved, and are chosen anew at each printing. So a slip that's printed later for the same day can send a third child to Rosa, whose own slip names two, and a reprint can name another helper. Saving them would stop that, but a reprint could then name someone who no longer has the skill.
-2. **Should the page ask whether the paper came out?** A browser doesn't say, so canceling its print dialog still records the day. That fails nobody. But a pupil who's unticked afterward still counts as present, and can be named as a helper, until the day is planned again or they're marked absent.
-3. **Should a day that's partly marked get new helper checks?** Planning it again forgets its unmarked checks, and offers none until the next day, so a child can wait a day longer for a helper.
-4. **Is a decimal point right for this school?** It's printed in Spanish too, and some Andean countries teach a comma.
+1. **Should the page ask whether the paper came out?** A browser doesn't say, so canceling its print dialog still records the day. That fails nobody. But a pupil who's unticked afterward still counts as present, and can be named as a helper, until the day is planned again or they're marked absent.
+2. **Should a day that's partly marked get new helper checks?** Planning it again forgets its unmarked checks, and offers none until the next day, so a child can wait a day longer for a helper.
+3. **Is a decimal point right for this school?** It's printed in Spanish too, and some Andean countries teach a comma.
 
 ## Using it
 
@@ -37,6 +36,8 @@ These always hold. The first three are the brief's.
 - A pupil is suggested as a helper only for a skill that pupil has mastered.
 - Nothing on a printed sheet is cut off, or printed over anything else, whatever the pupils are called.
 - Between one move by hand and the next, a pupil's slips count in the order of their days. The one exception is marks that an earlier version saved, below.
+- However often a day is printed, its slips send at most two children to one helper, unless it's planned again.
+- No printing, first or later, names a helper who hasn't mastered that slip's skill at that moment.
 
 The brief leaves the rest open, so these are this page's choices.
 
@@ -48,7 +49,12 @@ The brief leaves the rest open, so these are this page's choices.
   - In a class or a backup from an earlier version, the slips that were already marked keep the order that they were printed in, so everyone stands where they did. To have one count by its day, clear its marks and enter them again.
 - **Moving** a pupil by hand starts that skill afresh. Its slips that are already printed for today or later, and aren't marked yet, count after the move, as if they were printed then. So do any such slips of other skills that come after one of those. Moving them again before they've done a slip replaces the move.
 - **Starting a pupil beyond a skill isn't mastery.** So when a child is in difficulty and has no helper, an older pupil may get a second slip on that skill, a **helper check**. One good check masters it, unless the one before wasn't good: then it takes two in a row. Bad ones count as any slip does. Checks can be turned off.
-- A **helper** is older by year of birth, is expected at school, did well on their last slip of that skill, and helps two children at most. All of that is as of each printing (question 1).
+- A **helper** is older by year of birth, is expected at school, did well on their last slip of that skill, and helps two children at most.
+  - A slip **keeps** the helper that it was first printed with, through a reload and a backup. One that was printed with none keeps none, and so does one that an earlier version saved.
+  - A reprint names that helper, by their present name, only while they're in the class, are older, are expected at school, have mastered the skill, and did well on their last slip of it. Otherwise it names nobody, until they qualify again.
+  - A slip that's added to a day later gets a helper whom fewer than two of that day's slips have kept. Every kept helper counts, whether or not a reprint would name them. Removing a child removes their slips, and so frees their place.
+  - "You can help" names just the children whose slips for that day would name that helper now, whether or not they're in this printing. The key and the Print screen's list agree with the slips. **Find a slip** shows neither line.
+  - Planning a day again forgets the helpers of the slips that it forgets, and chooses theirs afresh.
 - A **name** has up to 30 letters, and is always printed whole. It has to differ from the others by more than case, spacing or letters that aren't printed. Where a name or a sentence with names is too wide, it goes on in another line, after a space if it has one, and its slip or key grows by that line. So the number of sheets can depend on the language. A letter carries two accents at most (four marks, in scripts such as Hebrew and Thai), and any more are printed beside it on dotted rings.
 - Slips are packed into two columns a sheet. The keys share a card, of up to 18 or as many as fit a column, unless splitting them saves a sheet. The search for a tighter packing is cut short if it runs long, so it may miss the very best.
 
@@ -66,7 +72,8 @@ The rules are in site/src/rules/, which has no vars or views, and their longer p
   - Two good slips with no other mark or move between them master a skill. One good check does too, unless the last marked slip of that skill was bad. If it was, one good slip masters nothing new, whatever has come between. Nobody has mastered a skill without a good slip of it.
   - When misses persist on any skill but counting, the next slip is for an earlier one, and a prerequisite is open. One prerequisite is reopened at most, and no other skill is touched. That it's the one gone longest unshown is proved by the page's own record of when each was shown, and keeping that record is only tested.
   - Neither a good slip, nor one bad slip after a good one, takes a skill away.
-- **Helpers.** In any one printing, "Stuck? Ask" names an older pupil who has mastered the skill of that slip. "You can help" names just the children that its pupil was chosen for, two at most, and that pupil is older than each and has mastered the skill of each one's slip. A check has neither line. A helper has a slip for the day, printed now or earlier, that isn't marked absent. Both lines are proved as far as the names that go into them, and putting those into a sentence is only tested.
+- **Helpers.** In every printing, first or later, "Stuck? Ask" names an older pupil who has mastered the skill of that slip. "You can help" names just the children that its pupil was chosen for, two at most, and that pupil is older than each and has mastered the skill of each one's slip. A check has neither line. A helper has a slip for the day, printed now or earlier, that isn't marked absent. Both lines are proved as far as the names that go into them, and putting those into a sentence is only tested.
+- **Kept helpers.** A day's plan has each printed slip as it was recorded, and a new slip keeps just the helper that it names. No slip names anyone but the helper that it keeps, and no mark or tick changes who that is. A new slip gets a helper only if at most two of the plan's slips then keep that helper, counting those that aren't in this printing.
 - **Lines.** Breaking a name or a sentence into lines, and a line into piles of accents, keeps every letter, in order. By the page's table of letter widths, no line is wider than its room, and each is as long as it can be, except that it never ends in a word where a space would do, or before an accent where a letter would.
 - **Sheets.** A pupil is chosen as the teacher ticked them. Of the slip and the check that are planned for them, just the unmarked are printed, if either is unmarked, and each that's printed gets one card. Each card that's laid out has its slip on the sheets exactly once, and its key too if keys are on. No column is blank or runs into the margin. The Print screen's lines that pass the plan to the cards, and the cards to the sheets, are only tested.
 - **Heights.** A slip fits a column of either paper, and so does its key, whatever the 30 letters of each name are. That's for a language whose sentences add at most 29 letters to their names. That English and Spanish do is only tested.
@@ -75,6 +82,7 @@ The rules are in site/src/rules/, which has no vars or views, and their longer p
 ## What's checked as it runs
 
 - A saved class or a backup is refused if two pupils share an id, a name is too long, or a mark isn't on its slip.
+- If a backup was edited by hand so that three slips of a day keep one helper, none of them names that helper.
 - The packer panics if it's given a piece that's taller than a column, so that nothing is printed cut off.
 
 ## What's only tested
@@ -82,6 +90,7 @@ The rules are in site/src/rules/, which has no vars or views, and their longer p
 - That a code gives the same questions from one version to the next. test/every_code.stet has fingerprints of all 22 million, and drills.tests pins how about 2,200 of them are written out. Those run as native code, and the browser is compared with it on two codes of each skill.
 - That questions and answers are written out correctly, and that typed numbers are read as the right misses.
 - That the rules for moving agree with a plain model of them, which also covers the review at the end of the map.
+- That one printing after another never adds up to three children for a helper, and that a reprint does name a kept helper who qualifies. Both are tried on generated runs, which save and load the class after each step.
 - That a helper did well on their last slip of the skill, who's given a helper first, and who gets a check. That a helper is found when one is free is proved of the function that chooses, but telling it who needs help is only tested.
 - That a move goes in the right place among the other slips, that it replaces the last when it should, and that it keeps a day's slips in order. They're compared with a plain model.
 - That a saved history is put in order before it's marked, and that names which read alike are refused.

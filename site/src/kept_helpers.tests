@@ -1,6 +1,6 @@
 // Days that are printed more than once, or a few slips at a time.
-import test_tabs { BrowserTab, css, open_tab }
-import ./steps { add_pupil, choose_day, go_to, plan_again, print, run_day }
+import test_tabs { BrowserTab, css, open_tab, role }
+import ./steps { add_pupil, choose_day, go_to, mark_day, plan_again, print, run_day }
 
 with test_tabs
 
@@ -73,6 +73,7 @@ test "a late slip sends no third child to a helper, and a reprint says what the 
   tab.click("Download a backup")
   other = open_tab("/#class", browser: "other laptop")
   other.add_file("backup.json", "application/json", tab.downloads()[0].body)
+  other.click("Restore a backup")
   other.type(css("input[type=file]"), "backup.json")
   other.click("Restore")
   go_to(other, "Print")
@@ -91,4 +92,83 @@ test "slips that are added later share the places that a helper has left" {
   expect slips(tab) == ["Ana: Stuck? Ask Rosa.", "Beto"]
   tick_only(tab, ["Rosa"])
   expect slips(tab) == ["Rosa: You can help Ana, Ciro."]
+}
+
+fn expect_no_helpers(tab: BrowserTab, names: [Str]) {
+  choose_day(tab, 3)
+  expect slips(tab).join(" ") == names.join(" ") and keys(tab).join(" ") == names.join(" ")
+  expect tab.count(css("tbody .helper")) == 0
+}
+
+test "a reprint names a helper only while they're fit to help" {
+  set_time_limit(120s)
+  tab = open_with_rosa()
+  print_ana_late(tab)
+  mark_day(tab, 2, [("Rosa", "1-4")])
+  expect_no_helpers(tab, ["Ana", "Beto", "Ciro", "Rosa"])
+  print(tab)
+  mark_day(tab, 2, [("Rosa", "0")])
+  expect_as_first_printed(tab)
+
+  mark_day(tab, 3, [("Rosa", "a")])
+  expect_no_helpers(tab, ["Ana", "Beto", "Ciro"])
+  mark_day(tab, 3, [("Rosa", "")])
+  expect_as_first_printed(tab)
+
+  go_to(tab, "Class")
+  tab.click("Rosa")
+  tab.click("Remove")
+  tab.click(css("dialog button", text: "Remove"))
+  go_to(tab, "Print")
+  expect_no_helpers(tab, ["Ana", "Beto", "Ciro"])
+}
+
+test "a helper who's renamed is reprinted under the new name" {
+  set_time_limit(120s)
+  tab = open_with_rosa()
+  print(tab)
+  go_to(tab, "Class")
+  tab.click("Rosa")
+  tab.click("Change or move")
+  tab.type(role(:field, "Name"), "Rosita")
+  tab.click("Save")
+  go_to(tab, "Print")
+  choose_day(tab, 3)
+  expect keys(tab) == ["Ana (helper: Rosita)", "Beto (helper: Rosita)", "Ciro", "Rosita"]
+}
+
+test "planning a day again chooses its helpers afresh" {
+  set_time_limit(120s)
+  tab = open_with_rosa()
+  print_ana_late(tab)
+  plan_again(tab)
+  print(tab)
+  expect slips(tab)
+    == ["Ana: Stuck? Ask Rosa.", "Beto: Stuck? Ask Rosa.", "Ciro", "Rosa: You can help Ana, Beto."]
+}
+
+test "two tabs that plan the same day send two children to a helper between them" {
+  set_time_limit(120s)
+  tab = open_with_rosa()
+  other = open_tab("/")
+  choose_day(other, 3)
+  tick_only(other, ["Ana", "Rosa"])
+  expect slips(other) == ["Ana: Stuck? Ask Rosa.", "Rosa: You can help Ana."]
+
+  tick_only(tab, ["Beto", "Ciro", "Rosa"])
+  print(tab)
+  print(other)
+  expect slips(other) == ["Ana", "Rosa: You can help Beto, Ciro."]
+  tab.reload()
+  expect_as_first_printed(tab)
+}
+
+test "slips that were saved before helpers were kept name nobody" {
+  set_time_limit(120s)
+  tab = open_with_rosa()
+  print(tab)
+  saved = tab.stored(:unsent, "school") else panic("nothing is saved")
+  tab.store(:unsent, "school", saved.replace(`,"helper_id":1`, ""))
+  tab.reload()
+  expect_no_helpers(tab, ["Ana", "Beto", "Ciro", "Rosa"])
 }

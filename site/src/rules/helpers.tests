@@ -50,3 +50,23 @@ test "the oldest pupil is checked, once, for children in difficulty who have no 
   expect checks([struggler(), placed_beyond(2019)]) == [none, none]
   expect checks([struggler(), placed_beyond(2016), master(2017)]) == [none, none, none]
 }
+
+fn named(seats: [Seat]) -> List<Size?> { helpers_to_name(seats, suggest_helpers(seats)) }
+fn kept_by(seat: Seat, helper: Size?) -> Seat { Seat { ..seat, printing: :again(helper) } }
+
+test "a kept helper counts toward the two, though a reprint wouldn't name them" {
+  too_old = kept_by(Seat { ..beginner(), born: 2016 }, 0)
+  seats = [master(2016), too_old, kept_by(beginner(), 0), struggler()]
+  expect named(seats) == [none, none, some(0), none]
+}
+
+test "a new slip goes to the helper whom fewer slips have kept" {
+  seats = [
+    master(2016), master(2017), kept_by(beginner(), 0), kept_by(beginner(), none), beginner(),
+  ]
+  expect named(seats) == [none, none, some(0), none, some(1)]
+}
+
+test "a helper whom three slips of an edited backup have kept is named on none" {
+  expect named([master(2016)] + List.filled(3, kept_by(beginner(), 0))).all(it => it is none)
+}

@@ -1,9 +1,11 @@
 // What each pupil is to get on one day.
 import time
-import ./helpers { Seat, suggest_checks, suggest_helpers }
+import ./helpers { Seat, helpers_to_name, suggest_checks, suggest_helpers }
 import ./progress { Reason, leads_to_mastery }
 import ./pupils { Pupil }
 import ./slips { Outcome, Slip }
+
+part proofs/plan
 
 pub data Helper { id: Int, name: Text }
 
@@ -17,6 +19,7 @@ pub data Assignment {
   is_chosen: Bool,
   // Marks that came in after the slip was printed have moved the pupil to another skill.
   is_outdated: Bool,
+  // Whom the slip names now. The helper that it keeps may no longer be fit to.
   helper: Helper?,
   check: Slip?,
 }
@@ -68,40 +71,55 @@ pub fn plan_day(pupils: [Pupil], choices: Choices) -> List<Assignment> {
     every j in 0..pupils.size { result.count(it => it.helper?.id == pupils[j].id) <= 2 }
   }
 
+  // A slip that's been printed stays as it is, and a new one keeps the helper that it names. No
+  // slip ever names another.
+  claim every i, pupil in pupils {
+    if result[i].is_printed {
+      pupil.history.has(:slip(result[i].slip))
+    } else {
+      pupil.slips_on(choices.day).all(slip => slip.is_check)
+        and result[i].slip.helper_id == result[i].helper?.id
+    }
+  }
+
+  claim every own in result { own.helper is none or own.helper?.id == own.slip.helper_id }
+
+  // A new slip is never the third to keep a helper, whoever is in this printing or named in it.
+  claim if have_own_ids(pupils) {
+    every own in result {
+      if not own.is_printed and own.slip.helper_id is some(id) {
+        result.count(it => it.slip.helper_id == id) <= 2
+      }
+    }
+  }
+
   // Once a day has been printed, only its unmarked slips are printed again unless others are
   // ticked.
   is_new_day = pupils.all(pupil => pupil.slips_on(choices.day).is_empty())
-  var plan = pupils.map(pupil => assign(pupil, choices, is_new_day))
-  seats = List.filled_by(pupils.size, i => seat_for(pupils[i], plan[i]))
-  helpers = suggest_helpers(seats)
+  bare = pupils.map(pupil => assign(pupil, choices, is_new_day))
+  seats = List.filled_by(pupils.size, i => seat_for(pupils[i], bare[i], pupils))
+  kept = suggest_helpers(seats)
+  helpers = helpers_to_name(seats, kept)
   checks = suggest_checks(seats, helpers)
-  spec bare = plan
-  prove bare.size == pupils.size
-  for i, edit assignment in plan {
-    invariant plan.size == pupils.size
-    invariant every k in 0..plan.size {
-      plan[k] == Assignment { ..bare[k], helper: plan[k].helper, check: plan[k].check }
+  var plan = List<Assignment>()
+  for i, pupil in pupils {
+    invariant plan.size == i
+    invariant every k in 0..i {
+      is_completed(bare[k], plan[k]) and is_named(plan[k].helper, helpers[k], pupils)
     }
 
-    assignment.helper = helpers[i].map(j => Helper { id: pupils[j].id, name: pupils[j].name })
+    helper = helpers[i].map(j => Helper { id: pupils[j].id, name: pupils[j].name })
+    var assignment = bare[i].with_helper(helper)
     if choices.has_checks and is_new_day and checks[i] is some(skill) {
-      assignment.check = pupils[i].new_slip(choices.day, skill, is_check: true)
+      assignment.check = pupil.new_slip(choices.day, skill, is_check: true)
     }
+
+    plan.push(assignment)
   }
 
-  prove every j in 0..pupils.size {
-    if have_own_ids(pupils) { plan.count(it => it.helper?.id == pupils[j].id) <= 2 }
-  } by {
-    helped_as_suggested(plan, helpers, pupils[j].id, j)
-  }
-
+  prove every i in 0..pupils.size { plan[i].is_printed or helpers[i] == kept[i] }
+  proof if have_own_ids(pupils) { counted_as_suggested(plan, pupils, kept, helpers) }
   plan
-}
-
-proof fn helped_as_suggested(plan: [Assignment], helpers: [Size?], id: Int, at: Int) {
-  require plan.size == helpers.size
-  require every i in 0..plan.size { (plan[i].helper?.id == id) == (helpers[i] == at) }
-  claim plan.count(it => it.helper?.id == id) == helpers.count(helper => helper == at)
 }
 
 pub spec fn have_own_ids(pupils: [Pupil]) -> Bool {
@@ -146,8 +164,16 @@ fn assign(pupil: Pupil, choices: Choices, is_new_day: Bool) -> Assignment {
   }
 }
 
+// A new slip keeps the helper that it names.
+fn Assignment.with_helper(self, helper: Helper?) -> Assignment {
+  claim is_completed(self, result) and result.helper == helper
+
+  slip = if @is_printed { @slip } else { Slip { ..@slip, helper_id: helper?.id } }
+  Assignment { ..self, slip, helper }
+}
+
 // Leaving a pupil out of a reprint doesn't mean that they'll be away.
-fn seat_for(pupil: Pupil, assignment: Assignment) -> Seat {
+fn seat_for(pupil: Pupil, assignment: Assignment, pupils: [Pupil]) -> Seat {
   Seat {
     born: pupil.born,
     standing: pupil.standing(),
@@ -156,6 +182,11 @@ fn seat_for(pupil: Pupil, assignment: Assignment) -> Seat {
       assignment.slip.outcome != :absent
     } else {
       assignment.is_chosen
+    },
+    printing: if assignment.is_printed {
+      :again(pupils.find_where(helper => helper.id == assignment.slip.helper_id))
+    } else {
+      :first
     },
   }
 }

@@ -45,6 +45,7 @@ pub fn Pupil.slips_on(self, day: time.Date) -> List<Slip> {
 // printed, and two children who sit together with the same skill have different slips.
 pub fn Pupil.new_slip(self, day: time.Date, skill: Skill, is_check: Bool = false) -> Slip {
   claim result.day == day and result.code.skill == skill and result.is_check == is_check
+  claim result.helper_id is none
 
   // It's unmarked, and can't be taken for a slip that the pupil has had already.
   claim result.outcome == :unmarked and not @history.any(entry => is_entry_for(entry, result))
@@ -128,6 +129,7 @@ pub spec fn is_marking(before: Pupil, after: Pupil, slip: Slip, outcome: Outcome
     and before.history[at] is :slip(was)
     and after.history[at] is :slip(now)
     and (now.day, now.code, now.is_check, now.outcome) == (was.day, was.code, was.is_check, outcome)
+    and now.helper_id == was.helper_id
 }
 
 // A tick starts from the marks that are recorded, which may be newer than those on `slip`.

@@ -6,8 +6,14 @@ import ./codes { Code }
 pub type Outcome = unmarked | absent | marked(missed: List<Int>)
 
 // A check is a second slip, on which an older pupil shows a skill so as to help with it.
-pub data Slip { day: time.Date, code: Code, is_check: Bool = false, outcome: Outcome = :unmarked }
-  where outcome.fits(code.skill.questions)
+pub data Slip {
+  day: time.Date,
+  code: Code,
+  is_check: Bool = false,
+  outcome: Outcome = :unmarked,
+  // The pupil whom it named as its helper when it was first printed.
+  helper_id: Int? = none,
+} where outcome.fits(code.skill.questions)
 
 // Whether each missed number is on a slip of this many questions, and is listed once, in order.
 pub fn Outcome.fits(self, questions: Int) -> Bool {

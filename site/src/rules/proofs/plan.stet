@@ -1,0 +1,63 @@
+// From the helpers' positions to their ids.
+part of plan
+
+// Only the helper and the check have been filled in.
+spec fn is_completed(bare: Assignment, done: Assignment) -> Bool {
+  (done.pupil_id, done.name, done.is_printed, done.is_chosen)
+      == (bare.pupil_id, bare.name, bare.is_printed, bare.is_chosen)
+    and (done.slip.day, done.slip.code, done.slip.is_check, done.slip.outcome)
+      == (bare.slip.day, bare.slip.code, bare.slip.is_check, bare.slip.outcome)
+    and if bare.is_printed {
+      done.slip == bare.slip
+    } else {
+      done.slip.helper_id == done.helper?.id
+    }
+}
+
+spec fn is_named(helper: Helper?, position: Size?, pupils: [Pupil]) -> Bool {
+  at = position else return helper is none
+  at < pupils.size and helper is some(it) and (it.id, it.name) == (pupils[at].id, pupils[at].name)
+}
+
+proof fn counted_as_suggested(
+  plan: [Assignment],
+  pupils: [Pupil],
+  kept: [Size?],
+  helpers: [Size?],
+) {
+  require plan.size == pupils.size == kept.size == helpers.size and have_own_ids(pupils)
+  require every i in 0..plan.size { is_named(plan[i].helper, helpers[i], pupils) }
+  require every i in 0..plan.size {
+    every j in 0..pupils.size { (plan[i].slip.helper_id == pupils[j].id) == (kept[i] == j) }
+  }
+
+  claim every j in 0..pupils.size { has_same_counts(plan, pupils[j].id, kept, helpers, j) }
+
+  prove every j in 0..pupils.size { has_same_counts(plan, pupils[j].id, kept, helpers, j) } by {
+    helped_as_suggested(plan, helpers, pupils[j].id, j)
+    kept_as_suggested(plan, kept, pupils[j].id, j)
+  }
+}
+
+spec fn has_same_counts(
+  plan: [Assignment],
+  id: Int,
+  kept: [Size?],
+  helpers: [Size?],
+  at: Int,
+) -> Bool {
+  plan.count(it => it.helper?.id == id) == helpers.count(helper => helper == at)
+    and plan.count(it => it.slip.helper_id == id) == kept.count(helper => helper == at)
+}
+
+proof fn helped_as_suggested(plan: [Assignment], helpers: [Size?], id: Int, at: Int) {
+  require plan.size == helpers.size
+  require every i in 0..plan.size { (plan[i].helper?.id == id) == (helpers[i] == at) }
+  claim plan.count(it => it.helper?.id == id) == helpers.count(helper => helper == at)
+}
+
+proof fn kept_as_suggested(plan: [Assignment], kept: [Size?], id: Int, at: Int) {
+  require plan.size == kept.size
+  require every i in 0..plan.size { (plan[i].slip.helper_id == id) == (kept[i] == at) }
+  claim plan.count(it => it.slip.helper_id == id) == kept.count(helper => helper == at)
+}
