@@ -9,14 +9,6 @@ It's written in Stet, whose pages are experimental. It has only been tried in Ch
     stet prove          # proves the claims
     stet release        # writes site/dist, which any static host can serve from any folder
 
-## Questions for the owner
-
-The brief settles none of these, and each can do harm as it stands. Please answer them before a release.
-
-1. **Should the page ask whether the paper came out?** A browser doesn't say, so canceling its print dialog still records the day. That fails nobody. But a pupil who's unticked afterward still counts as present, and can be named as a helper, until the day is planned again or they're marked absent.
-2. **Should a day that's partly marked get new helper checks?** Planning it again forgets its unmarked checks, and offers none until the next day, so a child can wait a day longer for a helper.
-3. **Is a decimal point right for this school?** It's printed in Spanish too, and some Andean countries teach a comma.
-
 ## Using it
 
 Choose **Try an example class** to look around, or start on the Class screen.
@@ -29,7 +21,7 @@ Choose **Try an example class** to look around, or start on the Class screen.
 
 ## The rules
 
-These always hold. The first three are the brief's.
+These always hold. The first three are the brief's, and the last three are the owner's too.
 
 - A slip's code always reproduces exactly the same questions and key.
 - Absent children and unmarked slips never count as failures.
@@ -39,7 +31,7 @@ These always hold. The first three are the brief's.
 - However often a day is printed, its slips send at most two children to one helper, unless it's planned again.
 - No printing, first or later, names a helper who hasn't mastered that slip's skill at that moment.
 
-The brief leaves the rest open, so these are this page's choices.
+The brief leaves the rest open, so these are this page's choices, or the owner's answers.
 
 - A slip is **good** with at least four in five right, **hard** with half or more wrong, and otherwise **shaky**.
 - Two good slips in a row **master** a skill. The next slip is for the first skill that the pupil doesn't know. At the end of the map, they review whichever they've gone longest without showing.
@@ -48,13 +40,15 @@ The brief leaves the rest open, so these are this page's choices.
   - Moves by hand have no dates. A slip that's printed after a move never counts before that move, even if a slip for a later day does.
   - In a class or a backup from an earlier version, the slips that were already marked keep the order that they were printed in, so everyone stands where they did. To have one count by its day, clear its marks and enter them again.
 - **Moving** a pupil by hand starts that skill afresh. Its slips that are already printed for today or later, and aren't marked yet, count after the move, as if they were printed then. So do any such slips of other skills that come after one of those. Moving them again before they've done a slip replaces the move.
-- **Starting a pupil beyond a skill isn't mastery.** So when a child is in difficulty and has no helper, an older pupil may get a second slip on that skill, a **helper check**. One good check masters it, unless the one before wasn't good: then it takes two in a row. Bad ones count as any slip does. Checks can be turned off.
+- **Starting a pupil beyond a skill isn't mastery.** So when a child is in difficulty and has no helper, an older pupil may get a second slip on that skill, a **helper check**. One good check masters it, unless the one before wasn't good: then it takes two in a row. Bad ones count as any slip does. Checks can be turned off. A day that's partly marked gets no new ones, even if it's planned again.
 - A **helper** is older by year of birth, is expected at school, did well on their last slip of that skill, and helps two children at most.
   - A slip **keeps** the helper that it was first printed with, through a reload and a backup. One that was printed with none keeps none, and so does one that an earlier version saved.
   - A reprint names that helper, by their present name, only while they're in the class, are older, are expected at school, have mastered the skill, and did well on their last slip of it. Otherwise it names nobody, until they qualify again.
   - A slip that's added to a day later gets a helper whom fewer than two of that day's slips have kept. Every kept helper counts, whether or not a reprint would name them. Removing a child removes their slips, and so frees their place.
   - "You can help" names just the children whose slips for that day would name that helper now, whether or not they're in this printing. The key and the Print screen's list agree with the slips. **Find a slip** shows neither line.
   - Planning a day again forgets the helpers of the slips that it forgets, and chooses theirs afresh.
+- The page doesn't ask whether the **paper** came out, so canceling the browser's print dialog still records the day. Wherever "Plan this day again" is offered, its notice says to use it if the paper didn't come out, or a helper will be away.
+- Decimals have a **point**, in both languages.
 - A **name** has up to 30 letters, and is always printed whole. It has to differ from the others by more than case, spacing or letters that aren't printed. Where a name or a sentence with names is too wide, it goes on in another line, after a space if it has one, and its slip or key grows by that line. So the number of sheets can depend on the language. A letter carries two accents at most (four marks, in scripts such as Hebrew and Thai), and any more are printed beside it on dotted rings.
 - Slips are packed into two columns a sheet. The keys share a card, of up to 18 or as many as fit a column, unless splitting them saves a sheet. The search for a tighter packing is cut short if it runs long, so it may miss the very best.
 

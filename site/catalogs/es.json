@@ -162,6 +162,7 @@
   "site/src/screens/printing.Say.summary: {slips, plural, one {# slip} other {# slips}} on {sheets, plural, one {# sheet} other {# sheets}} of paper": "{slips, plural, one {# ficha} other {# fichas}} en {sheets, plural, one {# hoja} other {# hojas}} de papel",
   "site/src/screens/printing.Say.take_back: Plan this day again": "Rehacer este día",
   "site/src/screens/printing.Say.take_back_detail: Do this only if they haven't been handed out. You can then print slips for where each pupil stands now. Marks that you've entered are kept.": "Hágalo solo si aún no las repartió. Luego podrá imprimir fichas según el avance actual de cada estudiante. Lo ya corregido se conserva.",
+  "site/src/screens/printing.Say.take_back_hint: If the paper didn't come out, or a helper will be away, plan this day again.": "Si el papel no salió, o si va a faltar un ayudante, rehaga este día.",
   "site/src/screens/printing.Say.take_back_question: Forget this day's unmarked slips?": "¿Descartar las fichas sin corregir de este día?",
   "site/src/screens/printing.Say.take_back_yes: Forget them": "Descartarlas",
   "site/src/screens/printing.Say.unmarked: {slips, plural, one {# slip from {day} isn't} other {# slips from {day} aren't}} marked yet. That counts against nobody.": "{slips, plural, one {Falta corregir # ficha} other {Falta corregir # fichas}} del {day}. Eso no perjudica a nadie.",

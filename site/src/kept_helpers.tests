@@ -141,6 +141,9 @@ test "planning a day again chooses its helpers afresh" {
   set_time_limit(120s)
   tab = open_with_rosa()
   print_ana_late(tab)
+  expect tab.is_visible(
+    "If the paper didn't come out, or a helper will be away, plan this day again."
+  )
   plan_again(tab)
   print(tab)
   expect slips(tab)

@@ -74,6 +74,16 @@ test "reprinting one slip keeps its helper, unless the helper was absent" {
   expect plan_day(pupils, without(2))[0].helper is none
 }
 
+test "a partly marked day gets no new check when it's planned again" {
+  var pupils: List<Pupil> = [ana(), rosa()]
+  print(edit pupils, Choices { day: tuesday })
+  expect pupils[1].slips().any(slip => slip.is_check)
+  pupils[0].mark(pupils[0].slips_on(tuesday)[0], :marked([1, 2]))
+  pupils[1].take_back(tuesday)
+  plan = plan_day(pupils, Choices { day: tuesday, ticks: Map.of([2], it => (it, true)) })
+  expect plan[1].is_chosen and plan[1].check is none
+}
+
 test "a printed slip stays as it is when the pupil moves, and is flagged" {
   var pupils: List<Pupil> = [ana()]
   print(edit pupils, Choices { day: tuesday })

@@ -23,6 +23,7 @@ table Say                          | text: Literal? {
   unmarked(slips: Int, day: Text)  | `{slips, plural, one {# slip from {day} isn't} other {# slips from {day} aren't}} marked yet. That counts against nobody.`
   mark                             | `Mark now`
   take_back                        | `Plan this day again`
+  take_back_hint                   | `If the paper didn't come out, or a helper will be away, plan this day again.`
   take_back_question               | `Forget this day's unmarked slips?`
   take_back_detail                 | `Do this only if they haven't been handed out. You can then print slips for where each pupil stands now. Marks that you've entered are kept.`
   take_back_yes                    | `Forget them`
@@ -155,7 +156,10 @@ view PrintedNotice(day: time.Date, on.take_back) {
 
   <div class="notice" role="status">
     <Icon name={icons.printer_check}/>
-    <p>{say(:printed(pile.slips))}</p>
+    <p>
+      <span>{say(:printed(pile.slips))}</span>
+      if pile.unmarked > 0 { " " <span>{say(:take_back_hint)}</span> }
+    </p>
     if pile.unmarked > 0 {
       <button class="small" on.click={take_back()}>{say(:take_back)}</button>
     }

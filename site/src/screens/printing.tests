@@ -89,6 +89,21 @@ test "a day is planned again only after a yes" {
   expect not tab.is_visible(printed_three)
 }
 
+test "the notice says when to plan a day again, in both languages, just while that's offered" {
+  set_time_limit(120s)
+  hint = "If the paper didn't come out, or a helper will be away, plan this day again."
+  tab = open_class()
+  print(tab)
+  expect tab.texts(css(".notice p")) == ["{printed_three} {hint}"]
+  tab.click("Español")
+  expect tab.is_visible("Si el papel no salió, o si va a faltar un ayudante, rehaga este día.")
+  tab.click("English")
+
+  run_day(tab, 2, [("Inti", "0"), ("Ana", "a"), ("Rosa", "0")])
+  choose_day(tab, 2)
+  expect tab.texts(css(".notice")) == [printed_three]
+}
+
 test "planning a half-marked day again replaces only the slips that weren't marked" {
   tab = open_class()
   tab.click("Print a slip for Rosa")
