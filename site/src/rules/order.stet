@@ -71,6 +71,8 @@ pub fn in_order(history: [Entry]) -> List<Entry> {
     invariant is_permutation(sorted, history[..done]) and sorted.size == done
     invariant sorted.filter(is_evidence) == history[..done].filter(is_evidence)
     invariant if is_in_order(history) { sorted == history[..done] }
+
+    // If the marks are in order, no marked slip ever has to pass another.
     invariant if are_marks_in_order(history) { is_in_order(sorted) }
     invariant if are_marks_in_order(history) { can_follow(sorted, history, done) }
 

@@ -79,6 +79,7 @@ pub fn Pupil.hand_out(edit self, slip: Slip) {
     is_added(old @history, @history, slip)
   }
 
+  // These follow from that, and are what a run of printings needs.
   claim @history.any(entry => is_entry_for(entry, slip))
   claim every entry in old @history { @history.has(entry) }
   claim every first: List<Entry> {
@@ -200,6 +201,7 @@ fn with_move(history: [Entry], skill: Skill, today: time.Date) -> List<Entry> {
   passed = history[first..].filter(entry => not is_to_be_done(entry, today))
   coming = in_order(history[first..].filter(entry => is_to_be_done(entry, today)))
   moved = history[..first] + passed[..] + [Entry.placed(skill)] + coming[..]
+
   spec past = history[..first] + passed
   proof permutation_partition(
     history[first..],

@@ -95,11 +95,6 @@ pub fn School.hand_out(edit self, plan: [Assignment]) {
   }
 
   for done, assignment in plan {
-    invariant have_only_gained(old @pupils, @pupils)
-    invariant every earlier in plan[..done] {
-      every slip in earlier.slips_to_print() { is_recorded(@pupils, earlier.pupil_id, slip) }
-    }
-
     slips = assignment.slips_to_print()
     for at, slip in slips {
       invariant have_only_gained(old @pupils, @pupils)

@@ -34,24 +34,11 @@ proof fn sorting_goes_on(before: [Entry], after: [Entry], at: Int, history: [Ent
   claim can_follow(after, history, done + 1)
 
   prove not has_move(before, at, before.size)
-  prove at == 0 or not is_for_later_day(before[at - 1], history[done])
-  prove every i in 0..at { after[i] == before[i] }
-  prove after[at] == history[done]
-  prove every i in at..before.size { after[i + 1] == before[i] }
-  prove every i in 0..at { has_move(before, i, before.size) == has_move(after, i, at) }
-  prove every i in 0..at {
-    not is_for_later_day(before[i], history[done]) or has_move(after, i, at)
-  }
 }
 
 pub proof fn a_move_joins_ordered_parts(past: [Entry], move: Entry, coming: [Entry]) {
   require move is :placed(_) and is_in_order(past) and is_in_order(coming)
   claim is_in_order(past + [move] + coming)
-
-  spec all = past + [move] + coming
-  prove all[past.size] == move
-  prove every i in 0..past.size { all[i] == past[i] }
-  prove every i in 0..coming.size { all[past.size + 1 + i] == coming[i] }
 }
 
 pub proof fn dropping_slips_keeps_the_order(
@@ -69,13 +56,9 @@ pub proof fn dropping_slips_keeps_the_order(
   prove history[from..] == [history[from]] + rest
   if is_kept(history[from]) {
     dropping_slips_keeps_the_order(history, from + 1, is_kept)
-    prove history[..from + 1] + rest.filter(is_kept)
-      == history[..from] + history[from..].filter(is_kept)
   } else {
     spec shorter = history[..from] + rest
-    prove is_in_order(shorter)
     dropping_slips_keeps_the_order(shorter, from, is_kept)
-    prove shorter[..from] == history[..from] and shorter[from..] == rest
   }
 }
 
@@ -84,9 +67,4 @@ pub proof fn adding_again(first: [Entry], before: [Entry], after: [Entry], slip:
   claim only_adds(first, after)
 
   prove not first.has(:slip(slip))
-  prove every at in 0..=before.size {
-    only_adds(first, before[..at] + [:slip(slip)] + before[at..])
-  } by {
-    prove before == before[..at] + before[at..]
-  }
 }

@@ -32,11 +32,6 @@ proof fn counted_as_suggested(
   }
 
   claim every j in 0..pupils.size { has_same_counts(plan, pupils[j].id, kept, helpers, j) }
-
-  prove every j in 0..pupils.size { has_same_counts(plan, pupils[j].id, kept, helpers, j) } by {
-    helped_as_suggested(plan, helpers, pupils[j].id, j)
-    kept_as_suggested(plan, kept, pupils[j].id, j)
-  }
 }
 
 spec fn has_same_counts(
@@ -48,16 +43,4 @@ spec fn has_same_counts(
 ) -> Bool {
   plan.count(it => it.helper?.id == id) == helpers.count(helper => helper == at)
     and plan.count(it => it.slip.helper_id == id) == kept.count(helper => helper == at)
-}
-
-proof fn helped_as_suggested(plan: [Assignment], helpers: [Size?], id: Int, at: Int) {
-  require plan.size == helpers.size
-  require every i in 0..plan.size { (plan[i].helper?.id == id) == (helpers[i] == at) }
-  claim plan.count(it => it.helper?.id == id) == helpers.count(helper => helper == at)
-}
-
-proof fn kept_as_suggested(plan: [Assignment], kept: [Size?], id: Int, at: Int) {
-  require plan.size == kept.size
-  require every i in 0..plan.size { (plan[i].slip.helper_id == id) == (kept[i] == at) }
-  claim plan.count(it => it.slip.helper_id == id) == kept.count(helper => helper == at)
 }
