@@ -21,7 +21,7 @@ Choose **Try an example class** to look around, or start on the Class screen.
 
 ## The rules
 
-These always hold. The first three are the brief's, and the last three are the owner's too.
+These always hold. The first three are the brief's, and the owner added the last three.
 
 - A slip's code always reproduces exactly the same questions and key.
 - Absent children and unmarked slips never count as failures.
@@ -84,7 +84,7 @@ The rules are in site/src/rules/, which has no vars or views, and their longer p
 - That a code gives the same questions from one version to the next. test/every_code.stet has fingerprints of all 22 million, and drills.tests pins how about 2,200 of them are written out. Those run as native code, and the browser is compared with it on two codes of each skill.
 - That questions and answers are written out correctly, and that typed numbers are read as the right misses.
 - That the rules for moving agree with a plain model of them, which also covers the review at the end of the map.
-- That one printing after another never adds up to three children for a helper, and that a reprint does name a kept helper who qualifies. Both are tried on generated runs, which save and load the class after each step.
+- That one printing after another never adds up to three children for a helper, that the helper who's saved is the one on the paper, and that a reprint does name a kept helper who qualifies. All three are tried on generated runs, which save and load the class after each step.
 - That a helper did well on their last slip of the skill, who's given a helper first, and who gets a check. That a helper is found when one is free is proved of the function that chooses, but telling it who needs help is only tested.
 - That a move goes in the right place among the other slips, that it replaces the last when it should, and that it keeps a day's slips in order. They're compared with a plain model.
 - That a saved history is put in order before it's marked, and that names which read alike are refused.
@@ -94,7 +94,7 @@ The rules are in site/src/rules/, which has no vars or views, and their longer p
 - That accents aren't piled too high. The tests count them, since ink can't be measured.
 - Everything that the screens show and save, including that each row of the Mark screen sends its own slip to be marked.
 
-That the printer is given as many pages as the Print button says was only tried by hand, on PDFs of up to 90 slips. So was opening without a network, and so was a class of 30 with 400 days of slips, which takes 1.4 MB of the browser's 5, and about a tenth of a second to save a tick. No native speaker has read the Spanish.
+That the printer is given as many pages as the Print button says was only tried by hand, on PDFs of up to 90 slips. So was opening without a network, and so was a class of 30 with 400 days of slips, which takes 1.5 MB of the browser's 5, and about a tenth of a second to save a tick. No native speaker has read the Spanish.
 
 ## Stet's parts
 

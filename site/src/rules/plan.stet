@@ -82,6 +82,7 @@ pub fn plan_day(pupils: [Pupil], choices: Choices) -> List<Assignment> {
     }
   }
 
+  claim every own in result { own.slip.day == choices.day and not own.slip.is_check }
   claim every own in result { own.helper is none or own.helper?.id == own.slip.helper_id }
 
   // A new slip is never the third to keep a helper, whoever is in this printing or named in it.
