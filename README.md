@@ -9,6 +9,10 @@ It's written in Stet, whose pages are experimental. It has only been tried in Ch
     stet prove          # proves the claims
     stet release        # writes site/dist, which any static host can serve from any folder
 
+## A question for the owner
+
+- **Should moving a pupil away and straight back count as a move?** It has always undone the first move. It still does if nothing was waiting, so their count of step-backs stays as it was. If a skill was waiting, it's taken as a move, and ends the wait, since any move by hand does.
+
 ## Using it
 
 Choose **Try an example class** to look around, or start on the Class screen.
@@ -16,12 +20,13 @@ Choose **Try an example class** to look around, or start on the Class screen.
 1. **Class.** Add each pupil, with an age and a starting skill. Download a backup now and then, since clearing the browser's data erases the class.
 2. **Print.** Untick anyone who'll be away, print on one side of A4 or Letter, and cut along the dashes. Until a day is printed, it and its ticks are kept while you visit other screens, but not through a reload or a change of language. Printing again gives the same questions.
 3. **Mark.** Click the questions that were wrong, or type their numbers and press Enter. `3 7` and `5-8` are misses, `0` is none, and `a` is absent. Any day's marks can be changed later.
+4. **Teach.** When a child keeps failing a skill, the Print screen lists it under "Lessons to give". Press **Taught** once you've given the lesson.
 
 **Map** shows the class on the 24 skills, and a name leads to that pupil's slips. **Find a slip** brings back any slip and its key from its code. After one visit over HTTPS or on localhost, the page opens without a network.
 
 ## The rules
 
-These always hold. The first three are the brief's, and the owner added the last three.
+These always hold. The first three are the brief's, and the owner added the rest.
 
 - A slip's code always reproduces exactly the same questions and key.
 - Absent children and unmarked slips never count as failures.
@@ -30,12 +35,26 @@ These always hold. The first three are the brief's, and the owner added the last
 - Between one move by hand and the next, a pupil's slips count in the order of their days. The one exception is marks that an earlier version saved, below.
 - However often a day is printed, its slips send at most two children to one helper, unless it's planned again.
 - No printing, first or later, names a helper who hasn't mastered that slip's skill at that moment.
+- No new slip or helper check is ever for a skill that's held for that pupil.
+- Only marked slips make a skill wait. Absences and unmarked slips never do.
+- A lesson never masters a skill, and never makes anyone a helper.
 
 The brief leaves the rest open, so these are this page's choices, or the owner's answers.
 
 - A slip is **good** with at least four in five right, **hard** with half or more wrong, and otherwise **shaky**.
-- Two good slips in a row **master** a skill. The next slip is for the first skill that the pupil doesn't know. At the end of the map, they review whichever they've gone longest without showing.
+- Two good slips in a row **master** a skill. The next slip is for the first skill that the pupil doesn't know and that isn't held. If there's none, they review whichever they've gone longest without showing, of those that aren't held.
 - Three slips in a row that aren't good, or two if either was hard, **step a pupil back** to the prerequisite that they've gone longest without showing. They have to master it again. Counting has no prerequisite, so there the page asks for the teacher's time.
+- The second time that misses persist on a skill, nothing is reopened, and it **waits for a lesson**. Mastering it, a lesson on it, or any move by hand ends the wait and restarts the count. Counting never waits.
+  - The first time counts even if it reopened nothing, because a prerequisite was open already.
+  - A skill is **held** if it waits, or builds on one that does, directly or through others. Several can wait at once. A pupil who has mastered a held skill can still help with it.
+  - Slips that are already printed can be reprinted and marked, and still count. Two good ones in a row master a waiting skill, and more bad ones of it reopen nothing.
+  - Waits are worked out from the marks, so correcting a mark corrects them, and a class from an earlier version is judged by these rules as it opens.
+  - While anybody waits, the Print screen lists **Lessons to give**, whatever the day and the ticks, by skill in the map's order and then youngest first. Each entry has the missed questions, with their answers, from that pupil's last slip or check of the skill that wasn't good. The list isn't printed.
+  - The key of a waiting pupil's slip says "Needs a lesson", with their first waiting skill at that printing. The slip itself, a check's key and **Find a slip** don't. The pupil's own map marks the skills that wait, and the slip that began a wait says "Waits for a lesson".
+- **Taught** records a **lesson**. That skill starts afresh, and takes two good slips in a row after the lesson. No other skill's record changes.
+  - A lesson counts where a slip would that was printed at that moment, for today or for the latest day that the pupil has a marked slip for, whichever is later. It isn't a move, so slips go on counting by their days. A later move never takes it along.
+  - If corrected marks mean that the skill wasn't waiting at that point, the lesson changes nothing.
+  - Lessons outlast a reload, a backup and planning a day again. The pupil's page lists each among the slips, under the day that it counts on, and asks before it takes one back.
 - Slips count in the **order** of their days, whenever they're printed or marked, and those of one day in the order of printing. Correcting a mark corrects all that followed from it.
   - Moves by hand have no dates. A slip that's printed after a move never counts before that move, even if a slip for a later day does.
   - In a class or a backup from an earlier version, the slips that were already marked keep the order that they were printed in, so everyone stands where they did. To have one count by its day, clear its marks and enter them again.
@@ -48,6 +67,7 @@ The brief leaves the rest open, so these are this page's choices, or the owner's
   - "You can help" names just the children whose slips for that day would name that helper now, whether or not they're in this printing. The key and the Print screen's list agree with the slips. **Find a slip** shows neither line.
   - Planning a day again forgets the helpers of the slips that it forgets, and chooses theirs afresh.
 - The page doesn't ask whether the **paper** came out, so canceling the browser's print dialog still records the day. Wherever "Plan this day again" is offered, its notice says to use it if the paper didn't come out, or a helper will be away.
+- The **Map** shows a pupil's name whole, so that no two read alike, and grows taller if the names need the room. Of five or more at one skill, it names three and counts the rest.
 - Decimals have a **point**, in both languages.
 - A **name** has up to 30 letters, and is always printed whole. It has to differ from the others by more than case, spacing or letters that aren't printed. Where a name or a sentence with names is too wide, it goes on in another line, after a space if it has one, and its slip or key grows by that line. So the number of sheets can depend on the language. A letter carries two accents at most (four marks, in scripts such as Hebrew and Thai), and any more are printed beside it on dotted rings.
 - Slips are packed into two columns a sheet. The keys share a card, of up to 18 or as many as fit a column, unless splitting them saves a sheet. The search for a tighter packing is cut short if it runs long, so it may miss the very best.
