@@ -93,6 +93,7 @@
   "site/src/parts/result.Say.score: {right} of {questions} right": "{right} de {questions} bien",
   "site/src/parts/result.Say.steps_back: Steps back to {to}": "Retrocede a {to}",
   "site/src/parts/result.Say.unmarked: Not marked": "Sin corregir",
+  "site/src/parts/result.Say.waits: Waits for a lesson": "Espera una lección",
   "site/src/parts/skill_dialog.Say.builds_on: Builds on": "Se apoya en",
   "site/src/parts/skill_dialog.Say.close: Close": "Cerrar",
   "site/src/parts/skill_dialog.Say.mastered: Mastered on paper": "Demostrado en papel",

@@ -11,6 +11,7 @@ table Say                           | text: Literal? {
   score(right: Int, questions: Int) | `{right} of {questions} right`
   mastered                          | `Mastered`
   steps_back(to: Text)              | `Steps back to {to}`
+  waits                             | `Waits for a lesson`
 }
 
 Say is translated
@@ -40,6 +41,9 @@ pub view Result(slip: Slip, move: Move) {
       :mastered => <span class="badge success"><Icon name={icons.flag}/>{say(:mastered)}</span>
       :stepped_back(to) => <span class="badge danger">
         <Icon name={icons.undo_2}/>{say(:steps_back(title(to)))}
+      </span>
+      :began_waiting => <span class="badge danger">
+        <Icon name={icons.hourglass}/>{say(:waits)}
       </span>
     }
   </span>

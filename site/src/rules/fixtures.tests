@@ -19,6 +19,11 @@ pub fn shaky(skill: Skill) -> Entry {
 
 pub fn hard(skill: Skill) -> Entry { slip(skill, :marked([1, 2, 3, 4, 5, 6])) }
 
+// A pupil who starts at the skill, and fails it until it waits.
+pub fn waiting_at(skill: Skill) -> List<Entry> {
+  [Entry.placed(skill)] + List.filled(4, hard(skill))
+}
+
 pub type Marks = perfect | all_missed | away | cleared
 
 pub fn outcome_of(marks: Marks) -> Outcome {

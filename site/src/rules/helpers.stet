@@ -166,4 +166,5 @@ fn can_be_checked(older: Seat, learner: Seat) -> Bool {
     and older.need() != :urgent
     and older.skill != learner.skill
     and older.standing.record(learner.skill).level == :assumed
+    and not older.standing.is_held(learner.skill)
 }

@@ -51,6 +51,13 @@ test "the oldest pupil is checked, once, for children in difficulty who have no 
   expect checks([struggler(), placed_beyond(2016), master(2017)]) == [none, none, none]
 }
 
+test "nobody is checked on a skill that's held for them" {
+  fails_adding = List.filled(4, hard(:add_to_20)) + List.filled(2, good(:missing_numbers))
+  older = seat(2016, [Entry.placed(:remainders)] + fails_adding)
+  expect checks([struggler(), older]) == [none, none]
+  expect checks([struggler(), older, placed_beyond(2017)]) == [none, none, some(:carrying)]
+}
+
 fn named(seats: [Seat]) -> List<Size?> { helpers_to_name(seats, suggest_helpers(seats)) }
 fn kept_by(seat: Seat, helper: Size?) -> Seat { Seat { ..seat, printing: :again(helper) } }
 

@@ -32,10 +32,14 @@ pub type Level = to_learn | assumed | mastered
 
 pub type LastSlip = fresh_start | good | bad
 
+// What has come of persistent misses on a skill, since their count last restarted.
+pub type Setback = clear | stepped_back | waiting
+
 pub data Record {
   level: Level = :to_learn,
   last_slip: LastSlip = :fresh_start,
   trouble: Size = 0,
+  setback: Setback = :clear,
   // The skill that the pupil stepped back from, until this one has been mastered again.
   needed_for: Skill? = none,
   // How many marked slips the pupil had when this skill was last shown to be mastered.
@@ -55,16 +59,25 @@ pub type Standing { records: [Record; skill_count] = [Record {}; skill_count], m
 pub fn Standing.record(self, skill: Skill) -> Record { @records[Int(skill)] }
 pub fn Standing.knows(self, skill: Skill) -> Bool { @record(skill).is_known() }
 pub fn Standing.has_mastered(self, skill: Skill) -> Bool { @record(skill).level == :mastered }
+pub fn Standing.is_waiting(self, skill: Skill) -> Bool { @record(skill).setback == :waiting }
 
-// The skill of the pupil's next slip. That's the first one that they don't know, or at the end of
-// the map, the one that they've gone longest without showing.
+// The skills that wait for a lesson, in the map's order.
+pub fn Standing.waiting(self) -> List<Skill> { Skill.all.filter(skill => @is_waiting(skill)) }
+
+pub fn Standing.is_held(self, skill: Skill) -> Bool {
+  Skill.all.any(other => @is_waiting(other) and (other == skill or skill.builds_on(other)))
+}
+
+// The skill of the pupil's next slip. Of those that aren't held, it's the first that they don't
+// know, or if there's none, the one that they've gone longest without showing.
 pub fn Standing.next_skill(self) -> Skill {
   claim every earlier in result.prerequisites() { @knows(earlier) }
   claim every skill: Skill {
-    @knows(skill) or (Int(result) <= Int(skill) and not @knows(result))
+    @knows(skill) or @is_held(skill) or (Int(result) <= Int(skill) and not @knows(result))
   }
 
-  Skill.all.first_where(skill => not @knows(skill)) else @weakest(Skill.all) else panic("no skills")
+  open = Skill.all.filter(skill => not @is_held(skill))
+  open.first_where(skill => not @knows(skill)) else @weakest(open) else panic("counting is held")
 }
 
 fn Standing.weakest(self, skills: [Skill]) -> Skill? {
@@ -219,9 +232,10 @@ fn Standing.after_verdict(take self, skill: Skill, verdict: Verdict) -> Standing
 
   claim if before.level == :mastered { result.has_mastered(skill) == not persists }
 
-  // When misses persist, the next slip is for something earlier, and a prerequisite is reopened.
-  claim if persists and skill != :counting {
-    Int(result.next_skill()) < Int(skill)
+  // The first time that misses persist, a prerequisite is reopened. The next slip is for something
+  // earlier, unless this one was printed ahead for a skill that's now held.
+  claim if persists and skill != :counting and before.setback == :clear {
+    (result.is_held(skill) or Int(result.next_skill()) < Int(skill))
       and skill.prerequisites().any(earlier => not result.knows(earlier))
   }
 
@@ -265,24 +279,33 @@ fn Standing.after_verdict(take self, skill: Skill, verdict: Verdict) -> Standing
   record.has_been_tried = true
   if verdict == :good {
     if record.last_slip == :good or (record.is_known() and record.last_slip != :bad) {
-      (record.level, record.last_shown, record.needed_for) = (:mastered, @marked, none)
+      (record.level, record.last_shown) = (:mastered, @marked)
+      (record.needed_for, record.setback) = (none, :clear)
     }
 
     (record.last_slip, record.trouble) = (:good, 0)
   } else {
     record.last_slip = :bad
     record.trouble += verdict.trouble
-    if record.trouble >= trouble_to_step_back { @step_back_from(skill) }
+    if record.trouble >= trouble_to_step_back {
+      if record.setback == :clear {
+        @step_back_from(skill)
+      } else {
+        (record.setback, record.trouble) = (:waiting, 0)
+      }
+    }
   }
 
   self
 }
 
-// Reopens a skill and the weakest of its prerequisites. Counting has none, so its trouble stays.
+// Reopens a skill and the weakest of its prerequisites. Counting has none, so its trouble stays,
+// and it never comes to wait.
 fn Standing.step_back_from(edit self, skill: Skill) {
   @records[Int(skill)].level = :to_learn
   earlier = @weakest(skill.prerequisites()) else return
   @records[Int(skill)].trouble = 0
+  @records[Int(skill)].setback = :stepped_back
   if @knows(earlier) {
     @records[Int(earlier)] = @record(earlier).afresh(:to_learn, needed_for: skill)
   }
@@ -311,7 +334,7 @@ pub fn Standing.reason_for(self, skill: Skill) -> Reason {
 }
 
 // What one entry of a history did to a pupil's place on the map.
-pub type Move = stayed | mastered | stepped_back(to: Skill)
+pub type Move = stayed | mastered | stepped_back(to: Skill) | began_waiting
 
 // Returns a move for each entry.
 pub fn moves_of(history: [Entry]) -> List<Move> {
@@ -329,6 +352,7 @@ pub fn moves_of(history: [Entry]) -> List<Move> {
 
 fn move_between(before: Standing, after: Standing, skill: Skill) -> Move {
   if after.has_mastered(skill) and not before.has_mastered(skill) { return :mastered }
+  if after.is_waiting(skill) and not before.is_waiting(skill) { return :began_waiting }
   reopened = skill.prerequisites().first_where(it => before.knows(it) and not after.knows(it))
   if reopened is some(earlier) { :stepped_back(earlier) } else { :stayed }
 }

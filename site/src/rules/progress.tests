@@ -1,4 +1,4 @@
-import ./fixtures { good, hard, shaky, slip }
+import ./fixtures { good, hard, shaky, slip, waiting_at }
 
 fn verdicts(questions: Size) -> Text {
   List.filled_by(questions + 1, misses => Text(verdict(misses, questions).name[..1])).join("")
@@ -31,17 +31,47 @@ test "misses have to persist before a pupil steps back" {
   expect after(borrowing, each([h, h], [s, h], [h, s], [s, s, s])) == stepped_back
 }
 
-test "a pupil returns from a prerequisite, and tries the other one if misses go on" {
-  detour = [hard(borrowing), hard(borrowing), good(:subtract_to_100), good(:subtract_to_100)]
-  expect after(borrowing, detour) == (borrowing, :trying_again)
-  expect after(borrowing, detour + [hard(borrowing)]) == (borrowing, :struggling)
-  expect after(borrowing, detour + [hard(borrowing), hard(borrowing)])
+fn detour() -> List<Entry> {
+  [hard(borrowing), hard(borrowing), good(:subtract_to_100), good(:subtract_to_100)]
+}
+
+test "a pupil returns from a prerequisite, and goes on to other skills if misses persist again" {
+  expect after(borrowing, detour()) == (borrowing, :trying_again)
+  expect after(borrowing, detour() + [hard(borrowing)]) == (borrowing, :struggling)
+  expect after(borrowing, detour() + [hard(borrowing), hard(borrowing)])
+    == (:middle_tables, :starting)
+}
+
+test "mastering a skill, or any move, restarts its count, and the other prerequisite is tried" {
+  restart: List<Entry> =
+    each([good(borrowing), good(borrowing)], [:placed(borrowing)], [:placed(:remainders)])
+  expect after(borrowing, detour() + restart + [hard(borrowing), hard(borrowing)])
     == (:carrying, :stepped_back(borrowing))
 }
 
 test "slips that were printed ahead don't send a pupil back twice" {
-  ahead = List.filled(4, hard(borrowing)) + [good(:subtract_to_100), good(:subtract_to_100)]
-  expect after(borrowing, ahead).0 == borrowing
+  ahead = List.filled(each(4, 6, 9), hard(borrowing))
+  back = [good(:subtract_to_100), good(:subtract_to_100)]
+  expect after(borrowing, ahead + back).0 == :middle_tables
+  expect after(borrowing, detour() + ahead).0 == :middle_tables
+}
+
+test "it takes two good slips in a row to master a skill that waits" {
+  (g, s) = (good(borrowing), shaky(borrowing))
+  expect standing_of(waiting_at(borrowing) + each([g], [g, s, g])).waiting() == [borrowing]
+  standing = standing_of(waiting_at(borrowing) + [g, g])
+  expect standing.waiting().is_empty() and standing.has_mastered(borrowing)
+}
+
+test "a pupil with nothing new that isn't held goes round the skills that aren't" {
+  var history = waiting_at(:add_to_20) + [good(:missing_numbers), good(:missing_numbers)]
+  for skill in [Skill.counting, :add_to_10, :subtract_to_10] {
+    expect after(:add_to_20, history) == (skill, :reviewing)
+    history.push(good(skill))
+  }
+
+  expect after(:add_to_20, history) == (:missing_numbers, :reviewing)
+  expect after(:add_to_20, history + [good(:missing_numbers)]) == (:counting, :reviewing)
 }
 
 test "absences and unmarked slips neither fail a pupil nor break a run" {
@@ -52,7 +82,7 @@ test "absences and unmarked slips neither fail a pupil nor break a run" {
 }
 
 test "a pupil who can't count yet stays there, until a slip goes well" {
-  misses = List.filled(3, hard(:counting))
+  misses = List.filled(each(3, 8), hard(:counting))
   expect after(:counting, misses) == (:counting, :stuck)
   expect after(:counting, misses + [good(:counting)]) == (:counting, :nearly_there)
 }
@@ -84,12 +114,39 @@ test "each entry is credited with the move that it made" {
     == [:stayed, :stayed, :stepped_back(:subtract_to_100), :stayed, :mastered, :stayed]
 }
 
-// A plain model of README.md's rules for moving. `run` has the slips since the skill was opened.
-data Progress { level: Level = :to_learn, run: List<Verdict> = [], shown_at: Int = 0 }
+test "only the slip that began a wait is credited with it" {
+  moves = moves_of(waiting_at(borrowing) + [hard(borrowing), hard(borrowing)])
+  expect moves[3..] == [:stayed, :began_waiting, :stayed, :stayed]
+}
+
+// A plain model of README.md's rules for moving. `run` has the slips since the skill was opened,
+// and `persisted` counts the times that misses on it have persisted.
+data Progress {
+  level: Level = :to_learn,
+  run: List<Verdict> = [],
+  shown_at: Int = 0,
+  persisted: Int = 0,
+}
+
+fn model_waiting(model: [Progress]) -> List<Skill> {
+  Skill.all.filter(skill => model[Int(skill)].persisted >= 2)
+}
+
+fn model_held(model: [Progress]) -> List<Skill> {
+  var held = List<Skill>()
+  for skill in Skill.all {
+    if model[Int(skill)].persisted >= 2 or skill.prerequisites().any(it => held.has(it)) {
+      held.push(skill)
+    }
+  }
+
+  held
+}
 
 fn model_next(model: [Progress]) -> Skill {
-  unknown = model.find_where(it => it.level == :to_learn)
-  if unknown is some(at) { Skill.all[at] } else { longest_unshown(model, Skill.all) }
+  held = model_held(model)
+  free = Skill.all.filter(skill => not held.has(skill))
+  free.first_where(skill => model[Int(skill)].level == :to_learn) else longest_unshown(model, free)
 }
 
 fn longest_unshown(model: [Progress], skills: [Skill]) -> Skill {
@@ -98,6 +155,7 @@ fn longest_unshown(model: [Progress], skills: [Skill]) -> Skill {
 
 fn model_place(edit model: List<Progress>, start: Skill) {
   for at in 0..model.size {
+    model[at].persisted = 0
     if at < Int(start) and model[at].level != :mastered { model[at] = Progress { level: :assumed } }
     if at > Int(start) and model[at].level != :mastered { model[at] = Progress {} }
   }
@@ -112,7 +170,7 @@ fn model_slip(edit model: List<Progress>, skill: Skill, how: Verdict, history: [
   previous = history.last_where(it => [good(skill), shaky(skill), hard(skill)].has(it))
   is_one_enough = own.level == :assumed and (previous is none or previous == good(skill))
   if latest is [:good, :good, ..] or (latest is [:good] and is_one_enough) {
-    (own.level, own.shown_at) = (:mastered, history.size)
+    (own.level, own.shown_at, own.persisted) = (:mastered, history.size, 0)
   }
 
   bad = latest[..latest.find(:good) else latest.size]
@@ -120,14 +178,17 @@ fn model_slip(edit model: List<Progress>, skill: Skill, how: Verdict, history: [
   own.level = :to_learn
   if skill == :counting { return }
   own.run = []
+  own.persisted += 1
+  if own.persisted >= 2 { return }
   if skill.prerequisites().all(earlier => model[Int(earlier)].level != :to_learn) {
-    model[Int(longest_unshown(model, skill.prerequisites()))] = Progress {}
+    edit earlier = model[Int(longest_unshown(model, skill.prerequisites()))]
+    earlier = Progress { persisted: earlier.persisted }
   }
 }
 
 // Slips that are printed ahead come in a batch, all on the skill that was next at the time.
 type Batch = List<Verdict> where it.size <= 4
-type Step = place(Skill) | next(Batch) | check(Skill, Batch) | away | lost
+type Step = place(Skill) | next(Batch) | check(Skill, Batch) | keep_failing | away | lost
 
 test "a pupil moves as a plain model of the rules does" (start: Skill, steps: List<Step>) {
   var history: List<Entry> = [:placed(start)], model = List.filled(skill_count, Progress {})
@@ -141,12 +202,15 @@ test "a pupil moves as a plain model of the rules does" (start: Skill, steps: Li
       }
       :next(batch) => do_slips(edit history, edit model, next, batch)
       :check(skill, batch) => do_slips(edit history, edit model, skill, batch)
+      :keep_failing => do_slips(edit history, edit model, next, List.filled(4, Verdict.hard))
       :away => history.push(slip(next, :absent))
       :lost => history.push(slip(next, :unmarked))
     }
 
     standing = standing_of(history)
     expect Skill.all.map(skill => standing.record(skill).level) == model.map(it => it.level)
+    expect standing.waiting() == model_waiting(model)
+    expect Skill.all.filter(skill => standing.is_held(skill)) == model_held(model)
     expect standing.next_skill() == model_next(model)
   }
 }

@@ -183,7 +183,9 @@ pub fn Pupil.place(edit self, skill: Skill, today: time.Date) {
     @history = in_order(@history)
   }
 
-  if not @history.is_empty() and @standing().next_skill() == skill { return }
+  // A pupil who's there already needs no move, unless it has a wait to end.
+  now = @standing()
+  if not @history.is_empty() and now.next_skill() == skill and now.waiting().is_empty() { return }
   @history = with_move(@history, skill, today)
 }
 

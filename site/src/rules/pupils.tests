@@ -40,7 +40,11 @@ fn Model.move(edit self, skill: Skill, today: time.Date) {
   }
 
   before = @history()
-  if not before.is_empty() and standing_of(before).next_skill() == skill { return }
+  is_any_waiting = Skill.all.any(it => standing_of(before).is_waiting(it))
+  if not before.is_empty() and standing_of(before).next_skill() == skill and not is_any_waiting {
+    return
+  }
+
   @moves.push(skill)
   var is_reached = false
   for entry in before {

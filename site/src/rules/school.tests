@@ -1,5 +1,5 @@
 import ./cards { cards_for }
-import ./fixtures { Marks, monday, outcome_of }
+import ./fixtures { Marks, monday, outcome_of, waiting_at }
 import ./plan { Choices, plan_day }
 
 fn march(day: Int) -> time.Date { monday.with_day(day) }
@@ -35,6 +35,14 @@ test "a mistaken placement can be put right without losing a good slip" {
   expect pupil.standing().next_skill() == :counting
   pupil.place(:carrying, monday)
   expect pupil.standing().reason() == :nearly_there
+}
+
+test "a move ends a wait, even if it replaces another and leads back to the same skill" {
+  var pupil = Pupil { ..ana(), history: waiting_at(:borrowing) }
+  skill = pupil.standing().next_skill()
+  pupil.place(:remainders, march(2))
+  pupil.place(skill, march(2))
+  expect pupil.standing().next_skill() == skill and pupil.standing().waiting().is_empty()
 }
 
 test "in a year of slips for forty pupils, no code is used twice" {

@@ -64,3 +64,11 @@ pub fn Skill.prerequisites(self) -> List<Skill> {
     :add_fractions => [:fractions_of]
   }
 }
+
+// Whether this skill is built on the other, directly or through others.
+pub fn Skill.builds_on(self, other: Skill) -> Bool {
+  @prerequisites().any(earlier => earlier == other or earlier.builds_on(other))
+}
+
+expect Skill.all.filter(it => it.builds_on(:borrowing)) == [:subtract_to_1000, :subtract_decimals]
+expect Skill.all.filter(it => it.builds_on(:add_to_20)) == Skill.all[5..]

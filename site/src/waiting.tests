@@ -1,0 +1,109 @@
+// A skill that a child keeps failing, from the marks to the next slips.
+import test_tabs { BrowserTab, css, open_tab }
+import ./steps { add_pupil, choose_day, go_to, mark_day, move_pupil, print_day, run_day }
+
+with test_tabs
+
+fn open_with(name: Str, age: Str, skill: Str) -> BrowserTab {
+  tab = open_tab("/#class")
+  add_pupil(tab, name, age, skill)
+  go_to(tab, "Print")
+  tab
+}
+
+// Prints and marks one day after another.
+fn run_days(tab: BrowserTab, first: Int, marks: [Str], name: Str = "Ana") {
+  for i, missed in marks { run_day(tab, first + i, [(name, missed)]) }
+}
+
+fn mark_ana(tab: BrowserTab, days: [Int], missed: Str) {
+  for day in days { mark_day(tab, day, [("Ana", missed)]) }
+}
+
+fn slips_for(tab: BrowserTab, day: Int) -> List<Text> {
+  choose_day(tab, day)
+  tab.texts(css("tbody tr"))
+}
+
+// Ana has failed Borrowing, stepped back, and failed it again on the 5th and the 6th.
+fn open_after_the_6th() -> BrowserTab {
+  tab = open_with("Ana", "8", "Borrowing")
+  run_days(tab, 1, ["1-4", "1-4", "0", "0", "1-4", "1-4"])
+  tab
+}
+
+// The 1st to the 8th are all Borrowing.
+fn open_printed_ahead() -> BrowserTab {
+  tab = open_with("Ana", "8", "Borrowing")
+  for day in 1..=8 { print_day(tab, day) }
+
+  tab
+}
+
+test "a skill that's failed a second time waits, and the pupil goes on past what builds on it" {
+  set_time_limit(180s)
+  tab = open_after_the_6th()
+  expect slips_for(tab, 7) == ["Ana Tables of 3 and 4 New skill"]
+  run_days(tab, 7, ["0", "0"])
+  expect slips_for(tab, 9) == ["Ana Adding to 1000 New skill"]
+  run_days(tab, 9, ["0", "0"])
+  expect slips_for(tab, 11) == ["Ana Tables of 6 to 9 New skill"]
+
+  tab.visit("/#mark/2027-03-06")
+  expect tab.texts(css(".result")) == ["4 of 8 right Waits for a lesson"]
+  tab.visit("/#pupil/1")
+  expect tab.texts(css(".result .danger.badge"))
+    == ["Waits for a lesson", "Steps back to Subtracting to 100"]
+}
+
+test "correcting the mark that began a wait ends it" {
+  set_time_limit(180s)
+  tab = open_after_the_6th()
+  for missed in ["a", ""] {
+    mark_ana(tab, [6], missed)
+    expect slips_for(tab, 7) == ["Ana Borrowing Finding it hard"]
+    mark_ana(tab, [6], "1-4")
+    expect slips_for(tab, 7) == ["Ana Tables of 3 and 4 New skill"]
+  }
+}
+
+test "two skills can wait at once, and a move ends both waits" {
+  set_time_limit(180s)
+  tab = open_after_the_6th()
+  run_days(tab, 7, ["1-6", "1-6", "0", "0", "1-6", "1-6"])
+  expect slips_for(tab, 13) == ["Ana Adding to 1000 New skill"]
+
+  move_pupil(tab, "Ana", "Borrowing")
+  go_to(tab, "Print")
+  expect slips_for(tab, 13) == ["Ana Borrowing New skill"]
+}
+
+test "slips that were printed ahead can make a skill wait, and then master it" {
+  set_time_limit(180s)
+  tab = open_printed_ahead()
+  choose_day(tab, 5)
+  questions = tab.texts(css(".slip li"))
+  mark_ana(tab, [1, 2, 3, 4], "1-4")
+  expect slips_for(tab, 9) == ["Ana Subtracting to 100 Stepped back from Borrowing"]
+  choose_day(tab, 5)
+  expect questions.size == 8 and tab.texts(css(".slip li")) == questions
+
+  mark_ana(tab, [5, 6], "0")
+  tab.visit("/#pupil/1")
+  expect tab.texts(css(".stop[data-level=mastered]")) == ["11 Borrowing"]
+}
+
+test "a pupil whose new skills are all held reviews the rest, and is checked only on those" {
+  set_time_limit(240s)
+  (start, check) =
+    each(("Tables of 2, 5 and 10", ""), ("Taking away to 10", " Helper check: Taking away to 10"))
+  tab = open_with("Rosa", "11", "Carrying")
+  run_days(tab, 1, ["1-6", "1-6", "1-6", "1-6", "1-6", "1-6", "0", "0", "1-6", "1-6"], name: "Rosa")
+  go_to(tab, "Class")
+  add_pupil(tab, "Beto", "7", start)
+  go_to(tab, "Print")
+  expect slips_for(tab, 11) == ["Beto {start} New skill", "Rosa Counting to 10 Reviewing"]
+  run_day(tab, 11, [("Rosa", "0"), ("Beto", "1-6")])
+  expect slips_for(tab, 12)
+    == ["Beto {start} Finding it hard", "Rosa Adding to 10 Reviewing{check}"]
+}
