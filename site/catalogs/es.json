@@ -105,6 +105,7 @@
   "site/src/parts/skill_map.Say.mastered: Mastered on paper": "Demostrado en papel",
   "site/src/parts/skill_map.Say.more: +{count}": "+{count}",
   "site/src/parts/skill_map.Say.to_learn: Still to learn": "Por aprender",
+  "site/src/parts/skill_map.Say.waits: Waits for a lesson": "Espera una lección",
   "site/src/parts/slip.Say.ask: Stuck? Ask {helper}.": "¿Dudas? Pregúntale a {helper}.",
   "site/src/parts/slip.Say.helped: {name} (helper: {helper})": "{name} (ayuda: {helper})",
   "site/src/parts/slip.Say.helps: You can help {names}.": "Puedes ayudar a {names}.",

@@ -72,8 +72,13 @@ test "two skills can wait at once, and a move ends both waits" {
   tab = open_after_the_6th()
   run_days(tab, 7, ["1-6", "1-6", "0", "0", "1-6", "1-6"])
   expect slips_for(tab, 13) == ["Ana Adding to 1000 New skill"]
+  tab.visit("/#pupil/1")
+  expect tab.texts(css(".is-waiting"))
+    == ["Waits for a lesson", "11 Borrowing", "12 Tables of 3 and 4"]
+  expect tab.attribute("Borrowing", "aria-description") == "Waits for a lesson"
 
   move_pupil(tab, "Ana", "Borrowing")
+  expect tab.count(css(".is-waiting")) == 0
   go_to(tab, "Print")
   expect slips_for(tab, 13) == ["Ana Borrowing New skill"]
 }

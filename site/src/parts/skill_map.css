@@ -23,6 +23,7 @@ svg { position: absolute; inset: 0; width: 100%; height: 100% }
 
 [data-level="mastered"] { --fill: #2c6a49; --ink: #fff }
 [data-level="assumed"] { --fill: light-dark(#dcefdc, #263d30); --edge: 1.5px dashed light-dark(#2c6a49, #7fb898) }
+.is-waiting { --fill: var(--cochineal); --ink: #fff }
 .is-occupied { --edge: 2px solid light-dark(var(--indigo), #9db8e8) }
 
 .stop { position: absolute; translate: -50% -50%; font-size: 1.06cqw }
@@ -53,6 +54,17 @@ svg { position: absolute; inset: 0; width: 100%; height: 100% }
 
 .stop button:hover { box-shadow: 0 0 0 3px var(--marigold) }
 .order { font-size: 0.8em; opacity: 0.7 }
+
+/* This marks a skill that waits, for those who can't tell it by its color. */
+.hourglass {
+  position: absolute;
+  inset: auto -0.5em -0.6em auto;
+  display: flex;
+  padding: 0.25em;
+  border-radius: 50%;
+  color: #111;
+  background: var(--marigold);
+}
 
 /* The pupils stand on top of their skill. */
 .climbers {

@@ -1,4 +1,5 @@
 // The map of skills, drawn as trails up a terraced mountainside.
+import icons { Icon }
 import messages
 import ../rules/helpers { need_for }
 import ../rules/progress { Level }
@@ -13,6 +14,7 @@ table Say          | text: Literal? {
   mastered         | `Mastered on paper`
   assumed          | `Placed beyond it`
   to_learn         | `Still to learn`
+  waits | `Waits for a lesson`
   more(count: Int) | `+{count}`
 }
 
@@ -33,8 +35,9 @@ pub fn climber_for(pupil: Pupil) -> Climber {
 
 const labels_at_a_stop = 4
 
-// With `levels`, which has one for each skill, the map is colored for a single pupil.
-pub view SkillMap(climbers: List<Climber>, levels: List<Level>? = none) {
+// With `levels`, which has one for each skill, the map is colored for a single pupil. `waiting` has
+// those of their skills that wait for a lesson.
+pub view SkillMap(climbers: List<Climber>, levels: List<Level>? = none, waiting: List<Skill> = []) {
   var opened: Skill? = none
 
   <div class="scroller" role="group" aria-label={say(:label)}>
@@ -43,11 +46,12 @@ pub view SkillMap(climbers: List<Climber>, levels: List<Level>? = none) {
         <Landscape/>
         <Trails/>
       </svg>
-      if levels is not none { <Legend/> }
+      if levels is not none { <Legend has_waits={not waiting.is_empty()}/> }
       for skill in Skill.all {
         <Stop
           skill={skill}
           level={levels.map(all => all[Int(skill)])}
+          is_waiting={waiting.has(skill)}
           climbers={climbers.filter(climber => climber.skill == skill)}
           on.open={@opened = skill}
         />
@@ -95,7 +99,7 @@ view Trails() {
 
 fn percent(part: Int, whole: Int) -> F64 { 100.0 * F64(part) / F64(whole) }
 
-view Stop(skill: Skill, level: Level?, climbers: List<Climber>, on.open) {
+view Stop(skill: Skill, level: Level?, is_waiting: Bool, climbers: List<Climber>, on.open) {
   (x, y) = center_of(skill)
   shown =
     climbers[..if climbers.size > labels_at_a_stop { labels_at_a_stop - 1 } else { climbers.size }]
@@ -103,13 +107,19 @@ view Stop(skill: Skill, level: Level?, climbers: List<Climber>, on.open) {
   <div
     class="stop"
     class.is-occupied={not climbers.is_empty()}
+    class.is-waiting={is_waiting}
     data-level={level}
     style.left="{percent(x, map_layout.width)}%"
     style.top="{percent(y, map_layout.height)}%"
     style.width="{percent(map_layout.stop_width, map_layout.width)}%"
     style.height="{percent(map_layout.stop_height, map_layout.height)}%"
   >
-    <button class="plain" aria-description={level.map(describe)} on.click={on.open()}>
+    <button
+      class="plain"
+      aria-description={if is_waiting { say(:waits) } else { level.map(describe) }}
+      on.click={on.open()}
+    >
+      if is_waiting { <span class="hourglass"><Icon name={icons.hourglass}/></span> }
       <span class="order" aria-hidden="true">"{Int(skill) + 1}"</span>
       " "
       <span>{title(skill)}</span>
@@ -139,8 +149,9 @@ fn describe(level: Level) -> Text {
   }
 }
 
-view Legend() {
+view Legend(has_waits: Bool) {
   <ul class="legend">
     for level in reverse Level.all { <li data-level={level}>{describe(level)}</li> }
+    if has_waits { <li class="is-waiting">{say(:waits)}</li> }
   </ul>
 }

@@ -71,6 +71,7 @@ view Profile(pupil: Pupil) {
   <SkillMap
     climbers={[climber_for(pupil)]}
     levels={Skill.all.map(skill => @standing.record(skill).level)}
+    waiting={@standing.waiting()}
   />
   <div class="card table-card"><HistoryTable pupil={pupil}/></div>
   if @is_changing {
