@@ -110,6 +110,7 @@
   "site/src/parts/slip.Say.helped: {name} (helper: {helper})": "{name} (ayuda: {helper})",
   "site/src/parts/slip.Say.helps: You can help {names}.": "Puedes ayudar a {names}.",
   "site/src/parts/slip.Say.key: Answer key": "Clave de respuestas",
+  "site/src/parts/slip.Say.lesson: Needs a lesson: {skill}": "Necesita una lección: {skill}",
   "site/src/parts/titles.Title.add_decimals: Adding decimals": "Sumas con decimales",
   "site/src/parts/titles.Title.add_fractions: Adding fractions": "Sumas de fracciones",
   "site/src/parts/titles.Title.add_to_1000: Adding to 1000": "Sumas hasta 1000",

@@ -25,6 +25,8 @@ fn slips_for(tab: BrowserTab, day: Int) -> List<Text> {
   tab.texts(css("tbody tr"))
 }
 
+fn lesson_lines(tab: BrowserTab) -> List<Text> { tab.texts(css(".key .lesson")) }
+
 // Ana has failed Borrowing, stepped back, and failed it again on the 5th and the 6th.
 fn open_after_the_6th() -> BrowserTab {
   tab = open_with("Ana", "8", "Borrowing")
@@ -56,12 +58,23 @@ test "a skill that's failed a second time waits, and the pupil goes on past what
     == ["Waits for a lesson", "Steps back to Subtracting to 100"]
 }
 
+test "a waiting pupil's key asks for a lesson, but neither her slip nor Find a slip does" {
+  set_time_limit(180s)
+  tab = open_after_the_6th()
+  print_day(tab, 7)
+  expect lesson_lines(tab) == ["Needs a lesson: Borrowing"]
+  expect not tab.has_text(css(".slip"), "lesson")
+
+  tab.visit("/#code/{tab.texts(css(".slip code"))[0]}")
+  expect tab.texts(css(".key strong")) == ["Ana"] and lesson_lines(tab) == []
+}
+
 test "correcting the mark that began a wait ends it" {
   set_time_limit(180s)
   tab = open_after_the_6th()
   for missed in ["a", ""] {
     mark_ana(tab, [6], missed)
-    expect slips_for(tab, 7) == ["Ana Borrowing Finding it hard"]
+    expect slips_for(tab, 7) == ["Ana Borrowing Finding it hard"] and lesson_lines(tab) == []
     mark_ana(tab, [6], "1-4")
     expect slips_for(tab, 7) == ["Ana Tables of 3 and 4 New skill"]
   }
@@ -72,6 +85,7 @@ test "two skills can wait at once, and a move ends both waits" {
   tab = open_after_the_6th()
   run_days(tab, 7, ["1-6", "1-6", "0", "0", "1-6", "1-6"])
   expect slips_for(tab, 13) == ["Ana Adding to 1000 New skill"]
+  expect lesson_lines(tab) == ["Needs a lesson: Borrowing"]
   tab.visit("/#pupil/1")
   expect tab.texts(css(".is-waiting"))
     == ["Waits for a lesson", "11 Borrowing", "12 Tables of 3 and 4"]

@@ -3,7 +3,7 @@ import test_tabs { BoundingBox, BrowserTab, css, in_row, open_tab }
 import unicode
 import ../rules/cards { longest_wording }
 import ../rules/dice { Dice }
-import ../rules/fixtures { good }
+import ../rules/fixtures { good, waiting_at }
 import ../rules/pupils { Name, longest_name }
 import ../rules/school { School }
 import ../rules/skills { Skill }
@@ -54,7 +54,7 @@ fn overlap(a: BoundingBox, b: BoundingBox) -> Bool {
 
 // Everything that's printed is whole, lies within its slip or key, and is clear of all the rest.
 fn expect_legible(tab: BrowserTab) {
-  parts = ".sheet :is(header > *, .note > *, li)"
+  parts = ".sheet :is(header > *, .note > *, .lesson > *, li)"
   expect not tab.overflows_horizontally(css(parts))
   expect_inside(tab, parts, ".slip, .key")
   expect_nothing_spills(tab)
@@ -93,6 +93,29 @@ test "so do the notes about helpers" {
   tab.click("Try an example class")
   tab.set_printing(true)
   expect tab.count(css(".note")) > 0
+  expect_legible(tab)
+}
+
+// The proof that every key fits a column takes the length of this line for granted.
+test "so does a key's line about a lesson, for every skill in both languages" {
+  set_time_limit(120s)
+  var school = School()
+  for skill in Skill.all[1..] {
+    id = school.enroll("{"M".repeat(28)}{Int(skill)}", 2019, skill)
+    school.change(id, pupil => pupil.history = waiting_at(skill))
+  }
+
+  tab = open_tab("/")
+  load(tab, school)
+  (is_spanish, sample) = each(
+    (false, "Needs a lesson: Long multiplication"),
+    (true, "Necesita una lección: Multiplicar por dos cifras"),
+  )
+  if is_spanish { tab.click("Español") }
+  tab.set_printing(true)
+  lines = tab.texts(css(".key .lesson"))
+  expect lines.size == 23 and lines.has(sample)
+  expect lines.all(line => line.char_count() <= longest_name + longest_wording)
   expect_legible(tab)
 }
 

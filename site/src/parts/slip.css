@@ -83,7 +83,7 @@ li { display: flex; margin: 0; white-space: nowrap }
 .questions .ordinal { margin-top: calc(2.2 * var(--mm)) }
 .questions li:has(:global(.fraction), :global(.ten-frame)) .ordinal { margin-top: calc(3.7 * var(--mm)) }
 
-.note {
+.note, .lesson {
   display: flex;
   align-items: center;
   gap: 0.4em;
@@ -92,7 +92,7 @@ li { display: flex; margin: 0; white-space: nowrap }
   font-size: calc(3.2 * var(--mm));
 }
 
-.note .lines, .key strong { flex: 1; min-width: 0 }
+:is(.note, .lesson) .lines, .key strong { flex: 1; min-width: 0 }
 :is(.note, .key) :global(svg) { flex: none; width: 1em; height: 1em }
 
 .key { padding: calc(1.4 * var(--mm)) calc(3 * var(--mm)) 0; font-size: calc(2.8 * var(--mm)) }

@@ -16,6 +16,7 @@ table Say                          | text: Literal? {
   helps(names: Text)               | `You can help {names}.`
   helped(name: Text, helper: Text) | `{name} (helper: {helper})`
   key                              | `Answer key`
+  lesson(skill: Text) | `Needs a lesson: {skill}`
 }
 
 Say is translated
@@ -28,6 +29,7 @@ pub fn typeset(card: Card) -> TypesetCard {
     ask: card.helper.map(helper => say(:ask(helper))),
     helps: if card.helps.is_empty() { none } else { say(:helps(card.helps.join(", "))) },
     key_heading: card.helper.map(helper => say(:helped(card.name, helper))) else card.name,
+    lesson: card.needs_lesson.map(skill => say(:lesson(title(skill)))),
   })
 }
 
@@ -92,5 +94,8 @@ pub view PaperKey(card: TypesetCard) {
         <li><span class="ordinal">"{i + 1}"</span>" "<b>{question.answer().written()}</b></li>
       }
     </ol>
+    if card.lesson_note is some(note) {
+      <p class="lesson"><Icon name={icons.hourglass}/><Lines lettering={note}/></p>
+    }
   </article>
 }

@@ -44,8 +44,9 @@ const key_row_height = 4
 
 pub const answers_across = 6
 
-// What a slip says. `helper` is who its pupil can ask, and `helps` is who may ask them.
-pub data Card { name: Text, slip: Slip, helper: Text? = none, helps: List<Text> = [] }
+// What a slip says. `helper` is who its pupil can ask, and `helps` is who may ask them. Only its
+// key says what they need a lesson on.
+pub data Card { name: Text, slip: Slip, helper: Text? = none, helps: List<Text> = [], needs_lesson: Skill? = none }
 
 // A card as it's printed, with its names put into sentences and broken into lines.
 pub data TypesetCard {
@@ -54,10 +55,11 @@ pub data TypesetCard {
   ask_note: Lettering?,
   helps_note: Lettering?,
   key_heading: Lettering,
+  lesson_note: Lettering?,
 }
 
 // A card's sentences, in the page's language.
-pub data Wording { ask: Text?, helps: Text?, key_heading: Text }
+pub data Wording { ask: Text?, helps: Text?, key_heading: Text, lesson: Text? }
 
 // How many letters a sentence may have besides its names, for its slip to be sure to fit a column.
 pub const longest_wording = 29
@@ -78,6 +80,7 @@ pub fn Card.typeset_with(self, wording: Wording) -> TypesetCard {
     ask_note: wording.ask.map(ask => lettered(ask, :note)),
     helps_note: wording.helps.map(helps => lettered(helps, :note)),
     key_heading: lettered(wording.key_heading, :key_heading),
+    lesson_note: wording.lesson.map(lesson => lettered(lesson, :note)),
   }
 }
 
@@ -85,6 +88,7 @@ spec fn is_brief(wording: Wording) -> Bool {
   (wording.ask?.char_count() else 0) <= longest_name + longest_wording
     and (wording.helps?.char_count() else 0) <= 2 * longest_name + longest_wording
     and wording.key_heading.char_count() <= 2 * longest_name + longest_wording
+    and (wording.lesson?.char_count() else 0) <= longest_name + longest_wording
 }
 
 fn lettered(text: Str, style: Style) -> Lettering {
@@ -104,7 +108,7 @@ fn note_height(note: Lettering?) -> Int { note.map(it => note_frame + it.height(
 
 pub fn TypesetCard.key_height(self) -> Int {
   rows = @slip.code.skill.questions.ceil_div(answers_across)
-  key_frame + @key_heading.height() + rows * key_row_height
+  key_frame + @key_heading.height() + rows * key_row_height + note_height(@lesson_note)
 }
 
 pub fn cards_for(plan: [Assignment]) -> List<Card> {
@@ -118,14 +122,15 @@ pub fn cards_for(plan: [Assignment]) -> List<Card> {
 }
 
 // A card has its own pupil's name, the helper who was chosen for that very slip, and just the
-// children whom its pupil was chosen to help.
+// children whom its pupil was chosen to help. A check's card asks for no lesson.
 spec fn is_card_for(card: Card, own: Assignment, plan: [Assignment]) -> Bool {
   if card.name != own.name { return false }
   if card.slip != own.slip {
-    return own.check == card.slip and card.helper is none and card.helps.is_empty()
+    return own.check == card.slip and card.helper is none and card.helps.is_empty() and card.needs_lesson is none
   }
 
   card.helper == own.helper?.name
+    and card.needs_lesson == own.needs_lesson
     and card.helps == plan.filter(it => it.helper?.id == own.pupil_id).map(it => it.name)
 }
 
@@ -137,6 +142,7 @@ fn card_for(slip: Slip, assignment: Assignment, plan: [Assignment]) -> Card {
     slip,
     helper: assignment.helper?.name,
     helps: helped_by(assignment.pupil_id, plan),
+    needs_lesson: assignment.needs_lesson,
   }
 }
 

@@ -3,6 +3,7 @@ import time
 import ./helpers { Seat, helpers_to_name, suggest_checks, suggest_helpers }
 import ./progress { Reason, leads_to_mastery }
 import ./pupils { Pupil }
+import ./skills { Skill }
 import ./slips { Outcome, Slip }
 
 part proofs/plan
@@ -22,6 +23,8 @@ pub data Assignment {
   // Whom the slip names now. The helper that it keeps may no longer be fit to.
   helper: Helper?,
   check: Slip?,
+  // The first of the pupil's skills that wait for a lesson now.
+  needs_lesson: Skill?,
 }
 
 // `ticks` has the boxes that the teacher has ticked or unticked, by pupil.
@@ -162,6 +165,7 @@ fn assign(pupil: Pupil, choices: Choices, is_new_day: Bool) -> Assignment {
     is_outdated: slip.outcome == :unmarked and slip.code.skill != standing.next_skill(),
     helper: none,
     check: slips.first_where(other => other.is_check),
+    needs_lesson: standing.waiting().first(),
   }
 }
 

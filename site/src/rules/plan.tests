@@ -1,5 +1,5 @@
 import ./cards { cards_for }
-import ./fixtures { good, hard, monday }
+import ./fixtures { good, hard, monday, waiting_at }
 
 const tuesday = time.Date { ..monday, day: 2 }
 
@@ -100,4 +100,13 @@ test "a helper's own slip names just the children whose slips name the helper" {
   plan = plan_day([ana(), beto, cusi, able_rosa(), sisa], Choices { day: tuesday })
   expect cards_for(plan).map(card => "{card.name}: {card.helper else "-"} [{card.helps.join(" ")}]")
     == ["Ana: Rosa []", "Beto: Sisa []", "Cusi: Rosa []", "Rosa: - [Ana Cusi]", "Sisa: - [Beto]"]
+}
+
+test "a slip's card has the first skill that waits at that printing, and a check's has none" {
+  var pupils: List<Pupil> = [ana(), rosa()]
+  print(edit pupils, Choices { day: tuesday })
+  pupils[1].history += waiting_at(:remainders)[1..] + waiting_at(:borrowing)[1..]
+  cards = cards_for(plan_day(pupils, Choices { day: tuesday }))
+  expect cards.map(card => card.slip.is_check) == [false, false, true]
+  expect cards.map(card => card.needs_lesson) == [none, some(:borrowing), none]
 }

@@ -64,6 +64,7 @@ test "the same goes for the tallest slips and keys that names can make" {
     slip: Slip { day: monday, code: Code { skill: Skill.all[i], seed: i } },
     helper: name,
     helps: [name, name],
+    needs_lesson: Skill.all[i],
   })
 
   expect_laid_out(cards.map(typeset), each(Paper.a4, Paper.letter), true)
