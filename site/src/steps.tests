@@ -29,6 +29,15 @@ pub fn load(tab: BrowserTab, school: School) {
   tab.reload()
 }
 
+// This ends on the Print screen.
+pub fn restore(tab: BrowserTab, backup: [u8]) {
+  go_to(tab, "Class")
+  tab.add_file("backup.json", "application/json", backup)
+  tab.type(css("input[type=file]"), "backup.json")
+  tab.click("Restore")
+  go_to(tab, "Print")
+}
+
 pub fn enter(tab: BrowserTab, name: Str, missed: Str) {
   tab.type(in_row(name, "Missed"), missed)
   tab.press("enter")

@@ -1,6 +1,6 @@
 // A skill that a child keeps failing, from the marks to the next slips.
 import test_tabs { BrowserTab, css, open_tab }
-import ./steps { add_pupil, choose_day, go_to, mark_day, move_pupil, print_day, run_day }
+import ./steps { add_pupil, choose_day, go_to, mark_day, move_pupil, print_day, restore, run_day }
 
 with test_tabs
 
@@ -25,6 +25,8 @@ fn slips_for(tab: BrowserTab, day: Int) -> List<Text> {
   tab.texts(css("tbody tr"))
 }
 
+fn listed(tab: BrowserTab) -> List<Text> { tab.texts(css(".lessons :is(h3, .name)")) }
+
 fn lesson_lines(tab: BrowserTab) -> List<Text> { tab.texts(css(".key .lesson")) }
 
 // Ana has failed Borrowing, stepped back, and failed it again on the 5th and the 6th.
@@ -46,6 +48,9 @@ test "a skill that's failed a second time waits, and the pupil goes on past what
   set_time_limit(180s)
   tab = open_after_the_6th()
   expect slips_for(tab, 7) == ["Ana Tables of 3 and 4 New skill"]
+  expect listed(tab) == ["Borrowing", "Ana"] and tab.texts(css(".lessons .code")) == ["MKP-BDZ"]
+  expect tab.texts(css(".missed li"))
+    == ["61 − 38 = 23", "71 − 29 = 42", "81 − 25 = 56", "41 − 13 = 28"]
   run_days(tab, 7, ["0", "0"])
   expect slips_for(tab, 9) == ["Ana Adding to 1000 New skill"]
   run_days(tab, 9, ["0", "0"])
@@ -75,6 +80,7 @@ test "correcting the mark that began a wait ends it" {
   for missed in ["a", ""] {
     mark_ana(tab, [6], missed)
     expect slips_for(tab, 7) == ["Ana Borrowing Finding it hard"] and lesson_lines(tab) == []
+    expect not tab.is_visible("Lessons to give")
     mark_ana(tab, [6], "1-4")
     expect slips_for(tab, 7) == ["Ana Tables of 3 and 4 New skill"]
   }
@@ -85,6 +91,7 @@ test "two skills can wait at once, and a move ends both waits" {
   tab = open_after_the_6th()
   run_days(tab, 7, ["1-6", "1-6", "0", "0", "1-6", "1-6"])
   expect slips_for(tab, 13) == ["Ana Adding to 1000 New skill"]
+  expect listed(tab) == ["Borrowing", "Ana", "Tables of 3 and 4", "Ana"]
   expect lesson_lines(tab) == ["Needs a lesson: Borrowing"]
   tab.visit("/#pupil/1")
   expect tab.texts(css(".is-waiting"))
@@ -94,7 +101,7 @@ test "two skills can wait at once, and a move ends both waits" {
   move_pupil(tab, "Ana", "Borrowing")
   expect tab.count(css(".is-waiting")) == 0
   go_to(tab, "Print")
-  expect slips_for(tab, 13) == ["Ana Borrowing New skill"]
+  expect slips_for(tab, 13) == ["Ana Borrowing New skill"] and listed(tab) == []
 }
 
 test "slips that were printed ahead can make a skill wait, and then master it" {
@@ -104,10 +111,12 @@ test "slips that were printed ahead can make a skill wait, and then master it" {
   questions = tab.texts(css(".slip li"))
   mark_ana(tab, [1, 2, 3, 4], "1-4")
   expect slips_for(tab, 9) == ["Ana Subtracting to 100 Stepped back from Borrowing"]
+  expect listed(tab) == ["Borrowing", "Ana"]
   choose_day(tab, 5)
   expect questions.size == 8 and tab.texts(css(".slip li")) == questions
 
   mark_ana(tab, [5, 6], "0")
+  expect listed(tab) == []
   tab.visit("/#pupil/1")
   expect tab.texts(css(".stop[data-level=mastered]")) == ["11 Borrowing"]
 }
@@ -118,6 +127,7 @@ test "a pupil whose new skills are all held reviews the rest, and is checked onl
     each(("Tables of 2, 5 and 10", ""), ("Taking away to 10", " Helper check: Taking away to 10"))
   tab = open_with("Rosa", "11", "Carrying")
   run_days(tab, 1, ["1-6", "1-6", "1-6", "1-6", "1-6", "1-6", "0", "0", "1-6", "1-6"], name: "Rosa")
+  expect listed(tab) == ["Adding past 10", "Rosa"]
   go_to(tab, "Class")
   add_pupil(tab, "Beto", "7", start)
   go_to(tab, "Print")
@@ -125,4 +135,19 @@ test "a pupil whose new skills are all held reviews the rest, and is checked onl
   run_day(tab, 11, [("Rosa", "0"), ("Beto", "1-6")])
   expect slips_for(tab, 12)
     == ["Beto {start} Finding it hard", "Rosa Adding to 10 Reviewing{check}"]
+}
+
+// The page saved this before skills could wait. Ana had failed Borrowing three times, and had
+// stepped back to each of its prerequisites.
+const old_backup: [u8] = embed "samples/before_waits.json"
+
+test "a backup from before skills could wait is judged by these rules" {
+  set_time_limit(120s)
+  tab = open_tab("/")
+  restore(tab, old_backup)
+  expect listed(tab) == ["Borrowing", "Ana"] and tab.texts(css(".lessons .code")) == ["MBT-BF5"]
+  expect tab.count(css(".missed li")) == 4 and tab.texts(css(".missed li"))[0] == "55 − 38 = 17"
+  expect slips_for(tab, 11) == ["Ana Tables of 3 and 4 New skill"]
+  tab.visit("/#pupil/1")
+  expect tab.texts(css(".stop[data-level=mastered]")) == ["8 Subtracting to 100", "10 Carrying"]
 }

@@ -66,3 +66,9 @@ pub fn in_words(question: Question) -> Text {
   written = question.written(say(:of)) else return "● ● ●"
   "{written.left} {written.sign} {written.right}"
 }
+
+// The same with its answer. A missing number's question has an equals sign already.
+pub fn with_answer(question: Question) -> Text {
+  lead = if question is :missing(_, _) { ", □" } else { "" }
+  "{in_words(question)}{lead} = {question.answer().written()}"
+}

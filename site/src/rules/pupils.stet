@@ -3,7 +3,7 @@ import time
 import unicode
 import ./codes { Code, seed_count }
 import ./order { add_slip, in_order, is_added, is_in_order, only_adds, size_without_last }
-import ./progress { Entry, Move, Standing, moves_of, standing_of }
+import ./progress { Entry, Move, Standing, moves_of, standing_of, verdict }
 import ./skills { Skill }
 import ./slips { Outcome, Slip, is_tick }
 
@@ -39,6 +39,14 @@ pub fn Pupil.slips_on(self, day: time.Date) -> List<Slip> {
   }
 
   @slips().filter(slip => slip.day == day)
+}
+
+pub fn Pupil.last_bad_slip(self, skill: Skill) -> Slip? {
+  @slips().last_where(
+    slip => slip.code.skill == skill
+      and slip.outcome is :marked(missed)
+      and verdict(missed.size, skill.questions) != :good
+  )
 }
 
 // The seed comes from the day and the pupil. So the slip that's previewed is the one that's

@@ -170,6 +170,20 @@ pub fn School.handout_with(self, code: Code) -> Handout? {
   @handouts().filter(handout => handout.slip.code == code).max_by(handout => handout.slip.day)
 }
 
+// For each skill that waits, that pupil's last slip of it that wasn't good. They go by skill, and
+// then youngest first.
+pub fn School.lessons_to_give(self) -> List<Handout> {
+  @by_age().flat_map(lessons_for).sorted_by(handout => Int(handout.slip.code.skill))
+}
+
+fn lessons_for(pupil: Pupil) -> List<Handout> {
+  pupil.standing().waiting().map(skill => Handout {
+    pupil_id: pupil.id,
+    name: pupil.name,
+    slip: pupil.last_bad_slip(skill) else panic("a skill waits without a bad slip"),
+  })
+}
+
 // A day that has slips, and how many of them are still to be marked.
 pub data Pile { key day: time.Date, slips: Int = 0, unmarked: Int = 0 }
 

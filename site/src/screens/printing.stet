@@ -4,6 +4,7 @@ import locale
 import messages
 import time
 import widgets/dialog
+import ../parts/lesson_list { LessonList }
 import ../parts/plan_table { PlanTable }
 import ../parts/sheet { PaperSheet }
 import ../parts/slip { typeset }
@@ -112,6 +113,7 @@ pub view Printing() {
     <div class="stack screen-only">
       <UnmarkedNotice day={@day}/>
       <PrintedNotice day={@day} on.take_back={tick_those_taken_back()}/>
+      <LessonList/>
       <PlanTable plan={@plan} ticks={edit @ticks}/>
       <p class="muted hint">{say(:checks_hint)}</p>
     </div>

@@ -1,0 +1,59 @@
+import test_tabs { BrowserTab, css, open_tab }
+import ../rules/fixtures { good, hard, slip, waiting_at }
+import ../rules/progress { Entry }
+import ../rules/school { School }
+import ../steps { choose_day, load }
+
+with test_tabs
+
+fn open_with(pupils: [(Text, Int, List<Entry>)]) -> BrowserTab {
+  var school = School()
+  for (name, born, history) in pupils {
+    id = school.enroll(name, born, :counting)
+    school.change(id, pupil => pupil.history = copy history)
+  }
+
+  tab = open_tab("/")
+  load(tab, school)
+  tab
+}
+
+fn open_with_four() -> BrowserTab {
+  open_with([
+    ("Rosa", 2016, waiting_at(:borrowing)),
+    ("Beto", 2018, [:placed(:borrowing), hard(:borrowing), hard(:borrowing)]),
+    ("Ana", 2019, waiting_at(:borrowing) + waiting_at(:middle_tables)[1..]),
+    ("Cusi", 2017, waiting_at(:carrying)),
+  ])
+}
+
+fn listed(tab: BrowserTab) -> Text { tab.texts(css(".lessons :is(h3, .name)")).join(", ") }
+
+test "the list goes by skill and then youngest first, whatever the day and the ticks" {
+  set_time_limit(120s)
+  tab = open_with_four()
+  everyone = "Carrying, Cusi, Borrowing, Ana, Rosa, Tables of 3 and 4, Ana"
+  expect listed(tab) == everyone
+  choose_day(tab, 20)
+  tab.click("Untick all")
+  expect listed(tab) == everyone and tab.is_visible("Lessons to give")
+
+  tab.click("Español")
+  expect tab.is_visible("Lecciones por dar")
+  tab.resize(390, 800)
+  expect not tab.overflows_horizontally(css("html"))
+  tab.set_printing(true)
+  expect not tab.is_visible("Lecciones por dar")
+}
+
+test "an entry has just the misses of the last slip that wasn't good, with their answers" {
+  set_time_limit(120s)
+  (skill, misses) = each(
+    (Skill.missing_numbers, "4 + □ = 5, □ = 1; 3 + □ = 6, □ = 3"),
+    (Skill.remainders, "22 ÷ 5 = 4 r 2; 23 ÷ 6 = 3 r 5"),
+    (Skill.fractions_of, "2/8 of 64 = 16; 3/4 of 24 = 18"),
+  )
+  since = [slip(skill, :marked([2, 8])), good(skill), slip(skill, :absent), hard(:counting)]
+  tab = open_with([("Ana", 2019, waiting_at(skill) + since)])
+  expect tab.texts(css(".missed li")).join("; ") == misses
+}
