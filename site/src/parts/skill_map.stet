@@ -14,7 +14,7 @@ table Say          | text: Literal? {
   mastered         | `Mastered on paper`
   assumed          | `Placed beyond it`
   to_learn         | `Still to learn`
-  waits | `Waits for a lesson`
+  waits            | `Waits for a lesson`
   more(count: Int) | `+{count}`
 }
 
@@ -119,7 +119,9 @@ view Stop(skill: Skill, level: Level?, is_waiting: Bool, climbers: List<Climber>
       aria-description={if is_waiting { say(:waits) } else { level.map(describe) }}
       on.click={on.open()}
     >
-      if is_waiting { <span class="hourglass"><Icon name={icons.hourglass}/></span> }
+      if is_waiting {
+        <span class="hourglass"><Icon name={icons.hourglass}/></span>
+      }
       <span class="order" aria-hidden="true">"{Int(skill) + 1}"</span>
       " "
       <span>{title(skill)}</span>

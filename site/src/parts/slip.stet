@@ -16,7 +16,7 @@ table Say                          | text: Literal? {
   helps(names: Text)               | `You can help {names}.`
   helped(name: Text, helper: Text) | `{name} (helper: {helper})`
   key                              | `Answer key`
-  lesson(skill: Text) | `Needs a lesson: {skill}`
+  lesson(skill: Text)              | `Needs a lesson: {skill}`
 }
 
 Say is translated

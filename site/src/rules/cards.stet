@@ -46,7 +46,13 @@ pub const answers_across = 6
 
 // What a slip says. `helper` is who its pupil can ask, and `helps` is who may ask them. Only its
 // key says what they need a lesson on.
-pub data Card { name: Text, slip: Slip, helper: Text? = none, helps: List<Text> = [], needs_lesson: Skill? = none }
+pub data Card {
+  name: Text,
+  slip: Slip,
+  helper: Text? = none,
+  helps: List<Text> = [],
+  needs_lesson: Skill? = none,
+}
 
 // A card as it's printed, with its names put into sentences and broken into lines.
 pub data TypesetCard {
@@ -126,7 +132,10 @@ pub fn cards_for(plan: [Assignment]) -> List<Card> {
 spec fn is_card_for(card: Card, own: Assignment, plan: [Assignment]) -> Bool {
   if card.name != own.name { return false }
   if card.slip != own.slip {
-    return own.check == card.slip and card.helper is none and card.helps.is_empty() and card.needs_lesson is none
+    return own.check == card.slip
+      and card.helper is none
+      and card.helps.is_empty()
+      and card.needs_lesson is none
   }
 
   card.helper == own.helper?.name

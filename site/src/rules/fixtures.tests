@@ -1,7 +1,7 @@
 // Short ways to write a pupil's history in a test.
 import time
 import ./codes { Code }
-import ./progress { Entry }
+import ./progress { Entry, Lesson }
 import ./skills { Skill }
 import ./slips { Outcome, Slip }
 
@@ -18,6 +18,8 @@ pub fn shaky(skill: Skill) -> Entry {
 }
 
 pub fn hard(skill: Skill) -> Entry { slip(skill, :marked([1, 2, 3, 4, 5, 6])) }
+
+pub fn lesson(skill: Skill) -> Entry { :lesson(Lesson { day: monday, skill }) }
 
 // A pupil who starts at the skill, and fails it until it waits.
 pub fn waiting_at(skill: Skill) -> List<Entry> {

@@ -1,7 +1,7 @@
 // Keeps a history in the order in which it counts. That's by day between one move and the next, and
-// by printing within a day.
-import ./progress { Entry, is_evidence }
-import ./slips { Slip }
+// by printing within a day. A lesson goes where a slip for its day would.
+import time
+import ./progress { Entry }
 
 part proofs/order
 
@@ -17,8 +17,28 @@ spec fn is_pair_in_order(history: [Entry], earlier: Int, later: Int) -> Bool {
   not is_for_later_day(history[earlier], history[later]) or has_move(history, earlier, later)
 }
 
-spec fn is_for_later_day(entry: Entry, other: Entry) -> Bool {
-  entry is :slip(a) and other is :slip(b) and a.day > b.day
+pub spec fn is_for_later_day(entry: Entry, other: Entry) -> Bool {
+  match (entry, other) {
+    (:slip(a), :slip(b)) => a.day > b.day
+    (:slip(a), :lesson(b)) => a.day > b.day
+    (:lesson(a), :slip(b)) => a.day > b.day
+    (:lesson(a), :lesson(b)) => a.day > b.day
+    (:placed(_), _) | (_, :placed(_)) => false
+  }
+}
+
+fn day_of(entry: Entry) -> time.Date? {
+  match entry {
+    :placed(_) => none
+    :slip(slip) => slip.day
+    :lesson(lesson) => lesson.day
+  }
+}
+
+fn is_earlier(entry: Entry, other: Entry) -> Bool {
+  claim result == is_for_later_day(other, entry)
+
+  day_of(entry) is some(day) and day_of(other) is some(later) and day < later
 }
 
 spec fn has_move(history: [Entry], from: Int, to: Int) -> Bool {
@@ -37,19 +57,20 @@ pub spec fn are_marks_in_order(history: [Entry]) -> Bool {
   }
 }
 
-pub fn add_slip(edit history: List<Entry>, slip: Slip) {
-  claim is_added(old history, history, slip)
+pub fn add_by_day(edit history: List<Entry>, entry: Entry) {
+  proved require entry is not :placed(_)
+  claim is_added(old history, history, entry)
   claim if is_in_order(old history) { is_in_order(history) }
 
-  at = size_without_last(history, entry => entry is :slip(other) and other.day > slip.day)
-  history.insert(at, :slip(slip))
+  at = size_without_last(history, other => is_earlier(entry, other))
+  history.insert(at, entry)
 }
 
-// The slip is all that's new, and it comes after every move and every slip of its day or before.
-pub spec fn is_added(before: [Entry], after: [Entry], slip: Slip) -> Bool {
+// The entry is all that's new, and it comes after every move and all else of its day or before.
+pub spec fn is_added(before: [Entry], after: [Entry], entry: Entry) -> Bool {
   any at in 0..=before.size {
-    after == before[..at] + [:slip(slip)] + before[at..]
-      and before[at..].all(entry => entry is :slip(other) and other.day > slip.day)
+    after == before[..at] + [entry] + before[at..]
+      and before[at..].all(other => is_for_later_day(other, entry))
   }
 }
 
@@ -62,14 +83,14 @@ pub spec fn only_adds(before: [Entry], after: [Entry]) -> Bool {
 // of printing stays where they stand.
 pub fn in_order(history: [Entry]) -> List<Entry> {
   claim is_permutation(result, history)
-  claim result.filter(is_evidence) == history.filter(is_evidence)
+  claim result.filter(is_mark_or_move) == history.filter(is_mark_or_move)
   claim if are_marks_in_order(history) { is_in_order(result) }
   claim if is_in_order(history) { result == history }
 
   var sorted = List<Entry>()
   for done, entry in history {
     invariant is_permutation(sorted, history[..done]) and sorted.size == done
-    invariant sorted.filter(is_evidence) == history[..done].filter(is_evidence)
+    invariant sorted.filter(is_mark_or_move) == history[..done].filter(is_mark_or_move)
     invariant if is_in_order(history) { sorted == history[..done] }
 
     // If the marks are in order, no marked slip ever has to pass another.
@@ -79,7 +100,7 @@ pub fn in_order(history: [Entry]) -> List<Entry> {
     at = size_without_last(sorted, other => overtakes(entry, other))
     spec before = sorted
     sorted.insert(at, entry)
-    proof overtaking_keeps_the_evidence(before, at, entry)
+    proof overtaking_keeps_marks_and_moves(before, at, entry)
     proof if are_marks_in_order(history) { sorting_goes_on(before, sorted, at, history, done) }
     prove history[..done + 1] == history[..done] + [entry]
   }
@@ -88,11 +109,10 @@ pub fn in_order(history: [Entry]) -> List<Entry> {
 }
 
 fn overtakes(entry: Entry, other: Entry) -> Bool {
-  entry is :slip(slip)
-    and other is :slip(ahead)
-    and slip.day < ahead.day
-    and not (is_marked(entry) and is_marked(other))
+  is_earlier(entry, other) and not (is_marked(entry) and is_marked(other))
 }
+
+spec fn is_mark_or_move(entry: Entry) -> Bool { is_marked(entry) or entry is :placed(_) }
 
 fn is_marked(entry: Entry) -> Bool { entry is :slip(slip) and slip.outcome is :marked(_) }
 

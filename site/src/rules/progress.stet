@@ -1,12 +1,16 @@
 // Moves a pupil along the map. Where a pupil stands is never saved. It's worked out from their
 // history each time, so a mark that's late or corrected has the same effect as one made on time.
+import time
 import ./skills { Skill, skill_count }
 import ./slips { Slip }
 
 part proofs/progress
 
 // `placed` is the teacher's decision to start a pupil at a skill.
-pub type Entry = placed(Skill) | slip(Slip)
+pub type Entry = placed(Skill) | slip(Slip) | lesson(Lesson)
+
+// `day` is the one that the lesson counts on, which may be later than the one that it was given on.
+pub data Lesson { day: time.Date, skill: Skill }
 
 // A slip's trouble is added up until a good one clears it.
 pub table Verdict | trouble: Int {
@@ -126,7 +130,7 @@ pub spec fn leads_to_mastery(history: [Entry], skill: Skill) -> Bool {
 
 pub spec fn is_evidence(entry: Entry) -> Bool {
   match entry {
-    :placed(_) => true
+    :placed(_) | :lesson(_) => true
     :slip(slip) => slip.outcome != :absent and slip.outcome != :unmarked
   }
 }
@@ -189,6 +193,9 @@ fn Standing.after(take self, entry: Entry) -> Standing {
     :slip(slip) => if slip.outcome is :marked(missed) {
       skill = slip.code.skill
       return @after_verdict(skill, verdict(missed.size, skill.questions))
+    }
+    :lesson(lesson) => if @is_waiting(lesson.skill) {
+      @records[Int(lesson.skill)] = @record(lesson.skill).afresh(:to_learn)
     }
   }
 

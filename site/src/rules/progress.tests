@@ -1,4 +1,4 @@
-import ./fixtures { good, hard, shaky, slip, waiting_at }
+import ./fixtures { good, hard, lesson, shaky, slip, waiting_at }
 
 fn verdicts(questions: Size) -> Text {
   List.filled_by(questions + 1, misses => Text(verdict(misses, questions).name[..1])).join("")
@@ -61,6 +61,13 @@ test "it takes two good slips in a row to master a skill that waits" {
   expect standing_of(waiting_at(borrowing) + each([g], [g, s, g])).waiting() == [borrowing]
   standing = standing_of(waiting_at(borrowing) + [g, g])
   expect standing.waiting().is_empty() and standing.has_mastered(borrowing)
+}
+
+test "it takes two good slips after a lesson, though there was one just before it" {
+  taught = waiting_at(borrowing) + [good(borrowing), lesson(borrowing), good(borrowing)]
+  expect standing_of(taught).waiting().is_empty()
+  expect not standing_of(taught).has_mastered(borrowing)
+  expect standing_of(taught + [good(borrowing)]).has_mastered(borrowing)
 }
 
 test "a pupil with nothing new that isn't held goes round the skills that aren't" {
@@ -188,7 +195,16 @@ fn model_slip(edit model: List<Progress>, skill: Skill, how: Verdict, history: [
 
 // Slips that are printed ahead come in a batch, all on the skill that was next at the time.
 type Batch = List<Verdict> where it.size <= 4
-type Step = place(Skill) | next(Batch) | check(Skill, Batch) | keep_failing | away | lost
+
+type Step =
+  | place(Skill)
+  | next(Batch)
+  | check(Skill, Batch)
+  | keep_failing
+  // With no skill, a lesson is on the first that waits.
+  | teach(Skill?)
+  | away
+  | lost
 
 test "a pupil moves as a plain model of the rules does" (start: Skill, steps: List<Step>) {
   var history: List<Entry> = [:placed(start)], model = List.filled(skill_count, Progress {})
@@ -203,6 +219,11 @@ test "a pupil moves as a plain model of the rules does" (start: Skill, steps: Li
       :next(batch) => do_slips(edit history, edit model, next, batch)
       :check(skill, batch) => do_slips(edit history, edit model, skill, batch)
       :keep_failing => do_slips(edit history, edit model, next, List.filled(4, Verdict.hard))
+      :teach(chosen) => {
+        skill = chosen else model_waiting(model).first() else next
+        history.push(lesson(skill))
+        if model_waiting(model).has(skill) { model[Int(skill)] = Progress {} }
+      }
       :away => history.push(slip(next, :absent))
       :lost => history.push(slip(next, :unmarked))
     }

@@ -2,8 +2,8 @@
 import time
 import unicode
 import ./codes { Code, seed_count }
-import ./order { add_slip, in_order, is_added, is_in_order, only_adds, size_without_last }
-import ./progress { Entry, Move, Standing, moves_of, standing_of, verdict }
+import ./order { add_by_day, in_order, is_added, is_in_order, only_adds, size_without_last }
+import ./progress { Entry, Lesson, Move, Standing, moves_of, standing_of, verdict }
 import ./skills { Skill }
 import ./slips { Outcome, Slip, is_tick }
 
@@ -84,7 +84,7 @@ pub fn Pupil.hand_out(edit self, slip: Slip) {
   claim if (old @history).any(entry => is_entry_for(entry, slip)) {
     @history == old @history
   } else {
-    is_added(old @history, @history, slip)
+    is_added(old @history, @history, :slip(slip))
   }
 
   // These follow from that, and are what a run of printings needs.
@@ -95,11 +95,13 @@ pub fn Pupil.hand_out(edit self, slip: Slip) {
   }
 
   if @position_of(slip) is not none { return }
-  add_slip(edit @history, slip)
+  add_by_day(edit @history, :slip(slip))
   prove every first: List<Entry> {
     if only_adds(first, old @history) { only_adds(first, @history) }
   } by {
-    if only_adds(first, old @history) { order.adding_again(first, old @history, @history, slip) }
+    if only_adds(first, old @history) {
+      order.adding_again(first, old @history, @history, :slip(slip))
+    }
   }
 }
 
@@ -171,6 +173,21 @@ pub spec fn outlasts_take_back(entry: Entry, day: time.Date) -> Bool {
   slip.day != day or slip.outcome is :absent | :marked(_)
 }
 
+// Records a lesson, after all of the marks that led to it. Another tab may have ended the wait, and
+// then nothing happens.
+pub fn Pupil.teach(edit self, skill: Skill, today: time.Date) {
+  if not @standing().is_waiting(skill) { return }
+  latest = @slips().filter(slip => slip.outcome is :marked(_)).map(slip => slip.day).max()
+  day = if latest is some(marked) and marked > today { marked } else { today }
+  add_by_day(edit @history, :lesson(Lesson { day, skill }))
+}
+
+// Two lessons can have the same day and skill, so this goes by its place in the history too. If
+// another tab has changed what's there, nothing happens.
+pub fn Pupil.take_back_lesson(edit self, position: Size, lesson: Lesson) {
+  if @history.get(position) == Entry.lesson(lesson) { _ = @history.remove(position) }
+}
+
 // A placement starts its skill afresh, so it goes before any slips of that skill that are still to
 // be done. It replaces one that no slip has been done since, so a wrong choice leaves no trace.
 pub fn Pupil.place(edit self, skill: Skill, today: time.Date) {
@@ -185,7 +202,8 @@ pub fn Pupil.place(edit self, skill: Skill, today: time.Date) {
     }
   }
 
-  last = size_without_last(@history, entry => is_to_be_done(entry, today)) - 1
+  last =
+    size_without_last(@history, entry => is_to_be_done(entry, today) or entry is :lesson(_)) - 1
   if last >= 0 and @history[last] is :placed(_) {
     _ = @history.remove(last)
     @history = in_order(@history)

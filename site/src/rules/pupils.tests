@@ -1,4 +1,4 @@
-import ./fixtures { Marks, monday, outcome_of }
+import ./fixtures { Marks, monday, outcome_of, waiting_at }
 
 // With four days and three skills, the steps often meet on the same slip.
 type Day = Int where 1 <= it <= 4
@@ -9,19 +9,26 @@ type Step =
   | mark(Day, Marks, is_check: Bool)
   | plan_again(Day)
   | move(Early, today: Day)
+  | keep_failing(Day, Early)
+  | teach(today: Day)
+  | take_back_lesson(is_first: Bool)
 
 type Steps = List<Step> where it.size <= 30
 
-// A plain model of README.md's rules for the order of slips. It keeps them as they were printed,
-// each with the number of moves that it counts after.
-data Printed { slip: Slip, after_moves: Int }
+// A plain model of README.md's rules for the order of slips and lessons. It keeps them as they were
+// printed or given, each with the number of moves that it counts after.
+data Printed { entry: Entry, day: time.Date, after_moves: Int }
 data Model { moves: List<Skill>, printed: List<Printed> = [] }
+
+fn Model.add(edit self, entry: Entry, day: time.Date) {
+  @printed.push(Printed { entry, day, after_moves: @moves.size })
+}
 
 fn Model.history(self) -> List<Entry> {
   var history = List<Entry>()
   for moves in 0..=@moves.size {
-    for it in @printed.filter(it => it.after_moves == moves).sorted_by(it => it.slip.day) {
-      history.push(:slip(it.slip))
+    for it in @printed.filter(it => it.after_moves == moves).sorted_by(it => it.day) {
+      history.push(it.entry)
     }
 
     if @moves.get(moves) is some(skill) { history.push(:placed(skill)) }
@@ -31,10 +38,14 @@ fn Model.history(self) -> List<Entry> {
 }
 
 fn Model.move(edit self, skill: Skill, today: time.Date) {
-  waiting = @printed
-    .map(it => it.slip)
-    .filter(slip => slip.day >= today and slip.outcome is :unmarked | :absent)
-  if @printed.all(it => it.after_moves < @moves.size or waiting.has(it.slip)) {
+  to_do = @printed
+    .map(it => it.entry)
+    .filter(
+      entry => entry is :slip(slip) and slip.day >= today and slip.outcome is :unmarked | :absent
+    )
+  if @printed.all(
+    it => it.after_moves < @moves.size or it.entry is :lesson(_) or to_do.has(it.entry)
+  ) {
     _ = @moves.pop()
     for edit it in @printed { it.after_moves = min(it.after_moves, @moves.size) }
   }
@@ -49,15 +60,25 @@ fn Model.move(edit self, skill: Skill, today: time.Date) {
   var is_reached = false
   for entry in before {
     :slip(slip) = entry else continue
-    if waiting.has(slip) and (is_reached or slip.code.skill == skill) {
+    if to_do.has(entry) and (is_reached or slip.code.skill == skill) {
       is_reached = true
-      @printed.retain(it => it.slip != slip)
-      @printed.push(Printed { slip, after_moves: @moves.size })
+      @printed.retain(it => it.entry != entry)
+      @add(entry, slip.day)
     }
   }
 }
 
-test "a pupil's slips count in the order that a plain model gives" (steps: Steps) {
+fn Model.teach(edit self, skill: Skill, today: time.Date) {
+  if not standing_of(@history()).is_waiting(skill) { return }
+  var day = today
+  for it in @printed {
+    if it.entry is :slip(slip) and slip.outcome is :marked(_) and slip.day > day { day = slip.day }
+  }
+
+  @add(:lesson(Lesson { day, skill }), day)
+}
+
+test "a pupil's slips and lessons count in the order that a plain model gives" (steps: Steps) {
   var pupil = Pupil { id: 1, name: "Ana", born: 2019, history: [:placed(:add_to_10)] }
   var model = Model { moves: [:add_to_10] }
   for step in steps {
@@ -66,25 +87,66 @@ test "a pupil's slips count in the order that a plain model gives" (steps: Steps
         skill = if check is some(at) { Skill.all[at] } else { pupil.standing().next_skill() }
         slip = pupil.new_slip(monday.with_day(day), skill, is_check: check is not none)
         pupil.hand_out(slip)
-        model.printed.push(Printed { slip, after_moves: model.moves.size })
+        model.add(:slip(slip), slip.day)
       }
       :mark(day, marks, is_check) => {
-        at = model.printed.find_where(it => it.slip.day.day == day and it.slip.is_check == is_check)
-          else continue
-        slip = copy model.printed[at].slip
+        at = model.printed.find_where(
+          it => it.day.day == day and it.entry is :slip(slip) and slip.is_check == is_check
+        ) else continue
+        :slip(slip) = copy model.printed[at].entry else continue
         pupil.mark(slip, outcome_of(marks))
-        model.printed[at].slip = Slip { ..slip, outcome: outcome_of(marks) }
+        model.printed[at].entry = :slip(Slip { ..slip, outcome: outcome_of(marks) })
       }
       :plan_again(day) => {
         pupil.take_back(monday.with_day(day))
-        model.printed.retain(it => it.slip.day.day != day or it.slip.outcome != :unmarked)
+        model.printed.retain(
+          it => not (it.day.day == day and it.entry is :slip(slip) and slip.outcome == :unmarked)
+        )
       }
       :move(at, today) => {
         pupil.place(Skill.all[at], monday.with_day(today))
         model.move(Skill.all[at], monday.with_day(today))
       }
+      :keep_failing(day, at) => for _ in 0..4 {
+        blank = pupil.new_slip(monday.with_day(day), Skill.all[at])
+        slip = Slip { ..blank, outcome: outcome_of(:all_missed) }
+        pupil.hand_out(slip)
+        model.add(:slip(slip), slip.day)
+      }
+      :teach(today) => for skill in Skill.all[..3] {
+        pupil.teach(skill, monday.with_day(today))
+        model.teach(skill, monday.with_day(today))
+        expect not pupil.standing().is_waiting(skill)
+      }
+      :take_back_lesson(is_first) => {
+        at = find_lesson(pupil.history, is_first) else continue
+        :lesson(lesson) = copy pupil.history[at] else continue
+        pupil.take_back_lesson(at, lesson)
+        given = model.printed.map(it => it.entry)
+        same = if is_first {
+          given.find(:lesson(lesson))
+        } else {
+          given.find_last_where(it => it == :lesson(lesson))
+        }
+
+        _ = model.printed.remove(same else panic("the model has no such lesson"))
+      }
     }
 
     expect pupil.history == model.history()
   }
+}
+
+fn find_lesson(history: [Entry], is_first: Bool) -> Size? {
+  if is_first { return history.find_where(entry => entry is :lesson(_)) }
+  history.find_last_where(entry => entry is :lesson(_))
+}
+
+test "a lesson isn't taken back if another tab has put something else in its place" {
+  var pupil = Pupil { id: 1, name: "Ana", born: 2019, history: waiting_at(:borrowing) }
+  pupil.teach(:borrowing, monday)
+  before = copy pupil
+  pupil.take_back_lesson(each(0, 4, 6), Lesson { day: monday, skill: :borrowing })
+  pupil.take_back_lesson(5, Lesson { day: monday, skill: :carrying })
+  expect pupil == before and pupil.history.size == 6
 }

@@ -1,14 +1,14 @@
 // The steps of sorting a history.
 part of order
 
-proof fn overtaking_keeps_the_evidence(history: [Entry], at: Int, entry: Entry) {
+proof fn overtaking_keeps_marks_and_moves(history: [Entry], at: Int, entry: Entry) {
   require 0 <= at <= history.size and history[at..].all(other => overtakes(entry, other))
-  claim (history[..at] + [entry] + history[at..]).filter(is_evidence)
-    == (history + [entry]).filter(is_evidence)
+  claim (history[..at] + [entry] + history[at..]).filter(is_mark_or_move)
+    == (history + [entry]).filter(is_mark_or_move)
 
   prove history == history[..at] + history[at..]
 
-  if is_evidence(entry) { filter_none(history[at..], is_evidence) }
+  if is_mark_or_move(entry) { filter_none(history[at..], is_mark_or_move) }
 }
 
 // No marked slip that's sorted is for a later day than one that's to come, but across a move.
@@ -47,7 +47,7 @@ pub proof fn dropping_slips_keeps_the_order(
   is_kept: fn(Entry) -> Bool,
 ) {
   require 0 <= from <= history.size and is_in_order(history)
-  require every entry in history { entry is :slip(_) or is_kept(entry) }
+  require every entry in history { entry is not :placed(_) or is_kept(entry) }
   claim is_in_order(history[..from] + history[from..].filter(is_kept))
   decreases history.size - from
 
@@ -62,9 +62,9 @@ pub proof fn dropping_slips_keeps_the_order(
   }
 }
 
-pub proof fn adding_again(first: [Entry], before: [Entry], after: [Entry], slip: Slip) {
-  require only_adds(first, before) and is_added(before, after, slip) and not before.has(:slip(slip))
+pub proof fn adding_again(first: [Entry], before: [Entry], after: [Entry], entry: Entry) {
+  require only_adds(first, before) and is_added(before, after, entry) and not before.has(entry)
   claim only_adds(first, after)
 
-  prove not first.has(:slip(slip))
+  prove not first.has(entry)
 }
