@@ -56,6 +56,7 @@
   "site/src/parts/history_table.Say.result: Result": "Resultado",
   "site/src/parts/history_table.Say.skill: Skill": "Destreza",
   "site/src/parts/lesson_list.Say.heading: Lessons to give": "Lecciones por dar",
+  "site/src/parts/lesson_list.Say.taught: Taught": "Lección dada",
   "site/src/parts/marking_row.Say.absent: Absent": "Ausente",
   "site/src/parts/marking_row.Say.clear: Clear the marks": "Borrar la corrección",
   "site/src/parts/marking_row.Say.no_such_question: That wasn't saved. This slip has questions 1 to {questions}, and no {number}.": "No se guardó. Esta ficha tiene preguntas de la 1 a la {questions}, y no hay {number}.",

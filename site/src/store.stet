@@ -46,6 +46,11 @@ pub fn place(id: Int, skill: Skill) {
   @saved.change(school => school.change(id, pupil => pupil.place(skill, day)))
 }
 
+pub fn teach(id: Int, skill: Skill) {
+  day = @today
+  @saved.change(school => school.change(id, pupil => pupil.teach(skill, day)))
+}
+
 pub fn remove(id: Int, name: Str) { @saved.change(school => school.remove(id, name)) }
 
 // Records the slips that are about to be printed.

@@ -1,6 +1,8 @@
-// A skill that a child keeps failing, from the marks to the next slips.
-import test_tabs { BrowserTab, css, open_tab }
-import ./steps { add_pupil, choose_day, go_to, mark_day, move_pupil, print_day, restore, run_day }
+// A skill that a child keeps failing, from the marks to the lesson.
+import test_tabs { BrowserTab, css, open_tab, wait }
+import ./steps {
+  add_pupil, choose_day, go_to, mark_day, move_pupil, plan_again, print_day, restore, run_day,
+}
 
 with test_tabs
 
@@ -135,6 +137,77 @@ test "a pupil whose new skills are all held reviews the rest, and is checked onl
   run_day(tab, 11, [("Rosa", "0"), ("Beto", "1-6")])
   expect slips_for(tab, 12)
     == ["Beto {start} Finding it hard", "Rosa Adding to 10 Reviewing{check}"]
+}
+
+fn expect_taught(tab: BrowserTab) {
+  expect slips_for(tab, 7) == ["Ana Borrowing New skill"]
+  expect not tab.is_visible("Lessons to give") and lesson_lines(tab) == []
+}
+
+test "a lesson brings the skill back, and outlasts a reload and a backup" {
+  set_time_limit(180s)
+  tab = open_after_the_6th()
+  tab.click("Taught")
+  expect_taught(tab)
+  tab.reload()
+  expect_taught(tab)
+
+  go_to(tab, "Class")
+  tab.click("Download a backup")
+  other = open_tab("/", browser: "other laptop")
+  restore(other, tab.downloads()[0].body)
+  expect_taught(other)
+}
+
+test "after a lesson it takes two good slips, and misses that persist step the pupil back" {
+  set_time_limit(180s)
+  tab = open_after_the_6th()
+  tab.click("Taught")
+  run_days(tab, 7, ["0"])
+  expect slips_for(tab, 8) == ["Ana Borrowing One good slip to go"]
+  run_days(tab, 8, ["0"])
+  tab.visit("/#pupil/1")
+  expect tab.texts(css(".stop[data-level=mastered]")) == ["8 Subtracting to 100", "11 Borrowing"]
+
+  mark_ana(tab, [7, 8], "1-4")
+  expect slips_for(tab, 9) == ["Ana Carrying Stepped back from Borrowing"] and listed(tab) == []
+}
+
+test "a lesson changes nothing if a corrected mark means that the skill wasn't waiting" {
+  set_time_limit(180s)
+  tab = open_after_the_6th()
+  tab.click("Taught")
+  mark_ana(tab, [6], "a")
+  expect slips_for(tab, 7) == ["Ana Borrowing Finding it hard"]
+  run_days(tab, 7, ["1-4"])
+  expect listed(tab) == ["Borrowing", "Ana"]
+}
+
+test "a lesson counts after the day of the latest marked slip, and before the days that follow" {
+  set_time_limit(240s)
+  tab = open_printed_ahead()
+  is_late = each(true, false)
+  mark_ana(tab, [1, 2, 3, if is_late { 8 } else { 4 }], "1-4")
+  tab.click("Taught")
+  mark_ana(tab, [5, 6, 7, if is_late { 4 } else { 8 }], "1-4")
+  expect listed(tab).join(", ") == if is_late { "" } else { "Borrowing, Ana" }
+}
+
+test "a lesson counts after today's slip, and outlasts planning today again" {
+  set_time_limit(180s)
+  tab = open_printed_ahead()
+  mark_ana(tab, [1, 2, 3, 4], "1-4")
+  wait(5 * 24h)
+  tab.click("Taught")
+
+  // Today is the 6th, so only two of these count after the lesson, which is too few for a wait.
+  mark_ana(tab, [5, 6, 7, 8], "1-4")
+  expect listed(tab) == []
+
+  mark_ana(tab, [6], "")
+  choose_day(tab, 6)
+  plan_again(tab)
+  expect listed(tab) == []
 }
 
 // The page saved this before skills could wait. Ana had failed Borrowing three times, and had

@@ -10,6 +10,7 @@ import ./titles { title }
 
 table Say | text: Literal? {
   heading | `Lessons to give`
+  taught  | `Taught`
 }
 
 Say is translated
@@ -18,7 +19,7 @@ pub view LessonList() {
   live lessons = store.school.lessons_to_give()
 
   if @lessons.is_empty() { return }
-  <section class="card lessons" aria-label={say(:heading)}>
+  <section class="card lessons" aria-label={say(:heading)} tabindex="-1">
     <h2><Icon name={icons.hourglass}/>{say(:heading)}</h2>
     for skill in Skill.all {
       pupils = @lessons.filter(handout => handout.slip.code.skill == skill)
@@ -39,6 +40,13 @@ view LessonToGive(handout: Handout) {
       <a class="name" href="#pupil/{handout.pupil_id}">{handout.name}</a>
       " "
       <a class="code" href="#code/{code.printed()}">{code.printed()}</a>
+      <button
+        class="small"
+        aria-description="{handout.name}, {title(code.skill)}"
+        on.click={store.teach(handout.pupil_id, code.skill)}
+      >
+        <Icon name={icons.check}/>{say(:taught)}
+      </button>
     </div>
     <ul class="missed">
       for i, question in questions_for(code) key i {

@@ -1,4 +1,4 @@
-import test_tabs { BrowserTab, css, open_tab }
+import test_tabs { BrowserTab, css, in_row, open_tab }
 import ../rules/fixtures { good, hard, slip, waiting_at }
 import ../rules/progress { Entry }
 import ../rules/school { School }
@@ -44,6 +44,16 @@ test "the list goes by skill and then youngest first, whatever the day and the t
   expect not tab.overflows_horizontally(css("html"))
   tab.set_printing(true)
   expect not tab.is_visible("Lecciones por dar")
+}
+
+test "Taught ends the wait of one entry alone, even if it's clicked twice" {
+  set_time_limit(120s)
+  tab = open_with_four()
+  other = open_tab("/")
+  tab.double_click(in_row("Cusi", "Taught"))
+  expect listed(tab) == "Borrowing, Ana, Rosa, Tables of 3 and 4, Ana"
+  other.click(css(".lessons > ul:last-child button"))
+  expect listed(tab) == "Borrowing, Ana, Rosa" and listed(other) == listed(tab)
 }
 
 test "an entry has just the misses of the last slip that wasn't good, with their answers" {
