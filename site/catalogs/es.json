@@ -52,9 +52,14 @@
   "site/src/parts/history_table.Say.day: Day": "Día",
   "site/src/parts/history_table.Say.empty: No slips have been printed for this pupil yet.": "Todavía no se le ha impreso ninguna ficha.",
   "site/src/parts/history_table.Say.label: Slips": "Fichas",
+  "site/src/parts/history_table.Say.lesson: Lesson: {skill}": "Lección: {skill}",
   "site/src/parts/history_table.Say.missed: Missed": "Errores",
   "site/src/parts/history_table.Say.result: Result": "Resultado",
   "site/src/parts/history_table.Say.skill: Skill": "Destreza",
+  "site/src/parts/history_table.Say.take_back: Take back": "Anular",
+  "site/src/parts/history_table.Say.take_back_detail: The pupil's slips will count as if it hadn't been given.": "Sus fichas contarán como si no se hubiera dado.",
+  "site/src/parts/history_table.Say.take_back_question: Take back this lesson on {skill}?": "¿Anular esta lección de {skill}?",
+  "site/src/parts/history_table.Say.take_back_yes: Take it back": "Anularla",
   "site/src/parts/lesson_list.Say.heading: Lessons to give": "Lecciones por dar",
   "site/src/parts/lesson_list.Say.taught: Taught": "Lección dada",
   "site/src/parts/marking_row.Say.absent: Absent": "Ausente",

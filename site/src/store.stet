@@ -7,6 +7,7 @@ import time
 import ./rules/example { example_school }
 import ./rules/order { in_order }
 import ./rules/plan { Assignment }
+import ./rules/progress { Lesson }
 import ./rules/pupils { Name, Year }
 import ./rules/school { Handout, School }
 import ./rules/sheets { Paper }
@@ -49,6 +50,10 @@ pub fn place(id: Int, skill: Skill) {
 pub fn teach(id: Int, skill: Skill) {
   day = @today
   @saved.change(school => school.change(id, pupil => pupil.teach(skill, day)))
+}
+
+pub fn take_back_lesson(id: Int, position: Size, lesson: Lesson) {
+  @saved.change(school => school.change(id, pupil => pupil.take_back_lesson(position, lesson)))
 }
 
 pub fn remove(id: Int, name: Str) { @saved.change(school => school.remove(id, name)) }

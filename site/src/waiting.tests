@@ -173,6 +173,31 @@ test "after a lesson it takes two good slips, and misses that persist step the p
   expect slips_for(tab, 9) == ["Ana Carrying Stepped back from Borrowing"] and listed(tab) == []
 }
 
+test "a pupil's page lists a lesson among her slips, and takes it back after a yes" {
+  set_time_limit(180s)
+  tab = open_after_the_6th()
+  tab.click("Taught")
+  print_day(tab, 7)
+  tab.visit("/#pupil/1")
+  tab.click("Take back")
+  tab.click("Cancel")
+  expect tab.texts(css("tbody tr"))[1..3] == [
+    "Mar 6, 2027 Lesson: Borrowing Take back",
+    "Mar 6, 2027 Borrowing MKP-BDZ 1, 2, 3, 4 4 of 8 right Waits for a lesson",
+  ]
+
+  tab.click("Take back")
+  tab.click("Take it back")
+  expect tab.count(css("tbody tr")) == 7 and not tab.is_visible("Take back")
+
+  // The 7th was printed while nothing waited, and its reprint has the line.
+  go_to(tab, "Print")
+  choose_day(tab, 7)
+  expect listed(tab) == ["Borrowing", "Ana"] and lesson_lines(tab) == ["Needs a lesson: Borrowing"]
+  tab.click("Taught")
+  expect listed(tab) == [] and lesson_lines(tab) == []
+}
+
 test "a lesson changes nothing if a corrected mark means that the skill wasn't waiting" {
   set_time_limit(180s)
   tab = open_after_the_6th()

@@ -1,29 +1,37 @@
-// All of one pupil's slips, with the latest first.
+// All of one pupil's slips and lessons, with the latest first.
 import fields
+import icons { Icon }
 import locale
 import messages
 import time
 import extra/data_table
-import ../rules/progress { Move, moves_of }
+import widgets/dialog
+import ../rules/progress { Lesson, Move, moves_of }
 import ../rules/pupils { Pupil }
 import ../rules/slips { Slip }
+import ../store
 import ./result { Result }
 import ./titles { title }
 
-table Say            | text: Literal? {
-  label              | `Slips`
-  day                | `Day`
-  skill              | `Skill`
-  code               | `Code`
-  missed             | `Missed`
-  result             | `Result`
-  check(skill: Text) | `Helper check: {skill}`
-  empty              | `No slips have been printed for this pupil yet.`
+table Say                         | text: Literal? {
+  label                           | `Slips`
+  day                             | `Day`
+  skill                           | `Skill`
+  code                            | `Code`
+  missed                          | `Missed`
+  result                          | `Result`
+  check(skill: Text)              | `Helper check: {skill}`
+  empty                           | `No slips have been printed for this pupil yet.`
+  lesson(skill: Text)             | `Lesson: {skill}`
+  take_back                       | `Take back`
+  take_back_question(skill: Text) | `Take back this lesson on {skill}?`
+  take_back_detail                | `The pupil's slips will count as if it hadn't been given.`
+  take_back_yes                   | `Take it back`
 }
 
 Say is translated
 
-// `position` is the slip's place in the history.
+// `position` is the entry's place in the history. A lesson has no code.
 data Row { position: Size, day: time.Date, skill: Text, code: Text, missed: Text }
 Row is fields.Fields
 
@@ -41,10 +49,29 @@ fn row_for(position: Size, slip: Slip) -> Row {
 fn rows_for(pupil: Pupil) -> List<Row> {
   var rows = List<Row>()
   for position, entry in reverse pupil.history {
-    if entry is :slip(slip) { rows.push(row_for(position, slip)) }
+    match entry {
+      :slip(slip) => rows.push(row_for(position, slip))
+      :lesson(lesson) => {
+        skill = say(:lesson(title(lesson.skill)))
+        rows.push(Row { position, day: lesson.day, skill, code: "", missed: "" })
+      }
+      :placed(_) => {}
+    }
   }
 
   rows
+}
+
+action take_back(pupil_id: Int, position: Size, lesson: Lesson) {
+  skip if running
+
+  if await dialog.confirm(
+    say(:take_back_question(title(lesson.skill))),
+    detail: say(:take_back_detail),
+    accept: say(:take_back_yes),
+  ) {
+    store.take_back_lesson(pupil_id, position, lesson)
+  }
 }
 
 pub view HistoryTable(pupil: Pupil) {
@@ -61,12 +88,18 @@ pub view HistoryTable(pupil: Pupil) {
 
   <data_table.Table table={@table} label={say(:label)} empty={say(:empty)}>
     view cell(row, field) {
-      match field {
-        "day" => <a href="#mark/{row.day}">{locale.date(row.day)}</a>
-        "code" => <a class="code" href="#code/{row.code}">{row.code}</a>
-        "result" => if pupil.history.get(row.position) is some(:slip(slip)) {
-          <Result slip={slip} move={@moves[row.position]}/>
-        }
+      entry = pupil.history.get(row.position) else return
+      match (field, entry) {
+        ("day", :slip(_)) => <a href="#mark/{row.day}">{locale.date(row.day)}</a>
+        ("day", _) => "{locale.date(row.day)}"
+        ("code", :slip(_)) => <a class="code" href="#code/{row.code}">{row.code}</a>
+        ("result", :slip(slip)) => <Result slip={slip} move={@moves[row.position]}/>
+        ("result", :lesson(lesson)) => <button
+          class="small"
+          on.click={take_back(pupil.id, row.position, lesson)}
+        >
+          <Icon name={icons.undo_2}/>{say(:take_back)}
+        </button>
         else => "{@table.cell_text(row, field)}"
       }
     }
