@@ -1,6 +1,6 @@
 // Steps that the page tests share. A test's clock starts on Monday, 1 March 2027.
 import json
-import test_tabs { BrowserTab, css, in_row, open_tab, role }
+import test_tabs { BoundingBox, BrowserTab, css, in_row, open_tab, role }
 import ./rules/school { School }
 
 pub fn add_pupil(tab: BrowserTab, name: Str, age: Str, skill: Str? = none) {
@@ -80,4 +80,16 @@ pub fn move_pupil(tab: BrowserTab, name: Str, skill: Str) {
   tab.click("Change or move")
   tab.type("Working on", skill)
   tab.click("Save")
+}
+
+pub fn holds(outer: BoundingBox, inner: BoundingBox) -> Bool {
+  inner.x >= outer.x - 0.5
+    and inner.x + inner.width <= outer.x + outer.width + 0.5
+    and inner.y >= outer.y - 0.5
+    and inner.y + inner.height <= outer.y + outer.height + 0.5
+}
+
+pub fn overlap(a: BoundingBox, b: BoundingBox) -> Bool {
+  min(a.x + a.width, b.x + b.width) - max(a.x, b.x) > 0.5
+    and min(a.y + a.height, b.y + b.height) - max(a.y, b.y) > 0.5
 }

@@ -2,9 +2,33 @@
 import ../rules/skills { Skill }
 
 pub const width = 1200
-pub const height = 580
 pub const stop_width = 122
 pub const stop_height = 46
+
+const least_height = 580
+const top_terrace = 4
+
+// Names that are no taller than this stay well clear of the terrace above.
+const room_for_names = 46
+
+// How much higher than usual each terrace has to be, for the names that stand on it.
+pub type Layout { extra_room: [Int; top_terrace + 1] = [0; top_terrace + 1] }
+
+// This is given the height of the names at each skill.
+pub fn Layout.new(names_heights: [Int]) -> Layout {
+  var layout = Layout {}
+  for i, height in names_heights {
+    edit extra = layout.extra_room[cell_of(Skill.all[i]).1]
+    extra = max(extra, height - room_for_names)
+  }
+
+  layout
+}
+
+pub fn Layout.height(self) -> Int { least_height + @extra_room.sum() }
+
+// How far the terraces above this one push it down.
+pub fn Layout.drop(self, terrace: Int) -> Int { @extra_room[terrace + 1..].sum() }
 
 // A column and a terrace. Subtraction is on the lowest terrace, with addition, multiplication,
 // division and fractions above it.
@@ -35,14 +59,14 @@ table cell_of(skill: Skill) -> (Int, Int) {
   :add_fractions     => (7, 4)
 }
 
-pub fn center_of(skill: Skill) -> (Int, Int) {
+pub fn Layout.center_of(self, skill: Skill) -> (Int, Int) {
   (column, terrace) = cell_of(skill)
-  (82 + column * 148, height - 50 - terrace * 106)
+  (82 + column * 148, least_height - 50 - terrace * 106 + @drop(terrace) + @extra_room[terrace])
 }
 
 // An SVG path from the edge of one skill to the edge of a later one.
-pub fn trail(from: Skill, to: Skill) -> Text {
-  ((x1, y1), (x2, y2)) = (center_of(from), center_of(to))
+pub fn Layout.trail(self, from: Skill, to: Skill) -> Text {
+  ((x1, y1), (x2, y2)) = (@center_of(from), @center_of(to))
   if x1 == x2 {
     edge = if y1 < y2 { stop_height / 2 } else { -stop_height / 2 }
     return "M{x1} {y1 + edge}V{y2 - edge}"
@@ -54,5 +78,5 @@ pub fn trail(from: Skill, to: Skill) -> Text {
 }
 
 test "no two skills are drawn in the same place" {
-  expect Set.of(Skill.all.map(center_of)).size == Skill.all.size
+  expect Set.of(Skill.all.map(skill => Layout([]).center_of(skill))).size == Skill.all.size
 }

@@ -1,5 +1,5 @@
 // These measure the sheets in a real browser, at their printed size.
-import test_tabs { BoundingBox, BrowserTab, css, in_row, open_tab }
+import test_tabs { BrowserTab, css, in_row, open_tab }
 import unicode
 import ../rules/cards { longest_wording }
 import ../rules/dice { Dice }
@@ -7,7 +7,7 @@ import ../rules/fixtures { good, waiting_at }
 import ../rules/pupils { Name, longest_name }
 import ../rules/school { School }
 import ../rules/skills { Skill }
-import ../steps { add_pupil, go_to, load, run_day }
+import ../steps { add_pupil, go_to, holds, load, overlap, run_day }
 
 with test_tabs
 
@@ -21,13 +21,6 @@ fn open_every_skill() -> BrowserTab {
   tab = open_tab("/")
   load(tab, school)
   tab
-}
-
-fn holds(outer: BoundingBox, inner: BoundingBox) -> Bool {
-  inner.x >= outer.x - 0.5
-    and inner.x + inner.width <= outer.x + outer.width + 0.5
-    and inner.y >= outer.y - 0.5
-    and inner.y + inner.height <= outer.y + outer.height + 0.5
 }
 
 // Every element that matches `inner` has to lie within one that matches `outer`.
@@ -45,11 +38,6 @@ fn expect_nothing_spills(tab: BrowserTab) {
       expect last.y + last.height <= frames[i].y + frames[i].height + 0.5
     }
   }
-}
-
-fn overlap(a: BoundingBox, b: BoundingBox) -> Bool {
-  min(a.x + a.width, b.x + b.width) - max(a.x, b.x) > 0.5
-    and min(a.y + a.height, b.y + b.height) - max(a.y, b.y) > 0.5
 }
 
 // Everything that's printed is whole, lies within its slip or key, and is clear of all the rest.

@@ -76,21 +76,18 @@ svg { position: absolute; inset: 0; width: 100%; height: 100% }
 }
 
 .climber {
-  overflow: hidden;
   padding: 0.12em 0.6em;
-  border-radius: 1em;
+  border-radius: 0.8em;
   color: #fff;
   background: var(--indigo);
   font-weight: 600;
   line-height: 1.35;
   text-decoration: none;
-  text-overflow: ellipsis;
-  white-space: nowrap;
+  overflow-wrap: anywhere;
 }
 
-.climber:nth-last-child(n + 3), .climber:nth-last-child(n + 3) ~ * { max-width: 48% }
 .in-difficulty { background: var(--cochineal) }
-.in-difficulty::before { content: "! " }
+.in-difficulty::before { content: "!\a0" }
 
 .legend { position: absolute; top: 1.25rem; left: 1.5rem; margin: 0; padding: 0; list-style: none }
 .legend li { display: flex; align-items: center; gap: 0.5rem; margin: 0 0 0.3rem }

@@ -1,11 +1,12 @@
 // The map of skills, drawn as trails up a terraced mountainside.
+import browser
 import icons { Icon }
 import messages
 import ../rules/helpers { need_for }
 import ../rules/progress { Level }
 import ../rules/pupils { Pupil }
-import ../rules/skills { Skill }
-import ./map_layout { center_of, trail }
+import ../rules/skills { Skill, skill_count }
+import ./map_layout { Layout }
 import ./skill_dialog { SkillDialog }
 import ./titles { title }
 
@@ -39,21 +40,25 @@ const labels_at_a_stop = 4
 // those of their skills that wait for a lesson.
 pub view SkillMap(climbers: List<Climber>, levels: List<Level>? = none, waiting: List<Skill> = []) {
   var opened: Skill? = none
+  var names_heights = List.filled(skill_count, 0)
+  live layout = Layout(@names_heights)
 
   <div class="scroller" role="group" aria-label={say(:label)}>
-    <div class="map" style.aspect-ratio="{map_layout.width} / {map_layout.height}">
-      <svg viewBox="0 0 {map_layout.width} {map_layout.height}" aria-hidden="true">
-        <Landscape/>
-        <Trails/>
+    <div class="map" style.aspect-ratio="{map_layout.width} / {@layout.height()}">
+      <svg viewBox="0 0 {map_layout.width} {@layout.height()}" aria-hidden="true">
+        <Landscape layout={@layout}/>
+        <Trails layout={@layout}/>
       </svg>
       if levels is not none { <Legend has_waits={not waiting.is_empty()}/> }
       for skill in Skill.all {
         <Stop
           skill={skill}
+          layout={@layout}
           level={levels.map(all => all[Int(skill)])}
           is_waiting={waiting.has(skill)}
           climbers={climbers.filter(climber => climber.skill == skill)}
           on.open={@opened = skill}
+          on.names_height={@names_heights[Int(skill)] = value}
         />
       }
     </div>
@@ -61,24 +66,41 @@ pub view SkillMap(climbers: List<Climber>, levels: List<Level>? = none, waiting:
   if @opened is some(skill) { <SkillDialog skill={skill} on.close={@opened = none}/> }
 }
 
-view Landscape() {
+// The slopes run on below the map, however tall it grows.
+view Landscape(layout: Layout) {
   <circle class="sun" cx="470" cy="92" r="38"/>
   <path
     class="far"
-    d="M0 330 110 236 170 282 290 160 400 262 470 214 540 250 690 70 790 160 1200 200V580H0Z"
+    d="M0 330 110 236 170 282 290 160 400 262 470 214 540 250 690 70 790 160 1200 200V9999H0Z"
   />
   <path
     class="snow"
     d="M290 160 246 205 276 197 292 216 308 196 338 204ZM690 70 640 130 674 120 692 146 712 118 754 128Z"
   />
-  <path class="terrace-4" d="M760 580V240L862 92Q900 44 960 34L1090 12 1200 40V580Z"/>
-  <path class="terrace-3" d="M640 580V300L716 178Q730 154 770 152Q980 142 1200 150V580Z"/>
-  <path class="terrace-2" d="M340 580V400L420 282Q436 260 480 258Q840 246 1200 256V580Z"/>
-  <path class="terrace-1" d="M0 580V370Q300 352 600 360T1200 362V580Z"/>
-  <path class="terrace-0" d="M0 580V472Q300 460 600 467T1200 468V580Z"/>
+  <path class="terrace-4" d="M760 9999V240L862 92Q900 44 960 34L1090 12 1200 40V9999Z"/>
+  <path
+    class="terrace-3"
+    transform="translate(0 {layout.drop(3)})"
+    d="M640 9999V300L716 178Q730 154 770 152Q980 142 1200 150V9999Z"
+  />
+  <path
+    class="terrace-2"
+    transform="translate(0 {layout.drop(2)})"
+    d="M340 9999V400L420 282Q436 260 480 258Q840 246 1200 256V9999Z"
+  />
+  <path
+    class="terrace-1"
+    transform="translate(0 {layout.drop(1)})"
+    d="M0 9999V370Q300 352 600 360T1200 362V9999Z"
+  />
+  <path
+    class="terrace-0"
+    transform="translate(0 {layout.drop(0)})"
+    d="M0 9999V472Q300 460 600 467T1200 468V9999Z"
+  />
 }
 
-view Trails() {
+view Trails(layout: Layout) {
   <marker
     id="arrow"
     viewBox="0 0 10 10"
@@ -92,15 +114,32 @@ view Trails() {
   </marker>
   for skill in Skill.all {
     for earlier in skill.prerequisites() {
-      <path class="trail" d={trail(earlier, skill)} marker-end="url(#arrow)"/>
+      <path class="trail" d={layout.trail(earlier, skill)} marker-end="url(#arrow)"/>
     }
   }
 }
 
 fn percent(part: Int, whole: Int) -> F64 { 100.0 * F64(part) / F64(whole) }
 
-view Stop(skill: Skill, level: Level?, is_waiting: Bool, climbers: List<Climber>, on.open) {
-  (x, y) = center_of(skill)
+// `on.names_height` is in the map's own units.
+view Stop(
+  skill: Skill,
+  layout: Layout,
+  level: Level?,
+  is_waiting: Bool,
+  climbers: List<Climber>,
+  on.open,
+  on.names_height: Int,
+) {
+  // Only the browser knows how many lines the names take in this machine's font.
+  fn measure(names: HTMLElement) {
+    ResizeObserver(_ => {
+      box = names.get_bounding_client_rect()
+      on.names_height((box.height / box.width * F64(map_layout.stop_width)).to_int() else return)
+    }).observe(names)
+  }
+
+  (x, y) = layout.center_of(skill)
   shown =
     climbers[..if climbers.size > labels_at_a_stop { labels_at_a_stop - 1 } else { climbers.size }]
 
@@ -110,9 +149,9 @@ view Stop(skill: Skill, level: Level?, is_waiting: Bool, climbers: List<Climber>
     class.is-waiting={is_waiting}
     data-level={level}
     style.left="{percent(x, map_layout.width)}%"
-    style.top="{percent(y, map_layout.height)}%"
+    style.top="{percent(y, layout.height())}%"
     style.width="{percent(map_layout.stop_width, map_layout.width)}%"
-    style.height="{percent(map_layout.stop_height, map_layout.height)}%"
+    style.height="{percent(map_layout.stop_height, layout.height())}%"
   >
     <button
       class="plain"
@@ -126,7 +165,7 @@ view Stop(skill: Skill, level: Level?, is_waiting: Bool, climbers: List<Climber>
       " "
       <span>{title(skill)}</span>
     </button>
-    <div class="climbers">
+    <div class="climbers" on.mount={measure(element)}>
       for climber in shown {
         <a
           class="climber"

@@ -1,7 +1,9 @@
 import test_tabs { css, open_tab }
 import ../rules/fixtures { good, hard }
+import ../rules/pupils { Name }
 import ../rules/school { School }
-import ../steps { load }
+import ../rules/skills { Skill }
+import ../steps { holds, load, overlap }
 
 with test_tabs
 
@@ -33,6 +35,37 @@ test "a crowded skill counts the names that don't fit, and its dialog has them a
   expect tab.texts(css(".climber")) == ["A", "B", "C", "+3"]
   tab.click("Counting to 10")
   expect tab.texts(css("dialog dd")) == ["A, B, C, D, E, and F", "Nobody"]
+}
+
+const crowds: List<List<Name>> = [
+  ["Juan Carlos", "Juan Manuel", "Ana"],
+  ["Juan Carlos Huamán Condori", "Juan Carlos Huamán Quispe", "Margarita", "Margarito"],
+  ["{"M".repeat(29)}A", "{"M".repeat(29)}B", "{"M".repeat(29)}C", "{"M".repeat(29)}D"],
+]
+
+test "names that begin alike are shown whole, clear of each other and of the skills" {
+  set_time_limit(120s)
+  var school = School()
+  skills = each(
+    [Skill.subtract_to_100, :carrying, :easy_tables],
+    [:borrowing, :add_fractions, :long_division],
+  )
+  for i, crowd in crowds {
+    for name in crowd { school.enroll(name, 2019, skills[i]) }
+  }
+
+  tab = open_tab("/#map")
+  load(tab, school)
+  for width in [1280, 390] {
+    tab.resize(width, 800)
+    expect tab.texts(css(".climber")).sorted() == crowds.flat_map(it => it).sorted()
+    expect not tab.overflows_horizontally(css(".climber"))
+    map = tab.bounding_box(css(".map"))
+    boxes = tab.bounding_boxes(css(".climber, .stop button"))
+    for i, box in boxes {
+      expect holds(map, box) and boxes[..i].first_where(other => overlap(box, other)) == none
+    }
+  }
 }
 
 test "a trail runs to each skill from each of its prerequisites" {
