@@ -148,6 +148,11 @@ fn best_helper(seats: [Seat], helpers: [Size?], learner: Seat) -> Size? {
 // help with those. When a child in difficulty has no helper, this picks one older pupil to be
 // checked on that skill. It returns the skill that each pupil is checked on, if any.
 pub fn suggest_checks(seats: [Seat], helpers: [Size?]) -> List<Skill?> {
+  claim result.size == seats.size
+  claim every i, seat in seats {
+    if result[i] is some(skill) { not seat.standing.is_held(skill) }
+  }
+
   var checks: List<Skill?> = List.filled(seats.size, none)
   for i, learner in seats {
     if learner.need() != :urgent or helpers[i] is not none or checks.has(learner.skill) { continue }

@@ -58,7 +58,7 @@ pub spec fn are_marks_in_order(history: [Entry]) -> Bool {
 }
 
 pub fn add_by_day(edit history: List<Entry>, entry: Entry) {
-  proved require entry is not :placed(_)
+  require entry is not :placed(_)
   claim is_added(old history, history, entry)
   claim if is_in_order(old history) { is_in_order(history) }
 
@@ -99,6 +99,9 @@ pub fn in_order(history: [Entry]) -> List<Entry> {
 
     at = size_without_last(sorted, other => overtakes(entry, other))
     spec before = sorted
+    prove if is_in_order(history) and done > 0 { is_pair_in_order(history, done - 1, done) }
+    prove if is_in_order(history) and done > 0 { not is_for_later_day(history[done - 1], entry) }
+    prove if is_in_order(history) { at == done }
     sorted.insert(at, entry)
     proof overtaking_keeps_marks_and_moves(before, at, entry)
     proof if are_marks_in_order(history) { sorting_goes_on(before, sorted, at, history, done) }

@@ -1,7 +1,7 @@
 // What each pupil is to get on one day.
 import time
 import ./helpers { Seat, helpers_to_name, suggest_checks, suggest_helpers }
-import ./progress { Reason, leads_to_mastery }
+import ./progress { Reason, leads_to_mastery, standing_after }
 import ./pupils { Pupil }
 import ./skills { Skill }
 import ./slips { Outcome, Slip }
@@ -97,11 +97,16 @@ pub fn plan_day(pupils: [Pupil], choices: Choices) -> List<Assignment> {
     }
   }
 
+  // No new slip or check is for a skill that's held, and a key names the first skill that waits.
+  claim every i, pupil in pupils { respects_waits(result[i], pupil) }
+
   // Once a day has been printed, only its unmarked slips are printed again unless others are
   // ticked.
   is_new_day = pupils.all(pupil => pupil.slips_on(choices.day).is_empty())
   bare = pupils.map(pupil => assign(pupil, choices, is_new_day))
   seats = List.filled_by(pupils.size, i => seat_for(pupils[i], bare[i], pupils))
+  prove every i in 0..pupils.size { is_seated(seats[i], pupils[i], bare[i], pupils) }
+  prove every i in 0..pupils.size { respects_waits(bare[i], pupils[i]) }
   kept = suggest_helpers(seats)
   helpers = helpers_to_name(seats, kept)
   checks = suggest_checks(seats, helpers)
@@ -112,18 +117,63 @@ pub fn plan_day(pupils: [Pupil], choices: Choices) -> List<Assignment> {
       is_completed(bare[k], plan[k]) and is_named(plan[k].helper, helpers[k], pupils)
     }
 
+    invariant every k in 0..i {
+      is_checked_as_suggested(bare[k].check, plan[k].check, checks[k])
+    }
+
     helper = helpers[i].map(j => Helper { id: pupils[j].id, name: pupils[j].name })
     var assignment = bare[i].with_helper(helper)
     if choices.has_checks and is_new_day and checks[i] is some(skill) {
       assignment.check = pupil.new_slip(choices.day, skill, is_check: true)
     }
 
+    prove is_checked_as_suggested(bare[i].check, assignment.check, checks[i])
     plan.push(assignment)
   }
 
+  prove every i in 0..pupils.size { plan[i].pupil_id == pupils[i].id }
+  prove every i in 0..pupils.size {
+    if plan[i].helper is some(helper) {
+      helpers[i] is some(j)
+        and j < pupils.size
+        and seats[j].is_present
+        and plan[j].pupil_id == helper.id
+    }
+  }
+
   prove every i in 0..pupils.size { plan[i].is_printed or helpers[i] == kept[i] }
+  prove every i in 0..pupils.size {
+    if seats[i].is_present {
+      plan[i].slip.outcome != :absent and (plan[i].is_printed or plan[i].is_chosen)
+    }
+  }
+
+  prove every i in 0..pupils.size {
+    every j in 0..pupils.size {
+      if have_own_ids(pupils) { (plan[i].slip.helper_id == pupils[j].id) == (kept[i] == j) }
+    }
+  }
+
+  prove every i in 0..pupils.size {
+    if not plan[i].is_printed and kept[i] is some(j) {
+      j < pupils.size and kept.count(helper => helper == j) <= 2
+    }
+  }
+
   proof if have_own_ids(pupils) { counted_as_suggested(plan, pupils, kept, helpers) }
   plan
+}
+
+spec fn respects_waits(own: Assignment, pupil: Pupil) -> Bool {
+  standing = standing_after(pupil.history) else return false
+  (own.is_printed or not standing.is_held(own.slip.code.skill))
+    and (if own.check is some(check) {
+      pupil.history.has(:slip(check)) or not standing.is_held(check.code.skill)
+    })
+    and (if own.needs_lesson is some(first) { standing.is_waiting(first) })
+    and every skill: Skill {
+      if standing.is_waiting(skill) { own.needs_lesson is some(first) and Int(first) <= Int(skill) }
+    }
 }
 
 pub spec fn have_own_ids(pupils: [Pupil]) -> Bool {
@@ -149,6 +199,8 @@ fn assign(pupil: Pupil, choices: Choices, is_new_day: Bool) -> Assignment {
   }
 
   claim result.is_printed or result.slip.code.skill == pupil.standing().next_skill()
+  claim if result.check is some(check) { pupil.history.has(:slip(check)) }
+  claim respects_waits(result, pupil)
 
   standing = pupil.standing()
   slips = pupil.slips_on(choices.day)
@@ -165,13 +217,13 @@ fn assign(pupil: Pupil, choices: Choices, is_new_day: Bool) -> Assignment {
     is_outdated: slip.outcome == :unmarked and slip.code.skill != standing.next_skill(),
     helper: none,
     check: slips.first_where(other => other.is_check),
-    needs_lesson: standing.waiting().first(),
+    needs_lesson: Skill.all.first_where(skill => standing.is_waiting(skill)),
   }
 }
 
 // A new slip keeps the helper that it names.
 fn Assignment.with_helper(self, helper: Helper?) -> Assignment {
-  claim is_completed(self, result) and result.helper == helper
+  claim is_completed(self, result) and result.helper == helper and result.check == @check
 
   slip = if @is_printed { @slip } else { Slip { ..@slip, helper_id: helper?.id } }
   Assignment { ..self, slip, helper }
@@ -179,6 +231,8 @@ fn Assignment.with_helper(self, helper: Helper?) -> Assignment {
 
 // Leaving a pupil out of a reprint doesn't mean that they'll be away.
 fn seat_for(pupil: Pupil, assignment: Assignment, pupils: [Pupil]) -> Seat {
+  claim is_seated(result, pupil, assignment, pupils)
+
   Seat {
     born: pupil.born,
     standing: pupil.standing(),

@@ -59,6 +59,9 @@ fn Record.afresh(self, level: Level, needed_for: Skill? = none) -> Record {
 }
 
 pub type Standing { records: [Record; skill_count] = [Record {}; skill_count], marked: Size = 0 }
+  // Counting never waits, so there's always a slip to give. Nor does a skill that's known.
+  claim @records[Int(Skill.counting)].setback == :clear
+  claim every record in @records { record.setback == :clear or record.level == :to_learn }
 
 pub fn Standing.record(self, skill: Skill) -> Record { @records[Int(skill)] }
 pub fn Standing.knows(self, skill: Skill) -> Bool { @record(skill).is_known() }
@@ -66,7 +69,11 @@ pub fn Standing.has_mastered(self, skill: Skill) -> Bool { @record(skill).level 
 pub fn Standing.is_waiting(self, skill: Skill) -> Bool { @record(skill).setback == :waiting }
 
 // The skills that wait for a lesson, in the map's order.
-pub fn Standing.waiting(self) -> List<Skill> { Skill.all.filter(skill => @is_waiting(skill)) }
+pub fn Standing.waiting(self) -> List<Skill> {
+  claim every skill: Skill { result.has(skill) == @is_waiting(skill) }
+
+  Skill.all.filter(skill => @is_waiting(skill))
+}
 
 pub fn Standing.is_held(self, skill: Skill) -> Bool {
   Skill.all.any(other => @is_waiting(other) and (other == skill or skill.builds_on(other)))
@@ -75,13 +82,26 @@ pub fn Standing.is_held(self, skill: Skill) -> Bool {
 // The skill of the pupil's next slip. Of those that aren't held, it's the first that they don't
 // know, or if there's none, the one that they've gone longest without showing.
 pub fn Standing.next_skill(self) -> Skill {
+  claim not @is_held(result)
   claim every earlier in result.prerequisites() { @knows(earlier) }
   claim every skill: Skill {
     @knows(skill) or @is_held(skill) or (Int(result) <= Int(skill) and not @knows(result))
   }
 
-  open = Skill.all.filter(skill => not @is_held(skill))
-  open.first_where(skill => not @knows(skill)) else @weakest(open) else panic("counting is held")
+  claim if @knows(result) {
+    every skill: Skill {
+      @is_held(skill)
+        or (@record(result).last_shown, Int(result)) <= (@record(skill).last_shown, Int(skill))
+    }
+  }
+
+  prove every skill: Skill { holds_pass_on(self, skill) } by { held_skills(self, skill) }
+  prove not @is_held(:counting)
+  if Skill.all.first_where(skill => not @knows(skill) and not @is_held(skill)) is some(skill) {
+    return skill
+  }
+
+  Skill.all.min_by(skill => (@is_held(skill), @record(skill).last_shown)) else panic("no skills")
 }
 
 fn Standing.weakest(self, skills: [Skill]) -> Skill? {
@@ -92,7 +112,8 @@ pub fn standing_of(history: [Entry]) -> Standing {
   // Absences and unmarked slips count for nothing, wherever they come in the history.
   claim replayed(history.filter(is_evidence)) == result
 
-  // A pupil who has been placed at a skill, and has no marks since, gets that skill next.
+  // A pupil who has been placed at a skill, and has no marks since, gets that skill next, and
+  // nothing waits.
   claim follows_placement(history, result)
 
   // Every marked slip counts, once.
@@ -103,26 +124,51 @@ pub fn standing_of(history: [Entry]) -> Standing {
     if result.has_mastered(skill) { history.any(entry => shows(entry, skill)) }
   }
 
+  // No skill waits without four marked slips of that very skill that weren't good.
+  claim every skill: Skill {
+    if result.is_waiting(skill) { history.count(entry => falls_short(entry, skill)) >= 4 }
+  }
+
   var standing = Standing {}
   for at, entry in history {
     invariant identical(some(standing), replayed(history[..at].filter(is_evidence)))
     invariant follows_placement(history[..at], standing)
     invariant standing.marked == history[..at].count(is_marked)
+    invariant every skill: Skill {
+      history[..at].count(it => falls_short(it, skill)) >= fewest_bad_slips(standing.record(skill))
+    }
 
+    spec before = standing
     standing = standing.after(entry)
+    proof placement_goes_on(history, at, before, standing)
   }
 
   standing
 }
 
+// It takes this many bad slips to come to this record.
+spec fn fewest_bad_slips(record: Record) -> Int {
+  match record.setback {
+    :clear => min(record.trouble, 1)
+    :stepped_back => 2 + min(record.trouble, 1)
+    :waiting => 4
+  }
+}
+
 spec fn follows_placement(history: [Entry], standing: Standing) -> Bool {
   every i in 0..history.size {
     if history[i] is :placed(skill) {
-      standing.next_skill() == skill
+      is_just_placed(standing, skill)
         or any later in i + 1..history.size { is_evidence(history[later]) }
     }
   }
 }
+
+pub spec fn is_just_placed(standing: Standing, skill: Skill) -> Bool {
+  standing.next_skill() == skill and every other: Skill { standing.record(other).setback == :clear }
+}
+
+pub spec fn standing_after(history: [Entry]) -> Standing? { replayed(history.filter(is_evidence)) }
 
 pub spec fn leads_to_mastery(history: [Entry], skill: Skill) -> Bool {
   replayed(history.filter(is_evidence)) is some(standing) and standing.has_mastered(skill)
@@ -144,7 +190,7 @@ spec fn shows(entry: Entry, skill: Skill) -> Bool {
     and 5 * (skill.questions - missed.size) >= 4 * skill.questions
 }
 
-spec fn falls_short(entry: Entry, skill: Skill) -> Bool {
+pub spec fn falls_short(entry: Entry, skill: Skill) -> Bool {
   entry is :slip(slip)
     and slip.code.skill == skill
     and slip.outcome is :marked(missed)
@@ -161,7 +207,7 @@ fn after_if_it_returns(standing: Standing, entry: Entry) -> Standing? { standing
 
 fn Standing.after(take self, entry: Entry) -> Standing {
   claim if not is_evidence(entry) { identical(result, old self) }
-  claim if entry is :placed(skill) { result.next_skill() == skill }
+  claim if entry is :placed(skill) { is_just_placed(result, skill) }
   claim result.marked == old @marked + if is_marked(entry) { 1 } else { 0 }
 
   // A marked slip is judged by its own misses, and is put down to its own skill.
@@ -188,6 +234,27 @@ fn Standing.after(take self, entry: Entry) -> Standing {
         or ((old self).record(skill).last_slip == :bad and not shows(entry, skill)))
   }
 
+  claim every skill: Skill {
+    fewest_bad_slips(result.record(skill))
+      <= fewest_bad_slips((old self).record(skill)) + if falls_short(entry, skill) { 1 } else { 0 }
+  }
+
+  // Only a marked slip of that very skill begins a wait.
+  claim every skill: Skill {
+    if result.is_waiting(skill) { (old self).is_waiting(skill) or falls_short(entry, skill) }
+  }
+
+  // A lesson starts its skill afresh if that waits, and changes no other record.
+  claim if entry is :lesson(lesson) {
+    every skill: Skill {
+      if skill == lesson.skill and (old self).is_waiting(skill) {
+        is_afresh(result.record(skill))
+      } else {
+        result.record(skill) == (old self).record(skill)
+      }
+    }
+  }
+
   match entry {
     :placed(skill) => @place_at(skill)
     :slip(slip) => if slip.outcome is :marked(missed) {
@@ -202,8 +269,16 @@ fn Standing.after(take self, entry: Entry) -> Standing {
   self
 }
 
+// It takes two good slips from here to master the skill, and two runs of misses to make it wait.
+spec fn is_afresh(record: Record) -> Bool {
+  record.level == :to_learn
+    and record.last_slip != :good
+    and record.trouble == 0
+    and record.setback == :clear
+}
+
 fn Standing.place_at(edit self, start: Skill) {
-  claim @next_skill() == start
+  claim is_just_placed(self, start)
   claim every skill: Skill {
     @has_mastered(skill) == (skill != start and (old self).has_mastered(skill))
   }
@@ -215,6 +290,11 @@ fn Standing.place_at(edit self, start: Skill) {
       record = record.afresh(if at < Int(start) { :assumed } else { :to_learn })
     }
   }
+
+  prove every skill: Skill { @record(skill).setback == :clear }
+  prove every skill: Skill { not @is_held(skill) }
+  prove every skill: Skill { Int(skill) >= Int(start) or @knows(skill) }
+  prove not @knows(start)
 }
 
 fn Standing.after_verdict(take self, skill: Skill, verdict: Verdict) -> Standing {
@@ -248,14 +328,31 @@ fn Standing.after_verdict(take self, skill: Skill, verdict: Verdict) -> Standing
 
   claim if persists { not result.knows(skill) }
 
+  // The second time, the skill waits. Only mastering it restarts the count, or ends the wait.
+  claim result.record(skill).setback
+    == if skill == :counting or result.has_mastered(skill) {
+      :clear
+    } else if not persists {
+      before.setback
+    } else if before.setback == :clear {
+      :stepped_back
+    } else {
+      :waiting
+    }
+
+  claim every other: Skill {
+    other == skill or result.record(other).setback == (old self).record(other).setback
+  }
+
   // Until then, they stay where they are.
   claim if verdict != :good and not persists { result.next_skill() == (old self).next_skill() }
 
   // The only other skill that a slip can touch is the prerequisite that's gone longest unshown,
-  // and none is reopened while another is still open.
+  // and none is reopened while another is still open, or the second time that misses persist.
   claim every other: Skill {
     if other != skill and result.record(other) != (old self).record(other) {
       persists
+        and before.setback == :clear
         and skill.prerequisites().has(other)
         and not result.knows(other)
         and skill.prerequisites().all(
@@ -302,6 +399,8 @@ fn Standing.after_verdict(take self, skill: Skill, verdict: Verdict) -> Standing
       }
     }
   }
+
+  proof if verdict != :good and not persists { same_next_skill(old self, self) }
 
   self
 }

@@ -3,7 +3,7 @@ import time
 import unicode
 import ./codes { Code, seed_count }
 import ./order { add_by_day, in_order, is_added, is_in_order, only_adds, size_without_last }
-import ./progress { Entry, Lesson, Move, Standing, moves_of, standing_of, verdict }
+import ./progress { Entry, Lesson, Move, Standing, falls_short, moves_of, standing_of, verdict }
 import ./skills { Skill }
 import ./slips { Outcome, Slip, is_tick }
 
@@ -42,10 +42,16 @@ pub fn Pupil.slips_on(self, day: time.Date) -> List<Slip> {
 }
 
 pub fn Pupil.last_bad_slip(self, skill: Skill) -> Slip? {
-  @slips().last_where(
-    slip => slip.code.skill == skill
-      and slip.outcome is :marked(missed)
-      and verdict(missed.size, skill.questions) != :good
+  spec last = @history.last_where(entry => falls_short(entry, skill))
+  claim if result is some(slip) { last == Entry.slip(slip) } else { last is none }
+
+  slip_in(
+    try @history.last_where(
+      entry => entry is :slip(slip)
+        and slip.code.skill == skill
+        and slip.outcome is :marked(missed)
+        and verdict(missed.size, skill.questions) != :good
+    )
   )
 }
 
@@ -176,23 +182,62 @@ pub spec fn outlasts_take_back(entry: Entry, day: time.Date) -> Bool {
 // Records a lesson, after all of the marks that led to it. Another tab may have ended the wait, and
 // then nothing happens.
 pub fn Pupil.teach(edit self, skill: Skill, today: time.Date) {
+  claim (@id, @name, @born) == old (@id, @name, @born)
+  claim if is_in_order(old @history) { is_in_order(@history) }
+  claim if (old self).standing() returns before {
+    if before.is_waiting(skill) {
+      is_added(old @history, @history, :lesson(Lesson { day: (old self).lesson_day(today), skill }))
+    } else {
+      @history == old @history
+    }
+  }
+
   if not @standing().is_waiting(skill) { return }
-  latest = @slips().filter(slip => slip.outcome is :marked(_)).map(slip => slip.day).max()
-  day = if latest is some(marked) and marked > today { marked } else { today }
-  add_by_day(edit @history, :lesson(Lesson { day, skill }))
+  lesson = Lesson { day: @lesson_day(today), skill }
+  add_by_day(edit @history, :lesson(lesson))
+}
+
+// It's today, or the day of the latest marked slip if that's later.
+fn Pupil.lesson_day(self, today: time.Date) -> time.Date {
+  claim result >= today
+  claim every entry in @history {
+    if entry is :slip(slip) and slip.outcome is :marked(_) { slip.day <= result }
+  }
+
+  claim result == today
+    or @history.any(it => it is :slip(slip) and slip.outcome is :marked(_) and slip.day == result)
+
+  var day = today
+  for entry in @history {
+    if entry is :slip(slip) and slip.outcome is :marked(_) and slip.day > day { day = slip.day }
+  }
+
+  day
 }
 
 // Two lessons can have the same day and skill, so this goes by its place in the history too. If
 // another tab has changed what's there, nothing happens.
 pub fn Pupil.take_back_lesson(edit self, position: Size, lesson: Lesson) {
+  claim (@id, @name, @born) == old (@id, @name, @born)
+  claim if is_in_order(old @history) { is_in_order(@history) }
+  claim if position < old @history.size and (old @history)[position] == :lesson(lesson) {
+    @history == (old @history)[..position] + (old @history)[position + 1..]
+  } else {
+    @history == old @history
+  }
+
   if @history.get(position) == Entry.lesson(lesson) { _ = @history.remove(position) }
 }
 
 // A placement starts its skill afresh, so it goes before any slips of that skill that are still to
 // be done. It replaces one that no slip has been done since, so a wrong choice leaves no trace.
 pub fn Pupil.place(edit self, skill: Skill, today: time.Date) {
-  claim is_permutation(@history.filter(is_slip), (old @history).filter(is_slip))
+  claim is_permutation(@history.filter(is_dated), (old @history).filter(is_dated))
   claim if @standing() returns standing { standing.next_skill() == skill }
+  claim if @standing() returns standing {
+    every other: Skill { not standing.is_waiting(other) }
+  }
+
   claim if is_in_order(old @history) { is_in_order(@history) }
 
   // A move that's recorded wipes the marks of none of its skill's slips that are still to be done.
@@ -217,7 +262,7 @@ pub fn Pupil.place(edit self, skill: Skill, today: time.Date) {
 
 // The move goes last, but for its skill's first slip that's still to be done and any such after it.
 fn with_move(history: [Entry], skill: Skill, today: time.Date) -> List<Entry> {
-  claim is_permutation(result.filter(is_slip), history.filter(is_slip))
+  claim is_permutation(result.filter(is_dated), history.filter(is_dated))
   claim if is_in_order(history) { is_in_order(result) }
   claim any at in 0..result.size {
     result[at] == :placed(skill)
@@ -238,8 +283,8 @@ fn with_move(history: [Entry], skill: Skill, today: time.Date) -> List<Entry> {
   )
   prove history == history[..first] + history[first..]
   prove is_permutation(past + coming, history)
-  proof permutation_filter(past + coming, history, is_slip)
-  prove moved.filter(is_slip) == (past + coming).filter(is_slip)
+  proof permutation_filter(past + coming, history, is_dated)
+  prove moved.filter(is_dated) == (past + coming).filter(is_dated)
   prove moved[past.size] == :placed(skill)
   prove every entry in coming { is_to_be_done(entry, today) }
   prove every entry in past { not is_awaited(entry, skill, today) }
@@ -253,7 +298,7 @@ fn with_move(history: [Entry], skill: Skill, today: time.Date) -> List<Entry> {
   moved
 }
 
-spec fn is_slip(entry: Entry) -> Bool { entry is :slip(_) }
+spec fn is_dated(entry: Entry) -> Bool { entry is :slip(_) | :lesson(_) }
 
 fn is_to_be_done(entry: Entry, today: time.Date) -> Bool {
   entry is :slip(slip) and slip.day >= today and slip.outcome is not :marked(_)

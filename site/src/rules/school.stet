@@ -4,6 +4,7 @@ import time
 import ./codes { Code }
 import ./order { only_adds }
 import ./plan { Assignment, have_own_ids }
+import ./progress { Entry, falls_short, standing_after }
 import ./pupils {
   Name, Pupil, Year, as_read, is_entry_for, is_marking, is_ticking, outlasts_take_back,
 }
@@ -173,15 +174,60 @@ pub fn School.handout_with(self, code: Code) -> Handout? {
 // For each skill that waits, that pupil's last slip of it that wasn't good. They go by skill, and
 // then youngest first.
 pub fn School.lessons_to_give(self) -> List<Handout> {
-  @by_age().flat_map(lessons_for).sorted_by(handout => Int(handout.slip.code.skill))
+  claim every i in 1..result.size {
+    Int(result[i - 1].slip.code.skill) <= Int(result[i].slip.code.skill)
+  }
+
+  claim every handout in result { @pupils.any(pupil => is_lesson_for(pupil, handout)) }
+  claim every pupil in @pupils { lists_every_wait(result, pupil) }
+
+  pupils = @by_age()
+  var lessons = List<Handout>()
+  for done, pupil in pupils {
+    invariant every handout in lessons { pupils.any(it => is_lesson_for(it, handout)) }
+    invariant every earlier in pupils[..done] { lists_every_wait(lessons, earlier) }
+
+    lessons.extend(lessons_for(pupil))
+  }
+
+  lessons.sorted_by(handout => Int(handout.slip.code.skill))
 }
 
 fn lessons_for(pupil: Pupil) -> List<Handout> {
-  pupil.standing().waiting().map(skill => Handout {
+  claim every handout in result { is_lesson_for(pupil, handout) }
+  claim lists_every_wait(result, pupil)
+
+  waiting = pupil.standing().waiting()
+  lessons = waiting.map(skill => Handout {
     pupil_id: pupil.id,
     name: pupil.name,
     slip: pupil.last_bad_slip(skill) else panic("a skill waits without a bad slip"),
   })
+
+  prove every i in 0..waiting.size {
+    lessons[i].pupil_id == pupil.id and lessons[i].slip.code.skill == waiting[i]
+  }
+
+  prove every skill in waiting { is_listed(lessons, pupil.id, skill) }
+  lessons
+}
+
+spec fn is_lesson_for(pupil: Pupil, handout: Handout) -> Bool {
+  skill = handout.slip.code.skill
+  (handout.pupil_id, handout.name) == (pupil.id, pupil.name)
+    and standing_after(pupil.history) is some(standing)
+    and standing.is_waiting(skill)
+    and pupil.history.last_where(entry => falls_short(entry, skill)) == Entry.slip(handout.slip)
+}
+
+spec fn lists_every_wait(list: [Handout], pupil: Pupil) -> Bool {
+  standing_after(pupil.history) is some(standing) and every skill: Skill {
+    if standing.is_waiting(skill) { is_listed(list, pupil.id, skill) }
+  }
+}
+
+spec fn is_listed(list: [Handout], id: Int, skill: Skill) -> Bool {
+  list.any(handout => handout.pupil_id == id and handout.slip.code.skill == skill)
 }
 
 // A day that has slips, and how many of them are still to be marked.

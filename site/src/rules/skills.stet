@@ -67,7 +67,15 @@ pub fn Skill.prerequisites(self) -> List<Skill> {
 
 // Whether this skill is built on the other, directly or through others.
 pub fn Skill.builds_on(self, other: Skill) -> Bool {
-  @prerequisites().any(earlier => earlier == other or earlier.builds_on(other))
+  claim result == @prerequisites().any(earlier => earlier == other or earlier.builds_on(other))
+  claim if result { Int(other) < Int(self) }
+  decreases Int(self)
+
+  for earlier in @prerequisites() {
+    if earlier == other or earlier.builds_on(other) { return true }
+  }
+
+  false
 }
 
 expect Skill.all.filter(it => it.builds_on(:borrowing)) == [:subtract_to_1000, :subtract_decimals]

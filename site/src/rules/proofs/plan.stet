@@ -5,6 +5,7 @@ part of plan
 spec fn is_completed(bare: Assignment, done: Assignment) -> Bool {
   (done.pupil_id, done.name, done.is_printed, done.is_chosen)
       == (bare.pupil_id, bare.name, bare.is_printed, bare.is_chosen)
+    and done.needs_lesson == bare.needs_lesson
     and (done.slip.day, done.slip.code, done.slip.is_check, done.slip.outcome)
       == (bare.slip.day, bare.slip.code, bare.slip.is_check, bare.slip.outcome)
     and if bare.is_printed {
@@ -12,6 +13,23 @@ spec fn is_completed(bare: Assignment, done: Assignment) -> Bool {
     } else {
       done.slip.helper_id == done.helper?.id
     }
+}
+
+spec fn is_seated(seat: Seat, pupil: Pupil, own: Assignment, pupils: [Pupil]) -> Bool {
+  standing_after(pupil.history) == seat.standing
+    and (seat.born, seat.skill) == (pupil.born, own.slip.code.skill)
+    and seat.is_present == if own.is_printed { own.slip.outcome != :absent } else { own.is_chosen }
+    and match seat.printing {
+      :first => not own.is_printed
+      :again(kept) => own.is_printed and match kept {
+        some(j) => j < pupils.size and pupils[j].id == own.slip.helper_id
+        none => pupils.all(helper => helper.id != own.slip.helper_id)
+      }
+    }
+}
+
+spec fn is_checked_as_suggested(printed: Slip?, planned: Slip?, suggested: Skill?) -> Bool {
+  planned == printed or (planned is some(check) and suggested == check.code.skill)
 }
 
 spec fn is_named(helper: Helper?, position: Size?, pupils: [Pupil]) -> Bool {
