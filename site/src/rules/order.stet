@@ -90,16 +90,19 @@ pub fn in_order(history: [Entry]) -> List<Entry> {
   var sorted = List<Entry>()
   for done, entry in history {
     invariant is_permutation(sorted, history[..done]) and sorted.size == done
-    invariant sorted.filter(is_mark_or_move) == history[..done].filter(is_mark_or_move)
     invariant if is_in_order(history) { sorted == history[..done] }
+
+    // No mark or move passes another.
+    invariant sorted.filter(is_mark_or_move) == history[..done].filter(is_mark_or_move)
 
     // If the marks are in order, no marked slip ever has to pass another.
     invariant if are_marks_in_order(history) { is_in_order(sorted) }
+
+    // That goes for those that are still to come, too.
     invariant if are_marks_in_order(history) { can_follow(sorted, history, done) }
 
     at = size_without_last(sorted, other => overtakes(entry, other))
     spec before = sorted
-    prove if is_in_order(history) and done > 0 { is_pair_in_order(history, done - 1, done) }
     prove if is_in_order(history) and done > 0 { not is_for_later_day(history[done - 1], entry) }
     prove if is_in_order(history) { at == done }
     sorted.insert(at, entry)

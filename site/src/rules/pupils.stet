@@ -251,7 +251,12 @@ pub fn Pupil.place(edit self, skill: Skill, today: time.Date) {
     size_without_last(@history, entry => is_to_be_done(entry, today) or entry is :lesson(_)) - 1
   if last >= 0 and @history[last] is :placed(_) {
     _ = @history.remove(last)
+    spec shorter = @history
     @history = in_order(@history)
+
+    // Neither step loses a slip or a lesson.
+    prove shorter.filter(is_dated) == (old @history).filter(is_dated)
+    proof permutation_filter(@history, shorter, is_dated)
   }
 
   // A pupil who's there already needs no move, unless it has a wait to end.

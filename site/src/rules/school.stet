@@ -184,7 +184,6 @@ pub fn School.lessons_to_give(self) -> List<Handout> {
   pupils = @by_age()
   var lessons = List<Handout>()
   for done, pupil in pupils {
-    invariant every handout in lessons { pupils.any(it => is_lesson_for(it, handout)) }
     invariant every earlier in pupils[..done] { lists_every_wait(lessons, earlier) }
 
     lessons.extend(lessons_for(pupil))

@@ -65,6 +65,4 @@ pub proof fn dropping_slips_keeps_the_order(
 pub proof fn adding_again(first: [Entry], before: [Entry], after: [Entry], entry: Entry) {
   require only_adds(first, before) and is_added(before, after, entry) and not before.has(entry)
   claim only_adds(first, after)
-
-  prove not first.has(entry)
 }

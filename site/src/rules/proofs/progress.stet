@@ -27,7 +27,6 @@ pub proof fn misses_that_persist_send_a_pupil_back_or_begin_a_wait(history: [Ent
     is_set_back(now, skill) and (now.is_held(skill) or Int(now.next_skill()) < Int(skill))
   }
 
-  if standing_of(history) returns now { held_skills(now, skill) }
   a_run_sets_back(marks, skill)
 }
 
@@ -64,6 +63,8 @@ proof fn a_run_sets_back(marks: [Entry], skill: Skill) {
 
   bad_step(marks, skill)
   bad_step(marks[..n - 1], skill)
+
+  // It takes a third if neither of those was hard.
   if n >= 3 and falls_short(marks[n - 3], skill) { bad_step(marks[..n - 2], skill) }
 }
 
