@@ -54,11 +54,11 @@ The brief leaves the rest open, so these are this page's choices, or the owner's
 - **Taught** records a **lesson**. That skill starts afresh, and takes two good slips in a row after the lesson. No other skill's record changes.
   - A lesson counts where a slip would that was printed at that moment, for today or for the latest day that the pupil has a marked slip for, whichever is later. It isn't a move, so slips go on counting by their days. A later move never takes it along.
   - If corrected marks mean that the skill wasn't waiting at that point, the lesson changes nothing.
-  - Lessons outlast a reload, a backup and planning a day again. The pupil's page lists each among the slips, under the day that it counts on, and asks before it takes one back.
+  - Lessons outlast a reload, a backup and planning a day again. The pupil's page lists each among the slips, under the day that it counts on, and asks before it takes one back. An earlier version of the page can't read a class that has a lesson.
 - Slips count in the **order** of their days, whenever they're printed or marked, and those of one day in the order of printing. Correcting a mark corrects all that followed from it.
   - Moves by hand have no dates. A slip that's printed after a move never counts before that move, even if a slip for a later day does.
   - In a class or a backup from an earlier version, the slips that were already marked keep the order that they were printed in, so everyone stands where they did. To have one count by its day, clear its marks and enter them again.
-- **Moving** a pupil by hand starts that skill afresh. Its slips that are already printed for today or later, and aren't marked yet, count after the move, as if they were printed then. So do any such slips of other skills that come after one of those. Moving them again before they've done a slip replaces the move.
+- **Moving** a pupil by hand starts that skill afresh. Its slips that are already printed for today or later, and aren't marked yet, count after the move, as if they were printed then. So do any such slips of other skills that come after one of those. Moving them again before they've done a slip replaces the move. Moving them straight back undoes it, unless a skill was waiting.
 - **Starting a pupil beyond a skill isn't mastery.** So when a child is in difficulty and has no helper, an older pupil may get a second slip on that skill, a **helper check**. One good check masters it, unless the one before wasn't good: then it takes two in a row. Bad ones count as any slip does. Checks can be turned off. A day that's partly marked gets no new ones, even if it's planned again.
 - A **helper** is older by year of birth, is expected at school, did well on their last slip of that skill, and helps two children at most.
   - A slip **keeps** the helper that it was first printed with, through a reload and a backup. One that was printed with none keeps none, and so does one that an earlier version saved.
@@ -79,19 +79,25 @@ The rules are in site/src/rules/, which has no vars or views, and their longer p
 - **Questions.** Every code gives its questions: working them out always ends, and never panics. They depend on the code and on nothing else. There's the right number of them, none repeats, and each is of the kind that its skill's title promises. Each answer is arithmetically right.
 - **Codes.** The text that's printed reads back as the same code, and so do its six symbols in either case, with any plain hyphens or spaces. Nothing else reads as that code. A code with one wrong symbol, or with two swapped, is refused.
 - **Marking.** A mark or a tick changes the outcome of that pupil's slip with that day and code, and nothing else about any pupil. A tick changes one question, and never leaves an absence or a perfect score. A blank is read as unmarked and `a` as absent, and nothing else is. Which numbers are read from the rest is only tested.
-- **Records.** Printing changes no mark, and afterward each pupil's history has the day and code of every slip that was printed for them. A new slip never has those of one that's there already. The list for the Mark screen has all of the day's slips, each under its own pupil. Planning a day again forgets just its unmarked slips, moving a pupil forgets none, and removing a pupil removes nobody with another id or name.
-- **Order.** If a pupil's slips are in the order of their days between moves, they still are after any printing, mark, tick, move or planning again. A new slip goes after every move, and after every slip of its day or before, and printing reorders no others. A move that's recorded comes before all of its skill's unmarked slips for today or later. Putting a saved history in order loses no slip, and leaves its marked slips and its moves in the order that they had.
+- **Records.** Printing changes no mark, and afterward each pupil's history has the day and code of every slip that was printed for them. A new slip never has those of one that's there already. The list for the Mark screen has all of the day's slips, each under its own pupil. Planning a day again forgets just its unmarked slips, moving a pupil forgets no slip or lesson, taking a lesson back forgets nothing else, and removing a pupil removes nobody with another id or name.
+- **Order.** If a pupil's slips and lessons are in the order of their days between moves, they still are after any printing, mark, tick, move, lesson, taking back or planning again. A new slip or lesson goes after every move, and after all else of its day or before, and reorders no others. A lesson's day is today or the latest marked slip's, whichever is later. A move that's recorded comes before all of its skill's unmarked slips for today or later. Putting a saved history in order loses no slip, and leaves its marked slips and its moves in the order that they had.
 - **Absences.** A pupil stands exactly where they would if every absent and unmarked slip were struck from their history. Only a marked slip that isn't good adds to a run of bad ones, and only to its own skill's.
 - **Moving.** Every marked slip in a history counts once, in order, by its own skill and misses. A pupil's next skill is one whose prerequisites they know, or the one that they've just been placed at.
-  - Two good slips with no other mark or move between them master a skill. One good check does too, unless the last marked slip of that skill was bad. If it was, one good slip masters nothing new, whatever has come between. Nobody has mastered a skill without a good slip of it.
-  - When misses persist on any skill but counting, the next slip is for an earlier one, and a prerequisite is open. One prerequisite is reopened at most, and no other skill is touched. That it's the one gone longest unshown is proved by the page's own record of when each was shown, and keeping that record is only tested.
+  - Two good slips with no other mark, move or lesson between them master a skill. One good check does too, unless the last marked slip of that skill was bad. If it was, one good slip masters nothing new, whatever has come between. Nobody has mastered a skill without a good slip of it.
+  - The first time that misses persist on any skill but counting, a prerequisite is open, and unless the skill is held, the next slip is for an earlier one. One prerequisite is reopened at most, and no other skill is touched. That it's the one gone longest unshown is proved by the page's own record of when each was shown, and keeping that record is only tested.
   - Neither a good slip, nor one bad slip after a good one, takes a skill away.
+- **Waits.** The second time that misses persist on a skill, it waits, and no other skill is touched. Its count restarts when it's mastered, when it's taught while it waits, and at any recorded move, and at no other time. Counting never waits.
+  - Only a marked slip of that skill that isn't good begins a wait, and no skill waits without four of those. Nothing waits after a move by hand.
+  - A skill is held just if it waits, or one of its prerequisites is held. No new slip or check in a day's plan is for a skill that's held for that pupil. Of the others, the next slip is for the first that they don't know, or else the one gone longest unshown, by the page's own record.
+  - A slip's card has its pupil's first waiting skill, and a check's has none. That only the key prints it is only tested.
+  - The list of lessons has every skill that waits for each pupil and no other, in the map's order, each with that pupil's last slip of it that wasn't good. That the youngest come first, and that nobody is listed twice under a skill, is only tested.
+- **Lessons.** Where a lesson counts, it starts its skill afresh if that waits, and changes nothing else. It masters nothing, and leaves the record of every mastered skill as it was, so it makes nobody a helper. That a lesson is put late enough to end the wait that it was given for is only tested.
 - **Helpers.** In every printing, first or later, "Stuck? Ask" names an older pupil who has mastered the skill of that slip. "You can help" names just the children that its pupil was chosen for, two at most, and that pupil is older than each and has mastered the skill of each one's slip. A check has neither line. A helper has a slip for the day, printed now or earlier, that isn't marked absent. Both lines are proved as far as the names that go into them, and putting those into a sentence is only tested.
 - **Kept helpers.** A day's plan has each printed slip as it was recorded, and a new slip keeps just the helper that it names. No slip names anyone but the helper that it keeps, and no mark or tick changes who that is. A new slip gets a helper only if at most two of the plan's slips then keep that helper, counting those that aren't in this printing.
 - **Lines.** Breaking a name or a sentence into lines, and a line into piles of accents, keeps every letter, in order. By the page's table of letter widths, no line is wider than its room, and each is as long as it can be, except that it never ends in a word where a space would do, or before an accent where a letter would.
 - **Sheets.** A pupil is chosen as the teacher ticked them. Of the slip and the check that are planned for them, just the unmarked are printed, if either is unmarked, and each that's printed gets one card. Each card that's laid out has its slip on the sheets exactly once, and its key too if keys are on. No column is blank or runs into the margin. The Print screen's lines that pass the plan to the cards, and the cards to the sheets, are only tested.
-- **Heights.** A slip fits a column of either paper, and so does its key, whatever the 30 letters of each name are. That's for a language whose sentences add at most 29 letters to their names. That English and Spanish do is only tested.
-- **Erasing.** The page calls its functions that remove a pupil, restore a backup, forget a day's slips or clear the example only after a yes. That the question was about the same pupil, class or day is only tested.
+- **Heights.** A slip fits a column of either paper, and so does its key, whatever the 30 letters of each name are. That's for a language whose sentences add at most 29 letters to their names, and whose line about a lesson has at most 59. That English and Spanish do is only tested.
+- **Erasing.** The page calls its functions that remove a pupil, restore a backup, forget a day's slips, take back a lesson or clear the example only after a yes. That the question was about the same pupil, class, day or lesson is only tested.
 
 ## What's checked as it runs
 
@@ -103,14 +109,15 @@ The rules are in site/src/rules/, which has no vars or views, and their longer p
 
 - That a code gives the same questions from one version to the next. test/every_code.stet has fingerprints of all 22 million, and drills.tests pins how about 2,200 of them are written out. Those run as native code, and the browser is compared with it on two codes of each skill.
 - That questions and answers are written out correctly, and that typed numbers are read as the right misses.
-- That the rules for moving agree with a plain model of them, which also covers the review at the end of the map.
+- That the rules for moving, waiting and lessons agree with a plain model of them, which also covers the reviews.
 - That one printing after another never adds up to three children for a helper, that the helper who's saved is the one on the paper, and that a reprint does name a kept helper who qualifies. All three are tried on generated runs, which save and load the class after each step.
 - That a helper did well on their last slip of the skill, who's given a helper first, and who gets a check. That a helper is found when one is free is proved of the function that chooses, but telling it who needs help is only tested.
-- That a move goes in the right place among the other slips, that it replaces the last when it should, and that it keeps a day's slips in order. They're compared with a plain model.
+- That a move goes in the right place among the other slips, that it replaces the last when it should, and that it keeps a day's slips and lessons in order. They're compared with a plain model.
 - That a saved history is put in order before it's marked, and that names which read alike are refused.
 - That printing again straight away gives the same slips, and that each printed slip is on the Mark screen once. Both are tried on generated runs of printing, marking, moving and planning again.
 - That the packer uses few columns. It's compared with trying every way, on sets of eight pieces.
 - That the table of widths is true to the font, that a slip's or a key's contents fit the height that was packed for them, and that nothing is cut off or overlaps. They're measured in Chromium, with names from many alphabets. The widths are Arial's, and a letter outside the European alphabets is given 1.8 times the type's size, so another machine's fonts could differ.
+- That the Map's names are whole, and clear of each other and of the skills. They're measured in Chromium.
 - That accents aren't piled too high. The tests count them, since ink can't be measured.
 - Everything that the screens show and save, including that each row of the Mark screen sends its own slip to be marked.
 
@@ -121,7 +128,8 @@ That the printer is given as many pages as the Print button says was only tried 
 The page uses the starter's look, extra/data_table, uploads, icons, and the dialog and toast widgets. It leaves these:
 
 - **extra/data_table for the Mark screen,** where each slip is a small form with its own row of tiles, and not a row of columns.
-- **extra/zoomable and extra/tree_view for the map,** which fits a laptop whole, and isn't a tree, since a skill can have two prerequisites.
+- **extra/data_table's groups for "Lessons to give",** where each entry is a name with its questions under it, and has nothing to sort.
+- **extra/zoomable and extra/tree_view for the map,** which fits a laptop whole unless long names crowd a skill, and isn't a tree, since a skill can have two prerequisites.
 - **widgets/tabs,** because the screens are links with addresses.
 - **widgets/combobox,** because a plain select shows the 24 skills in the order that they're taught.
 - **extra/undo,** because a mark can be changed at any time, and whatever erases records asks first.
