@@ -131,6 +131,7 @@ pub fn plan_day(pupils: [Pupil], choices: Choices) -> List<Assignment> {
     plan.push(assignment)
   }
 
+  // These carry what's known of the seats, by position, over to the plan, by id.
   prove every i in 0..pupils.size { plan[i].pupil_id == pupils[i].id }
   prove every i in 0..pupils.size {
     if plan[i].helper is some(helper) {
