@@ -9,10 +9,6 @@ It's written in Stet, whose pages are experimental. It has only been tried in Ch
     stet prove          # proves the claims
     stet release        # writes site/dist, which any static host can serve from any folder
 
-## A question for the owner
-
-- **Should moving a pupil away and straight back count as a move?** It has always undone the first move. It still does if nothing was waiting, so their count of step-backs stays as it was. If a skill was waiting, it's taken as a move, and ends the wait, since any move by hand does.
-
 ## Using it
 
 Choose **Try an example class** to look around, or start on the Class screen.
@@ -38,6 +34,8 @@ These always hold. The first three are the brief's, and the owner added the rest
 - No new slip or helper check is ever for a skill that's held for that pupil.
 - Only marked slips make a skill wait. Absences and unmarked slips never do.
 - A lesson never masters a skill, and never makes anyone a helper.
+- Every new slip or check of the three times-table skills has the same number of questions from each of its tables.
+- No slip asks a question twice.
 
 The brief leaves the rest open, so these are this page's choices, or the owner's answers.
 
@@ -68,6 +66,10 @@ The brief leaves the rest open, so these are this page's choices, or the owner's
   - Planning a day again forgets the helpers of the slips that it forgets, and chooses theirs afresh.
 - The page doesn't ask whether the **paper** came out, so canceling the browser's print dialog still records the day. Wherever "Plan this day again" is offered, its notice says to use it if the paper didn't come out, or a helper will be away.
 - The **Map** shows a pupil's name whole, so that no two read alike, and grows taller if the names need the room. Of five or more at one skill, it names three and counts the rest.
+- A new slip, check or review of the **times tables** has four questions each from 2, 5 and 10, six each from 3 and 4, or three each from 6 to 9. A question belongs to the table of its first number.
+  - The slip goes round its tables, in a fresh order each time, so no three questions in a row are from one table.
+  - Its code begins with 5, 3 or 7, and the Map's sample slips are of this kind too. Codes that begin with J, N or R give the uneven questions that they always did. A slip that's already printed keeps its code, and is reprinted, marked and counted as before. Planning its day again replaces it with an even one, if it's unmarked.
+  - An earlier version of the page refuses the new codes, and can't read a class that has one.
 - Decimals have a **point**, in both languages.
 - A **name** has up to 30 letters, and is always printed whole. It has to differ from the others by more than case, spacing or letters that aren't printed. Where a name or a sentence with names is too wide, it goes on in another line, after a space if it has one, and its slip or key grows by that line. So the number of sheets can depend on the language. A letter carries two accents at most (four marks, in scripts such as Hebrew and Thai), and any more are printed beside it on dotted rings.
 - Slips are packed into two columns a sheet. The keys share a card, of up to 18 or as many as fit a column, unless splitting them saves a sheet. The search for a tighter packing is cut short if it runs long, so it may miss the very best.
