@@ -1,8 +1,8 @@
-// Works out the questions of all 22 million codes, and compares each skill's with a fingerprint.
+// Works out the questions of all 25 million codes, and compares each skill's with a fingerprint.
 //
 // If this fails, slips that are already printed no longer match their codes. Put the code back as
 // it was, and leave the fingerprints alone.
-import /site/src/rules/codes { Code, seed_count }
+import /site/src/rules/codes { Code, Seed, seed_count }
 import /site/src/rules/drills { questions_for }
 import /site/src/rules/questions { Question }
 import /site/src/rules/skills { Skill }
@@ -34,6 +34,13 @@ table pinned(skill: Skill) -> u64 {
   :add_fractions     => 0xe7b2d99d24af2ff8
 }
 
+table pinned_even(skill: Skill) -> u64? {
+  :easy_tables   => 0x0de331ea589df63a
+  :middle_tables => 0xa2010392604bab11
+  :hard_tables   => 0x4ffdcbd3917dbaea
+  else           => none
+}
+
 fn numbers_of(question: Question) -> [Int; 4] {
   match question {
     :dots(count) => [0, count, 0, 0]
@@ -50,10 +57,10 @@ fn numbers_of(question: Question) -> [Int; 4] {
 }
 
 // This is FNV-1a, a number at a time.
-fn fingerprint(skill: Skill) -> u64 {
+fn fingerprint(code_for: fn(Seed) -> Code) -> u64 {
   var hash: u64 = 0xcbf2_9ce4_8422_2325
   for seed in 0..seed_count {
-    for question in questions_for(Code { skill, seed }) {
+    for question in questions_for(code_for(seed)) {
       for number in numbers_of(question) { hash = (hash ^ u64(number)) *% 0x100_0000_01b3 }
     }
   }
@@ -61,8 +68,13 @@ fn fingerprint(skill: Skill) -> u64 {
   hash
 }
 
+fn has_changed(skill: Skill) -> Bool {
+  fingerprint(seed => Code { skill, seed }) != pinned(skill)
+    or (pinned_even(skill) is some(even) and fingerprint(seed => Code(skill, seed)) != even)
+}
+
 fn main() -> u8 {
-  changed = Skill.all.filter(skill => fingerprint(skill) != pinned(skill))
+  changed = Skill.all.filter(has_changed)
   for skill in changed {
     Log.line("the codes of {skill.name} no longer give the same questions")
   }

@@ -41,3 +41,13 @@ pub fn Dice.pick(edit self, choices: [Int]) -> Int {
 
   choices[@roll(0, choices.size - 1)]
 }
+
+pub fn Dice.shuffled<T: Copy>(edit self, items: [T]) -> List<T> {
+  require items.size <= 9999
+  claim is_permutation(result, items)
+
+  var shuffled = List<T>()
+  for item in items { shuffled.insert(@roll(0, shuffled.size), item) }
+
+  shuffled
+}

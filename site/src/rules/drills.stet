@@ -1,7 +1,8 @@
 // Turns a code into its questions.
 //
 // Nothing here may change what a code gives, down to the order of the rolls, since slips that are
-// already on paper would no longer match their keys. To drill something differently, add a skill.
+// already on paper would no longer match their keys. To drill something differently, give it
+// codes of its own, as the even slips of times tables have.
 import ./codes { Code, seed_count }
 import ./dice { Dice }
 import ./questions { Question }
@@ -21,7 +22,11 @@ pub fn questions_for(code: Code) -> List<Question> uses nothing {
     every earlier in 0..later { result[earlier] != result[later] }
   }
 
-  var dice = Dice(u32(Int(code.skill.symbol) * seed_count + code.seed))
+  claim if code.is_even() { is_shared_evenly(code.skill, result) and is_mixed(result) }
+
+  var dice = Dice(u32(Int(code.first_symbol()) * seed_count + code.short_seed()))
+  if code.is_even() { return deal(code.skill, edit dice) }
+
   var questions = List<Question>()
   spec var lap = lap_of(code.skill, dice)
   while questions.size < code.skill.questions {
@@ -38,6 +43,31 @@ pub fn questions_for(code: Code) -> List<Question> uses nothing {
   }
 
   questions
+}
+
+// Goes round the tables, in a fresh order each time, and takes the next fact from each one's pile.
+fn deal(skill: Skill, edit dice: Dice) -> List<Question> {
+  tables = tables_of(skill)
+  lowest = if skill == :hard_tables { 3 } else { 2 }
+  highest = if skill == :hard_tables { 9 } else { 10 }
+  factors = List.filled_by(highest - lowest + 1, i => lowest + i)
+  var piles = List<List<Int>>()
+  for _ in tables { piles.push(dice.shuffled(factors)) }
+
+  var questions = List<Question>()
+  for round in 0..skill.questions / tables.size {
+    facts = List.filled_by(tables.size, i => Question.product(tables[i], piles[i][round]))
+    questions.extend(dice.shuffled(facts))
+  }
+
+  questions
+}
+
+table tables_of(skill: Skill) -> List<Int> {
+  :easy_tables   => [2, 5, 10]
+  :middle_tables => [3, 4]
+  :hard_tables   => [6, 7, 8, 9]
+  else           => []
 }
 
 fn draw(skill: Skill, edit dice: Dice) -> Question {
@@ -141,6 +171,33 @@ fn fraction_sum(edit dice: Dice) -> Question {
 
 fn carries(a: Int, b: Int) -> Bool { a % 10 + b % 10 >= 10 }
 fn borrows(a: Int, b: Int) -> Bool { a % 10 < b % 10 }
+
+// A question belongs to the table of its first number.
+fn table_of(question: Question) -> Int? {
+  if question is :product(first, _) { first } else { none }
+}
+
+// The shares that the teacher asked for, said without looking at how the questions are dealt.
+pub fn is_shared_evenly(skill: Skill, questions: [Question]) -> Bool {
+  match skill {
+    :easy_tables => [2, 5, 10].all(number => share_of(number, questions) == 4)
+    :middle_tables => [3, 4].all(number => share_of(number, questions) == 6)
+    :hard_tables => [6, 7, 8, 9].all(number => share_of(number, questions) == 3)
+    else => true
+  }
+}
+
+fn share_of(number: Int, questions: [Question]) -> Int {
+  questions.count(question => table_of(question) == number)
+}
+
+// No three in a row are from one table, as they would be if the tables were sorted.
+fn is_mixed(questions: [Question]) -> Bool {
+  every i in 2..questions.size {
+    table_of(questions[i - 2]) != table_of(questions[i - 1])
+      or table_of(questions[i - 1]) != table_of(questions[i])
+  }
+}
 
 // What each skill's title promises, said without looking at how its questions are drawn.
 fn suits(skill: Skill, question: Question) -> Bool {
