@@ -25,7 +25,7 @@ Say is translated
 pub view SkillDialog(skill: Skill, on.close) {
   sample = Card {
     name: say(:sample),
-    slip: Slip { day: store.today, code: Code { skill, seed: 123_456 } },
+    slip: Slip { day: store.today, code: Code(skill, 123_456) },
   }
 
   <dialog.Dialog class="stack" aria-label={title(skill)} on.close={on.close()}>

@@ -177,8 +177,10 @@ fn table_of(question: Question) -> Int? {
   if question is :product(first, _) { first } else { none }
 }
 
+pub spec fn asks_evenly(code: Code) -> Bool { is_shared_evenly(code.skill, questions_for(code)) }
+
 // The shares that the teacher asked for, said without looking at how the questions are dealt.
-pub fn is_shared_evenly(skill: Skill, questions: [Question]) -> Bool {
+fn is_shared_evenly(skill: Skill, questions: [Question]) -> Bool {
   match skill {
     :easy_tables => [2, 5, 10].all(number => share_of(number, questions) == 4)
     :middle_tables => [3, 4].all(number => share_of(number, questions) == 6)

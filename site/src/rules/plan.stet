@@ -1,5 +1,6 @@
 // What each pupil is to get on one day.
 import time
+import ./drills { asks_evenly }
 import ./helpers { Seat, helpers_to_name, suggest_checks, suggest_helpers }
 import ./progress { Reason, leads_to_mastery, standing_after }
 import ./pupils { Pupil }
@@ -100,6 +101,9 @@ pub fn plan_day(pupils: [Pupil], choices: Choices) -> List<Assignment> {
   // No new slip or check is for a skill that's held, and a key names the first skill that waits.
   claim every i, pupil in pupils { respects_waits(result[i], pupil) }
 
+  // Every new slip or check of times tables asks equally about each of its tables.
+  claim every i, pupil in pupils { is_even_if_new(result[i], pupil) }
+
   // Once a day has been printed, only its unmarked slips are printed again unless others are
   // ticked.
   is_new_day = pupils.all(pupil => pupil.slips_on(choices.day).is_empty())
@@ -175,6 +179,11 @@ spec fn respects_waits(own: Assignment, pupil: Pupil) -> Bool {
     and every skill: Skill {
       if standing.is_waiting(skill) { own.needs_lesson is some(first) and Int(first) <= Int(skill) }
     }
+}
+
+spec fn is_even_if_new(own: Assignment, pupil: Pupil) -> Bool {
+  (own.is_printed or asks_evenly(own.slip.code))
+    and if own.check is some(check) { pupil.history.has(:slip(check)) or asks_evenly(check.code) }
 }
 
 pub spec fn have_own_ids(pupils: [Pupil]) -> Bool {

@@ -2,6 +2,7 @@
 import time
 import unicode
 import ./codes { Code, seed_count }
+import ./drills { asks_evenly }
 import ./order { add_by_day, in_order, is_added, is_in_order, only_adds, size_without_last }
 import ./progress { Entry, Lesson, Move, Standing, falls_short, moves_of, standing_of, verdict }
 import ./skills { Skill }
@@ -59,7 +60,7 @@ pub fn Pupil.last_bad_slip(self, skill: Skill) -> Slip? {
 // printed, and two children who sit together with the same skill have different slips.
 pub fn Pupil.new_slip(self, day: time.Date, skill: Skill, is_check: Bool = false) -> Slip {
   claim result.day == day and result.code.skill == skill and result.is_check == is_check
-  claim result.helper_id is none
+  claim result.helper_id is none and asks_evenly(result.code)
 
   // It's unmarked, and can't be taken for a slip that the pupil has had already.
   claim result.outcome == :unmarked and not @history.any(entry => is_entry_for(entry, result))
@@ -68,11 +69,11 @@ pub fn Pupil.new_slip(self, day: time.Date, skill: Skill, is_check: Bool = false
 
   // The multiplier shares no factor with `seed_count`, so it only shuffles the seeds. That keeps
   // neighbours' codes from looking alike.
-  var slip = Slip { day, code: Code { skill, seed: serial * 570_773 % seed_count }, is_check }
+  var slip = Slip { day, code: Code(skill, serial * 570_773 % seed_count), is_check }
 
   // The day's check has this code if the pupil has since been moved to its skill.
   while @position_of(slip) is not none {
-    slip = Slip { day, code: Code { skill, seed: (slip.code.seed + 1) % seed_count }, is_check }
+    slip = Slip { day, code: Code(skill, (slip.code.short_seed() + 1) % seed_count), is_check }
   }
 
   slip

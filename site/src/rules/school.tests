@@ -57,6 +57,23 @@ test "in a year of slips for forty pupils, no code is used twice" {
   expect seeds.size == 365 * 40
 }
 
+test "a second slip of the same tables on one day has another even code" {
+  var pupil = ana()
+  check = pupil.new_slip(monday, :hard_tables, is_check: true)
+  pupil.hand_out(check)
+  slip = pupil.new_slip(monday, :hard_tables)
+  expect check.code.is_even() and slip.code.is_even() and slip.code != check.code
+}
+
+test "a saved class keeps its even codes, and is refused if a skill with no tables has one" {
+  var school = School()
+  school.enroll("Ana", 2019, :hard_tables)
+  school.hand_out(plan_day(school.pupils, Choices { day: monday }))
+  saved = json.encode(school)
+  expect json.try_decode<School>(saved) == school
+  expect json.try_decode<School>(saved.replace("hard_tables", "division_facts")) is none
+}
+
 test "any day has a slip" (day: time.Date, id: Int) {
   expect Pupil { ..ana(), id }.new_slip(day, :carrying).day == day
 }
