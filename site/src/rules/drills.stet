@@ -47,17 +47,37 @@ pub fn questions_for(code: Code) -> List<Question> uses nothing {
 
 // Goes round the tables, in a fresh order each time, and takes the next fact from each one's pile.
 fn deal(skill: Skill, edit dice: Dice) -> List<Question> {
+  proved require not tables_of(skill).is_empty()
+  claim never panics
+
+  claim result.size == skill.questions and result.all_distinct(question => question)
+  claim every question in result { question.is_fair() and suits(skill, question) }
+  claim is_shared_evenly(skill, result) and is_mixed(result)
+
   tables = tables_of(skill)
   lowest = if skill == :hard_tables { 3 } else { 2 }
   highest = if skill == :hard_tables { 9 } else { 10 }
   factors = List.filled_by(highest - lowest + 1, i => lowest + i)
   var piles = List<List<Int>>()
-  for _ in tables { piles.push(dice.shuffled(factors)) }
+  for done in 0..tables.size {
+    invariant piles.size == done and piles.all(pile => is_pile(pile, lowest, highest))
+
+    piles.push(dice.shuffled(factors))
+  }
 
   var questions = List<Question>()
   for round in 0..skill.questions / tables.size {
+    invariant questions.size == round * tables.size
+    invariant questions.all_distinct(question => question) and is_mixed(questions)
+    invariant every question in questions { is_dealt(question, tables, piles, round) }
+    invariant every number in tables { share_of(number, questions) == round }
+    invariant ends_with_a_change(questions)
+
     facts = List.filled_by(tables.size, i => Question.product(tables[i], piles[i][round]))
-    questions.extend(dice.shuffled(facts))
+    shuffled = dice.shuffled(facts)
+    prove every question in facts { not questions.has(question) }
+    proof adding_a_round(questions, tables, facts, shuffled)
+    questions.extend(shuffled)
   }
 
   questions

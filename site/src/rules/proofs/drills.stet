@@ -120,3 +120,49 @@ proof fn stays_on(
   require more.has(drawn(skill, dice)) and questions.all(question => more.has(question))
   claim is_on(Lap { ..lap, draws: lap.draws + 1 }, skill, rolled, more)
 }
+
+spec fn is_pile(pile: [Int], lowest: Int, highest: Int) -> Bool {
+  pile.size == highest - lowest + 1
+    and pile.all_distinct(factor => factor)
+    and pile.all(factor => lowest <= factor <= highest)
+}
+
+// The question was taken from its table's pile in one of the first rounds.
+spec fn is_dealt(question: Question, tables: [Int], piles: [List<Int>], rounds: Int) -> Bool {
+  :product(first, second) = question else return false
+  any i in 0..tables.size {
+    tables[i] == first and any round in 0..rounds { piles[i][round] == second }
+  }
+}
+
+spec fn ends_with_a_change(questions: [Question]) -> Bool {
+  size = questions.size
+  size == 0 or (size >= 2 and table_of(questions[size - 2]) != table_of(questions[size - 1]))
+}
+
+// A round has one question from each table, so only its first can repeat the table before it.
+proof fn adding_a_round(
+  questions: [Question],
+  tables: [Int],
+  facts: [Question],
+  round: [Question],
+) {
+  require 2 <= tables.size <= 4 and facts.size == tables.size and questions.size <= 12
+  require tables.all_distinct(number => number)
+  require every i in 0..tables.size { table_of(facts[i]) == tables[i] }
+  require is_permutation(round, facts) and is_mixed(questions) and ends_with_a_change(questions)
+
+  claim if questions.all_distinct(it => it) and facts.all(fact => not questions.has(fact)) {
+    (questions + round).all_distinct(it => it)
+  }
+
+  claim is_mixed(questions + round) and ends_with_a_change(questions + round)
+  claim every number in tables {
+    share_of(number, questions + round) == share_of(number, questions) + 1
+  }
+
+  prove facts.all_distinct(table_of)
+  prove round.all_distinct(table_of)
+  prove every number in tables { share_of(number, facts) == 1 }
+  prove every number in tables { share_of(number, round) == 1 }
+}
