@@ -104,7 +104,14 @@ pub fn Code.printed(self) -> Text {
   claim Code.parse(result) == self
 
   symbols = @symbols()
-  concat([symbols[..3], "-", symbols[3..]]).utf8_lossy()
+
+  // Reading a code back drops only its dash, and changes no symbol's case.
+  prove every symbol in symbols { symbol is '2'..='9' | 'A'..='Z' }
+  text = concat([symbols[..3], "-", symbols[3..]]).utf8_lossy()
+  prove text.bytes == [symbols[0], symbols[1], symbols[2], '-', symbols[3], symbols[4], symbols[5]]
+  prove text.bytes.upper_ascii() == text.bytes
+  prove symbols_in(text) == symbols
+  text
 }
 
 // Reads a code as someone might type it, in either case and with or without its dash.

@@ -1,8 +1,9 @@
 // The map of skills. They're listed in the order that they're taught, and each comes after all of
 // its prerequisites.
 
-// A skill's `symbol` begins the code of each of its slips, and `questions` is how many a slip has.
-// Slips that are already on paper depend on both, so neither may ever change.
+// A skill's `symbol` begins the code of each of its slips, but for the even ones of codes.stet, and
+// `questions` is how many a slip has. Slips that are already on paper depend on both, so neither
+// may ever change.
 pub table Skill     | symbol: u8 | questions: Int {
   counting          | 'A'        | 6
   add_to_10         | 'B'        | 9
