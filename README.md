@@ -79,6 +79,7 @@ The brief leaves the rest open, so these are this page's choices, or the owner's
 The rules are in site/src/rules/, which has no vars or views, and their longer proofs are in its proofs/ folder. These hold for every input. Except where it says otherwise, a proof is about calls that return, and not one that panics or never ends. None says what a screen draws, or that a screen passes the rules the right values.
 
 - **Questions.** Every code gives its questions: working them out always ends, and never panics. They depend on the code and on nothing else. There's the right number of them, none repeats, and each is of the kind that its skill's title promises. Each answer is arithmetically right.
+- **Times tables.** Every new slip or check of the three skills in a day's plan has four questions from each table, six or three, as the rules say. No code of the new kind gives three in a row from one table.
 - **Codes.** The text that's printed reads back as the same code, and so do its six symbols in either case, with any plain hyphens or spaces. Nothing else reads as that code. A code with one wrong symbol, or with two swapped, is refused.
 - **Marking.** A mark or a tick changes the outcome of that pupil's slip with that day and code, and nothing else about any pupil. A tick changes one question, and never leaves an absence or a perfect score. A blank is read as unmarked and `a` as absent, and nothing else is. Which numbers are read from the rest is only tested.
 - **Records.** Printing changes no mark, and afterward each pupil's history has the day and code of every slip that was printed for them. A new slip never has those of one that's there already. The list for the Mark screen has all of the day's slips, each under its own pupil. Planning a day again forgets just its unmarked slips, moving a pupil forgets no slip or lesson, taking a lesson back forgets nothing else, and removing a pupil removes nobody with another id or name.
@@ -109,7 +110,9 @@ The rules are in site/src/rules/, which has no vars or views, and their longer p
 
 ## What's only tested
 
-- That a code gives the same questions from one version to the next. test/every_code.stet has fingerprints of all 22 million, and drills.tests pins how about 2,200 of them are written out. Those run as native code, and the browser is compared with it on two codes of each skill.
+- That a code gives the same questions from one version to the next. test/every_code.stet has fingerprints of all 25 million, and drills.tests pins how about 2,200 of them are written out. Those run as native code, and the browser is compared with it on two codes of each skill and kind.
+- That even slips ask just the facts that uneven ones did, and that every fact comes up.
+- That children get different slips, from each other and from day to day. Twelve pupils' slips of each times-table skill are compared over twenty days, and forty pupils' codes over a year. Two slips can have the same facts in another order.
 - That questions and answers are written out correctly, and that typed numbers are read as the right misses.
 - That the rules for moving, waiting and lessons agree with a plain model of them, which also covers the reviews.
 - That one printing after another never adds up to three children for a helper, that the helper who's saved is the one on the paper, and that a reprint does name a kept helper who qualifies. All three are tried on generated runs, which save and load the class after each step.
