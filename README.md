@@ -76,31 +76,41 @@ The brief leaves the rest open, so these are this page's choices, or the owner's
 
 ## What's proved
 
-The rules are in site/src/rules/, which has no vars or views, and their longer proofs are in its proofs/ folder. These hold for every input. Except where it says otherwise, a proof is about calls that return, and not one that panics or never ends. None says what a screen draws, or that a screen passes the rules the right values.
+The rules are in site/src/rules/, and their longer proofs are in its proofs/ folder. What follows holds for every input, with two limits:
 
-- **Questions.** Every code gives its questions: working them out always ends, and never panics. They depend on the code and on nothing else. There's the right number of them, none repeats, and each is of the kind that its skill's title promises. Each answer is arithmetically right.
-- **Times tables.** Every new slip or check of the three skills in a day's plan has four questions from each table, six or three, as the rules say. No code of the new kind gives three in a row from one table.
-- **Codes.** The text that's printed reads back as the same code, and so do its six symbols in either case, with any plain hyphens or spaces. Nothing else reads as that code. A code with one wrong symbol, or with two swapped, is refused.
-- **Marking.** A mark or a tick changes the outcome of that pupil's slip with that day and code, and nothing else about any pupil. A tick changes one question, and never leaves an absence or a perfect score. A blank is read as unmarked and `a` as absent, and nothing else is. Which numbers are read from the rest is only tested.
-- **Records.** Printing changes no mark, and afterward each pupil's history has the day and code of every slip that was printed for them. A new slip never has those of one that's there already. The list for the Mark screen has all of the day's slips, each under its own pupil. Planning a day again forgets just its unmarked slips, moving a pupil forgets no slip or lesson, taking a lesson back forgets nothing else, and removing a pupil removes nobody with another id or name.
-- **Order.** If a pupil's slips and lessons are in the order of their days between moves, they still are after any printing, mark, tick, move, lesson, taking back or planning again. A new slip or lesson goes after every move, and after all else of its day or before, and reorders no others. A lesson's day is today or the latest marked slip's, whichever is later. A move that's recorded comes before all of its skill's unmarked slips for today or later. Putting a saved history in order loses no slip, and leaves its marked slips and its moves in the order that they had.
-- **Absences.** A pupil stands exactly where they would if every absent and unmarked slip were struck from their history. Only a marked slip that isn't good adds to a run of bad ones, and only to its own skill's.
-- **Moving.** Every marked slip in a history counts once, in order, by its own skill and misses. A pupil's next skill is one whose prerequisites they know, or the one that they've just been placed at.
-  - Two good slips with no other mark, move or lesson between them master a skill. One good check does too, unless the last marked slip of that skill was bad. If it was, one good slip masters nothing new, whatever has come between. Nobody has mastered a skill without a good slip of it.
-  - The first time that misses persist on any skill but counting, a prerequisite is open, and unless the skill is held, the next slip is for an earlier one. One prerequisite is reopened at most, and no other skill is touched. That it's the one gone longest unshown is proved by the page's own record of when each was shown, and keeping that record is only tested.
-  - Neither a good slip, nor one bad slip after a good one, takes a skill away.
-- **Waits.** The second time that misses persist on a skill, it waits, and no other skill is touched. Its count restarts when it's mastered, when it's taught while it waits, and at any recorded move, and at no other time. Counting never waits.
-  - Only a marked slip of that skill that isn't good begins a wait, and no skill waits without four of those. Nothing waits after a move by hand.
-  - A skill is held just if it waits, or one of its prerequisites is held. No new slip or check in a day's plan is for a skill that's held for that pupil. Of the others, the next slip is for the first that they don't know, or else the one gone longest unshown, by the page's own record.
-  - A slip's card has its pupil's first waiting skill, and a check's has none. That only the key prints it is only tested.
-  - The list of lessons has every skill that waits for each pupil and no other, in the map's order, each with that pupil's last slip of it that wasn't good. That the youngest come first, and that nobody is listed twice under a skill, is only tested.
-- **Lessons.** Where a lesson counts, it starts its skill afresh if that waits, and changes nothing else. It masters nothing, and leaves the record of every mastered skill as it was, so it makes nobody a helper. That a lesson is put late enough to end the wait that it was given for is only tested.
-- **Helpers.** In every printing, first or later, "Stuck? Ask" names an older pupil who has mastered the skill of that slip. "You can help" names just the children that its pupil was chosen for, two at most, and that pupil is older than each and has mastered the skill of each one's slip. A check has neither line. A helper has a slip for the day, printed now or earlier, that isn't marked absent. Both lines are proved as far as the names that go into them, and putting those into a sentence is only tested.
-- **Kept helpers.** A day's plan has each printed slip as it was recorded, and a new slip keeps just the helper that it names. No slip names anyone but the helper that it keeps, and no mark or tick changes who that is. A new slip gets a helper only if at most two of the plan's slips then keep that helper, counting those that aren't in this printing.
-- **Lines.** Breaking a name or a sentence into lines, and a line into piles of accents, keeps every letter, in order. By the page's table of letter widths, no line is wider than its room, and each is as long as it can be, except that it never ends in a word where a space would do, or before an accent where a letter would.
-- **Sheets.** A pupil is chosen as the teacher ticked them. Of the slip and the check that are planned for them, just the unmarked are printed, if either is unmarked, and each that's printed gets one card. Each card that's laid out has its slip on the sheets exactly once, and its key too if keys are on. No column is blank or runs into the margin. The Print screen's lines that pass the plan to the cards, and the cards to the sheets, are only tested.
-- **Heights.** A slip fits a column of either paper, and so does its key, whatever the 30 letters of each name are. That's for a language whose sentences add at most 29 letters to their names, and whose line about a lesson has at most 59. That English and Spanish do is only tested.
-- **Erasing.** The page calls its functions that remove a pupil, restore a backup, forget a day's slips, take back a lesson or clear the example only after a yes. That the question was about the same pupil, class, day or lesson is only tested.
+- The proofs are about the rules, and not the screens. What a screen remembers, passes to the rules, draws and saves is only tested. That includes the Print screen's ticks, and putting names and sentences on a slip or a key.
+- Except for a code's questions, no proof rules out a panic or a hang.
+
+A pupil's **history** is their slips, lessons and moves by hand, in the order that they count.
+
+- **Questions.** Every code gives its questions, and they depend on nothing else. There's the right number of them, none repeats, and each is of the kind that its skill's title promises. Each answer is arithmetically right.
+- **Times tables.** Every new slip or check of the three skills has four, six or three questions from each table, as the rules say. A code that begins with 5, 3 or 7 never gives three in a row from one table.
+- **Codes.** A printed code reads back as itself, in capitals or small letters, with any plain hyphens or spaces. Nothing else reads as that code. A code with one wrong symbol, or with two swapped, is refused.
+- **Marking.** A mark changes that one slip, and nothing else about any pupil. Clicking a question changes just that question, and never leaves an absence or a perfect score. Only a blank is read as unmarked, and only `a` as absent. Which numbers are read from the rest is only tested.
+- **Records.** Printing changes no mark, and puts each slip's day and code in its pupil's history. A new slip never has the day and code of one that's there already. The Mark screen is given all of a day's slips, each under its own pupil.
+  - Planning a day again forgets just its unmarked slips. A move forgets no slip or lesson, taking back a lesson forgets nothing else, and removing a pupil removes nobody else.
+- **Order.** Between moves, slips and lessons stay in the order of their days, through any printing, mark, move, lesson, taking back or planning again. A new one goes after every move, and after all else of its day or before.
+  - A move that's added to a history comes before its skill's unmarked slips for today or later.
+  - Putting an earlier version's history in order loses no slip, and keeps the order of its marked slips and moves.
+- **Absences.** Striking the absent and unmarked slips from a history doesn't change where the pupil stands. Only a marked slip that isn't good adds to a run of bad ones, and only to its own skill's.
+  - This doesn't cover which moves are in the history. Whether a second move undoes the first is only tested, and an absence between them can prevent it ([REVIEWS.md](REVIEWS.md)).
+- **Mastering.** Every marked slip counts once, in order, by its own skill and misses. Two good slips of a skill master it, if no other mark, move or lesson comes between them. Nobody masters a skill without a good slip of it.
+  - One good check masters a skill that the pupil was started beyond, unless they've since gone back to it or been moved below it. But if their last marked slip of a skill was bad, one good slip or check never masters it.
+  - Neither a good slip, nor one bad slip straight after a good one of that skill, takes any skill away.
+- **The next slip.** Straight after a move, it's for the skill that was chosen. Otherwise it's for the first skill that the pupil doesn't know and that isn't held, or if there's none, for the one gone longest unshown that isn't held. They always know its prerequisites. Keeping track of when each skill was last shown is only tested.
+- **Stepping back.** The first time that misses persist on any skill but counting, the pupil has a prerequisite to master. Their next slip is for an earlier skill, unless the failed one is held. At most one prerequisite is reopened, the one gone longest unshown, and no other skill is touched.
+- **Waits.** The second time that misses persist on a skill, it waits, and no other skill is touched. Counting never waits. The count restarts just when the skill is mastered, when it's taught while it waits, and at each move in the history.
+  - Only a marked slip of that skill that isn't good begins a wait, and it takes at least four of those. Nothing waits straight after a move.
+  - A skill is held just if it waits, or one of its prerequisites is held. No new slip or check is for a skill that's held for that pupil.
+  - A slip's key is given the pupil's first waiting skill, and a check's is given none.
+  - "Lessons to give" has every skill that waits for each pupil and no other, in the map's order, each with that pupil's last slip of it that wasn't good. That the youngest come first, and that nobody is listed twice under a skill, is only tested.
+- **Lessons.** A lesson is dated today, or the day of the pupil's latest marked slip if that's later. It starts its skill afresh if that's waiting at that point in the history, and changes nothing else. It masters nothing, and makes nobody a helper. That pressing Taught always ends the wait is only tested.
+- **Helpers.** In every printing, "Stuck? Ask" names an older pupil who has mastered that slip's skill, and who has a slip for the day that isn't marked absent. "You can help" names just the children who are sent to that pupil, two at most. A check has neither line.
+  - A new slip keeps the helper that it names. A reprint names that helper or nobody, and no mark changes who's kept. A new slip is never the third of its day to keep the same helper, counting slips that aren't in this printing.
+- **Lines.** Breaking a name or a sentence into lines keeps every letter and accent, in order. By the page's table of letter widths, no line is too wide. Each is as long as it can be, but it ends at a space if it can, and otherwise avoids parting a letter from its accent.
+- **Sheets.** A ticked pupil gets their slip and any check, but just the unmarked ones if either is unmarked. An unticked pupil gets neither. Each slip that's laid out is on the sheets exactly once, and so is its key if keys are on. By the heights that the page works out, no column runs into the margin, and none is blank.
+- **Heights.** By those heights, a slip and its key each fit a column of either paper, whatever the 30 letters of each name are. That's for a language whose sentences add at most 29 letters to their names, and whose line about a lesson has at most 59. That English and Spanish do is only tested.
+- **Asking first.** The page removes a pupil, restores a backup, plans a day again, takes back a lesson or clears the example only after a yes. That the question was about the same pupil, class, day or lesson is only tested. Other changes don't ask: clearing a slip's marks, moving a pupil, and starting again when the saved class can't be read.
 
 ## What's checked as it runs
 
@@ -137,4 +147,4 @@ The page uses the starter's look, extra/data_table, uploads, icons, and the dial
 - **extra/zoomable and extra/tree_view for the map,** which fits a laptop whole unless long names crowd a skill, and isn't a tree, since a skill can have two prerequisites.
 - **widgets/tabs,** because the screens are links with addresses.
 - **widgets/combobox,** because a plain select shows the 24 skills in the order that they're taught.
-- **extra/undo,** because a mark can be changed at any time, and whatever erases records asks first.
+- **extra/undo,** because a mark can be changed at any time, and the page asks before it removes a pupil, a day's slips or a lesson, or restores a backup.
