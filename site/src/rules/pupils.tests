@@ -150,3 +150,60 @@ test "a lesson isn't taken back if another tab has put something else in its pla
   pupil.take_back_lesson(5, Lesson { day: monday, skill: :carrying })
   expect pupil == before and pupil.history.size == 6
 }
+
+// What can happen to a pupil. A `blank` is a slip that's absent, or is never marked.
+type Event =
+  | slip(Day, Early, is_good: Bool)
+  | blank(Day, Early, is_absent: Bool)
+  | move(Early, today: Day)
+  | move_and_back(Early, blank_day: Day, is_absent: Bool, today: Day)
+  | teach(today: Day)
+
+type Events = List<Event> where it.size <= 20
+
+fn Pupil.give(edit self, day: Day, skill: Skill, outcome: Outcome) {
+  @hand_out(Slip { ..@new_slip(monday.with_day(day), skill), outcome })
+}
+
+fn score(is_good: Bool) -> Outcome {
+  outcome_of(if is_good { :perfect } else { :all_missed })
+}
+
+fn no_score(is_absent: Bool) -> Outcome {
+  if is_absent { :absent } else { :unmarked }
+}
+
+test "a pupil stands where they would without their absent and unmarked slips" (events: Events) {
+  var pupil = Pupil { id: 1, name: "Ana", born: 2019, history: [:placed(:add_to_10)] }
+  var never_away = copy pupil
+  for event in events {
+    match event {
+      :slip(day, at, is_good) => {
+        pupil.give(day, Skill.all[at], score(is_good))
+        never_away.give(day, Skill.all[at], score(is_good))
+      }
+      :blank(day, at, is_absent) => pupil.give(day, Skill.all[at], no_score(is_absent))
+      :move(at, today) => {
+        pupil.place(Skill.all[at], monday.with_day(today))
+        never_away.place(Skill.all[at], monday.with_day(today))
+      }
+      :move_and_back(at, blank_day, is_absent, today) => {
+        before = pupil.standing()
+        pupil.place(Skill.all[at], monday)
+        pupil.give(blank_day, Skill.all[at], no_score(is_absent))
+        pupil.place(before.next_skill(), monday.with_day(today))
+        if before.waiting().is_empty() {
+          expect pupil.standing() == before
+        } else {
+          never_away.place(before.next_skill(), monday)
+        }
+      }
+      :teach(today) => for skill in Skill.all[..3] {
+        pupil.teach(skill, monday.with_day(today))
+        never_away.teach(skill, monday.with_day(today))
+      }
+    }
+
+    expect pupil.standing() == never_away.standing()
+  }
+}
