@@ -104,3 +104,45 @@ test "the moves of a class that's already saved are judged by its marks as it op
   mark_day(tab, 3, [("Rosa", "0")])
   expect_rosa(tab, has_mastered: false)
 }
+
+// Rosa has a helper check on Carrying for the 2nd, and is moved before it's marked.
+fn open_after_moving_and_marking(skill: Str) -> BrowserTab {
+  tab = open_with([("Beto", "8", "Carrying")])
+  run_day(tab, 1, [("Beto", "1-3")])
+  go_to(tab, "Class")
+  add_pupil(tab, "Rosa", "11", "Long division")
+  go_to(tab, "Print")
+  print_day(tab, 2)
+  move(tab, "Rosa", skill)
+  mark_day(tab, 2, [("Helper check: Carrying", "0")])
+  tab
+}
+
+test "a check that's marked after a move counts from where its pupil stood before it" {
+  set_time_limit(180s)
+  skill = each("Long multiplication", "Adding to 100")
+  tab = open_after_moving_and_marking(skill)
+  expect slips_for(tab, 3) == ["Beto Carrying Finding it hard Rosa", "Rosa {skill} New skill"]
+  expect notes_for(tab, 3, "Beto") == ["Stuck? Ask Rosa."]
+  tab.visit("/#mark/2027-03-02")
+  expect tab.texts(in_row("Helper check: Carrying", css(".result"))) == ["8 of 8 right Mastered"]
+}
+
+test "a check counts after a move to its own skill" {
+  set_time_limit(120s)
+  tab = open_after_moving_and_marking("Carrying")
+  expect slips_for(tab, 3)[1] == "Rosa Carrying One good slip to go"
+  expect on_the_roster(tab, "Rosa") == ("Carrying", "0")
+}
+
+test "a move to counting ends a wait that late marks begin before it" {
+  set_time_limit(180s)
+  tab = open_with([("Ana", "8", "Borrowing")])
+  for day in 1..=4 { print_day(tab, day) }
+
+  move(tab, "Ana", "Counting to 10")
+  for day in 1..=4 { mark_day(tab, day, [("Ana", "1-4")]) }
+
+  expect slips_for(tab, 5) == ["Ana Counting to 10 New skill"]
+  expect not tab.is_visible("Lessons to give") and tab.count(css(".key .lesson")) == 0
+}
