@@ -207,3 +207,36 @@ test "a pupil stands where they would without their absent and unmarked slips" (
     expect pupil.standing() == never_away.standing()
   }
 }
+
+type Pile = List<(Day, Early, Bool)> where it.size <= 6
+type Rounds = List<(Pile, Early)> where it.size <= 3
+
+test "slips that a move doesn't take along count the same if they're marked after it" (
+  start: Early,
+  rounds: Rounds,
+  today: Day,
+) {
+  var on_time = Pupil { id: 1, name: "Ana", born: 2019, history: [:placed(Skill.all[start])] }
+  var late = copy on_time, marks = List<(Slip, Outcome)>()
+  for (pile, to) in rounds {
+    skill = Skill.all[to]
+    for (day, at, is_good) in pile {
+      if at == to and day >= today { continue }
+      slip = on_time.new_slip(monday.with_day(day), Skill.all[at])
+      on_time.hand_out(slip)
+      on_time.mark(slip, score(is_good))
+      late.hand_out(slip)
+      marks.push((slip, score(is_good)))
+    }
+
+    // The page can't move a pupil to where they are, and what a move takes along is tested above.
+    if on_time.standing().next_skill() == skill or late.standing().next_skill() == skill { break }
+    if late.slips().any(slip => slip.code.skill == skill and slip.day.day >= today) { break }
+    on_time.place(skill, monday.with_day(today))
+    late.place(skill, monday.with_day(today))
+  }
+
+  for (slip, outcome) in marks { late.mark(slip, outcome) }
+
+  expect late.standing() == on_time.standing()
+}
