@@ -36,6 +36,7 @@ These always hold. The first three are the brief's, and the owner added the rest
 - A lesson never masters a skill, and never makes anyone a helper.
 - Every new slip or check of the three times-table skills has the same number of questions from each of its tables.
 - No slip asks a question twice.
+- An absent or unmarked slip never keeps a move from being replaced or undone.
 
 The brief leaves the rest open, so these are this page's choices, or the owner's answers.
 
@@ -56,7 +57,9 @@ The brief leaves the rest open, so these are this page's choices, or the owner's
 - Slips count in the **order** of their days, whenever they're printed or marked, and those of one day in the order of printing. Correcting a mark corrects all that followed from it.
   - Moves by hand have no dates. A slip that's printed after a move never counts before that move, even if a slip for a later day does.
   - In a class or a backup from an earlier version, the slips that were already marked keep the order that they were printed in, so everyone stands where they did. To have one count by its day, clear its marks and enter them again.
-- **Moving** a pupil by hand starts that skill afresh. Its slips that are already printed for today or later, and aren't marked yet, count after the move, as if they were printed then. So do any such slips of other skills that come after one of those. Moving them again before they've done a slip replaces the move. Moving them straight back undoes it, unless a skill was waiting.
+- **Moving** a pupil by hand starts that skill afresh. Its slips that are already printed for today or later, and aren't marked yet, count after the move, as if they were printed then. So do any such slips of other skills that come after one of those. Their other slips count before it, from where they stood then, however late those are marked.
+  - The next move **replaces** it just when no marked slip or check counts between them. Absent and unmarked slips never stand in the way, whatever their days. Moving straight back then **undoes** it, unless a skill was waiting, and the slips on either side count by their days.
+  - This is worked out from the marks, so a late mark can make both moves count after all, and a class from an earlier version is judged this way as it opens. A move that an earlier version had already replaced is gone for good.
 - **Starting a pupil beyond a skill isn't mastery.** So when a child is in difficulty and has no helper, an older pupil may get a second slip on that skill, a **helper check**. One good check masters it, unless the one before wasn't good: then it takes two in a row. Bad ones count as any slip does. Checks can be turned off. A day that's partly marked gets no new ones, even if it's planned again.
 - A **helper** is older by year of birth, is expected at school, did well on their last slip of that skill, and helps two children at most.
   - A slip **keeps** the helper that it was first printed with, through a reload and a backup. One that was printed with none keeps none, and so does one that an earlier version saved.

@@ -6,7 +6,8 @@ import messages
 import time
 import extra/data_table
 import widgets/dialog
-import ../rules/progress { Lesson, Move, moves_of }
+import ../rules/placements { as_counted }
+import ../rules/progress { Entry, Lesson, Move, moves_of }
 import ../rules/pupils { Pupil }
 import ../rules/slips { Slip }
 import ../store
@@ -31,7 +32,7 @@ table Say                         | text: Literal? {
 
 Say is translated
 
-// `position` is the entry's place in the history. A lesson has no code.
+// `position` is the entry's place in the history as it counts. A lesson has no code.
 data Row { position: Size, day: time.Date, skill: Text, code: Text, missed: Text }
 Row is fields.Fields
 
@@ -46,9 +47,9 @@ fn row_for(position: Size, slip: Slip) -> Row {
   }
 }
 
-fn rows_for(pupil: Pupil) -> List<Row> {
+fn rows_for(counted: [Entry]) -> List<Row> {
   var rows = List<Row>()
-  for position, entry in reverse pupil.history {
+  for position, entry in reverse counted {
     match entry {
       :slip(slip) => rows.push(row_for(position, slip))
       :lesson(lesson) => {
@@ -60,6 +61,13 @@ fn rows_for(pupil: Pupil) -> List<Row> {
   }
 
   rows
+}
+
+// Entries that are alike keep their order as they're counted.
+fn position_in_history(pupil: Pupil, counted: [Entry], position: Size) -> Size {
+  entry = counted[position]
+  alike = List.filled_by(pupil.history.size, i => i).filter(i => pupil.history[i] == entry)
+  alike[counted[..position].count(other => other == entry)]
 }
 
 action take_back(pupil_id: Int, position: Size, lesson: Lesson) {
@@ -75,8 +83,9 @@ action take_back(pupil_id: Int, position: Size, lesson: Lesson) {
 }
 
 pub view HistoryTable(pupil: Pupil) {
-  live rows = rows_for(pupil)
-  live moves = moves_of(pupil.history)
+  live counted = as_counted(pupil.history)
+  live rows = rows_for(@counted)
+  live moves = moves_of(@counted)
   live columns = [
     data_table.column("day", say(:day), width: 140),
     data_table.column("skill", say(:skill), cell_class: "wrap"),
@@ -88,7 +97,7 @@ pub view HistoryTable(pupil: Pupil) {
 
   <data_table.Table table={@table} label={say(:label)} empty={say(:empty)}>
     view cell(row, field) {
-      entry = pupil.history.get(row.position) else return
+      entry = @counted.get(row.position) else return
       match (field, entry) {
         ("day", :slip(_)) => <a href="#mark/{row.day}">{locale.date(row.day)}</a>
         ("day", _) => "{locale.date(row.day)}"
@@ -96,7 +105,7 @@ pub view HistoryTable(pupil: Pupil) {
         ("result", :slip(slip)) => <Result slip={slip} move={@moves[row.position]}/>
         ("result", :lesson(lesson)) => <button
           class="small"
-          on.click={take_back(pupil.id, row.position, lesson)}
+          on.click={take_back(pupil.id, position_in_history(pupil, @counted, row.position), lesson)}
         >
           <Icon name={icons.undo_2}/>{say(:take_back)}
         </button>

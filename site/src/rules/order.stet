@@ -120,7 +120,7 @@ fn overtakes(entry: Entry, other: Entry) -> Bool {
 
 spec fn is_mark_or_move(entry: Entry) -> Bool { is_marked(entry) or entry is :placed(_) }
 
-fn is_marked(entry: Entry) -> Bool { entry is :slip(slip) and slip.outcome is :marked(_) }
+pub fn is_marked(entry: Entry) -> Bool { entry is :slip(slip) and slip.outcome is :marked(_) }
 
 // How many entries come before the run of such ones at the end.
 pub fn size_without_last(history: [Entry], is_such: fn(Entry) -> Bool) -> Size {

@@ -54,7 +54,7 @@ pub fn plan_day(pupils: [Pupil], choices: Choices) -> List<Assignment> {
         pupil => pupil.id == helper.id
           and pupil.name == helper.name
           and pupil.born < pupils[i].born
-          and leads_to_mastery(pupil.history, result[i].slip.code.skill)
+          and leads_to_mastery(pupil.counted(), result[i].slip.code.skill)
       )
     }
   }
@@ -170,7 +170,7 @@ pub fn plan_day(pupils: [Pupil], choices: Choices) -> List<Assignment> {
 }
 
 spec fn respects_waits(own: Assignment, pupil: Pupil) -> Bool {
-  standing = standing_after(pupil.history) else return false
+  standing = standing_after(pupil.counted()) else return false
   (own.is_printed or not standing.is_held(own.slip.code.skill))
     and (if own.check is some(check) {
       pupil.history.has(:slip(check)) or not standing.is_held(check.code.skill)

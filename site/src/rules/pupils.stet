@@ -3,7 +3,8 @@ import time
 import unicode
 import ./codes { Code, seed_count }
 import ./drills { asks_evenly }
-import ./order { add_by_day, in_order, is_added, is_in_order, only_adds, size_without_last }
+import ./order { add_by_day, in_order, is_added, is_in_order, is_marked, only_adds }
+import ./placements { as_counted, is_at }
 import ./progress { Entry, Lesson, Move, Standing, falls_short, moves_of, standing_of, verdict }
 import ./skills { Skill }
 import ./slips { Outcome, Slip, is_tick }
@@ -22,7 +23,12 @@ pub fn as_read(name: Str) -> Text {
 // Keeping the year of birth lets the whole class grow older without anyone being edited.
 pub data Pupil { key id: Int, name: Name, born: Year, history: List<Entry> }
 
-pub fn Pupil.standing(self) -> Standing { standing_of(@history) }
+pub fn Pupil.standing(self) -> Standing { standing_of(@counted()) }
+
+// The marked slips, the lessons and the moves that count, in the order that they do.
+pub fn Pupil.counted(self) -> List<Entry> {
+  as_counted(@history.filter(entry => entry is not :slip(_) or is_marked(entry)))
+}
 
 pub fn Pupil.slips(self) -> List<Slip> {
   claim every slip: Slip { result.has(slip) == @history.has(:slip(slip)) }
@@ -43,11 +49,11 @@ pub fn Pupil.slips_on(self, day: time.Date) -> List<Slip> {
 }
 
 pub fn Pupil.last_bad_slip(self, skill: Skill) -> Slip? {
-  spec last = @history.last_where(entry => falls_short(entry, skill))
+  spec last = @counted().last_where(entry => falls_short(entry, skill))
   claim if result is some(slip) { last == Entry.slip(slip) } else { last is none }
 
   slip_in(
-    try @history.last_where(
+    try @counted().last_where(
       entry => entry is :slip(slip)
         and slip.code.skill == skill
         and slip.outcome is :marked(missed)
@@ -161,7 +167,8 @@ pub spec fn is_ticking(before: Pupil, after: Pupil, slip: Slip, number: Int) -> 
 }
 
 pub fn Pupil.move_made_by(self, slip: Slip) -> Move {
-  moves_of(@history)[@position_of(slip) else return :stayed]
+  counted = @counted()
+  moves_of(counted)[counted.find(:slip(slip)) else return :stayed]
 }
 
 // Forgets a day's slips that haven't been marked, so that the day can be planned afresh.
@@ -231,7 +238,7 @@ pub fn Pupil.take_back_lesson(edit self, position: Size, lesson: Lesson) {
 }
 
 // A placement starts its skill afresh, so it goes before any slips of that skill that are still to
-// be done. It replaces one that no slip has been done since, so a wrong choice leaves no trace.
+// be done. Whether it replaces or undoes earlier ones is for `as_counted` to say.
 pub fn Pupil.place(edit self, skill: Skill, today: time.Date) {
   claim is_permutation(@history.filter(is_dated), (old @history).filter(is_dated))
   claim if @standing() returns standing { standing.next_skill() == skill }
@@ -248,25 +255,11 @@ pub fn Pupil.place(edit self, skill: Skill, today: time.Date) {
     }
   }
 
-  last =
-    size_without_last(@history, entry => is_to_be_done(entry, today) or entry is :lesson(_)) - 1
-  if last >= 0 and @history[last] is :placed(_) {
-    _ = @history.remove(last)
-    spec shorter = @history
-    @history = in_order(@history)
-
-    // Neither step loses a slip or a lesson.
-    prove shorter.filter(is_dated) == (old @history).filter(is_dated)
-    proof permutation_filter(@history, shorter, is_dated)
-  }
-
-  // A pupil who's there already needs no move, unless it has a wait to end.
-  now = @standing()
-  if not @history.is_empty() and now.next_skill() == skill and now.waiting().is_empty() { return }
-  @history = with_move(@history, skill, today)
+  if not is_at(@counted(), skill) { @history = with_move(@history, skill, today) }
 }
 
-// The move goes last, but for its skill's first slip that's still to be done and any such after it.
+// The move goes last, but for its skill's first slip that's still to be done and any such that
+// count after it.
 fn with_move(history: [Entry], skill: Skill, today: time.Date) -> List<Entry> {
   claim is_permutation(result.filter(is_dated), history.filter(is_dated))
   claim if is_in_order(history) { is_in_order(result) }
@@ -276,32 +269,12 @@ fn with_move(history: [Entry], skill: Skill, today: time.Date) -> List<Entry> {
       and every i in at + 1..result.size { is_to_be_done(result[i], today) }
   }
 
-  first = history.find_where(entry => is_awaited(entry, skill, today)) else history.size
-  passed = history[first..].filter(entry => not is_to_be_done(entry, today))
-  coming = in_order(history[first..].filter(entry => is_to_be_done(entry, today)))
-  moved = history[..first] + passed[..] + [Entry.placed(skill)] + coming[..]
-
-  spec past = history[..first] + passed
-  proof permutation_partition(
-    history[first..],
-    entry => not is_to_be_done(entry, today),
-    entry => is_to_be_done(entry, today),
-  )
-  prove history == history[..first] + history[first..]
-  prove is_permutation(past + coming, history)
-  proof permutation_filter(past + coming, history, is_dated)
-  prove moved.filter(is_dated) == (past + coming).filter(is_dated)
-  prove moved[past.size] == :placed(skill)
-  prove every entry in coming { is_to_be_done(entry, today) }
-  prove every entry in past { not is_awaited(entry, skill, today) }
-  prove if is_in_order(history) { is_in_order(moved) } by {
-    if is_in_order(history) {
-      order.dropping_slips_keeps_the_order(history, first, entry => not is_to_be_done(entry, today))
-      order.a_move_joins_ordered_parts(past, :placed(skill), coming)
-    }
-  }
-
-  moved
+  counted = in_order(as_counted(history + [Entry.placed(skill)]))
+  first = counted.find_where(entry => is_awaited(entry, skill, today)) else counted.size
+  taken = counted[first..].filter(entry => is_to_be_done(entry, today))
+  past = history.filter(entry => not taken.has(entry))
+  coming = in_order(history.filter(entry => taken.has(entry)))
+  past + [Entry.placed(skill)] + coming[..]
 }
 
 spec fn is_dated(entry: Entry) -> Bool { entry is :slip(_) | :lesson(_) }

@@ -16,7 +16,7 @@ type Step =
 type Steps = List<Step> where it.size <= 30
 
 // A plain model of README.md's rules for the order of slips and lessons. It keeps them as they were
-// printed or given, each with the number of moves that it counts after.
+// printed or given, each with the number of moves that it comes after.
 data Printed { entry: Entry, day: time.Date, after_moves: Int }
 data Model { moves: List<Skill>, printed: List<Printed> = [] }
 
@@ -24,41 +24,45 @@ fn Model.add(edit self, entry: Entry, day: time.Date) {
   @printed.push(Printed { entry, day, after_moves: @moves.size })
 }
 
-fn Model.history(self) -> List<Entry> {
-  var history = List<Entry>()
-  for moves in 0..=@moves.size {
-    for it in @printed.filter(it => it.after_moves == moves).sorted_by(it => it.day) {
-      history.push(it.entry)
-    }
+fn Model.is_replaced(self, move: Int) -> Bool {
+  0 <= move < @moves.size - 1
+    and not @printed.any(
+      it => it.after_moves == move + 1 and it.entry is :slip(slip) and slip.outcome is :marked(_)
+    )
+}
 
-    if @moves.get(moves) is some(skill) { history.push(:placed(skill)) }
+fn by_day(printed: [Printed]) -> List<Entry> { printed.sorted_by(it => it.day).map(it => it.entry) }
+
+fn stands_at(history: [Entry], skill: Skill) -> Bool {
+  standing = standing_of(history)
+  standing.next_skill() == skill and not Skill.all.any(it => standing.is_waiting(it))
+}
+
+// The history, with just the moves that count.
+fn Model.history(self) -> List<Entry> {
+  var history = List<Entry>(), since = List<Printed>()
+  for move in 0..=@moves.size {
+    since += @printed.filter(it => it.after_moves == move)
+    skill = @moves.get(move) else break
+    if @is_replaced(move) { continue }
+    if @is_replaced(move - 1) and stands_at(history + by_day(since), skill) { continue }
+    history += by_day(since) + [Entry.placed(skill)]
+    since = []
   }
 
-  history
+  history + by_day(since)
 }
 
 fn Model.move(edit self, skill: Skill, today: time.Date) {
+  if stands_at(@history(), skill) { return }
   to_do = @printed
     .map(it => it.entry)
     .filter(
       entry => entry is :slip(slip) and slip.day >= today and slip.outcome is :unmarked | :absent
     )
-  if @printed.all(
-    it => it.after_moves < @moves.size or it.entry is :lesson(_) or to_do.has(it.entry)
-  ) {
-    _ = @moves.pop()
-    for edit it in @printed { it.after_moves = min(it.after_moves, @moves.size) }
-  }
-
-  before = @history()
-  is_any_waiting = Skill.all.any(it => standing_of(before).is_waiting(it))
-  if not before.is_empty() and standing_of(before).next_skill() == skill and not is_any_waiting {
-    return
-  }
-
   @moves.push(skill)
   var is_reached = false
-  for entry in before {
+  for entry in @history() {
     :slip(slip) = entry else continue
     if to_do.has(entry) and (is_reached or slip.code.skill == skill) {
       is_reached = true
@@ -133,7 +137,7 @@ test "a pupil's slips and lessons count in the order that a plain model gives" (
       }
     }
 
-    expect pupil.history == model.history()
+    expect as_counted(pupil.history) == model.history()
   }
 }
 

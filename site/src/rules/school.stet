@@ -214,13 +214,13 @@ fn lessons_for(pupil: Pupil) -> List<Handout> {
 spec fn is_lesson_for(pupil: Pupil, handout: Handout) -> Bool {
   skill = handout.slip.code.skill
   (handout.pupil_id, handout.name) == (pupil.id, pupil.name)
-    and standing_after(pupil.history) is some(standing)
+    and standing_after(pupil.counted()) is some(standing)
     and standing.is_waiting(skill)
-    and pupil.history.last_where(entry => falls_short(entry, skill)) == Entry.slip(handout.slip)
+    and pupil.counted().last_where(entry => falls_short(entry, skill)) == Entry.slip(handout.slip)
 }
 
 spec fn lists_every_wait(list: [Handout], pupil: Pupil) -> Bool {
-  standing_after(pupil.history) is some(standing) and every skill: Skill {
+  standing_after(pupil.counted()) is some(standing) and every skill: Skill {
     if standing.is_waiting(skill) { is_listed(list, pupil.id, skill) }
   }
 }

@@ -39,6 +39,6 @@ spec fn may_help(pupils: [Pupil], name: Str, learner: Pupil, slip: Slip) -> Bool
   pupils.any(
     helper => helper.name == name
       and helper.born < learner.born
-      and leads_to_mastery(helper.history, slip.code.skill)
+      and leads_to_mastery(helper.counted(), slip.code.skill)
   )
 }

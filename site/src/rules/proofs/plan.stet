@@ -16,7 +16,7 @@ spec fn is_completed(bare: Assignment, done: Assignment) -> Bool {
 }
 
 spec fn is_seated(seat: Seat, pupil: Pupil, own: Assignment, pupils: [Pupil]) -> Bool {
-  standing_after(pupil.history) == seat.standing
+  standing_after(pupil.counted()) == seat.standing
     and (seat.born, seat.skill) == (pupil.born, own.slip.code.skill)
     and seat.is_present == if own.is_printed { own.slip.outcome != :absent } else { own.is_chosen }
     and match seat.printing {
