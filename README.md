@@ -60,6 +60,7 @@ The brief leaves the rest open, so these are this page's choices, or the owner's
 - **Moving** a pupil by hand starts that skill afresh. Its slips that are already printed for today or later, and aren't marked yet, count after the move, as if they were printed then. So do any such slips of other skills that come after one of those. Their other slips count before it, from where they stood then, however late those are marked.
   - The next move **replaces** it just when no marked slip or check counts between them. Absent and unmarked slips never stand in the way, whatever their days. Moving straight back then **undoes** it, unless a skill was waiting, and the slips on either side count by their days.
   - This is worked out from the marks, so a late mark can make both moves count after all, and a class from an earlier version is judged this way as it opens. A move that an earlier version had already replaced is gone for good.
+  - A move leads back if it's to where the marks put the pupil before the moves that it replaces, or did when it was made. So marking the slips from before an undone move doesn't revive it, unless that makes a skill wait. An earlier version of the page can't read a class in which this one has undone a move.
 - **Starting a pupil beyond a skill isn't mastery.** So when a child is in difficulty and has no helper, an older pupil may get a second slip on that skill, a **helper check**. One good check masters it, unless the one before wasn't good: then it takes two in a row. Bad ones count as any slip does. Checks can be turned off. A day that's partly marked gets no new ones, even if it's planned again.
 - A **helper** is older by year of birth, is expected at school, did well on their last slip of that skill, and helps two children at most.
   - A slip **keeps** the helper that it was first printed with, through a reload and a backup. One that was printed with none keeps none, and so does one that an earlier version saved.

@@ -146,3 +146,30 @@ test "a move to counting ends a wait that late marks begin before it" {
   expect slips_for(tab, 5) == ["Ana Counting to 10 New skill"]
   expect not tab.is_visible("Lessons to give") and tab.count(css(".key .lesson")) == 0
 }
+
+test "a move that was undone stays undone when the slips before it are marked" {
+  set_time_limit(180s)
+  tab = open_with([("Ana", "8", "Carrying")])
+  for day in [1, 2] { print_day(tab, day) }
+
+  wait(48h)
+  move(tab, "Ana", "Long division")
+  run_day(tab, 3, [("Ana", "a")])
+  move(tab, "Ana", "Carrying")
+  tab.reload()
+  for day in [1, 2] { mark_day(tab, day, [("Ana", "0")]) }
+
+  expect on_the_roster(tab, "Ana") == ("Borrowing", "1")
+}
+
+test "slips on either side of an undone move count, and are listed, by their days" {
+  set_time_limit(180s)
+  tab = open_with([("Ana", "8", "Carrying")])
+  run_day(tab, 3, [("Ana", "1-4")])
+  for skill in ["Long division", "Carrying"] { move(tab, "Ana", skill) }
+
+  run_day(tab, 2, [("Ana", "0")])
+  expect slips_for(tab, 4) == ["Ana Carrying Finding it hard"]
+  tab.visit("/#pupil/1")
+  expect tab.texts(css("tbody .result")) == ["4 of 8 right", "8 of 8 right"]
+}

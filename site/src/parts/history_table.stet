@@ -56,7 +56,7 @@ fn rows_for(counted: [Entry]) -> List<Row> {
         skill = say(:lesson(title(lesson.skill)))
         rows.push(Row { position, day: lesson.day, skill, code: "", missed: "" })
       }
-      :placed(_) => {}
+      :placed(_) | :moved_back(_, _) => {}
     }
   }
 

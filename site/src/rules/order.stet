@@ -23,13 +23,13 @@ pub spec fn is_for_later_day(entry: Entry, other: Entry) -> Bool {
     (:slip(a), :lesson(b)) => a.day > b.day
     (:lesson(a), :slip(b)) => a.day > b.day
     (:lesson(a), :lesson(b)) => a.day > b.day
-    (:placed(_), _) | (_, :placed(_)) => false
+    else => false
   }
 }
 
 fn day_of(entry: Entry) -> time.Date? {
   match entry {
-    :placed(_) => none
+    :placed(_) | :moved_back(_, _) => none
     :slip(slip) => slip.day
     :lesson(lesson) => lesson.day
   }
@@ -44,7 +44,7 @@ fn is_earlier(entry: Entry, other: Entry) -> Bool {
 spec fn has_move(history: [Entry], from: Int, to: Int) -> Bool {
   require 0 <= from and to <= history.size
 
-  any between in from..to { history[between] is :placed(_) }
+  any between in from..to { history[between].is_move() }
 }
 
 pub spec fn are_marks_in_order(history: [Entry]) -> Bool {
@@ -58,7 +58,7 @@ pub spec fn are_marks_in_order(history: [Entry]) -> Bool {
 }
 
 pub fn add_by_day(edit history: List<Entry>, entry: Entry) {
-  require entry is not :placed(_)
+  require not entry.is_move()
   claim is_added(old history, history, entry)
   claim if is_in_order(old history) { is_in_order(history) }
 
@@ -118,7 +118,7 @@ fn overtakes(entry: Entry, other: Entry) -> Bool {
   is_earlier(entry, other) and not (is_marked(entry) and is_marked(other))
 }
 
-spec fn is_mark_or_move(entry: Entry) -> Bool { is_marked(entry) or entry is :placed(_) }
+spec fn is_mark_or_move(entry: Entry) -> Bool { is_marked(entry) or entry.is_move() }
 
 pub fn is_marked(entry: Entry) -> Bool { entry is :slip(slip) and slip.outcome is :marked(_) }
 

@@ -6,8 +6,15 @@ import ./slips { Slip }
 
 part proofs/progress
 
-// `placed` is the teacher's decision to start a pupil at a skill.
-pub type Entry = placed(Skill) | slip(Slip) | lesson(Lesson)
+// `placed` is the teacher's decision to start a pupil at a skill. So is `moved_back`, but when it
+// was made, it undid that many moves before it.
+pub type Entry = placed(Skill) | moved_back(skill: Skill, moves: Size) | slip(Slip) | lesson(Lesson)
+
+pub fn Entry.is_move(self) -> Bool { self is :placed(_) | :moved_back(_, _) }
+
+pub fn Entry.moves_to(self) -> Skill? {
+  if self is :placed(skill) | :moved_back(skill, _) { skill } else { none }
+}
 
 // `day` is the one that the lesson counts on, which may be later than the one that it was given on.
 pub data Lesson { day: time.Date, skill: Skill }
@@ -176,7 +183,7 @@ pub spec fn leads_to_mastery(history: [Entry], skill: Skill) -> Bool {
 
 pub spec fn is_evidence(entry: Entry) -> Bool {
   match entry {
-    :placed(_) | :lesson(_) => true
+    :placed(_) | :moved_back(_, _) | :lesson(_) => true
     :slip(slip) => slip.outcome != :absent and slip.outcome != :unmarked
   }
 }
@@ -256,7 +263,7 @@ fn Standing.after(take self, entry: Entry) -> Standing {
   }
 
   match entry {
-    :placed(skill) => @place_at(skill)
+    :placed(skill) | :moved_back(skill, _) => @place_at(skill)
     :slip(slip) => if slip.outcome is :marked(missed) {
       skill = slip.code.skill
       return @after_verdict(skill, verdict(missed.size, skill.questions))

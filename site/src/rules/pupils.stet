@@ -4,7 +4,7 @@ import unicode
 import ./codes { Code, seed_count }
 import ./drills { asks_evenly }
 import ./order { add_by_day, in_order, is_added, is_in_order, is_marked, only_adds }
-import ./placements { as_counted, is_at }
+import ./placements { as_counted, is_at, move_to }
 import ./progress { Entry, Lesson, Move, Standing, falls_short, moves_of, standing_of, verdict }
 import ./skills { Skill }
 import ./slips { Outcome, Slip, is_tick }
@@ -26,8 +26,11 @@ pub data Pupil { key id: Int, name: Name, born: Year, history: List<Entry> }
 pub fn Pupil.standing(self) -> Standing { standing_of(@counted()) }
 
 // The marked slips, the lessons and the moves that count, in the order that they do.
-pub fn Pupil.counted(self) -> List<Entry> {
-  as_counted(@history.filter(entry => entry is not :slip(_) or is_marked(entry)))
+pub fn Pupil.counted(self) -> List<Entry> { as_counted(without_blanks(@history)) }
+
+// Absent and unmarked slips are struck out first, so that they can't bear on which moves count.
+fn without_blanks(history: [Entry]) -> List<Entry> {
+  history.filter(entry => entry is not :slip(_) or is_marked(entry))
 }
 
 pub fn Pupil.slips(self) -> List<Slip> {
@@ -255,26 +258,27 @@ pub fn Pupil.place(edit self, skill: Skill, today: time.Date) {
     }
   }
 
-  if not is_at(@counted(), skill) { @history = with_move(@history, skill, today) }
+  if is_at(@counted(), skill) { return }
+  @history = with_move(@history, move_to(without_blanks(@history), skill), skill, today)
 }
 
 // The move goes last, but for its skill's first slip that's still to be done and any such that
 // count after it.
-fn with_move(history: [Entry], skill: Skill, today: time.Date) -> List<Entry> {
+fn with_move(history: [Entry], move: Entry, skill: Skill, today: time.Date) -> List<Entry> {
   claim is_permutation(result.filter(is_dated), history.filter(is_dated))
   claim if is_in_order(history) { is_in_order(result) }
   claim any at in 0..result.size {
-    result[at] == :placed(skill)
+    result[at] == move
       and (every i in 0..at { not is_awaited(result[i], skill, today) })
       and every i in at + 1..result.size { is_to_be_done(result[i], today) }
   }
 
-  counted = in_order(as_counted(history + [Entry.placed(skill)]))
+  counted = in_order(as_counted(history + [move]))
   first = counted.find_where(entry => is_awaited(entry, skill, today)) else counted.size
   taken = counted[first..].filter(entry => is_to_be_done(entry, today))
   past = history.filter(entry => not taken.has(entry))
   coming = in_order(history.filter(entry => taken.has(entry)))
-  past + [Entry.placed(skill)] + coming[..]
+  past + [move] + coming[..]
 }
 
 spec fn is_dated(entry: Entry) -> Bool { entry is :slip(_) | :lesson(_) }

@@ -18,49 +18,76 @@ type Steps = List<Step> where it.size <= 30
 // A plain model of README.md's rules for the order of slips and lessons. It keeps them as they were
 // printed or given, each with the number of moves that it comes after.
 data Printed { entry: Entry, day: time.Date, after_moves: Int }
-data Model { moves: List<Skill>, printed: List<Printed> = [] }
+data Made { skill: Skill, undid_from: Int? = none }
+data Model { moves: List<Made>, printed: List<Printed> = [] }
 
 fn Model.add(edit self, entry: Entry, day: time.Date) {
   @printed.push(Printed { entry, day, after_moves: @moves.size })
 }
 
-fn Model.is_replaced(self, move: Int) -> Bool {
-  0 <= move < @moves.size - 1
-    and not @printed.any(
-      it => it.after_moves == move + 1 and it.entry is :slip(slip) and slip.outcome is :marked(_)
+// The earlier moves that have no marked slip between them and this one.
+fn Model.replaced_by(self, move: Int) -> List<Int> {
+  List
+    .filled_by(move, i => i)
+    .filter(
+      earlier => not @printed.any(
+        it => earlier < it.after_moves <= move
+          and it.entry is :slip(slip)
+          and slip.outcome is :marked(_)
+      )
     )
 }
 
-fn by_day(printed: [Printed]) -> List<Entry> { printed.sorted_by(it => it.day).map(it => it.entry) }
-
-fn stands_at(history: [Entry], skill: Skill) -> Bool {
-  standing = standing_of(history)
-  standing.next_skill() == skill and not Skill.all.any(it => standing.is_waiting(it))
-}
-
-// The history, with just the moves that count.
-fn Model.history(self) -> List<Entry> {
+// What comes before a move, if just those that are `kept` count.
+fn Model.before(self, move: Int, kept: [Int]) -> List<Entry> {
   var history = List<Entry>(), since = List<Printed>()
-  for move in 0..=@moves.size {
-    since += @printed.filter(it => it.after_moves == move)
-    skill = @moves.get(move) else break
-    if @is_replaced(move) { continue }
-    if @is_replaced(move - 1) and stands_at(history + by_day(since), skill) { continue }
-    history += by_day(since) + [Entry.placed(skill)]
-    since = []
+  for earlier in 0..=move {
+    since += @printed.filter(it => it.after_moves == earlier)
+    if kept.has(earlier) {
+      history += by_day(since) + [Entry.placed(@moves[earlier].skill)]
+      since = []
+    }
   }
 
   history + by_day(since)
 }
 
+fn by_day(printed: [Printed]) -> List<Entry> { printed.sorted_by(it => it.day).map(it => it.entry) }
+
+// Which moves count before the first is made, and after each.
+fn Model.kept(self) -> List<List<Int>> {
+  var kept: List<List<Int>> = [[]]
+  for move, made in @moves {
+    replaced = @replaced_by(move)
+    undone = replaced.first_where(earlier => earlier == made.undid_from)
+    others = copy kept[undone else replaced.first() else move]
+    standing = standing_of(@before(move, others))
+    is_back =
+      undone is not none or (not replaced.is_empty() and standing.next_skill() == made.skill)
+    kept.push(if is_back and not has_a_wait(standing) { others } else { others + [move] })
+  }
+
+  kept
+}
+
+fn has_a_wait(standing: Standing) -> Bool { Skill.all.any(it => standing.is_waiting(it)) }
+
+fn Model.history(self) -> List<Entry> { @before(@moves.size, @kept()[@moves.size]) }
+
+fn Model.would_be_at(self, skill: Skill, without_moves_from: Int) -> Bool {
+  standing = standing_of(@before(@moves.size, @kept()[without_moves_from]))
+  standing.next_skill() == skill and not has_a_wait(standing)
+}
+
 fn Model.move(edit self, skill: Skill, today: time.Date) {
-  if stands_at(@history(), skill) { return }
+  if @would_be_at(skill, @moves.size) { return }
+  undid_from = @replaced_by(@moves.size).last_where(earlier => @would_be_at(skill, earlier))
   to_do = @printed
     .map(it => it.entry)
     .filter(
       entry => entry is :slip(slip) and slip.day >= today and slip.outcome is :unmarked | :absent
     )
-  @moves.push(skill)
+  @moves.push(Made { skill, undid_from })
   var is_reached = false
   for entry in @history() {
     :slip(slip) = entry else continue
@@ -84,7 +111,7 @@ fn Model.teach(edit self, skill: Skill, today: time.Date) {
 
 test "a pupil's slips and lessons count in the order that a plain model gives" (steps: Steps) {
   var pupil = Pupil { id: 1, name: "Ana", born: 2019, history: [:placed(:add_to_10)] }
-  var model = Model { moves: [:add_to_10] }
+  var model = Model { moves: [Made { skill: :add_to_10 }] }
   for step in steps {
     match step {
       :print(day, check) => {
@@ -233,8 +260,9 @@ test "slips that a move doesn't take along count the same if they're marked afte
       marks.push((slip, score(is_good)))
     }
 
-    // The page can't move a pupil to where they are, and what a move takes along is tested above.
-    if on_time.standing().next_skill() == skill or late.standing().next_skill() == skill { break }
+    // The page can't move a pupil to where they are. Moves that lead back are tested below, and
+    // what a move takes along is tested above.
+    if on_time.standing().next_skill() == skill or late.history.has(:placed(skill)) { break }
     if late.slips().any(slip => slip.code.skill == skill and slip.day.day >= today) { break }
     on_time.place(skill, monday.with_day(today))
     late.place(skill, monday.with_day(today))
@@ -243,4 +271,32 @@ test "slips that a move doesn't take along count the same if they're marked afte
   for (slip, outcome) in marks { late.mark(slip, outcome) }
 
   expect late.standing() == on_time.standing()
+}
+
+type Detour = List<(Early, Day, Bool)> where 1 <= it.size <= 3
+
+test "moves that are undone leave no trace, whenever the slips before them are marked" (
+  start: Early,
+  pile: Pile,
+  detour: Detour,
+) {
+  var moved = Pupil { id: 1, name: "Ana", born: 2019, history: [:placed(Skill.all[start])] }
+  for (day, at, _) in pile { moved.give(day, Skill.all[at], :unmarked) }
+
+  var left_alone = copy moved
+  slips = moved.slips()
+  today = monday.with_day(5)
+  for (to, day, is_absent) in detour {
+    moved.place(Skill.all[to], today)
+    moved.give(day, Skill.all[to], no_score(is_absent))
+  }
+
+  moved.place(Skill.all[start], today)
+  for i, slip in slips {
+    moved.mark(slip, score(pile[i].2))
+    left_alone.mark(slip, score(pile[i].2))
+  }
+
+  // If a skill turns out to have been waiting, the move back counts, and ends the wait.
+  if left_alone.standing().waiting().is_empty() { expect moved.standing() == left_alone.standing() }
 }

@@ -37,7 +37,7 @@ proof fn sorting_goes_on(before: [Entry], after: [Entry], at: Int, history: [Ent
 }
 
 pub proof fn a_move_joins_ordered_parts(past: [Entry], move: Entry, coming: [Entry]) {
-  require move is :placed(_) and is_in_order(past) and is_in_order(coming)
+  require move.is_move() and is_in_order(past) and is_in_order(coming)
   claim is_in_order(past + [move] + coming)
 }
 
@@ -47,7 +47,7 @@ pub proof fn dropping_slips_keeps_the_order(
   is_kept: fn(Entry) -> Bool,
 ) {
   require 0 <= from <= history.size and is_in_order(history)
-  require every entry in history { entry is not :placed(_) or is_kept(entry) }
+  require every entry in history { not entry.is_move() or is_kept(entry) }
   claim is_in_order(history[..from] + history[from..].filter(is_kept))
   decreases history.size - from
 
