@@ -1,0 +1,71 @@
+// Clicks that are made with a real mouse, just as leaving a field changes what the Mark screen
+// shows.
+import test_tabs { BrowserTab, css, in_row, open_tab, role, wait }
+import ../steps { add_pupil, choose_day, go_to, print_day, run_day }
+
+with test_tabs
+
+// Beto has one good slip, and the 2nd is there to mark.
+fn open_the_2nd(width: Int, is_spanish: Bool) -> BrowserTab {
+  tab = open_tab("/#class")
+  tab.resize(width, 900)
+  for name in ["Ana", "Beto"] { add_pupil(tab, name, "8", "Carrying") }
+
+  go_to(tab, "Print")
+  run_day(tab, 1, [("Beto", "0")])
+  print_day(tab, 2)
+  tab.visit("/#mark/2027-03-02")
+  if is_spanish { tab.click("Español") }
+  tab
+}
+
+// The mouse stays where it was pressed, whatever moves under it.
+fn press_and_release(tab: BrowserTab, target: Str) {
+  box = tab.bounding_box(target)
+  tab.point_at(target, box.width / 2.0, box.height / 2.0)
+  tab.pointer_down()
+  wait(150ms)
+  tab.pointer_up()
+  wait(150ms)
+}
+
+fn field(name: Str) -> Text { in_row(name, css("input")) }
+fn tile(name: Str, number: Int) -> Text { in_row(name, css(".tile:nth-child({number})")) }
+fn none_missed(name: Str) -> Text { in_row(name, css("input + button")) }
+
+fn results(tab: BrowserTab) -> List<Text> { tab.texts(css(".result")) }
+
+test "a click counts though it takes away the refusal above it" {
+  set_time_limit(240s)
+  is_spanish = each(false, true)
+  tab = open_the_2nd(each(1366, 1024), is_spanish)
+  tab.type(field("Ana"), "3 9")
+  tab.press("enter")
+  expect tab.count(role(:alert)) == 1
+  tab.press("backspace")
+  tab.press("8")
+  for number in [4, 6] { press_and_release(tab, tile("Beto", number)) }
+
+  six = if is_spanish { "6 de 8 bien" } else { "6 of 8 right" }
+  expect results(tab) == [six, six] and tab.value(field("Beto")) == "4 6"
+  if is_spanish { tab.click("English") }
+  go_to(tab, "Print")
+  choose_day(tab, 3)
+  expect tab.texts(css("tbody tr"))[1] == "Beto Carrying Finding it hard"
+}
+
+test "a click counts though it brings up a refusal above it" {
+  set_time_limit(240s)
+  is_spanish = each(false, true)
+  tab = open_the_2nd(each(1366, 1024), is_spanish)
+  tab.type(field("Ana"), "3 9")
+  press_and_release(tab, none_missed("Beto"))
+  expect results(tab).join(", ")
+    == if is_spanish {
+      "Sin corregir, 8 de 8 bien Domina"
+    } else {
+      "Not marked, 8 of 8 right Mastered"
+    }
+
+  expect tab.count(in_row("Ana", role(:alert))) == 1
+}
