@@ -69,3 +69,40 @@ test "a click counts though it brings up a refusal above it" {
 
   expect tab.count(in_row("Ana", role(:alert))) == 1
 }
+
+type Leaving = short_refusal | long_refusal | end_of_refusal | mastery | full_storage
+
+test "no control moves while the mouse is down, whatever leaving a field brings about" {
+  set_time_limit(240s)
+  tab = open_the_2nd(each(1366, 390), is_spanish: true)
+  tab.type("Día", "2027-03-01")
+  tab.click(none_missed("Ana"))
+  tab.type("Día", "2027-03-02")
+  leaving = Leaving.all[each(0..Leaving.all.size)]
+  if leaving == :full_storage { tab.set_storage_full(true) }
+  if leaving == :end_of_refusal {
+    tab.type(field("Ana"), "three")
+    tab.press("enter")
+  }
+
+  tab.type(field("Ana"), match leaving {
+    :short_refusal => "9"
+    :long_refusal => "tres".repeat(12)
+    :end_of_refusal | :mastery | :full_storage => "0"
+  })
+
+  controls = css("a, button, input, select")
+  tab.hover(tile("Beto", 4))
+  before = tab.bounding_boxes(controls)
+  tab.pointer_down()
+  wait(150ms)
+  expect tab.bounding_boxes(controls) == before
+  tab.pointer_up()
+  wait(150ms)
+  expect tab.value(field("Beto")) == "4"
+  if leaving is :short_refusal | :long_refusal {
+    expect tab.count(in_row("Ana", role(:alert))) == 1 and results(tab)[0] == "Sin corregir"
+  } else {
+    expect tab.count(in_row("Ana", role(:alert))) == 0 and results(tab)[0] == "8 de 8 bien Domina"
+  }
+}
