@@ -4,15 +4,19 @@
   align-items: center;
   gap: 0.75rem 1.25rem;
   margin: 0;
-  padding: 0.7rem 1rem 0.9rem;
+  padding: 0.7rem 1rem 0.3rem;
   border-inline-start: 4px solid var(--marigold);
   scroll-margin-block: 7rem;
 }
 
 .marking.is-done { border-inline-start-color: var(--border) }
-.who, [role="alert"] { grid-column: 1 / -1; margin: 0 }
+.who, .refusal { grid-column: 1 / -1 }
 .who { display: flex; flex-wrap: wrap; align-items: baseline; gap: 0.1rem 0.75rem; min-height: 1.7rem }
 .who .end { align-self: center; margin-inline-start: auto }
+
+/* A line is kept for a refusal, so that the next child's tiles stay put from one click to the next. */
+.refusal { min-height: 1.25rem; margin-top: -0.5rem; font-size: 0.875rem; line-height: 1.25rem }
+.refusal p { margin: 0; overflow-wrap: anywhere }
 
 form { display: flex; flex-direction: row; align-items: center; gap: 0.4rem; margin: 0 }
 form input { flex: 0 1 6.5rem; width: 6.5rem; min-width: 0; scroll-margin-block: 9rem }

@@ -3,8 +3,9 @@ import icons { Icon }
 import messages
 import ../rules/drills { questions_for }
 import ../rules/school { Handout }
-import ../rules/slips { Outcome, Typo }
+import ../rules/slips { Outcome, Slip, Typo }
 import ../store
+import ./mouse
 import ./question { in_words }
 import ./result { Result }
 import ./titles { title }
@@ -30,6 +31,7 @@ pub view MarkingRow(handout: Handout, position: Int, on.done) {
 
   var typed = handout.slip.outcome.typed()
   var typo: Typo? = none
+  var is_save_due = false
 
   task follow_the_ticks {
     restart on @slip.outcome
@@ -39,11 +41,24 @@ pub view MarkingRow(handout: Handout, position: Int, on.done) {
 
   fn mark(outcome: Outcome) {
     store.mark(handout, outcome)
-    (@typed, @typo) = (outcome.typed(), none)
+    (@typed, @typo, @is_save_due) = (outcome.typed(), none, false)
   }
 
   fn save_typing() {
+    @is_save_due = false
     mark(Outcome.parse(@typed, @skill.questions)) catch typo { @typo = typo }
+  }
+
+  // Saving can move the rows, so it waits for the end of a click that has taken the focus away.
+  task save_when_due {
+    run while @is_save_due and not mouse.is_clicking
+
+    save_typing()
+  }
+
+  fn toggle_miss(number: Int) {
+    if @is_save_due { save_typing() }
+    store.toggle_miss(handout, number)
   }
 
   fn save_if_edited() {
@@ -72,7 +87,7 @@ pub view MarkingRow(handout: Handout, position: Int, on.done) {
       <a class="code" href="#code/{@slip.code.printed()}">{@slip.code.printed()}</a>
       <span class="end" role="status"><Result slip={@slip} move={@move}/></span>
     </div>
-    <Tiles handout={handout}/>
+    <Tiles slip={@slip} on.toggle={toggle_miss(value)}/>
     <form
       on.submit={
         save_typing()
@@ -86,7 +101,7 @@ pub view MarkingRow(handout: Handout, position: Int, on.done) {
         placeholder={say(:missed)}
         autocomplete="off"
         value={edit @typed}
-        on.change={save_typing()}
+        on.change={@is_save_due = true}
       />
       <button
         type="button"
@@ -109,9 +124,11 @@ pub view MarkingRow(handout: Handout, position: Int, on.done) {
         <Icon name={icons.eraser}/>
       </button>
     </form>
-    if @typo is some(typo) {
-      <p class="danger" role="alert">{explain(typo, @skill.questions)}</p>
-    }
+    <div class="refusal">
+      if @typo is some(typo) {
+        <p class="danger" role="alert">{explain(typo, @skill.questions)}</p>
+      }
+    </div>
   </li>
 }
 
@@ -123,15 +140,15 @@ fn explain(typo: Typo, questions: Int) -> Text {
 }
 
 // The tiles show the answers, so they serve as the key.
-view Tiles(handout: Handout) {
+view Tiles(slip: Slip, on.toggle: Int) {
   <div class="tiles">
-    for i, question in questions_for(handout.slip.code) key i {
+    for i, question in questions_for(slip.code) key i {
       number = i + 1
       <button
         class="plain tile"
         aria-label={say(:tile(number))}
-        aria-pressed={handout.slip.outcome.misses(number)}
-        on.click={store.toggle_miss(handout, number)}
+        aria-pressed={slip.outcome.misses(number)}
+        on.click={on.toggle(number)}
       >
         <span class="ordinal">"{number}"</span>
         <small>{in_words(question)}</small>

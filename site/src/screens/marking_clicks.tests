@@ -44,8 +44,10 @@ test "a click counts though it takes away the refusal above it" {
   expect tab.count(role(:alert)) == 1
   tab.press("backspace")
   tab.press("8")
+  box = tab.bounding_box(tile("Beto", 6))
   for number in [4, 6] { press_and_release(tab, tile("Beto", number)) }
 
+  expect tab.bounding_box(tile("Beto", 6)) == box
   six = if is_spanish { "6 de 8 bien" } else { "6 of 8 right" }
   expect results(tab) == [six, six] and tab.value(field("Beto")) == "4 6"
   if is_spanish { tab.click("English") }
