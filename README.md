@@ -37,6 +37,7 @@ These always hold. The first three are the brief's, and the owner added the rest
 - Every new slip or check of the three times-table skills has the same number of questions from each of its tables.
 - No slip asks a question twice.
 - An absent or unmarked slip never keeps a move from being replaced or undone.
+- Changing a pupil's name never changes who's ticked.
 
 The brief leaves the rest open, so these are this page's choices, or the owner's answers.
 
@@ -68,6 +69,7 @@ The brief leaves the rest open, so these are this page's choices, or the owner's
   - A slip that's added to a day later gets a helper whom fewer than two of that day's slips have kept. Every kept helper counts, whether or not a reprint would name them. Removing a child removes their slips, and so frees their place.
   - "You can help" names just the children whose slips for that day would name that helper now, whether or not they're in this printing. The key and the Print screen's list agree with the slips. **Find a slip** shows neither line.
   - Planning a day again forgets the helpers of the slips that it forgets, and chooses theirs afresh.
+- A **tick** on the Print screen stays with its pupil, and never passes to another who's added or restored, whatever they're called. Restoring a backup keeps the ticks of the same pupils, but pupils whom an earlier version added count as new ones the first time.
 - On the Mark screen, a **click** acts on the tile or button that was pressed, even when a refusal or a result appears or goes at that moment.
 - The page doesn't ask whether the **paper** came out, so canceling the browser's print dialog still records the day. Wherever "Plan this day again" is offered, its notice says to use it if the paper didn't come out, or a helper will be away.
 - The **Map** shows a pupil's name whole, so that no two read alike, and grows taller if the names need the room. Of five or more at one skill, it names three and counts the rest.

@@ -34,8 +34,11 @@ task follow_the_date {
   }
 }
 
+fn new_tag() -> Int { Random.below(1_000_000_000_000) }
+
 pub fn enroll(name: Name, born: Year, start: Skill) {
-  _ = @saved.change(school => school.enroll(name, born, start))
+  tag = new_tag()
+  _ = @saved.change(school => school.enroll(name, born, start, tag: tag))
 }
 
 pub fn describe(id: Int, name: Name, born: Year) {
@@ -79,11 +82,15 @@ fn change_marks(handout: Handout, make_change: fn(edit School)) {
   })
 }
 
-pub fn restore(school: School) { @saved.set(school) }
+pub fn restore(take school: School) {
+  school.tag_the_untagged(new_tag())
+  @saved.set(school)
+}
 
 // These two look at the latest class, in case another tab has started a real one meanwhile.
 pub fn start_example() {
-  example = example_school(@today)
+  var example = example_school(@today)
+  example.tag_the_untagged(new_tag())
   @saved.change(school => if school.pupils.is_empty() { school = copy example })
 }
 

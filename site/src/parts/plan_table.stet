@@ -29,7 +29,8 @@ Say is translated
 data Row { id: Int, name: Text, position: Size }
 Row is fields.Fields
 
-pub view PlanTable(plan: List<Assignment>, edit ticks: Map<Text, Bool>) {
+// `on.tick` has a pupil's id, and whether they're to be ticked.
+pub view PlanTable(plan: List<Assignment>, on.tick: (Int, Bool)) {
   live rows =
     List.filled_by(plan.size, i => Row { id: plan[i].pupil_id, name: plan[i].name, position: i })
   live columns = [
@@ -40,7 +41,9 @@ pub view PlanTable(plan: List<Assignment>, edit ticks: Map<Text, Bool>) {
   live table = data_table.table(@rows, row => "{row.id}", @columns, is_paged: false)
   live is_everyone = plan.all(assignment => assignment.is_chosen)
 
-  fn tick_everyone(is_ticked: Bool) { @ticks = Map.of(plan, it => (it.name, is_ticked)) }
+  fn tick_everyone(is_ticked: Bool) {
+    for own in plan { on.tick((own.pupil_id, is_ticked)) }
+  }
 
   <div class="row">
     <span class="muted">
@@ -60,7 +63,7 @@ pub view PlanTable(plan: List<Assignment>, edit ticks: Map<Text, Bool>) {
               type="checkbox"
               aria-label={say(:choose(row.name))}
               checked={assignment.is_chosen}
-              on.change={@ticks[row.name] = checked}
+              on.change={on.tick((row.id, checked))}
             />
             {row.name}
           </label>

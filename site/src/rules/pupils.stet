@@ -21,7 +21,19 @@ pub fn as_read(name: Str) -> Text {
 }
 
 // Keeping the year of birth lets the whole class grow older without anyone being edited.
-pub data Pupil { key id: Int, name: Name, born: Year, history: List<Entry> }
+pub data Pupil {
+  key id: Int,
+  name: Name,
+  born: Year,
+  history: List<Entry>,
+  // A random number, since every class uses the same ids. Earlier versions saved none.
+  tag: Int? = none,
+}
+
+// Tells a pupil from every other, in this class or any that replaces it, whatever they're called.
+pub data Identity { id: Int, tag: Int? }
+
+pub fn Pupil.identity(self) -> Identity { Identity { id: @id, tag: @tag } }
 
 pub fn Pupil.standing(self) -> Standing { standing_of(@counted()) }
 

@@ -33,14 +33,19 @@ pub fn School.is_name_taken(self, name: Str, except: Int? = none) -> Bool {
   @pupils.any(pupil => pupil.id != except and as_read(pupil.name) == as_read(name))
 }
 
-pub fn School.enroll(edit self, name: Name, born: Year, start: Skill) -> ignorable Int {
+pub fn School.enroll(edit self, name: Name, born: Year, start: Skill, tag: Int? = none) -> ignorable Int {
   // A class that's begun from nobody is the teacher's own, and her own never becomes an example.
   claim @is_example == (old @is_example and not (old @pupils).is_empty())
 
   if @pupils.is_empty() { @is_example = false }
-  @pupils.push(Pupil { id: @next_id, name, born, history: [:placed(start)] })
+  @pupils.push(Pupil { id: @next_id, name, born, history: [:placed(start)], tag })
   @next_id += 1
   @next_id - 1
+}
+
+// A class gets this as it's put in, so that its pupils can't be taken for those that it replaces.
+pub fn School.tag_the_untagged(edit self, tag: Int) {
+  for edit pupil in @pupils { pupil.tag = pupil.tag else tag }
 }
 
 // The name has to match too, since another tab may have put in a class that uses the same ids.

@@ -10,6 +10,7 @@ import ../parts/sheet { PaperSheet }
 import ../parts/slip { typeset }
 import ../rules/cards { cards_for }
 import ../rules/plan { Choices, plan_day }
+import ../rules/pupils { Identity }
 import ../rules/school { next_school_day }
 import ../rules/sheets { Paper, lay_out }
 import ../store
@@ -39,10 +40,9 @@ table Say                          | text: Literal? {
 
 Say is translated
 
-// A day that's being planned outlasts a visit to another screen. Its ticks go by name, since a
-// class that's put in meanwhile would use the same ids.
+// A day that's being planned outlasts a visit to another screen, where the class can be changed.
 var chosen_day: time.Date? = none
-var ticks = Map<Text, Bool>()
+var ticks = Map<Identity, Bool>()
 live day = @chosen_day else next_school_day(store.today)
 
 task start_each_day_afresh {
@@ -52,7 +52,14 @@ task start_each_day_afresh {
 }
 
 fn ticks_by_id() -> Map<Int, Bool> {
-  Map.of(store.school.pupils.filter_map(pupil => (pupil.id, try @ticks.get(pupil.name))), it => it)
+  Map.of(
+    store.school.pupils.filter_map(pupil => (pupil.id, try @ticks.get(pupil.identity()))),
+    it => it,
+  )
+}
+
+fn tick(pupil_id: Int, is_ticked: Bool) {
+  if store.school.pupil(pupil_id) is some(pupil) { @ticks[pupil.identity()] = is_ticked }
 }
 
 pub view Printing() {
@@ -71,7 +78,9 @@ pub view Printing() {
 
   // This runs just before the slips are forgotten, so that the same pupils get the new ones.
   fn tick_those_taken_back() {
-    @ticks = Map.of(@plan, it => (it.name, it.is_printed and it.slip.outcome == :unmarked))
+    for own in copy @plan {
+      tick(own.pupil_id, own.is_printed and own.slip.outcome == :unmarked)
+    }
   }
 
   // Slips that are printed from the browser's own menu have to be recorded too.
@@ -114,7 +123,7 @@ pub view Printing() {
       <UnmarkedNotice day={@day}/>
       <PrintedNotice day={@day} on.take_back={tick_those_taken_back()}/>
       <LessonList/>
-      <PlanTable plan={@plan} ticks={edit @ticks}/>
+      <PlanTable plan={@plan} on.tick={tick(value.0, value.1)}/>
       <p class="muted hint">{say(:checks_hint)}</p>
     </div>
     <section class="stack" aria-label={say(:sheets)}>
