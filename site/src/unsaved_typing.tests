@@ -38,3 +38,30 @@ test "a warning names the pupil and the day of typing that's dropped, until she'
   expect tab.count(role(:alert)) == 0
   expect slip_for_the_3rd(tab) == ["Luz Carrying Finding it hard"]
 }
+
+type Next = other_screen | other_day | slip_code | back | address | own_tile
+
+test "whatever follows some typing, it's saved or a warning says that it wasn't" {
+  set_time_limit(240s)
+  (typed, is_readable) = each(("2-4", true), ("2 9", false), ("two", false))
+  tab = open_the_2nd()
+  tab.type("Missed", typed)
+  next = Next.all[each(0..Next.all.size)]
+  match next {
+    :other_screen => go_to(tab, "Class")
+    :other_day => tab.type("Day", "2027-03-01")
+    :slip_code => tab.click(css("a.code"))
+    :back => tab.back()
+    :address => tab.visit("/#print")
+    :own_tile => tab.click("Missed question 8")
+  }
+
+  expect warnings(tab).join("") == if is_readable { "" } else { "Luz, March 2, 2027: “{typed}”" }
+  tab.visit("/#mark/2027-03-02")
+  expect tab.value("Missed") == match (next, is_readable) {
+    (:own_tile, true) => "2 3 4 8"
+    (:own_tile, false) => "8"
+    (_, true) => "2 3 4"
+    (_, false) => "0"
+  }
+}
