@@ -37,6 +37,7 @@ These always hold. The first three are the brief's, and the owner added the rest
 - Every new slip or check of the three times-table skills has the same number of questions from each of its tables.
 - No slip asks a question twice.
 - An absent or unmarked slip never keeps a move from being replaced or undone.
+- What's clicked or typed on the Mark screen is saved for that slip, or the teacher is told that it wasn't, so long as the page stays open.
 - Changing a pupil's name never changes who's ticked.
 
 The brief leaves the rest open, so these are this page's choices, or the owner's answers.
@@ -71,6 +72,8 @@ The brief leaves the rest open, so these are this page's choices, or the owner's
   - Planning a day again forgets the helpers of the slips that it forgets, and chooses theirs afresh.
 - A **tick** on the Print screen stays with its pupil, and never passes to another who's added or restored, whatever they're called. Restoring a backup keeps the ticks of the same pupils, but pupils whom an earlier version added count as new ones the first time.
 - On the Mark screen, a **click** acts on the tile or button that was pressed, even when a refusal or a result appears or goes at that moment.
+- If **typing** can't be saved, and the teacher goes to another screen or day, the old marks stand, and a warning at the foot of the window names each such pupil and day. It also comes if a click on that slip's own tile replaces the typing before it has been refused.
+  - It stays until it's dismissed, or that slip is marked again or is gone. It isn't printed, and doesn't outlast a reload or a change of language.
 - The page doesn't ask whether the **paper** came out, so canceling the browser's print dialog still records the day. Wherever "Plan this day again" is offered, its notice says to use it if the paper didn't come out, or a helper will be away.
 - The **Map** shows a pupil's name whole, so that no two read alike, and grows taller if the names need the room. Of five or more at one skill, it names three and counts the rest.
 - A new slip, check or review of the **times tables** has four questions each from 2, 5 and 10, six each from 3 and 4, or three each from 6 to 9. A question belongs to the table of its first number.
@@ -154,4 +157,5 @@ The page uses the starter's look, extra/data_table, uploads, icons, and the dial
 - **extra/zoomable and extra/tree_view for the map,** which fits a laptop whole unless long names crowd a skill, and isn't a tree, since a skill can have two prerequisites.
 - **widgets/tabs,** because the screens are links with addresses.
 - **widgets/combobox,** because a plain select shows the 24 skills in the order that they're taught.
+- **widgets/toasts for the warning about unsaved typing,** which lists several slips with a link to each, and changes as they're marked or their pupils are renamed.
 - **extra/undo,** because a mark can be changed at any time, and the page asks before it removes a pupil, a day's slips or a lesson, or restores a backup.

@@ -142,6 +142,10 @@
   "site/src/parts/titles.Title.subtract_to_100: Subtracting to 100": "Restas hasta 100",
   "site/src/parts/titles.Title.subtract_to_10: Taking away to 10": "Restas hasta 10",
   "site/src/parts/titles.Title.subtract_to_20: Taking away past 10": "Restas hasta 20",
+  "site/src/parts/unsaved_typing.Say.dismiss: Dismiss": "Cerrar",
+  "site/src/parts/unsaved_typing.Say.slip: {name}, {day}": "{name}, {day}",
+  "site/src/parts/unsaved_typing.Say.typed: “{text}”": "«{text}»",
+  "site/src/parts/unsaved_typing.Say.warning: This typing wasn't saved, so these slips need marking again.": "No se guardó lo que escribió, así que hay que volver a corregir estas fichas.",
   "site/src/screens/class_map.Say.heading: The map of skills": "El mapa de destrezas",
   "site/src/screens/class_map.Say.intro: Pupils take the skills in the order of their numbers. Two good slips in a row move them on, and misses that persist send them back along an arrow. A red name is in difficulty.": "Las destrezas van en el orden de sus números. Con dos buenas fichas seguidas se avanza, y si los errores persisten se retrocede por una flecha. Un nombre en rojo tiene dificultades.",
   "site/src/screens/lookup.Say.heading: Find a slip by its code": "Buscar una ficha por su código",

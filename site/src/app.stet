@@ -8,6 +8,7 @@ import widgets/dialog
 import widgets/toasts
 import ./address { screen_at }
 import ./parts/example_notice { ExampleNotice }
+import ./parts/unsaved_typing { UnsavedTyping }
 import ./screens/class_map { ClassMap }
 import ./screens/lookup { Lookup }
 import ./screens/marking { Marking }
@@ -70,6 +71,7 @@ view Page() {
         :roster => <Roster/>
         :lookup(code) => <Lookup key={code} start={code}/>
       }
+      <UnsavedTyping/>
     </main>
     <dialog.ConfirmDialog/>
     <toasts.ToastList/>

@@ -1,6 +1,8 @@
 // Typing that can't be saved, and is left behind on the Mark screen.
 import test_tabs { BrowserTab, css, in_row, open_tab, role }
-import ./steps { add_pupil, choose_day, enter, go_to, run_day }
+import ./steps {
+  add_pupil, choose_day, enter, go_to, open_class, overlap, plan_again, print, restore, run_day,
+}
 
 with test_tabs
 
@@ -64,4 +66,102 @@ test "whatever follows some typing, it's saved or a warning says that it wasn't"
     (_, true) => "2 3 4"
     (_, false) => "0"
   }
+}
+
+// Inti's and Ana's slips are unmarked, and the typing for both has been dropped.
+fn open_with_two_warnings() -> BrowserTab {
+  tab = open_class()
+  print(tab)
+  go_to(tab, "Mark")
+  enter(tab, "Inti", "7")
+  tab.type(in_row("Ana", "Missed"), "x")
+  go_to(tab, "Print")
+  tab
+}
+
+const for_inti = "Inti, March 2, 2027: “7”"
+const for_ana = "Ana, March 2, 2027: “x”"
+
+test "the warning names each slip once, isn't printed, and stays until it's dismissed" {
+  set_time_limit(120s)
+  tab = open_with_two_warnings()
+  expect warnings(tab) == [for_inti, for_ana]
+  tab.set_printing(true)
+  expect tab.texts(css("main")) == tab.texts(css(".sheet"))
+  tab.set_printing(false)
+
+  go_to(tab, "Mark")
+  enter(tab, "Inti", "")
+  enter(tab, "Ana", "y")
+  go_to(tab, "Class")
+  tab.click("Inti")
+  tab.click("Change or move")
+  tab.type(role(:field, "Name"), "Inti Q.")
+  tab.click("Save")
+  expect warnings(tab) == ["Inti Q., March 2, 2027: “7”", "Ana, March 2, 2027: “y”"]
+  tab.click("Dismiss")
+  expect tab.count(role(:alert)) == 0
+}
+
+test "a slip leaves the warning for good once it's marked, in this tab or another" {
+  set_time_limit(120s)
+  tab = open_with_two_warnings()
+  other = if each(false, true) { open_tab("/") } else { tab }
+  go_to(other, "Mark")
+  other.click(in_row("Inti", each("Missed question 2", "None missed")))
+  expect warnings(tab) == [for_ana]
+  other.click(in_row("Inti", "Clear the marks"))
+  expect warnings(tab) == [for_ana]
+}
+
+test "entering the marks that stood ends the warning too" {
+  set_time_limit(120s)
+  tab = open_the_2nd()
+  tab.type("Missed", "9")
+  go_to(tab, "Print")
+  tab.click("Luz, March 2, 2027")
+  tab.click("None missed")
+  expect tab.count(role(:alert)) == 0
+}
+
+test "the warning goes with its slips, and doesn't pass to new ones that have their codes" {
+  set_time_limit(120s)
+  tab = open_with_two_warnings()
+  if each(true, false) {
+    plan_again(tab)
+    print(tab)
+  } else {
+    laptop = open_tab("/#class", browser: "other laptop")
+    for name in ["Beto", "Cusi"] { add_pupil(laptop, name, "8", "Carrying") }
+
+    go_to(laptop, "Print")
+    print(laptop)
+    go_to(laptop, "Class")
+    laptop.click("Download a backup")
+    restore(tab, laptop.downloads()[0].body)
+  }
+
+  expect tab.count(role(:alert)) == 0
+}
+
+test "the warning is in the page's language" {
+  set_time_limit(120s)
+  tab = open_the_2nd()
+  tab.click("Español")
+  tab.type(css("#missed-0"), "9")
+  go_to(tab, "Imprimir")
+  expect tab.texts(css("[role=alert] :is(p, li, button)")) == [
+    "No se guardó lo que escribió, así que hay que volver a corregir estas fichas.",
+    "Luz, 2 de marzo de 2027: «9»",
+    "Cerrar",
+  ]
+}
+
+test "the warning is in sight on a laptop and on a phone" {
+  set_time_limit(120s)
+  tab = open_with_two_warnings()
+  tab.resize(each(1366, 390), 600)
+  box = tab.bounding_box(role(:alert))
+  expect box.y >= 0.0 and box.y + box.height <= 600.0
+  expect not overlap(box, tab.bounding_box(css("nav")))
 }

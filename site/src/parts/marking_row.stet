@@ -9,6 +9,7 @@ import ./mouse
 import ./question { in_words }
 import ./result { Result }
 import ./titles { title }
+import ./unsaved_typing
 
 table Say                                       | text: Literal? {
   check(skill: Text)                            | `Helper check: {skill}`
@@ -41,6 +42,9 @@ pub view MarkingRow(handout: Handout, position: Int, on.done) {
 
   fn mark(outcome: Outcome) {
     store.mark(handout, outcome)
+
+    // Passing an unmarked slip by doesn't mark it again.
+    if outcome != :unmarked { unsaved_typing.forget(handout) }
     (@typed, @typo, @is_save_due) = (outcome.typed(), none, false)
   }
 
@@ -57,17 +61,28 @@ pub view MarkingRow(handout: Handout, position: Int, on.done) {
   }
 
   fn toggle_miss(number: Int) {
-    if @is_save_due { save_typing() }
+    is_just_typed = copy @is_save_due
+    if is_just_typed { save_typing() }
     store.toggle_miss(handout, number)
+
+    // The tick takes the refusal away before it can be seen.
+    if is_just_typed { warn_if_refused() }
   }
 
   fn save_if_edited() {
-    if @typed != @slip.outcome.typed() { save_typing() }
+    if @typed != @slip.outcome.typed() { save_typing() } else { @typo = none }
+  }
+
+  fn warn_if_refused() {
+    if @typo is not none { unsaved_typing.warn(handout, @typed) }
   }
 
   // A field that goes away while it has the focus sends no change.
   task save_on_leaving {
-    on_exit(() => save_if_edited())
+    on_exit(() => {
+      save_if_edited()
+      warn_if_refused()
+    })
     loop {
       await Window.wait_for(["pagehide"])
       save_if_edited()
