@@ -83,6 +83,7 @@ pub view MarkingRow(handout: Handout, position: Int, on.done) {
       save_if_edited()
       warn_if_refused()
     })
+
     loop {
       await Window.wait_for(["pagehide"])
       save_if_edited()

@@ -1,4 +1,5 @@
-// Whether a click is under way. A browser drops one if its control moves before the button is let go.
+// Whether a click is under way. A browser drops one if its control moves before the button is let
+// go.
 
 pub var is_clicking = false
 

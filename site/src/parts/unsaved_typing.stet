@@ -6,11 +6,11 @@ import ../rules/school { Handout }
 import ../rules/slips { Slip }
 import ../store
 
-table Say                       | text: Literal? {
-  warning                       | `This typing wasn't saved, so these slips need marking again.`
-  slip(name: Text, day: Text)   | `{name}, {day}`
-  typed(text: Text)             | `“{text}”`
-  dismiss                       | `Dismiss`
+table Say                     | text: Literal? {
+  warning                     | `This typing wasn't saved, so these slips need marking again.`
+  slip(name: Text, day: Text) | `{name}, {day}`
+  typed(text: Text)           | `“{text}”`
+  dismiss                     | `Dismiss`
 }
 
 Say is translated

@@ -4,8 +4,10 @@ import unicode
 import ./codes { Code, seed_count }
 import ./drills { asks_evenly }
 import ./order { add_by_day, in_order, is_added, is_in_order, is_marked, only_adds }
-import ./placements { as_counted, is_at, move_to }
-import ./progress { Entry, Lesson, Move, Standing, falls_short, moves_of, standing_of, verdict }
+import ./placements { as_counted, is_at, is_dated, move_to }
+import ./progress {
+  Entry, Lesson, Move, Standing, falls_short, is_evidence, moves_of, standing_of, verdict,
+}
 import ./skills { Skill }
 import ./slips { Outcome, Slip, is_tick }
 
@@ -38,10 +40,22 @@ pub fn Pupil.identity(self) -> Identity { Identity { id: @id, tag: @tag } }
 pub fn Pupil.standing(self) -> Standing { standing_of(@counted()) }
 
 // The marked slips, the lessons and the moves that count, in the order that they do.
-pub fn Pupil.counted(self) -> List<Entry> { as_counted(without_blanks(@history)) }
+pub fn Pupil.counted(self) -> List<Entry> {
+  claim is_permutation(result.filter(is_dated), @history.filter(is_evidence).filter(is_dated))
+  claim if is_in_order(@history) { is_in_order(result) }
+
+  as_counted(without_blanks(@history))
+}
+
+pub proof fn blanks_never_bear_on_what_counts(a: Pupil, b: Pupil) {
+  require a.history.filter(is_evidence) == b.history.filter(is_evidence)
+  claim a.counted() == b.counted()
+}
 
 // Absent and unmarked slips are struck out first, so that they can't bear on which moves count.
 fn without_blanks(history: [Entry]) -> List<Entry> {
+  claim result == history.filter(is_evidence)
+
   history.filter(entry => entry is not :slip(_) or is_marked(entry))
 }
 
@@ -263,21 +277,32 @@ pub fn Pupil.place(edit self, skill: Skill, today: time.Date) {
 
   claim if is_in_order(old @history) { is_in_order(@history) }
 
+  // No earlier move is forgotten, and the new one doesn't depend on absent or unmarked slips.
+  claim @history == old @history
+    or without_blanks(@history)
+      == without_blanks(old @history) + [move_to(without_blanks(old @history), skill)]
+
   // A move that's recorded wipes the marks of none of its skill's slips that are still to be done.
-  claim if @history.count_of(:placed(skill)) > (old @history).count_of(:placed(skill)) {
+  claim if @history != old @history {
     every i, entry in @history {
       if is_awaited(entry, skill, today) { @history[i..].all(later => later is :slip(_)) }
     }
   }
 
   if is_at(@counted(), skill) { return }
-  @history = with_move(@history, move_to(without_blanks(@history), skill), skill, today)
+  marks = without_blanks(@history)
+  move = move_to(marks, skill)
+  @history = with_move(@history, move, skill, today)
+  prove @history.filter(is_evidence) == marks + [move]
+  prove if @counted() returns counted { placements.stands_at(counted, skill) }
 }
 
 // The move goes last, but for its skill's first slip that's still to be done and any such that
 // count after it.
 fn with_move(history: [Entry], move: Entry, skill: Skill, today: time.Date) -> List<Entry> {
+  require move.moves_to() == skill
   claim is_permutation(result.filter(is_dated), history.filter(is_dated))
+  claim result.filter(is_evidence) == history.filter(is_evidence) + [move]
   claim if is_in_order(history) { is_in_order(result) }
   claim any at in 0..result.size {
     result[at] == move
@@ -285,15 +310,41 @@ fn with_move(history: [Entry], move: Entry, skill: Skill, today: time.Date) -> L
       and every i in at + 1..result.size { is_to_be_done(result[i], today) }
   }
 
-  counted = in_order(as_counted(history + [move]))
+  unsorted = as_counted(history + [move])
+  counted = in_order(unsorted)
   first = counted.find_where(entry => is_awaited(entry, skill, today)) else counted.size
   taken = counted[first..].filter(entry => is_to_be_done(entry, today))
   past = history.filter(entry => not taken.has(entry))
   coming = in_order(history.filter(entry => taken.has(entry)))
-  past + [move] + coming[..]
-}
+  moved = past[..] + [move] + coming[..]
 
-spec fn is_dated(entry: Entry) -> Bool { entry is :slip(_) | :lesson(_) }
+  proof permutation_partition(history, entry => not taken.has(entry), entry => taken.has(entry))
+  prove is_permutation(past + coming, history)
+  proof permutation_filter(past + coming, history, is_dated)
+  prove moved.filter(is_dated) == (past + coming).filter(is_dated)
+  prove moved[past.size] == move
+  prove every entry in coming { is_to_be_done(entry, today) }
+  proof permutation_filter(counted, unsorted, is_dated)
+  prove is_permutation(counted.filter(is_dated), history.filter(is_dated))
+  prove every entry in history.filter(is_dated) { counted.filter(is_dated).has(entry) }
+  prove every entry in history { not is_dated(entry) or counted.has(entry) }
+  prove every entry in counted { not is_awaited(entry, skill, today) or taken.has(entry) }
+
+  prove every entry in past { not is_awaited(entry, skill, today) }
+  proof filter_none(coming, is_evidence)
+  proof order.striking_out_spares(history, entry => not taken.has(entry), is_evidence)
+  prove past.filter(is_evidence) == history.filter(is_evidence)
+  prove if is_in_order(history) { is_in_order(moved) } by {
+    if is_in_order(history) {
+      order.dropping_slips_keeps_the_order(history, 0, entry => not taken.has(entry))
+      prove past == history[..0] + history[0..].filter(entry => not taken.has(entry))
+      prove every entry in history.filter(entry => taken.has(entry)) { not is_marked(entry) }
+      order.a_move_joins_ordered_parts(past, move, coming)
+    }
+  }
+
+  moved
+}
 
 fn is_to_be_done(entry: Entry, today: time.Date) -> Bool {
   entry is :slip(slip) and slip.day >= today and slip.outcome is not :marked(_)

@@ -33,7 +33,13 @@ pub fn School.is_name_taken(self, name: Str, except: Int? = none) -> Bool {
   @pupils.any(pupil => pupil.id != except and as_read(pupil.name) == as_read(name))
 }
 
-pub fn School.enroll(edit self, name: Name, born: Year, start: Skill, tag: Int? = none) -> ignorable Int {
+pub fn School.enroll(
+  edit self,
+  name: Name,
+  born: Year,
+  start: Skill,
+  tag: Int? = none,
+) -> ignorable Int {
   // A class that's begun from nobody is the teacher's own, and her own never becomes an example.
   claim @is_example == (old @is_example and not (old @pupils).is_empty())
 

@@ -66,3 +66,21 @@ pub proof fn adding_again(first: [Entry], before: [Entry], after: [Entry], entry
   require only_adds(first, before) and is_added(before, after, entry) and not before.has(entry)
   claim only_adds(first, after)
 }
+
+pub proof fn striking_out_spares(
+  history: [Entry],
+  is_kept: fn(Entry) -> Bool,
+  is_spared: fn(Entry) -> Bool,
+) {
+  require every entry in history { is_kept(entry) or not is_spared(entry) }
+  claim history.filter(is_kept).filter(is_spared) == history.filter(is_spared)
+
+  if history.is_empty() { return }
+  prove history == [history[0]] + history[1..]
+  striking_out_spares(history[1..], is_kept, is_spared)
+}
+
+pub proof fn a_part_is_in_order(history: [Entry], from: Int, to: Int) {
+  require 0 <= from <= to <= history.size and is_in_order(history)
+  claim is_in_order(history[from..to])
+}
