@@ -76,7 +76,6 @@ pub proof fn striking_out_spares(
   claim history.filter(is_kept).filter(is_spared) == history.filter(is_spared)
 
   if history.is_empty() { return }
-  prove history == [history[0]] + history[1..]
   striking_out_spares(history[1..], is_kept, is_spared)
 }
 
