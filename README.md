@@ -14,11 +14,11 @@ It's written in Stet, whose pages are experimental. It has only been tried in Ch
 Choose **Try an example class** to look around, or start on the Class screen.
 
 1. **Class.** Add each pupil, with an age and a starting skill. Download a backup now and then, since clearing the browser's data erases the class.
-2. **Print.** Untick anyone who'll be away, print on one side of A4 or Letter, and cut along the dashes. Until a day is printed, it and its ticks are kept while you visit other screens, but not through a reload or a change of language. Printing again gives the same questions.
-3. **Mark.** Click the questions that were wrong, or type their numbers and press Enter. `3 7` and `5-8` are misses, `0` is none, and `a` is absent. Any day's marks can be changed later.
+2. **Print.** Untick anyone who'll be away, print on one side of A4 or Letter, and cut along the dashes. Until a day is printed, it and its ticks are kept while you visit other screens, but not through a reload or a change of language. Ticks don't last overnight, when the screen goes on to the next day. Printing again gives the same questions.
+3. **Mark.** Click the questions that were wrong, or type their numbers and press Enter. `3 7` and `5-8` are misses, `0` is none, and `a` is absent. Any day's marks can be changed later. Enter doesn't select the next field's old marks, so what you type there is added to them.
 4. **Teach.** When a child keeps failing a skill, the Print screen lists it under "Lessons to give". Press **Taught** once you've given the lesson.
 
-**Map** shows the class on the 24 skills, and a name leads to that pupil's slips. **Find a slip** brings back any slip and its key from its code. After one visit over HTTPS or on localhost, the page opens without a network.
+**Map** shows the class on the 24 skills, and a name leads to that pupil's slips. **Find a slip** brings back any slip and its key from its code. After one visit over HTTPS or on localhost, the page opens without a network. Until the language button is pressed, it may open in either language, depending on the address, the browser's language and whether there's a network.
 
 ## The rules
 
@@ -53,7 +53,7 @@ The brief leaves the rest open, so these are this page's choices, or the owner's
   - While anybody waits, the Print screen lists **Lessons to give**, whatever the day and the ticks, by skill in the map's order and then youngest first. Each entry has the missed questions, with their answers, from that pupil's last slip or check of the skill that wasn't good. The list isn't printed.
   - The key of a waiting pupil's slip says "Needs a lesson", with their first waiting skill at that printing. The slip itself, a check's key and **Find a slip** don't. The pupil's own map marks the skills that wait, and the slip that began a wait says "Waits for a lesson".
 - **Taught** records a **lesson**. That skill starts afresh, and takes two good slips in a row after the lesson. No other skill's record changes.
-  - A lesson counts where a slip would that was printed at that moment, for today or for the latest day that the pupil has a marked slip for, whichever is later. It isn't a move, so slips go on counting by their days. A later move never takes it along.
+  - A lesson counts where a slip would that was printed at that moment, for today or for the latest day that the pupil has a marked slip for, whichever is later. So a mark that's entered under the wrong month dates the lesson there, with no warning. It isn't a move, so slips go on counting by their days. A later move never takes it along.
   - If corrected marks mean that the skill wasn't waiting at that point, the lesson changes nothing.
   - Lessons outlast a reload, a backup and planning a day again. The pupil's page lists each among the slips, under the day that it counts on, and asks before it takes one back. An earlier version of the page can't read a class that has a lesson.
 - Slips count in the **order** of their days, whenever they're printed or marked, and those of one day in the order of printing. Correcting a mark corrects all that followed from it.
@@ -82,7 +82,7 @@ The brief leaves the rest open, so these are this page's choices, or the owner's
   - An earlier version of the page refuses the new codes, and can't read a class that has one.
 - Decimals have a **point**, in both languages.
 - A **name** has up to 30 letters, and is always printed whole. It has to differ from the others by more than case, spacing or letters that aren't printed. Where a name or a sentence with names is too wide, it goes on in another line, after a space if it has one, and its slip or key grows by that line. So the number of sheets can depend on the language. A letter carries two accents at most (four marks, in scripts such as Hebrew and Thai), and any more are printed beside it on dotted rings.
-- Slips are packed into two columns a sheet. The keys share a card, of up to 18 or as many as fit a column, unless splitting them saves a sheet. The search for a tighter packing is cut short if it runs long, so it may miss the very best.
+- Slips are packed into two columns a sheet. The keys share a card, of up to 18 or as many as fit a column, unless splitting them saves a sheet. The search for a tighter packing is cut short if it runs long, so it may miss the very best, and a large class can take a spare sheet.
 
 ## What's proved
 
@@ -91,25 +91,26 @@ The rules are in site/src/rules/, and their longer proofs are in its proofs/ fol
 - The proofs are about the rules, and not the screens. What a screen remembers, passes to the rules, draws and saves is only tested. That includes the Print screen's ticks, and putting names and sentences on a slip or a key.
 - Except for a code's questions, no proof rules out a panic or a hang.
 
-A pupil's **history** is their slips, lessons and moves by hand, in the order that they count.
+A pupil's **history** is their slips, lessons and moves by hand, in order. It keeps the moves that were replaced or undone, and where a pupil stands is worked out without those.
 
 - **Questions.** Every code gives its questions, and they depend on nothing else. There's the right number of them, none repeats, and each is of the kind that its skill's title promises. Each answer is arithmetically right.
 - **Times tables.** Every new slip or check of the three skills has four, six or three questions from each table, as the rules say. A code that begins with 5, 3 or 7 never gives three in a row from one table.
 - **Codes.** A printed code reads back as itself, in capitals or small letters, with any plain hyphens or spaces. Nothing else reads as that code. A code with one wrong symbol, or with two swapped, is refused.
 - **Marking.** A mark changes that one slip, and nothing else about any pupil. Clicking a question changes just that question, and never leaves an absence or a perfect score. Only a blank is read as unmarked, and only `a` as absent. Which numbers are read from the rest is only tested.
 - **Records.** Printing changes no mark, and puts each slip's day and code in its pupil's history. A new slip never has the day and code of one that's there already. The Mark screen is given all of a day's slips, each under its own pupil.
-  - Planning a day again forgets just its unmarked slips. A move forgets no slip or lesson, taking back a lesson forgets nothing else, and removing a pupil removes nobody else.
+  - Planning a day again forgets just its unmarked slips. A move forgets no slip, lesson or earlier move, taking back a lesson forgets nothing else, and removing a pupil removes nobody else.
 - **Order.** Between moves, slips and lessons stay in the order of their days, through any printing, mark, move, lesson, taking back or planning again. A new one goes after every move, and after all else of its day or before.
   - A move that's added to a history comes before its skill's unmarked slips for today or later.
+  - Leaving out the moves that don't count loses no slip or lesson, and keeps them in the order of their days between the moves that do.
   - Putting an earlier version's history in order loses no slip, and keeps the order of its marked slips and moves.
 - **Absences.** Striking the absent and unmarked slips from a history doesn't change where the pupil stands. Only a marked slip that isn't good adds to a run of bad ones, and only to its own skill's.
-  - This doesn't cover which moves are in the history. Whether a second move undoes the first is only tested, and an absence between them can prevent it ([REVIEWS.md](REVIEWS.md)).
+  - Nor does it change which moves count, or what a new move undoes. That the right moves are replaced or undone is only tested, and what follows speaks of those that count.
 - **Mastering.** Every marked slip counts once, in order, by its own skill and misses. Two good slips of a skill master it, if no other mark, move or lesson comes between them. Nobody masters a skill without a good slip of it.
   - One good check masters a skill that the pupil was started beyond, unless they've since gone back to it or been moved below it. But if their last marked slip of a skill was bad, one good slip or check never masters it.
   - Neither a good slip, nor one bad slip straight after a good one of that skill, takes any skill away.
 - **The next slip.** Straight after a move, it's for the skill that was chosen. Otherwise it's for the first skill that the pupil doesn't know and that isn't held, or if there's none, for the one gone longest unshown that isn't held. They always know its prerequisites. Keeping track of when each skill was last shown is only tested.
 - **Stepping back.** The first time that misses persist on any skill but counting, the pupil has a prerequisite to master. Their next slip is for an earlier skill, unless the failed one is held. At most one prerequisite is reopened, the one gone longest unshown, and no other skill is touched.
-- **Waits.** The second time that misses persist on a skill, it waits, and no other skill is touched. Counting never waits. The count restarts just when the skill is mastered, when it's taught while it waits, and at each move in the history.
+- **Waits.** The second time that misses persist on a skill, it waits, and no other skill is touched. Counting never waits. The count restarts just when the skill is mastered, when it's taught while it waits, and at each move that counts.
   - Only a marked slip of that skill that isn't good begins a wait, and it takes at least four of those. Nothing waits straight after a move.
   - A skill is held just if it waits, or one of its prerequisites is held. No new slip or check is for a skill that's held for that pupil.
   - A slip's key is given the pupil's first waiting skill, and a check's is given none.
@@ -137,7 +138,8 @@ A pupil's **history** is their slips, lessons and moves by hand, in the order th
 - That the rules for moving, waiting and lessons agree with a plain model of them, which also covers the reviews.
 - That one printing after another never adds up to three children for a helper, that the helper who's saved is the one on the paper, and that a reprint does name a kept helper who qualifies. All three are tried on generated runs, which save and load the class after each step.
 - That a helper did well on their last slip of the skill, who's given a helper first, and who gets a check. That a helper is found when one is free is proved of the function that chooses, but telling it who needs help is only tested.
-- That a move goes in the right place among the other slips, that it replaces the last when it should, and that it keeps a day's slips and lessons in order. They're compared with a plain model.
+- That a move goes in the right place among the other slips, that it replaces or undoes others when it should, and that it keeps a day's slips and lessons in order. They're compared with a plain model. Generated runs also compare late marks with timely ones, and a pupil whose moves were undone with one who was never moved.
+- That a tick stays with its pupil, that typing is saved or warned of, and that no control on the Mark screen moves during a click. The clicks are made with a mouse in Chromium.
 - That a saved history is put in order before it's marked, and that names which read alike are refused.
 - That printing again straight away gives the same slips, and that each printed slip is on the Mark screen once. Both are tried on generated runs of printing, marking, moving and planning again.
 - That the packer uses few columns. It's compared with trying every way, on sets of eight pieces.
