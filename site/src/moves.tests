@@ -173,3 +173,20 @@ test "slips on either side of an undone move count, and are listed, by their day
   tab.visit("/#pupil/1")
   expect tab.texts(css("tbody .result")) == ["4 of 8 right", "8 of 8 right"]
 }
+
+test "a lesson can be taken back when there are replaced moves before it" {
+  set_time_limit(180s)
+  tab = open_with([("Ana", "8", "Carrying")])
+  move(tab, "Ana", "Borrowing")
+  for day in 1..=4 { print_day(tab, day) }
+
+  for day in 1..=4 { mark_day(tab, day, [("Ana", "1-4")]) }
+
+  tab.click("Taught")
+  expect not tab.is_visible("Lessons to give")
+  tab.visit("/#pupil/1")
+  tab.click("Take back")
+  tab.click("Take it back")
+  go_to(tab, "Print")
+  expect tab.is_visible("Lessons to give")
+}
