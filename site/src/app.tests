@@ -1,26 +1,25 @@
 // A teacher's days, from printing to marking and back.
 import json
-import test_tabs { BrowserTab, css, in_row, open_tab }
+import test_tabs { css, in_row, open_tab }
+import ./controls { go_to, plan_again, plan_rows, print, results }
 import ./rules/school { School }
-import ./steps { choose_day, enter, go_to, move_pupil, open_class, print, run_day }
+import ./steps { choose_day, move_pupil, open_class, plan_for, print_day, run_day }
 
 with test_tabs
-
-fn plan(tab: BrowserTab) -> List<Text> { tab.texts(css("tbody tr")) }
 
 test "good slips move a pupil on, misses step one back, and absences do nothing" {
   set_time_limit(120s)
   tab = open_class()
   tab.click("Helper checks")
   run_day(tab, 2, [("Inti", "0"), ("Ana", "1-4"), ("Rosa", "a")])
-  expect plan(tab) == [
+  expect plan_rows(tab) == [
     "Inti Counting to 10 One good slip to go",
     "Ana Carrying Finding it hard",
     "Rosa Remainders New skill",
   ]
 
   run_day(tab, 3, [("Inti", "5"), ("Ana", "2 4 6")])
-  expect plan(tab) == [
+  expect plan_rows(tab) == [
     "Inti Adding to 10 New skill",
     "Ana Adding to 100 Stepped back from Carrying",
     "Rosa Remainders New skill",
@@ -28,7 +27,7 @@ test "good slips move a pupil on, misses step one back, and absences do nothing"
   expect tab.is_visible("1 slip from Mar 3 isn't marked yet. That counts against nobody.")
 
   tab.click("Mark now")
-  expect tab.texts(css(".result"))
+  expect results(tab)
     == ["5 of 6 right Mastered", "5 of 8 right Steps back to Adding to 100", "Not marked"]
 }
 
@@ -42,24 +41,21 @@ test "correcting an old mark undoes the step back, and flags the slip that was p
   go_to(tab, "Mark")
   tab.type("Day", "2027-03-02")
   tab.click(in_row("Ana", "Absent"))
-  go_to(tab, "Print")
-  choose_day(tab, 4)
-  expect plan(tab)[1] == "Ana Adding to 100 Printed before their latest move"
-  tab.click("Plan this day again")
-  tab.click("Forget them")
-  expect plan(tab)[1] == "Ana Carrying Finding it hard"
+  expect plan_for(tab, 4)[1] == "Ana Adding to 100 Printed before their latest move"
+  plan_again(tab)
+  expect plan_rows(tab)[1] == "Ana Carrying Finding it hard"
 }
 
 test "an older pupil is named as a helper only after showing the skill on paper" {
   set_time_limit(120s)
   tab = open_class()
   run_day(tab, 2, [("Ana", "1-4")])
-  expect plan(tab)[1..]
+  expect plan_rows(tab)[1..]
     == ["Ana Carrying Finding it hard", "Rosa Remainders New skill Helper check: Carrying"]
   expect tab.count(css(".note")) == 0 and tab.is_visible("4 slips on 1 sheet of paper")
 
   run_day(tab, 3, [("Helper check: Carrying", "0")])
-  expect plan(tab)[1..] == ["Ana Carrying Finding it hard Rosa", "Rosa Remainders New skill"]
+  expect plan_rows(tab)[1..] == ["Ana Carrying Finding it hard Rosa", "Rosa Remainders New skill"]
   expect tab.texts(in_row("Ana", css(".note"))) == ["Stuck? Ask Rosa."]
   expect tab.texts(in_row("Rosa", css(".note"))) == ["You can help Ana."]
   expect tab.texts(css(".key strong")) == ["Inti", "Ana (helper: Rosa)", "Rosa"]
@@ -112,17 +108,15 @@ test "a pupil who's moved to the skill of their marked check gets a slip that's 
   run_day(tab, 3, [("Helper check: Carrying", "1-8")])
   move_pupil(tab, "Rosa", "Carrying")
 
-  go_to(tab, "Print")
   choose_day(tab, 3)
-  tab.click("Plan this day again")
-  tab.click("Forget them")
+  plan_again(tab)
   print(tab)
   go_to(tab, "Mark")
   tab.type("Day", "2027-03-03")
   expect tab.texts(css(".who h2")) == ["Inti", "Ana", "Rosa", "Rosa"]
   tab.type(css("#missed-3"), "0")
   tab.press("enter")
-  expect tab.texts(css(".result"))[2..] == ["0 of 8 right", "8 of 8 right"]
+  expect results(tab)[2..] == ["0 of 8 right", "8 of 8 right"]
 }
 
 test "it takes two good checks after a bad one, though the pupil is moved in between" {
@@ -131,7 +125,6 @@ test "it takes two good checks after a bad one, though the pupil is moved in bet
   run_day(tab, 2, [("Ana", "1-4")])
   run_day(tab, 3, [("Helper check: Carrying", "1-8")])
   move_pupil(tab, "Rosa", "Adding decimals")
-  go_to(tab, "Print")
   run_day(tab, 4, [("Helper check: Carrying", "1")])
   expect tab.texts(css(".note")) == []
 
@@ -142,16 +135,12 @@ test "it takes two good checks after a bad one, though the pupil is moved in bet
 test "slips that were printed ahead count once the pupil has been moved back to their skill" {
   set_time_limit(120s)
   tab = open_class()
-  for day in 2..=5 {
-    choose_day(tab, day)
-    print(tab)
-  }
+  for day in 2..=5 { print_day(tab, day) }
 
   for day in [2, 3] { run_day(tab, day, [("Ana", "1-8")]) }
 
   move_pupil(tab, "Ana", "Carrying")
-  go_to(tab, "Print")
   for day in [4, 5] { run_day(tab, day, [("Ana", "0")]) }
 
-  expect plan(tab)[1] == "Ana Borrowing New skill"
+  expect plan_rows(tab)[1] == "Ana Borrowing New skill"
 }

@@ -1,6 +1,7 @@
 // Each times table gets the same share of a new slip, and printed slips stay as they were.
 import test_tabs { BrowserTab, css, open_tab }
-import ./steps { add_pupil, choose_day, go_to, mark_day, plan_again, print_day, restore, run_day }
+import ./controls { plan_again, plan_rows, results }
+import ./steps { choose_day, mark_day, open_with, plan_for, print_day, restore, run_day }
 
 with test_tabs
 
@@ -13,16 +14,6 @@ const middle_shares = "6 of 3, 6 of 4"
 const hard_shares = "3 of 6, 3 of 7, 3 of 8, 3 of 9"
 
 type Fact = (Int, Int)
-
-// This ends on the Print screen, at the 1st.
-fn open_with(pupils: [(Str, Str, Str)]) -> BrowserTab {
-  tab = open_tab("/#class")
-  for (name, age, skill) in pupils { add_pupil(tab, name, age, skill) }
-
-  go_to(tab, "Print")
-  choose_day(tab, 1)
-  tab
-}
 
 // Reads a question such as "7 × 8 =".
 fn fact_in(question: Str) -> Fact {
@@ -55,11 +46,10 @@ fn expect_right_keys(tab: BrowserTab) {
   }
 }
 
-fn rows(tab: BrowserTab) -> List<Text> { tab.texts(css("tbody tr")) }
-
 test "each skill's tables have equal shares and the right key, on one sheet in either language" {
   set_time_limit(120s)
-  tab = open_with([("Luz", "9", easy), ("Beto", "9", middle), ("Ana", "9", hard)])
+  tab = open_with([("Luz", 9, easy), ("Beto", 9, middle), ("Ana", 9, hard)])
+  choose_day(tab, 1)
   if each(false, true) {
     tab.click("Español")
     tab.type("Día", "2027-03-01")
@@ -74,10 +64,10 @@ test "each skill's tables have equal shares and the right key, on one sheet in e
 
 test "a pupil who misses just her sevens doesn't master the tables, and steps back" {
   set_time_limit(180s)
-  tab = open_with([("Luz", "9", hard), ("Beto", "9", hard), ("Ana", "9", hard)])
+  tab = open_with([("Luz", 9, hard), ("Beto", 9, hard), ("Ana", 9, hard)])
   for day in 1..=3 {
     print_day(tab, day)
-    expect rows(tab).any(row => row.starts_with("Ana {hard}"))
+    expect plan_rows(tab).any(row => row.starts_with("Ana {hard}"))
     var sevens = ""
     for i, fact in slip_of(tab, "Ana") {
       if fact.0 == 7 { sevens.add("{i + 1} ") }
@@ -86,29 +76,27 @@ test "a pupil who misses just her sevens doesn't master the tables, and steps ba
     mark_day(tab, day, [("Ana", sevens)])
   }
 
-  choose_day(tab, 4)
-  expect rows(tab).has("Ana {middle} Stepped back from {hard}")
+  expect plan_for(tab, 4).has("Ana {middle} Stepped back from {hard}")
   expect shares(slip_of(tab, "Ana")) == middle_shares
   tab.visit("/#pupil/3")
-  expect tab.texts(css(".result")).map(result => result.starts_with("9 of 12 right"))
-    == [true, true, true]
+  expect results(tab).map(result => result.starts_with("9 of 12 right")) == [true, true, true]
 }
 
 test "two slips with two misses each still master the tables" {
   set_time_limit(120s)
-  tab = open_with([("Ana", "9", hard)])
+  tab = open_with([("Ana", 9, hard)])
   for day in 1..=2 { run_day(tab, day, [("Ana", "1 2")]) }
 
-  expect rows(tab) == ["Ana Division facts New skill"]
+  expect plan_rows(tab) == ["Ana Division facts New skill"]
   tab.visit("/#pupil/1")
   expect tab.texts(css(".stop[data-level=mastered]")) == ["15 {hard}"]
 }
 
 test "a helper check is shared equally too" {
   set_time_limit(120s)
-  tab = open_with([("Beto", "7", easy), ("Rosa", "11", "Long division")])
+  tab = open_with([("Beto", 7, easy), ("Rosa", 11, "Long division")])
   run_day(tab, 1, [("Beto", "1-6"), ("Rosa", "0")])
-  expect rows(tab)[1].ends_with("Helper check: {easy}")
+  expect plan_rows(tab)[1].ends_with("Helper check: {easy}")
   questions = tab.texts(css(".slip .in-line")).filter(question => question.contains("×"))
   expect questions.map(it => fact_in(it)).chunks(12).map(it => shares(it))
     == [easy_shares, easy_shares]
@@ -122,7 +110,7 @@ test "twenty days of slips for twelve pupils are all even, differ, and ask every
     (hard, hard_shares, facts_of([6, 7, 8, 9], 3, 9)),
   )
   names = List.filled_by(12, i => "Pupil {i + 1}")
-  tab = open_with(names.map(name => (name[..], "9", skill)))
+  tab = open_with(names.map(name => (name[..], 9, skill)))
   var slips = List<List<Fact>>()
   for day in 1..=20 {
     choose_day(tab, day)
@@ -139,14 +127,16 @@ fn facts_of(tables: [Int], lowest: Int, highest: Int) -> List<Fact> {
 }
 
 test "a slip of another skill is as it was" {
-  tab = open_with([("Ana", "8", "Borrowing")])
+  tab = open_with([("Ana", 8, "Borrowing")])
+  choose_day(tab, 1)
   questions = tab.texts(css(".slip .stacked"))
   expect questions.size == 8 and (questions[0], questions[7]) == ("81 − 57", "76 − 59")
 }
 
 test "an even slip comes back from its code, with no class at all" {
   set_time_limit(120s)
-  tab = open_with([("Ana", "9", each(easy, middle, hard))])
+  tab = open_with([("Ana", 9, each(easy, middle, hard))])
+  choose_day(tab, 1)
   other = open_tab("/#code/{tab.texts(css(".slip code"))[0]}", browser: "other laptop")
   expect slips_shown(other) == [slip_of(tab, "Ana")]
   expect_right_keys(other)
@@ -179,8 +169,7 @@ test "an uneven slip that's already printed is reprinted, found and counted as i
   tab.visit("/#code/R3V-7DU")
   expect slip_of(tab, "Ana") == old_slip
   mark_day(tab, 2, [("Ana", "2")])
-  choose_day(tab, 3)
-  expect rows(tab).has("Ana Division facts New skill")
+  expect plan_for(tab, 3).has("Ana Division facts New skill")
 }
 
 test "an uneven slip and an even one master a skill together, after a day is planned again" {
@@ -192,5 +181,5 @@ test "an uneven slip and an even one master a skill together, after a day is pla
   expect ["Luz", "Beto", "Ana"].map(name => shares(slip_of(tab, name)))
     == [easy_shares, middle_shares, hard_shares]
   run_day(tab, 2, [("Ana", "0")])
-  expect rows(tab).has("Ana Division facts New skill")
+  expect plan_rows(tab).has("Ana Division facts New skill")
 }

@@ -1,22 +1,16 @@
 // Days that are printed more than once, or a few slips at a time.
 import test_tabs { BrowserTab, css, open_tab, role }
-import ./steps { add_pupil, choose_day, go_to, mark_day, plan_again, print, run_day }
+import ./controls { go_to, plan_again, print }
+import ./steps { add_pupils, choose_day, mark_day, open_with, run_day }
 
 with test_tabs
 
 // Rosa has mastered carrying, which the other three are starting. The 3rd is being planned.
 fn open_with_rosa() -> BrowserTab {
-  tab = open_tab("/#class")
-  add_pupil(tab, "Rosa", "11", "Carrying")
-  go_to(tab, "Print")
+  tab = open_with([("Rosa", 11, "Carrying")])
   for day in [1, 2] { run_day(tab, day, [("Rosa", "0")]) }
 
-  go_to(tab, "Class")
-  for (name, age) in [("Ana", "7"), ("Beto", "8"), ("Ciro", "9")] {
-    add_pupil(tab, name, age, "Carrying")
-  }
-
-  go_to(tab, "Print")
+  add_pupils(tab, [("Ana", 7, "Carrying"), ("Beto", 8, "Carrying"), ("Ciro", 9, "Carrying")])
   choose_day(tab, 3)
   tab
 }

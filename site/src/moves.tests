@@ -1,26 +1,12 @@
 // Moves by hand, with slips that are absent, unmarked or marked late around them.
 import test_tabs { BrowserTab, css, in_row, open_tab, wait }
-import ./steps { add_pupil, choose_day, go_to, mark_day, move_pupil, print_day, restore, run_day }
+import ./controls { go_to }
+import ./steps {
+  add_pupils, choose_day, mark_day, mark_days, move_pupil, open_with, plan_for, print_day, restore,
+  run_day,
+}
 
 with test_tabs
-
-fn open_with(pupils: [(Str, Str, Str)]) -> BrowserTab {
-  tab = open_tab("/#class")
-  for (name, age, skill) in pupils { add_pupil(tab, name, age, skill) }
-
-  go_to(tab, "Print")
-  tab
-}
-
-fn move(tab: BrowserTab, name: Str, skill: Str) {
-  move_pupil(tab, name, skill)
-  go_to(tab, "Print")
-}
-
-fn slips_for(tab: BrowserTab, day: Int) -> List<Text> {
-  choose_day(tab, day)
-  tab.texts(css("tbody tr"))
-}
 
 fn notes_for(tab: BrowserTab, day: Int, name: Str) -> List<Text> {
   choose_day(tab, day)
@@ -31,18 +17,17 @@ fn notes_for(tab: BrowserTab, day: Int, name: Str) -> List<Text> {
 fn on_the_roster(tab: BrowserTab, name: Str) -> (Text, Text) {
   go_to(tab, "Class")
   cells = tab.texts(in_row(name, css("td")))
-  go_to(tab, "Print")
   (cells[2], cells[4])
 }
 
 // Rosa has mastered Carrying, is moved to it on the 2nd, and has a slip for the 3rd, which is
 // today.
 fn open_after_moving_rosa() -> BrowserTab {
-  tab = open_with([("Rosa", "11", "Carrying"), ("Beto", "8", "Carrying")])
+  tab = open_with([("Rosa", 11, "Carrying"), ("Beto", 8, "Carrying")])
   for day in [1, 2] { run_day(tab, day, [("Rosa", "0")]) }
 
   wait(24h)
-  move(tab, "Rosa", "Carrying")
+  move_pupil(tab, "Rosa", "Carrying")
   wait(24h)
   print_day(tab, 3)
   tab
@@ -58,7 +43,7 @@ test "an absence doesn't keep a move from being undone" {
   tab = open_after_moving_rosa()
   mark_day(tab, 3, [("Rosa", "a")])
   wait(24h)
-  move(tab, "Rosa", "Borrowing")
+  move_pupil(tab, "Rosa", "Borrowing")
   expect_rosa(tab, has_mastered: true)
 }
 
@@ -66,7 +51,7 @@ test "both moves count just while the slip between them is marked, through a rel
   set_time_limit(240s)
   tab = open_after_moving_rosa()
   wait(24h)
-  move(tab, "Rosa", "Borrowing")
+  move_pupil(tab, "Rosa", "Borrowing")
   expect_rosa(tab, has_mastered: true)
   tab.reload()
   mark_day(tab, 3, [("Rosa", "0")])
@@ -83,13 +68,13 @@ test "both moves count just while the slip between them is marked, through a rel
 
 test "a good slip outlasts a move, an absence and a move back" {
   set_time_limit(120s)
-  tab = open_with([("Ana", "8", "Carrying")])
+  tab = open_with([("Ana", 8, "Carrying")])
   run_day(tab, 1, [("Ana", "0")])
-  move(tab, "Ana", "Borrowing")
+  move_pupil(tab, "Ana", "Borrowing")
   run_day(tab, 2, [("Ana", "a")])
   wait(48h)
-  move(tab, "Ana", "Carrying")
-  expect slips_for(tab, 3) == ["Ana Carrying One good slip to go"]
+  move_pupil(tab, "Ana", "Carrying")
+  expect plan_for(tab, 3) == ["Ana Carrying One good slip to go"]
 }
 
 // The page saved this when an absence kept Rosa's second move from undoing her first.
@@ -107,13 +92,11 @@ test "the moves of a class that's already saved are judged by its marks as it op
 
 // Rosa has a helper check on Carrying for the 2nd, and is moved before it's marked.
 fn open_after_moving_and_marking(skill: Str) -> BrowserTab {
-  tab = open_with([("Beto", "8", "Carrying")])
+  tab = open_with([("Beto", 8, "Carrying")])
   run_day(tab, 1, [("Beto", "1-3")])
-  go_to(tab, "Class")
-  add_pupil(tab, "Rosa", "11", "Long division")
-  go_to(tab, "Print")
+  add_pupils(tab, [("Rosa", 11, "Long division")])
   print_day(tab, 2)
-  move(tab, "Rosa", skill)
+  move_pupil(tab, "Rosa", skill)
   mark_day(tab, 2, [("Helper check: Carrying", "0")])
   tab
 }
@@ -122,7 +105,7 @@ test "a check that's marked after a move counts from where its pupil stood befor
   set_time_limit(180s)
   skill = each("Long multiplication", "Adding to 100")
   tab = open_after_moving_and_marking(skill)
-  expect slips_for(tab, 3) == ["Beto Carrying Finding it hard Rosa", "Rosa {skill} New skill"]
+  expect plan_for(tab, 3) == ["Beto Carrying Finding it hard Rosa", "Rosa {skill} New skill"]
   expect notes_for(tab, 3, "Beto") == ["Stuck? Ask Rosa."]
   tab.visit("/#mark/2027-03-02")
   expect tab.texts(in_row("Helper check: Carrying", css(".result"))) == ["8 of 8 right Mastered"]
@@ -131,57 +114,54 @@ test "a check that's marked after a move counts from where its pupil stood befor
 test "a check counts after a move to its own skill" {
   set_time_limit(120s)
   tab = open_after_moving_and_marking("Carrying")
-  expect slips_for(tab, 3)[1] == "Rosa Carrying One good slip to go"
+  expect plan_for(tab, 3)[1] == "Rosa Carrying One good slip to go"
   expect on_the_roster(tab, "Rosa") == ("Carrying", "0")
 }
 
 test "a move to counting ends a wait that late marks begin before it" {
   set_time_limit(180s)
-  tab = open_with([("Ana", "8", "Borrowing")])
+  tab = open_with([("Ana", 8, "Borrowing")])
   for day in 1..=4 { print_day(tab, day) }
 
-  move(tab, "Ana", "Counting to 10")
-  for day in 1..=4 { mark_day(tab, day, [("Ana", "1-4")]) }
-
-  expect slips_for(tab, 5) == ["Ana Counting to 10 New skill"]
+  move_pupil(tab, "Ana", "Counting to 10")
+  mark_days(tab, [1, 2, 3, 4], [("Ana", "1-4")])
+  expect plan_for(tab, 5) == ["Ana Counting to 10 New skill"]
   expect not tab.is_visible("Lessons to give") and tab.count(css(".key .lesson")) == 0
 }
 
 test "a move that was undone stays undone when the slips before it are marked" {
   set_time_limit(180s)
-  tab = open_with([("Ana", "8", "Carrying")])
+  tab = open_with([("Ana", 8, "Carrying")])
   for day in [1, 2] { print_day(tab, day) }
 
   wait(48h)
-  move(tab, "Ana", "Long division")
+  move_pupil(tab, "Ana", "Long division")
   run_day(tab, 3, [("Ana", "a")])
-  move(tab, "Ana", "Carrying")
+  move_pupil(tab, "Ana", "Carrying")
   tab.reload()
-  for day in [1, 2] { mark_day(tab, day, [("Ana", "0")]) }
-
+  mark_days(tab, [1, 2], [("Ana", "0")])
   expect on_the_roster(tab, "Ana") == ("Borrowing", "1")
 }
 
 test "slips on either side of an undone move count, and are listed, by their days" {
   set_time_limit(180s)
-  tab = open_with([("Ana", "8", "Carrying")])
+  tab = open_with([("Ana", 8, "Carrying")])
   run_day(tab, 3, [("Ana", "1-4")])
-  for skill in ["Long division", "Carrying"] { move(tab, "Ana", skill) }
+  for skill in ["Long division", "Carrying"] { move_pupil(tab, "Ana", skill) }
 
   run_day(tab, 2, [("Ana", "0")])
-  expect slips_for(tab, 4) == ["Ana Carrying Finding it hard"]
+  expect plan_for(tab, 4) == ["Ana Carrying Finding it hard"]
   tab.visit("/#pupil/1")
   expect tab.texts(css("tbody .result")) == ["4 of 8 right", "8 of 8 right"]
 }
 
 test "a lesson can be taken back when there are replaced moves before it" {
   set_time_limit(180s)
-  tab = open_with([("Ana", "8", "Carrying")])
-  move(tab, "Ana", "Borrowing")
+  tab = open_with([("Ana", 8, "Carrying")])
+  move_pupil(tab, "Ana", "Borrowing")
   for day in 1..=4 { print_day(tab, day) }
 
-  for day in 1..=4 { mark_day(tab, day, [("Ana", "1-4")]) }
-
+  mark_days(tab, [1, 2, 3, 4], [("Ana", "1-4")])
   tab.click("Taught")
   expect not tab.is_visible("Lessons to give")
   tab.visit("/#pupil/1")

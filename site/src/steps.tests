@@ -1,35 +1,28 @@
-// Steps that the page tests share. A test's clock starts on Monday, 1 March 2027.
+// The teacher's jobs, for the page tests. Each begins on any screen, and ends on the Print screen.
+// A test's clock starts on Monday, 1 March 2027, and a `day` is one of that month.
 import json
-import test_tabs { BoundingBox, BrowserTab, css, in_row, open_tab, role }
+import test_tabs { BrowserTab, css, open_tab }
+import ./controls { change_pupil, enter, go_to, plan_rows, print, submit_pupil }
 import ./rules/school { School }
 
-pub fn add_pupil(tab: BrowserTab, name: Str, age: Str, skill: Str? = none) {
-  tab.type(role(:field, "Name"), name)
-  tab.type("Age this year", age)
-  if skill is some(title) { tab.type(role(:field, "Working on"), title) }
-  tab.click("Add pupil")
-}
+// A name, an age and the title of a starting skill.
+type NewPupil = (Str, Int, Str)
 
-// Opens a class of three: Inti, 6, at counting; Ana, 8, at carrying; and Rosa, 11, at remainders.
-pub fn open_class() -> BrowserTab {
+pub fn open_with(pupils: [NewPupil]) -> BrowserTab {
   tab = open_tab("/#class")
-  add_pupil(tab, "Rosa", "11", "Remainders")
-  add_pupil(tab, "Ana", "8", "Carrying")
-  add_pupil(tab, "Inti", "6")
-  go_to(tab, "Print")
+  add_pupils(tab, pupils)
   tab
 }
 
-pub fn go_to(tab: BrowserTab, screen: Str) { tab.click(css("nav a", text: screen)) }
-
-pub fn print(tab: BrowserTab) { tab.click(css("main > header button")) }
+pub fn open_class() -> BrowserTab {
+  open_with([("Rosa", 11, "Remainders"), ("Ana", 8, "Carrying"), ("Inti", 6, "Counting to 10")])
+}
 
 pub fn load(tab: BrowserTab, school: School) {
   tab.store(:unsent, "school", json.encode(school))
   tab.reload()
 }
 
-// This ends on the Print screen.
 pub fn restore(tab: BrowserTab, backup: [u8]) {
   go_to(tab, "Class")
   tab.add_file("backup.json", "application/json", backup)
@@ -38,16 +31,29 @@ pub fn restore(tab: BrowserTab, backup: [u8]) {
   go_to(tab, "Print")
 }
 
-pub fn enter(tab: BrowserTab, name: Str, missed: Str) {
-  tab.type(in_row(name, "Missed"), missed)
-  tab.press("enter")
+pub fn add_pupils(tab: BrowserTab, pupils: [NewPupil]) {
+  go_to(tab, "Class")
+  for (name, age, skill) in pupils { submit_pupil(tab, name, "{age}", skill) }
+
+  go_to(tab, "Print")
 }
 
-// Prints a day of March, enters what each of these pupils missed, and returns to the Print screen.
-pub fn run_day(tab: BrowserTab, day: Int, marks: [(Str, Str)]) {
-  print_day(tab, day)
-  mark_day(tab, day, marks)
-  choose_day(tab, day + 1)
+pub fn move_pupil(tab: BrowserTab, name: Str, skill: Str) {
+  go_to(tab, "Class")
+  tab.click(name)
+  change_pupil(tab, "Working on", skill)
+  go_to(tab, "Print")
+}
+
+pub fn choose_day(tab: BrowserTab, day: Int) {
+  go_to(tab, "Print")
+  tab.type("Day", "2027-03-{day.zero_pad(2)}")
+  tab.press("tab")
+}
+
+pub fn plan_for(tab: BrowserTab, day: Int) -> List<Text> {
+  choose_day(tab, day)
+  plan_rows(tab)
 }
 
 pub fn print_day(tab: BrowserTab, day: Int) {
@@ -55,7 +61,7 @@ pub fn print_day(tab: BrowserTab, day: Int) {
   print(tab)
 }
 
-// This ends on the Print screen.
+// `marks` has each pupil's name, with what's typed for them.
 pub fn mark_day(tab: BrowserTab, day: Int, marks: [(Str, Str)]) {
   go_to(tab, "Mark")
   tab.type("Day", "2027-03-{day.zero_pad(2)}")
@@ -64,32 +70,13 @@ pub fn mark_day(tab: BrowserTab, day: Int, marks: [(Str, Str)]) {
   go_to(tab, "Print")
 }
 
-pub fn plan_again(tab: BrowserTab) {
-  tab.click("Plan this day again")
-  tab.click("Forget them")
+pub fn mark_days(tab: BrowserTab, days: [Int], marks: [(Str, Str)]) {
+  for day in days { mark_day(tab, day, marks) }
 }
 
-pub fn choose_day(tab: BrowserTab, day: Int) {
-  tab.type("Day", "2027-03-{day.zero_pad(2)}")
-  tab.press("tab")
-}
-
-pub fn move_pupil(tab: BrowserTab, name: Str, skill: Str) {
-  go_to(tab, "Class")
-  tab.click(name)
-  tab.click("Change or move")
-  tab.type("Working on", skill)
-  tab.click("Save")
-}
-
-pub fn holds(outer: BoundingBox, inner: BoundingBox) -> Bool {
-  inner.x >= outer.x - 0.5
-    and inner.x + inner.width <= outer.x + outer.width + 0.5
-    and inner.y >= outer.y - 0.5
-    and inner.y + inner.height <= outer.y + outer.height + 0.5
-}
-
-pub fn overlap(a: BoundingBox, b: BoundingBox) -> Bool {
-  min(a.x + a.width, b.x + b.width) - max(a.x, b.x) > 0.5
-    and min(a.y + a.height, b.y + b.height) - max(a.y, b.y) > 0.5
+// Prints a day, marks it, and chooses the next.
+pub fn run_day(tab: BrowserTab, day: Int, marks: [(Str, Str)]) {
+  print_day(tab, day)
+  mark_day(tab, day, marks)
+  choose_day(tab, day + 1)
 }

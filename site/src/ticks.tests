@@ -1,6 +1,7 @@
 // Who's ticked on the Print screen, while the class changes.
 import test_tabs { BrowserTab, css, open_tab, role }
-import ./steps { add_pupil, choose_day, go_to, restore, run_day }
+import ./controls { go_to }
+import ./steps { add_pupils, choose_day, open_with, restore, run_day }
 
 with test_tabs
 
@@ -14,10 +15,7 @@ fn rename(tab: BrowserTab, name: Str, new_name: Str) {
 
 test "a pupil stays unticked through a change of name, and a new one with her old name is ticked" {
   set_time_limit(120s)
-  tab = open_tab("/#class")
-  add_pupil(tab, "Rosa", "11", "Carrying")
-  add_pupil(tab, "Beto", "8", "Carrying")
-  go_to(tab, "Print")
+  tab = open_with([("Rosa", 11, "Carrying"), ("Beto", 8, "Carrying")])
   for day in [1, 2] { run_day(tab, day, [("Rosa", "0")]) }
 
   choose_day(tab, 3)
@@ -28,9 +26,7 @@ test "a pupil stays unticked through a change of name, and a new one with her ol
   expect not tab.is_checked("Print a slip for Rosa Quispe")
   expect tab.texts(css(".slip strong")) == ["Beto"] and tab.count(css(".note")) == 0
 
-  go_to(tab, "Class")
-  add_pupil(tab, "Rosa", "6", "Counting to 10")
-  go_to(tab, "Print")
+  add_pupils(tab, [("Rosa", 6, "Counting to 10")])
   expect tab.is_checked("Print a slip for Rosa")
   expect not tab.is_checked("Print a slip for Rosa Quispe")
 }
@@ -39,11 +35,6 @@ fn back_up(tab: BrowserTab) -> List<u8> {
   go_to(tab, "Class")
   tab.click("Download a backup")
   (tab.downloads().last() else panic("nothing was downloaded")).body
-}
-
-fn add(tab: BrowserTab, names: [Str]) {
-  go_to(tab, "Class")
-  for name in names { add_pupil(tab, name, "8") }
 }
 
 type Change =
@@ -56,11 +47,11 @@ type Change =
 
 test "a tick stays with its own pupil, however the class is changed and in whichever tab" {
   set_time_limit(240s)
-  tab = open_tab("/")
-  add(tab, ["Beto"])
+  beto = ("Beto", 8, "Carrying")
+  rosa = ("Rosa", 8, "Carrying")
+  tab = open_with([beto])
   without_rosa = back_up(tab)
-  add(tab, ["Rosa"])
-  go_to(tab, "Print")
+  add_pupils(tab, [rosa])
   tab.click("Print a slip for Rosa")
 
   other = if each(false, true) { open_tab("/") } else { tab }
@@ -82,15 +73,15 @@ test "a tick stays with its own pupil, however the class is changed and in which
       other.click("Rosa")
       other.click("Remove")
       other.click(css("dialog button", text: "Remove"))
-      add(other, ["Rosa"])
+      add_pupils(other, [rosa])
     }
     :give_away_her_id => {
       restore(other, without_rosa)
-      add(other, ["Rosa"])
+      add_pupils(other, [rosa])
     }
     :restore_a_like_class => {
       laptop = open_tab("/", browser: "other laptop")
-      add(laptop, ["Beto", "Rosa"])
+      add_pupils(laptop, [beto, rosa])
       restore(other, back_up(laptop))
     }
   }
@@ -113,8 +104,7 @@ test "in a class from an earlier version, a tick outlasts a new name but not ano
   choose_day(tab, 4)
   tab.click("Print a slip for Rosa")
   rename(tab, "Rosa", "Luz")
-  add(tab, ["Inti"])
-  go_to(tab, "Print")
+  add_pupils(tab, [("Inti", 8, "Carrying")])
   expect not tab.is_checked("Print a slip for Luz")
 
   for name in ["Sisa", "Yana"] {

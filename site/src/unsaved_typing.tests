@@ -1,16 +1,13 @@
 // Typing that can't be saved, and is left behind on the Mark screen.
 import test_tabs { BrowserTab, css, in_row, open_tab, role }
-import ./steps {
-  add_pupil, choose_day, enter, go_to, open_class, overlap, plan_again, print, restore, run_day,
-}
+import ./controls { enter, go_to, overlap, plan_again, print }
+import ./steps { add_pupils, open_class, open_with, plan_for, restore, run_day }
 
 with test_tabs
 
 // Luz has two perfect slips, and the second is there to mark again.
 fn open_the_2nd() -> BrowserTab {
-  tab = open_tab("/#class")
-  add_pupil(tab, "Luz", "8", "Carrying")
-  go_to(tab, "Print")
+  tab = open_with([("Luz", 8, "Carrying")])
   for day in [1, 2] { run_day(tab, day, [("Luz", "0")]) }
 
   tab.visit("/#mark/2027-03-02")
@@ -19,26 +16,20 @@ fn open_the_2nd() -> BrowserTab {
 
 fn warnings(tab: BrowserTab) -> List<Text> { tab.texts(css("[role=alert] li")) }
 
-fn slip_for_the_3rd(tab: BrowserTab) -> List<Text> {
-  go_to(tab, "Print")
-  choose_day(tab, 3)
-  tab.texts(css("tbody tr"))
-}
-
 test "a warning names the pupil and the day of typing that's dropped, until she's marked again" {
   set_time_limit(120s)
   tab = open_the_2nd()
   tab.type("Missed", "1 2 3 4 5 9")
   if each(true, false) { go_to(tab, "Print") } else { tab.type("Day", "2027-03-01") }
   expect warnings(tab) == ["Luz, March 2, 2027: “1 2 3 4 5 9”"]
-  expect slip_for_the_3rd(tab) == ["Luz Borrowing New skill"]
+  expect plan_for(tab, 3) == ["Luz Borrowing New skill"]
 
   tab.click("Luz, March 2, 2027")
   expect tab.value("Missed") == "0" and warnings(tab).size == 1
   tab.type("Missed", "1 2 3 4 5 8")
   tab.press("enter")
   expect tab.count(role(:alert)) == 0
-  expect slip_for_the_3rd(tab) == ["Luz Carrying Finding it hard"]
+  expect plan_for(tab, 3) == ["Luz Carrying Finding it hard"]
 }
 
 type Next = other_screen | other_day | slip_code | back | address | own_tile
@@ -132,9 +123,7 @@ test "the warning goes with its slips, and doesn't pass to new ones that have th
     print(tab)
   } else {
     laptop = open_tab("/#class", browser: "other laptop")
-    for name in ["Beto", "Cusi"] { add_pupil(laptop, name, "8", "Carrying") }
-
-    go_to(laptop, "Print")
+    add_pupils(laptop, [("Beto", 8, "Carrying"), ("Cusi", 8, "Carrying")])
     print(laptop)
     go_to(laptop, "Class")
     laptop.click("Download a backup")

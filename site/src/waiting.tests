@@ -1,46 +1,29 @@
 // A skill that a child keeps failing, from the marks to the lesson.
 import test_tabs { BrowserTab, css, open_tab, wait }
+import ./controls { change_pupil, go_to, lessons_to_give, plan_again, results }
 import ./steps {
-  add_pupil, choose_day, go_to, mark_day, move_pupil, plan_again, print_day, restore, run_day,
+  add_pupils, choose_day, mark_day, mark_days, open_with, plan_for, print_day, restore, run_day,
 }
 
 with test_tabs
-
-fn open_with(name: Str, age: Str, skill: Str) -> BrowserTab {
-  tab = open_tab("/#class")
-  add_pupil(tab, name, age, skill)
-  go_to(tab, "Print")
-  tab
-}
 
 // Prints and marks one day after another.
 fn run_days(tab: BrowserTab, first: Int, marks: [Str], name: Str = "Ana") {
   for i, missed in marks { run_day(tab, first + i, [(name, missed)]) }
 }
 
-fn mark_ana(tab: BrowserTab, days: [Int], missed: Str) {
-  for day in days { mark_day(tab, day, [("Ana", missed)]) }
-}
-
-fn slips_for(tab: BrowserTab, day: Int) -> List<Text> {
-  choose_day(tab, day)
-  tab.texts(css("tbody tr"))
-}
-
-fn listed(tab: BrowserTab) -> List<Text> { tab.texts(css(".lessons :is(h3, .name)")) }
-
 fn lesson_lines(tab: BrowserTab) -> List<Text> { tab.texts(css(".key .lesson")) }
 
 // Ana has failed Borrowing, stepped back, and failed it again on the 5th and the 6th.
 fn open_after_the_6th() -> BrowserTab {
-  tab = open_with("Ana", "8", "Borrowing")
+  tab = open_with([("Ana", 8, "Borrowing")])
   run_days(tab, 1, ["1-4", "1-4", "0", "0", "1-4", "1-4"])
   tab
 }
 
 // The 1st to the 8th are all Borrowing.
 fn open_printed_ahead() -> BrowserTab {
-  tab = open_with("Ana", "8", "Borrowing")
+  tab = open_with([("Ana", 8, "Borrowing")])
   for day in 1..=8 { print_day(tab, day) }
 
   tab
@@ -49,17 +32,18 @@ fn open_printed_ahead() -> BrowserTab {
 test "a skill that's failed a second time waits, and the pupil goes on past what builds on it" {
   set_time_limit(180s)
   tab = open_after_the_6th()
-  expect slips_for(tab, 7) == ["Ana Tables of 3 and 4 New skill"]
-  expect listed(tab) == ["Borrowing", "Ana"] and tab.texts(css(".lessons .code")) == ["MKP-BDZ"]
+  expect plan_for(tab, 7) == ["Ana Tables of 3 and 4 New skill"]
+  expect lessons_to_give(tab) == ["Borrowing", "Ana"]
+    and tab.texts(css(".lessons .code")) == ["MKP-BDZ"]
   expect tab.texts(css(".missed li"))
     == ["61 − 38 = 23", "71 − 29 = 42", "81 − 25 = 56", "41 − 13 = 28"]
   run_days(tab, 7, ["0", "0"])
-  expect slips_for(tab, 9) == ["Ana Adding to 1000 New skill"]
+  expect plan_for(tab, 9) == ["Ana Adding to 1000 New skill"]
   run_days(tab, 9, ["0", "0"])
-  expect slips_for(tab, 11) == ["Ana Tables of 6 to 9 New skill"]
+  expect plan_for(tab, 11) == ["Ana Tables of 6 to 9 New skill"]
 
   tab.visit("/#mark/2027-03-06")
-  expect tab.texts(css(".result")) == ["4 of 8 right Waits for a lesson"]
+  expect results(tab) == ["4 of 8 right Waits for a lesson"]
   tab.visit("/#pupil/1")
   expect tab.texts(css(".result .danger.badge"))
     == ["Waits for a lesson", "Steps back to Subtracting to 100"]
@@ -80,11 +64,11 @@ test "correcting the mark that began a wait ends it" {
   set_time_limit(180s)
   tab = open_after_the_6th()
   for missed in ["a", ""] {
-    mark_ana(tab, [6], missed)
-    expect slips_for(tab, 7) == ["Ana Borrowing Finding it hard"] and lesson_lines(tab) == []
+    mark_day(tab, 6, [("Ana", missed)])
+    expect plan_for(tab, 7) == ["Ana Borrowing Finding it hard"] and lesson_lines(tab) == []
     expect not tab.is_visible("Lessons to give")
-    mark_ana(tab, [6], "1-4")
-    expect slips_for(tab, 7) == ["Ana Tables of 3 and 4 New skill"]
+    mark_day(tab, 6, [("Ana", "1-4")])
+    expect plan_for(tab, 7) == ["Ana Tables of 3 and 4 New skill"]
   }
 }
 
@@ -92,18 +76,17 @@ test "two skills can wait at once, and a move ends both waits" {
   set_time_limit(180s)
   tab = open_after_the_6th()
   run_days(tab, 7, ["1-6", "1-6", "0", "0", "1-6", "1-6"])
-  expect slips_for(tab, 13) == ["Ana Adding to 1000 New skill"]
-  expect listed(tab) == ["Borrowing", "Ana", "Tables of 3 and 4", "Ana"]
+  expect plan_for(tab, 13) == ["Ana Adding to 1000 New skill"]
+  expect lessons_to_give(tab) == ["Borrowing", "Ana", "Tables of 3 and 4", "Ana"]
   expect lesson_lines(tab) == ["Needs a lesson: Borrowing"]
   tab.visit("/#pupil/1")
   expect tab.texts(css(".is-waiting"))
     == ["Waits for a lesson", "11 Borrowing", "12 Tables of 3 and 4"]
   expect tab.attribute("Borrowing", "aria-description") == "Waits for a lesson"
 
-  move_pupil(tab, "Ana", "Borrowing")
+  change_pupil(tab, "Working on", "Borrowing")
   expect tab.count(css(".is-waiting")) == 0
-  go_to(tab, "Print")
-  expect slips_for(tab, 13) == ["Ana Borrowing New skill"] and listed(tab) == []
+  expect plan_for(tab, 13) == ["Ana Borrowing New skill"] and lessons_to_give(tab) == []
 }
 
 test "slips that were printed ahead can make a skill wait, and then master it" {
@@ -111,14 +94,14 @@ test "slips that were printed ahead can make a skill wait, and then master it" {
   tab = open_printed_ahead()
   choose_day(tab, 5)
   questions = tab.texts(css(".slip li"))
-  mark_ana(tab, [1, 2, 3, 4], "1-4")
-  expect slips_for(tab, 9) == ["Ana Subtracting to 100 Stepped back from Borrowing"]
-  expect listed(tab) == ["Borrowing", "Ana"]
+  mark_days(tab, [1, 2, 3, 4], [("Ana", "1-4")])
+  expect plan_for(tab, 9) == ["Ana Subtracting to 100 Stepped back from Borrowing"]
+  expect lessons_to_give(tab) == ["Borrowing", "Ana"]
   choose_day(tab, 5)
   expect questions.size == 8 and tab.texts(css(".slip li")) == questions
 
-  mark_ana(tab, [5, 6], "0")
-  expect listed(tab) == []
+  mark_days(tab, [5, 6], [("Ana", "0")])
+  expect lessons_to_give(tab) == []
   tab.visit("/#pupil/1")
   expect tab.texts(css(".stop[data-level=mastered]")) == ["11 Borrowing"]
 }
@@ -127,20 +110,17 @@ test "a pupil whose new skills are all held reviews the rest, and is checked onl
   set_time_limit(240s)
   (start, check) =
     each(("Tables of 2, 5 and 10", ""), ("Taking away to 10", " Helper check: Taking away to 10"))
-  tab = open_with("Rosa", "11", "Carrying")
+  tab = open_with([("Rosa", 11, "Carrying")])
   run_days(tab, 1, ["1-6", "1-6", "1-6", "1-6", "1-6", "1-6", "0", "0", "1-6", "1-6"], name: "Rosa")
-  expect listed(tab) == ["Adding past 10", "Rosa"]
-  go_to(tab, "Class")
-  add_pupil(tab, "Beto", "7", start)
-  go_to(tab, "Print")
-  expect slips_for(tab, 11) == ["Beto {start} New skill", "Rosa Counting to 10 Reviewing"]
+  expect lessons_to_give(tab) == ["Adding past 10", "Rosa"]
+  add_pupils(tab, [("Beto", 7, start)])
+  expect plan_for(tab, 11) == ["Beto {start} New skill", "Rosa Counting to 10 Reviewing"]
   run_day(tab, 11, [("Rosa", "0"), ("Beto", "1-6")])
-  expect slips_for(tab, 12)
-    == ["Beto {start} Finding it hard", "Rosa Adding to 10 Reviewing{check}"]
+  expect plan_for(tab, 12) == ["Beto {start} Finding it hard", "Rosa Adding to 10 Reviewing{check}"]
 }
 
 fn expect_taught(tab: BrowserTab) {
-  expect slips_for(tab, 7) == ["Ana Borrowing New skill"]
+  expect plan_for(tab, 7) == ["Ana Borrowing New skill"]
   expect not tab.is_visible("Lessons to give") and lesson_lines(tab) == []
 }
 
@@ -164,13 +144,14 @@ test "after a lesson it takes two good slips, and misses that persist step the p
   tab = open_after_the_6th()
   tab.click("Taught")
   run_days(tab, 7, ["0"])
-  expect slips_for(tab, 8) == ["Ana Borrowing One good slip to go"]
+  expect plan_for(tab, 8) == ["Ana Borrowing One good slip to go"]
   run_days(tab, 8, ["0"])
   tab.visit("/#pupil/1")
   expect tab.texts(css(".stop[data-level=mastered]")) == ["8 Subtracting to 100", "11 Borrowing"]
 
-  mark_ana(tab, [7, 8], "1-4")
-  expect slips_for(tab, 9) == ["Ana Carrying Stepped back from Borrowing"] and listed(tab) == []
+  mark_days(tab, [7, 8], [("Ana", "1-4")])
+  expect plan_for(tab, 9) == ["Ana Carrying Stepped back from Borrowing"]
+    and lessons_to_give(tab) == []
 }
 
 test "a pupil's page lists a lesson among her slips, and takes it back after a yes" {
@@ -191,48 +172,48 @@ test "a pupil's page lists a lesson among her slips, and takes it back after a y
   expect tab.count(css("tbody tr")) == 7 and not tab.is_visible("Take back")
 
   // The 7th was printed while nothing waited, and its reprint has the line.
-  go_to(tab, "Print")
   choose_day(tab, 7)
-  expect listed(tab) == ["Borrowing", "Ana"] and lesson_lines(tab) == ["Needs a lesson: Borrowing"]
+  expect lessons_to_give(tab) == ["Borrowing", "Ana"]
+    and lesson_lines(tab) == ["Needs a lesson: Borrowing"]
   tab.click("Taught")
-  expect listed(tab) == [] and lesson_lines(tab) == []
+  expect lessons_to_give(tab) == [] and lesson_lines(tab) == []
 }
 
 test "a lesson changes nothing if a corrected mark means that the skill wasn't waiting" {
   set_time_limit(180s)
   tab = open_after_the_6th()
   tab.click("Taught")
-  mark_ana(tab, [6], "a")
-  expect slips_for(tab, 7) == ["Ana Borrowing Finding it hard"]
+  mark_day(tab, 6, [("Ana", "a")])
+  expect plan_for(tab, 7) == ["Ana Borrowing Finding it hard"]
   run_days(tab, 7, ["1-4"])
-  expect listed(tab) == ["Borrowing", "Ana"]
+  expect lessons_to_give(tab) == ["Borrowing", "Ana"]
 }
 
 test "a lesson counts after the day of the latest marked slip, and before the days that follow" {
   set_time_limit(240s)
   tab = open_printed_ahead()
   is_late = each(true, false)
-  mark_ana(tab, [1, 2, 3, if is_late { 8 } else { 4 }], "1-4")
+  mark_days(tab, [1, 2, 3, if is_late { 8 } else { 4 }], [("Ana", "1-4")])
   tab.click("Taught")
-  mark_ana(tab, [5, 6, 7, if is_late { 4 } else { 8 }], "1-4")
-  expect listed(tab).join(", ") == if is_late { "" } else { "Borrowing, Ana" }
+  mark_days(tab, [5, 6, 7, if is_late { 4 } else { 8 }], [("Ana", "1-4")])
+  expect lessons_to_give(tab).join(", ") == if is_late { "" } else { "Borrowing, Ana" }
 }
 
 test "a lesson counts after today's slip, and outlasts planning today again" {
   set_time_limit(180s)
   tab = open_printed_ahead()
-  mark_ana(tab, [1, 2, 3, 4], "1-4")
+  mark_days(tab, [1, 2, 3, 4], [("Ana", "1-4")])
   wait(5 * 24h)
   tab.click("Taught")
 
   // Today is the 6th, so only two of these count after the lesson, which is too few for a wait.
-  mark_ana(tab, [5, 6, 7, 8], "1-4")
-  expect listed(tab) == []
+  mark_days(tab, [5, 6, 7, 8], [("Ana", "1-4")])
+  expect lessons_to_give(tab) == []
 
-  mark_ana(tab, [6], "")
+  mark_day(tab, 6, [("Ana", "")])
   choose_day(tab, 6)
   plan_again(tab)
-  expect listed(tab) == []
+  expect lessons_to_give(tab) == []
 }
 
 // The page saved this before skills could wait. Ana had failed Borrowing three times, and had
@@ -243,9 +224,10 @@ test "a backup from before skills could wait is judged by these rules" {
   set_time_limit(120s)
   tab = open_tab("/")
   restore(tab, old_backup)
-  expect listed(tab) == ["Borrowing", "Ana"] and tab.texts(css(".lessons .code")) == ["MBT-BF5"]
+  expect lessons_to_give(tab) == ["Borrowing", "Ana"]
+    and tab.texts(css(".lessons .code")) == ["MBT-BF5"]
   expect tab.count(css(".missed li")) == 4 and tab.texts(css(".missed li"))[0] == "55 − 38 = 17"
-  expect slips_for(tab, 11) == ["Ana Tables of 3 and 4 New skill"]
+  expect plan_for(tab, 11) == ["Ana Tables of 3 and 4 New skill"]
   tab.visit("/#pupil/1")
   expect tab.texts(css(".stop[data-level=mastered]")) == ["8 Subtracting to 100", "10 Carrying"]
 }

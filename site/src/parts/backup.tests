@@ -1,5 +1,6 @@
 import test_tabs { BrowserTab, css, open_tab }
-import ../steps { add_pupil, choose_day, go_to, open_class, run_day }
+import ../controls { go_to, submit_pupil }
+import ../steps { choose_day, open_class, run_day }
 
 with test_tabs
 
@@ -18,7 +19,7 @@ test "a backup moves the class to another laptop, which then prints the same sli
   expect backup.name == "paper-drills-2027-03-01.json"
 
   other = open_tab("/#class", browser: "other laptop")
-  add_pupil(other, "Beto", "9")
+  submit_pupil(other, "Beto", "9")
   choose_file(other, backup.body)
   expect other.is_visible("Restore this class of 3 pupils?")
   other.click("Cancel")
@@ -27,17 +28,14 @@ test "a backup moves the class to another laptop, which then prints the same sli
   choose_file(other, backup.body)
   other.click("Restore")
   expect other.texts(css("tbody tr")) == tab.texts(css("tbody tr"))
-  for each_tab in [tab, other] {
-    go_to(each_tab, "Print")
-    choose_day(each_tab, 3)
-  }
+  for each_tab in [tab, other] { choose_day(each_tab, 3) }
 
   expect other.count(css(".slip")) == 4 and other.texts(css(".sheet")) == tab.texts(css(".sheet"))
 }
 
 test "a file that isn't a backup changes nothing" {
   tab = open_tab("/#class")
-  add_pupil(tab, "Beto", "9")
+  submit_pupil(tab, "Beto", "9")
   choose_file(tab, each("Dear teacher", `{"name": "x"}`, `{"pupils": [{"id": 1}]}`).bytes)
   expect tab.is_visible("That file isn't a backup of a class, so nothing has changed.")
   expect tab.is_visible("1 pupil")

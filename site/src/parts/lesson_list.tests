@@ -1,4 +1,5 @@
 import test_tabs { BrowserTab, css, in_row, open_tab }
+import ../controls { lessons_to_give }
 import ../rules/fixtures { good, hard, slip, waiting_at }
 import ../rules/progress { Entry }
 import ../rules/school { School }
@@ -6,7 +7,7 @@ import ../steps { choose_day, load }
 
 with test_tabs
 
-fn open_with(pupils: [(Text, Int, List<Entry>)]) -> BrowserTab {
+fn open_with_histories(pupils: [(Text, Int, List<Entry>)]) -> BrowserTab {
   var school = School()
   for (name, born, history) in pupils {
     id = school.enroll(name, born, :counting)
@@ -19,7 +20,7 @@ fn open_with(pupils: [(Text, Int, List<Entry>)]) -> BrowserTab {
 }
 
 fn open_with_four() -> BrowserTab {
-  open_with([
+  open_with_histories([
     ("Rosa", 2016, waiting_at(:borrowing)),
     ("Beto", 2018, [:placed(:borrowing), hard(:borrowing), hard(:borrowing)]),
     ("Ana", 2019, waiting_at(:borrowing) + waiting_at(:middle_tables)[1..]),
@@ -27,16 +28,16 @@ fn open_with_four() -> BrowserTab {
   ])
 }
 
-fn listed(tab: BrowserTab) -> Text { tab.texts(css(".lessons :is(h3, .name)")).join(", ") }
-
 test "the list goes by skill and then youngest first, whatever the day and the ticks" {
   set_time_limit(120s)
   tab = open_with_four()
-  everyone = "Carrying, Cusi, Borrowing, Ana, Rosa, Tables of 3 and 4, Ana"
-  expect listed(tab) == everyone
+  everyone: List<Text> = [
+    "Carrying", "Cusi", "Borrowing", "Ana", "Rosa", "Tables of 3 and 4", "Ana",
+  ]
+  expect lessons_to_give(tab) == everyone
   choose_day(tab, 20)
   tab.click("Untick all")
-  expect listed(tab) == everyone and tab.is_visible("Lessons to give")
+  expect lessons_to_give(tab) == everyone and tab.is_visible("Lessons to give")
 
   tab.click("Español")
   expect tab.is_visible("Lecciones por dar")
@@ -51,9 +52,10 @@ test "Taught ends the wait of one entry alone, even if it's clicked twice" {
   tab = open_with_four()
   other = open_tab("/")
   tab.double_click(in_row("Cusi", "Taught"))
-  expect listed(tab) == "Borrowing, Ana, Rosa, Tables of 3 and 4, Ana"
+  expect lessons_to_give(tab) == ["Borrowing", "Ana", "Rosa", "Tables of 3 and 4", "Ana"]
   other.click(css(".lessons > ul:last-child button"))
-  expect listed(tab) == "Borrowing, Ana, Rosa" and listed(other) == listed(tab)
+  expect lessons_to_give(tab) == ["Borrowing", "Ana", "Rosa"]
+    and lessons_to_give(other) == lessons_to_give(tab)
 }
 
 test "an entry has just the misses of the last slip that wasn't good, with their answers" {
@@ -64,6 +66,6 @@ test "an entry has just the misses of the last slip that wasn't good, with their
     (Skill.fractions_of, "2/8 of 64 = 16; 3/4 of 24 = 18"),
   )
   since = [slip(skill, :marked([2, 8])), good(skill), slip(skill, :absent), hard(:counting)]
-  tab = open_with([("Ana", 2019, waiting_at(skill) + since)])
+  tab = open_with_histories([("Ana", 2019, waiting_at(skill) + since)])
   expect tab.texts(css(".missed li")).join("; ") == misses
 }

@@ -1,13 +1,14 @@
 // These measure the sheets in a real browser, at their printed size.
 import test_tabs { BrowserTab, css, in_row, open_tab }
 import unicode
+import ../controls { holds, overlap }
 import ../rules/cards { longest_wording }
 import ../rules/dice { Dice }
 import ../rules/fixtures { good, waiting_at }
 import ../rules/pupils { Name, longest_name }
 import ../rules/school { School }
 import ../rules/skills { Skill }
-import ../steps { add_pupil, go_to, holds, load, overlap, run_day }
+import ../steps { add_pupils, load, open_with, run_day }
 
 with test_tabs
 
@@ -121,16 +122,14 @@ test "a printed sheet leaves a margin of 10 mm on either paper" {
 
 test "names with two surnames leave the keys legible" {
   set_time_limit(180s)
-  tab = open_tab("/#class")
-  add_pupil(tab, "Esperanza Quispe Mamani", "11", "Carrying")
-  go_to(tab, "Print")
+  tab = open_with([("Esperanza Quispe Mamani", 11, "Carrying")])
   for day in [2, 3] { run_day(tab, day, [("Esperanza Quispe Mamani", "0")]) }
 
-  go_to(tab, "Class")
-  add_pupil(tab, "Wilfredo Huamán Condori", "8", "Tables of 2, 5 and 10")
-  add_pupil(tab, "Margarita Choque Apaza", "8", "Carrying")
-  add_pupil(tab, "Juan Carlos Huamán Condori", "8", "Carrying")
-  go_to(tab, "Print")
+  add_pupils(tab, [
+    ("Wilfredo Huamán Condori", 8, "Tables of 2, 5 and 10"),
+    ("Margarita Choque Apaza", 8, "Carrying"),
+    ("Juan Carlos Huamán Condori", 8, "Carrying"),
+  ])
   is_spanish = each(false, true)
   if is_spanish {
     tab.type("Paper", "Letter")

@@ -1,9 +1,10 @@
 import test_tabs { css, open_tab }
+import ../controls { holds, overlap }
 import ../rules/fixtures { good, hard }
 import ../rules/pupils { Name }
 import ../rules/school { School }
 import ../rules/skills { Skill }
-import ../steps { holds, load, overlap }
+import ../steps { load }
 
 with test_tabs
 

@@ -1,5 +1,6 @@
 import test_tabs { BrowserTab, css, in_row, open_tab, role }
-import ../steps { choose_day, enter, go_to, open_class, print }
+import ../controls { enter, go_to, print, results }
+import ../steps { open_class, print_day }
 
 with test_tabs
 
@@ -10,7 +11,6 @@ fn open_marking() -> BrowserTab {
   tab
 }
 
-fn results(tab: BrowserTab) -> List<Text> { tab.texts(css(".result")) }
 fn ticked(tab: BrowserTab) -> List<Text> { tab.texts(css(".tile[aria-pressed=true] .ordinal")) }
 
 test "there's nothing to mark until something is printed" {
@@ -114,10 +114,7 @@ test "two tabs can mark the same slip" {
 
 fn open_two_days() -> BrowserTab {
   tab = open_class()
-  for day in [2, 3] {
-    choose_day(tab, day)
-    print(tab)
-  }
+  for day in [2, 3] { print_day(tab, day) }
 
   tab
 }

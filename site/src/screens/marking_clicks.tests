@@ -1,17 +1,15 @@
 // Clicks that are made with a real mouse, just as leaving a field changes what the Mark screen
 // shows.
-import test_tabs { BrowserTab, css, in_row, open_tab, role, wait }
-import ../steps { add_pupil, choose_day, go_to, print_day, run_day }
+import test_tabs { BrowserTab, css, in_row, role, wait }
+import ../controls { results }
+import ../steps { open_with, plan_for, print_day, run_day }
 
 with test_tabs
 
 // Beto has one good slip, and the 2nd is there to mark.
 fn open_the_2nd(width: Int, is_spanish: Bool) -> BrowserTab {
-  tab = open_tab("/#class")
+  tab = open_with([("Ana", 8, "Carrying"), ("Beto", 8, "Carrying")])
   tab.resize(width, 900)
-  for name in ["Ana", "Beto"] { add_pupil(tab, name, "8", "Carrying") }
-
-  go_to(tab, "Print")
   run_day(tab, 1, [("Beto", "0")])
   print_day(tab, 2)
   tab.visit("/#mark/2027-03-02")
@@ -33,8 +31,6 @@ fn field(name: Str) -> Text { in_row(name, css("input")) }
 fn tile(name: Str, number: Int) -> Text { in_row(name, css(".tile:nth-child({number})")) }
 fn none_missed(name: Str) -> Text { in_row(name, css("input + button")) }
 
-fn results(tab: BrowserTab) -> List<Text> { tab.texts(css(".result")) }
-
 test "a click counts though it takes away the refusal above it" {
   set_time_limit(240s)
   is_spanish = each(false, true)
@@ -51,9 +47,7 @@ test "a click counts though it takes away the refusal above it" {
   six = if is_spanish { "6 de 8 bien" } else { "6 of 8 right" }
   expect results(tab) == [six, six] and tab.value(field("Beto")) == "4 6"
   if is_spanish { tab.click("English") }
-  go_to(tab, "Print")
-  choose_day(tab, 3)
-  expect tab.texts(css("tbody tr"))[1] == "Beto Carrying Finding it hard"
+  expect plan_for(tab, 3)[1] == "Beto Carrying Finding it hard"
 }
 
 test "a click counts though it brings up a refusal above it" {

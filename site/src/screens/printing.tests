@@ -1,5 +1,6 @@
 import test_tabs { css, role, wait }
-import ../steps { choose_day, go_to, open_class, print, run_day }
+import ../controls { go_to, plan_again, plan_rows, print }
+import ../steps { choose_day, open_class, run_day }
 
 with test_tabs
 
@@ -10,7 +11,7 @@ test "tomorrow's sheet has a slip and a key for each pupil" {
   tab = open_class()
   expect tab.texts(css("hgroup > *"))
     == ["Slips for Tuesday, March 2, 2027", "3 slips on 1 sheet of paper"]
-  expect tab.texts(css("tbody tr"))
+  expect plan_rows(tab)
     == ["Inti Counting to 10 New skill", "Ana Carrying New skill", "Rosa Remainders New skill"]
   expect tab.texts(css(".slip strong")) == ["Inti", "Ana", "Rosa"]
   expect tab.texts(css(".slip time")) == ["Mar 2", "Mar 2", "Mar 2"]
@@ -56,7 +57,7 @@ test "a pupil who was left out can be given a slip later, by itself" {
   expect tab.texts(css(".slip strong")) == ["Inti", "Rosa"]
   print(tab)
   tab.reload()
-  expect tab.texts(css("tbody tr"))[1] == "Ana No slip"
+  expect plan_rows(tab)[1] == "Ana No slip"
 
   expect tab.is_visible("Tick just the slips that you need to print now.")
   tab.click("Tick all")
@@ -72,8 +73,7 @@ test "another day has other slips, and starts with everyone ticked" {
   tab = open_class()
   tuesday = tab.texts(css(".slip code"))
   tab.click("Print a slip for Ana")
-  tab.type("Day", "2027-03-03")
-  tab.press("tab")
+  choose_day(tab, 3)
   wednesday = tab.texts(css(".slip code"))
   expect wednesday.size == 3 and not wednesday.any(code => tuesday.has(code))
 }
@@ -84,8 +84,7 @@ test "a day is planned again only after a yes" {
   tab.click("Plan this day again")
   tab.click("Cancel")
   expect tab.is_visible(printed_three)
-  tab.click("Plan this day again")
-  tab.click("Forget them")
+  plan_again(tab)
   expect not tab.is_visible(printed_three)
 }
 
@@ -110,9 +109,8 @@ test "planning a half-marked day again replaces only the slips that weren't mark
   run_day(tab, 2, [("Inti", "0")])
   choose_day(tab, 2)
   expect tab.texts(css(".slip strong")) == ["Ana"]
-  tab.click("Plan this day again")
-  tab.click("Forget them")
-  expect tab.texts(css("tbody tr"))
+  plan_again(tab)
+  expect plan_rows(tab)
     == ["Inti Counting to 10 Already marked", "Ana Carrying New skill", "Rosa No slip"]
   expect tab.texts(css(".slip strong")) == ["Ana"]
 }

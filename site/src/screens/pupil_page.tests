@@ -1,6 +1,7 @@
 import test_tabs { BrowserTab, css, in_row, open_tab, role }
+import ../controls { go_to, submit_pupil }
 import ../rules/school { School }
-import ../steps { add_pupil, go_to, load, open_class, run_day }
+import ../steps { load, open_class, run_day }
 
 with test_tabs
 
@@ -75,7 +76,7 @@ test "a yes to removing a made-up pupil doesn't remove a real one from another t
   other = open_tab("/#class")
   other.click("Start my own class")
   other.click("Clear it")
-  add_pupil(other, "Beto", "8")
+  submit_pupil(other, "Beto", "8")
   tab.click(css("dialog button", text: "Remove"))
   expect other.texts(css("tbody a")) == ["Beto"]
 }
@@ -108,6 +109,6 @@ test "a class that's entered after the last made-up pupil is removed isn't calle
   tab.click(css("dialog button", text: "Remove"))
   go_to(tab, "Print")
   tab.click("Add my pupils")
-  add_pupil(tab, "Beto", "8")
+  submit_pupil(tab, "Beto", "8")
   expect tab.count(css(".example-notice")) == 0
 }

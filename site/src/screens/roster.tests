@@ -1,13 +1,13 @@
 import test_tabs { css, open_tab, role }
-import ../steps { add_pupil }
+import ../controls { submit_pupil }
 
 with test_tabs
 
 test "pupils are listed youngest first, at the skill for their age or the one that was chosen" {
   tab = open_tab("/#class")
-  add_pupil(tab, "Rosa", "11")
-  add_pupil(tab, " Ana ", "8", "Borrowing")
-  add_pupil(tab, "Inti", "6")
+  submit_pupil(tab, "Rosa", "11")
+  submit_pupil(tab, " Ana ", "8", "Borrowing")
+  submit_pupil(tab, "Inti", "6")
   expect tab.value(role(:field, "Name")) == "" and tab.is_focused(role(:field, "Name"))
 
   tab.reload()
@@ -21,7 +21,7 @@ test "pupils are listed youngest first, at the skill for their age or the one th
 
 test "a pupil needs a name of their own and a likely age" {
   tab = open_tab("/#class")
-  add_pupil(tab, "Ana", "8")
+  submit_pupil(tab, "Ana", "8")
   bad_age = "The age has to be a whole number from 4 to 99."
   for (name, age, problem) in [
     ("  ", "8", "Type the pupil's name."),
@@ -35,7 +35,7 @@ test "a pupil needs a name of their own and a likely age" {
     ("Beto", "3", bad_age),
     ("Beto", "2019", bad_age),
   ] {
-    add_pupil(tab, name, age)
+    submit_pupil(tab, name, age)
     expect tab.texts(role(:alert)) == [problem]
   }
 
@@ -44,8 +44,8 @@ test "a pupil needs a name of their own and a likely age" {
 
 test "two tabs add to the same class" {
   (first, second) = (open_tab("/#class"), open_tab("/#class"))
-  add_pupil(first, "Ana", "8")
-  add_pupil(second, "Beto", "9")
+  submit_pupil(first, "Ana", "8")
+  submit_pupil(second, "Beto", "9")
   expect first.is_visible("2 pupils") and second.is_visible("2 pupils")
 }
 
@@ -55,7 +55,7 @@ test "the page says so when it can't save, or can't read what was saved" {
   tab.reload()
   expect tab.has_text(role(:alert), "can't be read")
   tab.set_storage_full(true)
-  add_pupil(tab, "Ana", "8")
+  submit_pupil(tab, "Ana", "8")
   expect tab.has_text(role(:alert), "couldn't save")
 
   // The warning says to download a backup, so that has to have the change in it.
@@ -65,7 +65,7 @@ test "the page says so when it can't save, or can't read what was saved" {
 
 test "a name can't pass for a new one by a space too many, or by a letter that isn't printed" {
   tab = open_tab("/#class")
-  add_pupil(tab, "Ana Quispe", "8")
-  add_pupil(tab, each("Ana  Quispe", "Ana\u{a0}Quispe", "Ana Quispe\u{200b}", "\u{200b}"), "11")
+  submit_pupil(tab, "Ana Quispe", "8")
+  submit_pupil(tab, each("Ana  Quispe", "Ana\u{a0}Quispe", "Ana Quispe\u{200b}", "\u{200b}"), "11")
   expect tab.texts(css("hgroup p")) == ["1 pupil"] and tab.count(role(:alert)) == 1
 }

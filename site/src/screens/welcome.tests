@@ -1,5 +1,5 @@
 import test_tabs { css, open_tab }
-import ../steps { add_pupil, go_to }
+import ../controls { go_to, submit_pupil }
 
 with test_tabs
 
@@ -7,7 +7,7 @@ test "a first visit leads to adding pupils, and then to their slips" {
   tab = open_tab("/")
   tab.click("Add my pupils")
   expect tab.is_visible("No pupils yet")
-  add_pupil(tab, "Ana", "8")
+  submit_pupil(tab, "Ana", "8")
   tab.click("Go to their slips")
   expect tab.texts(css(".slip strong")) == ["Ana"]
 }
