@@ -1,8 +1,13 @@
-// Works and reads the screen that's showing, for a test that's about that screen. Nothing here goes
-// to another but `go_to`. For a whole job, see steps.tests.
+// Works and reads the screen that's showing, for a test that's about that screen. For a whole job,
+// see steps.tests.
 import test_tabs { BoundingBox, BrowserTab, css, in_row, role }
 
 pub fn go_to(tab: BrowserTab, screen: Str) { tab.click(css("nav a", text: screen)) }
+
+pub fn go_to_pupil(tab: BrowserTab, name: Str) {
+  go_to(tab, "Class")
+  tab.click(name)
+}
 
 // Fills in the Class screen's form, which may refuse the pupil.
 pub fn submit_pupil(tab: BrowserTab, name: Str, age: Str, skill: Str? = none) {
@@ -12,11 +17,24 @@ pub fn submit_pupil(tab: BrowserTab, name: Str, age: Str, skill: Str? = none) {
   tab.click("Add pupil")
 }
 
+// Picks a file to restore on the Class screen, which then asks or refuses.
+pub fn choose_backup(tab: BrowserTab, contents: [u8]) {
+  tab.add_file("backup.json", "application/json", contents)
+  tab.click("Restore a backup")
+  tab.type(css("input[type=file]"), "backup.json")
+}
+
 // Changes one field of the pupil whose page this is.
 pub fn change_pupil(tab: BrowserTab, field: Str, value: Str) {
   tab.click("Change or move")
   tab.type(role(:field, field), value)
   tab.click("Save")
+}
+
+// Removes the pupil whose page this is, which leads to the Class screen.
+pub fn remove_this_pupil(tab: BrowserTab) {
+  tab.click("Remove")
+  tab.click(css("dialog button", text: "Remove"))
 }
 
 pub fn print(tab: BrowserTab) { tab.click(css("main > header button")) }

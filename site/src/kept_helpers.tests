@@ -1,7 +1,10 @@
 // Days that are printed more than once, or a few slips at a time.
-import test_tabs { BrowserTab, css, open_tab, role }
-import ./controls { go_to, plan_again, print }
-import ./steps { add_pupils, choose_day, mark_day, open_with, run_day }
+import test_tabs { BrowserTab, css, open_tab }
+import ./controls { plan_again, print }
+import ./steps {
+  add_pupils, choose_day, copy_to_another_laptop, mark_day, open_saved, open_with, remove_pupil,
+  rename_pupil, run_day,
+}
 
 with test_tabs
 
@@ -63,15 +66,7 @@ test "a late slip sends no third child to a helper, and a reprint says what the 
   print(tab)
   expect_as_first_printed(tab)
 
-  go_to(tab, "Class")
-  tab.click("Download a backup")
-  other = open_tab("/#class", browser: "other laptop")
-  other.add_file("backup.json", "application/json", tab.downloads()[0].body)
-  other.click("Restore a backup")
-  other.type(css("input[type=file]"), "backup.json")
-  other.click("Restore")
-  go_to(other, "Print")
-  expect_as_first_printed(other)
+  expect_as_first_printed(copy_to_another_laptop(tab))
 }
 
 test "slips that are added later share the places that a helper has left" {
@@ -109,11 +104,7 @@ test "a reprint names a helper only while they're fit to help" {
   mark_day(tab, 3, [("Rosa", "")])
   expect_as_first_printed(tab)
 
-  go_to(tab, "Class")
-  tab.click("Rosa")
-  tab.click("Remove")
-  tab.click(css("dialog button", text: "Remove"))
-  go_to(tab, "Print")
+  remove_pupil(tab, "Rosa")
   expect_no_helpers(tab, ["Ana", "Beto", "Ciro"])
 }
 
@@ -121,12 +112,7 @@ test "a helper who's renamed is reprinted under the new name" {
   set_time_limit(120s)
   tab = open_with_rosa()
   print(tab)
-  go_to(tab, "Class")
-  tab.click("Rosa")
-  tab.click("Change or move")
-  tab.type(role(:field, "Name"), "Rosita")
-  tab.click("Save")
-  go_to(tab, "Print")
+  rename_pupil(tab, "Rosa", "Rosita")
   choose_day(tab, 3)
   expect keys(tab) == ["Ana (helper: Rosita)", "Beto (helper: Rosita)", "Ciro", "Rosita"]
 }
@@ -165,7 +151,6 @@ test "slips that were saved before helpers were kept name nobody" {
   tab = open_with_rosa()
   print(tab)
   saved = tab.stored(:unsent, "school") else panic("nothing is saved")
-  tab.store(:unsent, "school", saved.replace(`,"helper_id":1`, ""))
-  tab.reload()
-  expect_no_helpers(tab, ["Ana", "Beto", "Ciro", "Rosa"])
+  reopened = open_saved(saved.replace(`,"helper_id":1`, ""))
+  expect_no_helpers(reopened, ["Ana", "Beto", "Ciro", "Rosa"])
 }

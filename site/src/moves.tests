@@ -1,9 +1,9 @@
 // Moves by hand, with slips that are absent, unmarked or marked late around them.
-import test_tabs { BrowserTab, css, in_row, open_tab, wait }
+import test_tabs { BrowserTab, css, in_row, wait }
 import ./controls { go_to }
 import ./steps {
-  add_pupils, choose_day, mark_day, mark_days, move_pupil, open_with, plan_for, print_day, restore,
-  run_day,
+  add_pupils, choose_day, copy_to_another_laptop, mark_day, mark_days, move_pupil, open_saved,
+  open_with, plan_for, print_day, run_day,
 }
 
 with test_tabs
@@ -57,10 +57,7 @@ test "both moves count just while the slip between them is marked, through a rel
   mark_day(tab, 3, [("Rosa", "0")])
   expect_rosa(tab, has_mastered: false)
 
-  go_to(tab, "Class")
-  tab.click("Download a backup")
-  other = open_tab("/", browser: "other laptop")
-  restore(other, tab.downloads()[0].body)
+  other = copy_to_another_laptop(tab)
   expect_rosa(other, has_mastered: false)
   mark_day(other, 3, [("Rosa", "a")])
   expect_rosa(other, has_mastered: true)
@@ -82,9 +79,7 @@ const old_class: [u8] = embed "samples/before_late_moves.json"
 
 test "the moves of a class that's already saved are judged by its marks as it opens" {
   set_time_limit(120s)
-  tab = open_tab("/")
-  tab.store(:unsent, "school", old_class.utf8_lossy())
-  tab.reload()
+  tab = open_saved(old_class)
   expect_rosa(tab, has_mastered: true)
   mark_day(tab, 3, [("Rosa", "0")])
   expect_rosa(tab, has_mastered: false)

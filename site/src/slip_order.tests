@@ -1,7 +1,9 @@
 // Days that are printed out of order.
-import test_tabs { BrowserTab, open_tab }
+import test_tabs
 import ./controls { plan_again, print }
-import ./steps { choose_day, mark_day, move_pupil, open_with, plan_for, print_day, run_day }
+import ./steps {
+  choose_day, mark_day, move_pupil, open_saved, open_with, plan_for, print_day, run_day,
+}
 
 with test_tabs
 
@@ -65,16 +67,9 @@ const hard = `{"marked":[1,2,3,4]}`
 const good = `{"marked":[]}`
 const unmarked = `"unmarked"`
 
-fn open_saved(outcomes: [Str]) -> BrowserTab {
-  tab = open_tab("/")
-  tab.store(:unsent, "school", saved_as_printed(outcomes))
-  tab.reload()
-  tab
-}
-
 test "a pupil who was saved with marks out of order stays put, until one is entered again" {
   set_time_limit(120s)
-  tab = open_saved([hard, good, hard])
+  tab = open_saved(saved_as_printed([hard, good, hard]))
   expect plan_for(tab, 4) == ["Ana Adding to 100 Stepped back from Carrying"]
   run_day(tab, 4, [("Ana", "0")])
   expect plan_for(tab, 5) == ["Ana Adding to 100 One good slip to go"]
@@ -85,7 +80,7 @@ test "a pupil who was saved with marks out of order stays put, until one is ente
 
 test "slips that were saved out of order, but not yet marked, count by their days" {
   set_time_limit(120s)
-  tab = open_saved([hard, good, unmarked])
+  tab = open_saved(saved_as_printed([hard, good, unmarked]))
   if each(true, false) {
     mark_day(tab, 3, [("Ana", "1-4")])
   } else {

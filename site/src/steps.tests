@@ -1,8 +1,11 @@
 // The teacher's jobs, for the page tests. Each begins on any screen, and ends on the Print screen.
 // A test's clock starts on Monday, 1 March 2027, and a `day` is one of that month.
 import json
-import test_tabs { BrowserTab, css, open_tab }
-import ./controls { change_pupil, enter, go_to, plan_rows, print, submit_pupil }
+import test_tabs { BrowserTab, open_tab }
+import ./controls {
+  change_pupil, choose_backup, enter, go_to, go_to_pupil, plan_rows, print, remove_this_pupil,
+  submit_pupil,
+}
 import ./rules/school { School }
 
 // A name, an age and the title of a starting skill.
@@ -18,17 +21,37 @@ pub fn open_class() -> BrowserTab {
   open_with([("Rosa", 11, "Remainders"), ("Ana", 8, "Carrying"), ("Inti", 6, "Counting to 10")])
 }
 
-pub fn load(tab: BrowserTab, school: School) {
-  tab.store(:unsent, "school", json.encode(school))
+// Opens the page with this text saved as its class. Only `at` makes it end on another screen.
+pub fn open_saved(saved: [u8], at: Str = "/") -> BrowserTab {
+  tab = open_tab(at)
+  tab.store(:unsent, "school", saved.utf8_lossy())
   tab.reload()
+  tab
+}
+
+pub fn open_school(school: School, at: Str = "/") -> BrowserTab {
+  open_saved(json.encode(school), at: at)
+}
+
+pub fn download_backup(tab: BrowserTab) -> List<u8> {
+  go_to(tab, "Class")
+  tab.click("Download a backup")
+  go_to(tab, "Print")
+  (tab.downloads().last() else panic("nothing was downloaded")).body
 }
 
 pub fn restore(tab: BrowserTab, backup: [u8]) {
   go_to(tab, "Class")
-  tab.add_file("backup.json", "application/json", backup)
-  tab.type(css("input[type=file]"), "backup.json")
+  choose_backup(tab, backup)
   tab.click("Restore")
   go_to(tab, "Print")
+}
+
+// Returns a tab on another laptop, which has this one's class from a backup.
+pub fn copy_to_another_laptop(tab: BrowserTab) -> BrowserTab {
+  other = open_tab("/", browser: "other laptop")
+  restore(other, download_backup(tab))
+  other
 }
 
 pub fn add_pupils(tab: BrowserTab, pupils: [NewPupil]) {
@@ -39,9 +62,20 @@ pub fn add_pupils(tab: BrowserTab, pupils: [NewPupil]) {
 }
 
 pub fn move_pupil(tab: BrowserTab, name: Str, skill: Str) {
-  go_to(tab, "Class")
-  tab.click(name)
+  go_to_pupil(tab, name)
   change_pupil(tab, "Working on", skill)
+  go_to(tab, "Print")
+}
+
+pub fn rename_pupil(tab: BrowserTab, name: Str, new_name: Str) {
+  go_to_pupil(tab, name)
+  change_pupil(tab, "Name", new_name)
+  go_to(tab, "Print")
+}
+
+pub fn remove_pupil(tab: BrowserTab, name: Str) {
+  go_to_pupil(tab, name)
+  remove_this_pupil(tab)
   go_to(tab, "Print")
 }
 

@@ -1,7 +1,9 @@
 // Typing that can't be saved, and is left behind on the Mark screen.
 import test_tabs { BrowserTab, css, in_row, open_tab, role }
 import ./controls { enter, go_to, overlap, plan_again, print }
-import ./steps { add_pupils, open_class, open_with, plan_for, restore, run_day }
+import ./steps {
+  add_pupils, download_backup, open_class, open_with, plan_for, rename_pupil, restore, run_day,
+}
 
 with test_tabs
 
@@ -84,11 +86,7 @@ test "the warning names each slip once, isn't printed, and stays until it's dism
   go_to(tab, "Mark")
   enter(tab, "Inti", "")
   enter(tab, "Ana", "y")
-  go_to(tab, "Class")
-  tab.click("Inti")
-  tab.click("Change or move")
-  tab.type(role(:field, "Name"), "Inti Q.")
-  tab.click("Save")
+  rename_pupil(tab, "Inti", "Inti Q.")
   expect warnings(tab) == ["Inti Q., March 2, 2027: “7”", "Ana, March 2, 2027: “y”"]
   tab.click("Dismiss")
   expect tab.count(role(:alert)) == 0
@@ -125,9 +123,7 @@ test "the warning goes with its slips, and doesn't pass to new ones that have th
     laptop = open_tab("/#class", browser: "other laptop")
     add_pupils(laptop, [("Beto", 8, "Carrying"), ("Cusi", 8, "Carrying")])
     print(laptop)
-    go_to(laptop, "Class")
-    laptop.click("Download a backup")
-    restore(tab, laptop.downloads()[0].body)
+    restore(tab, download_backup(laptop))
   }
 
   expect tab.count(role(:alert)) == 0

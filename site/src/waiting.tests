@@ -1,8 +1,9 @@
 // A skill that a child keeps failing, from the marks to the lesson.
 import test_tabs { BrowserTab, css, open_tab, wait }
-import ./controls { change_pupil, go_to, lessons_to_give, plan_again, results }
+import ./controls { change_pupil, lessons_to_give, plan_again, results }
 import ./steps {
-  add_pupils, choose_day, mark_day, mark_days, open_with, plan_for, print_day, restore, run_day,
+  add_pupils, choose_day, copy_to_another_laptop, mark_day, mark_days, open_with, plan_for,
+  print_day, restore, run_day,
 }
 
 with test_tabs
@@ -132,10 +133,7 @@ test "a lesson brings the skill back, and outlasts a reload and a backup" {
   tab.reload()
   expect_taught(tab)
 
-  go_to(tab, "Class")
-  tab.click("Download a backup")
-  other = open_tab("/", browser: "other laptop")
-  restore(other, tab.downloads()[0].body)
+  other = copy_to_another_laptop(tab)
   expect_taught(other)
 }
 

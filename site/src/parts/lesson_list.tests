@@ -3,7 +3,7 @@ import ../controls { lessons_to_give }
 import ../rules/fixtures { good, hard, slip, waiting_at }
 import ../rules/progress { Entry }
 import ../rules/school { School }
-import ../steps { choose_day, load }
+import ../steps { choose_day, open_school }
 
 with test_tabs
 
@@ -14,9 +14,7 @@ fn open_with_histories(pupils: [(Text, Int, List<Entry>)]) -> BrowserTab {
     school.change(id, pupil => pupil.history = copy history)
   }
 
-  tab = open_tab("/")
-  load(tab, school)
-  tab
+  open_school(school)
 }
 
 fn open_with_four() -> BrowserTab {

@@ -8,7 +8,7 @@ import ../rules/fixtures { good, waiting_at }
 import ../rules/pupils { Name, longest_name }
 import ../rules/school { School }
 import ../rules/skills { Skill }
-import ../steps { add_pupils, load, open_with, run_day }
+import ../steps { add_pupils, open_school, open_with, run_day }
 
 with test_tabs
 
@@ -19,9 +19,7 @@ fn open_every_skill() -> BrowserTab {
   var school = School()
   for skill in Skill.all { school.enroll("{"M".repeat(28)}{Int(skill)}", 2019, skill) }
 
-  tab = open_tab("/")
-  load(tab, school)
-  tab
+  open_school(school)
 }
 
 // Every element that matches `inner` has to lie within one that matches `outer`.
@@ -63,9 +61,7 @@ fn open_with_helpers(helpers: [Name], learners: [Name]) -> BrowserTab {
 
   for name in learners { school.enroll(name, 2019, :carrying) }
 
-  tab = open_tab("/")
-  load(tab, school)
-  tab
+  open_school(school)
 }
 
 test "every skill's questions and answers fit the room that was packed for them" {
@@ -94,8 +90,7 @@ test "so does a key's line about a lesson, for every skill in both languages" {
     school.change(id, pupil => pupil.history = waiting_at(skill))
   }
 
-  tab = open_tab("/")
-  load(tab, school)
+  tab = open_school(school)
   (is_spanish, sample) = each(
     (false, "Needs a lesson: Long multiplication"),
     (true, "Necesita una lección: Multiplicar por dos cifras"),

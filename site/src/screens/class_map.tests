@@ -4,7 +4,7 @@ import ../rules/fixtures { good, hard }
 import ../rules/pupils { Name }
 import ../rules/school { School }
 import ../rules/skills { Skill }
-import ../steps { load }
+import ../steps { open_school }
 
 with test_tabs
 
@@ -15,8 +15,7 @@ test "each pupil stands on their next skill, and a skill lists only those who ha
   school.enroll("Rosa", 2016, :remainders)
   school.change(ana, pupil => pupil.history.push(hard(:carrying)))
   school.change(beto, pupil => pupil.history += [good(:carrying), good(:carrying)])
-  tab = open_tab("/#map")
-  load(tab, school)
+  tab = open_school(school, at: "/#map")
   expect tab.texts(css(".is-occupied"))
     == ["10 Carrying Ana", "11 Borrowing Beto", "18 Remainders Rosa"]
   expect tab.texts(css(".in-difficulty")) == ["Ana"]
@@ -31,8 +30,7 @@ test "a crowded skill counts the names that don't fit, and its dialog has them a
   var school = School()
   for name in ["A", "B", "C", "D", "E", "F"] { school.enroll(name, 2021, :counting) }
 
-  tab = open_tab("/#map")
-  load(tab, school)
+  tab = open_school(school, at: "/#map")
   expect tab.texts(css(".climber")) == ["A", "B", "C", "+3"]
   tab.click("Counting to 10")
   expect tab.texts(css("dialog dd")) == ["A, B, C, D, E, and F", "Nobody"]
@@ -55,8 +53,7 @@ test "names that begin alike are shown whole, clear of each other and of the ski
     for name in crowd { school.enroll(name, 2019, skills[i]) }
   }
 
-  tab = open_tab("/#map")
-  load(tab, school)
+  tab = open_school(school, at: "/#map")
   for width in [1280, 390] {
     tab.resize(width, 800)
     expect tab.texts(css(".climber")).sorted() == crowds.flat_map(it => it).sorted()

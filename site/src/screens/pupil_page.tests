@@ -1,14 +1,9 @@
 import test_tabs { BrowserTab, css, in_row, open_tab, role }
-import ../controls { go_to, submit_pupil }
+import ../controls { change_pupil, go_to, go_to_pupil, remove_this_pupil, submit_pupil }
 import ../rules/school { School }
-import ../steps { load, open_class, run_day }
+import ../steps { open_class, open_school, run_day }
 
 with test_tabs
-
-fn visit_pupil(tab: BrowserTab, name: Str) {
-  go_to(tab, "Class")
-  tab.click(name)
-}
 
 fn slips(tab: BrowserTab) -> List<Text> { tab.texts(css("tbody td:not(:has(.code))")) }
 
@@ -17,7 +12,7 @@ test "a pupil's page has their slips, and colors the map by what they've shown" 
   tab = open_class()
   for (day, missed) in [(2, "3"), (3, "a"), (4, "0")] { run_day(tab, day, [("Ana", missed)]) }
 
-  visit_pupil(tab, "Ana")
+  go_to_pupil(tab, "Ana")
   expect tab.texts(css("hgroup p")) == ["Age 8. Next slip: Borrowing. New skill"]
   expect tab.texts(css("tbody .result")) == ["8 of 8 right Mastered", "Absent", "7 of 8 right"]
   expect slips(tab)[8..11] == ["Mar 2, 2027", "Carrying", "3"]
@@ -32,10 +27,8 @@ test "a pupil's page has their slips, and colors the map by what they've shown" 
 test "renaming a pupil keeps their progress, and moving one changes their next slip" {
   tab = open_class()
   run_day(tab, 2, [("Ana", "0")])
-  visit_pupil(tab, "Ana")
-  tab.click("Change or move")
-  tab.type(role(:field, "Name"), "Rosa")
-  tab.click("Save")
+  go_to_pupil(tab, "Ana")
+  change_pupil(tab, "Name", "Rosa")
   expect tab.has_text(role(:alert), "already a pupil called Rosa")
   tab.type(role(:field, "Name"), "Ana Q.")
   tab.type("Age this year", "9")
@@ -55,13 +48,12 @@ test "renaming a pupil keeps their progress, and moving one changes their next s
 
 test "a pupil is removed only after a yes, and another tab that shows them says so" {
   tab = open_class()
-  visit_pupil(tab, "Ana")
+  go_to_pupil(tab, "Ana")
   other = open_tab(tab.address())
   tab.click("Remove")
   tab.click("Cancel")
   expect tab.is_visible("No slips have been printed for this pupil yet.")
-  tab.click("Remove")
-  tab.click(css("dialog button", text: "Remove"))
+  remove_this_pupil(tab)
   expect tab.texts(css("tbody a")) == ["Inti", "Rosa"]
   expect other.is_visible("This pupil isn't in the class.")
 }
@@ -70,7 +62,7 @@ test "a yes to removing a made-up pupil doesn't remove a real one from another t
   set_time_limit(120s)
   tab = open_tab("/")
   tab.click("Try an example class")
-  visit_pupil(tab, "Inti")
+  go_to_pupil(tab, "Inti")
   tab.click("Remove")
 
   other = open_tab("/#class")
@@ -85,14 +77,13 @@ test "no dialog that was opened on one pupil changes another who has since been 
   set_time_limit(120s)
   (open, accept) = each(("Remove", "Remove"), ("Change or move", "Save"))
   tab = open_class()
-  visit_pupil(tab, each("Rosa", "Inti"))
+  go_to_pupil(tab, each("Rosa", "Inti"))
   tab.click(open)
 
   var school = School()
   for name in ["Beto", "Cusi", "Rosa"] { school.enroll(name, 2018, :borrowing) }
 
-  other = open_tab("/#class")
-  load(other, school)
+  other = open_school(school, at: "/#class")
   rows = other.texts(css("tbody tr"))
   tab.click(css("dialog button", text: accept))
   expect rows.size == 3 and other.texts(css("tbody tr")) == rows
@@ -102,11 +93,9 @@ test "a class that's entered after the last made-up pupil is removed isn't calle
   var school = School()
   school.enroll("Inti", 2021, :counting)
   school.is_example = true
-  tab = open_tab("/#pupil/1")
-  load(tab, school)
+  tab = open_school(school, at: "/#pupil/1")
   expect tab.count(css(".example-notice")) == 1
-  tab.click("Remove")
-  tab.click(css("dialog button", text: "Remove"))
+  remove_this_pupil(tab)
   go_to(tab, "Print")
   tab.click("Add my pupils")
   submit_pupil(tab, "Beto", "8")

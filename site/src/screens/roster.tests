@@ -1,5 +1,6 @@
 import test_tabs { css, open_tab, role }
 import ../controls { submit_pupil }
+import ../steps { download_backup, open_saved }
 
 with test_tabs
 
@@ -50,17 +51,14 @@ test "two tabs add to the same class" {
 }
 
 test "the page says so when it can't save, or can't read what was saved" {
-  tab = open_tab("/#class")
-  tab.store(:unsent, "school", "\{\"pupils\": 7}")
-  tab.reload()
+  tab = open_saved(`{"pupils": 7}`, at: "/#class")
   expect tab.has_text(role(:alert), "can't be read")
   tab.set_storage_full(true)
   submit_pupil(tab, "Ana", "8")
   expect tab.has_text(role(:alert), "couldn't save")
 
   // The warning says to download a backup, so that has to have the change in it.
-  tab.click("Download a backup")
-  expect tab.downloads()[0].text().contains("Ana")
+  expect download_backup(tab).contains("Ana")
 }
 
 test "a name can't pass for a new one by a space too many, or by a letter that isn't printed" {
