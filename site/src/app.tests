@@ -3,7 +3,9 @@ import json
 import test_tabs { css, in_row, open_tab }
 import ./controls { go_to, plan_again, plan_rows, print, results }
 import ./rules/school { School }
-import ./steps { choose_day, move_pupil, open_class, plan_for, print_day, run_day }
+import ./steps {
+  add_pupils, choose_day, move_pupil, open_class, open_with, plan_for, print_day, run_day,
+}
 
 with test_tabs
 
@@ -62,6 +64,31 @@ test "an older pupil is named as a helper only after showing the skill on paper"
 
   tab.click("Print a slip for Rosa")
   expect tab.count(css(".note")) == 0
+}
+
+test "a helper check is called that wherever it's shown, and its pupil's other slip isn't" {
+  set_time_limit(180s)
+  tab = open_with([("Beto", 8, "Carrying")])
+  run_day(tab, 1, [("Beto", "1-3")])
+  add_pupils(tab, [("Rosa", 11, "Long division")])
+  print_day(tab, 2)
+  (is_spanish, check, other) = each(
+    (false, "Helper check: Carrying", "Long division"),
+    (true, "Prueba de ayudante: Sumas llevando", "Divisiones largas"),
+  )
+  if is_spanish { tab.click("Español") }
+
+  expect tab.texts(in_row("Rosa", css(".slip-cell > :not(.status)"))) == [other, check]
+  expect tab.texts(css(".slip header > span")).count(title => title == other) == 1
+  expect tab.texts(in_row("KFQ-9C6", css(".slip header > span"))) == [check]
+  tab.click(css("nav a[href='#mark']"))
+  tab.type(css("select"), "2027-03-02")
+  expect tab.texts(css(".who > .muted"))[1..] == [other, check]
+  tab.click(css("nav a[href='#class']"))
+  tab.click("Rosa")
+  expect tab.texts(css("tbody td:nth-child(2)")) == [check, other]
+  tab.click("KFQ-9C6")
+  expect tab.texts(css(".slip header > span")) == [check]
 }
 
 test "Spanish keeps the screen and the class, and a code gives the same questions" {

@@ -1,9 +1,9 @@
 // Moves by hand, with slips that are absent, unmarked or marked late around them.
-import test_tabs { BrowserTab, css, in_row, wait }
-import ./controls { go_to }
+import test_tabs { BrowserTab, css, in_row, open_tab, wait }
+import ./controls { go_to, go_to_pupil }
 import ./steps {
-  add_pupils, choose_day, copy_to_another_laptop, mark_day, mark_days, move_pupil, open_saved,
-  open_with, plan_for, print_day, run_day,
+  add_pupils, choose_day, copy_to_another_laptop, download_backup, mark_day, mark_days, move_pupil,
+  open_saved, open_with, plan_for, print_day, restore, run_day,
 }
 
 with test_tabs
@@ -13,11 +13,11 @@ fn notes_for(tab: BrowserTab, day: Int, name: Str) -> List<Text> {
   tab.texts(in_row(name, css(".note")))
 }
 
-// The pupil's skill, and how many they've mastered, as the Class screen has them.
-fn on_the_roster(tab: BrowserTab, name: Str) -> (Text, Text) {
+// The pupil's skill, how it's going and how many they've mastered, as the Class screen has them.
+fn on_the_roster(tab: BrowserTab, name: Str) -> (Text, Text, Text) {
   go_to(tab, "Class")
   cells = tab.texts(in_row(name, css("td")))
-  (cells[2], cells[4])
+  (cells[2], cells[3], cells[4])
 }
 
 // Rosa has mastered Carrying, is moved to it on the 2nd, and has a slip for the 3rd, which is
@@ -34,7 +34,8 @@ fn open_after_moving_rosa() -> BrowserTab {
 }
 
 fn expect_rosa(tab: BrowserTab, has_mastered: Bool) {
-  expect on_the_roster(tab, "Rosa") == ("Borrowing", if has_mastered { "1" } else { "0" })
+  expect on_the_roster(tab, "Rosa")
+    == ("Borrowing", "New skill", if has_mastered { "1" } else { "0" })
   expect notes_for(tab, 4, "Beto").join("") == if has_mastered { "Stuck? Ask Rosa." } else { "" }
 }
 
@@ -110,7 +111,7 @@ test "a check counts after a move to its own skill" {
   set_time_limit(120s)
   tab = open_after_moving_and_marking("Carrying")
   expect plan_for(tab, 3)[1] == "Rosa Carrying One good slip to go"
-  expect on_the_roster(tab, "Rosa") == ("Carrying", "0")
+  expect on_the_roster(tab, "Rosa") == ("Carrying", "One good slip to go", "0")
 }
 
 test "a move to counting ends a wait that late marks begin before it" {
@@ -135,7 +136,7 @@ test "a move that was undone stays undone when the slips before it are marked" {
   move_pupil(tab, "Ana", "Carrying")
   tab.reload()
   mark_days(tab, [1, 2], [("Ana", "0")])
-  expect on_the_roster(tab, "Ana") == ("Borrowing", "1")
+  expect on_the_roster(tab, "Ana") == ("Borrowing", "New skill", "1")
 }
 
 test "slips on either side of an undone move count, and are listed, by their days" {
@@ -164,4 +165,29 @@ test "a lesson can be taken back when there are replaced moves before it" {
   tab.click("Take it back")
   go_to(tab, "Print")
   expect tab.is_visible("Lessons to give")
+}
+
+test "a mastered skill outlasts a move to it that's replaced, and the moves after that" {
+  set_time_limit(180s)
+  tab = open_with([("Rosa", 11, "Carrying")])
+  for day in [1, 2] { run_day(tab, day, [("Rosa", "0")]) }
+
+  for skill in ["Carrying", "Long division"] { move_pupil(tab, "Rosa", skill) }
+
+  expect on_the_roster(tab, "Rosa") == ("Long division", "New skill", "1")
+  last = each("Borrowing", "Remainders")
+  move_pupil(tab, "Rosa", last)
+  expect on_the_roster(tab, "Rosa") == (last, "New skill", "1")
+}
+
+const with_an_undone_move: [u8] = embed "samples/undone_move.json"
+
+test "a backup in which a move has been undone is read, and is written back just as it was" {
+  set_time_limit(120s)
+  tab = open_tab("/")
+  restore(tab, with_an_undone_move)
+  expect on_the_roster(tab, "Rosa") == ("Carrying", "One good slip to go", "0")
+  go_to_pupil(tab, "Rosa")
+  expect tab.texts(css("tbody tr")) == ["Mar 1, 2027 Carrying KDZ-TTK 8 of 8 right"]
+  expect download_backup(tab) == with_an_undone_move
 }

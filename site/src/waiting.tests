@@ -1,9 +1,9 @@
 // A skill that a child keeps failing, from the marks to the lesson.
 import test_tabs { BrowserTab, css, open_tab, wait }
-import ./controls { change_pupil, lessons_to_give, plan_again, results }
+import ./controls { change_pupil, go_to, go_to_pupil, lessons_to_give, plan_again, results }
 import ./steps {
-  add_pupils, choose_day, copy_to_another_laptop, mark_day, mark_days, open_with, plan_for,
-  print_day, restore, run_day,
+  add_pupils, choose_day, copy_to_another_laptop, mark_day, mark_days, move_pupil, open_with,
+  plan_for, print_day, restore, run_day,
 }
 
 with test_tabs
@@ -212,6 +212,50 @@ test "a lesson counts after today's slip, and outlasts planning today again" {
   choose_day(tab, 6)
   plan_again(tab)
   expect lessons_to_give(tab) == []
+}
+
+fn fail_until_taught(tab: BrowserTab, days: [Int]) {
+  for day in days { print_day(tab, day) }
+
+  mark_days(tab, days, [("Ana", "1-4")])
+  tab.click("Taught")
+}
+
+// Each row of a pupil's page, as its day and its skill.
+fn history_rows(tab: BrowserTab) -> Text {
+  tab.texts(css("tbody td:nth-child(-n + 2)")).join(" ").replace(", 2027", "")
+}
+
+test "of two lessons with the same day and skill, just the one that's chosen is taken back" {
+  set_time_limit(240s)
+  tab = open_with([("Ana", 8, "Borrowing")])
+  wait(18 * 24h)
+  fail_until_taught(tab, [1, 2, 3, 4])
+  move_pupil(tab, "Ana", "Borrowing")
+  fail_until_taught(tab, [8, 9, 10, 11])
+
+  go_to_pupil(tab, "Ana")
+  lesson = "Mar 19 Lesson: Borrowing"
+  later = "Mar 11 Borrowing Mar 10 Borrowing Mar 9 Borrowing Mar 8 Borrowing"
+  earlier = "Mar 4 Borrowing Mar 3 Borrowing Mar 2 Borrowing Mar 1 Borrowing"
+  expect history_rows(tab) == "{lesson} {later} {lesson} {earlier}"
+
+  is_upper = each(true, false)
+  tab.click(
+    css(
+      if is_upper { "tbody tr:has(~ tr button) button" } else { "tbody tr:has(button) ~ tr button" }
+    )
+  )
+  tab.click("Take it back")
+  expect history_rows(tab)
+    == if is_upper { "{later} {lesson} {earlier}" } else { "{lesson} {later} {earlier}" }
+  go_to(tab, "Print")
+  if is_upper {
+    expect lessons_to_give(tab) == ["Borrowing", "Ana"]
+    expect tab.texts(css(".lessons .code")) == ["MSB-TY3"]
+  } else {
+    expect not tab.is_visible("Lessons to give")
+  }
 }
 
 // The page saved this before skills could wait. Ana had failed Borrowing three times, and had

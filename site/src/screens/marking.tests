@@ -1,6 +1,6 @@
 import test_tabs { BrowserTab, css, in_row, open_tab, role }
 import ../controls { enter, go_to, print, results }
-import ../steps { open_class, print_day }
+import ../steps { open_class, open_with, print_day }
 
 with test_tabs
 
@@ -75,6 +75,34 @@ test "numbers that are typed without Enter are kept, and a tick adds to them" {
   go_to(tab, "Class")
   go_to(tab, "Mark")
   expect ticked(tab) == ["2", "5"] and results(tab)[2] == "Absent"
+}
+
+fn open_anas_slip() -> BrowserTab {
+  tab = open_with([("Ana", 8, "Carrying")])
+  print_day(tab, 1)
+  go_to(tab, "Mark")
+  tab
+}
+
+test "typing is saved as soon as Tab leaves its field" {
+  tab = open_anas_slip()
+  tab.type("Missed", "2-4")
+  tab.press("tab")
+  expect tab.value("Missed") == "2 3 4" and results(tab) == ["5 of 8 right"]
+}
+
+test "a refusal comes as soon as Tab leaves the field, and a click then ends it with no warning" {
+  tab = open_anas_slip()
+  tab.type("Missed", "3 9")
+  tab.press("tab")
+  expect tab.texts(role(:alert)) == ["That wasn't saved. This slip has questions 1 to 8, and no 9."]
+  expect results(tab) == ["Not marked"]
+
+  tab.click("Missed question 5")
+  expect tab.value("Missed") == "5" and results(tab) == ["7 of 8 right"]
+  expect tab.count(role(:alert)) == 0
+  go_to(tab, "Print")
+  expect tab.count(role(:alert)) == 0
 }
 
 test "the buttons mean the same when pressed twice, and the marks can be cleared" {

@@ -1,7 +1,7 @@
 // Clicks that are made with a real mouse, just as leaving a field changes what the Mark screen
 // shows.
 import test_tabs { BrowserTab, css, in_row, role, wait }
-import ../controls { results }
+import ../controls { go_to, results }
 import ../steps { open_with, plan_for, print_day, run_day }
 
 with test_tabs
@@ -64,6 +64,19 @@ test "a click counts though it brings up a refusal above it" {
     }
 
   expect tab.count(in_row("Ana", role(:alert))) == 1
+}
+
+test "a click on a slip's own Absent replaces its typing, with no refusal and no warning" {
+  set_time_limit(120s)
+  tab = open_with([("Ana", 8, "Carrying")])
+  print_day(tab, 1)
+  go_to(tab, "Mark")
+  tab.type(field("Ana"), "3 9")
+  press_and_release(tab, role(:button, "Absent"))
+  expect results(tab) == ["Absent"] and tab.value(field("Ana")) == "a"
+  expect tab.count(role(:alert)) == 0
+  go_to(tab, "Print")
+  expect tab.count(role(:alert)) == 0
 }
 
 type Leaving = short_refusal | long_refusal | end_of_refusal | mastery | full_storage

@@ -1,6 +1,6 @@
 import test_tabs { css, role, wait }
 import ../controls { go_to, plan_again, plan_rows, print }
-import ../steps { choose_day, open_class, run_day }
+import ../steps { choose_day, open_class, open_with, run_day }
 
 with test_tabs
 
@@ -113,6 +113,14 @@ test "planning a half-marked day again replaces only the slips that weren't mark
   expect plan_rows(tab)
     == ["Inti Counting to 10 Already marked", "Ana Carrying New skill", "Rosa No slip"]
   expect tab.texts(css(".slip strong")) == ["Ana"]
+}
+
+test "from Friday to Sunday, the screen opens at Monday" {
+  set_time_limit(120s)
+  tab = open_with([("Ana", 8, "Carrying")])
+  wait(each(4, 5, 6) * 24h)
+  tab.reload()
+  expect tab.texts(role(:heading)) == ["Slips for Monday, March 8, 2027"]
 }
 
 test "a page that's left open overnight moves on to the next day" {

@@ -1,5 +1,6 @@
 import test_tabs { css, open_tab, role }
 import ../controls { submit_pupil }
+import ../rules/skills { Skill }
 import ../steps { download_backup, open_saved }
 
 with test_tabs
@@ -66,4 +67,26 @@ test "a name can't pass for a new one by a space too many, or by a letter that i
   submit_pupil(tab, "Ana Quispe", "8")
   submit_pupil(tab, each("Ana  Quispe", "Ana\u{a0}Quispe", "Ana Quispe\u{200b}", "\u{200b}"), "11")
   expect tab.texts(css("hgroup p")) == ["1 pupil"] and tab.count(role(:alert)) == 1
+}
+
+test "the skill follows the age that's typed, until one is chosen" {
+  tab = open_tab("/#class")
+  skill = role(:field, "Working on")
+  for (age, usual) in [
+    (4, Skill.counting),
+    (7, :add_to_20),
+    (6, :counting),
+    (8, :carrying),
+    (9, :hard_tables),
+    (11, :fractions_of),
+    (10, :short_multiplying),
+    (99, :fractions_of),
+  ] {
+    tab.type("Age this year", "{age}")
+    expect tab.value(skill) == usual.name
+  }
+
+  tab.type(skill, "Borrowing")
+  tab.type("Age this year", "7")
+  expect tab.value(skill) == "borrowing"
 }
