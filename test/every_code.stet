@@ -70,7 +70,8 @@ fn fingerprint(code_for: fn(Seed) -> Code) -> u64 {
 
 fn has_changed(skill: Skill) -> Bool {
   fingerprint(seed => Code { skill, seed }) != pinned(skill)
-    or (pinned_even(skill) is some(even) and fingerprint(seed => Code(skill, seed)) != even)
+    or (pinned_even(skill) is some(even)
+      and fingerprint(seed => Code.for_new_slip(skill, seed)) != even)
 }
 
 fn main() -> u8 {

@@ -169,16 +169,16 @@
   "site/src/screens/printing.Say.mark: Mark now": "Corregir ahora",
   "site/src/screens/printing.Say.nobody: Tick the pupils to print slips for.": "Marque a quiénes imprimirles una ficha.",
   "site/src/screens/printing.Say.paper: Paper": "Papel",
+  "site/src/screens/printing.Say.plan_again: Plan this day again": "Rehacer este día",
+  "site/src/screens/printing.Say.plan_again_detail: Do this only if they haven't been handed out. You can then print slips for where each pupil stands now. Marks that you've entered are kept.": "Hágalo solo si aún no las repartió. Luego podrá imprimir fichas según el avance actual de cada estudiante. Lo ya corregido se conserva.",
+  "site/src/screens/printing.Say.plan_again_hint: If the paper didn't come out, or a helper will be away, plan this day again.": "Si el papel no salió, o si va a faltar un ayudante, rehaga este día.",
+  "site/src/screens/printing.Say.plan_again_question: Forget this day's unmarked slips?": "¿Descartar las fichas sin corregir de este día?",
+  "site/src/screens/printing.Say.plan_again_yes: Forget them": "Descartarlas",
   "site/src/screens/printing.Say.print: {sheets, plural, =0 {Print} one {Print # sheet} other {Print # sheets}}": "{sheets, plural, =0 {Imprimir} one {Imprimir # hoja} other {Imprimir # hojas}}",
   "site/src/screens/printing.Say.printed: {slips, plural, one {# slip has} other {# slips have}} been printed for this day. Printing again gives the same questions.": "{slips, plural, one {Ya se imprimió # ficha} other {Ya se imprimieron # fichas}} para este día. Al reimprimir salen las mismas preguntas.",
   "site/src/screens/printing.Say.scale: Print at 100% scale. Cut along the dashes, and keep the keys, which have a solid edge.": "Imprima a escala 100 %. Recorte por las líneas punteadas y quédese con las claves, que tienen borde continuo.",
   "site/src/screens/printing.Say.sheets: Sheets": "Hojas",
   "site/src/screens/printing.Say.summary: {slips, plural, one {# slip} other {# slips}} on {sheets, plural, one {# sheet} other {# sheets}} of paper": "{slips, plural, one {# ficha} other {# fichas}} en {sheets, plural, one {# hoja} other {# hojas}} de papel",
-  "site/src/screens/printing.Say.take_back: Plan this day again": "Rehacer este día",
-  "site/src/screens/printing.Say.take_back_detail: Do this only if they haven't been handed out. You can then print slips for where each pupil stands now. Marks that you've entered are kept.": "Hágalo solo si aún no las repartió. Luego podrá imprimir fichas según el avance actual de cada estudiante. Lo ya corregido se conserva.",
-  "site/src/screens/printing.Say.take_back_hint: If the paper didn't come out, or a helper will be away, plan this day again.": "Si el papel no salió, o si va a faltar un ayudante, rehaga este día.",
-  "site/src/screens/printing.Say.take_back_question: Forget this day's unmarked slips?": "¿Descartar las fichas sin corregir de este día?",
-  "site/src/screens/printing.Say.take_back_yes: Forget them": "Descartarlas",
   "site/src/screens/printing.Say.unmarked: {slips, plural, one {# slip from {day} isn't} other {# slips from {day} aren't}} marked yet. That counts against nobody.": "{slips, plural, one {Falta corregir # ficha} other {Falta corregir # fichas}} del {day}. Eso no perjudica a nadie.",
   "site/src/screens/pupil_page.Say.back: See the class": "Ver el aula",
   "site/src/screens/pupil_page.Say.cancel: Cancel": "Cancelar",

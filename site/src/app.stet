@@ -24,7 +24,7 @@ const config = site.Config { base: "./", offline: site.Offline {} }
 // Nothing that erases a teacher's records happens without her yes.
 claim before store.remove(_, _) { dialog.confirm returned true }
 claim before store.restore(_) { dialog.confirm returned true }
-claim before store.take_back(_) { dialog.confirm returned true }
+claim before store.forget_unmarked(_) { dialog.confirm returned true }
 claim before store.take_back_lesson(_, _, _) { dialog.confirm returned true }
 claim before store.clear_example() { dialog.confirm returned true }
 

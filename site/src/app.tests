@@ -9,7 +9,7 @@ import ./steps {
 
 with test_tabs
 
-test "good slips move a pupil on, misses step one back, and absences do nothing" {
+test "good slips take a pupil on, misses step one back, and absences do nothing" {
   set_time_limit(120s)
   tab = open_class()
   tab.click("Helper checks")

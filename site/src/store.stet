@@ -45,9 +45,9 @@ pub fn describe(id: Int, name: Name, born: Year) {
   @saved.change(school => school.change(id, pupil => (pupil.name, pupil.born) = (copy name, born)))
 }
 
-pub fn place(id: Int, skill: Skill) {
+pub fn move_to(id: Int, skill: Skill) {
   day = @today
-  @saved.change(school => school.change(id, pupil => pupil.place(skill, day)))
+  @saved.change(school => school.change(id, pupil => pupil.move_to(skill, day)))
 }
 
 pub fn teach(id: Int, skill: Skill) {
@@ -64,7 +64,7 @@ pub fn remove(id: Int, name: Str) { @saved.change(school => school.remove(id, na
 // Records the slips that are about to be printed.
 pub fn hand_out(plan: [Assignment]) { @saved.change(school => school.hand_out(plan)) }
 
-pub fn take_back(day: time.Date) { @saved.change(school => school.take_back(day)) }
+pub fn forget_unmarked(day: time.Date) { @saved.change(school => school.forget_unmarked(day)) }
 
 pub fn mark(handout: Handout, outcome: Outcome) {
   change_marks(handout, school => school.mark(handout, outcome))

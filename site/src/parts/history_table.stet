@@ -7,7 +7,7 @@ import time
 import extra/data_table
 import widgets/dialog
 import ../rules/placements { as_counted }
-import ../rules/progress { Entry, Lesson, Move, moves_of }
+import ../rules/progress { Entry, Lesson, Effect, effects_of }
 import ../rules/pupils { Pupil }
 import ../rules/slips { Slip }
 import ../store
@@ -85,7 +85,7 @@ action take_back(pupil_id: Int, position: Size, lesson: Lesson) {
 pub view HistoryTable(pupil: Pupil) {
   live counted = as_counted(pupil.history)
   live rows = rows_for(@counted)
-  live moves = moves_of(@counted)
+  live effects = effects_of(@counted)
   live columns = [
     data_table.column("day", say(:day), width: 140),
     data_table.column("skill", say(:skill), cell_class: "wrap"),
@@ -102,7 +102,7 @@ pub view HistoryTable(pupil: Pupil) {
         ("day", :slip(_)) => <a href="#mark/{row.day}">{locale.date(row.day)}</a>
         ("day", _) => "{locale.date(row.day)}"
         ("code", :slip(_)) => <a class="code" href="#code/{row.code}">{row.code}</a>
-        ("result", :slip(slip)) => <Result slip={slip} move={@moves[row.position]}/>
+        ("result", :slip(slip)) => <Result slip={slip} effect={@effects[row.position]}/>
         ("result", :lesson(lesson)) => <button
           class="small"
           on.click={take_back(pupil.id, position_in_history(pupil, @counted, row.position), lesson)}

@@ -12,11 +12,11 @@ const top_terrace = 4
 const room_for_names = 46
 
 // How much higher than usual each terrace has to be, for the names that stand on it.
-pub type Layout { extra_room: [Int; top_terrace + 1] = [0; top_terrace + 1] }
+pub type MapLayout { extra_room: [Int; top_terrace + 1] = [0; top_terrace + 1] }
 
 // This is given the height of the names at each skill.
-pub fn Layout.new(names_heights: [Int]) -> Layout {
-  var layout = Layout {}
+pub fn MapLayout.new(names_heights: [Int]) -> MapLayout {
+  var layout = MapLayout {}
   for i, height in names_heights {
     edit extra = layout.extra_room[cell_of(Skill.all[i]).1]
     extra = max(extra, height - room_for_names)
@@ -25,10 +25,10 @@ pub fn Layout.new(names_heights: [Int]) -> Layout {
   layout
 }
 
-pub fn Layout.height(self) -> Int { least_height + @extra_room.sum() }
+pub fn MapLayout.height(self) -> Int { least_height + @extra_room.sum() }
 
 // How far the terraces above this one push it down.
-pub fn Layout.drop(self, terrace: Int) -> Int { @extra_room[terrace + 1..].sum() }
+pub fn MapLayout.drop(self, terrace: Int) -> Int { @extra_room[terrace + 1..].sum() }
 
 // A column and a terrace. Subtraction is on the lowest terrace, with addition, multiplication,
 // division and fractions above it.
@@ -59,13 +59,13 @@ table cell_of(skill: Skill) -> (Int, Int) {
   :add_fractions     => (7, 4)
 }
 
-pub fn Layout.center_of(self, skill: Skill) -> (Int, Int) {
+pub fn MapLayout.center_of(self, skill: Skill) -> (Int, Int) {
   (column, terrace) = cell_of(skill)
   (82 + column * 148, least_height - 50 - terrace * 106 + @drop(terrace) + @extra_room[terrace])
 }
 
 // An SVG path from the edge of one skill to the edge of a later one.
-pub fn Layout.trail(self, from: Skill, to: Skill) -> Text {
+pub fn MapLayout.trail(self, from: Skill, to: Skill) -> Text {
   ((x1, y1), (x2, y2)) = (@center_of(from), @center_of(to))
   if x1 == x2 {
     edge = if y1 < y2 { stop_height / 2 } else { -stop_height / 2 }
@@ -78,5 +78,5 @@ pub fn Layout.trail(self, from: Skill, to: Skill) -> Text {
 }
 
 test "no two skills are drawn in the same place" {
-  expect Set.of(Skill.all.map(skill => Layout([]).center_of(skill))).size == Skill.all.size
+  expect Set.of(Skill.all.map(skill => MapLayout([]).center_of(skill))).size == Skill.all.size
 }

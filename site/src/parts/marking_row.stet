@@ -1,4 +1,4 @@
-// One slip to mark. Each tick is saved as it's made, so there's nothing to submit or to lose.
+// One slip to mark. Each click is saved as it's made, so there's nothing to submit or to lose.
 import icons { Icon }
 import messages
 import ../rules/drills { questions_for }
@@ -28,13 +28,13 @@ Say is translated
 pub view MarkingRow(handout: Handout, position: Int, on.done) {
   live slip = handout.slip
   live skill = @slip.code.skill
-  live move = store.school.pupil(handout.pupil_id)?.move_made_by(@slip) else :stayed
+  live effect = store.school.pupil(handout.pupil_id)?.effect_of(@slip) else :stayed
 
   var typed = handout.slip.outcome.typed()
   var typo: Typo? = none
   var is_save_due = false
 
-  task follow_the_ticks {
+  task follow_the_marks {
     restart on @slip.outcome
 
     (@typed, @typo) = (@slip.outcome.typed(), none)
@@ -65,7 +65,7 @@ pub view MarkingRow(handout: Handout, position: Int, on.done) {
     if is_just_typed { save_typing() }
     store.toggle_miss(handout, number)
 
-    // The tick takes the refusal away before it can be seen.
+    // The click takes the refusal away before it can be seen.
     if is_just_typed { warn_if_refused() }
   }
 
@@ -101,7 +101,7 @@ pub view MarkingRow(handout: Handout, position: Int, on.done) {
         if @slip.is_check { {say(:check(title(@skill)))} } else { {title(@skill)} }
       </span>
       <a class="code" href="#code/{@slip.code.printed()}">{@slip.code.printed()}</a>
-      <span class="end" role="status"><Result slip={@slip} move={@move}/></span>
+      <span class="end" role="status"><Result slip={@slip} effect={@effect}/></span>
     </div>
     <Tiles slip={@slip} on.toggle={toggle_miss(value)}/>
     <form

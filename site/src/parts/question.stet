@@ -1,6 +1,6 @@
 // Draws one question, with room for its answer.
 import messages
-import ../rules/cards { Layout }
+import ../rules/cards { Grid }
 import ../rules/questions { Question, Written }
 
 table Say          | text: Literal? {
@@ -10,15 +10,15 @@ table Say          | text: Literal? {
 
 Say is translated
 
-pub view Problem(question: Question, layout: Layout) {
+pub view Problem(question: Question, grid: Grid) {
   match question {
     :dots(count) => <span class="in-line"><TenFrame count={count}/><Blank/></span>
     :missing(known, total) => <span class="in-line">"{known} + "<Blank/>" = {total}"</span>
     else => if question.written(say(:of)) is some(written) {
-      if layout is :stacked | :long_stacked {
+      if grid is :stacked | :long_stacked {
         <Stacked written={written}/>
       } else {
-        <InLine written={written} layout={layout}/>
+        <InLine written={written} grid={grid}/>
       }
     }
   }
@@ -26,12 +26,12 @@ pub view Problem(question: Question, layout: Layout) {
 
 view Blank() { <span class="blank"></span> }
 
-view InLine(written: Written, layout: Layout) {
+view InLine(written: Written, grid: Grid) {
   <span class="in-line">
     <Term text={written.left}/>" {written.sign} "<Term text={written.right}/>" = "
     // Long division is worked out in the space below, and its answer may need more than a box.
-    if layout != :long { <Blank/> }
-    if layout == :wide { " r "<Blank/> }
+    if grid != :long { <Blank/> }
+    if grid == :wide { " r "<Blank/> }
   </span>
 }
 

@@ -1,7 +1,7 @@
 // How a slip went, and what that did to its pupil's place on the map.
 import icons { Icon }
 import messages
-import ../rules/progress { Move, verdict }
+import ../rules/progress { Effect, verdict }
 import ../rules/slips { Slip }
 import ./titles { title }
 
@@ -16,7 +16,7 @@ table Say                           | text: Literal? {
 
 Say is translated
 
-pub view Result(slip: Slip, move: Move) {
+pub view Result(slip: Slip, effect: Effect) {
   questions = slip.code.skill.questions
 
   <span class="result">
@@ -36,7 +36,7 @@ pub view Result(slip: Slip, move: Move) {
       }
     }
     " "
-    match move {
+    match effect {
       :stayed => {}
       :mastered => <span class="badge success"><Icon name={icons.flag}/>{say(:mastered)}</span>
       :stepped_back(to) => <span class="badge danger">

@@ -23,7 +23,10 @@ table Say   | text: Literal? {
 Say is translated
 
 pub view SkillDialog(skill: Skill, on.close) {
-  sample = Card { name: say(:sample), slip: Slip { day: store.today, code: Code(skill, 123_456) } }
+  sample = Card {
+    name: say(:sample),
+    slip: Slip { day: store.today, code: Code.for_new_slip(skill, 123_456) },
+  }
 
   <dialog.Dialog class="stack" aria-label={title(skill)} on.close={on.close()}>
     <h2>{title(skill)}</h2>

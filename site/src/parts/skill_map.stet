@@ -6,7 +6,7 @@ import ../rules/helpers { need_for }
 import ../rules/progress { Level }
 import ../rules/pupils { Pupil }
 import ../rules/skills { Skill, skill_count }
-import ./map_layout { Layout }
+import ./map_layout { MapLayout }
 import ./skill_dialog { SkillDialog }
 import ./titles { title }
 
@@ -41,7 +41,7 @@ const labels_at_a_stop = 4
 pub view SkillMap(climbers: List<Climber>, levels: List<Level>? = none, waiting: List<Skill> = []) {
   var opened: Skill? = none
   var names_heights = List.filled(skill_count, 0)
-  live layout = Layout(@names_heights)
+  live layout = MapLayout(@names_heights)
 
   <div class="scroller" role="group" aria-label={say(:label)}>
     <div class="map" style.aspect-ratio="{map_layout.width} / {@layout.height()}">
@@ -67,7 +67,7 @@ pub view SkillMap(climbers: List<Climber>, levels: List<Level>? = none, waiting:
 }
 
 // The slopes run on below the map, however tall it grows.
-view Landscape(layout: Layout) {
+view Landscape(layout: MapLayout) {
   <circle class="sun" cx="470" cy="92" r="38"/>
   <path
     class="far"
@@ -100,7 +100,7 @@ view Landscape(layout: Layout) {
   />
 }
 
-view Trails(layout: Layout) {
+view Trails(layout: MapLayout) {
   <marker
     id="arrow"
     viewBox="0 0 10 10"
@@ -124,7 +124,7 @@ fn percent(part: Int, whole: Int) -> F64 { 100.0 * F64(part) / F64(whole) }
 // `on.names_height` is in the map's own units.
 view Stop(
   skill: Skill,
-  layout: Layout,
+  layout: MapLayout,
   level: Level?,
   is_waiting: Bool,
   climbers: List<Climber>,

@@ -3,7 +3,7 @@
 import icons { Icon }
 import locale
 import messages
-import ../rules/cards { Card, TypesetCard, Wording, answers_across, layout_of }
+import ../rules/cards { Card, TypesetCard, Wording, answers_across, grid_of }
 import ../rules/codes { Code }
 import ../rules/drills { questions_for }
 import ../rules/lettering { Lettering, runs_of }
@@ -73,11 +73,11 @@ view Lines(lettering: Lettering) {
 }
 
 view Questions(code: Code) {
-  layout = layout_of(code.skill)
+  grid = grid_of(code.skill)
 
-  <ol class="questions" style.--across="{layout.across}" style.--row="{layout.row_height}">
+  <ol class="questions" style.--across="{grid.across}" style.--row="{grid.row_height}">
     for i, question in questions_for(code) key i {
-      <li><span class="ordinal">"{i + 1}"</span><Problem question={question} layout={layout}/></li>
+      <li><span class="ordinal">"{i + 1}"</span><Problem question={question} grid={grid}/></li>
     }
   </ol>
 }

@@ -11,17 +11,17 @@ import ./slips { Slip }
 part proofs/cards
 
 // Questions are set in rows, which are as tall as their working needs.
-pub table Layout | across: Int | row_height: Int {
-  ten_frames     | 2           | 13
-  short          | 3           | 11
-  wide           | 2           | 10
-  fractions      | 2           | 13
-  stacked        | 4           | 23
-  long_stacked   | 3           | 34
-  long           | 3           | 34
+pub table Grid | across: Int | row_height: Int {
+  ten_frames   | 2           | 13
+  short        | 3           | 11
+  wide         | 2           | 10
+  fractions    | 2           | 13
+  stacked      | 4           | 23
+  long_stacked | 3           | 34
+  long         | 3           | 34
 }
 
-pub table layout_of(skill: Skill) -> Layout {
+pub table grid_of(skill: Skill) -> Grid {
   :counting                                         => :ten_frames
   :add_to_10 or :subtract_to_10 or :missing_numbers => :short
   :add_to_20 or :subtract_to_20 or :division_facts  => :short
@@ -105,8 +105,8 @@ fn lettered(text: Str, style: Style) -> Lettering {
 
 pub fn TypesetCard.height(self) -> Int {
   skill = @slip.code.skill
-  layout = layout_of(skill)
-  questions = skill.questions.ceil_div(layout.across) * layout.row_height
+  grid = grid_of(skill)
+  questions = skill.questions.ceil_div(grid.across) * grid.row_height
   slip_frame + @name.height() + questions + note_height(@ask_note) + note_height(@helps_note)
 }
 

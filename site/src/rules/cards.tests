@@ -44,12 +44,12 @@ test "however a day is printed, its slips name the helpers that they first did, 
       :mark(day, id, marks) => mark(edit school, monday.with_day(day), id, marks)
       :mark_the_past(id, marks) => mark(edit school, monday, id, marks)
       :plan_again(day) => {
-        school.take_back(monday.with_day(day))
+        school.forget_unmarked(monday.with_day(day))
         paper.retain(it => main_slip(school, it.day, it.pupil_id) is not none)
       }
       :move(id, is_to_carrying) => school.change(
         id,
-        pupil => pupil.place(if is_to_carrying { :carrying } else { :borrowing }, monday),
+        pupil => pupil.move_to(if is_to_carrying { :carrying } else { :borrowing }, monday),
       )
       :rename(id) => school.change(id, pupil => pupil.name = "{pupil.name}a")
       :grow_older(id) => school.change(id, pupil => pupil.born -= 2)

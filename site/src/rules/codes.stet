@@ -31,8 +31,9 @@ table even_symbol(skill: Skill) -> u8? {
   else           => none
 }
 
-// The code for a slip that's made now. It's even, if the skill has tables.
-pub fn Code.new(skill: Skill, seed: Seed) -> Code {
+// It's even, if the skill has tables. The record with the same seed is the uneven code that an
+// earlier version printed, which asks other questions.
+pub fn Code.for_new_slip(skill: Skill, seed: Seed) -> Code {
   Code { skill, seed: if even_symbol(skill) is none { seed } else { seed + seed_count } }
 }
 
@@ -63,7 +64,7 @@ fn code_of(symbol: u8, seed: Seed) -> Code? {
   }
 
   if Skill.all.first_where(it => it.symbol == symbol) is some(skill) { return Code { skill, seed } }
-  Code(try Skill.all.first_where(it => even_symbol(it) == symbol), seed)
+  Code.for_new_slip(try Skill.all.first_where(it => even_symbol(it) == symbol), seed)
 }
 
 // Each place has a weight of its own, so that swapping two symbols changes the sum.

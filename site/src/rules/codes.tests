@@ -2,11 +2,12 @@ expect Code { skill: :counting, seed: 0 }.printed() == "A22-22J"
 expect Code.parse(" a22 22j ") == Code { skill: :counting, seed: 0 }
 expect Code.parse(each("", "A22", "A22-22JJ", "A22-22O", "Ñ22-22J", "922-22G")) is none
 
-expect Code(:counting, 0).printed() == "A22-22J"
+expect Code.for_new_slip(:counting, 0).printed() == "A22-22J"
 expect Code { skill: :hard_tables, seed: 0 }.printed() == "R22-22F"
 
-expect [Skill.easy_tables, :middle_tables, :hard_tables].map(skill => Code(skill, 0).printed())
-  == ["522-228", "322-224", "722-22C"]
+expect [Skill.easy_tables, :middle_tables, :hard_tables].map(
+  skill => Code.for_new_slip(skill, 0).printed()
+) == ["522-228", "322-224", "722-22C"]
 
 // These have the right check digits, and symbols that no skill uses.
 expect Code.parse(each("422-226", "622-22A", "822-22E")) is none

@@ -11,7 +11,7 @@ const table_skills: List<Skill> = [:easy_tables, :middle_tables, :hard_tables]
 
 test "an even code asks twelve different questions, mixed and equally shared" (seed: codes.Seed) {
   for skill in table_skills {
-    questions = questions_for(Code(skill, seed))
+    questions = questions_for(Code.for_new_slip(skill, seed))
     expect questions.size == 12 and Set.of(questions).size == 12
     expect is_shared_evenly(skill, questions) and is_mixed(questions)
   }
@@ -21,7 +21,7 @@ test "even codes ask the facts that uneven ones do, and each comes up in every p
   skill = table_skills[each(0..3)]
   uneven =
     Set.of(List.filled_by(50, seed => questions_for(Code { skill, seed })).flat_map(it => it))
-  even = List.filled_by(400, seed => questions_for(Code(skill, seed)))
+  even = List.filled_by(400, seed => questions_for(Code.for_new_slip(skill, seed)))
   for place in 0..12 {
     expect Set.of(even.map(questions => questions[place])) == uneven
   }

@@ -144,8 +144,8 @@ fn best_helper(seats: [Seat], helpers: [Size?], learner: Seat) -> Size? {
     .min_by(i => (seats[i].need() == :urgent, helpers.count(helper => helper == i)))
 }
 
-// Older pupils are placed beyond the early skills without ever showing them, so at first they can't
-// help with those. When a child in difficulty has no helper, this picks one older pupil to be
+// Older pupils are started beyond the early skills without ever showing them, so at first they
+// can't help with those. When a child in difficulty has no helper, this picks one older pupil to be
 // checked on that skill. It returns the skill that each pupil is checked on, if any.
 pub fn suggest_checks(seats: [Seat], helpers: [Size?]) -> List<Skill?> {
   claim result.size == seats.size

@@ -8,7 +8,7 @@ fn seat(born: Int, history: List<Entry>) -> Seat {
 
 fn beginner() -> Seat { seat(2019, [:placed(:carrying)]) }
 fn struggler() -> Seat { seat(2019, [:placed(:carrying), hard(:carrying)]) }
-fn placed_beyond(born: Int) -> Seat { seat(born, [:placed(:remainders)]) }
+fn started_beyond(born: Int) -> Seat { seat(born, [:placed(:remainders)]) }
 fn master(born: Int) -> Seat { seat(born, [:placed(:remainders), good(:carrying)]) }
 
 test "a helper is older, is at school, and has mastered the skill on paper" {
@@ -16,7 +16,7 @@ test "a helper is older, is at school, and has mastered the skill on paper" {
 
   absent = Seat { ..master(2018), is_present: false }
   slipping = seat(2018, [:placed(:remainders), good(:carrying), shaky(:carrying)])
-  unfit = each(master(2019), master(2020), placed_beyond(2016), absent, slipping)
+  unfit = each(master(2019), master(2020), started_beyond(2016), absent, slipping)
   expect suggest_helpers([struggler(), unfit]) == [none, none]
 }
 
@@ -44,18 +44,18 @@ test "a helper who's in difficulty is asked last" {
 fn checks(seats: [Seat]) -> List<Skill?> { suggest_checks(seats, suggest_helpers(seats)) }
 
 test "the oldest pupil is checked, once, for children in difficulty who have no helper" {
-  seats = [struggler(), struggler(), placed_beyond(2017), placed_beyond(2016)]
+  seats = [struggler(), struggler(), started_beyond(2017), started_beyond(2016)]
   expect checks(seats) == [none, none, none, some(:carrying)]
-  expect checks([beginner(), placed_beyond(2016)]) == [none, none]
-  expect checks([struggler(), placed_beyond(2019)]) == [none, none]
-  expect checks([struggler(), placed_beyond(2016), master(2017)]) == [none, none, none]
+  expect checks([beginner(), started_beyond(2016)]) == [none, none]
+  expect checks([struggler(), started_beyond(2019)]) == [none, none]
+  expect checks([struggler(), started_beyond(2016), master(2017)]) == [none, none, none]
 }
 
 test "nobody is checked on a skill that's held for them" {
   fails_adding = List.filled(4, hard(:add_to_20)) + List.filled(2, good(:missing_numbers))
   older = seat(2016, [Entry.placed(:remainders)] + fails_adding)
   expect checks([struggler(), older]) == [none, none]
-  expect checks([struggler(), older, placed_beyond(2017)]) == [none, none, some(:carrying)]
+  expect checks([struggler(), older, started_beyond(2017)]) == [none, none, some(:carrying)]
 }
 
 fn named(seats: [Seat]) -> List<Size?> { helpers_to_name(seats, suggest_helpers(seats)) }

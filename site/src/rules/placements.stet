@@ -53,7 +53,7 @@ fn after_move(before: [Entry], skill: Skill, since: [Entry]) -> List<Entry> {
 
 // The entry that moves a pupil to the skill. If it leads straight back, it says how many moves it
 // undoes, since late marks can change where the pupil stood before them.
-pub fn move_to(history: [Entry], skill: Skill) -> Entry {
+pub fn move_for(history: [Entry], skill: Skill) -> Entry {
   claim result.moves_to() == skill
   claim if result is :moved_back(_, _) and as_counted(history + [result]) returns counted {
     stands_at(counted, skill)

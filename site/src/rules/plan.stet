@@ -19,7 +19,7 @@ pub data Assignment {
   // Whether the slip has been printed before, and whether it's to be printed now.
   is_printed: Bool,
   is_chosen: Bool,
-  // Marks that came in after the slip was printed have moved the pupil to another skill.
+  // Marks that came in after the slip was printed have taken the pupil to another skill.
   is_outdated: Bool,
   // Whom the slip names now. The helper that it keeps may no longer be fit to.
   helper: Helper?,

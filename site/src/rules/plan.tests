@@ -79,7 +79,7 @@ test "a partly marked day gets no new check when it's planned again" {
   print(edit pupils, Choices { day: tuesday })
   expect pupils[1].slips().any(slip => slip.is_check)
   pupils[0].mark(pupils[0].slips_on(tuesday)[0], :marked([1, 2]))
-  pupils[1].take_back(tuesday)
+  pupils[1].forget_unmarked(tuesday)
   plan = plan_day(pupils, Choices { day: tuesday, ticks: Map.of([2], it => (it, true)) })
   expect plan[1].is_chosen and plan[1].check is none
 }
@@ -87,7 +87,7 @@ test "a partly marked day gets no new check when it's planned again" {
 test "a printed slip stays as it is when the pupil moves, and is flagged" {
   var pupils: List<Pupil> = [ana()]
   print(edit pupils, Choices { day: tuesday })
-  pupils[0].place(:counting, monday)
+  pupils[0].move_to(:counting, monday)
   assignment = plan_day(pupils, Choices { day: tuesday })[0]
   expect assignment.slip.code.skill == :carrying and assignment.is_outdated
 }

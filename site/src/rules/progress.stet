@@ -1,4 +1,4 @@
-// Moves a pupil along the map. Where a pupil stands is never saved. It's worked out from their
+// Where a pupil stands on the map, which is never saved. It's worked out from their
 // history each time, so a mark that's late or corrected has the same effect as one made on time.
 import time
 import ./skills { Skill, skill_count }
@@ -6,8 +6,8 @@ import ./slips { Slip }
 
 part proofs/progress
 
-// `placed` is the teacher's decision to start a pupil at a skill. So is `moved_back`, but when it
-// was made, it undid that many moves before it.
+// `placed` is a move: the teacher's decision to start a pupil at a skill. So is `moved_back`, but
+// when it was made, it undid that many moves before it. Both names are saved.
 pub type Entry = placed(Skill) | moved_back(skill: Skill, moves: Size) | slip(Slip) | lesson(Lesson)
 
 pub fn Entry.is_move(self) -> Bool { self is :placed(_) | :moved_back(_, _) }
@@ -38,7 +38,7 @@ pub fn verdict(misses: Size, questions: Size) -> Verdict {
   if misses * 5 <= questions { :good } else if misses * 2 < questions { :shaky } else { :hard }
 }
 
-// A skill is `assumed` if the pupil was placed beyond it, but hasn't shown it on paper.
+// A skill is `assumed` if the pupil was started beyond it, but hasn't shown it on paper.
 pub type Level = to_learn | assumed | mastered
 
 pub type LastSlip = fresh_start | good | bad
@@ -119,9 +119,9 @@ pub fn standing_of(history: [Entry]) -> Standing {
   // Absences and unmarked slips count for nothing, wherever they come in the history.
   claim replayed(history.filter(is_evidence)) == result
 
-  // A pupil who has been placed at a skill, and has no marks since, gets that skill next, and
+  // A pupil who has been moved to a skill, and has no marks since, gets that skill next, and
   // nothing waits.
-  claim follows_placement(history, result)
+  claim follows_last_move(history, result)
 
   // Every marked slip counts, once.
   claim result.marked == history.count(is_marked)
@@ -139,7 +139,7 @@ pub fn standing_of(history: [Entry]) -> Standing {
   var standing = Standing {}
   for at, entry in history {
     invariant identical(some(standing), replayed(history[..at].filter(is_evidence)))
-    invariant follows_placement(history[..at], standing)
+    invariant follows_last_move(history[..at], standing)
     invariant standing.marked == history[..at].count(is_marked)
     invariant every skill: Skill {
       history[..at].count(it => falls_short(it, skill)) >= fewest_bad_slips(standing.record(skill))
@@ -147,7 +147,7 @@ pub fn standing_of(history: [Entry]) -> Standing {
 
     spec before = standing
     standing = standing.after(entry)
-    proof placement_goes_on(history, at, before, standing)
+    proof last_move_goes_on(history, at, before, standing)
   }
 
   standing
@@ -162,16 +162,16 @@ spec fn fewest_bad_slips(record: Record) -> Int {
   }
 }
 
-spec fn follows_placement(history: [Entry], standing: Standing) -> Bool {
+spec fn follows_last_move(history: [Entry], standing: Standing) -> Bool {
   every i in 0..history.size {
     if history[i] is :placed(skill) {
-      is_just_placed(standing, skill)
+      is_just_moved(standing, skill)
         or any later in i + 1..history.size { is_evidence(history[later]) }
     }
   }
 }
 
-pub spec fn is_just_placed(standing: Standing, skill: Skill) -> Bool {
+pub spec fn is_just_moved(standing: Standing, skill: Skill) -> Bool {
   standing.next_skill() == skill and every other: Skill { standing.record(other).setback == :clear }
 }
 
@@ -214,7 +214,7 @@ fn after_if_it_returns(standing: Standing, entry: Entry) -> Standing? { standing
 
 fn Standing.after(take self, entry: Entry) -> Standing {
   claim if not is_evidence(entry) { identical(result, old self) }
-  claim if entry is :placed(skill) { is_just_placed(result, skill) }
+  claim if entry is :placed(skill) { is_just_moved(result, skill) }
   claim result.marked == old @marked + if is_marked(entry) { 1 } else { 0 }
 
   // A marked slip is judged by its own misses, and is put down to its own skill.
@@ -263,7 +263,7 @@ fn Standing.after(take self, entry: Entry) -> Standing {
   }
 
   match entry {
-    :placed(skill) | :moved_back(skill, _) => @place_at(skill)
+    :placed(skill) | :moved_back(skill, _) => @start_at(skill)
     :slip(slip) => if slip.outcome is :marked(missed) {
       skill = slip.code.skill
       return @after_verdict(skill, verdict(missed.size, skill.questions))
@@ -284,8 +284,8 @@ spec fn is_afresh(record: Record) -> Bool {
     and record.setback == :clear
 }
 
-fn Standing.place_at(edit self, start: Skill) {
-  claim is_just_placed(self, start)
+fn Standing.start_at(edit self, start: Skill) {
+  claim is_just_moved(self, start)
   claim every skill: Skill {
     @has_mastered(skill) == (skill != start and (old self).has_mastered(skill))
   }
@@ -447,23 +447,23 @@ pub fn Standing.reason_for(self, skill: Skill) -> Reason {
 }
 
 // What one entry of a history did to a pupil's place on the map.
-pub type Move = stayed | mastered | stepped_back(to: Skill) | began_waiting
+pub type Effect = stayed | mastered | stepped_back(to: Skill) | began_waiting
 
-// Returns a move for each entry.
-pub fn moves_of(history: [Entry]) -> List<Move> {
-  var standing = Standing {}, moves = List<Move>()
+// Returns an effect for each entry.
+pub fn effects_of(history: [Entry]) -> List<Effect> {
+  var standing = Standing {}, effects = List<Effect>()
   for entry in history {
     before = copy standing
     standing = standing.after(entry)
-    moves.push(
-      if entry is :slip(slip) { move_between(before, standing, slip.code.skill) } else { :stayed }
+    effects.push(
+      if entry is :slip(slip) { effect_between(before, standing, slip.code.skill) } else { :stayed }
     )
   }
 
-  moves
+  effects
 }
 
-fn move_between(before: Standing, after: Standing, skill: Skill) -> Move {
+fn effect_between(before: Standing, after: Standing, skill: Skill) -> Effect {
   if after.has_mastered(skill) and not before.has_mastered(skill) { return :mastered }
   if after.is_waiting(skill) and not before.is_waiting(skill) { return :began_waiting }
   reopened = skill.prerequisites().first_where(it => before.knows(it) and not after.knows(it))

@@ -8,7 +8,7 @@ expect verdicts(6) == "ggshhhh"
 expect verdicts(9) == "ggssshhhhh"
 expect verdicts(12) == "gggssshhhhhhh"
 
-// Where a pupil stands after being placed at `start` and doing these slips.
+// Where a pupil stands after being started at `start` and doing these slips.
 fn after(start: Skill, slips: List<Entry>) -> (Skill, Reason) {
   standing = standing_of([Entry.placed(start)] + slips)
   (standing.next_skill(), standing.reason())
@@ -16,7 +16,7 @@ fn after(start: Skill, slips: List<Entry>) -> (Skill, Reason) {
 
 const borrowing = Skill.borrowing
 
-test "two good slips in a row move a pupil on" {
+test "two good slips in a row take a pupil on" {
   expect after(borrowing, []) == (borrowing, :starting)
   expect after(borrowing, [good(borrowing)]) == (borrowing, :nearly_there)
   expect after(borrowing, [good(borrowing), good(borrowing)]) == (:middle_tables, :starting)
@@ -94,7 +94,7 @@ test "a pupil who can't count yet stays there, until a slip goes well" {
   expect after(:counting, misses + [good(:counting)]) == (:counting, :nearly_there)
 }
 
-test "being placed beyond a skill isn't mastering it, but then one good slip is" {
+test "being started beyond a skill isn't mastering it, but then one good slip is" {
   placed = [Entry.placed(borrowing)]
   expect not standing_of(placed).has_mastered(:carrying)
   expect standing_of(placed + [good(:carrying)]).has_mastered(:carrying)
@@ -114,19 +114,19 @@ test "at the end of the map, a pupil goes round the skills again" {
   expect after(:counting, all + [good(:counting), hard(:add_to_10)]) == (:add_to_10, :struggling)
 }
 
-test "each entry is credited with the move that it made" {
+test "each entry is credited with the effect that it had" {
   history = [Entry.placed(borrowing), hard(borrowing), hard(borrowing)]
     + List.filled(3, good(:subtract_to_100))
-  expect moves_of(history)
+  expect effects_of(history)
     == [:stayed, :stayed, :stepped_back(:subtract_to_100), :stayed, :mastered, :stayed]
 }
 
 test "only the slip that began a wait is credited with it" {
-  moves = moves_of(waiting_at(borrowing) + [hard(borrowing), hard(borrowing)])
-  expect moves[3..] == [:stayed, :began_waiting, :stayed, :stayed]
+  effects = effects_of(waiting_at(borrowing) + [hard(borrowing), hard(borrowing)])
+  expect effects[3..] == [:stayed, :began_waiting, :stayed, :stayed]
 }
 
-// A plain model of README.md's rules for moving. `run` has the slips since the skill was opened,
+// A plain model of README.md's rules for progress. `run` has the slips since the skill was opened,
 // and `persisted` counts the times that misses on it have persisted.
 data Progress {
   level: Level = :to_learn,
@@ -160,7 +160,7 @@ fn longest_unshown(model: [Progress], skills: [Skill]) -> Skill {
   skills.sorted_by(skill => model[Int(skill)].shown_at)[0]
 }
 
-fn model_place(edit model: List<Progress>, start: Skill) {
+fn model_move(edit model: List<Progress>, start: Skill) {
   for at in 0..model.size {
     model[at].persisted = 0
     if at < Int(start) and model[at].level != :mastered { model[at] = Progress { level: :assumed } }
@@ -197,7 +197,7 @@ fn model_slip(edit model: List<Progress>, skill: Skill, how: Verdict, history: [
 type Batch = List<Verdict> where it.size <= 4
 
 type Step =
-  | place(Skill)
+  | move(Skill)
   | next(Batch)
   | check(Skill, Batch)
   | keep_failing
@@ -206,15 +206,15 @@ type Step =
   | away
   | lost
 
-test "a pupil moves as a plain model of the rules does" (start: Skill, steps: List<Step>) {
+test "a pupil progresses as a plain model of the rules does" (start: Skill, steps: List<Step>) {
   var history: List<Entry> = [:placed(start)], model = List.filled(skill_count, Progress {})
-  model_place(edit model, start)
+  model_move(edit model, start)
   for step in steps {
     next = model_next(model)
     match step {
-      :place(skill) => {
+      :move(skill) => {
         history.push(:placed(skill))
-        model_place(edit model, skill)
+        model_move(edit model, skill)
       }
       :next(batch) => do_slips(edit history, edit model, next, batch)
       :check(skill, batch) => do_slips(edit history, edit model, skill, batch)

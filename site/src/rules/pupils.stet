@@ -4,12 +4,12 @@ import unicode
 import ./codes { Code, seed_count }
 import ./drills { asks_evenly }
 import ./order { add_by_day, in_order, is_added, is_in_order, is_marked, only_adds }
-import ./placements { as_counted, is_at, is_dated, move_to }
+import ./placements { as_counted, is_at, is_dated, move_for }
 import ./progress {
-  Entry, Lesson, Move, Standing, falls_short, is_evidence, moves_of, standing_of, verdict,
+  Entry, Lesson, Effect, Standing, falls_short, is_evidence, effects_of, standing_of, verdict,
 }
 import ./skills { Skill }
-import ./slips { Outcome, Slip, is_tick }
+import ./slips { Outcome, Slip, is_toggle }
 
 pub const longest_name = 30
 
@@ -104,11 +104,15 @@ pub fn Pupil.new_slip(self, day: time.Date, skill: Skill, is_check: Bool = false
 
   // The multiplier shares no factor with `seed_count`, so it only shuffles the seeds. That keeps
   // neighbours' codes from looking alike.
-  var slip = Slip { day, code: Code(skill, serial * 570_773 % seed_count), is_check }
+  var slip = Slip { day, code: Code.for_new_slip(skill, serial * 570_773 % seed_count), is_check }
 
   // The day's check has this code if the pupil has since been moved to its skill.
   while @position_of(slip) is not none {
-    slip = Slip { day, code: Code(skill, (slip.code.short_seed() + 1) % seed_count), is_check }
+    slip = Slip {
+      day,
+      code: Code.for_new_slip(skill, (slip.code.short_seed() + 1) % seed_count),
+      is_check,
+    }
   }
 
   slip
@@ -153,7 +157,7 @@ fn Pupil.position_of(self, wanted: Slip) -> Size? {
   )
 }
 
-// Changes what became of a slip. Another tab may have taken it back, and then nothing happens.
+// Changes what became of a slip. Another tab may have forgotten it, and then nothing happens.
 pub fn Pupil.mark(edit self, slip: Slip, outcome: Outcome) {
   require outcome.fits(slip.code.skill.questions)
   claim is_marking(old self, self, slip, outcome)
@@ -165,7 +169,7 @@ pub fn Pupil.mark(edit self, slip: Slip, outcome: Outcome) {
 }
 
 pub fn Pupil.toggle_miss(edit self, slip: Slip, number: Int) {
-  claim is_ticking(old self, self, slip, number)
+  claim is_toggling(old self, self, slip, number)
   claim if is_in_order(old @history) { is_in_order(@history) }
 
   at = @position_of(slip) else return
@@ -185,25 +189,25 @@ pub spec fn is_marking(before: Pupil, after: Pupil, slip: Slip, outcome: Outcome
     and now.helper_id == was.helper_id
 }
 
-// A tick starts from the marks that are recorded, which may be newer than those on `slip`.
-pub spec fn is_ticking(before: Pupil, after: Pupil, slip: Slip, number: Int) -> Bool {
+// A toggle starts from the marks that are recorded, which may be newer than those on `slip`.
+pub spec fn is_toggling(before: Pupil, after: Pupil, slip: Slip, number: Int) -> Bool {
   at = before.history.find_where(entry => is_entry_for(entry, slip)) else return after == before
   at < after.history.size
     and before.history[at] is :slip(was)
     and after.history[at] is :slip(now)
     and is_marking(before, after, slip, now.outcome)
-    and is_tick(was.outcome, now.outcome, number, slip.code.skill.questions)
+    and is_toggle(was.outcome, now.outcome, number, slip.code.skill.questions)
 }
 
-pub fn Pupil.move_made_by(self, slip: Slip) -> Move {
+pub fn Pupil.effect_of(self, slip: Slip) -> Effect {
   counted = @counted()
-  moves_of(counted)[counted.find(:slip(slip)) else return :stayed]
+  effects_of(counted)[counted.find(:slip(slip)) else return :stayed]
 }
 
 // Forgets a day's slips that haven't been marked, so that the day can be planned afresh.
-pub fn Pupil.take_back(edit self, day: time.Date) {
+pub fn Pupil.forget_unmarked(edit self, day: time.Date) {
   claim (@id, @name, @born) == old (@id, @name, @born)
-  claim @history == (old @history).filter(entry => outlasts_take_back(entry, day))
+  claim @history == (old @history).filter(entry => outlasts_planning_again(entry, day))
   claim if is_in_order(old @history) { is_in_order(@history) }
 
   @history.retain(
@@ -211,7 +215,7 @@ pub fn Pupil.take_back(edit self, day: time.Date) {
   )
 }
 
-pub spec fn outlasts_take_back(entry: Entry, day: time.Date) -> Bool {
+pub spec fn outlasts_planning_again(entry: Entry, day: time.Date) -> Bool {
   :slip(slip) = entry else return true
   slip.day != day or slip.outcome is :absent | :marked(_)
 }
@@ -266,9 +270,9 @@ pub fn Pupil.take_back_lesson(edit self, position: Size, lesson: Lesson) {
   if @history.get(position) == Entry.lesson(lesson) { _ = @history.remove(position) }
 }
 
-// A placement starts its skill afresh, so it goes before any slips of that skill that are still to
+// A move starts its skill afresh, so it goes before any slips of that skill that are still to
 // be done. Whether it replaces or undoes earlier ones is for `as_counted` to say.
-pub fn Pupil.place(edit self, skill: Skill, today: time.Date) {
+pub fn Pupil.move_to(edit self, skill: Skill, today: time.Date) {
   claim is_permutation(@history.filter(is_dated), (old @history).filter(is_dated))
   claim if @standing() returns standing { standing.next_skill() == skill }
   claim if @standing() returns standing {
@@ -280,7 +284,7 @@ pub fn Pupil.place(edit self, skill: Skill, today: time.Date) {
   // No earlier move is forgotten, and the new one doesn't depend on absent or unmarked slips.
   claim @history == old @history
     or without_blanks(@history)
-      == without_blanks(old @history) + [move_to(without_blanks(old @history), skill)]
+      == without_blanks(old @history) + [move_for(without_blanks(old @history), skill)]
 
   // A move that's recorded wipes the marks of none of its skill's slips that are still to be done.
   claim if @history != old @history {
@@ -291,7 +295,7 @@ pub fn Pupil.place(edit self, skill: Skill, today: time.Date) {
 
   if is_at(@counted(), skill) { return }
   marks = without_blanks(@history)
-  move = move_to(marks, skill)
+  move = move_for(marks, skill)
   @history = with_move(@history, move, skill, today)
   prove @history.filter(is_evidence) == marks + [move]
   prove if @counted() returns counted { placements.stands_at(counted, skill) }

@@ -129,13 +129,13 @@ test "a pupil's slips and lessons count in the order that a plain model gives" (
         model.printed[at].entry = :slip(Slip { ..slip, outcome: outcome_of(marks) })
       }
       :plan_again(day) => {
-        pupil.take_back(monday.with_day(day))
+        pupil.forget_unmarked(monday.with_day(day))
         model.printed.retain(
           it => not (it.day.day == day and it.entry is :slip(slip) and slip.outcome == :unmarked)
         )
       }
       :move(at, today) => {
-        pupil.place(Skill.all[at], monday.with_day(today))
+        pupil.move_to(Skill.all[at], monday.with_day(today))
         model.move(Skill.all[at], monday.with_day(today))
       }
       :keep_failing(day, at) => for _ in 0..4 {
@@ -215,18 +215,18 @@ test "a pupil stands where they would without their absent and unmarked slips" (
       }
       :blank(day, at, is_absent) => pupil.give(day, Skill.all[at], no_score(is_absent))
       :move(at, today) => {
-        pupil.place(Skill.all[at], monday.with_day(today))
-        never_away.place(Skill.all[at], monday.with_day(today))
+        pupil.move_to(Skill.all[at], monday.with_day(today))
+        never_away.move_to(Skill.all[at], monday.with_day(today))
       }
       :move_and_back(at, blank_day, is_absent, today) => {
         before = pupil.standing()
-        pupil.place(Skill.all[at], monday)
+        pupil.move_to(Skill.all[at], monday)
         pupil.give(blank_day, Skill.all[at], no_score(is_absent))
-        pupil.place(before.next_skill(), monday.with_day(today))
+        pupil.move_to(before.next_skill(), monday.with_day(today))
         if before.waiting().is_empty() {
           expect pupil.standing() == before
         } else {
-          never_away.place(before.next_skill(), monday)
+          never_away.move_to(before.next_skill(), monday)
         }
       }
       :teach(today) => for skill in Skill.all[..3] {
@@ -264,8 +264,8 @@ test "slips that a move doesn't take along count the same if they're marked afte
     // what a move takes along is tested above.
     if on_time.standing().next_skill() == skill or late.history.has(:placed(skill)) { break }
     if late.slips().any(slip => slip.code.skill == skill and slip.day.day >= today) { break }
-    on_time.place(skill, monday.with_day(today))
-    late.place(skill, monday.with_day(today))
+    on_time.move_to(skill, monday.with_day(today))
+    late.move_to(skill, monday.with_day(today))
   }
 
   for (slip, outcome) in marks { late.mark(slip, outcome) }
@@ -287,11 +287,11 @@ test "moves that are undone leave no trace, whenever the slips before them are m
   slips = moved.slips()
   today = monday.with_day(5)
   for (to, day, is_absent) in detour {
-    moved.place(Skill.all[to], today)
+    moved.move_to(Skill.all[to], today)
     moved.give(day, Skill.all[to], no_score(is_absent))
   }
 
-  moved.place(Skill.all[start], today)
+  moved.move_to(Skill.all[start], today)
   for i, slip in slips {
     moved.mark(slip, score(pile[i].2))
     left_alone.mark(slip, score(pile[i].2))

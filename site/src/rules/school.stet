@@ -6,7 +6,7 @@ import ./order { only_adds }
 import ./plan { Assignment, have_own_ids }
 import ./progress { Entry, falls_short, standing_after }
 import ./pupils {
-  Name, Pupil, Year, as_read, is_entry_for, is_marking, is_ticking, outlasts_take_back,
+  Name, Pupil, Year, as_read, is_entry_for, is_marking, is_toggling, outlasts_planning_again,
 }
 import ./skills { Skill }
 import ./slips { Outcome, Slip }
@@ -90,7 +90,7 @@ pub fn School.toggle_miss(edit self, handout: Handout, number: Int) {
   claim @pupils.size == old @pupils.size
   claim every i, before in old @pupils {
     if before.id == handout.pupil_id {
-      is_ticking(before, @pupils[i], handout.slip, number)
+      is_toggling(before, @pupils[i], handout.slip, number)
     } else {
       @pupils[i] == before
     }
@@ -133,14 +133,14 @@ spec fn is_recorded(pupils: [Pupil], id: Int, slip: Slip) -> Bool {
   }
 }
 
-pub fn School.take_back(edit self, day: time.Date) {
+pub fn School.forget_unmarked(edit self, day: time.Date) {
   claim @pupils.size == old @pupils.size
   claim every i, before in old @pupils {
     @pupils[i].id == before.id
-      and @pupils[i].history == before.history.filter(entry => outlasts_take_back(entry, day))
+      and @pupils[i].history == before.history.filter(entry => outlasts_planning_again(entry, day))
   }
 
-  for edit pupil in @pupils { pupil.take_back(day) }
+  for edit pupil in @pupils { pupil.forget_unmarked(day) }
 }
 
 // The youngest come first, as they do on the map.

@@ -17,31 +17,31 @@ test "printing a slip again neither repeats it nor forgets its marks" {
   expect pupil.slips().map(it => it.outcome) == [:marked([2])]
 }
 
-test "taking a day back keeps its marks, its absences and the other days" {
+test "planning a day again keeps its marks, its absences and the other days" {
   var pupil = ana()
   for day in 1..=4 { pupil.hand_out(pupil.new_slip(march(day), :carrying)) }
   pupil.mark(pupil.slips()[0], :marked([]))
   pupil.mark(pupil.slips()[1], :absent)
-  for day in 1..=3 { pupil.take_back(march(day)) }
+  for day in 1..=3 { pupil.forget_unmarked(march(day)) }
   expect pupil.slips().map(it => it.day.day) == [1, 2, 4]
 }
 
-test "a mistaken placement can be put right without losing a good slip" {
+test "a mistaken move can be put right without losing a good slip" {
   var pupil = ana()
   slip = pupil.new_slip(monday, :carrying)
   pupil.hand_out(slip)
   pupil.mark(slip, :marked([]))
-  pupil.place(:counting, monday)
+  pupil.move_to(:counting, monday)
   expect pupil.standing().next_skill() == :counting
-  pupil.place(:carrying, monday)
+  pupil.move_to(:carrying, monday)
   expect pupil.standing().reason() == :nearly_there
 }
 
 test "a move ends a wait, even if it replaces another and leads back to the same skill" {
   var pupil = Pupil { ..ana(), history: waiting_at(:borrowing) }
   skill = pupil.standing().next_skill()
-  pupil.place(:remainders, march(2))
-  pupil.place(skill, march(2))
+  pupil.move_to(:remainders, march(2))
+  pupil.move_to(skill, march(2))
   expect pupil.standing().next_skill() == skill and pupil.standing().waiting().is_empty()
 }
 
@@ -187,12 +187,13 @@ test "whatever the teacher does, what's on paper can be marked, and its helpers 
       :mark(day, rows) => mark_day(edit school, march(2 + day), rows)
       :plan_again(day) => {
         printed = school.handouts_on(march(2 + day))
-        school.take_back(march(2 + day))
+        school.forget_unmarked(march(2 + day))
         ticks =
           Map.of(printed.filter(it => it.slip.outcome == :unmarked), it => (it.pupil_id, true))
         print_day(edit school, Choices { day: march(2 + day), ticks })
       }
-      :move(who, skill) => school.change(ids[who], pupil => pupil.place(Skill.all[skill], march(3)))
+      :move(who, skill) =>
+        school.change(ids[who], pupil => pupil.move_to(Skill.all[skill], march(3)))
     }
   }
 }
@@ -240,14 +241,14 @@ test "slips for the days to come count the same if they're printed before a move
   var printed_first = copy moved_first
   skill = each(start, goal)
   slips = List.filled_by(coming.size, i => moved_first.new_slip(march(8 + i), skill))
-  moved_first.place(skill, march(8))
+  moved_first.move_to(skill, march(8))
   for slip in slips {
     moved_first.hand_out(slip)
     printed_first.hand_out(slip)
   }
 
-  if mistake is some(wrong) { printed_first.place(wrong, march(8)) }
-  printed_first.place(skill, march(8))
+  if mistake is some(wrong) { printed_first.move_to(wrong, march(8)) }
+  printed_first.move_to(skill, march(8))
   for i, slip in slips {
     moved_first.mark(slip, outcome_of(coming[i]))
     printed_first.mark(slip, outcome_of(coming[i]))
@@ -259,7 +260,7 @@ test "a move isn't undone by the late marks of slips that were done before it" {
   var pupil = ana()
   for day in 1..=2 { pupil.hand_out(pupil.new_slip(march(day), :borrowing)) }
   skill = each(Skill.borrowing, Skill.remainders)
-  pupil.place(skill, march(3))
+  pupil.move_to(skill, march(3))
   for slip in pupil.slips() { pupil.mark(slip, outcome_of(:all_missed)) }
   expect pupil.standing().next_skill() == skill
 }
@@ -269,9 +270,9 @@ test "a slip that's still to be done counts after a move to its skill, though an
   ahead = [3, 4].map(day => pupil.new_slip(march(day), :carrying))
   for slip in ahead { pupil.hand_out(slip) }
 
-  pupil.place(:counting, monday)
+  pupil.move_to(:counting, monday)
   pupil.hand_out(Slip { ..pupil.new_slip(monday, :counting), outcome: :marked([]) })
-  pupil.place(:carrying, march(2))
+  pupil.move_to(:carrying, march(2))
   for slip in ahead { pupil.mark(slip, :marked([])) }
 
   expect pupil.standing().next_skill() == :borrowing

@@ -24,17 +24,17 @@ pub fn Outcome.fits(self, questions: Int) -> Bool {
 
 pub fn Outcome.misses(self, number: Int) -> Bool { self is :marked(missed) and missed.has(number) }
 
-// Ticks a question as missed, or unticks it. Unticking the last one leaves the slip unmarked, so
-// that a stray click that's taken back doesn't count as a perfect score.
+// Toggles whether a question was missed. Clearing the last miss leaves the slip unmarked, so that a
+// stray click that's put right doesn't count as a perfect score.
 pub fn Outcome.toggled(self, number: Int, questions: Int) -> Outcome {
-  claim result.fits(questions) and is_tick(self, result, number, questions)
+  claim result.fits(questions) and is_toggle(self, result, number, questions)
 
   missed = numbers_where(questions, other => @misses(other) != (other == number))
   if missed.is_empty() { :unmarked } else { :marked(missed) }
 }
 
 // Just one question has changed, and what's left is neither an absence nor a perfect score.
-pub spec fn is_tick(before: Outcome, after: Outcome, number: Int, questions: Int) -> Bool {
+pub spec fn is_toggle(before: Outcome, after: Outcome, number: Int, questions: Int) -> Bool {
   after != :absent and after != :marked([]) and every other in 1..=questions {
     after.misses(other)
       == if other == number { not before.misses(other) } else { before.misses(other) }

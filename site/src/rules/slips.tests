@@ -20,14 +20,14 @@ test "whatever is accepted fits the slip" (typed: Text) {
 
 type Number = Int where 1 <= it <= 8
 
-test "the questions that are ticked an odd number of times are the missed ones" (
-  ticks: List<Number>,
+test "the questions that are toggled an odd number of times are the missed ones" (
+  clicks: List<Number>,
 ) {
   var outcome = Outcome.absent
-  for number in ticks { outcome = outcome.toggled(number, 8) }
+  for number in clicks { outcome = outcome.toggled(number, 8) }
 
   for number in 1..=8 {
-    expect outcome.misses(number) == (ticks.count(it => it == number) % 2 == 1)
+    expect outcome.misses(number) == (clicks.count(it => it == number) % 2 == 1)
   }
 
   expect outcome.fits(8) and outcome != :marked([])

@@ -22,7 +22,8 @@ test "the browser gives each skill's first and last codes the same key as native
   set_time_limit(120s)
   tab = open_tab("/#code")
   for skill in Skill.all {
-    ends = [0, seed_count - 1].flat_map(seed => [Code { skill, seed }, Code(skill, seed)])
+    ends =
+      [0, seed_count - 1].flat_map(seed => [Code { skill, seed }, Code.for_new_slip(skill, seed)])
     for code in Set.of(ends) {
       tab.type("Code", code.printed())
       expect tab.texts(css(".key b")) == questions_for(code).map(it => it.answer().written())

@@ -11,7 +11,9 @@ fn open_marking() -> BrowserTab {
   tab
 }
 
-fn ticked(tab: BrowserTab) -> List<Text> { tab.texts(css(".tile[aria-pressed=true] .ordinal")) }
+fn missed_tiles(tab: BrowserTab) -> List<Text> {
+  tab.texts(css(".tile[aria-pressed=true] .ordinal"))
+}
 
 test "there's nothing to mark until something is printed" {
   tab = open_class()
@@ -30,13 +32,14 @@ test "the tiles have the same questions and answers as the paper" {
   expect printed.size == 6 + 8 + 8 and tab.texts(css(".tile b")) == printed
 }
 
-test "ticks are saved as they're made, and unticking the last leaves the slip unmarked" {
+test "misses are saved as they're clicked, and clearing the last leaves the slip unmarked" {
   tab = open_marking()
   for number in [7, 3] { tab.click(in_row("Ana", "Missed question {number}")) }
 
   expect tab.value(in_row("Ana", "Missed")) == "3 7"
   tab.reload()
-  expect results(tab) == ["Not marked", "6 of 8 right", "Not marked"] and ticked(tab) == ["3", "7"]
+  expect results(tab) == ["Not marked", "6 of 8 right", "Not marked"]
+    and missed_tiles(tab) == ["3", "7"]
   expect tab.is_visible("1 of 3 slips entered")
 
   for number in [7, 3] { tab.click(in_row("Ana", "Missed question {number}")) }
@@ -53,7 +56,7 @@ test "a whole day can be entered from the keyboard" {
   enter(tab, "Rosa", "1, 6-8")
   expect tab.is_focused("Go to the next slips")
   expect results(tab) == ["6 of 6 right", "Not marked", "4 of 8 right"]
-  expect ticked(tab) == ["1", "6", "7", "8"]
+  expect missed_tiles(tab) == ["1", "6", "7", "8"]
 }
 
 test "a number that isn't on the slip is refused, and the marks stay as they were" {
@@ -67,14 +70,14 @@ test "a number that isn't on the slip is refused, and the marks stay as they wer
   expect tab.count(role(:alert)) == 0 and tab.value(in_row("Inti", "Missed")) == "2 4"
 }
 
-test "numbers that are typed without Enter are kept, and a tick adds to them" {
+test "numbers that are typed without Enter are kept, and a click adds to them" {
   tab = open_marking()
   tab.type(in_row("Ana", "Missed"), "2")
   tab.click(in_row("Ana", "Missed question 5"))
   tab.type(in_row("Rosa", "Missed"), "a")
   go_to(tab, "Class")
   go_to(tab, "Mark")
-  expect ticked(tab) == ["2", "5"] and results(tab)[2] == "Absent"
+  expect missed_tiles(tab) == ["2", "5"] and results(tab)[2] == "Absent"
 }
 
 fn open_anas_slip() -> BrowserTab {
@@ -131,13 +134,13 @@ test "two tabs can mark the same slip" {
   second = open_tab("/#mark")
   first.click(in_row("Ana", "Missed question 1"))
   second.click(in_row("Ana", "Missed question 2"))
-  expect ticked(first) == ["1", "2"] and first.value(in_row("Ana", "Missed")) == "1 2"
+  expect missed_tiles(first) == ["1", "2"] and first.value(in_row("Ana", "Missed")) == "1 2"
 
   // Leaving saves only what was typed there, and so undoes nothing of the other's.
   first.hide()
   second.click(in_row("Ana", "Missed question 3"))
   first.close()
-  expect ticked(second) == ["1", "2", "3"]
+  expect missed_tiles(second) == ["1", "2", "3"]
 }
 
 fn open_two_days() -> BrowserTab {
@@ -182,7 +185,7 @@ test "misses that are typed just before going Back are kept" {
   tab.type(in_row("Ana", "Missed"), "2 3")
   tab.back()
   go_to(tab, "Mark")
-  expect ticked(tab) == ["2", "3"]
+  expect missed_tiles(tab) == ["2", "3"]
 }
 
 type Exit = link | back | address | reload | close

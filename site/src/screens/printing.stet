@@ -24,11 +24,11 @@ table Say                          | text: Literal? {
   printed(slips: Int)              | `{slips, plural, one {# slip has} other {# slips have}} been printed for this day. Printing again gives the same questions.`
   unmarked(slips: Int, day: Text)  | `{slips, plural, one {# slip from {day} isn't} other {# slips from {day} aren't}} marked yet. That counts against nobody.`
   mark                             | `Mark now`
-  take_back                        | `Plan this day again`
-  take_back_hint                   | `If the paper didn't come out, or a helper will be away, plan this day again.`
-  take_back_question               | `Forget this day's unmarked slips?`
-  take_back_detail                 | `Do this only if they haven't been handed out. You can then print slips for where each pupil stands now. Marks that you've entered are kept.`
-  take_back_yes                    | `Forget them`
+  plan_again                       | `Plan this day again`
+  plan_again_hint                  | `If the paper didn't come out, or a helper will be away, plan this day again.`
+  plan_again_question              | `Forget this day's unmarked slips?`
+  plan_again_detail                | `Do this only if they haven't been handed out. You can then print slips for where each pupil stands now. Marks that you've entered are kept.`
+  plan_again_yes                   | `Forget them`
   paper                            | `Paper`
   letter                           | `Letter`
   keys                             | `Answer keys`
@@ -77,7 +77,7 @@ pub view Printing() {
   }
 
   // This runs just before the slips are forgotten, so that the same pupils get the new ones.
-  fn tick_those_taken_back() {
+  fn tick_the_unmarked() {
     for own in copy @plan {
       tick(own.pupil_id, own.is_printed and own.slip.outcome == :unmarked)
     }
@@ -121,7 +121,7 @@ pub view Printing() {
   <div class="desk">
     <div class="stack screen-only">
       <UnmarkedNotice day={@day}/>
-      <PrintedNotice day={@day} on.take_back={tick_those_taken_back()}/>
+      <PrintedNotice day={@day} on.plan_again={tick_the_unmarked()}/>
       <LessonList/>
       <PlanTable plan={@plan} on.tick={tick(value.0, value.1)}/>
       <p class="muted hint">{say(:checks_hint)}</p>
@@ -148,18 +148,18 @@ view UnmarkedNotice(day: time.Date) {
   </div>
 }
 
-view PrintedNotice(day: time.Date, on.take_back) {
-  action take_back() {
+view PrintedNotice(day: time.Date, on.plan_again) {
+  action plan_again() {
     skip if running
 
     asked_about = day
     if await dialog.confirm(
-      say(:take_back_question),
-      detail: say(:take_back_detail),
-      accept: say(:take_back_yes),
+      say(:plan_again_question),
+      detail: say(:plan_again_detail),
+      accept: say(:plan_again_yes),
     ) {
-      await on.take_back()
-      store.take_back(asked_about)
+      await on.plan_again()
+      store.forget_unmarked(asked_about)
     }
   }
 
@@ -169,10 +169,10 @@ view PrintedNotice(day: time.Date, on.take_back) {
     <Icon name={icons.printer_check}/>
     <p>
       <span>{say(:printed(pile.slips))}</span>
-      if pile.unmarked > 0 { " " <span>{say(:take_back_hint)}</span> }
+      if pile.unmarked > 0 { " " <span>{say(:plan_again_hint)}</span> }
     </p>
     if pile.unmarked > 0 {
-      <button class="small" on.click={take_back()}>{say(:take_back)}</button>
+      <button class="small" on.click={plan_again()}>{say(:plan_again)}</button>
     }
   </div>
 }

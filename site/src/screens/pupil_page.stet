@@ -90,7 +90,7 @@ view ChangeDialog(pupil: Pupil, on.close) {
 
   fn save(details: Details) {
     store.describe(pupil.id, details.name, details.born)
-    if details.skill != @skill_at_first { store.place(pupil.id, details.skill) }
+    if details.skill != @skill_at_first { store.move_to(pupil.id, details.skill) }
     on.close()
   }
 

@@ -25,7 +25,7 @@ table Say      | text: Literal? {
 Say is translated
 
 fn sample(name: Str, skill: Skill, helper: Text? = none) -> Card {
-  Card { name, helper, slip: Slip { day: store.today, code: Code(skill, 123_456) } }
+  Card { name, helper, slip: Slip { day: store.today, code: Code.for_new_slip(skill, 123_456) } }
 }
 
 pub view Welcome() {

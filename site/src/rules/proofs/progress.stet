@@ -1,4 +1,4 @@
-// The rules for moving, said of a pupil's whole history and of the misses on their slips. `marks`
+// The rules for progress, said of a pupil's whole history and of the misses on their slips. `marks`
 // is that history without its absences and unmarked slips, which may come anywhere in it.
 part of progress
 
@@ -169,11 +169,11 @@ proof fn same_next_skill(a: Standing, b: Standing) {
   prove every skill: Skill { a.is_held(skill) == b.is_held(skill) }
 }
 
-proof fn placement_goes_on(history: [Entry], at: Int, before: Standing, after: Standing) {
-  require 0 <= at < history.size and follows_placement(history[..at], before)
+proof fn last_move_goes_on(history: [Entry], at: Int, before: Standing, after: Standing) {
+  require 0 <= at < history.size and follows_last_move(history[..at], before)
   require is_evidence(history[at]) or identical(after, before)
-  require if history[at] is :placed(skill) { is_just_placed(after, skill) }
-  claim follows_placement(history[..at + 1], after)
+  require if history[at] is :placed(skill) { is_just_moved(after, skill) }
+  claim follows_last_move(history[..at + 1], after)
 }
 
 proof fn last_step(entries: [Entry]) {
