@@ -1,11 +1,18 @@
-// Short ways to write a pupil's history in a test.
+// Short ways to write a pupil and their history in a test.
 import time
 import ./codes { Code }
 import ./progress { Entry, Lesson }
+import ./pupils { Pupil }
 import ./skills { Skill }
 import ./slips { Outcome, Slip }
 
 pub const monday = time.Date { year: 2027, month: 3, day: 1 }
+
+pub fn march(day: Int) -> time.Date { monday.with_day(day) }
+
+pub fn ana() -> Pupil {
+  Pupil { id: 1, name: "Ana", born: 2019, history: [:placed(:carrying)] }
+}
 
 pub fn slip(skill: Skill, outcome: Outcome) -> Entry {
   :slip(Slip { day: monday, code: Code { skill, seed: 0 }, outcome })

@@ -1,4 +1,120 @@
-import ./fixtures { Marks, monday, outcome_of, waiting_at }
+import ./fixtures { Marks, ana, march, monday, outcome_of, waiting_at }
+
+test "printing a slip again neither repeats it nor forgets its marks" {
+  var pupil = ana()
+  slip = pupil.new_slip(monday, :carrying)
+  pupil.hand_out(slip)
+  pupil.mark(slip, :marked([2]))
+  pupil.hand_out(slip)
+  expect pupil.slips().map(it => it.outcome) == [:marked([2])]
+}
+
+test "planning a day again keeps its marks, its absences and the other days" {
+  var pupil = ana()
+  for day in 1..=4 { pupil.hand_out(pupil.new_slip(march(day), :carrying)) }
+  pupil.mark(pupil.slips()[0], :marked([]))
+  pupil.mark(pupil.slips()[1], :absent)
+  for day in 1..=3 { pupil.forget_unmarked(march(day)) }
+  expect pupil.slips().map(it => it.day.day) == [1, 2, 4]
+}
+
+test "in a year of slips for forty pupils, no code is used twice" {
+  var seeds = Set<Int>()
+  for days in 0..365 {
+    day = monday.plus_days(days) else panic("no such day")
+    for id in 1..=40 {
+      seeds.add(Pupil { ..ana(), id }.new_slip(day, :carrying).code.seed)
+    }
+  }
+
+  expect seeds.size == 365 * 40
+}
+
+test "a second slip of the same tables on one day has another even code" {
+  var pupil = ana()
+  check = pupil.new_slip(monday, :hard_tables, is_check: true)
+  pupil.hand_out(check)
+  slip = pupil.new_slip(monday, :hard_tables)
+  expect check.code.is_even() and slip.code.is_even() and slip.code != check.code
+}
+
+test "any day has a slip" (day: time.Date, id: Int) {
+  expect Pupil { ..ana(), id }.new_slip(day, :carrying).day == day
+}
+
+test "a mistaken move can be put right without losing a good slip" {
+  var pupil = ana()
+  slip = pupil.new_slip(monday, :carrying)
+  pupil.hand_out(slip)
+  pupil.mark(slip, :marked([]))
+  pupil.move_to(:counting, monday)
+  expect pupil.standing().next_skill() == :counting
+  pupil.move_to(:carrying, monday)
+  expect pupil.standing().reason() == :nearly_there
+}
+
+test "a move ends a wait, even if it replaces another and leads back to the same skill" {
+  var pupil = Pupil { ..ana(), history: waiting_at(:borrowing) }
+  skill = pupil.standing().next_skill()
+  pupil.move_to(:remainders, march(2))
+  pupil.move_to(skill, march(2))
+  expect pupil.standing().next_skill() == skill and pupil.standing().waiting().is_empty()
+}
+
+test "a move isn't undone by the late marks of slips that were done before it" {
+  var pupil = ana()
+  for day in 1..=2 { pupil.hand_out(pupil.new_slip(march(day), :borrowing)) }
+  skill = each(Skill.borrowing, Skill.remainders)
+  pupil.move_to(skill, march(3))
+  for slip in pupil.slips() { pupil.mark(slip, outcome_of(:all_missed)) }
+  expect pupil.standing().next_skill() == skill
+}
+
+test "a slip that's still to be done counts after a move to its skill, though another was marked" {
+  var pupil = ana()
+  ahead = [3, 4].map(day => pupil.new_slip(march(day), :carrying))
+  for slip in ahead { pupil.hand_out(slip) }
+
+  pupil.move_to(:counting, monday)
+  pupil.hand_out(Slip { ..pupil.new_slip(monday, :counting), outcome: :marked([]) })
+  pupil.move_to(:carrying, march(2))
+  for slip in ahead { pupil.mark(slip, :marked([])) }
+
+  expect pupil.standing().next_skill() == :borrowing
+}
+
+type Week = List<Marks> where it.size <= 5
+
+test "slips for the days to come count the same if they're printed before a move to their skill" (
+  start: Skill,
+  past: Week,
+  mistake: Skill?,
+  goal: Skill,
+  coming: Week,
+) {
+  var moved_first = Pupil { ..ana(), history: [:placed(start)] }
+  for i, marks in past {
+    slip = moved_first.new_slip(march(1 + i), moved_first.standing().next_skill())
+    moved_first.hand_out(Slip { ..slip, outcome: outcome_of(marks) })
+  }
+
+  var printed_first = copy moved_first
+  skill = each(start, goal)
+  slips = List.filled_by(coming.size, i => moved_first.new_slip(march(8 + i), skill))
+  moved_first.move_to(skill, march(8))
+  for slip in slips {
+    moved_first.hand_out(slip)
+    printed_first.hand_out(slip)
+  }
+
+  if mistake is some(wrong) { printed_first.move_to(wrong, march(8)) }
+  printed_first.move_to(skill, march(8))
+  for i, slip in slips {
+    moved_first.mark(slip, outcome_of(coming[i]))
+    printed_first.mark(slip, outcome_of(coming[i]))
+    expect printed_first.standing() == moved_first.standing()
+  }
+}
 
 // With four days and three skills, the steps often meet on the same slip.
 type Day = Int where 1 <= it <= 4
@@ -116,7 +232,7 @@ test "a pupil's slips and lessons count in the order that a plain model gives" (
     match step {
       :print(day, check) => {
         skill = if check is some(at) { Skill.all[at] } else { pupil.standing().next_skill() }
-        slip = pupil.new_slip(monday.with_day(day), skill, is_check: check is not none)
+        slip = pupil.new_slip(march(day), skill, is_check: check is not none)
         pupil.hand_out(slip)
         model.add(:slip(slip), slip.day)
       }
@@ -129,24 +245,24 @@ test "a pupil's slips and lessons count in the order that a plain model gives" (
         model.printed[at].entry = :slip(Slip { ..slip, outcome: outcome_of(marks) })
       }
       :plan_again(day) => {
-        pupil.forget_unmarked(monday.with_day(day))
+        pupil.forget_unmarked(march(day))
         model.printed.retain(
           it => not (it.day.day == day and it.entry is :slip(slip) and slip.outcome == :unmarked)
         )
       }
       :move(at, today) => {
-        pupil.move_to(Skill.all[at], monday.with_day(today))
-        model.move(Skill.all[at], monday.with_day(today))
+        pupil.move_to(Skill.all[at], march(today))
+        model.move(Skill.all[at], march(today))
       }
       :keep_failing(day, at) => for _ in 0..4 {
-        blank = pupil.new_slip(monday.with_day(day), Skill.all[at])
+        blank = pupil.new_slip(march(day), Skill.all[at])
         slip = Slip { ..blank, outcome: outcome_of(:all_missed) }
         pupil.hand_out(slip)
         model.add(:slip(slip), slip.day)
       }
       :teach(today) => for skill in Skill.all[..3] {
-        pupil.teach(skill, monday.with_day(today))
-        model.teach(skill, monday.with_day(today))
+        pupil.teach(skill, march(today))
+        model.teach(skill, march(today))
         expect not pupil.standing().is_waiting(skill)
       }
       :take_back_lesson(is_first) => {
@@ -193,7 +309,7 @@ type Event =
 type Events = List<Event> where it.size <= 20
 
 fn Pupil.give(edit self, day: Day, skill: Skill, outcome: Outcome) {
-  @hand_out(Slip { ..@new_slip(monday.with_day(day), skill), outcome })
+  @hand_out(Slip { ..@new_slip(march(day), skill), outcome })
 }
 
 fn score(is_good: Bool) -> Outcome {
@@ -215,14 +331,14 @@ test "a pupil stands where they would without their absent and unmarked slips" (
       }
       :blank(day, at, is_absent) => pupil.give(day, Skill.all[at], no_score(is_absent))
       :move(at, today) => {
-        pupil.move_to(Skill.all[at], monday.with_day(today))
-        never_away.move_to(Skill.all[at], monday.with_day(today))
+        pupil.move_to(Skill.all[at], march(today))
+        never_away.move_to(Skill.all[at], march(today))
       }
       :move_and_back(at, blank_day, is_absent, today) => {
         before = pupil.standing()
         pupil.move_to(Skill.all[at], monday)
         pupil.give(blank_day, Skill.all[at], no_score(is_absent))
-        pupil.move_to(before.next_skill(), monday.with_day(today))
+        pupil.move_to(before.next_skill(), march(today))
         if before.waiting().is_empty() {
           expect pupil.standing() == before
         } else {
@@ -230,8 +346,8 @@ test "a pupil stands where they would without their absent and unmarked slips" (
         }
       }
       :teach(today) => for skill in Skill.all[..3] {
-        pupil.teach(skill, monday.with_day(today))
-        never_away.teach(skill, monday.with_day(today))
+        pupil.teach(skill, march(today))
+        never_away.teach(skill, march(today))
       }
     }
 
@@ -253,7 +369,7 @@ test "slips that a move doesn't take along count the same if they're marked afte
     skill = Skill.all[to]
     for (day, at, is_good) in pile {
       if at == to and day >= today { continue }
-      slip = on_time.new_slip(monday.with_day(day), Skill.all[at])
+      slip = on_time.new_slip(march(day), Skill.all[at])
       on_time.hand_out(slip)
       on_time.mark(slip, score(is_good))
       late.hand_out(slip)
@@ -264,8 +380,8 @@ test "slips that a move doesn't take along count the same if they're marked afte
     // what a move takes along is tested above.
     if on_time.standing().next_skill() == skill or late.history.has(:placed(skill)) { break }
     if late.slips().any(slip => slip.code.skill == skill and slip.day.day >= today) { break }
-    on_time.move_to(skill, monday.with_day(today))
-    late.move_to(skill, monday.with_day(today))
+    on_time.move_to(skill, march(today))
+    late.move_to(skill, march(today))
   }
 
   for (slip, outcome) in marks { late.mark(slip, outcome) }
@@ -285,7 +401,7 @@ test "moves that are undone leave no trace, whenever the slips before them are m
 
   var left_alone = copy moved
   slips = moved.slips()
-  today = monday.with_day(5)
+  today = march(5)
   for (to, day, is_absent) in detour {
     moved.move_to(Skill.all[to], today)
     moved.give(day, Skill.all[to], no_score(is_absent))

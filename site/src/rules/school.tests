@@ -1,69 +1,6 @@
 import ./cards { cards_for }
-import ./fixtures { Marks, monday, outcome_of, waiting_at }
+import ./fixtures { Marks, ana, march, monday, outcome_of }
 import ./plan { Choices, plan_day }
-
-fn march(day: Int) -> time.Date { monday.with_day(day) }
-
-fn ana() -> Pupil {
-  Pupil { id: 1, name: "Ana", born: 2019, history: [:placed(:carrying)] }
-}
-
-test "printing a slip again neither repeats it nor forgets its marks" {
-  var pupil = ana()
-  slip = pupil.new_slip(monday, :carrying)
-  pupil.hand_out(slip)
-  pupil.mark(slip, :marked([2]))
-  pupil.hand_out(slip)
-  expect pupil.slips().map(it => it.outcome) == [:marked([2])]
-}
-
-test "planning a day again keeps its marks, its absences and the other days" {
-  var pupil = ana()
-  for day in 1..=4 { pupil.hand_out(pupil.new_slip(march(day), :carrying)) }
-  pupil.mark(pupil.slips()[0], :marked([]))
-  pupil.mark(pupil.slips()[1], :absent)
-  for day in 1..=3 { pupil.forget_unmarked(march(day)) }
-  expect pupil.slips().map(it => it.day.day) == [1, 2, 4]
-}
-
-test "a mistaken move can be put right without losing a good slip" {
-  var pupil = ana()
-  slip = pupil.new_slip(monday, :carrying)
-  pupil.hand_out(slip)
-  pupil.mark(slip, :marked([]))
-  pupil.move_to(:counting, monday)
-  expect pupil.standing().next_skill() == :counting
-  pupil.move_to(:carrying, monday)
-  expect pupil.standing().reason() == :nearly_there
-}
-
-test "a move ends a wait, even if it replaces another and leads back to the same skill" {
-  var pupil = Pupil { ..ana(), history: waiting_at(:borrowing) }
-  skill = pupil.standing().next_skill()
-  pupil.move_to(:remainders, march(2))
-  pupil.move_to(skill, march(2))
-  expect pupil.standing().next_skill() == skill and pupil.standing().waiting().is_empty()
-}
-
-test "in a year of slips for forty pupils, no code is used twice" {
-  var seeds = Set<Int>()
-  for days in 0..365 {
-    day = monday.plus_days(days) else panic("no such day")
-    for id in 1..=40 {
-      seeds.add(Pupil { ..ana(), id }.new_slip(day, :carrying).code.seed)
-    }
-  }
-
-  expect seeds.size == 365 * 40
-}
-
-test "a second slip of the same tables on one day has another even code" {
-  var pupil = ana()
-  check = pupil.new_slip(monday, :hard_tables, is_check: true)
-  pupil.hand_out(check)
-  slip = pupil.new_slip(monday, :hard_tables)
-  expect check.code.is_even() and slip.code.is_even() and slip.code != check.code
-}
 
 test "a saved class keeps its even codes, and is refused if a skill with no tables has one" {
   var school = School()
@@ -72,10 +9,6 @@ test "a saved class keeps its even codes, and is refused if a skill with no tabl
   saved = json.encode(school)
   expect json.try_decode<School>(saved) == school
   expect json.try_decode<School>(saved.replace("hard_tables", "division_facts")) is none
-}
-
-test "any day has a slip" (day: time.Date, id: Int) {
-  expect Pupil { ..ana(), id }.new_slip(day, :carrying).day == day
 }
 
 test "a name is taken however it's capitalized, but not by its own pupil" {
@@ -221,59 +154,4 @@ fn print_day(edit school: School, choices: Choices) {
       .last_where(it => it.code.skill == card.slip.code.skill and it.outcome is :marked(_))
     expect latest?.outcome == Outcome.marked([])
   }
-}
-
-type Week = List<Marks> where it.size <= 5
-
-test "slips for the days to come count the same if they're printed before a move to their skill" (
-  start: Skill,
-  past: Week,
-  mistake: Skill?,
-  goal: Skill,
-  coming: Week,
-) {
-  var moved_first = Pupil { ..ana(), history: [:placed(start)] }
-  for i, marks in past {
-    slip = moved_first.new_slip(march(1 + i), moved_first.standing().next_skill())
-    moved_first.hand_out(Slip { ..slip, outcome: outcome_of(marks) })
-  }
-
-  var printed_first = copy moved_first
-  skill = each(start, goal)
-  slips = List.filled_by(coming.size, i => moved_first.new_slip(march(8 + i), skill))
-  moved_first.move_to(skill, march(8))
-  for slip in slips {
-    moved_first.hand_out(slip)
-    printed_first.hand_out(slip)
-  }
-
-  if mistake is some(wrong) { printed_first.move_to(wrong, march(8)) }
-  printed_first.move_to(skill, march(8))
-  for i, slip in slips {
-    moved_first.mark(slip, outcome_of(coming[i]))
-    printed_first.mark(slip, outcome_of(coming[i]))
-    expect printed_first.standing() == moved_first.standing()
-  }
-}
-
-test "a move isn't undone by the late marks of slips that were done before it" {
-  var pupil = ana()
-  for day in 1..=2 { pupil.hand_out(pupil.new_slip(march(day), :borrowing)) }
-  skill = each(Skill.borrowing, Skill.remainders)
-  pupil.move_to(skill, march(3))
-  for slip in pupil.slips() { pupil.mark(slip, outcome_of(:all_missed)) }
-  expect pupil.standing().next_skill() == skill
-}
-
-test "a slip that's still to be done counts after a move to its skill, though another was marked" {
-  var pupil = ana()
-  ahead = [3, 4].map(day => pupil.new_slip(march(day), :carrying))
-  for slip in ahead { pupil.hand_out(slip) }
-
-  pupil.move_to(:counting, monday)
-  pupil.hand_out(Slip { ..pupil.new_slip(monday, :counting), outcome: :marked([]) })
-  pupil.move_to(:carrying, march(2))
-  for slip in ahead { pupil.mark(slip, :marked([])) }
-
-  expect pupil.standing().next_skill() == :borrowing
 }
