@@ -4,11 +4,12 @@ import json { Json }
 import locale
 import storage
 import time
+import ./rules/entries { Lesson }
 import ./rules/example { example_school }
+import ./rules/names { Name }
 import ./rules/order { in_order }
 import ./rules/plan { Assignment }
-import ./rules/progress { Lesson }
-import ./rules/pupils { Name, Year }
+import ./rules/pupils { Year }
 import ./rules/school { Handout, School }
 import ./rules/sheets { Paper }
 import ./rules/skills { Skill }

@@ -6,8 +6,9 @@ import messages
 import time
 import extra/data_table
 import widgets/dialog
+import ../rules/entries { Entry, Lesson }
 import ../rules/placements { as_counted }
-import ../rules/progress { Entry, Lesson, Effect, effects_of }
+import ../rules/progress { Effect, effects_of }
 import ../rules/pupils { Pupil }
 import ../rules/slips { Slip }
 import ../store

@@ -1,7 +1,7 @@
 import test_tabs { BrowserTab, css, in_row, open_tab }
 import ../controls { lessons_to_give }
+import ../rules/entries { Entry }
 import ../rules/fixtures { good, hard, slip, waiting_at }
-import ../rules/progress { Entry }
 import ../rules/school { School }
 import ../steps { choose_day, open_school }
 

@@ -1,7 +1,8 @@
 // The fields that describe a pupil, for adding one or changing one.
 import messages
 import unicode
-import ../rules/pupils { Name, Year, as_read, longest_name }
+import ../rules/names { Name, as_read, longest_name }
+import ../rules/pupils { Year }
 import ../rules/skills { Skill }
 import ../store
 import ./titles { title }

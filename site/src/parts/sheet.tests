@@ -5,7 +5,7 @@ import ../controls { holds, overlap }
 import ../rules/cards { longest_wording }
 import ../rules/dice { Dice }
 import ../rules/fixtures { good, waiting_at }
-import ../rules/pupils { Name, longest_name }
+import ../rules/names { Name, longest_name }
 import ../rules/school { School }
 import ../rules/skills { Skill }
 import ../steps { add_pupils, open_school, open_with, run_day }

@@ -1,9 +1,10 @@
 // What goes on a slip and on its key, and how tall each is. Every length is in millimetres. The
 // page draws from these same numbers, so what's packed is what's printed.
 import ./lettering { Lettering, Style, most_lines }
+import ./names { longest_name }
 import ./plan { Assignment, Choices, have_own_ids, plan_day }
 import ./progress { leads_to_mastery }
-import ./pupils { Pupil, longest_name }
+import ./pupils { Pupil }
 import ./sheets { Paper }
 import ./skills { Skill }
 import ./slips { Slip }

@@ -1,7 +1,7 @@
 // Short ways to write a pupil and their history in a test.
 import time
 import ./codes { Code }
-import ./progress { Entry, Lesson }
+import ./entries { Entry, Lesson }
 import ./pupils { Pupil }
 import ./skills { Skill }
 import ./slips { Outcome, Slip }

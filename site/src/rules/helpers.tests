@@ -1,5 +1,6 @@
+import ./entries { Entry }
 import ./fixtures { good, hard, shaky }
-import ./progress { Entry, standing_of }
+import ./progress { standing_of }
 
 fn seat(born: Int, history: List<Entry>) -> Seat {
   standing = standing_of(history)

@@ -1,7 +1,7 @@
 // Keeps a history in the order in which it counts. That's by day between one move and the next, and
 // by printing within a day. A lesson goes where a slip for its day would.
 import time
-import ./progress { Entry }
+import ./entries { Entry, is_marked }
 
 part proofs/order
 
@@ -119,8 +119,6 @@ fn overtakes(entry: Entry, other: Entry) -> Bool {
 }
 
 spec fn is_mark_or_move(entry: Entry) -> Bool { is_marked(entry) or entry.is_move() }
-
-pub fn is_marked(entry: Entry) -> Bool { entry is :slip(slip) and slip.outcome is :marked(_) }
 
 // How many entries come before the run of such ones at the end.
 pub fn size_without_last(history: [Entry], is_such: fn(Entry) -> Bool) -> Size {

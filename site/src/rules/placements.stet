@@ -1,7 +1,8 @@
 // Which moves by hand count. A history keeps them all, and this is worked out from its marks each
 // time, so a late mark can bring back a move that had been replaced or undone.
-import ./order { add_by_day, is_in_order, is_marked, size_without_last }
-import ./progress { Entry, standing_after, standing_of }
+import ./entries { Entry, is_dated, is_marked }
+import ./order { add_by_day, is_in_order, size_without_last }
+import ./progress { standing_after, standing_of }
 import ./skills { Skill }
 
 // The history as it counts. A move is left out if there's no marked slip between it and the next.
@@ -86,8 +87,6 @@ pub spec fn stands_at(counted: [Entry], skill: Skill) -> Bool {
     standing.next_skill() == skill and every other: Skill { not standing.is_waiting(other) }
   }
 }
-
-pub spec fn is_dated(entry: Entry) -> Bool { entry is :slip(_) | :lesson(_) }
 
 // Where the moves begin that a move back undid. It's none if a slip has since been marked among
 // them.

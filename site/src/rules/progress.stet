@@ -1,23 +1,9 @@
 // Where a pupil stands on the map, which is never saved. It's worked out from their
 // history each time, so a mark that's late or corrected has the same effect as one made on time.
-import time
+import ./entries { Entry, is_evidence }
 import ./skills { Skill, skill_count }
-import ./slips { Slip }
 
 part proofs/progress
-
-// `placed` is a move: the teacher's decision to start a pupil at a skill. So is `moved_back`, but
-// when it was made, it undid that many moves before it. Both names are saved.
-pub type Entry = placed(Skill) | moved_back(skill: Skill, moves: Size) | slip(Slip) | lesson(Lesson)
-
-pub fn Entry.is_move(self) -> Bool { self is :placed(_) | :moved_back(_, _) }
-
-pub fn Entry.moves_to(self) -> Skill? {
-  if self is :placed(skill) | :moved_back(skill, _) { skill } else { none }
-}
-
-// `day` is the one that the lesson counts on, which may be later than the one that it was given on.
-pub data Lesson { day: time.Date, skill: Skill }
 
 // A slip's trouble is added up until a good one clears it.
 pub table Verdict | trouble: Int {
@@ -179,13 +165,6 @@ pub spec fn standing_after(history: [Entry]) -> Standing? { replayed(history.fil
 
 pub spec fn leads_to_mastery(history: [Entry], skill: Skill) -> Bool {
   replayed(history.filter(is_evidence)) is some(standing) and standing.has_mastered(skill)
-}
-
-pub spec fn is_evidence(entry: Entry) -> Bool {
-  match entry {
-    :placed(_) | :moved_back(_, _) | :lesson(_) => true
-    :slip(slip) => slip.outcome != :absent and slip.outcome != :unmarked
-  }
 }
 
 spec fn is_marked(entry: Entry) -> Bool { entry is :slip(slip) and slip.outcome is :marked(_) }

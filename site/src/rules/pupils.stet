@@ -1,26 +1,16 @@
 // A pupil, and the changes that can be made to their history.
 import time
-import unicode
 import ./codes { Code, seed_count }
 import ./drills { asks_evenly }
-import ./order { add_by_day, in_order, is_added, is_in_order, is_marked, only_adds }
-import ./placements { as_counted, is_at, is_dated, move_for }
-import ./progress {
-  Entry, Lesson, Effect, Standing, falls_short, is_evidence, effects_of, standing_of, verdict,
-}
+import ./entries { Entry, Lesson, is_dated, is_evidence, is_marked }
+import ./names { Name }
+import ./order { add_by_day, in_order, is_added, is_in_order, only_adds }
+import ./placements { as_counted, is_at, move_for }
+import ./progress { Effect, Standing, effects_of, falls_short, standing_of, verdict }
 import ./skills { Skill }
 import ./slips { Outcome, Slip, is_toggle }
 
-pub const longest_name = 30
-
-pub type Name = Text where 1 <= it.char_count() <= longest_name
 pub type Year = Int where 1900 <= it <= 9999
-
-// A name as a child would read it off a slip, without its case, its spacing or its hidden letters.
-pub fn as_read(name: Str) -> Text {
-  printed = name.chars.list().filter(letter => not unicode.is_default_ignorable(letter))
-  unicode.name_key(unicode.nfkc(Text.from_chars(printed)).words().list().join(" "))
-}
 
 // Keeping the year of birth lets the whole class grow older without anyone being edited.
 pub data Pupil {

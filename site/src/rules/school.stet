@@ -2,12 +2,12 @@
 import json { Json }
 import time
 import ./codes { Code }
+import ./entries { Entry }
+import ./names { Name, as_read }
 import ./order { only_adds }
 import ./plan { Assignment, have_own_ids }
-import ./progress { Entry, falls_short, standing_after }
-import ./pupils {
-  Name, Pupil, Year, as_read, is_entry_for, is_marking, is_toggling, outlasts_planning_again,
-}
+import ./progress { falls_short, standing_after }
+import ./pupils { Pupil, Year, is_entry_for, is_marking, is_toggling, outlasts_planning_again }
 import ./skills { Skill }
 import ./slips { Outcome, Slip }
 

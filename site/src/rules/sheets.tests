@@ -3,7 +3,7 @@ import ../parts/slip { typeset }
 import ./cards { Card }
 import ./codes { Code }
 import ./fixtures { monday }
-import ./pupils { longest_name }
+import ./names { longest_name }
 import ./skills { Skill }
 import ./slips { Slip }
 

@@ -1,7 +1,7 @@
 import test_tabs { css, open_tab }
 import ../controls { holds, overlap }
 import ../rules/fixtures { good, hard }
-import ../rules/pupils { Name }
+import ../rules/names { Name }
 import ../rules/school { School }
 import ../rules/skills { Skill }
 import ../steps { open_school }
