@@ -7,9 +7,8 @@ import time
 import extra/data_table
 import widgets/dialog
 import ../rules/entries { Entry, Lesson }
-import ../rules/placements { as_counted }
 import ../rules/progress { Effect, effects_of }
-import ../rules/pupils { Pupil }
+import ../rules/pupils { Pupil, as_counted }
 import ../rules/slips { Slip }
 import ../store
 import ./result { Result }

@@ -43,3 +43,7 @@ pub fn outcome_of(marks: Marks) -> Outcome {
     :cleared => :unmarked
   }
 }
+
+// With four days and three skills, generated steps often meet on the same slip.
+pub type Day = Int where 1 <= it <= 4
+pub type Early = Int where 0 <= it <= 2
