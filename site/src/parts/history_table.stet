@@ -8,7 +8,7 @@ import extra/data_table
 import widgets/dialog
 import ../rules/entries { Entry, Lesson }
 import ../rules/progress { Effect, effects_of }
-import ../rules/pupils { Pupil, as_counted }
+import ../rules/pupils { Pupil, with_moves_settled }
 import ../rules/slips { Slip }
 import ../store
 import ./result { Result }
@@ -83,7 +83,7 @@ action take_back(pupil_id: Int, position: Size, lesson: Lesson) {
 }
 
 pub view HistoryTable(pupil: Pupil) {
-  live counted = as_counted(pupil.history)
+  live counted = with_moves_settled(pupil.history)
   live rows = rows_for(@counted)
   live effects = effects_of(@counted)
   live columns = [

@@ -193,7 +193,10 @@ fn after_if_it_returns(standing: Standing, entry: Entry) -> Standing? { standing
 
 fn Standing.after(take self, entry: Entry) -> Standing {
   claim if not is_evidence(entry) { identical(result, old self) }
-  claim if entry is :placed(skill) { is_just_moved(result, skill) }
+
+  // A history as it counts has no `:moved_back`, but one that came here would be like any move.
+  claim if entry is :placed(skill) | :moved_back(skill, _) { is_just_moved(result, skill) }
+
   claim result.marked == old @marked + if is_marked(entry) { 1 } else { 0 }
 
   // A marked slip is judged by its own misses, and is put down to its own skill.

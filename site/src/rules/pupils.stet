@@ -11,7 +11,7 @@ import ./progress {
 import ./skills { Skill }
 import ./slips { Outcome, Slip, is_toggle }
 
-part pupils/lessons, pupils/marks, pupils/moves
+part pupils/lessons, pupils/marks, pupils/moves, proofs/pupils
 
 pub type Year = Int where 1900 <= it <= 9999
 
@@ -36,8 +36,9 @@ pub fn Pupil.standing(self) -> Standing { standing_of(@counted()) }
 pub fn Pupil.counted(self) -> List<Entry> {
   claim is_permutation(result.filter(is_dated), @history.filter(is_evidence).filter(is_dated))
   claim if is_in_order(@history) { is_in_order(result) }
+  claim result.all(entry => entry is not :moved_back(_, _))
 
-  as_counted(without_blanks(@history))
+  with_moves_settled(without_blanks(@history))
 }
 
 pub proof fn blanks_never_bear_on_what_counts(a: Pupil, b: Pupil) {

@@ -160,7 +160,7 @@ test "a pupil's slips and lessons count in the order that a plain model gives" (
       }
     }
 
-    expect as_counted(pupil.history) == model.history()
+    expect with_moves_settled(pupil.history) == model.history()
   }
 }
 

@@ -4,7 +4,7 @@
 part of pupils
 
 // A move starts its skill afresh, so it goes before any slips of that skill that are still to
-// be done. Whether it replaces or undoes earlier ones is for `as_counted` to say.
+// be done. Whether it replaces or undoes earlier ones is for `with_moves_settled` to say.
 pub fn Pupil.move_to(edit self, skill: Skill, today: time.Date) {
   claim is_permutation(@history.filter(is_dated), (old @history).filter(is_dated))
   claim if @standing() returns standing { standing.next_skill() == skill }
@@ -52,17 +52,19 @@ spec fn stands_at(counted: [Entry], skill: Skill) -> Bool {
 // undoes, since late marks can change where the pupil stood before them.
 fn move_for(history: [Entry], skill: Skill) -> Entry {
   claim result.moves_to() == skill
-  claim if result is :moved_back(_, _) and as_counted(history + [result]) returns counted {
-    stands_at(counted, skill)
+  claim if result is :moved_back(_, _) and with_moves_settled(history + [result]) returns settled {
+    stands_at(settled, skill)
   }
 
-  for i, from in open_moves(history) {
-    back = Entry.moved_back(skill, i + 1)
-    counted = as_counted(history + [back])
+  // It undoes as few as it can.
+  replaceable = replaceable_moves(history)
+  for i, from in reverse replaceable {
+    back = Entry.moved_back(skill, replaceable.size - i)
+    settled = with_moves_settled(history + [back])
 
     // A move that has a wait to end is counted, wherever it leads.
-    is_undoing = moves_in(counted) == moves_in(as_counted(history[..from]))
-    if is_undoing and is_at(counted, skill) { return back }
+    is_undoing = moves_in(settled) == moves_in(with_moves_settled(history[..from]))
+    if is_undoing and is_at(settled, skill) { return back }
   }
 
   :placed(skill)
@@ -83,10 +85,10 @@ fn with_move(history: [Entry], move: Entry, skill: Skill, today: time.Date) -> L
       and every i in at + 1..result.size { is_to_be_done(result[i], today) }
   }
 
-  unsorted = as_counted(history + [move])
-  counted = in_order(unsorted)
-  first = counted.find_where(entry => is_awaited(entry, skill, today)) else counted.size
-  taken = counted[first..].filter(entry => is_to_be_done(entry, today))
+  unsorted = with_moves_settled(history + [move])
+  settled = in_order(unsorted)
+  first = settled.find_where(entry => is_awaited(entry, skill, today)) else settled.size
+  taken = settled[first..].filter(entry => is_to_be_done(entry, today))
   past = history.filter(entry => not taken.has(entry))
   coming = in_order(history.filter(entry => taken.has(entry)))
   moved = past[..] + [move] + coming[..]
@@ -97,11 +99,11 @@ fn with_move(history: [Entry], move: Entry, skill: Skill, today: time.Date) -> L
   prove moved.filter(is_dated) == (past + coming).filter(is_dated)
   prove moved[past.size] == move
   prove every entry in coming { is_to_be_done(entry, today) }
-  proof permutation_filter(counted, unsorted, is_dated)
-  prove is_permutation(counted.filter(is_dated), history.filter(is_dated))
-  prove every entry in history.filter(is_dated) { counted.filter(is_dated).has(entry) }
-  prove every entry in history { not is_dated(entry) or counted.has(entry) }
-  prove every entry in counted { not is_awaited(entry, skill, today) or taken.has(entry) }
+  proof permutation_filter(settled, unsorted, is_dated)
+  prove is_permutation(settled.filter(is_dated), history.filter(is_dated))
+  prove every entry in history.filter(is_dated) { settled.filter(is_dated).has(entry) }
+  prove every entry in history { not is_dated(entry) or settled.has(entry) }
+  prove every entry in settled { not is_awaited(entry, skill, today) or taken.has(entry) }
 
   prove every entry in past { not is_awaited(entry, skill, today) }
   proof filter_none(coming, is_evidence)
@@ -127,60 +129,65 @@ fn is_awaited(entry: Entry, skill: Skill, today: time.Date) -> Bool {
   is_to_be_done(entry, today) and entry is :slip(slip) and slip.code.skill == skill
 }
 
-// The history as it counts. A move is left out if there's no marked slip between it and the next.
-// So is that one, if it leads back to where the pupil stood and has no wait to end.
-pub fn as_counted(history: [Entry]) -> List<Entry> {
+// Leaves out the moves that have been replaced, and those that only undo others. Each that's left
+// becomes a plain `:placed`.
+pub fn with_moves_settled(history: [Entry]) -> List<Entry> {
   claim is_permutation(result.filter(is_dated), history.filter(is_dated))
   claim if is_in_order(history) { is_in_order(result) }
+  claim result.all(entry => entry is not :moved_back(_, _))
 
   // Whether a new move counts or undoes others, it leaves the pupil at its skill.
   claim if history.last() is some(:placed(skill)) { stands_at(result, skill) }
 
   at = history.find_last_where(entry => entry.is_move()) else return history
-  skill = history[at].moves_to() else panic("not a move")
-  undone = first_undone(history[..at], history[at])
-  from = undone else open_moves(history[..at]).last() else at
-  before = joined(as_counted(history[..from]), history[from..at])
-  since = history[at + 1..]
-  prove history == history[..from] + history[from..at] + [history[at]] + since
+  (move, since) = (history[at], history[at + 1..])
+  from = first_replaced(history[..at], move) else at
+  before = joined(with_moves_settled(history[..from]), history[from..at])
+  proof splitting_at_a_move(history, from, at)
   prove is_permutation(before.filter(is_dated) + since.filter(is_dated), history.filter(is_dated))
-  prove if is_in_order(history) { is_in_order(history[..from]) and is_in_order(since) } by {
-    if is_in_order(history) {
-      order.a_part_is_in_order(history, 0, from)
-      order.a_part_is_in_order(history, at + 1, history.size)
-    }
+  prove if history.last() is some(last) and last.is_move() { at == history.size - 1 }
+
+  if from < at and only_undoes(history[..at], move, standing_of(before)) {
+    return joined(before, since)
   }
 
-  prove if history.last() is some(move) and move.is_move() { at == history.size - 1 }
-  if from < at {
-    standing = standing_of(before)
-    if standing.waiting().is_empty() and (undone is not none or standing.next_skill() == skill) {
-      return joined(before, since)
-    }
+  after_move(before, move.moves_to() else panic("not a move"), since)
+}
+
+// The positions of the moves that a new one would replace: those that no marked slip comes after.
+fn replaceable_moves(history: [Entry]) -> List<Size> {
+  claim result.all(at => at < history.size)
+
+  var found = List<Size>()
+  for at in size_without_last(history, entry => not is_marked(entry))..history.size {
+    if history[at].is_move() { found.push(at) }
   }
 
-  after_move(before, skill, since)
+  found
+}
+
+// Where the moves begin that this one replaces. A move back goes only as far as it first did.
+fn first_replaced(earlier: [Entry], move: Entry) -> Size? {
+  claim if result is some(from) { from < earlier.size }
+
+  first_undone(earlier, move) else replaceable_moves(earlier).first()
 }
 
 // Where the moves begin that a move back undid. It's none if a slip has since been marked among
 // them.
-fn first_undone(history: [Entry], move: Entry) -> Size? {
-  claim if result is some(from) { from < history.size }
+fn first_undone(earlier: [Entry], move: Entry) -> Size? {
+  claim if result is some(from) { from < earlier.size }
 
   :moved_back(_, moves) = move else return none
-  open_moves(history).get(moves - 1)
+  replaceable = replaceable_moves(earlier)
+  replaceable.get(replaceable.size - moves)
 }
 
-// The positions of the moves that no marked slip has come after, with the latest first.
-fn open_moves(history: [Entry]) -> List<Size> {
-  claim result.all(at => at < history.size)
-
-  var open = List<Size>()
-  for at in reverse size_without_last(history, entry => not is_marked(entry))..history.size {
-    if history[at].is_move() { open.push(at) }
-  }
-
-  open
+// A move undoes those that it replaces if it leads to where the pupil stands without them, or did
+// when it was made. But one that has a wait to end counts, wherever it leads.
+fn only_undoes(earlier: [Entry], move: Entry, without_them: Standing) -> Bool {
+  without_them.waiting().is_empty()
+    and (first_undone(earlier, move) is not none or without_them.next_skill() == move.moves_to())
 }
 
 fn after_move(before: [Entry], skill: Skill, since: [Entry]) -> List<Entry> {
@@ -196,29 +203,30 @@ fn after_move(before: [Entry], skill: Skill, since: [Entry]) -> List<Entry> {
 }
 
 // Adds the rest without its moves. With none between them, slips and lessons count by their days.
-fn joined(take counted: List<Entry>, rest: [Entry]) -> List<Entry> {
+fn joined(take settled: List<Entry>, rest: [Entry]) -> List<Entry> {
   claim is_permutation(
     result.filter(is_dated),
-    (old counted).filter(is_dated) + rest.filter(is_dated),
+    (old settled).filter(is_dated) + rest.filter(is_dated),
   )
-  claim if is_in_order(old counted) { is_in_order(result) }
-  claim if rest.is_empty() { result == old counted }
+  claim if is_in_order(old settled) { is_in_order(result) }
+  claim if rest.is_empty() { result == old settled }
+  claim result.all(entry => not entry.is_move() or (old settled).has(entry))
 
   for done, entry in rest {
     invariant is_permutation(
-      counted.filter(is_dated),
-      (old counted).filter(is_dated) + rest[..done].filter(is_dated),
+      settled.filter(is_dated),
+      (old settled).filter(is_dated) + rest[..done].filter(is_dated),
     )
 
-    spec before = counted
+    spec before = settled
     if not entry.is_move() {
-      add_by_day(edit counted, entry)
-      prove is_permutation(counted, before + [entry])
-      proof permutation_filter(counted, before + [entry], is_dated)
+      add_by_day(edit settled, entry)
+      prove is_permutation(settled, before + [entry])
+      proof permutation_filter(settled, before + [entry], is_dated)
     }
 
     prove rest[..done + 1] == rest[..done] + [entry]
   }
 
-  counted
+  settled
 }
