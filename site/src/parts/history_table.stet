@@ -6,10 +6,8 @@ import messages
 import time
 import extra/data_table
 import widgets/dialog
-import ../rules/entries { Entry, Lesson }
-import ../rules/progress { Effect, effects_of }
-import ../rules/pupils { Pupil, with_moves_settled }
-import ../rules/slips { Slip }
+import ../rules/entries { Lesson }
+import ../rules/pupils { Listed, Pupil }
 import ../store
 import ./result { Result }
 import ./titles { title }
@@ -32,42 +30,34 @@ table Say                         | text: Literal? {
 
 Say is translated
 
-// `position` is the entry's place in the history as it counts. A lesson has no code.
-data Row { position: Size, day: time.Date, skill: Text, code: Text, missed: Text }
+// `at` is the row's place in the pupil's timeline. A lesson has no code.
+data Row { at: Size, day: time.Date, skill: Text, code: Text, missed: Text }
 Row is fields.Fields
 
-fn row_for(position: Size, slip: Slip) -> Row {
-  skill = title(slip.code.skill)
-  Row {
-    position,
-    day: slip.day,
-    skill: if slip.is_check { say(:check(skill)) } else { skill },
-    code: slip.code.printed(),
-    missed: if slip.outcome is :marked(missed) { missed.map(it => "{it}").join(", ") } else { "" },
-  }
-}
-
-fn rows_for(counted: [Entry]) -> List<Row> {
-  var rows = List<Row>()
-  for position, entry in reverse counted {
-    match entry {
-      :slip(slip) => rows.push(row_for(position, slip))
-      :lesson(lesson) => {
-        skill = say(:lesson(title(lesson.skill)))
-        rows.push(Row { position, day: lesson.day, skill, code: "", missed: "" })
+fn row_for(at: Size, listed: Listed) -> Row {
+  match listed {
+    :slip(slip, _) => {
+      skill = title(slip.code.skill)
+      Row {
+        at,
+        day: slip.day,
+        skill: if slip.is_check { say(:check(skill)) } else { skill },
+        code: slip.code.printed(),
+        missed: if slip.outcome is :marked(missed) {
+          missed.map(it => "{it}").join(", ")
+        } else {
+          ""
+        },
       }
-      :placed(_) | :moved_back(_, _) => {}
+    }
+    :lesson(lesson, _) => Row {
+      at,
+      day: lesson.day,
+      skill: say(:lesson(title(lesson.skill))),
+      code: "",
+      missed: "",
     }
   }
-
-  rows
-}
-
-// Entries that are alike keep their order as they're counted.
-fn position_in_history(pupil: Pupil, counted: [Entry], position: Size) -> Size {
-  entry = counted[position]
-  alike = List.filled_by(pupil.history.size, i => i).filter(i => pupil.history[i] == entry)
-  alike[counted[..position].count(other => other == entry)]
 }
 
 action take_back(pupil_id: Int, position: Size, lesson: Lesson) {
@@ -83,9 +73,8 @@ action take_back(pupil_id: Int, position: Size, lesson: Lesson) {
 }
 
 pub view HistoryTable(pupil: Pupil) {
-  live counted = with_moves_settled(pupil.history)
-  live rows = rows_for(@counted)
-  live effects = effects_of(@counted)
+  live timeline = pupil.timeline()
+  live rows = List.filled_by(@timeline.size, at => row_for(at, @timeline[at])).reversed()
   live columns = [
     data_table.column("day", say(:day), width: 140),
     data_table.column("skill", say(:skill), cell_class: "wrap"),
@@ -93,19 +82,19 @@ pub view HistoryTable(pupil: Pupil) {
     data_table.column("missed", say(:missed), sortable: false, cell_class: "wrap"),
     data_table.column("result", say(:result), width: 380, cell_class: "wrap", has_data: false),
   ]
-  live table = data_table.table(@rows, row => "{row.position}", @columns, is_paged: false)
+  live table = data_table.table(@rows, row => "{row.at}", @columns, is_paged: false)
 
   <data_table.Table table={@table} label={say(:label)} empty={say(:empty)}>
     view cell(row, field) {
-      entry = @counted.get(row.position) else return
-      match (field, entry) {
-        ("day", :slip(_)) => <a href="#mark/{row.day}">{locale.date(row.day)}</a>
+      listed = @timeline.get(row.at) else return
+      match (field, listed) {
+        ("day", :slip(_, _)) => <a href="#mark/{row.day}">{locale.date(row.day)}</a>
         ("day", _) => "{locale.date(row.day)}"
-        ("code", :slip(_)) => <a class="code" href="#code/{row.code}">{row.code}</a>
-        ("result", :slip(slip)) => <Result slip={slip} effect={@effects[row.position]}/>
-        ("result", :lesson(lesson)) => <button
+        ("code", :slip(_, _)) => <a class="code" href="#code/{row.code}">{row.code}</a>
+        ("result", :slip(slip, effect)) => <Result slip={slip} effect={effect}/>
+        ("result", :lesson(lesson, position)) => <button
           class="small"
-          on.click={take_back(pupil.id, position_in_history(pupil, @counted, row.position), lesson)}
+          on.click={take_back(pupil.id, position, lesson)}
         >
           <Icon name={icons.undo_2}/>{say(:take_back)}
         </button>

@@ -1,4 +1,7 @@
-// A pupil, and the changes that can be made to their history.
+// A pupil and their history, which the files in pupils/ add to and change.
+//
+// `history` is all that's saved, and keeps every move, even one that was replaced or undone. So
+// whatever depends on the moves is read through `counted`, or on the pupil's page, `timeline`.
 import time
 import ./codes { Code, seed_count }
 import ./drills { asks_evenly }
@@ -56,4 +59,44 @@ fn without_blanks(history: [Entry]) -> List<Entry> {
 pub fn Pupil.effect_of(self, slip: Slip) -> Effect {
   counted = @counted()
   effects_of(counted)[counted.find(:slip(slip)) else return :stayed]
+}
+
+// A slip with what it did, or a lesson with its position in the history, for taking it back.
+pub type Listed = slip(Slip, Effect) | lesson(Lesson, position: Size)
+
+// Every slip and lesson, in the order that they count. Blank slips have to be settled with the rest
+// to find their places, which is why this isn't made from `counted`.
+pub fn Pupil.timeline(self) -> List<Listed> {
+  claim result.size == @history.filter(is_dated).size
+  claim every listed in result {
+    if listed is :lesson(lesson, at) { at < @history.size and @history[at] == :lesson(lesson) }
+  }
+
+  settled = with_moves_settled(@history)
+  effects = effects_of(settled)
+  var unlisted = lesson_positions(@history), timeline = List<Listed>()
+  for i, entry in settled {
+    invariant timeline.size == settled[..i].filter(is_dated).size
+
+    match entry {
+      :slip(slip) => timeline.push(:slip(slip, effects[i]))
+      :lesson(lesson) => {
+        // Lessons that are alike never pass each other, so this is the first such one that's left.
+        first = unlisted.find_where(at => @history[at] == entry) else panic("a lesson is lost")
+        timeline.push(:lesson(lesson, unlisted.remove(first)))
+      }
+      :placed(_) | :moved_back(_, _) => {}
+    }
+  }
+
+  timeline
+}
+
+fn lesson_positions(history: [Entry]) -> List<Size> {
+  var positions = List<Size>()
+  for at, entry in history {
+    if entry is :lesson(_) { positions.push(at) }
+  }
+
+  positions
 }

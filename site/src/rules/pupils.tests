@@ -160,7 +160,17 @@ test "a pupil's slips and lessons count in the order that a plain model gives" (
       }
     }
 
-    expect with_moves_settled(pupil.history) == model.history()
+    history = model.history()
+    expect with_moves_settled(pupil.history) == history
+    expect pupil.counted() == history.filter(it => it is not :slip(_) or is_marked(it))
+    expect pupil.timeline().map(entry_in) == history.filter(it => it is not :placed(_))
+  }
+}
+
+fn entry_in(listed: Listed) -> Entry {
+  match listed {
+    :slip(slip, _) => :slip(slip)
+    :lesson(lesson, _) => :lesson(lesson)
   }
 }
 

@@ -131,7 +131,7 @@ fn is_awaited(entry: Entry, skill: Skill, today: time.Date) -> Bool {
 
 // Leaves out the moves that have been replaced, and those that only undo others. Each that's left
 // becomes a plain `:placed`.
-pub fn with_moves_settled(history: [Entry]) -> List<Entry> {
+fn with_moves_settled(history: [Entry]) -> List<Entry> {
   claim is_permutation(result.filter(is_dated), history.filter(is_dated))
   claim if is_in_order(history) { is_in_order(result) }
   claim result.all(entry => entry is not :moved_back(_, _))
