@@ -7,7 +7,6 @@ import time
 import ./rules/entries { Lesson }
 import ./rules/example { example_school }
 import ./rules/names { Name }
-import ./rules/order { in_order }
 import ./rules/plan { Assignment }
 import ./rules/pupils { Year }
 import ./rules/school { Handout, School }
@@ -68,19 +67,11 @@ pub fn hand_out(plan: [Assignment]) { @saved.change(school => school.hand_out(pl
 pub fn forget_unmarked(day: time.Date) { @saved.change(school => school.forget_unmarked(day)) }
 
 pub fn mark(handout: Handout, outcome: Outcome) {
-  change_marks(handout, school => school.mark(handout, outcome))
+  @saved.change(school => school.mark(handout, outcome))
 }
 
 pub fn toggle_miss(handout: Handout, number: Int) {
-  change_marks(handout, school => school.toggle_miss(handout, number))
-}
-
-// A class that an earlier version saved can have unmarked slips out of order.
-fn change_marks(handout: Handout, make_change: fn(edit School)) {
-  @saved.change(school => {
-    school.change(handout.pupil_id, pupil => pupil.history = in_order(pupil.history))
-    make_change(edit school)
-  })
+  @saved.change(school => school.toggle_miss(handout, number))
 }
 
 pub fn restore(take school: School) {

@@ -7,7 +7,9 @@ import ./codes { Code, seed_count }
 import ./drills { asks_evenly }
 import ./entries { Entry, Lesson, is_dated, is_evidence, is_marked }
 import ./names { Name }
-import ./order { add_by_day, in_order, is_added, is_in_order, only_adds, size_without_last }
+import ./order {
+  add_by_day, are_marks_in_order, in_order, is_added, is_in_order, only_adds, size_without_last,
+}
 import ./progress {
   Effect, Standing, effects_of, falls_short, standing_after, standing_of, verdict,
 }
@@ -54,6 +56,17 @@ fn without_blanks(history: [Entry]) -> List<Entry> {
   claim result == history.filter(is_evidence)
 
   history.filter(entry => entry is not :slip(_) or is_marked(entry))
+}
+
+// A class that an earlier version saved can have unmarked slips out of order, and they have to be
+// put in order before they're marked. This changes no other history.
+pub fn Pupil.sorted(self) -> Pupil {
+  claim if is_in_order(@history) { result == self }
+  claim (result.id, result.name, result.born) == (@id, @name, @born)
+  claim is_permutation(result.history, @history)
+  claim if are_marks_in_order(@history) { is_in_order(result.history) }
+
+  Pupil { ..self, history: in_order(@history) }
 }
 
 pub fn Pupil.effect_of(self, slip: Slip) -> Effect {

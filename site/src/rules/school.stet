@@ -77,26 +77,32 @@ pub fn School.mark(edit self, handout: Handout, outcome: Outcome) {
   claim @pupils.size == old @pupils.size
   claim every i, before in old @pupils {
     if before.id == handout.pupil_id {
-      is_marking(before, @pupils[i], handout.slip, outcome)
+      is_marking(before.sorted(), @pupils[i], handout.slip, outcome)
     } else {
       @pupils[i] == before
     }
   }
 
-  @change(handout.pupil_id, pupil => pupil.mark(handout.slip, outcome))
+  @change(handout.pupil_id, pupil => {
+    pupil = pupil.sorted()
+    pupil.mark(handout.slip, outcome)
+  })
 }
 
 pub fn School.toggle_miss(edit self, handout: Handout, number: Int) {
   claim @pupils.size == old @pupils.size
   claim every i, before in old @pupils {
     if before.id == handout.pupil_id {
-      is_toggling(before, @pupils[i], handout.slip, number)
+      is_toggling(before.sorted(), @pupils[i], handout.slip, number)
     } else {
       @pupils[i] == before
     }
   }
 
-  @change(handout.pupil_id, pupil => pupil.toggle_miss(handout.slip, number))
+  @change(handout.pupil_id, pupil => {
+    pupil = pupil.sorted()
+    pupil.toggle_miss(handout.slip, number)
+  })
 }
 
 pub fn School.hand_out(edit self, plan: [Assignment]) {

@@ -86,6 +86,24 @@ test "a mark lands on one slip, though others have its day or its code" {
   expect school.handouts().map(it => it.slip.outcome) == expected
 }
 
+test "a slip that an earlier version saved out of order is put in order as it's marked" {
+  var school = School()
+  id = school.enroll("Ana", 2019, :carrying)
+  for day in [1, 3, 2] {
+    school.change(id, pupil => pupil.history.push(:slip(pupil.new_slip(march(day), :carrying))))
+  }
+
+  handout = copy school.handouts()[1]
+  if each(true, false) {
+    school.mark(handout, :marked([4]))
+  } else {
+    school.toggle_miss(handout, 4)
+  }
+
+  expect school.handouts().map(it => (it.slip.day.day, it.slip.outcome))
+    == [(1, :unmarked), (2, :unmarked), (3, :marked([4]))]
+}
+
 // With three pupils, three days and three skills, the steps often meet on the same slip.
 type OneOfThree = Int where 0 <= it <= 2
 
