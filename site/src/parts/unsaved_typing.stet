@@ -36,16 +36,12 @@ fn name_for(it: Dropped) -> Text? {
 pub fn warn(handout: Handout, typed: Str) {
   forget(handout)
   pupil = store.school.pupil(handout.pupil_id) else return
-  slips = pupil.slips_on(handout.slip.day)
-  slip = slips.first_where(it => it.code == handout.slip.code) else return
+  slip = pupil.latest(handout.slip) else return
   @dropped.push(Dropped { who: pupil.identity(), slip, typed })
 }
 
 pub fn forget(handout: Handout) {
-  @dropped.retain(
-    it => (it.who.id, it.slip.day, it.slip.code)
-      != (handout.pupil_id, handout.slip.day, handout.slip.code)
-  )
+  @dropped.retain(it => not (it.who.id == handout.pupil_id and it.slip.is_same_as(handout.slip)))
 }
 
 // It's at the foot of the window, where the Mark screen's rows don't move as it comes and goes.

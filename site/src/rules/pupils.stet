@@ -31,6 +31,9 @@ pub data Pupil {
 }
 
 // Tells a pupil from every other, in this class or any that replaces it, whatever they're called.
+// It's for what has to outlast a change of name: a tick, or a warning about unsaved typing. A
+// dialog is about the pupil as they were shown, so `School.remove` and `ChangeDialog` go by that
+// instead.
 pub data Identity { id: Int, tag: Int? }
 
 pub fn Pupil.identity(self) -> Identity { Identity { id: @id, tag: @tag } }

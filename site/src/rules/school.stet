@@ -54,7 +54,8 @@ pub fn School.tag_the_untagged(edit self, tag: Int) {
   for edit pupil in @pupils { pupil.tag = pupil.tag else tag }
 }
 
-// The name has to match too, since another tab may have put in a class that uses the same ids.
+// The teacher said yes to a name, so that has to match as well as the id. Another tab may have put
+// in a class that uses the same ids, or renamed the pupil, which an `Identity` wouldn't show.
 pub fn School.remove(edit self, id: Int, name: Str) {
   claim every pupil: Pupil {
     @pupils.has(pupil) == ((pupil.id != id or pupil.name != name) and (old @pupils).has(pupil))

@@ -15,6 +15,9 @@ pub data Slip {
   helper_id: Int? = none,
 } where outcome.fits(code.skill.questions)
 
+// A pupil's slips are told apart by their days and codes, whatever has become of them since.
+pub fn Slip.is_same_as(self, other: Slip) -> Bool { @day == other.day and @code == other.code }
+
 // Whether each missed number is on a slip of this many questions, and is listed once, in order.
 pub fn Outcome.fits(self, questions: Int) -> Bool {
   :marked(missed) = self else return true

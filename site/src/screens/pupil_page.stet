@@ -75,7 +75,8 @@ view Profile(pupil: Pupil) {
   />
   <div class="card table-card"><HistoryTable pupil={pupil}/></div>
   if @is_changing {
-    // It starts over if another tab changes who this is.
+    // It starts over if another tab changes the name or the age, so that Save can't put the old
+    // ones back. An `Identity` wouldn't change with them.
     <ChangeDialog key={(pupil.name, pupil.born)} pupil={pupil} on.close={@is_changing = false}/>
   }
 }

@@ -1,7 +1,7 @@
 import test_tabs { BrowserTab, css, in_row, open_tab, role }
 import ../controls { change_pupil, go_to, go_to_pupil, remove_this_pupil, submit_pupil }
 import ../rules/school { School }
-import ../steps { open_class, open_school, run_day }
+import ../steps { open_class, open_school, rename_pupil, run_day }
 
 with test_tabs
 
@@ -87,6 +87,26 @@ test "no dialog that was opened on one pupil changes another who has since been 
   rows = other.texts(css("tbody tr"))
   tab.click(css("dialog button", text: accept))
   expect rows.size == 3 and other.texts(css("tbody tr")) == rows
+}
+
+test "a yes to removing a pupil doesn't remove her once another tab has given her a new name" {
+  set_time_limit(120s)
+  tab = open_class()
+  go_to_pupil(tab, "Ana")
+  tab.click("Remove")
+  rename_pupil(open_tab("/"), "Ana", "Luz")
+  tab.click(css("dialog button", text: "Remove"))
+  expect tab.texts(css("tbody a")) == ["Inti", "Luz", "Rosa"]
+}
+
+test "the dialog that changes a pupil starts over when another tab changes her name or her age" {
+  set_time_limit(120s)
+  (field, value) = each(("Name", "Luz"), ("Age this year", "9"))
+  tab = open_class()
+  go_to_pupil(tab, "Ana")
+  tab.click("Change or move")
+  change_pupil(open_tab(tab.address()), field, value)
+  expect tab.value(role(:field, field)) == value
 }
 
 test "a class that's entered after the last made-up pupil is removed isn't called an example" {

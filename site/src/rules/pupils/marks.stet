@@ -46,7 +46,6 @@ pub fn Pupil.new_slip(self, day: time.Date, skill: Skill, is_check: Bool = false
   slip
 }
 
-// A pupil's slips are told apart by their days and codes.
 pub spec fn is_entry_for(entry: Entry, slip: Slip) -> Bool {
   entry is :slip(recorded) and recorded.day == slip.day and recorded.code == slip.code
 }
@@ -80,10 +79,11 @@ pub fn Pupil.hand_out(edit self, slip: Slip) {
 }
 
 fn Pupil.position_of(self, wanted: Slip) -> Size? {
-  @history.find_where(
-    entry => entry is :slip(slip) and slip.day == wanted.day and slip.code == wanted.code
-  )
+  @history.find_where(entry => entry is :slip(slip) and slip.is_same_as(wanted))
 }
+
+// The slip with the marks that it has now, unless it has been forgotten.
+pub fn Pupil.latest(self, slip: Slip) -> Slip? { slip_in(@history[try @position_of(slip)]) }
 
 // Changes what became of a slip. Another tab may have forgotten it, and then nothing happens.
 pub fn Pupil.mark(edit self, slip: Slip, outcome: Outcome) {
@@ -100,8 +100,7 @@ pub fn Pupil.toggle_miss(edit self, slip: Slip, number: Int) {
   claim is_toggling(old self, self, slip, number)
   claim if is_in_order(old @history) { is_in_order(@history) }
 
-  at = @position_of(slip) else return
-  :slip(latest) = @history[at] else return
+  latest = @latest(slip) else return
   @mark(slip, latest.outcome.toggled(number, slip.code.skill.questions))
 }
 
