@@ -47,7 +47,6 @@
   "site/src/parts/example_notice.Say.leave: Start my own class": "Empezar con mi aula",
   "site/src/parts/example_notice.Say.notice: This is an example class, so try anything.": "Esta aula es de ejemplo: pruebe lo que quiera.",
   "site/src/parts/example_notice.Say.question: Clear the example class?": "¿Borrar el aula de ejemplo?",
-  "site/src/parts/history_table.Say.check: Helper check: {skill}": "Prueba de ayudante: {skill}",
   "site/src/parts/history_table.Say.code: Code": "Código",
   "site/src/parts/history_table.Say.day: Day": "Día",
   "site/src/parts/history_table.Say.empty: No slips have been printed for this pupil yet.": "Todavía no se le ha impreso ninguna ficha.",
@@ -118,6 +117,7 @@
   "site/src/parts/slip.Say.helps: You can help {names}.": "Puedes ayudar a {names}.",
   "site/src/parts/slip.Say.key: Answer key": "Clave de respuestas",
   "site/src/parts/slip.Say.lesson: Needs a lesson: {skill}": "Necesita una lección: {skill}",
+  "site/src/parts/slip_title.Say.check: Helper check: {skill}": "Prueba de ayudante: {skill}",
   "site/src/parts/titles.Title.add_decimals: Adding decimals": "Sumas con decimales",
   "site/src/parts/titles.Title.add_fractions: Adding fractions": "Sumas de fracciones",
   "site/src/parts/titles.Title.add_to_1000: Adding to 1000": "Sumas hasta 1000",

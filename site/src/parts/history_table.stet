@@ -8,8 +8,10 @@ import extra/data_table
 import widgets/dialog
 import ../rules/entries { Lesson }
 import ../rules/pupils { Listed, Pupil }
+import ../rules/slips { Slip }
 import ../store
 import ./result { Result }
+import ./slip_title { slip_title }
 import ./titles { title }
 
 table Say                         | text: Literal? {
@@ -19,7 +21,6 @@ table Say                         | text: Literal? {
   code                            | `Code`
   missed                          | `Missed`
   result                          | `Result`
-  check(skill: Text)              | `Helper check: {skill}`
   empty                           | `No slips have been printed for this pupil yet.`
   lesson(skill: Text)             | `Lesson: {skill}`
   take_back                       | `Take back`
@@ -31,33 +32,24 @@ table Say                         | text: Literal? {
 Say is translated
 
 // `at` is the row's place in the pupil's timeline. A lesson has no code.
-data Row { at: Size, day: time.Date, skill: Text, code: Text, missed: Text }
+data Row { at: Size, day: time.Date, skill: Text, code: Text = "", missed: Text = "" }
 Row is fields.Fields
 
 fn row_for(at: Size, listed: Listed) -> Row {
   match listed {
-    :slip(slip, _) => {
-      skill = title(slip.code.skill)
-      Row {
-        at,
-        day: slip.day,
-        skill: if slip.is_check { say(:check(skill)) } else { skill },
-        code: slip.code.printed(),
-        missed: if slip.outcome is :marked(missed) {
-          missed.map(it => "{it}").join(", ")
-        } else {
-          ""
-        },
-      }
-    }
-    :lesson(lesson, _) => Row {
+    :slip(slip, _) => Row {
       at,
-      day: lesson.day,
-      skill: say(:lesson(title(lesson.skill))),
-      code: "",
-      missed: "",
+      day: slip.day,
+      skill: slip_title(slip),
+      code: slip.code.printed(),
+      missed: misses_of(slip),
     }
+    :lesson(lesson, _) => Row { at, day: lesson.day, skill: say(:lesson(title(lesson.skill))) }
   }
+}
+
+fn misses_of(slip: Slip) -> Text {
+  if slip.outcome is :marked(missed) { missed.map(it => "{it}").join(", ") } else { "" }
 }
 
 action take_back(pupil_id: Int, position: Size, lesson: Lesson) {

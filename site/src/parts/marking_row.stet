@@ -8,11 +8,10 @@ import ../store
 import ./mouse
 import ./question { in_words }
 import ./result { Result }
-import ./titles { title }
+import ./slip_title { slip_title }
 import ./unsaved_typing
 
 table Say                                       | text: Literal? {
-  check(skill: Text)                            | `Helper check: {skill}`
   tile(number: Int)                             | `Missed question {number}`
   missed                                        | `Missed`
   perfect                                       | `None missed`
@@ -97,9 +96,7 @@ pub view MarkingRow(handout: Handout, position: Int, on.done) {
   >
     <div class="who">
       <h2>{handout.name}</h2>
-      <span class="muted">
-        if @slip.is_check { {say(:check(title(@skill)))} } else { {title(@skill)} }
-      </span>
+      <span class="muted">{slip_title(@slip)}</span>
       <a class="code" href="#code/{@slip.code.printed()}">{@slip.code.printed()}</a>
       <span class="end" role="status"><Result slip={@slip} effect={@effect}/></span>
     </div>

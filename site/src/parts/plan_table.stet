@@ -5,7 +5,7 @@ import messages
 import extra/data_table
 import ../rules/plan { Assignment }
 import ./reason_label { ReasonLabel }
-import ./titles { title }
+import ./slip_title { slip_title }
 
 table Say            | text: Literal? {
   label              | `Who gets which slip`
@@ -17,7 +17,6 @@ table Say            | text: Literal? {
   nobody             | `Untick all`
   hint               | `Untick anyone who'll be away.`
   reprint_hint       | `Tick just the slips that you need to print now.`
-  check(skill: Text) | `Helper check: {skill}`
   left_out           | `No slip`
   outdated           | `Printed before their latest move`
   marked             | `Already marked`
@@ -84,7 +83,7 @@ view SlipCell(assignment: Assignment) {
   }
 
   <div class="slip-cell">
-    <span>{title(assignment.slip.code.skill)}</span>
+    <span>{slip_title(assignment.slip)}</span>
     match assignment.slip.outcome {
       :marked(_) => <span class="status">{say(:marked)}</span>
       :absent => <span class="status">{say(:absent)}</span>
@@ -92,7 +91,7 @@ view SlipCell(assignment: Assignment) {
       :unmarked => <ReasonLabel reason={assignment.reason}/>
     }
     if assignment.check is some(check) {
-      <span class="badge">{say(:check(title(check.code.skill)))}</span>
+      <span class="badge">{slip_title(check)}</span>
     }
   </div>
 }

@@ -2,13 +2,10 @@
 import locale
 import messages
 import widgets/dialog
-import ../rules/cards { Card }
-import ../rules/codes { Code }
 import ../rules/progress { Standing }
 import ../rules/skills { Skill }
-import ../rules/slips { Slip }
 import ../store
-import ./slip_preview { SlipPreview }
+import ./slip_preview { SampleSlip }
 import ./titles { title }
 
 table Say   | text: Literal? {
@@ -23,14 +20,9 @@ table Say   | text: Literal? {
 Say is translated
 
 pub view SkillDialog(skill: Skill, on.close) {
-  sample = Card {
-    name: say(:sample),
-    slip: Slip { day: store.today, code: Code.for_new_slip(skill, 123_456) },
-  }
-
   <dialog.Dialog class="stack" aria-label={title(skill)} on.close={on.close()}>
     <h2>{title(skill)}</h2>
-    <SlipPreview card={sample} has_key={false}/>
+    <SampleSlip name={say(:sample)} skill={skill}/>
     <dl class="facts">
       if not skill.prerequisites().is_empty() {
         <dt>{say(:builds_on)}</dt>

@@ -8,10 +8,10 @@ import ../rules/codes { Code }
 import ../rules/drills { questions_for }
 import ../rules/lettering { Lettering, runs_of }
 import ./question { Problem }
+import ./slip_title { slip_title }
 import ./titles { title }
 
 table Say                          | text: Literal? {
-  check(skill: Text)               | `Helper check: {skill}`
   ask(helper: Text)                | `Stuck? Ask {helper}.`
   helps(names: Text)               | `You can help {names}.`
   helped(name: Text, helper: Text) | `{name} (helper: {helper})`
@@ -40,9 +40,7 @@ pub view PaperSlip(card: TypesetCard) {
     <header>
       <strong><Lines lettering={card.name}/></strong>
       <code>{code.printed()}</code>
-      <span>
-        if card.slip.is_check { {say(:check(title(code.skill)))} } else { {title(code.skill)} }
-      </span>
+      <span>{slip_title(card.slip)}</span>
       <time>{locale.date(card.slip.day, :month_and_day)}</time>
     </header>
     <Questions code={code}/>

@@ -1,11 +1,7 @@
 // What's shown until there's a class.
 import icons { Icon }
 import messages
-import ../parts/slip_preview { SlipPreview }
-import ../rules/cards { Card }
-import ../rules/codes { Code }
-import ../rules/skills { Skill }
-import ../rules/slips { Slip }
+import ../parts/slip_preview { SampleSlip }
 import ../store
 
 table Say      | text: Literal? {
@@ -24,10 +20,6 @@ table Say      | text: Literal? {
 
 Say is translated
 
-fn sample(name: Str, skill: Skill, helper: Text? = none) -> Card {
-  Card { name, helper, slip: Slip { day: store.today, code: Code.for_new_slip(skill, 123_456) } }
-}
-
 pub view Welcome() {
   <div class="hero">
     <div class="stack">
@@ -40,9 +32,9 @@ pub view Welcome() {
       <p class="muted hint">{say(:private)}</p>
     </div>
     <div class="fan" aria-hidden="true">
-      <div><SlipPreview card={sample("Rosa", :add_fractions)} has_key={false}/></div>
-      <div><SlipPreview card={sample("Wayra", :borrowing, helper: "Rosa")} has_key={false}/></div>
-      <div><SlipPreview card={sample("Inti", :counting)} has_key={false}/></div>
+      <div><SampleSlip name="Rosa" skill={:add_fractions}/></div>
+      <div><SampleSlip name="Wayra" skill={:borrowing} helper="Rosa"/></div>
+      <div><SampleSlip name="Inti" skill={:counting}/></div>
     </div>
   </div>
   <ol class="steps">
