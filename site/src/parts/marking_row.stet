@@ -1,9 +1,10 @@
-// One slip to mark. Each click is saved as it's made, so there's nothing to submit or to lose.
+// One slip to mark, by clicking or by typing. rules/typing.stet says when typing is saved.
 import icons { Icon }
 import messages
 import ../rules/drills { questions_for }
 import ../rules/school { Handout }
-import ../rules/slips { Outcome, Slip, Typo }
+import ../rules/slips { Slip, Typo }
+import ../rules/typing { Event, Field, Step }
 import ../store
 import ./mouse
 import ./question { in_words }
@@ -29,63 +30,29 @@ pub view MarkingRow(handout: Handout, position: Int, on.done) {
   live skill = @slip.code.skill
   live effect = store.school.pupil(handout.pupil_id)?.effect_of(@slip) else :stayed
 
-  var typed = handout.slip.outcome.typed()
-  var typo: Typo? = none
-  var is_save_due = false
+  var field = Field { text: handout.slip.outcome.typed() }
+
+  fn handle(event: Event) {
+    for step in @field.handle(event, @slip) { take_step(step, handout) }
+  }
 
   task follow_the_marks {
     restart on @slip.outcome
 
-    (@typed, @typo) = (@slip.outcome.typed(), none)
+    handle(:marks_changed)
   }
 
-  fn mark(outcome: Outcome) {
-    store.mark(handout, outcome)
+  task wait_for_the_click {
+    run while @field.is_save_due and not mouse.is_clicking
 
-    // Passing an unmarked slip by doesn't mark it again.
-    if outcome != :unmarked { unsaved_typing.forget(handout) }
-    (@typed, @typo, @is_save_due) = (outcome.typed(), none, false)
+    handle(:click_landed)
   }
 
-  fn save_typing() {
-    @is_save_due = false
-    mark(Outcome.parse(@typed, @skill.questions)) catch typo { @typo = typo }
-  }
-
-  // Saving can move the rows, so it waits for the end of a click that has taken the focus away.
-  task save_when_due {
-    run while @is_save_due and not mouse.is_clicking
-
-    save_typing()
-  }
-
-  fn toggle_miss(number: Int) {
-    is_just_typed = copy @is_save_due
-    if is_just_typed { save_typing() }
-    store.toggle_miss(handout, number)
-
-    // The click takes the refusal away before it can be seen.
-    if is_just_typed { warn_if_refused() }
-  }
-
-  fn save_if_edited() {
-    if @typed != @slip.outcome.typed() { save_typing() } else { @typo = none }
-  }
-
-  fn warn_if_refused() {
-    if @typo is not none { unsaved_typing.warn(handout, @typed) }
-  }
-
-  // A field that goes away while it has the focus sends no change.
-  task save_on_leaving {
-    on_exit(() => {
-      save_if_edited()
-      warn_if_refused()
-    })
-
+  task notice_leaving {
+    on_exit(() => handle(:row_gone))
     loop {
       await Window.wait_for(["pagehide"])
-      save_if_edited()
+      handle(:page_hidden)
     }
   }
 
@@ -100,30 +67,34 @@ pub view MarkingRow(handout: Handout, position: Int, on.done) {
       <a class="code" href="#code/{@slip.code.printed()}">{@slip.code.printed()}</a>
       <span class="end" role="status"><Result slip={@slip} effect={@effect}/></span>
     </div>
-    <Tiles slip={@slip} on.toggle={toggle_miss(value)}/>
+    <Tiles slip={@slip} on.toggle={handle(:tile(value))}/>
     <form
       on.submit={
-        save_typing()
-        if @typo is none { on.done() }
+        handle(:enter)
+        if @field.refusal is none { on.done() }
       }
     >
       <input
         id="missed-{position}"
         aria-label={say(:missed)}
-        aria-invalid={@typo is not none}
+        aria-invalid={@field.refusal is not none}
         placeholder={say(:missed)}
         autocomplete="off"
-        value={edit @typed}
-        on.change={@is_save_due = true}
+        value={edit @field.text}
+        on.change={handle(:focus_left)}
       />
       <button
         type="button"
         aria-pressed={@slip.outcome == :marked([])}
-        on.click={mark(:marked([]))}
+        on.click={handle(:button(:marked([])))}
       >
         {say(:perfect)}
       </button>
-      <button type="button" aria-pressed={@slip.outcome == :absent} on.click={mark(:absent)}>
+      <button
+        type="button"
+        aria-pressed={@slip.outcome == :absent}
+        on.click={handle(:button(:absent))}
+      >
         {say(:absent)}
       </button>
       <button
@@ -132,17 +103,26 @@ pub view MarkingRow(handout: Handout, position: Int, on.done) {
         aria-label={say(:clear)}
         title={say(:clear)}
         disabled={@slip.outcome == :unmarked}
-        on.click={mark(:unmarked)}
+        on.click={handle(:button(:unmarked))}
       >
         <Icon name={icons.eraser}/>
       </button>
     </form>
     <div class="refusal">
-      if @typo is some(typo) {
+      if @field.refusal is some(typo) {
         <p class="danger" role="alert">{explain(typo, @skill.questions)}</p>
       }
     </div>
   </li>
+}
+
+fn take_step(step: Step, handout: Handout) {
+  match step {
+    :mark(outcome) => store.mark(handout, outcome)
+    :toggle(number) => store.toggle_miss(handout, number)
+    :warn(typed) => unsaved_typing.warn(handout, typed)
+    :end_warning => unsaved_typing.forget(handout)
+  }
 }
 
 fn explain(typo: Typo, questions: Int) -> Text {
