@@ -31,168 +31,45 @@ pub data Assignment {
 // `ticks` has the boxes that the teacher has ticked or unticked, by pupil.
 pub data Choices { day: time.Date, ticks: Map<Int, Bool> = Map(), has_checks: Bool = true }
 
+// Returns an assignment for each pupil, in their order. The promises that its claims name are
+// spelled out at the end of this file.
 pub fn plan_day(pupils: [Pupil], choices: Choices) -> List<Assignment> {
   claim result.size == pupils.size
-
-  claim every i, pupil in pupils {
-    result[i].pupil_id == pupil.id and result[i].name == pupil.name
-  }
-
-  // A pupil's slip is chosen as the teacher has ticked it. With no tick, a new day leaves nobody
-  // out.
-  claim every i, pupil in pupils {
-    match choices.ticks.get(pupil.id) {
-      some(is_ticked) => result[i].is_chosen == is_ticked
-      none => result[i].is_chosen or pupils.any(it => not it.slips_on(choices.day).is_empty())
-    }
-  }
-
-  // A helper is an older pupil whose own history shows mastery of the skill that's on the slip.
-  claim every i in 0..pupils.size {
-    if result[i].helper is some(helper) {
-      pupils.any(
-        pupil => pupil.id == helper.id
-          and pupil.name == helper.name
-          and pupil.born < pupils[i].born
-          and leads_to_mastery(pupil.counted(), result[i].slip.code.skill)
-      )
-    }
-  }
-
-  // A helper isn't one who's marked absent, or who was left out of the day.
-  claim every i in 0..pupils.size {
-    if result[i].helper is some(helper) {
-      result.any(
-        own => own.pupil_id == helper.id
-          and own.slip.outcome != :absent
-          and (own.is_printed or own.is_chosen)
-      )
-    }
-  }
-
-  // Nobody helps more than two children.
-  claim if have_own_ids(pupils) {
-    every j in 0..pupils.size { result.count(it => it.helper?.id == pupils[j].id) <= 2 }
-  }
-
-  // A slip that's been printed stays as it is, and a new one keeps the helper that it names. No
-  // slip ever names another.
-  claim every i, pupil in pupils {
-    if result[i].is_printed {
-      pupil.history.has(:slip(result[i].slip))
-    } else {
-      pupil.slips_on(choices.day).all(slip => slip.is_check)
-        and result[i].slip.helper_id == result[i].helper?.id
-    }
-  }
-
-  claim every own in result { own.slip.day == choices.day and not own.slip.is_check }
-  claim every own in result { own.helper is none or own.helper?.id == own.slip.helper_id }
-
-  // A new slip is never the third to keep a helper, whoever is in this printing or named in it.
-  claim if have_own_ids(pupils) {
-    every own in result {
-      if not own.is_printed and own.slip.helper_id is some(id) {
-        result.count(it => it.slip.helper_id == id) <= 2
-      }
-    }
-  }
-
-  // No new slip or check is for a skill that's held, and a key names the first skill that waits.
+  claim every i, pupil in pupils { belongs_to(result[i], pupil) }
+  claim every i, pupil in pupils { is_chosen_as_ticked(result[i], pupil, pupils, choices) }
+  claim every own in result { is_main_slip_for(own.slip, choices.day) }
+  claim every i, pupil in pupils { is_as_printed_or_new(result[i], pupil, choices.day) }
   claim every i, pupil in pupils { respects_waits(result[i], pupil) }
-
-  // Every new slip or check of times tables asks equally about each of its tables.
   claim every i, pupil in pupils { is_even_if_new(result[i], pupil) }
 
-  // Once a day has been printed, only its unmarked slips are printed again unless others are
-  // ticked.
+  claim every i, pupil in pupils { helper_is_an_older_master(result[i], pupil, pupils) }
+  claim every own in result { helper_is_at_school(own, result) }
+  claim every own in result { names_no_helper_but_its_own(own) }
+  claim if have_own_ids(pupils) { nobody_helps_more_than_two(result, pupils) }
+  claim if have_own_ids(pupils) { no_new_slip_is_a_helpers_third(result) }
+
+  // Each pupil gets a slip of their own.
   is_new_day = pupils.all(pupil => pupil.slips_on(choices.day).is_empty())
   bare = pupils.map(pupil => assign(pupil, choices, is_new_day))
+
+  // Helpers are chosen for those slips, and checks for the children who are left without one.
   seats = List.filled_by(pupils.size, i => seat_for(pupils[i], bare[i], pupils))
-  prove every i in 0..pupils.size { is_seated(seats[i], pupils[i], bare[i], pupils) }
-  prove every i in 0..pupils.size { respects_waits(bare[i], pupils[i]) }
   kept = suggest_helpers(seats)
-  helpers = helpers_to_name(seats, kept)
-  checks = suggest_checks(seats, helpers)
-  var plan = List<Assignment>()
-  for i, pupil in pupils {
-    invariant plan.size == i
-    invariant every k in 0..i {
-      is_completed(bare[k], plan[k]) and is_named(plan[k].helper, helpers[k], pupils)
-    }
+  named = helpers_to_name(seats, kept)
+  checks = suggest_checks(seats, named)
 
-    invariant every k in 0..i {
-      is_checked_as_suggested(bare[k].check, plan[k].check, checks[k])
-    }
+  offers_checks = choices.has_checks and is_new_day
+  plan = List.filled_by(pupils.size, i => {
+    check = if offers_checks { checks[i] } else { none }
+    bare[i].with_helper(helper_at(named[i], pupils)).with_check(pupils[i], check)
+  })
 
-    helper = helpers[i].map(j => Helper { id: pupils[j].id, name: pupils[j].name })
-    var assignment = bare[i].with_helper(helper)
-    if choices.has_checks and is_new_day and checks[i] is some(skill) {
-      assignment.check = pupil.new_slip(choices.day, skill, is_check: true)
-    }
-
-    prove is_checked_as_suggested(bare[i].check, assignment.check, checks[i])
-    plan.push(assignment)
-  }
-
-  // These carry what's known of the seats, by position, over to the plan, by id.
-  prove every i in 0..pupils.size { plan[i].pupil_id == pupils[i].id }
-  prove every i in 0..pupils.size {
-    if plan[i].helper is some(helper) {
-      helpers[i] is some(j)
-        and j < pupils.size
-        and seats[j].is_present
-        and plan[j].pupil_id == helper.id
-    }
-  }
-
-  prove every i in 0..pupils.size { plan[i].is_printed or helpers[i] == kept[i] }
-  prove every i in 0..pupils.size {
-    if seats[i].is_present {
-      plan[i].slip.outcome != :absent and (plan[i].is_printed or plan[i].is_chosen)
-    }
-  }
-
-  prove every i in 0..pupils.size {
-    every j in 0..pupils.size {
-      if have_own_ids(pupils) { (plan[i].slip.helper_id == pupils[j].id) == (kept[i] == j) }
-    }
-  }
-
-  prove every i in 0..pupils.size {
-    if not plan[i].is_printed and kept[i] is some(j) {
-      j < pupils.size and kept.count(helper => helper == j) <= 2
-    }
-  }
-
-  proof if have_own_ids(pupils) { counted_as_suggested(plan, pupils, kept, helpers) }
+  proof helpers_by_their_ids(plan, pupils, bare, seats, kept, named)
   plan
 }
 
-spec fn respects_waits(own: Assignment, pupil: Pupil) -> Bool {
-  standing = standing_after(pupil.counted()) else return false
-  (own.is_printed or not standing.is_held(own.slip.code.skill))
-    and (if own.check is some(check) {
-      pupil.history.has(:slip(check)) or not standing.is_held(check.code.skill)
-    })
-    and (if own.needs_lesson is some(first) { standing.is_waiting(first) })
-    and every skill: Skill {
-      if standing.is_waiting(skill) { own.needs_lesson is some(first) and Int(first) <= Int(skill) }
-    }
-}
-
-spec fn is_even_if_new(own: Assignment, pupil: Pupil) -> Bool {
-  (own.is_printed or asks_evenly(own.slip.code))
-    and if own.check is some(check) { pupil.history.has(:slip(check)) or asks_evenly(check.code) }
-}
-
-pub spec fn have_own_ids(pupils: [Pupil]) -> Bool {
-  every i in 0..pupils.size {
-    every j in 0..i { pupils[j].id != pupils[i].id }
-  }
-}
-
-// A pupil who already has a slip for the day keeps it.
+// A pupil who already has a slip for the day keeps it. Once a day has been printed, only its
+// unmarked slips are printed again, unless others are ticked.
 fn assign(pupil: Pupil, choices: Choices, is_new_day: Bool) -> Assignment {
   claim (result.pupil_id, result.name) == (pupil.id, pupil.name)
   claim result.is_printed or result.slip.outcome == :unmarked
@@ -210,7 +87,7 @@ fn assign(pupil: Pupil, choices: Choices, is_new_day: Bool) -> Assignment {
 
   claim result.is_printed or result.slip.code.skill == pupil.standing().next_skill()
   claim if result.check is some(check) { pupil.history.has(:slip(check)) }
-  claim respects_waits(result, pupil)
+  claim respects_waits(result, pupil) and is_even_if_new(result, pupil)
 
   standing = pupil.standing()
   slips = pupil.slips_on(choices.day)
@@ -229,14 +106,6 @@ fn assign(pupil: Pupil, choices: Choices, is_new_day: Bool) -> Assignment {
     check: slips.first_where(other => other.is_check),
     needs_lesson: Skill.all.first_where(skill => standing.is_waiting(skill)),
   }
-}
-
-// A new slip keeps the helper that it names.
-fn Assignment.with_helper(self, helper: Helper?) -> Assignment {
-  claim is_completed(self, result) and result.helper == helper and result.check == @check
-
-  slip = if @is_printed { @slip } else { Slip { ..@slip, helper_id: helper?.id } }
-  Assignment { ..self, slip, helper }
 }
 
 // Leaving a pupil out of a reprint doesn't mean that they'll be away.
@@ -260,6 +129,29 @@ fn seat_for(pupil: Pupil, assignment: Assignment, pupils: [Pupil]) -> Seat {
   }
 }
 
+fn helper_at(position: Size?, pupils: [Pupil]) -> Helper? {
+  claim is_named(result, position, pupils)
+
+  pupil = pupils[try position]
+  Helper { id: pupil.id, name: pupil.name }
+}
+
+// A new slip keeps the helper that it names.
+fn Assignment.with_helper(self, helper: Helper?) -> Assignment {
+  claim is_completed(self, result) and result.helper == helper and result.check == @check
+
+  slip = if @is_printed { @slip } else { Slip { ..@slip, helper_id: helper?.id } }
+  Assignment { ..self, slip, helper }
+}
+
+fn Assignment.with_check(take self, pupil: Pupil, skill: Skill?) -> Assignment {
+  claim result == Assignment { ..old self, check: result.check }
+  claim is_checked_as_suggested(old @check, result.check, skill)
+
+  if skill is some(checked) { @check = pupil.new_slip(@slip.day, checked, is_check: true) }
+  self
+}
+
 // The slips that go to the printer for this pupil.
 pub fn Assignment.slips_to_print(self) -> List<Slip> {
   // A pupil who's chosen gets something, and that includes all that they still have to do.
@@ -279,4 +171,97 @@ pub fn Assignment.slips_to_print(self) -> List<Slip> {
   slips: List<Slip> = if @check is some(check) { [@slip, check] } else { [@slip] }
   unmarked = slips.filter(slip => slip.outcome == :unmarked)
   if unmarked.is_empty() { slips } else { unmarked }
+}
+
+// These are plan_day's promises. `own` is one pupil's assignment.
+
+spec fn belongs_to(own: Assignment, pupil: Pupil) -> Bool {
+  own.pupil_id == pupil.id and own.name == pupil.name
+}
+
+// With no tick, a new day leaves nobody out.
+spec fn is_chosen_as_ticked(
+  own: Assignment,
+  pupil: Pupil,
+  pupils: [Pupil],
+  choices: Choices,
+) -> Bool {
+  match choices.ticks.get(pupil.id) {
+    some(is_ticked) => own.is_chosen == is_ticked
+    none => own.is_chosen or pupils.any(it => not it.slips_on(choices.day).is_empty())
+  }
+}
+
+spec fn is_main_slip_for(slip: Slip, day: time.Date) -> Bool {
+  slip.day == day and not slip.is_check
+}
+
+// A slip that's been printed stays as it is. A new one is its pupil's first of the day but for
+// checks, and keeps the helper that it names.
+spec fn is_as_printed_or_new(own: Assignment, pupil: Pupil, day: time.Date) -> Bool {
+  if own.is_printed { return pupil.history.has(:slip(own.slip)) }
+  pupil.slips_on(day).all(slip => slip.is_check) and own.slip.helper_id == own.helper?.id
+}
+
+// No new slip or check is for a skill that's held, and a key names the first skill that waits.
+spec fn respects_waits(own: Assignment, pupil: Pupil) -> Bool {
+  standing = standing_after(pupil.counted()) else return false
+  (own.is_printed or not standing.is_held(own.slip.code.skill))
+    and (if own.check is some(check) {
+      pupil.history.has(:slip(check)) or not standing.is_held(check.code.skill)
+    })
+    and (if own.needs_lesson is some(first) { standing.is_waiting(first) })
+    and every skill: Skill {
+      if standing.is_waiting(skill) { own.needs_lesson is some(first) and Int(first) <= Int(skill) }
+    }
+}
+
+// Every new slip or check of times tables asks equally about each of its tables.
+spec fn is_even_if_new(own: Assignment, pupil: Pupil) -> Bool {
+  (own.is_printed or asks_evenly(own.slip.code))
+    and if own.check is some(check) { pupil.history.has(:slip(check)) or asks_evenly(check.code) }
+}
+
+// The helper's own history shows mastery of the skill that's on the slip.
+spec fn helper_is_an_older_master(own: Assignment, learner: Pupil, pupils: [Pupil]) -> Bool {
+  helper = own.helper else return true
+  pupils.any(
+    pupil => pupil.id == helper.id
+      and pupil.name == helper.name
+      and pupil.born < learner.born
+      and leads_to_mastery(pupil.counted(), own.slip.code.skill)
+  )
+}
+
+// The helper isn't one who's marked absent, or who was left out of the day.
+spec fn helper_is_at_school(own: Assignment, plan: [Assignment]) -> Bool {
+  helper = own.helper else return true
+  plan.any(
+    it => it.pupil_id == helper.id
+      and it.slip.outcome != :absent
+      and (it.is_printed or it.is_chosen)
+  )
+}
+
+spec fn names_no_helper_but_its_own(own: Assignment) -> Bool {
+  own.helper is none or own.helper?.id == own.slip.helper_id
+}
+
+spec fn nobody_helps_more_than_two(plan: [Assignment], pupils: [Pupil]) -> Bool {
+  every j in 0..pupils.size { plan.count(it => it.helper?.id == pupils[j].id) <= 2 }
+}
+
+// This counts every slip that keeps the helper, whoever is in this printing or named in it.
+spec fn no_new_slip_is_a_helpers_third(plan: [Assignment]) -> Bool {
+  every own in plan {
+    if not own.is_printed and own.slip.helper_id is some(id) {
+      plan.count(it => it.slip.helper_id == id) <= 2
+    }
+  }
+}
+
+pub spec fn have_own_ids(pupils: [Pupil]) -> Bool {
+  every i in 0..pupils.size {
+    every j in 0..i { pupils[j].id != pupils[i].id }
+  }
 }

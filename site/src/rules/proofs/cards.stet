@@ -12,6 +12,8 @@ pub proof fn slips_name_only_masters(pupils: [Pupil], choices: Choices) {
   }
 
   if plan_day(pupils, choices) returns plan {
+    prove every j in 0..plan.size { plan[j].pupil_id == pupils[j].id }
+    prove every j in 0..plan.size { plan.count(it => it.helper?.id == plan[j].pupil_id) <= 2 }
     prove every card: Card {
       every j in 0..plan.size {
         if is_card_for(card, plan[j], plan) { is_master_for_all_it_helps(card, pupils, plan) }

@@ -29,12 +29,71 @@ spec fn is_seated(seat: Seat, pupil: Pupil, own: Assignment, pupils: [Pupil]) ->
 }
 
 spec fn is_checked_as_suggested(printed: Slip?, planned: Slip?, suggested: Skill?) -> Bool {
-  planned == printed or (planned is some(check) and suggested == check.code.skill)
+  planned == printed
+    or (planned is some(check) and suggested == check.code.skill and asks_evenly(check.code))
 }
 
 spec fn is_named(helper: Helper?, position: Size?, pupils: [Pupil]) -> Bool {
   at = position else return helper is none
   at < pupils.size and helper is some(it) and (it.id, it.name) == (pupils[at].id, pupils[at].name)
+}
+
+// Carries what's known of the seats, by position, over to the plan, by id.
+proof fn helpers_by_their_ids(
+  plan: [Assignment],
+  pupils: [Pupil],
+  bare: [Assignment],
+  seats: [Seat],
+  kept: [Size?],
+  named: [Size?],
+) {
+  require plan.size == pupils.size == bare.size == seats.size == kept.size == named.size
+  require kept == suggest_helpers(seats)
+  require named == helpers_to_name(seats, kept)
+  require every i in 0..pupils.size {
+    belongs_to(bare[i], pupils[i])
+      and (bare[i].is_printed or bare[i].slip.outcome == :unmarked)
+      and is_seated(seats[i], pupils[i], bare[i], pupils)
+      and is_completed(bare[i], plan[i])
+      and is_named(plan[i].helper, named[i], pupils)
+  }
+
+  claim every i, pupil in pupils { helper_is_an_older_master(plan[i], pupil, pupils) }
+  claim every own in plan { helper_is_at_school(own, plan) }
+  claim every own in plan { names_no_helper_but_its_own(own) }
+  claim if have_own_ids(pupils) { nobody_helps_more_than_two(plan, pupils) }
+  claim if have_own_ids(pupils) { no_new_slip_is_a_helpers_third(plan) }
+
+  prove every i in 0..pupils.size { plan[i].pupil_id == pupils[i].id }
+  prove every i in 0..pupils.size {
+    if plan[i].helper is some(helper) {
+      named[i] is some(j)
+        and j < pupils.size
+        and seats[j].is_present
+        and plan[j].pupil_id == helper.id
+    }
+  }
+
+  prove every i in 0..pupils.size { plan[i].is_printed or named[i] == kept[i] }
+  prove every i in 0..pupils.size {
+    if seats[i].is_present {
+      plan[i].slip.outcome != :absent and (plan[i].is_printed or plan[i].is_chosen)
+    }
+  }
+
+  prove every i in 0..pupils.size {
+    every j in 0..pupils.size {
+      if have_own_ids(pupils) { (plan[i].slip.helper_id == pupils[j].id) == (kept[i] == j) }
+    }
+  }
+
+  prove every i in 0..pupils.size {
+    if not plan[i].is_printed and kept[i] is some(j) {
+      j < pupils.size and kept.count(helper => helper == j) <= 2
+    }
+  }
+
+  if have_own_ids(pupils) { counted_as_suggested(plan, pupils, kept, named) }
 }
 
 proof fn counted_as_suggested(
