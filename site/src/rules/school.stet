@@ -117,6 +117,8 @@ pub fn School.hand_out(edit self, plan: [Assignment]) {
     slips = assignment.slips_to_print()
     for at, slip in slips {
       invariant have_only_gained(old @pupils, @pupils)
+
+      // The slips that have been recorded so far stay recorded.
       invariant every earlier in plan[..done] {
         every other in earlier.slips_to_print() { is_recorded(@pupils, earlier.pupil_id, other) }
       }

@@ -64,7 +64,6 @@ proof fn helpers_by_their_ids(
   claim if have_own_ids(pupils) { nobody_helps_more_than_two(plan, pupils) }
   claim if have_own_ids(pupils) { no_new_slip_is_a_helpers_third(plan) }
 
-  prove every i in 0..pupils.size { plan[i].pupil_id == pupils[i].id }
   prove every i in 0..pupils.size {
     if plan[i].helper is some(helper) {
       named[i] is some(j)
@@ -74,16 +73,9 @@ proof fn helpers_by_their_ids(
     }
   }
 
-  prove every i in 0..pupils.size { plan[i].is_printed or named[i] == kept[i] }
   prove every i in 0..pupils.size {
     if seats[i].is_present {
       plan[i].slip.outcome != :absent and (plan[i].is_printed or plan[i].is_chosen)
-    }
-  }
-
-  prove every i in 0..pupils.size {
-    every j in 0..pupils.size {
-      if have_own_ids(pupils) { (plan[i].slip.helper_id == pupils[j].id) == (kept[i] == j) }
     }
   }
 

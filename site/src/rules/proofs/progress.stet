@@ -46,8 +46,6 @@ proof fn bad_step(entries: [Entry], skill: Skill) {
             == before.record(skill).trouble
               + if is_hard(entries[entries.size - 1]) { 2 } else { 1 }))
   }
-
-  last_step(entries)
 }
 
 proof fn a_run_sets_back(marks: [Entry], skill: Skill) {

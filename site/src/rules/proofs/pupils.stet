@@ -13,6 +13,7 @@ proof fn splitting_at_a_move(history: [Entry], from: Int, at: Int) {
 
   prove history == history[..from] + history[from..at] + [history[at]] + history[at + 1..]
 
+  // Any stretch of a history that's in order is in order too.
   if is_in_order(history) {
     order.a_part_is_in_order(history, 0, from)
     order.a_part_is_in_order(history, at + 1, history.size)

@@ -1,6 +1,6 @@
-// The teacher's moves: making one, and which of them count. A history keeps them all, and that's
-// worked out from its marks each time, so a late mark can bring back one that had been replaced or
-// undone.
+// The teacher's moves. `Pupil.move_to` makes one, and `with_moves_settled` says which count. That's
+// worked out from the marks each time, so a late mark can bring back a move that had been replaced
+// or undone.
 part of pupils
 
 // A move starts its skill afresh, so it goes before any slips of that skill that are still to
@@ -62,7 +62,7 @@ fn move_for(history: [Entry], skill: Skill) -> Entry {
     back = Entry.moved_back(skill, replaceable.size - i)
     settled = with_moves_settled(history + [back])
 
-    // A move that has a wait to end is counted, wherever it leads.
+    // A move that has a wait to end counts, wherever it leads.
     is_undoing = moves_in(settled) == moves_in(with_moves_settled(history[..from]))
     if is_undoing and is_at(settled, skill) { return back }
   }
