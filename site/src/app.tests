@@ -9,6 +9,32 @@ import ./steps {
 
 with test_tabs
 
+test "README.md's example runs as it's shown" {
+  set_time_limit(120s)
+  tab = open_with([("Inti", 6, "Counting to 10"), ("Ana", 8, "Carrying"), ("Rosa", 11, "Carrying")])
+  run_day(tab, 2, [("Inti", "0"), ("Ana", "1-4"), ("Rosa", "0")])
+  expect plan_rows(tab) == [
+    "Inti Counting to 10 One good slip to go",
+    "Ana Carrying Finding it hard",
+    "Rosa Carrying One good slip to go",
+  ]
+
+  run_day(tab, 3, [("Inti", "5"), ("Ana", "a"), ("Rosa", "3")])
+  expect plan_rows(tab) == [
+    "Inti Adding to 10 New skill",
+    "Ana Carrying Finding it hard Rosa",
+    "Rosa Borrowing New skill",
+  ]
+  expect tab.texts(in_row("Ana", css(".note"))) == ["Stuck? Ask Rosa."]
+
+  run_day(tab, 4, [("Inti", "0"), ("Ana", "2 4 6"), ("Rosa", "0")])
+  expect plan_rows(tab) == [
+    "Inti Adding to 10 One good slip to go",
+    "Ana Adding to 100 Stepped back from Carrying",
+    "Rosa Borrowing One good slip to go Helper check: Adding to 100",
+  ]
+}
+
 test "good slips take a pupil on, misses step one back, and absences do nothing" {
   set_time_limit(120s)
   tab = open_class()
