@@ -147,14 +147,14 @@ In the other direction, an earlier version refuses the even codes. It can't read
 
 What follows holds for every input. The proofs are about the rules, so what a screen remembers, passes to them, draws and saves is only tested. Except for a code's questions, no proof rules out a panic or a hang.
 
-- **Questions.** A code alone decides its questions. There's the right number, none repeats, each suits its skill, and each answer is right. New times-table slips are even, with no three in a row from one table.
-- **Codes.** A printed code reads back as itself, in capitals or small letters, with any hyphens or spaces, and nothing else does. One wrong symbol, or two swapped, is refused.
+- **Questions.** A code alone decides its questions. There's the right number, none repeats, each suits its skill, and each answer is right. Every new times-table slip shares its questions equally, and an even code never gives three in a row from one table.
+- **Codes.** A printed code reads back as itself, in capitals or small letters, with any plain hyphens or spaces, and nothing else does. One wrong symbol, or two swapped, is refused.
 - **Marking.** A mark changes just its own slip, once an earlier version's history has been put in order, which loses nothing and keeps the order of its marks and moves. A click changes just its question, and never leaves an absence or a perfect score. Only an empty field is read as unmarked, and only `a` as absent.
-- **Typing.** The rule for a field saves no marks but a button's or the typing's. It saves or refuses typing that's entered, and saves or warns of new typing that's about to go with its row or a click on a tile.
-- **Records.** Printing changes no mark, and records each slip, under a day and code that its pupil hasn't had. The Mark screen is given all of a day's slips, each under its own pupil. A move forgets nothing, and planning again, taking back a lesson and removing a pupil each forget only what they should.
-- **Order.** Every change keeps slips and lessons in the order of their days between moves, and so does leaving out the moves that don't count. A new slip or lesson goes after every move and all else of its day or before, and a new move goes before its skill's unmarked slips for today or later.
+- **Typing.** The rule for a field saves no marks but a button's or the typing's. It saves or refuses typing that's entered or left. It saves or warns of new typing when its row goes, or when it's left by a click on one of that slip's tiles.
+- **Records.** Printing changes no mark, and records each slip. A new slip never has the day and code of another of its pupil's. The Mark screen is given all of a day's slips, each under its own pupil. A move forgets nothing, and planning again, taking back a lesson and removing a pupil each forget only what they should.
+- **Order.** Slips and lessons stay in the order of their days between moves, through any printing, mark, move, lesson, taking back or planning again, and when the moves that don't count are left out. A new slip or lesson goes after every move and all else of its day or before, and a new move goes before its skill's unmarked slips for today or later.
 - **Absences.** Striking out the absent and unmarked slips changes neither where a pupil stands, nor which moves count, nor what a new move undoes.
-- **Mastering.** Every marked slip counts once, for its own skill. Two good slips with nothing that counts between them master it, and nobody masters it without one. One good check does, while the pupil is still beyond the skill, but never if their last slip of it was bad. Neither a good slip, nor one bad slip straight after a good one of that skill, takes any skill away.
+- **Mastering.** Every marked slip counts once, for its own skill. Two good slips with nothing that counts between them master it, and nobody masters it without one. One good check masters a skill that the pupil was started beyond, unless they've since gone back to it or been moved below it, or their last marked slip of it was bad. Neither a good slip, nor one bad slip straight after a good one of that skill, takes any skill away.
 - **The next slip.** It's chosen as the rules say, or is for the chosen skill straight after a move, and the pupil knows its prerequisites. No new slip or check is for a held skill.
 - **Steps back and waits.** These begin and end as the rules say, and touch no other skill but the one prerequisite. It takes at least four bad slips of a skill to make it wait. A slip's key is given the first waiting skill, and a check's is given none.
 - **Lessons.** "Lessons to give" has just the skills that wait, in the map's order, each with the right slip. A lesson is dated as the rules say, and does nothing but start a waiting skill afresh.

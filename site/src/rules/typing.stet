@@ -35,6 +35,7 @@ pub fn Field.handle(edit self, event: Event, slip: Slip) -> List<Step> {
   }
 
   // Typing that's entered or left is saved, or else it stays in the field with a refusal.
+  claim if event == :focus_left { @is_save_due and @text == typed }
   claim if event is :enter | :click_landed { is_saved or (@refusal is not none and @text == typed) }
 
   // Typing that's about to go, before a refusal could be seen, is saved or warned of.
